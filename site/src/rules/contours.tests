@@ -1,0 +1,35 @@
+import json
+import ./shapes { across, at, box, line }
+
+test "rings may be side by side, or one inside another" {
+  lines = [box(100, 10, 10, 200, 200), box(200, 50, 50, 90, 90), box(100, 201, 10, 300, 200)]
+  expect Contours.of(lines + [across(0, 300)]) is not none
+}
+
+test "lines that cross, or only touch, are refused" {
+  height = each(100, 200)
+  ring = box(100, 10, 10, 200, 200)
+  expect Contours.of([ring, box(height, 150, 150, 250, 250)]) is none
+  expect Contours.of([ring, box(height, 200, 200, 250, 250)]) is none
+  expect Contours.of([ring, across(height, 200)]) is none
+  expect Contours.of([ring, ring]) is none
+}
+
+test "a figure of eight is refused" {
+  expect Contours.of([line(100, [(10, 10), (90, 90), (90, 10), (10, 90), (10, 10)])]) is none
+}
+
+test "a contour can't stop in the middle of the sheet, or enter the open sea" {
+  expect Contour.through([at(0, 50), at(100, 60), at(200, 0)], 100) is not none
+  expect Contour.through([at(0, 50), at(100, 60), at(200, 50)], 100) is none
+  expect Contour.through([at(0, 50), at(100, 395), at(600, 50)], 100) is none
+  expect Contour.through([at(0, 50), at(100, 60), at(100, 400)], 100) is none
+  expect Contour.through([at(50, 50), at(100, 60), at(50, 50)], 100) is none
+}
+
+test "crossing contours can't be read from a file either" {
+  apart = json.encode([across(0, 300), box(100, 10, 10, 200, 200)])
+  crossing = json.encode([across(0, 100), box(100, 10, 10, 200, 200)])
+  expect json.try_decode<Contours>("\{\"lines\":{apart}}") is not none
+  expect json.try_decode<Contours>("\{\"lines\":{crossing}}") is none
+}
