@@ -1,0 +1,104 @@
+// Spreads a rising sea inward over the ground, and records how it first gets to each cell.
+import ./grid { Cell, Ground, cell_count, is_open_sea, share_a_side }
+import ./sheet { Height }
+
+part flood_search
+part proofs/flood
+
+// How the water first gets to a cell.
+pub data Arrival {
+  level: Height,  // The sea's level at that moment.
+  from: Cell,     // The neighbor that it comes from.
+  spill: Cell,    // The highest ground on its way, which is what sets the level.
+  turn: Int,      // This orders the cells as the water finds them.
+}
+
+// The water comes from a neighbor that it found earlier, once it's high enough for both cells.
+spec fn is_fed(ground: Ground, arrivals: [Arrival], cell: Cell) -> Bool {
+  here = arrivals[cell]
+  before = arrivals[here.from]
+  if is_open_sea(cell) { return here.level == ground[cell] and here.spill == cell }
+
+  share_a_side(here.from, cell)
+    and 0 <= before.turn < here.turn
+    and here.level == max(before.level, ground[cell])
+    and here.spill == if ground[cell] >= before.level { cell } else { before.spill }
+}
+
+pub type Flood { pub readonly ground: Ground, pub readonly arrivals: List<Arrival> }
+  claim @arrivals.size == cell_count
+  claim every cell in 0..cell_count { is_fed(@ground, @arrivals, cell) }
+
+  // No cell stays dry while it's below the water in the cell beside it.
+  claim every a in 0..cell_count {
+    every b in 0..cell_count {
+      if share_a_side(a, b) { @arrivals[b].level <= max(@arrivals[a].level, @ground[b]) }
+    }
+  }
+
+pub fn Flood.over(ground: Ground) -> Flood {
+  claim result.ground == ground
+
+  var search = Search.from_the_sea(ground)
+  spec var sea_level = sheet.lowest
+  loop {
+    invariant search.is_sound(ground, sea_level) and search.has_every_edge_but(-1)
+
+    edge = take_edge(edit search.edges) else break
+    search.spread(ground, edge)
+    spec sea_level = edge.level
+  }
+
+  prove every cell in 0..cell_count { search.is_found[cell] } by {
+    all_are_found(search.is_found, cell)
+  }
+
+  Flood { ground, arrivals: search.arrivals }
+}
+
+pub fn Flood.is_wet(self, cell: Cell, sea_level: Height) -> Bool {
+  @arrivals[cell].level <= sea_level
+}
+
+// Whether these cells lead side by side from a cell to the open sea, with none above a level.
+pub spec fn is_waterway(ground: Ground, way: [Cell], start: Cell, level: Height) -> Bool {
+  way.size > 0
+    and way[0] == start
+    and is_open_sea(way[way.size - 1])
+    and (every i in 1..way.size { share_a_side(way[i], way[i - 1]) })
+    and every cell in way { ground[cell] <= level }
+}
+
+// The way by which the water came, from a cell back to the open sea. Its claims say that a cell
+// floods only when it's connected to the sea, and that the spill point is what held the water back.
+pub fn Flood.way_back(self, start: Cell) -> List<Cell> {
+  spec arrival = @arrivals[start]
+  claim is_waterway(@ground, result, start, arrival.level)
+  claim result.has(arrival.spill) and @ground[arrival.spill] == arrival.level
+  claim terminates
+
+  var way: List<Cell> = [start], cell = start
+  while not is_open_sea(cell) {
+    invariant way.size > 0 and way[0] == start and way[way.size - 1] == cell
+    invariant every i in 1..way.size { share_a_side(way[i], way[i - 1]) }
+    invariant @arrivals[cell].level <= arrival.level
+    invariant every passed in way { @ground[passed] <= arrival.level }
+    invariant (way.has(arrival.spill) and @ground[arrival.spill] == arrival.level)
+      or (@arrivals[cell].spill == arrival.spill and @arrivals[cell].level == arrival.level)
+    decreases max(@arrivals[cell].turn, 0)
+
+    cell = @arrivals[cell].from
+    way.push(cell)
+  }
+
+  way
+}
+
+// The other half of the rule: wherever there's any waterway at all, the cell is wet. So no lower
+// gap is ever missed.
+pub proof fn connected_ground_is_wet(flood: Flood, way: [Cell], start: Cell, sea_level: Height) {
+  require is_waterway(flood.ground, way, start, sea_level)
+  claim flood.is_wet(start, sea_level)
+
+  if way.size > 1 { connected_ground_is_wet(flood, way[1..], way[1], sea_level) }
+}

@@ -1,0 +1,73 @@
+part of flood
+
+spec fn is_waiting(edges: [Edge], cell: Int) -> Bool {
+  any edge in edges { edge.cell == cell }
+}
+
+// What's been found so far keeps a Flood's claims, with the sea standing at this level.
+spec fn Search.is_sound(self, ground: Ground, sea_level: Int) -> Bool {
+  @arrivals.size == cell_count
+    and @is_found.size == cell_count
+    and is_heap(@edges.items(), spreads_sooner)
+    and (every edge in @edges.items() {
+      @is_found[edge.cell] and @arrivals[edge.cell].level == edge.level >= sea_level
+    })
+    and (every cell in 0..cell_count {
+      if is_open_sea(cell) { @is_found[cell] }
+    })
+    and (every cell in 0..cell_count {
+      if @is_found[cell] {
+        is_fed(ground, @arrivals, cell)
+          and @is_found[@arrivals[cell].from]
+          and 0 <= @arrivals[cell].turn <= @turns
+          and @arrivals[cell].level <= max(sea_level, ground[cell])
+      }
+    })
+    and every a in 0..cell_count {
+      every b in 0..cell_count {
+        if share_a_side(a, b) and @is_found[a] and @is_found[b] {
+          @arrivals[b].level <= max(@arrivals[a].level, ground[b])
+        }
+      }
+    }
+}
+
+// Each cell that has a dry neighbor is waiting its turn, apart from the one whose turn it is.
+spec fn Search.has_every_edge_but(self, current: Int) -> Bool {
+  @is_found.size == cell_count and every a in 0..cell_count {
+    every b in 0..cell_count {
+      if share_a_side(a, b) and @is_found[a] and not @is_found[b] {
+        a == current or is_waiting(@edges.items(), a)
+      }
+    }
+  }
+}
+
+spec fn Search.is_spreading_from(self, ground: Ground, edge: Edge) -> Bool {
+  @is_sound(ground, edge.level)
+    and @has_every_edge_but(edge.cell)
+    and @is_found[edge.cell]
+    and @arrivals[edge.cell].level == edge.level
+}
+
+// Once no edge is left, every cell has been found, since the one below it has.
+proof fn all_are_found(is_found: [Bool], cell: Cell) {
+  require is_found.size == cell_count
+  require every sea in 0..cell_count {
+    if is_open_sea(sea) { is_found[sea] }
+  }
+
+  require every a in 0..cell_count {
+    every b in 0..cell_count {
+      if share_a_side(a, b) and is_found[a] { is_found[b] }
+    }
+  }
+
+  claim is_found[cell]
+  decreases cell_count - cell
+
+  if not is_open_sea(cell) {
+    all_are_found(is_found, cell + grid.columns)
+    prove share_a_side(cell + grid.columns, cell)
+  }
+}
