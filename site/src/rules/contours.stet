@@ -37,6 +37,10 @@ pub fn Contour.segment(self, index: Size) -> Segment {
   Segment { from: @points[index], to: @points[index + 1] }
 }
 
+pub fn Contour.segments(self) -> List<Segment> {
+  List.filled_by(@segment_count(), index => @segment(index))
+}
+
 fn Contour.is_clear_of(self, other: Contour) -> Bool {
   every i in 0..@segment_count() {
     every j in 0..other.segment_count() { are_apart(@segment(i), other.segment(j)) }

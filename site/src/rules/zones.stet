@@ -1,0 +1,154 @@
+// The contours cut the sheet into zones. This works out which zone a point is in, and whether each
+// zone is uphill or downhill of the lines that border it.
+import ./contours { Contour, Contours }
+import ./grid
+import ./segment { Segment }
+import ./sheet { Height, Point }
+
+pub type Side = uphill | downhill
+
+// One of a zone's contours, by its position in the map's list, and the side that the zone is on.
+pub data Border { line: Size, height: Height, side: Side }
+
+// Whether ground of this height can't be on the zone's side of the line.
+pub fn Border.rules_out(self, height: Height) -> Bool {
+  match @side {
+    :uphill => height < @height
+    :downhill => height > @height
+  }
+}
+
+pub type Zone { pub readonly borders: List<Border> }
+  // A zone's borders never contradict each other.
+  claim every low in @borders {
+    every high in @borders {
+      if low.side == :uphill and high.side == :downhill { low.height < high.height }
+    }
+  }
+
+// A zone is entered from the sea's direction over one line, and left over any number of others.
+fn Zone.new(entrance: Border?, exits: [Size], lines: [Contour]) -> Zone {
+  var borders = exits.map(line => {
+    height = lines[line].height
+    Border { line, height, side: side_before(height, entrance) }
+  })
+
+  if entrance is some(border) { borders.push(border) }
+  Zone { borders }
+}
+
+// The ground rises from the sea. After that it rises toward a higher line and falls toward a lower
+// one, and it turns back to meet a second line of the same height, as on any printed map.
+fn side_before(exit_height: Height, entrance: Border?) -> Side {
+  border = entrance else return :downhill
+  if exit_height == border.height { return border.side }
+  if exit_height > border.height { :downhill } else { :uphill }
+}
+
+// The height of the highest line that the zone is above, if there is one.
+pub fn Zone.floor(self) -> Height? {
+  @borders.filter(border => border.side == :uphill).map(border => border.height).max()
+}
+
+// The height of the lowest line that the zone is below, if there is one.
+pub fn Zone.ceiling(self) -> Height? {
+  @borders.filter(border => border.side == :downhill).map(border => border.height).min()
+}
+
+// The nearest height that's on the right side of all the zone's borders.
+pub fn Zone.admit(self, height: Height) -> Height {
+  claim every border in @borders { not border.rules_out(result) }
+  claim if @borders.all(border => not border.rules_out(height)) { result == height }
+
+  var admitted = height
+  for i, border in @borders {
+    invariant every done in @borders[..i] { not done.rules_out(admitted) }
+    invariant if @borders.all(it => not it.rules_out(height)) { admitted == height }
+
+    if border.rules_out(admitted) { admitted = border.height }
+  }
+
+  admitted
+}
+
+// Zone 0 reaches the open sea, and zone n + 1 lies just beyond line n.
+pub type Zones {
+  pub readonly lines: List<Contour>,
+  pub readonly all: List<Zone>,
+  outermost_first: List<Size>,
+}
+
+pub fn Zones.of(contours: Contours) -> Zones {
+  lines = contours.lines
+
+  // Lines don't cross, so any one point tells whether a whole line is beyond another.
+  around = List.filled_by(lines.size, line => {
+    positions(lines)
+      .filter(other => other != line and is_beyond(lines[line].points[1], lines[other]))
+  })
+
+  outer_zones = around.map(others => zone_beyond(others.max_by(other => around[other].size)))
+  exits = List.filled_by(lines.size + 1, zone => {
+    positions(lines).filter(line => outer_zones[line] == zone)
+  })
+
+  outermost_first = positions(lines).sorted_by(line => around[line].size)
+  var all = List.filled(lines.size + 1, Zone(none, exits[0], lines))
+  for line in outermost_first {
+    outside = all[outer_zones[line]].border_along(line)
+    entrance = Border { ..outside, side: if outside.side == :uphill { :downhill } else { :uphill } }
+    all[line + 1] = Zone(entrance, exits[line + 1], lines)
+  }
+
+  Zones { lines, all, outermost_first }
+}
+
+fn positions(lines: [Contour]) -> List<Size> { List.filled_by(lines.size, line => line) }
+fn zone_beyond(line: Size?) -> Size { line.map(it => it + 1) else 0 }
+
+fn Zone.border_along(self, line: Size) -> Border {
+  @borders.first_where(border => border.line == line) else panic("the line borders this zone")
+}
+
+// Whether the ground falls away beyond a line, as it does into a hollow.
+pub fn Zones.falls_beyond(self, line: Size) -> Bool {
+  @all[line + 1].border_along(line).side == :downhill
+}
+
+pub fn Zones.zone_at(self, point: Point) -> Size {
+  zone_beyond(@outermost_first.last_where(line => is_beyond(point, @lines[line])))
+}
+
+// The zone of each cell's center. It's `zone_at` a column at a time, which is far quicker.
+pub fn Zones.of_every_cell(self) -> List<Size> {
+  var zones = List.filled(grid.cell_count, Size(0))
+  for line in @outermost_first {
+    segments = @lines[line].segments()
+    for column in 0..grid.columns {
+      x = grid.center_of(column).x
+      over_column = segments.filter(segment => spans(segment, x))
+      if over_column.is_empty() { continue }
+      for cell in column..grid.cell_count by grid.columns {
+        if is_cut_off(grid.center_of(cell), over_column) { zones[cell] = line + 1 }
+      }
+    }
+  }
+
+  zones
+}
+
+// Whether a line lies between a point and the open sea.
+pub fn is_beyond(point: Point, contour: Contour) -> Bool { is_cut_off(point, contour.segments()) }
+
+// Walks straight down to the sea, and counts the crossings.
+fn is_cut_off(point: Point, segments: [Segment]) -> Bool {
+  segments.count(segment => spans(segment, point.x) and passes_below(segment, point)) % 2 == 1
+}
+
+// A segment has its left end and not its right, so a corner is never counted twice.
+fn spans(segment: Segment, x: sheet.X) -> Bool { (segment.from.x <= x) != (segment.to.x <= x) }
+
+fn passes_below(segment: Segment, point: Point) -> Bool {
+  side = segment.side_of(point)
+  if segment.from.x < segment.to.x { side < 0 } else { side > 0 }
+}
