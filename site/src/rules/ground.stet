@@ -1,0 +1,123 @@
+// Builds the ground grid from the contours, and from the spots that agree with them.
+import ./grid { Ground, cell_count }
+import ./nearest { Finder }
+import ./sheet { Height }
+import ./spots { Spot }
+import ./vector { Vector }
+import ./zones { Side, Zone, Zones }
+
+// With no further line or spot to go by, a hilltop or a hollow levels off within this many
+// centimeters of its rim, and gets halfway there in this many meters.
+const unmeasured_relief = 50.0
+const leveling_distance = 25.0
+
+// The sea bed falls to this far below the lowest shore, or below 0 m if that's lower.
+const sea_bed_depth = 150.0
+
+// This keeps a weight finite at a distance of zero.
+const hair = 0.001
+
+pub fn build(zones: Zones, spots: [Spot], zone_of_cell: [Size]) -> Ground {
+  require zone_of_cell.size == cell_count and zone_of_cell.all(zone => zone < zones.all.size)
+
+  // The ground never contradicts a contour, whatever the spots say.
+  claim every cell, height in result {
+    every border in zones.all[zone_of_cell[cell]].borders { not border.rules_out(height) }
+  }
+
+  var slopes = slopes_of(zones, spots)
+  var heights = List<Height>()
+  for cell in 0..cell_count {
+    zone = zone_of_cell[cell]
+    estimate = slopes[zone].height_at(grid.center_of(cell).in_meters())
+    heights.push(
+      zones.all[zone].admit(estimate.round().to_int_clamped(sheet.lowest, sheet.highest))
+    )
+  }
+
+  heights
+}
+
+// The lines along the low side or the high side of a zone.
+type Rim { height: F64, finder: Finder, last_found: Vector? = none }
+
+// A spot that holds the ground at its height.
+data Pin { at: Vector, height: F64 }
+
+// What shapes the ground in one zone.
+type Slope { low: Rim?, high: Rim?, reaches_sea: Bool, pins: List<Pin> = [] }
+
+fn slopes_of(zones: Zones, spots: [Spot]) -> List<Slope> {
+  var slopes = List<Slope>()
+  for index, zone in zones.all {
+    low = zone.floor().map(height => Rim.of(zones, zone, :uphill, height))
+    high = zone.ceiling().map(height => Rim.of(zones, zone, :downhill, height))
+    slopes.push(Slope { low, high, reaches_sea: index == 0 })
+  }
+
+  // A pin goes in the middle of its spot's cell, so that the cell gets the very height measured.
+  for spot in spots {
+    if not spot.conflicts(zones).is_empty() { continue }
+    at = grid.center_of(grid.cell_at(spot.at)).in_meters()
+    slopes[zones.zone_at(spot.at)].pins.push(Pin { at, height: F64(spot.height) })
+  }
+
+  slopes
+}
+
+fn Rim.of(zones: Zones, zone: Zone, side: Side, height: Height) -> Rim {
+  borders = zone.borders.filter(border => border.side == side)
+  Rim {
+    height: F64(height),
+    finder: Finder(borders.map(border => zones.lines[border.line].in_meters())),
+  }
+}
+
+fn Rim.distance_to(edit self, place: Vector) -> F64 {
+  nearest = @finder.nearest_to(place, guess: @last_found) else panic("a rim has a line")
+  @last_found = nearest
+  nearest.distance_to(place) + hair
+}
+
+// A mean of what the lines suggest and what the pins say, in which the nearest counts most.
+fn Slope.height_at(edit self, place: Vector) -> F64 {
+  (from_lines, distance) = @between_lines(place)
+  var weights = 1.0 / (distance * distance)
+  var total = from_lines * weights
+  for pin in @pins {
+    away = pin.at.distance_to(place)
+    weight = 1.0 / (away * away + hair)
+    weights += weight
+    total += pin.height * weight
+  }
+
+  total / weights
+}
+
+// The height that the contours alone suggest, and the distance to the nearest of them.
+fn Slope.between_lines(edit self, place: Vector) -> (F64, F64) {
+  if edit @low is some(low) {
+    to_low = low.distance_to(place)
+    if edit @high is some(high) {
+      to_high = high.distance_to(place)
+      share = to_low / (to_low + to_high)
+      return (low.height + (high.height - low.height) * share, min(to_low, to_high))
+    }
+
+    return (low.height + unmeasured_relief * leveled(to_low), to_low)
+  }
+
+  if edit @high is some(high) {
+    to_high = high.distance_to(place)
+    if not @reaches_sea {
+      return (high.height - unmeasured_relief * leveled(to_high), to_high)
+    }
+
+    share = max(leveled(to_high), to_high / (to_high + sheet.depth_in_meters - place.y))
+    return (high.height - (max(high.height, 0.0) + sea_bed_depth) * share, to_high)
+  }
+
+  (-sea_bed_depth, leveling_distance)
+}
+
+fn leveled(distance: F64) -> F64 { distance / (distance + leveling_distance) }
