@@ -1,0 +1,69 @@
+/* The map is a sheet of paper, so it keeps its colors in dark mode. */
+:root {
+  --ink: #2f2a22;
+  --paper: #fbf7e8;
+  --contour: #94582a;
+  --water: #2f8fc4;
+  --deep-water: #14587f;
+  --flag: #cf2f2a;
+  --gap: #7a35b0;
+}
+
+.sheet {
+  position: relative;
+  aspect-ratio: 3 / 2;
+  overflow: hidden;
+  border-radius: 8px;
+  background: var(--paper);
+  box-shadow: 0 0 0 1px #0003, 0 2px 10px #0002;
+}
+
+#terrain, #map {
+  position: absolute;
+  width: 100%;
+  max-width: none;
+  height: auto;
+}
+
+#map {
+  fill: none;
+  stroke-linecap: round;
+  stroke-linejoin: round;
+  user-select: none;
+
+  * { vector-effect: non-scaling-stroke }
+
+  text {
+    fill: var(--ink);
+    stroke: #fbf7e8d9;
+    stroke-width: 3px;
+    paint-order: stroke;
+    font-size: 7.5px;
+    dominant-baseline: central;
+  }
+
+  .streets .verge { stroke: #6b5d4540; stroke-width: 6px }
+  .streets .paving { stroke: #fffdf6c0; stroke-width: 4px }
+
+  .contour {
+    color: var(--contour);
+
+    &.shore { color: #3d6a72 }
+    path { stroke: currentColor; stroke-width: 1.5px }
+    .ticks { stroke-width: 1px }
+    text { fill: currentColor; font-style: italic; font-weight: 600; text-anchor: middle }
+  }
+
+  .spot {
+    circle { fill: var(--ink); stroke: var(--paper) }
+    .flag { fill: var(--flag); stroke: var(--flag); stroke-width: 1.5px }
+    &.flagged :is(circle, text) { fill: var(--flag); font-weight: 700 }
+  }
+
+  .house {
+    path { stroke: var(--ink); stroke-width: 1.2px }
+    .walls { fill: #fff }
+    .roof { fill: #dd8a4e }
+    text { font-size: 8px; font-weight: 700; text-anchor: middle }
+  }
+}

@@ -1,0 +1,18 @@
+// How heights and positions are written for people.
+import ./rules/sheet { Height }
+
+// A height in meters, to the centimeter, as in "1.50".
+pub fn figure(height: Int) -> Text {
+  "{if height < 0 { "−" } else { "" }}{height.abs() / 100}.{(height.abs() % 100).zero_pad(2)}"
+}
+
+pub fn meters(height: Int) -> Text { "{figure(height)} m" }
+
+// A contour's height has no needless zeros, as in "2 m" or "1.5 m".
+pub fn round_meters(height: Height) -> Text {
+  full = figure(height)
+  "{full.strip_suffix(".00") else full.strip_suffix("0") else full} m"
+}
+
+expect [0, 5, -35, 1050].map(it => meters(it)) == ["0.00 m", "0.05 m", "−0.35 m", "10.50 m"]
+expect [0, 150, -125, 1000].map(it => round_meters(it)) == ["0 m", "1.5 m", "−1.25 m", "10 m"]
