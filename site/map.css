@@ -45,6 +45,12 @@
   .streets .verge { stroke: #6b5d4540; stroke-width: 6px }
   .streets .paving { stroke: #fffdf6c0; stroke-width: 4px }
 
+  #hatch path { stroke: var(--deep-water); stroke-opacity: 0.3; stroke-width: 0.7; vector-effect: none }
+  .cut-off, .water, .deeper { fill-rule: evenodd }
+  .cut-off { fill: url(#hatch) }
+  .water { fill: #6cc0eab8; stroke: #f2fbff; stroke-width: 1.5px }
+  .deeper { fill: #1a6fb026 }
+
   .contour {
     color: var(--contour);
 
@@ -64,6 +70,9 @@
     path { stroke: var(--ink); stroke-width: 1.2px }
     .walls { fill: #fff }
     .roof { fill: #dd8a4e }
+    &.wet .walls { fill: var(--water) }
+    &.wet .roof { fill: var(--deep-water) }
+    &.wet text { fill: #0c3d5a }
     text { font-size: 8px; font-weight: 700; text-anchor: middle }
   }
 }

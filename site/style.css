@@ -8,7 +8,7 @@
   --font-heading: "Iowan Old Style", Palatino, "Palatino Linotype", Georgia, "Liberation Serif", serif;
 }
 
-body { background: light-dark(#f7f4ec, #171a1c) }
+:root, body { background: light-dark(#f7f4ec, #171a1c) }
 
 .app {
   max-width: 1800px;
@@ -39,4 +39,56 @@ main {
   grid-template-columns: minmax(0, max(560px, (100dvh - 232px) * 1.5)) minmax(360px, 1fr);
   align-items: start;
   gap: 16px;
+}
+
+.drawing {
+  display: grid;
+  grid-template-columns: minmax(0, 1fr);
+  gap: 8px;
+}
+
+.tide {
+  display: flex;
+  align-items: center;
+  gap: 8px 20px;
+
+  > button { flex: none; width: 10.5em }
+}
+
+.gauge {
+  flex: 1;
+  min-width: 0;
+
+  input { display: block; width: 100%; margin: 0; accent-color: var(--water) }
+}
+
+/* The margins make up for the slider's thumb, whose middle never gets to the ends. */
+.house-ticks, .scale {
+  position: relative;
+  height: 14px;
+  margin-inline: 8px;
+
+  span { position: absolute; translate: -50%; white-space: nowrap }
+}
+
+.house-ticks span {
+  width: 12px;
+  height: 13px;
+  background: #dd8a4e;
+  clip-path: polygon(50% 0, 100% 50%, 85% 50%, 85% 100%, 15% 100%, 15% 50%, 0 50%);
+
+  &.wet { background: var(--water) }
+}
+
+.scale { color: var(--muted-foreground); font-size: 11px }
+
+.level {
+  display: grid;
+  min-width: 6.2em;
+  margin: 0;
+  line-height: 1.15;
+  text-align: end;
+
+  small { color: var(--muted-foreground) }
+  strong { font-size: 24px; font-variant-numeric: tabular-nums; white-space: nowrap }
 }

@@ -1,5 +1,7 @@
 import icons { Icon }
 import site
+import widgets/tooltips
+import ./tide_bar { TideBar }
 import ./map/map { SurveyMap }
 
 const config = site.Config { base: "./" }
@@ -10,7 +12,11 @@ view Page() {
       <h1><Icon name={icons.waves}/>"Contours and Creeping Water"</h1>
     </header>
     <main>
-      <section class="drawing" aria-label="The survey"><SurveyMap/></section>
+      <section class="drawing" aria-label="The survey">
+        <SurveyMap/>
+        <TideBar/>
+      </section>
     </main>
+    <tooltips.Tooltips/>
   </div>
 }

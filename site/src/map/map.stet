@@ -4,6 +4,7 @@ import ../rules/sheet
 import ./lines
 import ./marks
 import ./terrain
+import ./water
 
 pub view SurveyMap() {
   <div class="sheet">
@@ -15,6 +16,7 @@ pub view SurveyMap() {
       aria-label="Map"
     >
       <lines.Streets streets={desk.survey.streets}/>
+      <water.Water/>
       <lines.ContourLines/>
       <marks.Spots/>
       <marks.Houses/>

@@ -1,5 +1,6 @@
 // The spots and the houses. What's in a `mark` keeps its size on the screen.
 import ../desk
+import ../tide
 import ../words
 import ./paths
 
@@ -18,7 +19,9 @@ pub view Spots() {
 
 pub view Houses() {
   for i, house in desk.survey.houses key i {
-    <g class="house" transform={paths.move_to(house.at.in_meters())}>
+    is_wet =
+      tide.has_crept_to(desk.outlook.flood, desk.outlook.fates[i].cell, tide.level, tide.front)
+    <g class="house" class.wet={is_wet} transform={paths.move_to(house.at.in_meters())}>
       <g class="mark">
         <path class="walls" d="M-5 -1H5V5H-5Z"/>
         <path class="roof" d="M-7 -1L0 -7.5L7 -1Z"/>

@@ -1,0 +1,53 @@
+// The sea, and the low ground that it can't get to yet.
+import ../desk
+import ../rules/flood { Flood }
+import ../rules/grid { Cell, cell_count }
+import ../rules/sheet { Height }
+import ../tide
+import ./outline
+import ./paths
+
+// Each layer is see-through, so deeper water is darker. The depths are in centimeters.
+const deeper_layers = [25.0, 60.0, 110.0, 180.0]
+
+// Ground that's level with the sea counts as under it, hence the half.
+fn below_sea(flood: Flood, cell: Cell, level: Height) -> F64 {
+  F64(level - flood.ground[cell]) + 0.5
+}
+
+// The water's depth in each cell, which is negative where it's dry.
+fn depths_of(flood: Flood, level: Height, front: Int?) -> List<F64> {
+  List.filled_by(cell_count, cell => {
+    depth = below_sea(flood, cell, level)
+    if tide.has_crept_to(flood, cell, level, front) { depth } else { -depth.abs() }
+  })
+}
+
+// It's positive for a cell that's below the sea's level, and has no connection to it.
+fn cut_off_depths(flood: Flood, level: Height) -> List<F64> {
+  List.filled_by(cell_count, cell => {
+    if flood.is_wet(cell, level) { -1.0 } else { below_sea(flood, cell, level) }
+  })
+}
+
+pub view Water() {
+  live depths = depths_of(desk.outlook.flood, tide.level, tide.front)
+  live cut_off = cut_off_depths(desk.outlook.flood, tide.level)
+
+  <defs>
+    <pattern
+      id="hatch"
+      width="4"
+      height="4"
+      patternUnits="userSpaceOnUse"
+      patternTransform="rotate(45)"
+    >
+      <path d="M2 0V4"/>
+    </pattern>
+  </defs>
+  <path class="cut-off" d={paths.lines(outline.around(@cut_off))}/>
+  <path class="water" d={paths.lines(outline.around(@depths))}/>
+  for i, least in deeper_layers key i {
+    <path class="deeper" d={paths.lines(outline.around(@depths.map(depth => depth - least)))}/>
+  }
+}

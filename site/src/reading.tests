@@ -1,0 +1,20 @@
+// Helpers with which page tests read the map back.
+import test_tabs { BrowserTab, css }
+import ./map/outline { is_enclosed }
+import ./rules/vector { Vector }
+
+pub fn lines_of(tab: BrowserTab, selector: Str) -> List<List<Vector>> {
+  path = tab.attribute(css(selector), "d") else panic("it isn't a path")
+  path.split('M').list().filter(line => not line.is_empty()).map(line => {
+    line.split('L').list().map(pair => {
+      (x, some(y)) = pair.cut(' ') else panic("a point has two numbers")
+      Vector { x: number(x), y: number(y) }
+    })
+  })
+}
+
+fn number(text: Str) -> F64 { text.to_float() else panic("{text} isn't a number") }
+
+pub fn covers(tab: BrowserTab, selector: Str, x: F64, y: F64) -> Bool {
+  is_enclosed(Vector { x, y }, lines_of(tab, selector))
+}

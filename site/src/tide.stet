@@ -1,0 +1,93 @@
+// The sea's level, and the water's creep across the map when that rises.
+import ./desk
+import ./rules/flood { Flood }
+import ./rules/grid { Cell }
+import ./rules/sheet { Height }
+import ./rules/survey { Survey }
+
+const centimeters_a_second = 32.0
+const least_cells_a_second = 900.0
+
+// A rising tide waits while the water has more cells than this still to cover.
+const longest_lag = 200
+
+var chosen_level: Height = 110
+pub var is_rising = false
+
+// While the water is creeping, the map shows only the cells up to this turn. The figures never lag.
+pub var front: Int? = none
+
+pub live top = top_of_scale(desk.survey)
+pub live level: Height = min(@chosen_level, @top)
+pub live reached = desk.outlook.houses_reached(@level)
+live last_turn = last_turn_at(desk.outlook.flood, @level)
+
+// A whole number of meters that's enough to cover all the ground.
+fn top_of_scale(survey: Survey) -> Height {
+  heights = survey.contours.lines.map(it => it.height) + survey.spots.map(it => it.height)
+  (((heights.max() else 0) + 50).ceil_div(100) * 100).clamp(300, sheet.highest)
+}
+
+fn last_turn_at(flood: Flood, level: Height) -> Int {
+  flood.arrivals.filter(it => it.level <= level).map(it => it.turn).max() else 0
+}
+
+pub fn has_crept_to(flood: Flood, cell: Cell, level: Height, front: Int?) -> Bool {
+  flood.is_wet(cell, level) and flood.arrivals[cell].turn <= (front else Int.max_value())
+}
+
+pub fn set_level(height: Int) {
+  @is_rising = false
+  move_to(height)
+}
+
+fn move_to(height: Int) {
+  if height > @level and not Window.matches_media("(prefers-reduced-motion: reduce)") {
+    @front = @front else @last_turn
+  }
+
+  @chosen_level = height.clamp(0, @top)
+}
+
+// The tide stops at the last house. With no house left to reach, it starts again from the bottom.
+live last_stop = desk.outlook.fates.map(fate => fate.level).filter(it => it > 0).max() else @top
+
+pub fn start_or_stop() {
+  if not @is_rising and @level >= @last_stop { move_to(0) }
+  @is_rising = not @is_rising
+}
+
+// A hidden tab gets no frames, so a long gap counts as a short one.
+fn seconds_between(before: F64, now: F64) -> F64 { min(now - before, 250.0) / 1000.0 }
+
+task rise {
+  run while @is_rising
+
+  var last_frame = await Window.next_frame(), owed = 0.0
+  while @level < @last_stop {
+    now = await Window.next_frame()
+    if @last_turn - (@front else @last_turn) < longest_lag {
+      owed += seconds_between(last_frame, now) * centimeters_a_second
+      move_to(min(@level + owed.to_int_clamped(0, 100), @last_stop))
+      owed -= owed.floor()
+    }
+
+    last_frame = now
+  }
+
+  @is_rising = false
+}
+
+task creep {
+  run while @front is not none
+
+  var last_frame = await Window.next_frame()
+  while @front is some(turn) and turn < @last_turn {
+    now = await Window.next_frame()
+    speed = max(least_cells_a_second, F64(@last_turn - turn) * if @is_rising { 0.3 } else { 2.0 })
+    @front = turn + (speed * seconds_between(last_frame, now)).to_int_clamped(1, grid.cell_count)
+    last_frame = now
+  }
+
+  @front = none
+}
