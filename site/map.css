@@ -60,6 +60,16 @@
     text { fill: currentColor; font-style: italic; font-weight: 600; text-anchor: middle }
   }
 
+  .route-edge { stroke: #fffc; stroke-width: 5px }
+  .route { stroke: var(--gap); stroke-width: 2.5px; stroke-dasharray: 1 6 }
+
+  .gap {
+    path { fill: #fff; stroke: var(--gap); stroke-width: 2px }
+    text { fill: var(--gap); stroke: none; font-size: 8px; font-weight: 700; text-anchor: middle }
+    &.topped path { fill: var(--gap); stroke: #fff; stroke-width: 1px }
+    &.topped text { fill: #fff }
+  }
+
   .spot {
     circle { fill: var(--ink); stroke: var(--paper) }
     .flag { fill: var(--flag); stroke: var(--flag); stroke-width: 1.5px }

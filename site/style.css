@@ -1,5 +1,6 @@
 @import "stet/look";
 @import "./map.css";
+@import "./panel.css";
 
 @palette { color: #17698a; gray: warm }
 
@@ -71,7 +72,9 @@ main {
   span { position: absolute; translate: -50%; white-space: nowrap }
 }
 
-.house-ticks span {
+.house-icon {
+  display: inline-block;
+  flex: none;
   width: 12px;
   height: 13px;
   background: #dd8a4e;

@@ -1,6 +1,7 @@
 import icons { Icon }
 import site
 import widgets/tooltips
+import ./panel/panel { Panel }
 import ./tide_bar { TideBar }
 import ./map/map { SurveyMap }
 
@@ -16,6 +17,7 @@ view Page() {
         <SurveyMap/>
         <TideBar/>
       </section>
+      <Panel/>
     </main>
     <tooltips.Tooltips/>
   </div>

@@ -49,6 +49,13 @@ fn move_to(height: Int) {
   @chosen_level = height.clamp(0, @top)
 }
 
+// Drops the sea to just short of a level, and lets it come in from there.
+pub fn replay_up_to(height: Height) {
+  set_level(height - 1)
+  @front = none
+  move_to(height)
+}
+
 // The tide stops at the last house. With no house left to reach, it starts again from the bottom.
 live last_stop = desk.outlook.fates.map(fate => fate.level).filter(it => it > 0).max() else @top
 

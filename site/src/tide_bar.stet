@@ -39,6 +39,7 @@ view HouseTicks() {
   <div class="house-ticks" aria-hidden="true">
     for house, fate in desk.outlook.fates key house {
       <span
+        class="house-icon"
         class.wet={tide.reached.has(house)}
         style.left="{percent_up(fate.level)}%"
         data-tip="{desk.survey.houses[house].name}, {words.meters(fate.level)}"

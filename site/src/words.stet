@@ -16,3 +16,11 @@ pub fn round_meters(height: Height) -> Text {
 
 expect [0, 5, -35, 1050].map(it => meters(it)) == ["0.00 m", "0.05 m", "−0.35 m", "10.50 m"]
 expect [0, 150, -125, 1000].map(it => round_meters(it)) == ["0 m", "1.5 m", "−1.25 m", "10 m"]
+
+// Gaps are lettered from A, and after Z from A2.
+pub fn gap_letter(position: Size) -> Text {
+  letter = Char(u8(65 + position % 26))
+  if position < 26 { "{letter}" } else { "{letter}{position / 26 + 1}" }
+}
+
+expect [gap_letter(0), gap_letter(25), gap_letter(26)] == ["A", "Z", "A2"]

@@ -5,6 +5,7 @@ import ./lines
 import ./marks
 import ./terrain
 import ./water
+import ./ways
 
 pub view SurveyMap() {
   <div class="sheet">
@@ -18,7 +19,9 @@ pub view SurveyMap() {
       <lines.Streets streets={desk.survey.streets}/>
       <water.Water/>
       <lines.ContourLines/>
+      <ways.Route/>
       <marks.Spots/>
+      <ways.Gaps/>
       <marks.Houses/>
     </svg>
   </div>

@@ -1,0 +1,45 @@
+.panel {
+  display: grid;
+  grid-template-columns: minmax(0, 1fr);
+  gap: 10px;
+
+  p { margin: 0 }
+}
+
+.gap-name { color: light-dark(var(--gap), #d3a5f7); font-weight: 700; white-space: nowrap }
+
+.listing {
+  max-height: max(200px, 100dvh - 520px);
+  margin: 0;
+  padding: 0;
+  border-radius: 6px;
+  box-shadow: 0 0 0 1px var(--border);
+
+  table { width: 100%; min-width: 0 !important; table-layout: auto }
+  :is(col, th) { width: auto !important; min-width: 0 !important }
+  :is(td, th) { height: auto; padding: 5px 8px; white-space: nowrap }
+  .row-link { display: flex; align-items: center; gap: 7px }
+}
+
+.story {
+  display: grid;
+  justify-items: start;
+  gap: 8px;
+}
+
+.section {
+  width: 100%;
+  height: auto;
+  border-radius: 6px;
+  background: var(--paper);
+  box-shadow: 0 0 0 1px #0002;
+
+  text { fill: var(--gap); font-size: 11px; font-weight: 700 }
+  .sea { fill: #74bce2 }
+  .land { fill: #e3d3a2; stroke: var(--contour); stroke-width: 1.3; stroke-linejoin: round }
+  .threshold { stroke: var(--gap); stroke-dasharray: 3 3 }
+  .home { fill: #dd8a4e; stroke: var(--ink); stroke-linejoin: round }
+  .home.wet { fill: var(--deep-water) }
+  .saddle { fill: var(--gap); stroke: var(--gap) }
+  .saddle text { fill: #fff; stroke: none; text-anchor: middle; dominant-baseline: central }
+}

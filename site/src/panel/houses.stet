@@ -1,0 +1,74 @@
+// The table of houses: when the water gets to each, and by which gap.
+import fields
+import extra/data_table
+import ../desk
+import ../tide
+import ../words
+
+data HouseRow { position: Int, name: Text, ground: Int, level: Int, way_in: Text }
+HouseRow is fields.Fields
+
+const columns: List<data_table.Column> = [
+  data_table.column("name", "House"),
+  data_table.column("ground", "Ground", numeric: true),
+  data_table.column("level", "Floods at", numeric: true),
+  data_table.column("way_in", "Spill point"),
+]
+
+fn row_for(house: Size) -> HouseRow {
+  fate = desk.outlook.fates[house]
+  HouseRow {
+    position: house,
+    name: desk.survey.houses[house].name,
+    ground: fate.ground,
+    level: fate.level,
+    way_in: desk.gap_name_for(house).map(name => "Gap {name}") else "Doorstep",
+  }
+}
+
+pub view HouseTable() {
+  live rows = List.filled_by(desk.survey.houses.size, house => row_for(house))
+  live table = data_table.table(
+    @rows,
+    row => "{row.position}",
+    columns,
+    default_sort: "level",
+    is_paged: false,
+  )
+
+  <p class="tally" role="status">
+    "At {words.meters(tide.level)}, the water has reached "
+    <strong>"{tide.reached.size} of {@rows.size.with_noun("house", "houses")}"</strong>
+    "."
+  </p>
+  <data_table.Table
+    table={@table}
+    label="Houses"
+    empty="There are no houses yet. Choose House above the map, and click to add one."
+    cards={false}
+    class="listing houses"
+  >
+    view cell(row, field) {
+      match field {
+        "name" => <HouseName house={row.position} name={row.name}/>
+        "ground" => "{words.meters(row.ground)}"
+        "level" => <b>{words.meters(row.level)}</b>
+        else => <span class.gap-name={row.way_in != "Doorstep"}>{row.way_in}</span>
+      }
+    }
+  </data_table.Table>
+}
+
+view HouseName(house: Size, name: Str) {
+  live is_wet = tide.reached.has(house)
+
+  <button
+    class="plain row-link"
+    aria-current={desk.watched == house}
+    on.click={desk.select(:house(house))}
+  >
+    <span class="house-icon" class.wet={@is_wet}></span>
+    {name}
+  </button>
+  if @is_wet { <span class="sr-only">" (reached)"</span> }
+}

@@ -1,0 +1,11 @@
+// What's beside the map.
+import ../desk
+import ./houses
+import ./story
+
+pub view Panel() {
+  <aside class="panel" aria-label="Findings">
+    <houses.HouseTable/>
+    if desk.watched is some(house) { <story.Story house={house}/> }
+  </aside>
+}

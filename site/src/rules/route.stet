@@ -1,0 +1,12 @@
+// The way that the water takes to a house, as it's shown.
+import ./flood { Flood }
+import ./grid { Cell }
+
+const cells_offshore = 6
+
+// It starts a little way off today's shore, and ends at the cell.
+pub fn to(cell: Cell, flood: Flood) -> List<Cell> {
+  way = flood.way_back(cell)
+  shore = way.find_where(it => flood.arrivals[it].level < 0) else way.size
+  way[..min(shore + cells_offshore, way.size)].reversed()
+}
