@@ -70,6 +70,15 @@ pub fn simplified(line: [Vector], within: F64) -> List<Vector> {
   simplified(line[..farthest + 1], within) + simplified(line[farthest..], within)[1..]
 }
 
+// Drops what hangs off the sheet at each end of a line, apart from the last point that does.
+pub fn without_overhang(line: [Vector]) -> List<Vector> {
+  first = line.find_where(point => is_on_sheet(point)) else return []
+  last = line.find_last_where(point => is_on_sheet(point)) else return []
+  line[max(first - 1, 0)..min(last + 2, line.size)]
+}
+
+fn is_on_sheet(place: Vector) -> Bool { 0.0 < place.x < sheet.width_in_meters and place.y > 0.0 }
+
 // Puts a shape on the sheet. It's none if it has no room inside, or ends away from the edges.
 pub fn to_contour(line: [Vector], height: Height) -> Contour? {
   var shape = simplified(line, tolerance)

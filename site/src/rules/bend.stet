@@ -1,0 +1,72 @@
+// Dragging a contour. The line bends smoothly round the place where it's held, and pushes along any
+// lines that are in its way. Each result is worked out from the lines as they were when it was
+// grabbed, so dragging back undoes it. This only proposes, and `Contours.of` decides.
+import ./contours { Contour, Contours }
+import ./polyline
+import ./strand { Strand }
+import ./vector { Vector }
+
+// A drag that's refused is cut back by this many halvings.
+const retries = 4
+
+// Lines that push each other in turn are given up on after this many pushes for each.
+const pushes_per_line = 2
+
+pub type Bend { original: Contours, strands: List<Strand>, held: Size, pulls: List<F64> }
+
+// Takes hold of a line at its nearest point. `reach` is how far the bend spreads each way.
+pub fn Bend.grab(contours: Contours, line: Size, near: Vector, reach: F64) -> Bend {
+  strands = contours.lines.map(contour => Strand.of(contour))
+  pulls = strands[line].pulls_around(strands[line].nearest_to(near), reach)
+  Bend { original: contours, strands, held: line, pulls }
+}
+
+pub data Pulled { contours: Contours, offset: Vector }
+
+// Goes as much of the way as it can without any lines meeting.
+pub fn Bend.pull(self, offset: Vector) -> Pulled {
+  if @attempt(offset) is some(contours) { return Pulled { contours, offset } }
+  var best = Pulled { contours: @original, offset: Vector {} }, step = offset
+  for _ in 0..retries {
+    step = step / 2.0
+    further = best.offset + step
+    if @attempt(further) is some(contours) { best = Pulled { contours, offset: further } }
+  }
+
+  best
+}
+
+fn Bend.attempt(self, offset: Vector) -> Contours? {
+  distance = offset.length()
+  if distance == 0.0 { return @original }
+  heading = offset / distance
+  var lines = List<Contour>()
+  for line, shifts in @shifts(heading, distance) {
+    before = @original.lines[line]
+    if shifts.all(shift => shift == 0.0) {
+      lines.push(before)
+    } else {
+      lines.push(try polyline.to_contour(@strands[line].moved(heading, shifts), before.height))
+    }
+  }
+
+  Contours.of(lines)
+}
+
+// How far each point of each line moves. They all move the same way, like beads on parallel wires.
+fn Bend.shifts(self, heading: Vector, distance: F64) -> List<List<F64>> {
+  var shifts = @strands.map(strand => List.filled(strand.points.size, 0.0))
+  shifts[@held] = @strands[@held].without_folds(heading, @pulls.map(pull => pull * distance))
+
+  var pushers = Deque<Size>()
+  pushers.push_back(@held)
+  for _ in 0..@strands.size * pushes_per_line {
+    pusher = pushers.pop_front() else break
+    blade = @strands[pusher].blade(heading, shifts[pusher])
+    for line, strand in @strands {
+      if strand.give_way(blade, edit shifts[line]) { pushers.push_back(line) }
+    }
+  }
+
+  shifts
+}

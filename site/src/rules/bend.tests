@@ -1,0 +1,60 @@
+import ../samples { Sample }
+import ./shapes { across, box, untangled }
+import ./zones { Zones }
+
+fn pulled(lines: List<Contour>, x: F64, y: F64, dx: F64, dy: F64) -> Pulled {
+  Bend.grab(untangled(lines), 0, Vector { x, y }, 60.0).pull(Vector { x: dx, y: dy })
+}
+
+fn top_of(contour: Contour) -> Int { contour.points.map(point => point.y).min() else 0 }
+
+test "the held point follows the drag, and the line beyond its reach stays put" {
+  [line] = pulled([across(100, 200)], 300.0, 200.0, 0.0, -40.0).contours.lines else panic("one")
+  expect line.points.any(point => point.x == 3000 and point.y == 1600) and top_of(line) == 1600
+  expect line.points.all(point => 2400 < point.x < 3600 or point.y == 2000)
+  expect line.height == 100
+}
+
+test "lines in the way are pushed along, and the others are left exactly as they were" {
+  lines = [across(100, 200), across(200, 180), across(300, 160), across(400, 20), across(0, 203)]
+  after = pulled(lines, 300.0, 200.0, 0.0, -80.0).contours.lines
+  expect after[..3].map(line => top_of(line)) == [1200, 1130, 1060]
+  expect after[3..] == lines[3..]
+}
+
+test "dragging back to the start gives the lines back" {
+  lines = [across(100, 200), across(200, 190)]
+  expect pulled(lines, 300.0, 200.0, 0.0, 0.0).contours.lines == lines
+}
+
+test "a ring that's dragged through itself pushes its far side along" {
+  result = pulled([box(100, 200, 200, 400, 220)], 300.0, 220.0, 0.0, -60.0)
+  expect result.offset.y == -60.0 and top_of(result.contours.lines[0]) == 1530
+}
+
+test "a line's end slides along the edge" {
+  line = pulled([across(100, 200)], 0.0, 200.0, each(-20.0, 0.0, 20.0), 30.0).contours.lines[0]
+  expect line.points[0].x == 0 and line.points[0].y > 2100
+}
+
+test "a drag stops short when there's nowhere to push a line to" {
+  result = pulled([across(100, 350), across(0, 370)], 300.0, 350.0, 0.0, 48.0)
+  expect result.offset.y == 39.0
+}
+
+type Step = Int where -150 <= it <= 150
+type Reach = Int where 20 <= it <= 160
+data Drag { line: u8, point: u8, dx: Step, dy: Step, reach: Reach }
+
+test "no drag changes a line's height, or which lines it lies between" (drags: [Drag; 2]) {
+  set_time_limit(2m)
+  var contours = Sample.saltby.survey().contours
+  zones = Zones.of(contours).all
+  for drag in drags {
+    line = Int(drag.line) % contours.lines.size
+    points = contours.lines[line].in_meters()
+    bend = Bend.grab(contours, line, points[Int(drag.point) % points.size], F64(drag.reach))
+    contours = bend.pull(Vector { x: F64(drag.dx), y: F64(drag.dy) }).contours
+    expect Zones.of(contours).all == zones
+  }
+}

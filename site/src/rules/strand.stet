@@ -1,0 +1,129 @@
+// A contour that's been cut into short pieces, so that it can bend smoothly.
+import ./contours { Contour }
+import ./polyline
+import ./vector { Vector }
+import math { pi }
+
+// These are all in meters. A pushed line keeps `clearance` ahead of the one that pushes it, and
+// bends for `shoulder` to each side.
+const spacing = 2.5
+const clearance = 7.0
+const shoulder = 32.0
+const negligible = 0.3
+
+pub type Strand { pub readonly points: List<Vector>, along: List<F64>, is_ring: Bool }
+
+pub fn Strand.of(contour: Contour) -> Strand {
+  points = polyline.subdivided(contour.in_meters(), spacing)
+  Strand { points, along: polyline.distances_along(points), is_ring: contour.is_ring() }
+}
+
+pub fn Strand.nearest_to(self, place: Vector) -> Size {
+  var nearest = 0
+  for i, point in @points {
+    if point.distance_to(place) < @points[nearest].distance_to(place) { nearest = i }
+  }
+
+  nearest
+}
+
+// How strongly each point follows the one that's held, from 1 there to 0 at `reach` along the line.
+pub fn Strand.pulls_around(self, held: Size, reach: F64) -> List<F64> {
+  length = @along[@along.size - 1]
+
+  // On a small ring the two sides of the bend would meet in a kink.
+  limit = if @is_ring { min(reach, length / 2.0) } else { reach }
+  @along.map(along => {
+    apart = (along - @along[held]).abs()
+    shortest = if @is_ring { min(apart, length - apart) } else { apart }
+    if shortest < limit { (1.0 + (pi * shortest / limit).cos()) / 2.0 } else { 0.0 }
+  })
+}
+
+// A point as it's seen along the heading of a drag, and how far it moves.
+data Bead { ahead: F64, aside: F64, shift: F64 }
+
+fn Strand.beads(self, heading: Vector, shifts: [F64]) -> List<Bead> {
+  sideways = Vector { x: -heading.y, y: heading.x }
+  List.filled_by(@points.size, i => {
+    Bead { ahead: @points[i].dot(heading), aside: @points[i].dot(sideways), shift: shifts[i] }
+  })
+}
+
+// The moving pieces of a line, which push what's in front of them.
+pub type Blade { heading: Vector, pieces: List<(Bead, Bead)> }
+
+pub fn Strand.blade(self, heading: Vector, shifts: [F64]) -> Blade {
+  beads = @beads(heading, shifts)
+  var pieces = List<(Bead, Bead)>()
+  for i in 1..beads.size {
+    if beads[i - 1].shift + beads[i].shift > 0.0 { pieces.push((beads[i - 1], beads[i])) }
+  }
+
+  Blade { heading, pieces }
+}
+
+// How far a point has to move to stay in front of the blade.
+fn Blade.push_on(self, bead: Bead) -> F64 {
+  var push = 0.0
+  for (from, to) in @pieces {
+    if (from.aside <= bead.aside) == (to.aside <= bead.aside) { continue }
+    share = (bead.aside - from.aside) / (to.aside - from.aside)
+    gap = bead.ahead - (from.ahead + (to.ahead - from.ahead) * share)
+    shift = from.shift + (to.shift - from.shift) * share
+    if gap > 0.01 { push = max(push, shift - max(gap - clearance, 0.0)) }
+  }
+
+  push
+}
+
+// Moves this line out of a blade's way, and returns whether it had to.
+pub fn Strand.give_way(self, blade: Blade, edit shifts: List<F64>) -> Bool {
+  var has_moved = false
+  for i, bead in @beads(blade.heading, shifts) {
+    push = blade.push_on(bead)
+    if push <= bead.shift + negligible { continue }
+    has_moved = true
+    for j, pull in @pulls_around(i, shoulder) { shifts[j] = max(shifts[j], push * pull) }
+  }
+
+  if has_moved { shifts = @without_folds(blade.heading, shifts) }
+  has_moved
+}
+
+// Where a line runs the same way as the drag, a point could overtake the next and leave a spike.
+// This has it carry the next one along instead.
+pub fn Strand.without_folds(self, heading: Vector, shifts: [F64]) -> List<F64> {
+  var beads = @beads(heading, shifts)
+  last = beads.size - 1
+  for _ in 0..2 {
+    for i in 0..last { carry(edit beads, i, i + 1) }
+    for i in reverse 0..last { carry(edit beads, i + 1, i) }
+    if @is_ring {
+      beads[0].shift = max(beads[0].shift, beads[last].shift)
+      beads[last].shift = beads[0].shift
+    }
+  }
+
+  beads.map(bead => bead.shift)
+}
+
+fn carry(edit beads: List<Bead>, from: Size, to: Size) {
+  gap = beads[to].ahead - beads[from].ahead
+  slack = 0.7 * gap + 4.0 * (beads[to].aside - beads[from].aside).abs()
+  if gap > 0.0 { beads[to].shift = max(beads[to].shift, beads[from].shift - slack) }
+}
+
+pub fn Strand.moved(self, heading: Vector, shifts: [F64]) -> List<Vector> {
+  var points = List.filled_by(@points.size, i => @points[i] + heading * shifts[i])
+  if @is_ring { return points }
+  for end in [0, points.size - 1] { points[end] = kept_on_edge(@points[end], points[end]) }
+  polyline.without_overhang(points)
+}
+
+// The end of a line slides along its edge of the sheet.
+fn kept_on_edge(before: Vector, after: Vector) -> Vector {
+  if before.x == 0.0 { return Vector { ..after, x: min(after.x, 0.0) } }
+  if before.y == 0.0 { return Vector { ..after, y: min(after.y, 0.0) } }
+  Vector { ..after, x: max(after.x, before.x) }
+}
