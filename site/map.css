@@ -30,6 +30,10 @@
   stroke-linecap: round;
   stroke-linejoin: round;
   user-select: none;
+  touch-action: none;
+
+  &.can-grab { cursor: grab }
+  &.dragging { cursor: grabbing }
 
   * { vector-effect: non-scaling-stroke }
 
@@ -56,6 +60,8 @@
 
     &.shore { color: #3d6a72 }
     path { stroke: currentColor; stroke-width: 1.5px }
+    &.selected { color: #5a2a06 }
+    &.selected .line { stroke-width: 2.8px }
     .ticks { stroke-width: 1px }
     text { fill: currentColor; font-style: italic; font-weight: 600; text-anchor: middle }
   }
@@ -68,6 +74,14 @@
     text { fill: var(--gap); stroke: none; font-size: 8px; font-weight: 700; text-anchor: middle }
     &.topped path { fill: var(--gap); stroke: #fff; stroke-width: 1px }
     &.topped text { fill: #fff }
+  }
+
+  .leader { stroke: var(--flag); stroke-width: 1.5px; stroke-dasharray: 3 3 }
+
+  .grip {
+    .stretch { stroke: #ff9d1f; stroke-width: 7px; opacity: 0.55 }
+    circle { fill: #fff; stroke: #5a2a06; stroke-width: 2px }
+    &.held-back circle { fill: var(--flag); stroke: #fff }
   }
 
   .spot {

@@ -1,19 +1,43 @@
-// The survey that's open, and all that's worked out from it.
-import ./rules/outlook { Outlook }
-import ./samples { Sample }
+// The survey that's open, its history, and all that's worked out from it.
+import storage
+import extra/undo
 import ./rules/items { Item }
+import ./rules/outlook { Outlook }
+import ./rules/survey { Survey }
+import ./samples { Sample }
 import ./words
 
-pub var survey = Sample.saltby.survey()
+const first_survey = Sample.saltby.survey()
+
+live saved = storage.slot("survey", first_survey, on.outside_change: take_outside_change())
+var settled: Survey = @saved.value
+var history = undo.History<Survey>.new(max_steps: 200)
+
+// This is shown in place of the settled survey during a drag.
+var draft: Survey? = none
+
+// This goes up whenever the settled survey changes, so that a drag can tell that it's out of date.
+pub var revision = 0
+
+pub live survey = @draft else @settled
 pub live outlook = Outlook.of(@survey)
+pub live gaps = @outlook.gaps()
+pub live can_undo = @history.can_undo()
+pub live can_redo = @history.can_redo()
 
 pub var selected: Item? = none
 
 // The house whose way in is shown. It stays so while other things are selected, so that one can
 // watch it while dragging a line.
-var watched_house: Size = 1
-pub live watched: Size? = if @watched_house < @survey.houses.size { @watched_house } else { none }
-pub live gaps = @outlook.gaps()
+var watched_house: Size? = none
+pub live watched = house_to_watch(@watched_house, @outlook)
+
+// Until one is chosen, it's the first house that a gap shelters, since that has the most to show.
+fn house_to_watch(chosen: Size?, outlook: Outlook) -> Size? {
+  if chosen is some(house) and house < outlook.fates.size { return house }
+  if outlook.fates.is_empty() { return none }
+  outlook.fates.find_where(fate => fate.is_sheltered()) else 0
+}
 
 pub fn select(item: Item?) {
   @selected = item
@@ -23,4 +47,50 @@ pub fn select(item: Item?) {
 // The name of the gap that lets the water in to a house, if one does.
 pub fn gap_name_for(house: Size) -> Text? {
   @gaps.find_where(gap => gap.houses.has(house)).map(gap => words.gap_letter(gap))
+}
+
+pub fn preview(next: Survey) { @draft = next }
+pub fn drop_preview() { @draft = none }
+
+// Makes a change as one step that can be undone, and saves it.
+pub fn commit(next: Survey) {
+  @draft = none
+  if next == @settled { return }
+  @history.record(@settled)
+  settle(next)
+  @saved.set(next)
+}
+
+pub fn undo() {
+  var earlier = copy @settled
+  if @history.undo(edit earlier) { go_to(earlier) }
+}
+
+pub fn redo() {
+  var later = copy @settled
+  if @history.redo(edit later) { go_to(later) }
+}
+
+fn go_to(version: Survey) {
+  settle(version)
+  @saved.set(version)
+}
+
+// Undo would erase another tab's work, so the history goes.
+fn take_outside_change() {
+  @history.clear()
+  settle(@saved.value)
+}
+
+// Items are known by their positions, which may all have changed if a list's size has.
+fn settle(next: Survey) {
+  if next.houses.size != @settled.houses.size { @watched_house = none }
+  if counts_of(next) != counts_of(@settled) { @selected = none }
+  @settled = next
+  @draft = none
+  @revision += 1
+}
+
+fn counts_of(survey: Survey) -> (Size, Size, Size) {
+  (survey.contours.lines.size, survey.spots.size, survey.houses.size)
 }

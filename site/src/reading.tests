@@ -1,5 +1,9 @@
 // Helpers with which page tests read the map back.
-import test_tabs { BrowserTab, css }
+import json
+import test_tabs { BrowserTab, css, open_blank_tab }
+import ./rules/shapes { across, at, untangled }
+import ./rules/spots { Spot }
+import ./rules/survey { House, Survey }
 import ./map/outline { is_enclosed }
 import ./rules/vector { Vector }
 
@@ -17,4 +21,43 @@ fn number(text: Str) -> F64 { text.to_float() else panic("{text} isn't a number"
 
 pub fn covers(tab: BrowserTab, selector: Str, x: F64, y: F64) -> Bool {
   is_enclosed(Vector { x, y }, lines_of(tab, selector))
+}
+
+// Presses at one place on the map, and moves to another without letting go.
+pub fn start_drag(tab: BrowserTab, x: F64, y: F64, to_x: F64, to_y: F64) {
+  tab.point_at(css("#map"), x, y)
+  tab.pointer_down()
+  tab.point_at(css("#map"), to_x, to_y)
+}
+
+pub fn drag(tab: BrowserTab, x: F64, y: F64, to_x: F64, to_y: F64) {
+  start_drag(tab, x, y, to_x, to_y)
+  tab.pointer_up()
+}
+
+pub fn click_at(tab: BrowserTab, x: F64, y: F64) { drag(tab, x, y, x, y) }
+
+pub fn flags(tab: BrowserTab) -> List<Text> { tab.texts(css(".spot.flagged")) }
+pub fn house_rows(tab: BrowserTab) -> List<Text> { tab.texts(css(".houses tr:has(.row-link)")) }
+
+// A coast that's simple enough to work out by hand. It rises evenly from 0 m at y = 380 to 1 m at
+// y = 300. A bank above 1 m runs from there to y = 280, and the land falls away behind it.
+pub fn bank() -> Survey {
+  Survey {
+    title: "Bank",
+    contours: untangled([across(0, 380), across(100, 300), across(100, 280)]),
+    spots: [Spot { at: at(202, 310), height: 130 }],
+    houses: [House { name: "Farm", at: at(502, 254) }, House { name: "Beach", at: at(402, 342) }],
+  }
+}
+
+pub fn open_with(survey: Survey) -> BrowserTab {
+  tab = open_blank_tab()
+  tab.store(:local, "survey", json.encode(survey))
+  tab.visit("/")
+  tab
+}
+
+pub fn saved_survey(tab: BrowserTab) -> Survey {
+  json.try_decode<Survey>(tab.stored(:local, "survey") else "") else panic("no survey is saved")
 }

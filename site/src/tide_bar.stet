@@ -40,7 +40,7 @@ view HouseTicks() {
     for house, fate in desk.outlook.fates key house {
       <span
         class="house-icon"
-        class.wet={tide.reached.has(house)}
+        class.wet={fate.level <= tide.level}
         style.left="{percent_up(fate.level)}%"
         data-tip="{desk.survey.houses[house].name}, {words.meters(fate.level)}"
       ></span>

@@ -15,14 +15,15 @@ pub view ContourLines() {
     <ContourLine
       contour={contour}
       is_hollow={desk.outlook.zones.falls_beyond(line)}
+      is_selected={desk.selected == :line(line)}
       taken={@taken}
     />
   }
 }
 
 // The line is drawn with the very segments that were checked, and isn't smoothed afterward.
-view ContourLine(contour: Contour, is_hollow: Bool, taken: List<Vector>) {
-  <g class="contour" class.shore={contour.height == 0}>
+view ContourLine(contour: Contour, is_hollow: Bool, is_selected: Bool, taken: List<Vector>) {
+  <g class="contour" class.shore={contour.height == 0} class.selected={is_selected}>
     <path class="line" d={paths.line(contour.in_meters())}/>
     if is_hollow {
       <path class="ticks" d={paths.lines(lettering.ticks(contour))}/>

@@ -1,5 +1,5 @@
 import test_tabs { css, open_tab, wait }
-import ../reading { lines_of }
+import ../reading { bank, house_rows, lines_of, open_with }
 
 with test_tabs
 
@@ -30,4 +30,26 @@ test "choosing a house shows its way in, and the water can be watched arriving" 
   expect tab.count(css(".section .wet")) == 0
   wait(3s)
   expect tab.count(css(".section .wet")) == 1 and tab.texts(css(".gap.topped")) == ["A", "B"]
+}
+
+// The bank's crest is 10 m from its lines, so it's at 1 m + 50 cm × 10 / 35. The farm is 26 m
+// behind it, at 1 m − 50 cm × 26 / 51. The beach house is 38 m up a slope that rises 1 m in 80.
+test "the table, the story and the section agree with figures worked out by hand" {
+  tab = open_with(bank())
+  expect house_rows(tab) == ["Beach (reached) 0.48 m 0.48 m Doorstep", "Farm 0.75 m 1.14 m Gap A"]
+  expect tab.has_text(
+    css(".story"),
+    "Farm stands at 0.75 m, but stays dry until the sea reaches 1.14 m",
+  )
+  expect tab.has_text(css(".gap"), "A")
+  expect (tab.attribute(css(".gap"), "transform") else "").ends_with(" 290.0)")
+
+  // The section's scale puts the gap's level at y = 26, and the sea is drawn just short of that.
+  expect tab.attribute(css(".threshold"), "d") == "M0 26H380"
+  sea = (tab.attribute(css(".section .sea"), "y") else "").to_float() else 0.0
+  expect 26.0 < sea < 29.0
+
+  tab.click("Beach")
+  expect tab.has_text(css(".story"), "Beach stands at 0.48 m. No higher ground shelters it")
+  expect tab.count(css(".saddle")) == 0
 }

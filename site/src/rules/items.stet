@@ -1,2 +1,42 @@
-// The things on the sheet that can be picked out, each by its position in the survey's list.
+// The things on the sheet that can be picked out, and finding the one under a pointer.
+import ./nearest { Finder }
+import ./survey { Survey }
+import ./vector { Vector }
+
+// Each is known by its position in the survey's list.
 pub type Item = line(Size) | spot(Size) | house(Size)
+
+// An item, and its nearest point to where someone is pointing.
+pub data Hit { item: Item, at: Vector }
+
+// The nearest item within `radius`. Houses and spots are drawn over the lines, and are smaller
+// targets, so they count as nearer than they are.
+pub fn item_near(survey: Survey, place: Vector, radius: F64) -> Hit? {
+  var best: Hit? = none, least = radius
+  for hit in nearest_points(survey, place) {
+    head_start = match hit.item {
+      :line(_) => 0.0
+      :spot(_) => 0.3
+      :house(_) => 0.6
+    }
+
+    distance = hit.at.distance_to(place) - head_start * radius
+    if distance <= least { (best, least) = (hit, distance) }
+  }
+
+  best
+}
+
+fn nearest_points(survey: Survey, place: Vector) -> List<Hit> {
+  var hits = List<Hit>()
+  for i, line in survey.contours.lines {
+    hits.push(Hit {
+      item: :line(i),
+      at: Finder([line.in_meters()]).nearest_to(place) else continue,
+    })
+  }
+
+  for i, spot in survey.spots { hits.push(Hit { item: :spot(i), at: spot.at.in_meters() }) }
+  for i, house in survey.houses { hits.push(Hit { item: :house(i), at: house.at.in_meters() }) }
+  hits
+}

@@ -1,8 +1,8 @@
 // A contour that's been cut into short pieces, so that it can bend smoothly.
+import math { pi }
 import ./contours { Contour }
 import ./polyline
 import ./vector { Vector }
-import math { pi }
 
 // These are all in meters. A pushed line keeps `clearance` ahead of the one that pushes it, and
 // bends for `shoulder` to each side.
@@ -10,6 +10,10 @@ const spacing = 2.5
 const clearance = 7.0
 const shoulder = 32.0
 const negligible = 0.3
+
+// A corner is sharp if it turns by more than about 20°.
+const sharp_cosine = 0.94
+const softening_passes = 12
 
 pub type Strand { pub readonly points: List<Vector>, along: List<F64>, is_ring: Bool }
 
@@ -110,15 +114,29 @@ pub fn Strand.without_folds(self, heading: Vector, shifts: [F64]) -> List<F64> {
 
 fn carry(edit beads: List<Bead>, from: Size, to: Size) {
   gap = beads[to].ahead - beads[from].ahead
-  slack = 0.7 * gap + 4.0 * (beads[to].aside - beads[from].aside).abs()
-  if gap > 0.0 { beads[to].shift = max(beads[to].shift, beads[from].shift - slack) }
+  if gap <= 0.0 { return }
+  aside = beads[to].aside - beads[from].aside
+  slack = 0.6 * gap + 2.0 * aside * aside / gap
+  beads[to].shift = max(beads[to].shift, beads[from].shift - slack)
 }
 
 pub fn Strand.moved(self, heading: Vector, shifts: [F64]) -> List<Vector> {
   var points = List.filled_by(@points.size, i => @points[i] + heading * shifts[i])
+  for _ in 0..softening_passes { soften(edit points, shifts) }
   if @is_ring { return points }
   for end in [0, points.size - 1] { points[end] = kept_on_edge(@points[end], points[end]) }
   polyline.without_overhang(points)
+}
+
+// Eases the sharp corners in the part of a line that has moved.
+fn soften(edit points: List<Vector>, shifts: [F64]) {
+  for i in 1..points.size - 1 {
+    if shifts[i] < spacing { continue }
+    (before, after) = (points[i] - points[i - 1], points[i + 1] - points[i])
+    if before.dot(after) < sharp_cosine * before.length() * after.length() {
+      points[i] = points[i].toward(points[i - 1].toward(points[i + 1], 0.5), 0.5)
+    }
+  }
 }
 
 // The end of a line slides along its edge of the sheet.

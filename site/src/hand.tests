@@ -1,0 +1,81 @@
+import json
+import test_tabs { css, open_tab }
+import ./reading {
+  bank, click_at, drag, flags, house_rows, lines_of, open_with, saved_survey, start_drag,
+}
+
+with test_tabs
+
+test "Saltby's three flags can be cleared by dragging, which shows a lower gap in the dunes" {
+  tab = open_tab("/")
+  expect tab.has_text(css(".story"), "1.55 m")
+  drag(tab, 162.0, 294.0, 208.0, 294.0)
+  expect flags(tab) == ["2.35", "0.85"]
+  expect tab.has_text(css(".story"), "reaches 1.3")
+  drag(tab, 222.0, 116.0, 222.0, 138.0)
+  drag(tab, 497.0, 208.0, 474.0, 216.0)
+  expect flags(tab).is_empty()
+}
+
+test "the map follows a drag, which is saved as one step when it's let go" {
+  tab = open_with(bank())
+  expect lines_of(tab, ".leader")[0].map(it => (it.x, it.y)) == [(202.0, 310.0), (202.0, 300.0)]
+  start_drag(tab, 202.0, 300.0, 202.0, 305.0)
+  expect flags(tab) == ["1.30"]
+  tab.point_at(css("#map"), 202.0, 320.0)
+  expect flags(tab).is_empty() and saved_survey(tab) == bank()
+  tab.pointer_up()
+  lowest = lines_of(tab, ".selected .line")[0].map(it => it.y).max() else 0.0
+  expect 319.5 < lowest < 320.5
+
+  tab.click("Undo")
+  expect flags(tab) == ["1.30"] and saved_survey(tab) == bank() and tab.is_disabled("Undo")
+  tab.press("ctrl+shift+z")
+  tab.reload()
+  expect flags(tab).is_empty()
+}
+
+test "a line that's dragged at another pushes it, and stops when that has nowhere to go" {
+  tab = open_with(bank())
+  start_drag(tab, 100.0, 300.0, 100.0, 378.0)
+  expect tab.count(css(".held-back")) == 0
+  tab.point_at(css("#map"), 100.0, 399.0)
+  expect tab.count(css(".held-back")) == 1
+  tab.pointer_up()
+  lowest = saved_survey(tab).contours.lines.map(line => line.points.map(it => it.y).max() else 0)
+  expect 3780 < lowest[1] < lowest[0] and lowest[2] == 2800
+}
+
+test "Escape or Undo calls off a drag, and nothing comes of the rest of it" {
+  tab = open_with(bank())
+  start_drag(tab, 202.0, 300.0, 202.0, 320.0)
+  tab.press(each("escape", "ctrl+z"))
+  tab.point_at(css("#map"), 202.0, 330.0)
+  tab.pointer_up()
+  expect flags(tab) == ["1.30"] and tab.is_disabled("Undo") and saved_survey(tab) == bank()
+}
+
+test "an interrupted touch puts the line back" {
+  tab = open_with(bank())
+  tab.finger_down(css("#map"), 202.0, 300.0)
+  tab.finger_move(css("#map"), 202.0, 320.0)
+  expect flags(tab).is_empty()
+  tab.cancel_touch()
+  expect flags(tab) == ["1.30"] and tab.is_disabled("Undo")
+}
+
+test "a click selects a line without changing it" {
+  tab = open_with(bank())
+  click_at(tab, 100.0, 381.0)
+  expect tab.count(css(".shore.selected")) == 1 and tab.is_disabled("Undo")
+}
+
+test "another tab's change ends a drag here, and isn't overwritten" {
+  tab = open_with(bank())
+  start_drag(tab, 202.0, 300.0, 202.0, 320.0)
+  emptied = Survey { ..bank(), houses: [] }
+  tab.store(:local, "survey", json.encode(emptied))
+  tab.point_at(css("#map"), 202.0, 330.0)
+  tab.pointer_up()
+  expect saved_survey(tab) == emptied and house_rows(tab).is_empty() and tab.is_disabled("Undo")
+}

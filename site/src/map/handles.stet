@@ -1,0 +1,47 @@
+// What shows the pointer's work, and what each flagged spot needs.
+import ../desk
+import ../hand
+import ../rules/items { Hit }
+import ../rules/nearest { Finder }
+import ../rules/spots { Spot }
+import ../rules/strand { Strand }
+import ../rules/vector { Vector }
+import ../rules/zones { Border }
+import ./paths
+
+// A line from each flagged spot to the nearest contour that it's on the wrong side of.
+pub view Leaders() {
+  for i, spot in desk.survey.spots key i {
+    if nearest_conflict(spot, desk.outlook.conflicts[i]) is some(place) {
+      <path class="leader" d={paths.line([spot.at.in_meters(), place])}/>
+    }
+  }
+}
+
+fn nearest_conflict(spot: Spot, conflicts: [Border]) -> Vector? {
+  lines = conflicts.map(border => desk.survey.contours.lines[border.line].in_meters())
+  Finder(lines).nearest_to(spot.at.in_meters())
+}
+
+// The point of a line that's held or about to be, with the stretch that will bend.
+pub view Grip() {
+  some(Hit { item: :line(line), at }) = hand.target else return
+  contour = desk.survey.contours.lines.get(line) else return
+
+  <g class="grip" class.held-back={hand.is_held_back}>
+    if not hand.is_dragging {
+      <path class="stretch" d={paths.lines(stretch_around(Strand.of(contour), at))}/>
+    }
+    <g transform={paths.move_to(at)}><circle class="mark" r="4"/></g>
+  </g>
+}
+
+fn stretch_around(strand: Strand, place: Vector) -> List<List<Vector>> {
+  pulls = strand.pulls_around(strand.nearest_to(place), F64(hand.reach))
+  var pieces = List<List<Vector>>()
+  for i in 1..pulls.size {
+    if pulls[i - 1] > 0.0 and pulls[i] > 0.0 { pieces.push(strand.points[i - 1..i + 1]) }
+  }
+
+  pieces
+}
