@@ -1,6 +1,6 @@
 // Dragging a contour. The line bends smoothly round the place where it's held, and pushes along any
 // lines that are in its way. Each result is worked out from the lines as they were when it was
-// grabbed, so dragging back undoes it. This only proposes, and `Contours.of` decides.
+// grabbed, so dragging back undoes it. This only proposes, and `Contours` decides.
 import ./contours { Contour, Contours }
 import ./polyline
 import ./strand { Strand }
@@ -50,7 +50,7 @@ fn Bend.attempt(self, offset: Vector) -> Contours? {
     }
   }
 
-  Contours.of(lines)
+  @original.changed_to(lines)
 }
 
 // How far each point of each line moves. They all move the same way, like beads on parallel wires.

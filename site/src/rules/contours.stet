@@ -73,12 +73,27 @@ pub Contours is Json
 
 pub fn Contours.new() -> Contours { Contours { lines: [] } }
 
-// Every change to the lines is proposed here, so the code that bends or draws them needs no proof.
+// Lines are only proposed, here or to `changed_to`, so the code that shapes them needs no proof.
 pub fn Contours.of(take lines: List<Contour>) -> Contours? {
   claim (result is not none) == are_untangled(old lines)
   claim if result is some(contours) { contours.lines == old lines }
 
   if are_untangled(lines) { Contours { lines } } else { none }
+}
+
+// The same answer as `Contours.of`, but quicker, since it doesn't test again what hasn't changed.
+pub fn Contours.changed_to(self, lines: [Contour]) -> Contours? {
+  claim (result is not none) == are_untangled(lines)
+  claim if result is some(contours) { contours.lines == lines }
+
+  is_kept = List.filled_by(lines.size, i => i < @lines.size and @lines[i] == lines[i])
+  is_untangled = every i in 0..lines.size {
+    (is_kept[i] or lines[i].is_clear_of_itself()) and every j in 0..i {
+      (is_kept[i] and is_kept[j]) or lines[i].is_clear_of(lines[j])
+    }
+  }
+
+  if is_untangled { Contours { lines } } else { none }
 }
 
 // No point of one contour is ever a point of another, whatever their heights.

@@ -3,8 +3,16 @@ import ./vector { Vector }
 
 const run_length = 10
 
+// A segment, whose heading has a length of 1.
+data Piece { from: Vector, heading: Vector, length: F64 }
+
+fn Piece.between(from: Vector, to: Vector) -> Piece {
+  length = from.distance_to(to)
+  Piece { from, heading: if length > 0.0 { (to - from) / length } else { Vector {} }, length }
+}
+
 // A few segments in a row, and a circle that holds them.
-data Run { points: List<Vector>, center: Vector, radius: F64 }
+data Run { pieces: List<Piece>, center: Vector, radius: F64 }
 
 pub type Finder { runs: List<Run> }
 
@@ -15,7 +23,8 @@ pub fn Finder.new(lines: [List<Vector>]) -> Finder {
       points = line[start..min(start + run_length + 1, line.size)]
       center = points[points.size / 2]
       radius = points.map(point => point.distance_to(center)).max() else 0.0
-      runs.push(Run { points, center, radius })
+      pieces = List.filled_by(points.size - 1, i => Piece.between(points[i], points[i + 1]))
+      runs.push(Run { pieces, center, radius })
     }
   }
 
@@ -28,12 +37,19 @@ pub fn Finder.nearest_to(self, place: Vector, guess: Vector? = none) -> Vector? 
   var best = guess else (try @runs.first()).center
   var distance = best.distance_to(place)
   for run in @runs {
-    if run.center.distance_to(place) - run.radius >= distance { continue }
-    for i in 1..run.points.size {
-      (from, to) = (run.points[i - 1], run.points[i])
-      point = from.toward(to, share_nearest(from, to, place))
-      if point.distance_to(place) < distance {
-        (best, distance) = (point, point.distance_to(place))
+    within = distance + run.radius
+    if square(run.center.x - place.x) + square(run.center.y - place.y) >= square(within) {
+      continue
+    }
+
+    for piece in run.pieces {
+      // This runs for every cell of the grid, so it makes no vector until it has found a better
+      // one.
+      (across, down) = (place.x - piece.from.x, place.y - piece.from.y)
+      along = (across * piece.heading.x + down * piece.heading.y).clamp(0.0, piece.length)
+      squared = square(across - piece.heading.x * along) + square(down - piece.heading.y * along)
+      if squared < square(distance) {
+        (best, distance) = (piece.from + piece.heading * along, squared.sqrt())
       }
     }
   }
@@ -41,9 +57,4 @@ pub fn Finder.nearest_to(self, place: Vector, guess: Vector? = none) -> Vector? 
   best
 }
 
-// How far along a segment its nearest point is, from 0 to 1.
-pub fn share_nearest(from: Vector, to: Vector, place: Vector) -> F64 {
-  along = to - from
-  square = along.dot(along)
-  if square == 0.0 { 0.0 } else { ((place - from).dot(along) / square).clamp(0.0, 1.0) }
-}
+fn square(number: F64) -> F64 { number * number }

@@ -1,3 +1,5 @@
+import ./polyline { share_nearest }
+
 test "the nearest point may be between two corners" {
   finder = Finder([[Vector {}, Vector { x: 10.0 }]])
   expect finder.nearest_to(Vector { x: 5.0, y: 3.0 }) == Vector { x: 5.0 }

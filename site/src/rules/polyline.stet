@@ -1,6 +1,5 @@
 // Lines as lists of positions, while they're being shaped. A ring's last point is its first.
 import ./contours { Contour }
-import ./nearest { share_nearest }
 import ./sheet { Height, Point }
 import ./vector { Vector }
 
@@ -68,6 +67,13 @@ pub fn simplified(line: [Vector], within: F64) -> List<Vector> {
 
   if farthest == 0 { return [first, last] }
   simplified(line[..farthest + 1], within) + simplified(line[farthest..], within)[1..]
+}
+
+// How far along a segment its nearest point is, from 0 to 1.
+pub fn share_nearest(from: Vector, to: Vector, place: Vector) -> F64 {
+  along = to - from
+  square = along.dot(along)
+  if square == 0.0 { 0.0 } else { ((place - from).dot(along) / square).clamp(0.0, 1.0) }
 }
 
 // Drops what hangs off the sheet at each end of a line, apart from the last point that does.
