@@ -32,6 +32,7 @@
   user-select: none;
   touch-action: none;
 
+  &.adding { cursor: crosshair }
   &.can-grab { cursor: grab }
   &.dragging { cursor: grabbing }
 
@@ -84,10 +85,12 @@
     &.held-back circle { fill: var(--flag); stroke: #fff }
   }
 
+  .selected .halo { fill: #ff9d1f70; stroke: #fff }
+
   .spot {
-    circle { fill: var(--ink); stroke: var(--paper) }
+    .dot { fill: var(--ink); stroke: var(--paper) }
     .flag { fill: var(--flag); stroke: var(--flag); stroke-width: 1.5px }
-    &.flagged :is(circle, text) { fill: var(--flag); font-weight: 700 }
+    &.flagged :is(.dot, text) { fill: var(--flag); font-weight: 700 }
   }
 
   .house {

@@ -8,6 +8,36 @@
 
 .gap-name { color: light-dark(var(--gap), #d3a5f7); font-weight: 700; white-space: nowrap }
 
+.flagged { color: light-dark(#b9231f, #ff9a92) }
+.agreed { color: light-dark(#1d7040, #7fd8a2) }
+
+/* Its height is the same whatever is selected, so that the table doesn't jump. */
+.inspector {
+  display: grid;
+  align-content: center;
+  gap: 6px;
+  min-height: 112px;
+  padding: 8px 12px;
+  border-radius: 8px;
+  outline: none;
+  background: var(--card);
+  box-shadow: 0 0 0 1px var(--border);
+
+  h2 { display: flex; align-items: center; gap: 6px; margin: 0; font: 700 15px/1.3 var(--font-sans) }
+  p:not(.flagged) { color: var(--muted-foreground) }
+  .fields + p { font-size: 12.5px }
+
+  .fields {
+    display: flex;
+    align-items: end;
+    gap: 8px;
+
+    label { flex: 2; min-width: 0; gap: 2px; font-size: 12.5px }
+    .main { flex: 3.4 }
+    input { width: 100%; min-width: 0 }
+  }
+}
+
 .listing {
   max-height: max(200px, 100dvh - 520px);
   margin: 0;

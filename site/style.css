@@ -48,6 +48,16 @@ main {
   gap: 8px;
 }
 
+.tools {
+  display: flex;
+  flex-wrap: wrap;
+  align-items: center;
+  gap: 6px 20px;
+
+  label { display: flex; align-items: center; gap: 8px; color: var(--muted-foreground) }
+  .reach input { width: 100px }
+}
+
 .tide {
   display: flex;
   align-items: center;

@@ -1,8 +1,10 @@
 import icons { Icon }
 import site
+import widgets/toasts
 import widgets/tooltips
 import ./panel/panel { Panel }
 import ./tide_bar { TideBar }
+import ./tool_bar { ToolBar }
 import ./commands
 import ./desk
 import ./map/map { SurveyMap }
@@ -34,11 +36,13 @@ view Page() {
     </header>
     <main>
       <section class="drawing" aria-label="The survey">
+        <ToolBar/>
         <SurveyMap/>
         <TideBar/>
       </section>
       <Panel/>
     </main>
+    <toasts.ToastList/>
     <tooltips.Tooltips/>
   </div>
 }

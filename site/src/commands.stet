@@ -1,12 +1,17 @@
 // The keyboard's shortcuts.
 import widgets/shortcuts { Command }
 import ./desk
+import ./edits
 import ./hand
 import ./tide
 
-pub type Action = undo | redo | let_go | play
+pub type Action = use(hand.Tool) | remove | undo | redo | let_go | play
 
 pub const all: List<Command<Action>> = [
+  Command { id: :use(:drag), label: "Drag", keys: "d" },
+  Command { id: :use(:spot), label: "Add spots", keys: "s" },
+  Command { id: :use(:house), label: "Add houses", keys: "h" },
+  Command { id: :remove, label: "Remove what's selected", keys: "delete" },
   Command { id: :play, label: "Raise or hold the sea", keys: "p" },
   Command { id: :let_go, label: "Call off a drag, or deselect", keys: "escape" },
   Command { id: :undo, label: "Undo", keys: "mod+z" },
@@ -16,7 +21,9 @@ pub const all: List<Command<Action>> = [
 var listener = shortcuts.Listener()
 
 pub fn hear(event: KeyEvent) {
-  if @listener.press(event, all) is some(action) { run(action) }
+  // A Mac's Delete key is Backspace.
+  key = if event.key == "Backspace" { KeyEvent { ..event, key: "Delete" } } else { event }
+  if @listener.press(key, all) is some(action) { run(action) }
 }
 
 // Each of these first calls off any drag, so none of them acts on a survey that's half changed.
@@ -24,9 +31,11 @@ pub fn run(action: Action) {
   was_dragging = hand.is_dragging
   if action != :play { hand.cancel() }
   match action {
+    :use(tool) => hand.take_up(tool)
+    :remove => if not was_dragging { edits.remove_selected() }
     :undo => if not was_dragging { desk.undo() }
     :redo => if not was_dragging { desk.redo() }
-    :let_go => if not was_dragging { desk.select(none) }
+    :let_go => if not was_dragging { hand.take_up(:drag) }
     :play => tide.start_or_stop()
   }
 }

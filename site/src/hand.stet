@@ -1,29 +1,37 @@
-// What the pointer is doing on the map.
+// What the pointer is doing on the map. A press is a click, unless it moves and becomes a drag.
+import browser
 import ./desk
+import ./edits
 import ./rules/bend { Bend }
+import ./rules/contours { Contours }
+import ./rules/editing
 import ./rules/items { Hit }
-import ./rules/sheet
+import ./rules/sheet { Point }
 import ./rules/survey { Survey }
 import ./rules/vector { Vector }
 
-// These are in pixels. A press is a click until it has moved further than `slop`.
+// These are in pixels. A press is a click until it has moved further than `slop` times its radius.
 const mouse_radius = 9.0
 const finger_radius = 18.0
-const slop = 3.0
+const slop = 0.3
 
-type Work = bending(Bend) | nothing
-
-// A press that hasn't been let go yet.
-data Gesture {
-  pointer: Int,
-  revision: Int,
-  start: Vector,
-  hit: Hit?,
-  work: Work,
-  has_moved: Bool = false,
+pub table Tool | label: Str  | advice: Str {
+  drag         | "Drag"      | ""
+  spot         | "Add spot"  | "Click where you measured, and type the height. With this tool, spots can be dragged too."
+  house        | "Add house" | "Click to put a house on the map, and type its name."
 }
 
-var gesture: Gesture? = none
+// Where a pointer went down, and how near a thing has to be to count as pressed, in meters.
+data Press { pointer: Int, at: Vector, radius: F64 }
+
+type Work = bending(Bend, Hit) | carrying(Hit) | nothing
+
+// A drag is only good for the revision of the survey that it began on.
+data Drag { revision: Int, work: Work }
+
+var pressed: Press? = none
+var drag: Drag? = none
+pub var tool = Tool.drag
 
 // How far a bend spreads along its line, in meters.
 pub var reach = 60
@@ -34,78 +42,115 @@ pub var target: Hit? = none
 // Whether the lines can't go as far as they're being dragged.
 pub var is_held_back = false
 
-pub live is_dragging = @gesture?.has_moved else false
+pub live is_dragging = @drag is not none
 
-fn meters_per_pixel(event: PointerEvent) -> F64 { sheet.width_in_meters / max(event.width, 1.0) }
-
-fn place_of(event: PointerEvent) -> Vector {
-  Vector { x: event.x, y: event.y } * meters_per_pixel(event)
+pub fn take_up(tool: Tool) {
+  @tool = tool
+  desk.select(none)
 }
 
-fn hit_by(event: PointerEvent) -> Hit? {
-  radius = if event.touch { finger_radius } else { mouse_radius }
-  items.item_near(desk.survey, place_of(event), radius * meters_per_pixel(event))
+pub fn set_reach(meters: Int) { @reach = meters }
+
+fn Press.of(event: PointerEvent) -> Press {
+  meters_per_pixel = sheet.width_in_meters / max(event.width, 1.0)
+  Press {
+    pointer: event.id,
+    at: Vector { x: event.x, y: event.y } * meters_per_pixel,
+    radius: meters_per_pixel * if event.touch { finger_radius } else { mouse_radius },
+  }
+}
+
+// A tool that adds things passes over all but its own kind.
+fn hit_by(press: Press) -> Hit? {
+  within_reach = match @tool {
+    :drag => desk.survey
+    :spot => Survey { title: "", contours: Contours(), spots: desk.survey.spots }
+    :house => Survey { title: "", contours: Contours(), houses: desk.survey.houses }
+  }
+
+  items.item_near(within_reach, press.at, press.radius)
 }
 
 pub fn press(event: PointerEvent) {
   if event.button != 0 { return }
 
   // A second finger calls off what the first began.
-  if @gesture is not none { return cancel() }
-  hit = hit_by(event)
-  desk.select(hit?.item)
-  @target = hit
-  @gesture = Gesture {
-    pointer: event.id,
-    revision: desk.revision,
-    start: place_of(event),
-    hit,
-    work: work_on(hit),
-  }
-}
+  if @pressed is not none { return cancel() }
 
-fn work_on(hit: Hit?) -> Work {
-  match hit {
-    some(Hit { item: :line(line), at }) =>
-      :bending(Bend.grab(desk.survey.contours, line, at, F64(@reach)))
-    else => :nothing
-  }
+  // A finger doesn't take the focus from a field, whose entry would be lost with the selection.
+  if document.active_element?.as<HTMLElement>() is some(focused) { focused.blur() }
+  @pressed = Press.of(event)
 }
 
 pub fn move(event: PointerEvent) {
-  held = @gesture else {
-    @target = hit_by(event)
+  now = Press.of(event)
+  start = @pressed else {
+    @target = hit_by(now)
     return
   }
 
-  if held.pointer != event.id { return }
-  if held.revision != desk.revision { return cancel() }
-  offset = place_of(event) - held.start
-  if not held.has_moved and offset.length() < slop * meters_per_pixel(event) { return }
-  if edit @gesture is some(it) { it.has_moved = true }
-  if held.work is :bending(bend) and held.hit is some(hit) {
-    pulled = bend.pull(offset)
-    desk.preview(Survey { ..desk.survey, contours: pulled.contours })
-    @is_held_back = pulled.offset != offset
-    @target = Hit { ..hit, at: hit.at + pulled.offset }
+  if start.pointer != now.pointer { return }
+  if @drag is none and now.at.distance_to(start.at) > slop * start.radius { take_hold(start) }
+  under_way = @drag else return
+  if under_way.revision != desk.revision { return cancel() }
+  follow(under_way.work, now.at - start.at)
+}
+
+fn take_hold(press: Press) {
+  hit = hit_by(press)
+  if hit is some(found) { desk.select(found.item) }
+  @drag = Drag { revision: desk.revision, work: hit.map(found => work_on(found)) else :nothing }
+}
+
+fn work_on(hit: Hit) -> Work {
+  match hit.item {
+    :line(line) => :bending(Bend.grab(desk.survey.contours, line, hit.at, F64(@reach)), hit)
+
+    // A measurement shouldn't be moved by a slip, while reaching for the line beside it.
+    :spot(_) if @tool == :drag => :nothing
+    else => :carrying(hit)
+  }
+}
+
+fn follow(work: Work, offset: Vector) {
+  match work {
+    :bending(bend, hit) => {
+      pulled = bend.pull(offset)
+      desk.preview(Survey { ..desk.survey, contours: pulled.contours })
+      @is_held_back = pulled.offset != offset
+      @target = Hit { ..hit, at: hit.at + pulled.offset }
+    }
+    :carrying(hit) =>
+      desk.preview(editing.with_place(desk.survey, hit.item, Point.near(hit.at + offset)))
+    :nothing => {}
   }
 }
 
 pub fn lift(event: PointerEvent) {
-  held = @gesture else return
-  if held.pointer != event.id { return }
-  desk.commit(desk.survey)
+  start = @pressed else return
+  if start.pointer != event.id { return }
+  if @is_dragging { desk.commit(desk.survey) } else { click(start) }
   cancel()
+}
+
+fn click(press: Press) {
+  if hit_by(press) is some(hit) { return desk.select(hit.item) }
+  match @tool {
+    :drag => desk.select(none)
+    :spot => edits.add_spot(Point.near(press.at))
+    :house => edits.add_house(Point.near(press.at))
+  }
 }
 
 // Puts back whatever is being dragged.
 pub fn cancel() {
   desk.drop_preview()
-  @gesture = none
+  @pressed = none
+  @drag = none
   @target = none
   @is_held_back = false
 }
 
 pub fn leave() {
-  if @gesture is none { @target = none }
+  if @pressed is none { @target = none }
 }

@@ -1,5 +1,6 @@
 // How heights and positions are written for people.
 import ./rules/sheet { Height }
+import ./rules/zones { Border }
 
 // A height in meters, to the centimeter, as in "1.50".
 pub fn figure(height: Int) -> Text {
@@ -16,6 +17,14 @@ pub fn round_meters(height: Height) -> Text {
 
 expect [0, 5, -35, 1050].map(it => meters(it)) == ["0.00 m", "0.05 m", "−0.35 m", "10.50 m"]
 expect [0, 150, -125, 1000].map(it => round_meters(it)) == ["0 m", "1.5 m", "−1.25 m", "10 m"]
+
+// Why a spot is flagged.
+pub fn conflict(border: Border) -> Text {
+  match border.side {
+    :uphill => "too low to be uphill of the {round_meters(border.height)} line"
+    :downhill => "too high to be downhill of the {round_meters(border.height)} line"
+  }
+}
 
 // Gaps are lettered from A, and after Z from A2.
 pub fn gap_letter(position: Size) -> Text {

@@ -17,6 +17,7 @@ pub view SurveyMap() {
       viewBox="0 0 {sheet.width_in_meters} {sheet.depth_in_meters}"
       role="img"
       aria-label="Map"
+      class.adding={hand.tool != :drag}
       class.can-grab={hand.target is not none}
       class.dragging={hand.is_dragging}
       on.pointerdown={hand.press(event)}

@@ -44,7 +44,7 @@ pub view HouseTable() {
   <data_table.Table
     table={@table}
     label="Houses"
-    empty="There are no houses yet. Choose House above the map, and click to add one."
+    empty="There are no houses yet. Choose Add house above the map, and click to add one."
     cards={false}
     class="listing houses"
   >

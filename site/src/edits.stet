@@ -1,0 +1,59 @@
+// Adding, changing and removing things. Each is one step that can be undone.
+import browser
+import widgets/toasts
+import ./desk
+import ./rules/editing
+import ./rules/grid
+import ./rules/items { Item }
+import ./rules/sheet { Point }
+import ./entries
+import ./rules/spots { Spot }
+import ./rules/survey { House, Survey }
+
+// A new spot starts at the ground's height, until the measured one is typed.
+pub fn add_spot(point: Point) {
+  at = point.moved_inside()
+  spot = Spot { at, height: desk.outlook.flood.ground[grid.cell_at(at)] }
+  desk.commit(Survey { ..desk.survey, spots: desk.survey.spots + [spot] })
+  begin_editing(:spot(desk.survey.spots.size - 1))
+}
+
+pub fn add_house(point: Point) {
+  house = House { name: editing.next_house_name(desk.survey), at: point.moved_inside() }
+  desk.commit(Survey { ..desk.survey, houses: desk.survey.houses + [house] })
+  begin_editing(:house(desk.survey.houses.size - 1))
+}
+
+// Selects an item, and readies its main field to be typed over.
+action begin_editing(item: Item) {
+  restart if running
+
+  desk.select(item)
+  await next_draw()
+  field = document.get_element_by_id("main-field")?.as<HTMLInputElement>() else return
+  field.focus(prevent_scroll: true)
+  field.select()
+}
+
+pub fn set_height(item: Item, typed: Str) {
+  height = entries.read_height(typed) else return toasts.show(entries.height_advice, kind: :warning)
+  desk.commit(editing.with_height(desk.survey, item, height))
+}
+
+pub fn set_place(item: Item, east: Str, north: Str) {
+  point =
+    entries.read_place(east, north) else return toasts.show(entries.place_advice, kind: :warning)
+  desk.commit(editing.with_place(desk.survey, item, point))
+}
+
+// A blank name is turned down.
+pub fn rename_house(house: Size, name: Str) {
+  if name.is_blank() { return }
+  var changed = copy desk.survey
+  changed.houses[house].name = name.trim()
+  desk.commit(changed)
+}
+
+pub fn remove_selected() {
+  if desk.selected is some(item) { desk.commit(editing.without(desk.survey, item)) }
+}

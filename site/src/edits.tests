@@ -1,0 +1,101 @@
+import test_tabs { css }
+import ./reading { bank, click_at, drag, flags, house_rows, open_with, saved_survey }
+import ./rules/shapes { at }
+
+with test_tabs
+
+test "a new spot takes its typed height, and one on the bank makes a lower gap" {
+  tab = open_with(bank())
+  tab.click("Add spot")
+  click_at(tab, 102.0, 290.0)
+  expect tab.value("Spot height (m)") == "1.14" and tab.is_focused("Spot height (m)")
+  tab.type("Spot height (m)", "0.99")
+  tab.press("enter")
+  expect flags(tab) == ["1.30", "0.99"]
+  expect tab.has_text(css(".inspector"), "too low to be uphill of the 1 m line")
+  expect house_rows(tab)[1] == "Farm 0.75 m 1.14 m Gap A"
+
+  // A cell 4 m from the spot and 6 m from a line would be at 1.097 m, and is pulled 36/52 of the
+  // way to the spot's height.
+  tab.type("Spot height (m)", "1")
+  tab.press("enter")
+  expect flags(tab) == ["1.30"] and house_rows(tab)[1] == "Farm (reached) 0.75 m 1.03 m Gap A"
+  expect tab.attribute(css(".gap"), "transform") == "translate(102.0 282.0)"
+}
+
+test "a height that's out of range or isn't a number changes nothing" {
+  tab = open_with(bank())
+  click_at(tab, 202.0, 310.0)
+  expect tab.has_text(css(".inspector"), "too high to be downhill of the 1 m line")
+  tab.type("Spot height (m)", each("51", "high", ""))
+  tab.press("enter")
+  expect tab.is_visible("Give a height from -5 to 50 m.") and tab.value("Spot height (m)") == "1.30"
+  expect saved_survey(tab) == bank()
+}
+
+test "what's half typed goes to its own item when another is pressed" {
+  tab = open_with(bank())
+  click_at(tab, 202.0, 310.0)
+  tab.type("Spot height (m)", "0.9")
+  if each(true, false) {
+    click_at(tab, 50.0, 380.0)
+  } else {
+    tab.finger_down(css("#map"), 50.0, 380.0)
+    tab.finger_up()
+  }
+
+  expect saved_survey(tab).spots[0].height == 90 and tab.value("Contour height (m)") == "0.00"
+}
+
+test "a spot is dragged only with its own tool, and can be placed by its figures" {
+  tab = open_with(bank())
+  drag(tab, 202.0, 310.0, 202.0, 290.0)
+  expect saved_survey(tab) == bank()
+  tab.click("Add spot")
+  drag(tab, 202.0, 310.0, 202.0, 290.0)
+  expect flags(tab).is_empty() and saved_survey(tab).spots.size == 1
+  tab.type("East (m)", "40")
+  tab.type("North (m)", "30")
+  tab.press("enter")
+  expect saved_survey(tab).spots[0].at == at(40, 370)
+}
+
+test "a house is added, named, moved and removed" {
+  tab = open_with(bank())
+  tab.click("Add house")
+  click_at(tab, 402.0, 362.0)
+  expect house_rows(tab)[0] == "House 1 (reached) 0.23 m 0.23 m Doorstep"
+  tab.type("Name", " Shed ")
+  tab.press("enter")
+  tab.type("Name", " ")
+  tab.press("enter")
+  expect tab.value("Name") == "Shed"
+  drag(tab, 402.0, 362.0, 102.0, 254.0)
+  expect house_rows(tab)[2] == "Shed 0.75 m 1.14 m Gap A"
+  tab.press("delete")
+  expect saved_survey(tab) == bank()
+  tab.press("delete")
+  expect saved_survey(tab) == bank()
+}
+
+test "a line's height can be changed, and without the bank's back the land keeps rising" {
+  tab = open_with(bank())
+  click_at(tab, 50.0, 380.0)
+  tab.type("Contour height (m)", "-1")
+  tab.press("enter")
+  expect house_rows(tab)[0] == "Beach (reached) −0.05 m −0.05 m Doorstep"
+
+  // The farm is then 46 m beyond the last line, at 1 m + 50 cm × 46 / 71.
+  click_at(tab, 50.0, 280.0)
+  tab.click("Remove this contour")
+  expect house_rows(tab)[1] == "Farm 1.32 m 1.32 m Doorstep" and tab.count(css(".gap")) == 0
+}
+
+test "keys that are typed in a field aren't taken for shortcuts" {
+  tab = open_with(bank())
+  click_at(tab, 502.0, 254.0)
+  tab.type("Name", "shed")
+  tab.press("backspace")
+  tab.press("enter")
+  expect saved_survey(tab).houses.map(it => it.name) == ["she", "Beach"]
+}

@@ -1,0 +1,131 @@
+// The fields of whatever is selected, or else a word on what to do next.
+import icons { Icon }
+import ../commands
+import ../desk
+import ../edits
+import ../entries
+import ../hand
+import ../rules/items { Item }
+import ../rules/sheet { Height, Point }
+import ../words
+
+pub view Inspector() {
+  <section class="inspector" aria-label="Selection" tabindex="-1">
+    match desk.selected {
+      some(:line(line)) => <LineFields key={line} line={line}/>
+      some(:spot(spot)) => <SpotFields key={spot} position={spot}/>
+      some(:house(house)) => <HouseFields key={house} position={house}/>
+      none => <Advice/>
+    }
+  </section>
+}
+
+view Advice() {
+  live flags = desk.outlook.flag_count()
+
+  if hand.tool != :drag {
+    <p>{hand.tool.advice}</p>
+  } else if @flags > 0 {
+    <h2 class="flagged">
+      <Icon name={icons.flag}/>
+      "{@flags.with_noun("spot is", "spots are")} on the wrong side of a contour"
+    </h2>
+    <p>
+      "Drag a line past each red flag to agree with the measured height, and watch what that does to the houses."
+    </p>
+  } else if desk.survey.spots.is_empty() {
+    <h2>"Start your survey"</h2>
+    <p>
+      "Add measured spots and houses with the tools above the map, and draw contours among them."
+    </p>
+  } else {
+    <h2 class="agreed"><Icon name={icons.circle_check}/>"The contours agree with every spot"</h2>
+    <p>"Raise the sea to see where it gets in, or drag a line to close a gap."</p>
+  }
+}
+
+view LineFields(line: Size) {
+  contour = desk.survey.contours.lines.get(line) else return
+
+  <div class="fields">
+    <HeightField label="Contour height (m)" item={:line(line)} height={contour.height}/>
+    <RemoveButton noun="contour"/>
+  </div>
+  <p>
+    if desk.outlook.zones.falls_beyond(line) {
+      "The ground falls away on the side with the ticks."
+    } else {
+      "The ground rises on the side away from the sea."
+    }
+  </p>
+}
+
+view SpotFields(position: Size) {
+  spot = desk.survey.spots.get(position) else return
+
+  <div class="fields">
+    <HeightField label="Spot height (m)" item={:spot(position)} height={spot.height}/>
+    <PlaceFields item={:spot(position)} at={spot.at}/>
+    <RemoveButton noun="spot"/>
+  </div>
+  if desk.outlook.conflicts[position].first() is some(border) {
+    <p class="flagged">"It's {words.conflict(border)}, so the ground leaves it out."</p>
+  } else {
+    <p>"It agrees with the contours, and helps to shape the ground."</p>
+  }
+}
+
+view HouseFields(position: Size) {
+  house = desk.survey.houses.get(position) else return
+
+  <div class="fields">
+    <label class="main">
+      "Name"
+      <input
+        id="main-field"
+        maxlength="40"
+        value={house.name}
+        on.change={edits.rename_house(position, value)}
+      />
+    </label>
+    <PlaceFields item={:house(position)} at={house.at}/>
+    <RemoveButton noun="house"/>
+  </div>
+  <p>"Drag it on the map to try another site."</p>
+}
+
+view HeightField(label: Str, item: Item, height: Height) {
+  <label class="main">
+    {label}
+    <input
+      id="main-field"
+      value={entries.height(height)}
+      on.change={edits.set_height(item, value)}
+    />
+  </label>
+}
+
+view PlaceFields(item: Item, at: Point) {
+  live east = entries.east(at)
+  live north = entries.north(at)
+
+  <label>
+    "East (m)"
+    <input inputmode="decimal" value={@east} on.change={edits.set_place(item, value, @north)}/>
+  </label>
+  <label>
+    "North (m)"
+    <input inputmode="decimal" value={@north} on.change={edits.set_place(item, @east, value)}/>
+  </label>
+}
+
+view RemoveButton(noun: Str) {
+  <button
+    class="ghost icon"
+    aria-label="Remove this {noun}"
+    data-tip="Remove this {noun}"
+    on.click={commands.run(:remove)}
+  >
+    <Icon name={icons.trash_2}/>
+  </button>
+}

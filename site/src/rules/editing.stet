@@ -1,0 +1,54 @@
+// Changes to one item of a survey.
+import ./items { Item }
+import ./sheet { Height, Point }
+import ./survey { Survey }
+
+pub fn without(survey: Survey, item: Item) -> Survey {
+  var changed = survey
+  match item {
+    :spot(i) => changed.spots.remove(i)
+    :house(i) => changed.houses.remove(i)
+    :line(i) => {
+      lines = survey.contours.lines
+      changed.contours = survey.contours.changed_to(lines[..i] + lines[i + 1..])
+        else panic("taking a line away can't make others cross")
+    }
+  }
+
+  changed
+}
+
+// A house stands on the ground, and has no height of its own.
+pub fn with_height(survey: Survey, item: Item, height: Height) -> Survey {
+  var changed = survey
+  match item {
+    :spot(i) => changed.spots[i].height = height
+    :house(_) => {}
+    :line(i) => {
+      var lines = survey.contours.lines
+      lines[i].height = height
+      changed.contours = survey.contours.changed_to(lines) else panic("no line has moved")
+    }
+  }
+
+  changed
+}
+
+// A line is moved by bending it, and not here.
+pub fn with_place(survey: Survey, item: Item, point: Point) -> Survey {
+  var changed = survey
+  match item {
+    :spot(i) => changed.spots[i].at = point.moved_inside()
+    :house(i) => changed.houses[i].at = point.moved_inside()
+    :line(_) => {}
+  }
+
+  changed
+}
+
+// The first name such as "House 3" that isn't taken.
+pub fn next_house_name(survey: Survey) -> Text {
+  var number = 1
+  while survey.houses.any(house => house.name == "House {number}") { number += 1 }
+  "House {number}"
+}

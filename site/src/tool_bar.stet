@@ -1,0 +1,33 @@
+// The tools, above the map.
+import icons { Icon }
+import ./commands
+import ./hand { Tool }
+
+pub view ToolBar() {
+  <div class="tools">
+    <div class="segmented" role="group" aria-label="Tool">
+      <ToolButton tool={:drag}><Icon name={icons.hand}/></ToolButton>
+      <ToolButton tool={:spot}><Icon name={icons.crosshair}/></ToolButton>
+      <ToolButton tool={:house}><Icon name={icons.house}/></ToolButton>
+    </div>
+    <label class="reach" data-tip="How much of a line bends when you drag it">
+      "Bend"
+      <input
+        type="range"
+        aria-label="Length of a bend"
+        min="20"
+        max="160"
+        step="10"
+        value={hand.reach}
+        on.input={hand.set_reach(value)}
+      />
+    </label>
+  </div>
+}
+
+view ToolButton(tool: Tool, children: view()) {
+  <button aria-pressed={hand.tool == tool} on.click={commands.run(:use(tool))}>
+    children()
+    {tool.label}
+  </button>
+}
