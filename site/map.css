@@ -79,6 +79,8 @@
 
   .leader { stroke: var(--flag); stroke-width: 1.5px; stroke-dasharray: 3 3 }
 
+  .stroke { stroke: #5a2a06; stroke-width: 2.5px; stroke-dasharray: 6 5 }
+
   .grip {
     .stretch { stroke: #ff9d1f; stroke-width: 7px; opacity: 0.55 }
     circle { fill: #fff; stroke: #5a2a06; stroke-width: 2px }

@@ -9,6 +9,7 @@ pub type Action = use(hand.Tool) | remove | undo | redo | let_go | play
 
 pub const all: List<Command<Action>> = [
   Command { id: :use(:drag), label: "Drag", keys: "d" },
+  Command { id: :use(:contour), label: "Draw contours", keys: "c" },
   Command { id: :use(:spot), label: "Add spots", keys: "s" },
   Command { id: :use(:house), label: "Add houses", keys: "h" },
   Command { id: :remove, label: "Remove what's selected", keys: "delete" },

@@ -1,6 +1,8 @@
 // Adding, changing and removing things. Each is one step that can be undone.
 import browser
 import widgets/toasts
+import ./rules/sketch
+import ./rules/vector { Vector }
 import ./desk
 import ./rules/editing
 import ./rules/grid
@@ -22,6 +24,15 @@ pub fn add_house(point: Point) {
   house = House { name: editing.next_house_name(desk.survey), at: point.moved_inside() }
   desk.commit(Survey { ..desk.survey, houses: desk.survey.houses + [house] })
   begin_editing(:house(desk.survey.houses.size - 1))
+}
+
+pub fn add_contour(stroke: [Vector]) {
+  contours = sketch.add(desk.survey.contours, stroke) catch refusal {
+    return toasts.show(refusal.advice, kind: :warning)
+  }
+
+  desk.commit(Survey { ..desk.survey, contours })
+  begin_editing(:line(contours.lines.size - 1))
 }
 
 // Selects an item, and readies its main field to be typed over.

@@ -1,5 +1,5 @@
-import test_tabs { css }
-import ./reading { bank, click_at, drag, flags, house_rows, open_with, saved_survey }
+import test_tabs { BrowserTab, css }
+import ./reading { bank, click_at, drag, flags, house_rows, lines_of, open_with, saved_survey }
 import ./rules/shapes { at }
 
 with test_tabs
@@ -98,4 +98,32 @@ test "keys that are typed in a field aren't taken for shortcuts" {
   tab.press("backspace")
   tab.press("enter")
   expect saved_survey(tab).houses.map(it => it.name) == ["she", "Beach"]
+}
+
+fn draw(tab: BrowserTab, corners: [(F64, F64)]) {
+  tab.click("Draw contour")
+  tab.point_at(css("#map"), corners[0].0, corners[0].1)
+  tab.pointer_down()
+  for (x, y) in corners[1..] { tab.point_at(css("#map"), x, y) }
+  expect lines_of(tab, ".stroke")[0].size == corners.size
+  tab.pointer_up()
+  expect tab.count(css(".stroke")) == 0
+}
+
+// The house is in the middle of a mound about 40 m across, so it's a fifth of a meter above its
+// rim.
+test "a ring that's drawn round a house lifts it" {
+  tab = open_with(bank())
+  draw(tab, [(382.0, 322.0), (422.0, 322.0), (422.0, 362.0), (382.0, 362.0), (382.0, 324.0)])
+  expect tab.value("Contour height (m)") == "1.00" and tab.is_focused("Contour height (m)")
+  tab.type("Contour height (m)", "2")
+  tab.press("enter")
+  expect house_rows(tab)[1] == "Beach 2.22 m 2.22 m Doorstep"
+}
+
+test "a drawn line that crosses another is refused, with the reason" {
+  tab = open_with(bank())
+  draw(tab, [(5.0, 340.0), (300.0, 290.0), (595.0, 340.0)])
+  expect tab.is_visible("Contours can't cross or touch, so that line wasn't added.")
+  expect saved_survey(tab) == bank()
 }

@@ -17,6 +17,7 @@ const slop = 0.3
 
 pub table Tool | label: Str  | advice: Str {
   drag         | "Drag"      | ""
+  contour | "Draw contour" | "Draw a loop, or a line from edge to edge, and type its height. A loop that's no higher than the line around it makes a hollow."
   spot         | "Add spot"  | "Click where you measured, and type the height. With this tool, spots can be dragged too."
   house        | "Add house" | "Click to put a house on the map, and type its name."
 }
@@ -24,7 +25,7 @@ pub table Tool | label: Str  | advice: Str {
 // Where a pointer went down, and how near a thing has to be to count as pressed, in meters.
 data Press { pointer: Int, at: Vector, radius: F64 }
 
-type Work = bending(Bend, Hit) | carrying(Hit) | nothing
+type Work = bending(Bend, Hit) | carrying(Hit) | sketching | nothing
 
 // A drag is only good for the revision of the survey that it began on.
 data Drag { revision: Int, work: Work }
@@ -41,6 +42,9 @@ pub var target: Hit? = none
 
 // Whether the lines can't go as far as they're being dragged.
 pub var is_held_back = false
+
+// The contour that's being drawn.
+pub var stroke = List<Vector>()
 
 pub live is_dragging = @drag is not none
 
@@ -64,6 +68,7 @@ fn Press.of(event: PointerEvent) -> Press {
 fn hit_by(press: Press) -> Hit? {
   within_reach = match @tool {
     :drag => desk.survey
+    :contour => return none
     :spot => Survey { title: "", contours: Contours(), spots: desk.survey.spots }
     :house => Survey { title: "", contours: Contours(), houses: desk.survey.houses }
   }
@@ -93,16 +98,18 @@ pub fn move(event: PointerEvent) {
   if @drag is none and now.at.distance_to(start.at) > slop * start.radius { take_hold(start) }
   under_way = @drag else return
   if under_way.revision != desk.revision { return cancel() }
-  follow(under_way.work, now.at - start.at)
+  follow(under_way.work, start.at, now.at)
 }
 
 fn take_hold(press: Press) {
   hit = hit_by(press)
   if hit is some(found) { desk.select(found.item) }
-  @drag = Drag { revision: desk.revision, work: hit.map(found => work_on(found)) else :nothing }
+  @drag = Drag { revision: desk.revision, work: work_on(hit) }
 }
 
-fn work_on(hit: Hit) -> Work {
+fn work_on(found: Hit?) -> Work {
+  if @tool == :contour { return :sketching }
+  hit = found else return :nothing
   match hit.item {
     :line(line) => :bending(Bend.grab(desk.survey.contours, line, hit.at, F64(@reach)), hit)
 
@@ -112,7 +119,8 @@ fn work_on(hit: Hit) -> Work {
   }
 }
 
-fn follow(work: Work, offset: Vector) {
+fn follow(work: Work, from: Vector, to: Vector) {
+  offset = to - from
   match work {
     :bending(bend, hit) => {
       pulled = bend.pull(offset)
@@ -122,6 +130,7 @@ fn follow(work: Work, offset: Vector) {
     }
     :carrying(hit) =>
       desk.preview(editing.with_place(desk.survey, hit.item, Point.near(hit.at + offset)))
+    :sketching => @stroke = if @stroke.is_empty() { [from, to] } else { @stroke + [to] }
     :nothing => {}
   }
 }
@@ -129,14 +138,19 @@ fn follow(work: Work, offset: Vector) {
 pub fn lift(event: PointerEvent) {
   start = @pressed else return
   if start.pointer != event.id { return }
-  if @is_dragging { desk.commit(desk.survey) } else { click(start) }
+  match @drag?.work {
+    none => click(start)
+    some(:sketching) => edits.add_contour(@stroke)
+    else => desk.commit(desk.survey)
+  }
+
   cancel()
 }
 
 fn click(press: Press) {
   if hit_by(press) is some(hit) { return desk.select(hit.item) }
   match @tool {
-    :drag => desk.select(none)
+    :drag | :contour => desk.select(none)
     :spot => edits.add_spot(Point.near(press.at))
     :house => edits.add_house(Point.near(press.at))
   }
@@ -147,6 +161,7 @@ pub fn cancel() {
   desk.drop_preview()
   @pressed = none
   @drag = none
+  @stroke.clear()
   @target = none
   @is_held_back = false
 }

@@ -23,6 +23,10 @@ fn nearest_conflict(spot: Spot, conflicts: [Border]) -> Vector? {
   Finder(lines).nearest_to(spot.at.in_meters())
 }
 
+pub view Stroke() {
+  if not hand.stroke.is_empty() { <path class="stroke" d={paths.line(hand.stroke)}/> }
+}
+
 // The point of a line that's held or about to be, with the stretch that will bend.
 pub view Grip() {
   some(Hit { item: :line(line), at }) = hand.target else return

@@ -19,7 +19,7 @@ pub view SurveyMap() {
       aria-label="Map"
       class.adding={hand.tool != :drag}
       class.can-grab={hand.target is not none}
-      class.dragging={hand.is_dragging}
+      class.dragging={hand.is_dragging and hand.tool != :contour}
       on.pointerdown={hand.press(event)}
       on.pointermove={hand.move(event)}
       on.pointerup={hand.lift(event)}
@@ -35,6 +35,7 @@ pub view SurveyMap() {
       <ways.Gaps/>
       <marks.Houses/>
       <handles.Grip/>
+      <handles.Stroke/>
     </svg>
   </div>
 }

@@ -1,0 +1,54 @@
+import math { tau }
+import ./shapes { across, box, untangled }
+
+fn coast() -> Contours {
+  untangled([across(0, 350), across(100, 250), box(100, 400, 50, 550, 200)])
+}
+
+// A circle of 30 m, which spirals out a little as a hand does.
+fn circle(x: F64, y: F64, turns: F64) -> List<Vector> {
+  List.filled_by(60, i => {
+    angle = tau * turns * F64(i) / 59.0
+    Vector { x, y } + Vector { x: angle.cos(), y: angle.sin() } * (30.0 + angle / 4.0)
+  })
+}
+
+fn straight(y: F64, to_x: F64) -> List<Vector> { [Vector { x: 8.0, y }, Vector { x: to_x, y }] }
+fn added(stroke: [Vector]) -> Contour { add(coast(), stroke).lines[3] }
+
+test "a loop becomes a ring, whether it stops short or overshoots" {
+  ring = added(circle(200.0, 100.0, each(0.85, 1.0, 1.2)))
+  expect ring.is_ring()
+  expect ring.in_meters().all(it => 25.0 < it.distance_to(Vector { x: 200.0, y: 100.0 }) < 33.0)
+}
+
+test "a stroke between two edges is carried out to them" {
+  line = added(straight(300.0, each(590.0, 700.0)))
+  expect line.points.map(it => (it.x, it.y)) == [(0, 3000), (3000, 3000), (6000, 3000)]
+}
+
+test "a new line's height suits where it is" {
+  expect added(circle(200.0, 100.0, 1.0)).height == 200
+  expect added(circle(200.0, 300.0, 1.0)).height == 100
+  expect added(circle(470.0, 120.0, 1.0)).height == 0
+  expect added(straight(300.0, 590.0)).height == 50
+}
+
+test "a stroke that's unfinished, or crosses a line, is refused" {
+  expect add(coast(), straight(300.0, 300.0)) fails Refusal.unfinished
+  expect add(coast(), straight(300.0, 12.0)) fails Refusal.unfinished
+  expect add(coast(), straight(5.0, 300.0)) fails Refusal.unfinished
+  expect add(coast(), circle(200.0, 100.0, 0.5)) fails Refusal.unfinished
+  expect add(coast(), circle(200.0, 250.0, 1.0)) fails Refusal.crossing
+}
+
+type Coordinate = Int where -100 <= it <= 700
+
+test "any scribble is either refused or added, with no panic" (
+  points: [(Coordinate, Coordinate); 4],
+  count: u8,
+) {
+  stroke = points[..Int(count) % 5].map(((x, y)) => Vector { x: F64(x), y: F64(y) })
+  contours = add(coast(), stroke) catch _ { return }
+  expect contours.lines[..3] == coast().lines and Zones.of(contours).all.size == 5
+}
