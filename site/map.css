@@ -25,6 +25,70 @@
   height: auto;
 }
 
+#terrain.blocky { image-rendering: pixelated }
+
+.scale-bar, .readout {
+  position: absolute;
+  bottom: 8px;
+  font-size: 12px;
+  pointer-events: none;
+}
+
+.scale-bar {
+  left: 10px;
+  border-bottom: 2px solid;
+  color: #0b2c40;
+  font-weight: 600;
+  text-align: center;
+  white-space: nowrap;
+}
+
+.readout {
+  left: 50%;
+  margin: 0;
+  padding: 2px 10px;
+  translate: -50%;
+  border-radius: 1em;
+  background: #fbf7e8e6;
+  color: var(--ink);
+  font-variant-numeric: tabular-nums;
+  white-space: nowrap;
+
+  span { opacity: 0.75 }
+}
+
+.key {
+  display: flex;
+  flex-wrap: wrap;
+  gap: 4px 18px;
+  margin: 0;
+  padding: 0;
+  color: var(--muted-foreground);
+  font-size: 12.5px;
+
+  li { display: flex; align-items: center; gap: 6px; margin: 0 }
+  .swatch { width: 22px; height: 14px; border-radius: 3px; background: #d5e3b8 }
+  .flooded { background: #5fa9d0 }
+  .hatched { background: repeating-linear-gradient(135deg, #14587f66 0 1px, #0000 1px 4px) #c4d8ac }
+  .dotted { background: radial-gradient(circle, var(--gap) 1.5px, #0000 2px) 1px 50% / 7px 7px repeat-x var(--paper) }
+
+  .ticked {
+    background:
+      linear-gradient(var(--contour) 0 0) 0 4px / 100% 1.5px no-repeat,
+      repeating-linear-gradient(90deg, #0000 0 3px, var(--contour) 3px 4px, #0000 4px 7px) 0 4px / 100% 6px no-repeat #d5e3b8;
+  }
+
+  .pin {
+    width: 16px;
+    height: 16px;
+    border-radius: 50%;
+    background: var(--gap);
+    color: #fff;
+    font: 700 10px/16px var(--font-sans);
+    text-align: center;
+  }
+}
+
 #map {
   fill: none;
   stroke-linecap: round;
@@ -37,6 +101,8 @@
   &.dragging { cursor: grabbing }
 
   * { vector-effect: non-scaling-stroke }
+  .mark { scale: calc(var(--mark-size, 1) / var(--zoom)) }
+  .grid { stroke: #2f2a2224; stroke-width: 0.6px }
 
   text {
     fill: var(--ink);

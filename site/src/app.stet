@@ -2,6 +2,7 @@ import icons { Icon }
 import site
 import widgets/toasts
 import widgets/tooltips
+import ./map/margins
 import ./panel/panel { Panel }
 import ./tide_bar { TideBar }
 import ./tool_bar { ToolBar }
@@ -39,6 +40,7 @@ view Page() {
         <ToolBar/>
         <SurveyMap/>
         <TideBar/>
+        <margins.Key/>
       </section>
       <Panel/>
     </main>

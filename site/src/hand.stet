@@ -1,11 +1,12 @@
 // What the pointer is doing on the map. A press is a click, unless it moves and becomes a drag.
 import browser
+import ./viewport
 import ./desk
 import ./edits
 import ./rules/bend { Bend }
 import ./rules/contours { Contours }
 import ./rules/editing
-import ./rules/items { Hit }
+import ./rules/items { Hit, Item }
 import ./rules/sheet { Point }
 import ./rules/survey { Survey }
 import ./rules/vector { Vector }
@@ -15,11 +16,11 @@ const mouse_radius = 9.0
 const finger_radius = 18.0
 const slop = 0.3
 
-pub table Tool | label: Str  | advice: Str {
-  drag         | "Drag"      | ""
-  contour | "Draw contour" | "Draw a loop, or a line from edge to edge, and type its height. A loop that's no higher than the line around it makes a hollow."
-  spot         | "Add spot"  | "Click where you measured, and type the height. With this tool, spots can be dragged too."
-  house        | "Add house" | "Click to put a house on the map, and type its name."
+pub table Tool | label: Str     | advice: Str {
+  drag         | "Drag"         | ""
+  contour      | "Draw contour" | "Draw a loop, or a line from edge to edge, and type its height. A loop that's no higher than the line around it makes a hollow."
+  spot         | "Add spot"     | "Click where you measured, and type the height. With this tool, spots can be dragged too."
+  house        | "Add house"    | "Click to put a house on the map, and type its name."
 }
 
 // Where a pointer went down, and how near a thing has to be to count as pressed, in meters.
@@ -37,6 +38,9 @@ pub var tool = Tool.drag
 // How far a bend spreads along its line, in meters.
 pub var reach = 60
 
+// Where a mouse or a pen is on the sheet.
+pub var place: Vector? = none
+
 // What a press would take hold of, or during a drag, where that is now.
 pub var target: Hit? = none
 
@@ -47,6 +51,13 @@ pub var is_held_back = false
 pub var stroke = List<Vector>()
 
 pub live is_dragging = @drag is not none
+pub live can_grab = @target is some(hit) and can_be_moved(hit.item)
+
+// Whether the pointer holds nothing, so that moving it may pan the map.
+pub live is_free = @pressed is none or @drag?.work is some(:nothing)
+
+// A measurement shouldn't be moved by a slip, while reaching for the line beside it.
+fn can_be_moved(item: Item) -> Bool { item is not :spot(_) or @tool == :spot }
 
 pub fn take_up(tool: Tool) {
   @tool = tool
@@ -56,11 +67,11 @@ pub fn take_up(tool: Tool) {
 pub fn set_reach(meters: Int) { @reach = meters }
 
 fn Press.of(event: PointerEvent) -> Press {
-  meters_per_pixel = sheet.width_in_meters / max(event.width, 1.0)
   Press {
     pointer: event.id,
-    at: Vector { x: event.x, y: event.y } * meters_per_pixel,
-    radius: meters_per_pixel * if event.touch { finger_radius } else { mouse_radius },
+    at: viewport.place_under(event),
+    radius: viewport.meters_per_pixel(event)
+      * if event.touch { finger_radius } else { mouse_radius },
   }
 }
 
@@ -77,10 +88,9 @@ fn hit_by(press: Press) -> Hit? {
 }
 
 pub fn press(event: PointerEvent) {
-  if event.button != 0 { return }
-
   // A second finger calls off what the first began.
-  if @pressed is not none { return cancel() }
+  if @pressed is not none { cancel() }
+  if event.button != 0 or viewport.is_pinching { return }
 
   // A finger doesn't take the focus from a field, whose entry would be lost with the selection.
   if document.active_element?.as<HTMLElement>() is some(focused) { focused.blur() }
@@ -89,8 +99,9 @@ pub fn press(event: PointerEvent) {
 
 pub fn move(event: PointerEvent) {
   now = Press.of(event)
+  @place = if event.touch { none } else { now.at }
   start = @pressed else {
-    @target = hit_by(now)
+    @target = if event.touch { none } else { hit_by(now) }
     return
   }
 
@@ -112,10 +123,7 @@ fn work_on(found: Hit?) -> Work {
   hit = found else return :nothing
   match hit.item {
     :line(line) => :bending(Bend.grab(desk.survey.contours, line, hit.at, F64(@reach)), hit)
-
-    // A measurement shouldn't be moved by a slip, while reaching for the line beside it.
-    :spot(_) if @tool == :drag => :nothing
-    else => :carrying(hit)
+    else => if can_be_moved(hit.item) { :carrying(hit) } else { :nothing }
   }
 }
 
@@ -167,5 +175,6 @@ pub fn cancel() {
 }
 
 pub fn leave() {
+  @place = none
   if @pressed is none { @target = none }
 }

@@ -1,5 +1,6 @@
 // The tools, above the map.
 import icons { Icon }
+import ./viewport
 import ./commands
 import ./hand { Tool }
 
@@ -22,6 +23,15 @@ pub view ToolBar() {
         value={hand.reach}
         on.input={hand.set_reach(value)}
       />
+    </label>
+    <label data-tip="Show the 4 m cells that the water spreads through">
+      <input
+        type="checkbox"
+        role="switch"
+        checked={viewport.shows_grid}
+        on.change={viewport.set_shows_grid(checked)}
+      />
+      "Grid"
     </label>
   </div>
 }

@@ -1,41 +1,64 @@
 // The sheet, with its layers from the ground up.
+import extra/zoomable/buttons
 import ../desk
-import ../rules/sheet
 import ../hand
+import ../viewport
 import ./handles
 import ./lines
+import ./margins
 import ./marks
 import ./terrain
 import ./water
 import ./ways
 
 pub view SurveyMap() {
-  <div class="sheet">
+  <div class="sheet" style.--zoom="{viewport.scale}">
     <terrain.Terrain/>
     <svg
       id="map"
-      viewBox="0 0 {sheet.width_in_meters} {sheet.depth_in_meters}"
+      viewBox="{viewport.corner.x} {viewport.corner.y} {viewport.size.x} {viewport.size.y}"
       role="img"
-      aria-label="Map"
+      aria-label="Map of {desk.survey.title}"
       class.adding={hand.tool != :drag}
-      class.can-grab={hand.target is not none}
+      class.can-grab={hand.can_grab}
       class.dragging={hand.is_dragging and hand.tool != :contour}
-      on.pointerdown={hand.press(event)}
-      on.pointermove={hand.move(event)}
-      on.pointerup={hand.lift(event)}
-      on.pointercancel={hand.cancel()}
+      on.pointerdown={
+        viewport.press(event)
+        hand.press(event)
+      }
+      on.pointermove={
+        hand.move(event)
+        viewport.move(event, may_pan: hand.is_free)
+      }
+      on.pointerup={
+        viewport.lift(event)
+        hand.lift(event)
+      }
+      on.pointercancel={
+        viewport.cancel(event)
+        hand.cancel()
+      }
       on.pointerleave={hand.leave()}
+      on.wheel={viewport.turn_wheel(event)}
     >
       <lines.Streets streets={desk.survey.streets}/>
       <water.Water/>
+      if viewport.shows_grid { <terrain.GridLines/> }
       <lines.ContourLines/>
       <ways.Route/>
       <handles.Leaders/>
+      <marks.Houses/>
       <marks.Spots/>
       <ways.Gaps/>
-      <marks.Houses/>
       <handles.Grip/>
       <handles.Stroke/>
     </svg>
+    <margins.ScaleBar/>
+    <margins.Readout/>
+    <buttons.Buttons
+      can_zoom_in={viewport.scale < viewport.most_zoom}
+      can_zoom_out={viewport.scale > 1.0}
+      on.zoom={viewport.zoom_by(value)}
+    />
   </div>
 }

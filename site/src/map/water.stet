@@ -10,6 +10,9 @@ import ./paths
 // Each layer is see-through, so deeper water is darker. The depths are in centimeters.
 const deeper_layers = [25.0, 60.0, 110.0, 180.0]
 
+// Creeping water is drawn shallow where it has just arrived, which also smooths its edge.
+const depth_gained_per_turn = 0.12
+
 // Ground that's level with the sea counts as under it, hence the half.
 fn below_sea(flood: Flood, cell: Cell, level: Height) -> F64 {
   F64(level - flood.ground[cell]) + 0.5
@@ -19,7 +22,9 @@ fn below_sea(flood: Flood, cell: Cell, level: Height) -> F64 {
 fn depths_of(flood: Flood, level: Height, front: Int?) -> List<F64> {
   List.filled_by(cell_count, cell => {
     depth = below_sea(flood, cell, level)
-    if tide.has_crept_to(flood, cell, level, front) { depth } else { -depth.abs() }
+    if not flood.is_wet(cell, level) { return -depth.abs() }
+    turn = front else return depth
+    min(depth, (F64(turn - flood.arrivals[cell].turn) + 0.5) * depth_gained_per_turn)
   })
 }
 

@@ -1,0 +1,50 @@
+import test_tabs { css }
+import ./reading { bank, drag, flags, open_with, saved_survey }
+
+with test_tabs
+
+test "zoomed in, the ground stays under the lines, and they can still be dragged" {
+  tab = open_with(bank())
+  tab.click("Zoom in")
+  expect tab.attribute(css("#map"), "viewBox") == "150 100 300 200"
+  (map, ground) = (tab.bounding_box(css("#map")), tab.bounding_box(css("#terrain")))
+  expect (ground.width - map.width * 2.0).abs() < 1.0
+  expect (ground.x - (map.x - map.width / 2.0)).abs() < 1.0
+  expect (ground.y - (map.y - map.height / 2.0)).abs() < 1.0
+
+  // Dragging bare ground pans the map, here as far as the sheet's bottom edge.
+  drag(tab, 300.0, 240.0, 300.0, 110.0)
+  expect tab.attribute(css("#map"), "viewBox") == "150 200 300 200" and saved_survey(tab) == bank()
+  drag(tab, 202.0, 300.0, 202.0, 320.0)
+  expect flags(tab).is_empty() and tab.attribute(css("#map"), "viewBox") == "150 200 300 200"
+}
+
+test "a second finger turns a drag into a pinch, and the line goes back" {
+  tab = open_with(bank())
+  tab.finger_down(css("#map"), 202.0, 300.0)
+  tab.finger_move(css("#map"), 202.0, 320.0)
+  tab.finger_down(css("#map"), 300.0, 200.0, finger: 2)
+  tab.finger_move(css("#map"), 400.0, 100.0, finger: 2)
+  tab.finger_up(finger: 2)
+  tab.finger_up()
+  expect tab.attribute(css("#map"), "viewBox") != "0 0 600 400" and saved_survey(tab) == bank()
+}
+
+test "the readout gives the ground and the flood level under the pointer" {
+  tab = open_with(bank())
+  tab.point_at(css("#map"), 102.0, 254.0)
+  expect tab.texts(css(".readout b")) == ["0.75 m", "1.14 m"]
+  tab.hover("Raise the sea")
+  expect tab.count(css(".readout")) == 0
+}
+
+test "the ground is painted from the grid, and again when a line's height changes" {
+  tab = open_with(bank())
+  before = tab.color_at(css("#terrain"), 400.0, 100.0)
+  expect before.g > before.r
+  drag(tab, 50.0, 280.0, 50.0, 280.0)
+  tab.type("Contour height (m)", "4")
+  tab.press("enter")
+  after = tab.color_at(css("#terrain"), 400.0, 100.0)
+  expect after.r > after.g
+}
