@@ -95,6 +95,7 @@
   stroke-linejoin: round;
   user-select: none;
   touch-action: none;
+  outline-offset: -2px;
 
   &.adding { cursor: crosshair }
   &.can-grab { cursor: grab }

@@ -1,10 +1,12 @@
-.panel {
+.panel, .listings {
   display: grid;
   grid-template-columns: minmax(0, 1fr);
   gap: 10px;
 
   p { margin: 0 }
 }
+
+.listings { margin: 0; padding: 0 }
 
 .gap-name { color: light-dark(var(--gap), #d3a5f7); font-weight: 700; white-space: nowrap }
 
@@ -48,6 +50,7 @@
   table { width: 100%; min-width: 0 !important; table-layout: auto }
   :is(col, th) { width: auto !important; min-width: 0 !important }
   :is(td, th) { height: auto; padding: 5px 8px; white-space: nowrap }
+  &.spots { max-height: max(300px, 100dvh - 250px) }
   .row-link { display: flex; align-items: center; gap: 7px }
 }
 

@@ -64,6 +64,7 @@ pub fn take_up(tool: Tool) {
   desk.select(none)
 }
 
+pub fn aim_at(hit: Hit?) { @target = hit }
 pub fn set_reach(meters: Int) { @reach = meters }
 
 fn Press.of(event: PointerEvent) -> Press {
@@ -153,6 +154,7 @@ pub fn lift(event: PointerEvent) {
   }
 
   cancel()
+  move(event)
 }
 
 fn click(press: Press) {

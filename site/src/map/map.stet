@@ -2,6 +2,7 @@
 import extra/zoomable/buttons
 import ../desk
 import ../hand
+import ../nudging
 import ../viewport
 import ./handles
 import ./lines
@@ -17,7 +18,9 @@ pub view SurveyMap() {
     <svg
       id="map"
       viewBox="{viewport.corner.x} {viewport.corner.y} {viewport.size.x} {viewport.size.y}"
-      role="img"
+      role="application"
+      tabindex="0"
+      on.keydown={nudging.hear(event)}
       aria-label="Map of {desk.survey.title}"
       class.adding={hand.tool != :drag}
       class.can-grab={hand.can_grab}

@@ -6,6 +6,12 @@ import ./vector { Vector }
 // Each is known by its position in the survey's list.
 pub type Item = line(Size) | spot(Size) | house(Size)
 
+pub fn all_in(survey: Survey) -> List<Item> {
+  List.filled_by(survey.contours.lines.size, i => Item.line(i))
+    + List.filled_by(survey.spots.size, i => Item.spot(i))
+    + List.filled_by(survey.houses.size, i => Item.house(i))
+}
+
 // An item, and its nearest point to where someone is pointing.
 pub data Hit { item: Item, at: Vector }
 

@@ -1,0 +1,82 @@
+// Working on the map with the keyboard, while it has the focus.
+import widgets/shortcuts { Command }
+import ./desk
+import ./edits
+import ./hand
+import ./rules/bend { Bend }
+import ./rules/editing
+import ./rules/items { Hit, Item }
+import ./rules/sheet { Point }
+import ./rules/strand { Strand }
+import ./rules/survey { Survey }
+import ./rules/vector { Vector }
+import ./viewport
+
+const step_meters = 4.0
+const points_per_slide = 6
+
+pub type Nudge = next(Int) | slide(Int) | push(Vector) | add
+
+pub const all: List<Command<Nudge>> = [
+  Command { id: :next(1), label: "Select the next line, spot or house", keys: "n" },
+  Command { id: :next(-1), label: "Select the previous one", keys: "shift+n" },
+  Command { id: :slide(1), label: "Slide the grip along a line", keys: "]" },
+  Command { id: :slide(-1), label: "Slide it back", keys: "[" },
+  Command { id: :push(Vector { x: -1.0 }), label: "Drag left", keys: "left" },
+  Command { id: :push(Vector { x: 1.0 }), label: "Drag right", keys: "right" },
+  Command { id: :push(Vector { y: -1.0 }), label: "Drag up", keys: "up" },
+  Command { id: :push(Vector { y: 1.0 }), label: "Drag down", keys: "down" },
+  Command { id: :add, label: "Add a spot or a house, with its tool", keys: "enter" },
+]
+
+var listener = shortcuts.Listener()
+
+pub fn hear(event: KeyEvent) {
+  if hand.is_dragging { return }
+  match @listener.press(event, all) else return {
+    :next(step) => select_next(step)
+    :slide(step) => slide(step)
+    :push(heading) => push(heading * step_meters)
+    :add => add_at(Point.near(viewport.corner + viewport.size / 2.0))
+  }
+}
+
+fn add_at(point: Point) {
+  if hand.tool == :spot { edits.add_spot(point) }
+  if hand.tool == :house { edits.add_house(point) }
+}
+
+fn select_next(step: Int) {
+  every_item = items.all_in(desk.survey)
+  if every_item.is_empty() { return }
+  current = every_item.find_where(item => desk.selected == item)
+  next = current.map(position => position + step) else min(step, 0)
+  desk.select(every_item[next.floor_mod(every_item.size)])
+  hand.aim_at(grip())
+}
+
+// Where the selected line is held. Until it has been pointed at, that's its middle.
+fn grip() -> Hit? {
+  some(:line(line)) = desk.selected else return none
+  if hand.target is some(hit) and hit.item == :line(line) { return hit }
+  points = desk.survey.contours.lines[line].in_meters()
+  Hit { item: :line(line), at: points[points.size / 2] }
+}
+
+fn slide(step: Int) {
+  some(Hit { item: :line(line), at }) = grip() else return
+  strand = Strand.of(desk.survey.contours.lines[line])
+  position = (strand.nearest_to(at) + step * points_per_slide).floor_mod(strand.points.size)
+  hand.aim_at(Hit { item: :line(line), at: strand.points[position] })
+}
+
+fn push(offset: Vector) {
+  if grip() is some(Hit { item: :line(line), at }) {
+    pulled = Bend.grab(desk.survey.contours, line, at, F64(hand.reach)).pull(offset)
+    desk.commit(Survey { ..desk.survey, contours: pulled.contours })
+    hand.aim_at(Hit { item: :line(line), at: at + pulled.offset })
+  } else if desk.selected is some(:house(house)) {
+    place = desk.survey.houses[house].at.in_meters() + offset
+    desk.commit(editing.with_place(desk.survey, :house(house), Point.near(place)))
+  }
+}
