@@ -22,13 +22,24 @@
   align-items: center;
   gap: 4px;
   min-height: 52px;
+
+  .title {
+    width: 14em;
+    margin: 0 auto 0 12px;
+    background: none;
+    box-shadow: none;
+    color: var(--muted-foreground);
+    font: italic 18px var(--font-heading);
+
+    &:not(:hover, :focus) { border-color: transparent }
+  }
 }
 
 h1 {
   display: flex;
   align-items: center;
   gap: 8px;
-  margin: 0 auto 0 0;
+  margin: 0;
   font-size: 21px;
 
   svg { color: var(--primary-text) }

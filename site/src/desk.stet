@@ -1,11 +1,11 @@
 // The survey that's open, its history, and all that's worked out from it.
 import storage
 import extra/undo
+import widgets/toasts
 import ./rules/items { Item }
 import ./rules/outlook { Outlook }
 import ./rules/survey { Survey }
 import ./samples { Sample }
-import ./words
 
 const first_survey = Sample.saltby.survey()
 
@@ -32,6 +32,16 @@ pub var selected: Item? = none
 var watched_house: Size? = none
 pub live watched = house_to_watch(@watched_house, @outlook)
 
+task report_damage {
+  if @saved.is_unreadable {
+    toasts.show(
+      "The survey that was kept in this browser couldn't be read.",
+      kind: :error,
+      duration: 0s,
+    )
+  }
+}
+
 // Until one is chosen, it's the first house that a gap shelters, since that has the most to show.
 fn house_to_watch(chosen: Size?, outlook: Outlook) -> Size? {
   if chosen is some(house) and house < outlook.fates.size { return house }
@@ -44,21 +54,30 @@ pub fn select(item: Item?) {
   if item is some(:house(house)) { @watched_house = house }
 }
 
-// The name of the gap that lets the water in to a house, if one does.
-pub fn gap_name_for(house: Size) -> Text? {
-  @gaps.find_where(gap => gap.houses.has(house)).map(gap => words.gap_letter(gap))
-}
-
 pub fn preview(next: Survey) { @draft = next }
 pub fn drop_preview() { @draft = none }
 
-// Makes a change as one step that can be undone, and saves it.
-pub fn commit(next: Survey) {
+// Makes a change as one step that can be undone, and saves it. Returns false if it's refused.
+pub fn commit(next: Survey) -> ignorable Bool {
   @draft = none
-  if next == @settled { return }
-  @history.record(@settled)
-  settle(next)
-  @saved.set(next)
+  if next.excess() is some(limit) {
+    toasts.show("A survey can have at most {limit}.", kind: :error)
+    return false
+  }
+
+  if next != @settled {
+    @history.record(@settled)
+    go_to(next)
+  }
+
+  true
+}
+
+// Puts another survey on the desk.
+pub fn open(survey: Survey) -> Bool {
+  @selected = none
+  @watched_house = none
+  commit(survey)
 }
 
 pub fn undo() {

@@ -16,14 +16,16 @@ import ./rules/survey { House, Survey }
 pub fn add_spot(point: Point) {
   at = point.moved_inside()
   spot = Spot { at, height: desk.outlook.flood.ground[grid.cell_at(at)] }
-  desk.commit(Survey { ..desk.survey, spots: desk.survey.spots + [spot] })
-  begin_editing(:spot(desk.survey.spots.size - 1))
+  if desk.commit(Survey { ..desk.survey, spots: desk.survey.spots + [spot] }) {
+    begin_editing(:spot(desk.survey.spots.size - 1))
+  }
 }
 
 pub fn add_house(point: Point) {
   house = House { name: editing.next_house_name(desk.survey), at: point.moved_inside() }
-  desk.commit(Survey { ..desk.survey, houses: desk.survey.houses + [house] })
-  begin_editing(:house(desk.survey.houses.size - 1))
+  if desk.commit(Survey { ..desk.survey, houses: desk.survey.houses + [house] }) {
+    begin_editing(:house(desk.survey.houses.size - 1))
+  }
 }
 
 pub fn add_contour(stroke: [Vector]) {
@@ -31,8 +33,9 @@ pub fn add_contour(stroke: [Vector]) {
     return toasts.show(refusal.advice, kind: :warning)
   }
 
-  desk.commit(Survey { ..desk.survey, contours })
-  begin_editing(:line(contours.lines.size - 1))
+  if desk.commit(Survey { ..desk.survey, contours }) {
+    begin_editing(:line(contours.lines.size - 1))
+  }
 }
 
 // Selects an item, and readies its main field to be typed over.
@@ -63,6 +66,10 @@ pub fn rename_house(house: Size, name: Str) {
   var changed = copy desk.survey
   changed.houses[house].name = name.trim()
   desk.commit(changed)
+}
+
+pub fn retitle(title: Str) {
+  if not title.is_blank() { desk.commit(Survey { ..desk.survey, title: title.trim() }) }
 }
 
 pub fn remove_selected() {

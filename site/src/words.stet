@@ -1,4 +1,5 @@
 // How heights and positions are written for people.
+import ./rules/outlook { Gap }
 import ./rules/sheet { Height }
 import ./rules/zones { Border }
 
@@ -30,6 +31,11 @@ pub fn conflict(border: Border) -> Text {
 pub fn gap_letter(position: Size) -> Text {
   letter = Char(u8(65 + position % 26))
   if position < 26 { "{letter}" } else { "{letter}{position / 26 + 1}" }
+}
+
+// The letter of the gap that lets the water in to a house, if one does.
+pub fn gap_name_for(house: Size, gaps: [Gap]) -> Text? {
+  gaps.find_where(gap => gap.houses.has(house)).map(gap => gap_letter(gap))
 }
 
 expect [gap_letter(0), gap_letter(25), gap_letter(26)] == ["A", "Z", "A2"]

@@ -22,7 +22,7 @@ fn row_for(house: Size) -> HouseRow {
     name: desk.survey.houses[house].name,
     ground: fate.ground,
     level: fate.level,
-    way_in: desk.gap_name_for(house).map(name => "Gap {name}") else "Doorstep",
+    way_in: words.gap_name_for(house, desk.gaps).map(name => "Gap {name}") else "Doorstep",
   }
 }
 

@@ -1,10 +1,10 @@
 // What's beside the map.
+import widgets/tabs
 import ../desk
 import ./houses
 import ./inspector
 import ./spots
 import ./story
-import widgets/tabs
 
 type Listing = houses | spots
 
@@ -13,8 +13,16 @@ pub view Panel() {
 
   <aside class="panel" aria-label="Findings">
     <inspector.Inspector/>
-    <tabs.Tabs id="listings" aria-label="Lists" items={Listing.all} selected={@listing} on.select={@listing = value}>
-      view label(tab) { if tab == :houses { "Houses" } else { <SpotsLabel/> } }
+    <tabs.Tabs
+      id="listings"
+      aria-label="Lists"
+      items={Listing.all}
+      selected={@listing}
+      on.select={@listing = value}
+    >
+      view label(tab) {
+        if tab == :houses { "Houses" } else { <SpotsLabel/> }
+      }
     </tabs.Tabs>
     <tabs.Panel id="listings" class="listings">
       if @listing == :houses {

@@ -13,7 +13,7 @@ import ../words
 pub view Story(house: Size) {
   fate = desk.outlook.fates.get(house) else return
   name = desk.survey.houses[house].name
-  gap = desk.gap_name_for(house)
+  gap = words.gap_name_for(house, desk.gaps)
 
   <section class="story" aria-label="The water's way in">
     <p>

@@ -20,3 +20,17 @@ pub data Survey {
 }
 
 pub Survey is Json
+
+// Beyond these, the page would be too slow to drag anything.
+const most_marks = 500
+const most_lines = 150
+const most_points = 20_000
+
+// The limit that a survey is over, if any.
+pub fn Survey.excess(self) -> Text? {
+  if @spots.size > most_marks { return "{most_marks} spots" }
+  if @houses.size > most_marks { return "{most_marks} houses" }
+  if @contours.lines.size > most_lines { return "{most_lines} contours" }
+  points = @contours.lines.sum(line => line.points.size)
+  if points > most_points { "{most_points} points in its contours" } else { none }
+}

@@ -1,0 +1,75 @@
+// The files that the page reads and writes: a whole survey, a list of spots, and a report.
+import csv
+import json
+import ./entries
+import ./rules/grid
+import ./rules/outlook { Outlook }
+import ./rules/spots { Spot }
+import ./rules/survey { Survey }
+import ./words
+
+pub data Unreadable { reason: Text }
+
+pub fn read_survey(text: Str) -> Survey fails Unreadable {
+  json.decode<Survey>(text) catch problem {
+    fail Unreadable { reason: "That isn't a survey that this page can open: {problem}." }
+  }
+}
+
+// One bad row refuses the whole file, so that no measurement goes missing unnoticed.
+pub fn read_spots(text: Str) -> List<Spot> fails Unreadable {
+  rows = csv.rows(text, csv.guess_separator(text)) catch problem {
+    fail Unreadable { reason: "That file can't be read as CSV: {problem}." }
+  }
+
+  names = (rows.first() else []).map(name => name.trim().lower_ascii())
+  (some(east), some(north), some(height)) = (
+    names.find("east"),
+    names.find("north"),
+    names.find("height"),
+  ) else fail Unreadable { reason: "A list of spots needs columns named east, north and height." }
+
+  var spots = List<Spot>()
+  for i, row in rows[1..] {
+    if row.all(cell => cell.is_blank()) { continue }
+    spots.push(Spot {
+      at: entries.read_place(row.get(east) else "", row.get(north) else "")
+        else fail bad_spot(i, entries.place_advice),
+      height: entries.read_height(row.get(height) else "")
+        else fail bad_spot(i, entries.height_advice),
+    })
+  }
+
+  spots
+}
+
+fn bad_spot(position: Int, advice: Str) -> Unreadable {
+  Unreadable {
+    reason: "Nothing was added, since spot {position + 1} in that file is wrong. {advice}",
+  }
+}
+
+// A row for each house, from the first to flood to the last.
+pub fn report(survey: Survey, outlook: Outlook) -> Text {
+  var out = csv.Writer.for_people(',')
+  out.write_row([
+    "house", "east", "north", "ground", "floods at", "gap", "spill east", "spill north",
+  ])
+  gaps = outlook.gaps()
+  for house in List.filled_by(survey.houses.size, i => i).sorted_by(i => outlook.fates[i].level) {
+    (site, fate) = (survey.houses[house], outlook.fates[house])
+    spill = if fate.is_sheltered() { grid.center_of(fate.spill) } else { site.at }
+    out.write_row([
+      site.name,
+      entries.east(site.at),
+      entries.north(site.at),
+      entries.height(fate.ground),
+      entries.height(fate.level),
+      words.gap_name_for(house, gaps) else "",
+      entries.east(spill),
+      entries.north(spill),
+    ])
+  }
+
+  out.take_text()
+}

@@ -1,0 +1,54 @@
+// Opening and saving files, and starting over from a sample.
+import browser
+import json
+import widgets/toasts
+import ./desk
+import ./documents
+import ./hand
+import ./rules/survey { Survey }
+import ./samples { Sample }
+import ./viewport
+
+const most_bytes = 1_000_000
+
+pub fn start_from(sample: Sample) { replace_with(sample.survey()) }
+
+fn replace_with(survey: Survey) {
+  if not desk.open(survey) { return }
+  hand.take_up(:drag)
+  viewport.zoom_by(0.0)
+  toasts.show("Opened {survey.title}. Undo brings back what was here.")
+}
+
+// A survey takes the place of the one that's open, and a list of spots is added to it.
+pub action open(file: File) {
+  queue if running
+
+  if Files.size(file) > most_bytes { return complain("That file is too large to be a survey.") }
+  text = await Files.read_text(file) else return complain("That file isn't UTF-8 text.")
+  hand.cancel()
+  take_in(text) catch problem { complain(problem.reason) }
+}
+
+fn take_in(text: Str) {
+  if text.trim().starts_with("\{") { return replace_with(documents.read_survey(text)) }
+
+  // A file that's opened twice, or again with more rows, doesn't double its spots.
+  new_spots = documents.read_spots(text).filter(spot => not desk.survey.spots.has(spot))
+  count = new_spots.size
+  if desk.commit(Survey { ..desk.survey, spots: desk.survey.spots + new_spots }) {
+    toasts.show("Added {count.with_noun("new spot", "new spots")}.", kind: :success)
+  }
+}
+
+fn complain(reason: Str) { toasts.show(reason, kind: :error, duration: 12s) }
+
+pub fn save_survey() {
+  Files.download(File([json.encode(desk.survey)], "{desk.survey.title}.json"))
+}
+
+pub fn save_report() {
+  Files.download(
+    File([documents.report(desk.survey, desk.outlook)], "{desk.survey.title} houses.csv")
+  )
+}
