@@ -51,7 +51,7 @@
   :is(col, th) { width: auto !important; min-width: 0 !important }
   :is(td, th) { height: auto; padding: 5px 8px; white-space: nowrap }
   &.spots { max-height: max(300px, 100dvh - 250px) }
-  .row-link { display: flex; align-items: center; gap: 7px }
+  &.houses .row-link { display: flex; align-items: center; gap: 7px }
 }
 
 .story {

@@ -48,7 +48,7 @@ h1 {
 /* The map is as large as the window's height allows, and the panel gets the rest. */
 main {
   display: grid;
-  grid-template-columns: minmax(0, max(560px, (100dvh - 232px) * 1.5)) minmax(360px, 1fr);
+  grid-template-columns: minmax(0, max(560px, (100dvh - 200px) * 1.5)) minmax(384px, 1fr);
   align-items: start;
   gap: 16px;
 }
@@ -115,4 +115,53 @@ main {
 
   small { color: var(--muted-foreground) }
   strong { font-size: 24px; font-variant-numeric: tabular-nums; white-space: nowrap }
+}
+
+dialog.help {
+  width: min(720px, 100vw - 24px);
+  max-width: none;
+
+  header { display: flex; align-items: center; justify-content: space-between }
+  h2, h3, p { margin: 0 }
+  h3 { margin-top: 14px; font-size: 16px }
+  p { margin-top: 6px }
+}
+
+@media (max-width: 960px) {
+  main { grid-template-columns: minmax(0, 1fr) }
+  .listing { max-height: 60dvh }
+}
+
+@media (max-width: 760px) {
+  .top {
+    flex-wrap: wrap;
+    gap: 0;
+    padding-block: 8px 4px;
+
+    h1 { width: 100%; font-size: 19px }
+    .title { flex: 1; width: 3em; margin: 0; padding-inline: 2px; font-size: 16px }
+    button { padding-inline: 7px }
+  }
+}
+
+/* On a phone the marks are drawn larger, and the map leaves out what wouldn't be legible. */
+@media (max-width: 600px) {
+  .app { padding-inline: 8px }
+  .sheet { --mark-size: 1.75 }
+  .sheet:not(.zoomed) :is(.spot:not(.flagged, .selected), .house:not(.selected)) text { display: none }
+  .readout span { display: none }
+
+  .tools .segmented {
+    width: 100%;
+
+    button { flex: 1 1 auto; padding-inline: 6px }
+    svg { display: none }
+  }
+
+  .tide {
+    flex-wrap: wrap;
+    justify-content: space-between;
+
+    .gauge { flex-basis: 100%; order: -1; padding-inline: 6px }
+  }
 }

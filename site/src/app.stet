@@ -7,6 +7,7 @@ import ./panel/panel { Panel }
 import ./tide_bar { TideBar }
 import ./tool_bar { ToolBar }
 import ./commands
+import ./help { Help }
 import ./map/map { SurveyMap }
 
 const config = site.Config { base: "./" }
@@ -23,6 +24,7 @@ view Page() {
       </section>
       <Panel/>
     </main>
+    if commands.shows_help { <Help/> }
     <toasts.ToastList/>
     <tooltips.Tooltips/>
   </div>

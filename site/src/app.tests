@@ -7,3 +7,29 @@ test "the page opens on a village, with three spots flagged" {
   expect tab.count(css(".contour")) == 14 and tab.count(css(".house")) == 7
   expect tab.texts(css(".spot.flagged")) == ["1.20", "2.35", "0.85"]
 }
+
+test "the help opens by its button or its key, and keys pressed in it leave the map alone" {
+  tab = open_tab("/")
+  tab.click("Mill Cottage")
+  if each(true, false) { tab.click("How it works") } else { tab.press("?") }
+  expect tab.is_visible("Lines and spots")
+  tab.press("delete")
+  tab.press("escape")
+  expect not tab.is_visible("Lines and spots") and tab.count(css(".house")) == 7
+}
+
+test "the page fits a phone, a tablet and a small laptop" {
+  tab = open_tab("/")
+  for (width, height) in [(360, 740), (800, 1100), (1024, 640)] {
+    tab.resize(width, height)
+    expect not tab.overflows_horizontally(css("html"))
+      and not tab.overflows_horizontally(css(".houses"))
+  }
+}
+
+test "no run of random steps makes the page panic" {
+  set_time_limit(2m)
+  tab = open_tab("/")
+  tab.set_frame_rate(4)
+  tab.run_random_steps(60)
+}

@@ -5,7 +5,7 @@ import ./edits
 import ./hand
 import ./tide
 
-pub type Action = use(hand.Tool) | remove | undo | redo | let_go | play
+pub type Action = use(hand.Tool) | remove | undo | redo | let_go | play | help
 
 pub const all: List<Command<Action>> = [
   Command { id: :use(:drag), label: "Drag", keys: "d" },
@@ -17,9 +17,13 @@ pub const all: List<Command<Action>> = [
   Command { id: :let_go, label: "Call off a drag, or deselect", keys: "escape" },
   Command { id: :undo, label: "Undo", keys: "mod+z" },
   Command { id: :redo, label: "Redo", keys: "mod+shift+z" },
+  Command { id: :help, label: "Show this help", keys: "?" },
 ]
 
 var listener = shortcuts.Listener()
+pub var shows_help = false
+
+pub fn close_help() { @shows_help = false }
 
 pub fn hear(event: KeyEvent) {
   // A Mac's Delete key is Backspace.
@@ -38,5 +42,6 @@ pub fn run(action: Action) {
     :redo => if not was_dragging { desk.redo() }
     :let_go => if not was_dragging { hand.take_up(:drag) }
     :play => tide.start_or_stop()
+    :help => @shows_help = true
   }
 }

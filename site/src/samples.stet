@@ -64,7 +64,7 @@ fn saltby() -> Survey {
       spot(222, 131, 235),
       spot(480, 214, 85),
       spot(142, 294, 180),
-      spot(350, 186, 155),
+      spot(350, 198, 156),
       spot(466, 182, 185),
       spot(470, 238, 190),
       spot(172, 206, -35),
@@ -76,7 +76,7 @@ fn saltby() -> Survey {
       spot(414, 60, 360),
       spot(150, 86, 255),
       spot(556, 200, 45),
-      spot(338, 40, 130),
+      spot(326, 64, 130),
       spot(90, 346, 45),
     ],
     houses: [
@@ -85,7 +85,7 @@ fn saltby() -> Survey {
       house("Reed House", 262, 196),
       house("The Forge", 410, 174),
       house("Pound Farm", 532, 170),
-      house("Quarry Yard", 318, 58),
+      house("Quarry Yard", 324, 38),
       house("Chapel", 84, 56),
     ],
     streets: [

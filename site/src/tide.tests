@@ -3,7 +3,7 @@ import ./reading { covers }
 
 with test_tabs
 
-// Saltby's marsh is below 0 m in the middle. A spot of 1.55 m is on the saddle that guards it.
+// Saltby's marsh is below 0 m in the middle. The saddle that guards it is at 1.55 m.
 test "the marsh is hatched and dry until the sea tops its saddle" {
   tab = open_tab("/")
   tab.set_frame_rate(5)

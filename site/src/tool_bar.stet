@@ -39,6 +39,6 @@ pub view ToolBar() {
 view ToolButton(tool: Tool, children: view()) {
   <button aria-pressed={hand.tool == tool} on.click={commands.run(:use(tool))}>
     children()
-    {tool.label}
+    <span>{tool.label}</span>
   </button>
 }

@@ -44,6 +44,9 @@ pub view TopBar() {
     <CommandButton command={:redo} label="Redo" is_enabled={desk.can_redo}>
       <Icon name={icons.redo_2}/>
     </CommandButton>
+    <CommandButton command={:help} label="How it works">
+      <Icon name={icons.circle_question_mark}/>
+    </CommandButton>
   </header>
 }
 

@@ -13,7 +13,7 @@ import ./water
 import ./ways
 
 pub view SurveyMap() {
-  <div class="sheet" style.--zoom="{viewport.scale}">
+  <div class="sheet" class.zoomed={viewport.scale > 1.5} style.--zoom="{viewport.scale}">
     <terrain.Terrain/>
     <svg
       id="map"

@@ -9,7 +9,7 @@ data SpotRow { position: Int, height: Int, east: Int, north: Int, agrees: Bool }
 SpotRow is fields.Fields
 
 const columns: List<data_table.Column> = [
-  data_table.column("height", "Height"),
+  data_table.column("height", "Height", numeric: true),
   data_table.column("east", "East", numeric: true),
   data_table.column("north", "North", numeric: true),
   data_table.column("agrees", "Check"),

@@ -1,0 +1,38 @@
+// How the page works, and its keys.
+import widgets/dialog
+import widgets/shortcuts
+import ./commands
+import ./nudging
+
+pub view Help() {
+  <dialog.Dialog class="help" aria-label="How it works" on.close={commands.close_help()}>
+    <header>
+      <h2>"How it works"</h2>
+      <button on.click={commands.close_help()}>"Close"</button>
+    </header>
+    <p>
+      "A low yard can stay dry until the sea tops a ridge several streets away. This page finds that ridge's lowest gap, for every house."
+    </p>
+    <h3>"Lines and spots"</h3>
+    <p>
+      "A contour joins points of equal height. Contours never cross, so one that you drag pushes its neighbors along. Coming from the sea, the ground rises to each higher line. A line that's no higher than the hill it's on is the rim of a hollow, and gets ticks."
+    </p>
+    <p>
+      "A spot is flagged if it's lower than a line that it's uphill of, or higher than one that it's downhill of. A dashed red leader points to that line. A flagged spot has no effect on the ground until you put it right."
+    </p>
+    <h3>"Ground and water"</h3>
+    <p>
+      "The sheet is 600 by 400 m, in cells of 4 m. The ground slopes evenly between lines, and bends to meet each spot. The sea comes in from the bottom edge only, and passes between cells that share a side."
+    </p>
+    <p>
+      "A house floods at the level of the highest ground on the lowest way to it. That place is its spill point: a gap if it's higher than the house, and otherwise the doorstep."
+    </p>
+    <p class="muted">
+      "This is still water over a sketch of the ground. It knows nothing of waves, rain, drains or seepage, and can miss a bank that's narrower than a cell, so don't use it to judge real flood risk."
+    </p>
+    <div class="columns">
+      <div><h3>"Keys"</h3><shortcuts.Sheet commands={commands.all}/></div>
+      <div><h3>"While the map has the focus"</h3><shortcuts.Sheet commands={nudging.all}/></div>
+    </div>
+  </dialog.Dialog>
+}
