@@ -115,6 +115,7 @@
   }
 
   .streets .verge { stroke: #6b5d4540; stroke-width: 6px }
+  .streets text { fill: #6b5d45; font-size: 6.2px; letter-spacing: 0.04em; text-anchor: middle }
   .streets .paving { stroke: #fffdf6c0; stroke-width: 4px }
 
   #hatch path { stroke: var(--deep-water); stroke-opacity: 0.3; stroke-width: 0.7; vector-effect: none }

@@ -148,7 +148,7 @@ dialog.help {
 @media (max-width: 600px) {
   .app { padding-inline: 8px }
   .sheet { --mark-size: 1.75 }
-  .sheet:not(.zoomed) :is(.spot:not(.flagged, .selected), .house:not(.selected)) text { display: none }
+  .sheet:not(.zoomed) :is(.streets, .spot:not(.flagged, .selected), .house:not(.selected)) text { display: none }
   .readout span { display: none }
 
   .tools .segmented {

@@ -7,12 +7,16 @@ import ./rules/survey { Survey }
 
 const centimeters_a_second = 32.0
 const least_cells_a_second = 900.0
+const replay_lead = 25
 
 // A rising tide waits while the water has more cells than this still to cover.
 const longest_lag = 200
 
 var chosen_level: Height = 110
 pub var is_rising = false
+
+// Where a rising tide is to stop, if that isn't at the last house.
+var stop: Height? = none
 
 // While the water is creeping, the map shows only the cells up to this turn. The figures never lag.
 pub var front: Int? = none
@@ -21,6 +25,8 @@ pub live top = top_of_scale(desk.survey)
 pub live level: Height = min(@chosen_level, @top)
 pub live reached = desk.outlook.houses_reached(@level)
 live last_turn = last_turn_at(desk.outlook.flood, @level)
+live last_house = desk.outlook.fates.map(fate => fate.level).filter(it => it > 0).max()
+live last_stop = min(@stop else @last_house else @top, @top)
 
 // A whole number of meters that's enough to cover all the ground.
 fn top_of_scale(survey: Survey) -> Height {
@@ -49,17 +55,17 @@ fn move_to(height: Int) {
   @chosen_level = height.clamp(0, @top)
 }
 
-// Drops the sea to just short of a level, and lets it come in from there.
+// Drops the sea to a little short of a level, and lets it rise to there.
 pub fn replay_up_to(height: Height) {
-  set_level(height - 1)
+  move_to(height - replay_lead)
   @front = none
-  move_to(height)
+  @stop = height
+  @is_rising = true
 }
 
-// The tide stops at the last house. With no house left to reach, it starts again from the bottom.
-live last_stop = desk.outlook.fates.map(fate => fate.level).filter(it => it > 0).max() else @top
-
+// With no house left to reach, the tide starts again from the bottom.
 pub fn start_or_stop() {
+  @stop = none
   if not @is_rising and @level >= @last_stop { move_to(0) }
   @is_rising = not @is_rising
 }
@@ -71,9 +77,9 @@ task rise {
   run while @is_rising
 
   var last_frame = await Window.next_frame(), owed = 0.0
-  while @level < @last_stop {
+  while @level < @last_stop or @front is not none {
     now = await Window.next_frame()
-    if @last_turn - (@front else @last_turn) < longest_lag {
+    if @level < @last_stop and @last_turn - (@front else @last_turn) < longest_lag {
       owed += seconds_between(last_frame, now) * centimeters_a_second
       move_to(min(@level + owed.to_int_clamped(0, 100), @last_stop))
       owed -= owed.floor()

@@ -37,8 +37,8 @@ fn stations(line: [Vector], spacing: F64) -> List<Station> {
 }
 
 // Each stretch of the line gets one label, as near its middle as there's room.
-pub fn labels(contour: Contour, taken: [Vector]) -> List<Station> {
-  places = stations(contour.in_meters(), 10.0)
+pub fn labels(line: [Vector], taken: [Vector]) -> List<Station> {
+  places = stations(line, 10.0)
   stretches = (F64(places.size) * 10.0 / meters_between_labels).ceil().to_int_clamped(1, 20)
   places.chunks(max(places.size.ceil_div(stretches), 1)).list().filter_map(stretch => {
     middle = stretch[stretch.size / 2].at

@@ -1,4 +1,4 @@
-import test_tabs { css, open_tab, wait }
+import test_tabs { becomes_true, css, open_tab, wait }
 import ../reading { bank, house_rows, lines_of, open_with }
 
 with test_tabs
@@ -28,7 +28,8 @@ test "choosing a house shows its way in, and the water can be watched arriving" 
 
   tab.click("Watch the water arrive")
   expect tab.count(css(".section .wet")) == 0
-  wait(3s)
+  expect becomes_true(10s, () => tab.is_visible("Raise the sea"))
+  expect tab.has_text(css(".story"), "reaches {tab.texts(css(".level strong"))[0]}")
   expect tab.count(css(".section .wet")) == 1 and tab.texts(css(".gap.topped")) == ["A", "B"]
 }
 
@@ -52,4 +53,17 @@ test "the table, the story and the section agree with figures worked out by hand
   tab.click("Beach")
   expect tab.has_text(css(".story"), "Beach stands at 0.48 m. No higher ground shelters it")
   expect tab.count(css(".saddle")) == 0
+}
+
+test "the water can be watched arriving again, even while it's still on its way" {
+  tab = open_with(bank())
+  tab.set_frame_rate(5)
+  for _ in 0..2 {
+    tab.click("Watch the water arrive")
+    expect tab.texts(css(".house.wet")) == ["Beach"]
+    wait(1500ms)
+  }
+
+  expect becomes_true(30s, () => tab.is_visible("Raise the sea"))
+  expect tab.value("Sea level") == "114" and tab.texts(css(".house.wet")) == ["Farm", "Beach"]
 }

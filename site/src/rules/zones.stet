@@ -79,6 +79,8 @@ pub type Zones {
 }
 
 pub fn Zones.of(contours: Contours) -> Zones {
+  claim result.lines == contours.lines
+
   lines = contours.lines
 
   // Lines don't cross, so any one point tells whether a whole line is beyond another.
