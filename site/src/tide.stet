@@ -1,7 +1,8 @@
 // The sea's level, and the water's creep across the map when that rises.
 import ./desk
 import ./rules/flood { Flood }
-import ./rules/grid { Cell }
+import ./rules/grid
+import ./rules/waterline { Waterline }
 import ./rules/sheet { Height }
 import ./rules/survey { Survey }
 
@@ -19,10 +20,11 @@ pub var is_rising = false
 var stop: Height? = none
 
 // While the water is creeping, the map shows only the cells up to this turn. The figures never lag.
-pub var front: Int? = none
+var front: Int? = none
 
 pub live top = top_of_scale(desk.survey)
 pub live level: Height = min(@chosen_level, @top)
+pub live water = Waterline { level: @level, front: @front }
 pub live reached = desk.outlook.houses_reached(@level)
 live last_turn = last_turn_at(desk.outlook.flood, @level)
 live last_house = desk.outlook.fates.map(fate => fate.level).filter(it => it > 0).max()
@@ -36,10 +38,6 @@ fn top_of_scale(survey: Survey) -> Height {
 
 fn last_turn_at(flood: Flood, level: Height) -> Int {
   flood.arrivals.filter(it => it.level <= level).map(it => it.turn).max() else 0
-}
-
-pub fn has_crept_to(flood: Flood, cell: Cell, level: Height, front: Int?) -> Bool {
-  flood.is_wet(cell, level) and flood.arrivals[cell].turn <= (front else Int.max_value())
 }
 
 pub fn set_level(height: Int) {

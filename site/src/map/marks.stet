@@ -25,8 +25,7 @@ pub view Spots() {
 
 pub view Houses() {
   for i, house in desk.survey.houses key i {
-    is_wet =
-      tide.has_crept_to(desk.outlook.flood, desk.outlook.fates[i].cell, tide.level, tide.front)
+    is_wet = tide.water.covers(desk.outlook.flood, desk.outlook.fates[i].cell)
     <g
       class="house"
       class.wet={is_wet}

@@ -1,42 +1,29 @@
 // The sea, and the low ground that it can't get to yet.
 import ../desk
 import ../rules/flood { Flood }
-import ../rules/grid { Cell, cell_count }
+import ../rules/grid { cell_count }
 import ../rules/sheet { Height }
 import ../tide
 import ./outline
 import ./paths
+import ../rules/waterline { Waterline }
 
 // Each layer is see-through, so deeper water is darker. The depths are in centimeters.
 const deeper_layers = [25.0, 60.0, 110.0, 180.0]
 
-// Creeping water is drawn shallow where it has just arrived, which also smooths its edge.
-const depth_gained_per_turn = 0.12
-
-// Ground that's level with the sea counts as under it, hence the half.
-fn below_sea(flood: Flood, cell: Cell, level: Height) -> F64 {
-  F64(level - flood.ground[cell]) + 0.5
-}
-
-// The water's depth in each cell, which is negative where it's dry.
-fn depths_of(flood: Flood, level: Height, front: Int?) -> List<F64> {
-  List.filled_by(cell_count, cell => {
-    depth = below_sea(flood, cell, level)
-    if not flood.is_wet(cell, level) { return -depth.abs() }
-    turn = front else return depth
-    min(depth, (F64(turn - flood.arrivals[cell].turn) + 0.5) * depth_gained_per_turn)
-  })
+fn depths_of(flood: Flood, water: Waterline) -> List<F64> {
+  List.filled_by(cell_count, cell => water.depth_at(flood, cell))
 }
 
 // It's positive for a cell that's below the sea's level, and has no connection to it.
 fn cut_off_depths(flood: Flood, level: Height) -> List<F64> {
   List.filled_by(cell_count, cell => {
-    if flood.is_wet(cell, level) { -1.0 } else { below_sea(flood, cell, level) }
+    if flood.is_wet(cell, level) { -1.0 } else { waterline.below_sea(flood, cell, level) }
   })
 }
 
 pub view Water() {
-  live depths = depths_of(desk.outlook.flood, tide.level, tide.front)
+  live depths = depths_of(desk.outlook.flood, tide.water)
   live cut_off = cut_off_depths(desk.outlook.flood, tide.level)
 
   <defs>

@@ -1,5 +1,5 @@
 import test_tabs { becomes_true, css, open_tab, wait }
-import ../reading { bank, house_rows, lines_of, open_with }
+import ../reading { bank, covers, house_rows, lines_of, open_with }
 
 with test_tabs
 
@@ -47,8 +47,9 @@ test "the table, the story and the section agree with figures worked out by hand
 
   // The section's scale puts the gap's level at y = 26, and the sea is drawn just short of that.
   expect tab.attribute(css(".threshold"), "d") == "M0 26H380"
-  sea = (tab.attribute(css(".section .sea"), "y") else "").to_float() else 0.0
-  expect 26.0 < sea < 29.0
+  expect 26.0 < lines_of(tab, ".section .sea")[0][0].y < 29.0
+  expect lines_of(tab, ".section .land")[0].map(it => it.y).min() == 26.0
+  expect covers(tab, ".section .sea", 5.0, 32.0) and not covers(tab, ".section .sea", 370.0, 32.0)
 
   tab.click("Beach")
   expect tab.has_text(css(".story"), "Beach stands at 0.48 m. No higher ground shelters it")
