@@ -1,4 +1,5 @@
 import test_tabs { css, open_tab }
+import ./reading { bank, lines_of, open_with }
 
 with test_tabs
 
@@ -32,4 +33,10 @@ test "no run of random steps makes the page panic" {
   tab = open_tab("/")
   tab.set_frame_rate(4)
   tab.run_random_steps(60)
+}
+
+test "each line is labeled with its height, and only the back of the bank has ticks" {
+  tab = open_with(bank())
+  expect tab.texts(css(".contour text")) == ["0 m", "0 m", "1 m", "1 m", "1 m", "1 m"]
+  expect lines_of(tab, ".ticks").all(tick => tick[0].y == 280.0 and tick[1].y < 280.0)
 }

@@ -79,3 +79,19 @@ test "another tab's change ends a drag here, and isn't overwritten" {
   tab.pointer_up()
   expect saved_survey(tab) == emptied and house_rows(tab).is_empty() and tab.is_disabled("Undo")
 }
+
+test "Undo can't erase another tab's work" {
+  tab = open_with(bank())
+  drag(tab, 202.0, 300.0, 202.0, 320.0)
+  expect tab.is_enabled("Undo")
+  tab.store(:local, "survey", json.encode(Survey { ..bank(), title: "Theirs" }))
+  expect tab.value("Name of this survey") == "Theirs" and tab.is_disabled("Undo")
+}
+
+test "the slider sets how much of a line bends" {
+  tab = open_with(bank())
+  tab.type("Length of a bend", "120")
+  drag(tab, 300.0, 300.0, 300.0, 340.0)
+  bent = lines_of(tab, ".selected .line")[0].filter(point => point.y > 300.0)
+  expect 180.0 < bent[0].x < 200.0 and 400.0 < bent[bent.size - 1].x < 420.0
+}

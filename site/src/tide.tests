@@ -1,5 +1,5 @@
 import test_tabs { becomes_true, css, open_tab, wait }
-import ./reading { covers }
+import ./reading { bank, covers, open_with }
 
 with test_tabs
 
@@ -48,4 +48,14 @@ test "moving the slider takes over from a rising tide" {
   tab.type("Sea level", "50")
   wait(500ms)
   expect tab.value("Sea level") == "50" and tab.is_visible("Raise the sea")
+}
+
+test "each house stands on the scale at the level that floods it" {
+  tab = open_with(bank())
+  scale = tab.bounding_box(css(".house-ticks"))
+  levels = tab.bounding_boxes(css(".house-ticks span")).map(tick => {
+    ((tick.x + tick.width / 2.0 - scale.x) * 300.0 / scale.width).round()
+  })
+
+  expect levels == [114.0, 48.0] and tab.texts(css(".scale span")) == ["0 m", "1 m", "2 m", "3 m"]
 }

@@ -48,3 +48,10 @@ test "the ground is painted from the grid, and again when a line's height change
   after = tab.color_at(css("#terrain"), 400.0, 100.0)
   expect after.r > after.g
 }
+
+test "the scale bar is as long as it says" {
+  tab = open_with(bank())
+  tab.click("Zoom in")
+  share = tab.bounding_box(css(".scale-bar")).width / tab.bounding_box(css("#map")).width
+  expect tab.texts(css(".scale-bar")) == ["20 m"] and (share * 300.0).round() == 20.0
+}

@@ -1,4 +1,7 @@
 import test_tabs { becomes_true, css, open_tab, wait }
+import ../rules/shapes { at }
+import ../rules/spots { Spot }
+import ../rules/survey { Survey }
 import ../reading { bank, covers, house_rows, lines_of, open_with }
 
 with test_tabs
@@ -67,4 +70,19 @@ test "the water can be watched arriving again, even while it's still on its way"
 
   expect becomes_true(30s, () => tab.is_visible("Raise the sea"))
   expect tab.value("Sea level") == "114" and tab.texts(css(".house.wet")) == ["Farm", "Beach"]
+}
+
+// The gap is at (102, 282), which is 400 m west of the farm and 28 m south.
+test "the story gives the distance to the gap, and the section marks it on the crest" {
+  tab = open_with(Survey { ..bank(), spots: [Spot { at: at(102, 290), height: 100 }] })
+  expect tab.has_text(css(".story"), "spills over gap A, 401 m away.")
+  crest = lines_of(tab, ".section .land")[0].last_where(it => it.y == 26.0) else panic("no crest")
+  expect tab.attribute(css(".saddle"), "transform") == "translate({crest.x.to_fixed(1)} 26.0)"
+}
+
+test "removing a house doesn't hand its story to the next one" {
+  tab = open_tab("/")
+  tab.click("Reed House")
+  tab.click("Remove this house")
+  expect tab.has_text(css(".story"), "Mill Cottage stands at")
 }
