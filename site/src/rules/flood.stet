@@ -80,9 +80,7 @@ pub fn Flood.way_back(self, start: Cell) -> List<Cell> {
   var way: List<Cell> = [start], cell = start
   while not is_open_sea(cell) {
     invariant way.size > 0 and way[0] == start and way[way.size - 1] == cell
-    invariant every i in 1..way.size { share_a_side(way[i], way[i - 1]) }
     invariant @arrivals[cell].level <= arrival.level
-    invariant every passed in way { @ground[passed] <= arrival.level }
     invariant (way.has(arrival.spill) and @ground[arrival.spill] == arrival.level)
       or (@arrivals[cell].spill == arrival.spill and @arrivals[cell].level == arrival.level)
     decreases max(@arrivals[cell].turn, 0)

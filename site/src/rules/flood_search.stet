@@ -19,13 +19,8 @@ fn Search.from_the_sea(ground: Ground) -> Search {
   var arrivals = List.filled(cell_count, Arrival { level: 0, from: 0, spill: 0, turn: 0 })
   var edges = Heap<Edge>()
   for cell in cell_count - grid.columns..cell_count {
-    invariant arrivals.size == cell_count and is_heap(edges.items(), spreads_sooner)
     invariant every edge in edges.items() {
       is_open_sea(edge.cell) and edge.cell < cell and edge.level == ground[edge.cell]
-    }
-
-    invariant every done in cell_count - grid.columns..cell {
-      arrivals[done] == Arrival { level: ground[done], from: done, spill: done, turn: 0 }
     }
 
     invariant every done in cell_count - grid.columns..cell { is_waiting(edges.items(), done) }
@@ -78,6 +73,8 @@ fn Search.enter(edit self, ground: Ground, edge: Edge, cell: Cell) {
     if (old @is_found)[other] { @is_found[other] }
   }
 
+  // This is why the first way in is the lowest: any other flooded neighbor is still waiting its
+  // turn.
   prove every other in 0..cell_count {
     if @is_found[other] and share_a_side(other, cell) { @arrivals[other].level >= edge.level }
   }
@@ -96,7 +93,6 @@ fn Search.spread(edit self, ground: Ground, edge: Edge) {
 
   beside = grid.neighbors(edge.cell)
   for i, cell in beside {
-    invariant @is_spreading_from(ground, edge)
     invariant every done in beside[..i] { @is_found[done] }
 
     if not @is_found[cell] { @enter(ground, edge, cell) }

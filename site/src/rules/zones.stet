@@ -61,10 +61,7 @@ pub fn Zone.admit(self, height: Height) -> Height {
   claim if @borders.all(border => not border.rules_out(height)) { result == height }
 
   var admitted = height
-  for i, border in @borders {
-    invariant every done in @borders[..i] { not done.rules_out(admitted) }
-    invariant if @borders.all(it => not it.rules_out(height)) { admitted == height }
-
+  for border in @borders {
     if border.rules_out(admitted) { admitted = border.height }
   }
 

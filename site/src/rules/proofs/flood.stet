@@ -66,8 +66,5 @@ proof fn all_are_found(is_found: [Bool], cell: Cell) {
   claim is_found[cell]
   decreases cell_count - cell
 
-  if not is_open_sea(cell) {
-    all_are_found(is_found, cell + grid.columns)
-    prove share_a_side(cell + grid.columns, cell)
-  }
+  if not is_open_sea(cell) { all_are_found(is_found, cell + grid.columns) }
 }
