@@ -37,7 +37,7 @@ The proofs are about calls that return, and say nothing of what's drawn. Page te
 
 - The sheet is 600 by 400 m, in cells of 4 m. Heights are whole centimeters, from −5 to 50 m. A survey can have 500 spots, 500 houses, and 150 contours of 20,000 points in all.
 - The sea comes in only from the bottom edge, whose last 10 m are kept clear. The other edges are walls. A contour is a ring, or runs between those other edges.
-- Coming from the sea, the ground rises toward a higher line and falls toward a lower one, and turns back for a second line of the same height. Where a height is skipped beside a line that has it, the ground makes a cliff.
+- Coming from the sea, the ground rises toward a higher line and falls toward a lower one, and turns back for a second line of the same height. If a 2 m hill and a 4 m hill share a zone, the ground between them stays under 2 m, so the second gets a cliff.
 - A spot at a line's own height may be on either side. A flagged spot is left out of the ground, and one that agrees pulls the ground to its height.
 - With no spot to go by, a hilltop or a hollow levels off within half a meter of its rim.
 - Water arrives when it's level with the ground, and doesn't pass between corners. A house has its cell's height. If no higher ground shelters it, its spill point is its doorstep.

@@ -1,14 +1,14 @@
 import site
 import widgets/toasts
 import widgets/tooltips
-import ./top_bar { TopBar }
+import ./commands
+import ./help { Help }
+import ./map/map { SurveyMap }
 import ./map/margins
 import ./panel/panel { Panel }
 import ./tide_bar { TideBar }
 import ./tool_bar { ToolBar }
-import ./commands
-import ./help { Help }
-import ./map/map { SurveyMap }
+import ./top_bar { TopBar }
 
 const config = site.Config { base: "./" }
 

@@ -1,16 +1,16 @@
 // Adding, changing and removing things. Each is one step that can be undone.
 import browser
 import widgets/toasts
-import ./rules/sketch
-import ./rules/vector { Vector }
 import ./desk
+import ./entries
 import ./rules/editing
 import ./rules/grid
 import ./rules/items { Item }
 import ./rules/sheet { Point }
-import ./entries
+import ./rules/sketch
 import ./rules/spots { Spot }
 import ./rules/survey { House, Survey }
+import ./rules/vector { Vector }
 
 // A new spot starts at the ground's height, until the measured one is typed.
 pub fn add_spot(point: Point) {

@@ -1,6 +1,5 @@
 // What the pointer is doing on the map. A press is a click, unless it moves and becomes a drag.
 import browser
-import ./viewport
 import ./desk
 import ./edits
 import ./rules/bend { Bend }
@@ -10,10 +9,13 @@ import ./rules/items { Hit, Item }
 import ./rules/sheet { Point }
 import ./rules/survey { Survey }
 import ./rules/vector { Vector }
+import ./viewport
 
-// These are in pixels. A press is a click until it has moved further than `slop` times its radius.
+// How near a thing has to be to count as pressed, in pixels.
 const mouse_radius = 9.0
 const finger_radius = 18.0
+
+// A press is a click until it has moved by this share of its radius.
 const slop = 0.3
 
 pub table Tool | label: Str     | advice: Str {
@@ -23,7 +25,7 @@ pub table Tool | label: Str     | advice: Str {
   house        | "Add house"    | "Click to put a house on the map, and type its name."
 }
 
-// Where a pointer went down, and how near a thing has to be to count as pressed, in meters.
+// A pointer's place and radius on the sheet, in meters.
 data Press { pointer: Int, at: Vector, radius: F64 }
 
 type Work = bending(Bend, Hit) | carrying(Hit) | sketching | nothing

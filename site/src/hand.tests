@@ -95,3 +95,13 @@ test "the slider sets how much of a line bends" {
   bent = lines_of(tab, ".selected .line")[0].filter(point => point.y > 300.0)
   expect 180.0 < bent[0].x < 200.0 and 400.0 < bent[bent.size - 1].x < 420.0
 }
+
+test "a right click takes hold of nothing, and doesn't spoil the next drag" {
+  tab = open_with(bank())
+  tab.point_at(css("#map"), 202.0, 300.0)
+  tab.right_click(css("#map"))
+  tab.point_at(css("#map"), 202.0, 320.0)
+  expect flags(tab) == ["1.30"]
+  drag(tab, 202.0, 300.0, 202.0, 320.0)
+  expect flags(tab).is_empty()
+}

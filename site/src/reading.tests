@@ -1,10 +1,10 @@
 // Helpers with which page tests read the map back.
 import json
 import test_tabs { BrowserTab, css, open_blank_tab }
+import ./map/outline { is_enclosed }
 import ./rules/shapes { across, at, untangled }
 import ./rules/spots { Spot }
 import ./rules/survey { House, Survey }
-import ./map/outline { is_enclosed }
 import ./rules/vector { Vector }
 
 pub fn lines_of(tab: BrowserTab, selector: Str) -> List<List<Vector>> {

@@ -2,9 +2,9 @@
 import ./desk
 import ./rules/flood { Flood }
 import ./rules/grid
-import ./rules/waterline { Waterline }
 import ./rules/sheet { Height }
 import ./rules/survey { Survey }
+import ./rules/waterline { Waterline }
 
 const centimeters_a_second = 32.0
 const least_cells_a_second = 900.0

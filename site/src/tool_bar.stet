@@ -1,8 +1,8 @@
 // The tools, above the map.
 import icons { Icon }
-import ./viewport
 import ./commands
 import ./hand { Tool }
+import ./viewport
 
 pub view ToolBar() {
   <div class="tools">

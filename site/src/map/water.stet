@@ -3,10 +3,10 @@ import ../desk
 import ../rules/flood { Flood }
 import ../rules/grid { cell_count }
 import ../rules/sheet { Height }
+import ../rules/waterline { Waterline }
 import ../tide
 import ./outline
 import ./paths
-import ../rules/waterline { Waterline }
 
 // Each layer is see-through, so deeper water is darker. The depths are in centimeters.
 const deeper_layers = [25.0, 60.0, 110.0, 180.0]

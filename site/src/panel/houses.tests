@@ -1,8 +1,8 @@
 import test_tabs { becomes_true, css, open_tab, wait }
+import ../reading { bank, covers, house_rows, lines_of, open_with }
 import ../rules/shapes { at }
 import ../rules/spots { Spot }
 import ../rules/survey { Survey }
-import ../reading { bank, covers, house_rows, lines_of, open_with }
 
 with test_tabs
 
