@@ -10,6 +10,8 @@ import ./words
 
 pub data Unreadable { reason: Text }
 
+const long_row_advice = "It has more fields than the header. Write 1.25, and not 1,25."
+
 pub fn read_survey(text: Str) -> Survey fails Unreadable {
   json.decode<Survey>(text) catch problem {
     fail Unreadable { reason: "That isn't a survey that this page can open: {problem}." }
@@ -18,7 +20,8 @@ pub fn read_survey(text: Str) -> Survey fails Unreadable {
 
 // One bad row refuses the whole file, so that no measurement goes missing unnoticed.
 pub fn read_spots(text: Str) -> List<Spot> fails Unreadable {
-  rows = csv.rows(text, csv.guess_separator(text)) catch problem {
+  // The header alone decides the separator, since a row that's too long would spoil the guess.
+  rows = csv.rows(text, csv.guess_separator(text.trim().cut('\n').0)) catch problem {
     fail Unreadable { reason: "That file can't be read as CSV: {problem}." }
   }
 
@@ -29,9 +32,14 @@ pub fn read_spots(text: Str) -> List<Spot> fails Unreadable {
     names.find("height"),
   ) else fail Unreadable { reason: "A list of spots needs columns named east, north and height." }
 
+  if ["east", "north", "height"].any(wanted => names.count(name => name == wanted) > 1) {
+    fail Unreadable { reason: "A list of spots can have only one east, north and height column." }
+  }
+
   var spots = List<Spot>()
   for i, row in rows[1..] {
     if row.all(cell => cell.is_blank()) { continue }
+    if row.size > names.size { fail bad_spot(i, long_row_advice) }
     spots.push(Spot {
       at: entries.read_place(row.get(east) else "", row.get(north) else "")
         else fail bad_spot(i, entries.place_advice),

@@ -19,3 +19,38 @@ test "a file with a missing column or a bad row gives no spots" {
     expect read_spots(text) fails Unreadable { .. }
   }
 }
+
+// A decimal comma splits a figure in two, and moves the fields after it along.
+test "a row with more fields than the header is refused, even if the last is blank" {
+  text = each(
+    "east,north,height\n5,20,1\n10,20,1,25",
+    "east,north,height\n5,20,1\n10,5,20,1",
+    "east,north,height,note\n5,20,1,\n10,20,1,25,",
+    "east;north;height\n5;20;1\n10;20;1;25",
+  )
+  expect read_spots(text) fails bad_spot(1, long_row_advice)
+}
+
+test "a file whose only row is too long is refused for that, whatever its separator" {
+  text = "east,north,height\n10,20,1,25".replace(",", each(",", ";", "\t"))
+  expect read_spots(text) fails bad_spot(0, long_row_advice)
+}
+
+test "a quoted decimal comma is read, and a row may leave off a column that isn't needed" {
+  spots = [Spot { at: at(10, 380), height: 125 }]
+  expect read_spots("east,north,height\n10,20,\"1,25\"") == spots
+  expect read_spots("\neast;north;height;note\n10;20;1,25") == spots
+}
+
+test "a file with two height columns is refused" {
+  expect read_spots("east,north,height,Height\n10,20,1,2") fails Unreadable { .. }
+}
+
+test "every row of a list becomes its own spot, in order" (spots: List<Spot>) {
+  separator = each(",", ";", "\t")
+  rows = spots.map(spot => {
+    [entries.height(spot.height), entries.east(spot.at), entries.north(spot.at)].join(separator)
+  })
+
+  expect read_spots("height{separator}east{separator}north\n{rows.join("\n")}") == spots
+}
