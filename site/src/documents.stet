@@ -1,6 +1,7 @@
 // The files that the page reads and writes: a whole survey, a list of spots, and a report.
 import csv
-import json
+import format { Flat }
+import json { Json }
 import ./entries
 import ./rules/grid
 import ./rules/outlook { Outlook }
@@ -12,10 +13,18 @@ pub data Unreadable { reason: Text }
 
 const long_row_advice = "It has more fields than the header. Write 1.25, and not 1,25."
 
+// Inside another type, a survey has no version. So a file is held to today's rules and refused if
+// it breaks one, where the browser's own copy would be upgraded.
+data SurveyFile is Json { survey: Flat<Survey> }
+
+pub fn write_survey(survey: Survey) -> Text { json.encode(SurveyFile { survey: Flat(survey) }) }
+
 pub fn read_survey(text: Str) -> Survey fails Unreadable {
-  json.decode<Survey>(text) catch problem {
+  file = json.decode<SurveyFile>(text) catch problem {
     fail Unreadable { reason: "That isn't a survey that this page can open: {problem}." }
   }
+
+  file.survey.value
 }
 
 // One bad row refuses the whole file, so that no measurement goes missing unnoticed.

@@ -3,7 +3,7 @@ import ./samples { Sample }
 
 test "a survey reads back as it was written" {
   survey = each(Sample.all).survey()
-  expect read_survey(json.encode(survey)) == survey
+  expect read_survey(write_survey(survey)) == survey
 }
 
 test "spots are read by their columns' names, in either style of spreadsheet" {

@@ -1,6 +1,5 @@
 // Opening and saving files, and starting over from a sample.
 import browser
-import json
 import widgets/toasts
 import ./desk
 import ./documents
@@ -44,7 +43,7 @@ fn take_in(text: Str) {
 fn complain(reason: Str) { toasts.show(reason, kind: :error, duration: 12s) }
 
 pub fn save_survey() {
-  Files.download(File([json.encode(desk.survey)], "{desk.survey.title}.json"))
+  Files.download(File([documents.write_survey(desk.survey)], "{desk.survey.title}.json"))
 }
 
 pub fn save_report() {

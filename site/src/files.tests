@@ -1,6 +1,7 @@
+import json
 import test_tabs { BrowserTab, css, open_blank_tab, open_tab, wait }
 import ./reading { bank, flags, house_rows, open_with, saved_survey }
-import ./rules/shapes { across, at, box }
+import ./rules/shapes { across, at, box, line }
 import ./rules/spots { Spot }
 
 with test_tabs
@@ -74,4 +75,26 @@ test "work goes on while the browser's storage is full" {
   tab.set_storage_full(true)
   open_file(tab, "east,north,height\n400,110,-0.2\n")
   expect flags(tab) == ["1.30", "−0.20"] and tab.has_text(css("body"), "saved")
+}
+
+// The bank and a flat ring, as the page wrote them while it still let such a ring through.
+fn bank_with_a_flat_ring() -> Text {
+  ring = json.encode(line(100, [(10, 10), (20, 10), (30, 10), (10, 10)]))
+  documents.write_survey(bank()).replace(`"lines":[`, `"lines":[` + ring + ",")
+}
+
+test "a file with a ring that doubles back on itself is refused" {
+  tab = open_with(Survey { ..bank(), title: "Mine" })
+  open_file(tab, bank_with_a_flat_ring())
+  expect tab.has_text(css(".toast"), "cross or touch") and saved_survey(tab).title == "Mine"
+}
+
+test "a survey that the browser kept with such a ring loses just that ring" {
+  tab = open_blank_tab()
+  tab.store(:local, "survey", bank_with_a_flat_ring())
+  tab.visit("/")
+  expect tab.count(css(".contour")) == 3 and tab.count(css(".toast")) == 0
+  tab.type("Name of this survey", "Long Bank")
+  tab.press("enter")
+  expect saved_survey(tab) == Survey { ..bank(), title: "Long Bank" }
 }

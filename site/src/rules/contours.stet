@@ -47,13 +47,22 @@ fn Contour.is_clear_of(self, other: Contour) -> Bool {
   }
 }
 
-// Each segment has to meet the next, and a ring's last has to meet its first.
+// Whether segment `later` starts where `earlier` ends, as a ring's first does after its last.
+fn Contour.comes_next(self, earlier: Size, later: Size) -> Bool {
+  later == earlier + 1 or (later == 0 and earlier + 1 == @segment_count() and @is_ring())
+}
+
+// Each segment meets the next at their corner, and nothing else.
 fn Contour.is_clear_of_itself(self) -> Bool {
   every i in 0..@segment_count() {
     every j in 0..i {
-      j + 1 == i
-        or (j == 0 and i + 1 == @segment_count() and @is_ring())
-        or are_apart(@segment(i), @segment(j))
+      if @comes_next(j, i) {
+        @segment(i).runs_on_from(@segment(j))
+      } else if @comes_next(i, j) {
+        @segment(j).runs_on_from(@segment(i))
+      } else {
+        are_apart(@segment(i), @segment(j))
+      }
     }
   }
 }
@@ -69,7 +78,23 @@ fn are_untangled(lines: [Contour]) -> Bool {
 pub type Contours { pub readonly lines: List<Contour> }
   claim are_untangled(@lines), "has contours that cross or touch"
 
-pub Contours is Json
+pub Contours is Json {
+  version = 2
+
+  // The first version let through a flat ring, which runs to and fro along one line and encloses
+  // nothing. That's left out, so that the rest of the survey that a browser has kept isn't lost.
+  fn upgrade(take old: ContoursV1) -> Contours {
+    Contours { lines: old.lines.filter(line => line.is_clear_of_itself()) }
+  }
+}
+
+type ContoursV1 { lines: List<Contour> }
+  // allow(slow-guard): only the browser's own copy is read this way, and that's within the limits.
+  claim every i in 0..@lines.size {
+    every j in 0..i { @lines[i].is_clear_of(@lines[j]) }
+  }
+
+pub ContoursV1 is Json
 
 pub fn Contours.new() -> Contours { Contours { lines: [] } }
 
@@ -112,5 +137,45 @@ pub proof fn contours_never_meet(contours: Contours, first: Size, second: Size, 
     not segment.coincide(a, b, steps_a, steps_b, whole)
   } by {
     segment.apart_segments_never_meet(a, b, steps_a, steps_b, whole)
+  }
+}
+
+// A contour never comes back to a point that it has passed, except to close a ring. Two of its
+// segments share nothing but the corner where one ends and the next begins.
+pub proof fn no_contour_meets_itself(
+  contours: Contours,
+  line: Size,
+  earlier: Size,
+  later: Size,
+  steps_earlier: Int,
+  steps_later: Int,
+  whole: Int,
+) {
+  require line < contours.lines.size
+
+  spec contour = contours.lines[line]
+
+  require earlier < later < contour.segment_count()
+
+  spec a = contour.segment(earlier)
+  spec b = contour.segment(later)
+
+  require segment.coincide(a, b, steps_earlier, steps_later, whole)
+
+  spec is_corner = later == earlier + 1 and steps_earlier == whole and steps_later == 0
+  spec closes_ring = earlier == 0
+    and steps_earlier == 0
+    and later + 1 == contour.segment_count()
+    and steps_later == whole
+  claim is_corner or closes_ring
+
+  prove contour.is_clear_of_itself()
+  prove b.runs_on_from(a) or a.runs_on_from(b) or are_apart(b, a)
+  if contour.comes_next(earlier, later) {
+    segment.running_on_meets_only_at_the_corner(a, b, steps_earlier, steps_later, whole)
+  } else if contour.comes_next(later, earlier) {
+    segment.running_on_meets_only_at_the_corner(b, a, steps_later, steps_earlier, whole)
+  } else {
+    segment.apart_segments_never_meet(b, a, steps_later, steps_earlier, whole)
   }
 }

@@ -19,6 +19,23 @@ test "a figure of eight is refused" {
   expect Contours.of([line(100, [(10, 10), (90, 90), (90, 10), (10, 90), (10, 10)])]) is none
 }
 
+test "a ring that doubles back along itself is refused, and a thin one isn't" {
+  corners = each(
+    [(10, 10), (20, 10), (30, 10), (10, 10)],
+    [(20, 10), (10, 10), (30, 10), (20, 10)],
+    [(10, 10), (30, 50), (20, 30), (10, 10)],
+    [(10, 10), (10, 10), (30, 10), (10, 10)],
+    [(10, 10), (10, 10), (10, 10), (10, 10)],
+  )
+  expect Contours.of([line(100, corners)]) is none
+  expect Contours.of([line(100, [(10, 10), (20, 11), (30, 10), (10, 10)])]) is not none
+}
+
+test "a line with a spike of no width is refused, and one with a sharp turn isn't" {
+  expect Contours.of([line(100, [(0, 50), (90, 50), (60, 50), (60, 0)])]) is none
+  expect Contours.of([line(100, [(0, 50), (90, 50), (60, 49), (60, 0)])]) is not none
+}
+
 test "a contour can't stop in the middle of the sheet, or enter the open sea" {
   expect Contour.through([at(0, 50), at(100, 60), at(200, 0)], 100) is not none
   expect Contour.through([at(0, 50), at(100, 60), at(200, 50)], 100) is none

@@ -39,7 +39,14 @@ fn is_to_one_side(line: Segment, other: Segment) -> Bool {
   (first > 0 and second > 0) or (first < 0 and second < 0)
 }
 
-// Segments that pass the test above have no point in common.
+// Whether a segment leaves the end of the one before it without doubling back along it.
+pub fn Segment.runs_on_from(self, before: Segment) -> Bool {
+  onward = (before.to.x - before.from.x) * (@to.x - @from.x)
+    + (before.to.y - before.from.y) * (@to.y - @from.y)
+  @from == before.to and (before.side_of(@to) != 0 or onward > 0)
+}
+
+// Segments that are apart have no point in common.
 pub proof fn apart_segments_never_meet(
   a: Segment,
   b: Segment,
@@ -55,4 +62,22 @@ pub proof fn apart_segments_never_meet(
     meeting_is_on_the_line(a, b, steps_a, steps_b, whole)
     meeting_is_on_the_line(b, a, steps_b, steps_a, whole)
   }
+}
+
+// A segment that runs on from another has no point in common with it but their corner.
+pub proof fn running_on_meets_only_at_the_corner(
+  a: Segment,
+  b: Segment,
+  steps_a: Int,
+  steps_b: Int,
+  whole: Int,
+) {
+  require b.runs_on_from(a) and coincide(a, b, steps_a, steps_b, whole)
+  claim steps_a == whole and steps_b == 0
+
+  spec back = whole - steps_a
+  spec (a_x, a_y) = (a.to.x - a.from.x, a.to.y - a.from.y)
+  spec (b_x, b_y) = (b.to.x - b.from.x, b.to.y - b.from.y)
+  prove a.side_of(b.to) == a_x * b_y - a_y * b_x
+  only_zero_steps_meet(a_x, a_y, b_x, b_y, back, steps_b)
 }

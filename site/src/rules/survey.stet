@@ -19,7 +19,7 @@ pub data Survey {
   streets: List<Street> = [],
 }
 
-pub Survey is Json
+pub Survey is Json { is_saved = true }
 
 // Beyond these, the page would be too slow to drag anything.
 const most_marks = 500
