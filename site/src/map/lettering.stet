@@ -3,8 +3,8 @@ import math { pi }
 import ../rules/contours { Contour }
 import ../rules/polyline
 import ../rules/sheet { Point }
+import ../rules/sides
 import ../rules/vector { Vector }
-import ../rules/zones
 
 const meters_between_labels = 420.0
 const room_for_a_label = 26.0
@@ -58,7 +58,7 @@ fn has_room(place: Vector, taken: [Vector]) -> Bool {
 pub fn ticks(contour: Contour) -> List<List<Vector>> {
   places = stations(contour.in_meters(), meters_between_ticks)
   probes = places.chunks(places.size / 5 + 1).list().map(it => it[0].at + it[0].leftward() * 0.5)
-  is_leftward = probes.count(probe => zones.is_beyond(Point.near(probe), contour)) * 2 > probes.size
+  is_leftward = probes.count(probe => sides.is_beyond(Point.near(probe), contour)) * 2 > probes.size
   places.map(it => [
     it.at,
     it.at + it.leftward() * if is_leftward { tick_length } else { -tick_length },

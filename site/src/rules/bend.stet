@@ -1,8 +1,9 @@
 // Dragging a contour. The line bends smoothly round the place where it's held, and pushes along any
 // lines that are in its way. Each result is worked out from the lines as they were when it was
-// grabbed, so dragging back undoes it. This only proposes, and `Contours` decides.
+// grabbed, so dragging back undoes it. The shapes are only proposed, and are then checked.
 import ./contours { Contour, Contours }
 import ./polyline
+import ./sides { lies_beyond }
 import ./strand { Strand }
 import ./vector { Vector }
 
@@ -12,10 +13,17 @@ const retries = 4
 // Lines that push each other in turn are given up on after this many pushes for each.
 const pushes_per_line = 2
 
-pub type Bend { original: Contours, strands: List<Strand>, held: Size, pulls: List<F64> }
+pub type Bend {
+  pub readonly original: Contours,
+  strands: List<Strand>,
+  held: Size,
+  pulls: List<F64>,
+}
 
 // Takes hold of a line at its nearest point. `reach` is how far the bend spreads each way.
 pub fn Bend.grab(contours: Contours, line: Size, near: Vector, reach: F64) -> Bend {
+  claim result.original == contours
+
   strands = contours.lines.map(contour => Strand.of(contour))
   pulls = strands[line].pulls_around(strands[line].nearest_to(near), reach)
   Bend { original: contours, strands, held: line, pulls }
@@ -23,8 +31,19 @@ pub fn Bend.grab(contours: Contours, line: Size, near: Vector, reach: F64) -> Be
 
 pub data Pulled { contours: Contours, offset: Vector }
 
-// Goes as much of the way as it can without any lines meeting.
+// Whether each line has kept its height, and its side of every other line.
+pub spec fn is_reshaping(before: [Contour], after: [Contour]) -> Bool {
+  after.size == before.size and every i in 0..before.size {
+    after[i].height == before[i].height and every j in 0..before.size {
+      i == j or lies_beyond(after[i], after[j]) == lies_beyond(before[i], before[j])
+    }
+  }
+}
+
+// Goes as much of the way as it can without any line meeting another, or ending up over it.
 pub fn Bend.pull(self, offset: Vector) -> Pulled {
+  claim is_reshaping(@original.lines, result.contours.lines)
+
   if @attempt(offset) is some(contours) { return Pulled { contours, offset } }
   var best = Pulled { contours: @original, offset: Vector {} }, step = offset
   for _ in 0..retries {
@@ -37,6 +56,8 @@ pub fn Bend.pull(self, offset: Vector) -> Pulled {
 }
 
 fn Bend.attempt(self, offset: Vector) -> Contours? {
+  claim if result is some(contours) { is_reshaping(@original.lines, contours.lines) }
+
   distance = offset.length()
   if distance == 0.0 { return @original }
   heading = offset / distance
@@ -50,7 +71,22 @@ fn Bend.attempt(self, offset: Vector) -> Contours? {
     }
   }
 
-  @original.changed_to(lines)
+  if only_reshapes(@original.lines, lines) { @original.changed_to(lines) } else { none }
+}
+
+// A small ring can slip between the points of a line without pushing them, and land clear of it.
+fn only_reshapes(before: [Contour], after: [Contour]) -> Bool {
+  claim result == is_reshaping(before, after)
+
+  if after.size != before.size { return false }
+  is_kept = List.filled_by(before.size, i => after[i] == before[i])
+  every i in 0..before.size {
+    after[i].height == before[i].height and every j in 0..before.size {
+      i == j
+        or (is_kept[i] and is_kept[j])
+        or lies_beyond(after[i], after[j]) == lies_beyond(before[i], before[j])
+    }
+  }
 }
 
 // How far each point of each line moves. They all move the same way, like beads on parallel wires.

@@ -42,19 +42,50 @@ test "a drag stops short when there's nowhere to push a line to" {
   expect result.offset.y == 39.0
 }
 
+// This ring is so small that it passes between the points of a line, and doesn't push them.
+test "a tiny ring stops short of a line, and stays a hill" {
+  lines = [box(100, 300, 300, 302, 302), across(0, 380), across(100, 200), across(200, 190)]
+  result = pulled(lines, 300.0, 300.0, 60.0, -150.0)
+  expect 2000 < top_of(result.contours.lines[0]) < 2100 and result.offset.y == -93.75
+  expect not Zones.of(result.contours).falls_beyond(0)
+}
+
 type Step = Int where -150 <= it <= 150
 type Reach = Int where 20 <= it <= 160
 data Drag { line: u8, point: u8, dx: Step, dy: Step, reach: Reach }
+
+fn dragged(contours: Contours, drag: Drag) -> Contours {
+  line = Int(drag.line) % contours.lines.size
+  points = contours.lines[line].in_meters()
+  bend = Bend.grab(contours, line, points[Int(drag.point) % points.size], F64(drag.reach))
+  bend.pull(Vector { x: F64(drag.dx), y: F64(drag.dy) }).contours
+}
 
 test "no drag changes a line's height, or which lines it lies between" (drags: [Drag; 2]) {
   set_time_limit(2m)
   var contours = Sample.saltby.survey().contours
   zones = Zones.of(contours).all
   for drag in drags {
-    line = Int(drag.line) % contours.lines.size
-    points = contours.lines[line].in_meters()
-    bend = Bend.grab(contours, line, points[Int(drag.point) % points.size], F64(drag.reach))
-    contours = bend.pull(Vector { x: F64(drag.dx), y: F64(drag.dy) }).contours
+    contours = dragged(contours, drag)
+    expect Zones.of(contours).all == zones
+  }
+}
+
+type Small = Int where 1 <= it <= 6
+
+test "nor does a drag among small rings and close lines" (drags: [Drag; 2], size: Small) {
+  set_time_limit(2m)
+  var contours = untangled([
+    box(100, 300, 240, 300 + size, 240 + size),
+    box(200, 340, 170, 340 + size, 170 + size),
+    box(100, 240, 220, 280, 260),
+    across(0, 280),
+    across(100, 200),
+    across(200, 200 - size),
+  ])
+  zones = Zones.of(contours).all
+  for drag in drags {
+    contours = dragged(contours, drag)
     expect Zones.of(contours).all == zones
   }
 }

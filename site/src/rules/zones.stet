@@ -2,8 +2,8 @@
 // zone is uphill or downhill of the lines that border it.
 import ./contours { Contour, Contours }
 import ./grid
-import ./segment { Segment }
 import ./sheet { Height, Point }
+import ./sides { is_beyond, is_cut_off, lies_beyond, spans }
 
 pub type Side = uphill | downhill
 
@@ -80,10 +80,8 @@ pub fn Zones.of(contours: Contours) -> Zones {
 
   lines = contours.lines
 
-  // Lines don't cross, so any one point tells whether a whole line is beyond another.
   around = List.filled_by(lines.size, line => {
-    positions(lines)
-      .filter(other => other != line and is_beyond(lines[line].points[1], lines[other]))
+    positions(lines).filter(other => other != line and lies_beyond(lines[line], lines[other]))
   })
 
   outer_zones = around.map(others => zone_beyond(others.max_by(other => around[other].size)))
@@ -134,20 +132,4 @@ pub fn Zones.of_every_cell(self) -> List<Size> {
   }
 
   zones
-}
-
-// Whether a line lies between a point and the open sea.
-pub fn is_beyond(point: Point, contour: Contour) -> Bool { is_cut_off(point, contour.segments()) }
-
-// Walks straight down to the sea, and counts the crossings.
-fn is_cut_off(point: Point, segments: [Segment]) -> Bool {
-  segments.count(segment => spans(segment, point.x) and passes_below(segment, point)) % 2 == 1
-}
-
-// A segment has its left end and not its right, so a corner is never counted twice.
-fn spans(segment: Segment, x: sheet.X) -> Bool { (segment.from.x <= x) != (segment.to.x <= x) }
-
-fn passes_below(segment: Segment, point: Point) -> Bool {
-  side = segment.side_of(point)
-  if segment.from.x < segment.to.x { side < 0 } else { side > 0 }
 }
