@@ -1,7 +1,10 @@
 // A contour has two sides: the one with the open sea, and the one beyond it.
 import ./contours { Contour }
-import ./segment { Segment }
+import ./segment { Segment, are_apart }
 import ./sheet { Point }
+
+part proofs/depths
+part proofs/walks
 
 // Whether a line lies between a point and the open sea.
 pub fn is_beyond(point: Point, contour: Contour) -> Bool { is_cut_off(point, contour.segments()) }
@@ -20,4 +23,70 @@ pub fn spans(segment: Segment, x: sheet.X) -> Bool { (segment.from.x <= x) != (s
 fn passes_below(segment: Segment, point: Point) -> Bool {
   side = segment.side_of(point)
   if segment.from.x < segment.to.x { side < 0 } else { side > 0 }
+}
+
+// Whether a straight walk neither crosses nor touches a contour.
+pub spec fn misses(walk: Segment, contour: Contour) -> Bool {
+  every i in 0..contour.segment_count() { are_apart(walk, contour.segment(i)) }
+}
+
+// The open sea is beyond no line.
+pub proof fn the_sea_is_on_the_near_side(point: Point, contour: Contour) {
+  require point.y > sheet.sea_limit
+  claim not is_beyond(point, contour)
+
+  cut_off_by_depth(point, contour.segments())
+  prove every i in 0..contour.points.size { contour.points[i].y <= sheet.sea_limit }
+  prove every s in contour.segments() { not crosses_below(s, point.x, depth_of(point)) } by {
+    if spans(s, point.x) { depth_is_between_the_ends(s, point.x) }
+  }
+}
+
+// Nobody gets to a line's other side without meeting it, whichever way they walk. The right edge is
+// left out, since no segment spans it. No spot, house or cell's center is there.
+pub proof fn a_walk_keeps_its_side(walk: Segment, contour: Contour) {
+  require misses(walk, contour) and walk.from.x < sheet.width and walk.to.x < sheet.width
+  claim is_beyond(walk.from, contour) == is_beyond(walk.to, contour)
+
+  if run(walk) == 0 {
+    one_side_when_upright(walk, contour)
+  } else {
+    one_side_all_along(walk, contour, right(walk).x)
+    depth_is_between_the_ends(walk, right(walk).x)
+    cut_off_by_depth(right(walk), contour.segments())
+  }
+}
+
+// A walk due north or south that cuts through one segment, and misses the rest, changes sides.
+pub proof fn a_crossing_changes_sides(walk: Segment, contour: Contour, crossed: Size) {
+  require walk.from.x == walk.to.x and crossed < contour.segment_count()
+
+  spec cut = contour.segment(crossed)
+
+  require min(cut.from.x, cut.to.x) < walk.from.x < max(cut.from.x, cut.to.x)
+  require cut.side_of(walk.from) < 0 < cut.side_of(walk.to)
+  require every i in 0..contour.segment_count() {
+    i == crossed or are_apart(walk, contour.segment(i))
+  }
+
+  claim is_beyond(walk.from, contour) != is_beyond(walk.to, contour)
+
+  spec (x, segments) = (walk.from.x, contour.segments())
+  cut_off_by_depth(walk.from, segments)
+  cut_off_by_depth(walk.to, segments)
+  depth_against_a_point(cut, walk.from)
+  depth_against_a_point(cut, walk.to)
+  prove every i, s in segments {
+    i == crossed
+      or crosses_below(s, x, depth_of(walk.from)) == crosses_below(s, x, depth_of(walk.to))
+  } by {
+    if i != crossed and spans(s, x) { an_upright_is_to_one_side(walk, s) }
+  }
+
+  count_differs_at(
+    segments,
+    crossed,
+    s => crosses_below(s, x, depth_of(walk.from)),
+    s => crosses_below(s, x, depth_of(walk.to)),
+  )
 }
