@@ -1,10 +1,11 @@
 // A contour has two sides: the one with the open sea, and the one beyond it.
-import ./contours { Contour }
+import ./contours { Contour, Contours }
 import ./segment { Segment, are_apart }
 import ./sheet { Point }
 
 part proofs/depths
 part proofs/walks
+part proofs/nesting
 
 // Whether a line lies between a point and the open sea.
 pub fn is_beyond(point: Point, contour: Contour) -> Bool { is_cut_off(point, contour.segments()) }
@@ -89,4 +90,22 @@ pub proof fn a_crossing_changes_sides(walk: Segment, contour: Contour, crossed: 
     s => crosses_below(s, x, depth_of(walk.from)),
     s => crosses_below(s, x, depth_of(walk.to)),
   )
+}
+
+// What's beyond one line of a map is all beyond another, or has the other beyond it, or is apart.
+pub proof fn lines_nest(contours: Contours, first: Size, second: Size, point: Point) {
+  require first < contours.lines.size and second < contours.lines.size and first != second
+
+  spec (a, b) = (contours.lines[first], contours.lines[second])
+  claim if is_beyond(point, a) and lies_beyond(a, b) { is_beyond(point, b) }
+  claim if is_beyond(point, a) and is_beyond(point, b) { lies_beyond(a, b) or lies_beyond(b, a) }
+  claim not (lies_beyond(a, b) and lies_beyond(b, a))
+
+  a_maps_lines_never_meet(contours, first, second)
+  a_maps_lines_never_meet(contours, second, first)
+  cut_off_by_depth(point, a.segments())
+  cut_off_by_depth(point, b.segments())
+  nested_in_a_column(a, b, point.x, depth_of(point))
+  cut_off_by_depth(a.points[1], b.segments())
+  nested_in_a_column(a, b, a.points[1].x, depth_of(a.points[1]))
 }
