@@ -69,7 +69,7 @@ fn Rim.of(zones: Zones, zone: Zone, side: Side, height: Height) -> Rim {
   borders = zone.borders.filter(border => border.side == side)
   Rim {
     height: F64(height),
-    finder: Finder(borders.map(border => zones.lines[border.line].in_meters())),
+    finder: Finder(borders.map(border => zones.lines()[border.line].in_meters())),
   }
 }
 

@@ -25,7 +25,7 @@ pub type Outlook {
   }
 
 pub fn Outlook.of(survey: Survey) -> Outlook {
-  claim result.zones.lines == survey.contours.lines
+  claim result.zones.lines() == survey.contours.lines
   claim result.conflicts == survey.spots.map(spot => spot.conflicts(result.zones))
   claim result.fates.size == survey.houses.size
   claim every i, house in survey.houses { result.fates[i].cell == grid.cell_at(house.at) }

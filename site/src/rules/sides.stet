@@ -5,7 +5,7 @@ import ./sheet { Point }
 
 part proofs/depths
 part proofs/walks
-part proofs/nesting
+part proofs/columns
 
 // Whether a line lies between a point and the open sea.
 pub fn is_beyond(point: Point, contour: Contour) -> Bool { is_cut_off(point, contour.segments()) }

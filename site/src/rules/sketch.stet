@@ -73,7 +73,7 @@ fn smoothed(line: [Vector]) -> List<Vector> {
 fn likely_height(shape: Contour, zones: Zones) -> Height {
   position = zones.zone_at(shape.points[1])
   zone = zones.all[position]
-  has_lines_beyond = zones.lines.any(line => lies_beyond(line, shape))
+  has_lines_beyond = zones.lines().any(line => lies_beyond(line, shape))
   step = if has_lines_beyond { 50 } else { 100 }
   height = match (zone.floor(), zone.ceiling()) {
     (some(floor), some(ceiling)) => if has_lines_beyond { (floor + ceiling) / 2 } else { ceiling }

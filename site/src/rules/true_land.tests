@@ -47,7 +47,7 @@ fn contours_of(heights: [F64]) -> Contours {
 test "true contours give ground between the right lines, and flag only false heights" {
   heights = island(each(1, 2, 3, 4, 5, 6))
   outlook = Outlook.of(Survey { title: "", contours: contours_of(heights) })
-  expect any line in 0..outlook.zones.lines.size { outlook.zones.falls_beyond(line) }
+  expect any line in 0..outlook.zones.lines().size { outlook.zones.falls_beyond(line) }
   for cell in 0..cell_count - 500 by 13 {
     // Rounding could put a cell that's right beside a line on either side of it.
     truth = heights[cell].round().to_int_clamped(-500, 5000)

@@ -1,9 +1,7 @@
-// The contours cut the sheet into zones. This works out which zone a point is in, and whether each
-// zone is uphill or downhill of the lines that border it.
+// Works out which lines border each zone, and whether it's uphill or downhill of them.
 import ./contours { Contour, Contours }
-import ./grid
+import ./nesting { Nesting, positions }
 import ./sheet { Height, Point }
-import ./sides { is_beyond, is_cut_off, lies_beyond, spans }
 
 pub type Side = uphill | downhill
 
@@ -68,40 +66,27 @@ pub fn Zone.admit(self, height: Height) -> Height {
   admitted
 }
 
-// Zone 0 reaches the open sea, and zone n + 1 lies just beyond line n.
-pub type Zones {
-  pub readonly lines: List<Contour>,
-  pub readonly all: List<Zone>,
-  outermost_first: List<Size>,
-}
+pub type Zones { pub readonly nesting: Nesting, pub readonly all: List<Zone> }
+
+pub fn Zones.lines(self) -> [Contour] { @nesting.contours.lines }
 
 pub fn Zones.of(contours: Contours) -> Zones {
-  claim result.lines == contours.lines
+  claim result.lines() == contours.lines
 
-  lines = contours.lines
-
-  around = List.filled_by(lines.size, line => {
-    positions(lines).filter(other => other != line and lies_beyond(lines[line], lines[other]))
-  })
-
-  outer_zones = around.map(others => zone_beyond(others.max_by(other => around[other].size)))
+  (lines, nesting) = (contours.lines, Nesting.of(contours))
   exits = List.filled_by(lines.size + 1, zone => {
-    positions(lines).filter(line => outer_zones[line] == zone)
+    positions(lines).filter(line => nesting.outer_zones[line] == zone)
   })
 
-  outermost_first = positions(lines).sorted_by(line => around[line].size)
   var all = List.filled(lines.size + 1, Zone(none, exits[0], lines))
-  for line in outermost_first {
-    outside = all[outer_zones[line]].border_along(line)
+  for line in nesting.outermost_first {
+    outside = all[nesting.outer_zones[line]].border_along(line)
     entrance = Border { ..outside, side: if outside.side == :uphill { :downhill } else { :uphill } }
     all[line + 1] = Zone(entrance, exits[line + 1], lines)
   }
 
-  Zones { lines, all, outermost_first }
+  Zones { nesting, all }
 }
-
-fn positions(lines: [Contour]) -> List<Size> { List.filled_by(lines.size, line => line) }
-fn zone_beyond(line: Size?) -> Size { line.map(it => it + 1) else 0 }
 
 fn Zone.border_along(self, line: Size) -> Border {
   @borders.first_where(border => border.line == line) else panic("the line borders this zone")
@@ -112,24 +97,5 @@ pub fn Zones.falls_beyond(self, line: Size) -> Bool {
   @all[line + 1].border_along(line).side == :downhill
 }
 
-pub fn Zones.zone_at(self, point: Point) -> Size {
-  zone_beyond(@outermost_first.last_where(line => is_beyond(point, @lines[line])))
-}
-
-// The zone of each cell's center. It's `zone_at` a column at a time, which is far quicker.
-pub fn Zones.of_every_cell(self) -> List<Size> {
-  var zones = List.filled(grid.cell_count, Size(0))
-  for line in @outermost_first {
-    segments = @lines[line].segments()
-    for column in 0..grid.columns {
-      x = grid.center_of(column).x
-      over_column = segments.filter(segment => spans(segment, x))
-      if over_column.is_empty() { continue }
-      for cell in column..grid.cell_count by grid.columns {
-        if is_cut_off(grid.center_of(cell), over_column) { zones[cell] = line + 1 }
-      }
-    }
-  }
-
-  zones
-}
+pub fn Zones.zone_at(self, point: Point) -> Size { @nesting.zone_at(point) }
+pub fn Zones.of_every_cell(self) -> List<Size> { @nesting.of_every_cell() }

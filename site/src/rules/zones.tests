@@ -1,4 +1,5 @@
 import ./shapes { across, at, box, line, untangled }
+import ./grid
 
 fn range_at(zones: Zones, x: Int, y: Int) -> (Height?, Height?) {
   zone = zones.all[zones.zone_at(at(x, y))]

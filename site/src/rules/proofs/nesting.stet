@@ -1,102 +1,85 @@
-// Contours that never meet are nested, or else side by side.
-part of sides
+part of nesting
 
-spec fn never_meet(a: Contour, b: Contour) -> Bool {
-  (every i in 0..a.segment_count() { misses(a.segment(i), b) })
-    and every j in 0..b.segment_count() { misses(b.segment(j), a) }
+// Each line is listed once, after all those that it lies beyond.
+pub spec fn is_outermost_first(lines: [Contour], order: [Size]) -> Bool {
+  (every line in order { line < lines.size })
+    and (every line in 0..lines.size { order.has(line) })
+    and every later in 0..order.size {
+      every earlier in 0..later {
+        order[earlier] != order[later] and not is_within(lines, order[earlier], order[later])
+      }
+    }
 }
 
-proof fn every_corner_is_on_one_side(line: Contour, other: Contour, corner: Size) {
-  require never_meet(line, other)
-    and corner < line.points.size
-    and line.points[corner].x < sheet.width
-  claim is_beyond(line.points[corner], other) == lies_beyond(line, other)
-
-  if corner == 0 {
-    prove line.points[1].is_inside()
-    a_walk_keeps_its_side(line.segment(0), other)
-  } else if corner > 1 {
-    prove line.points[corner - 1].is_inside()
-    every_corner_is_on_one_side(line, other, corner - 1)
-    a_walk_keeps_its_side(line.segment(corner - 1), other)
+// What `mark_beyond` has done by the time that it gets to a column and a row.
+spec fn is_marked(
+  zones: [Size],
+  before: [Size],
+  contour: Contour,
+  zone: Size,
+  column: Int,
+  row: Int,
+) -> Bool {
+  zones.size == cell_count and before.size == cell_count and every cell in 0..cell_count {
+    is_done = cell % columns < column or (cell % columns == column and cell / columns < row)
+    zones[cell] == if is_done and is_beyond(center_of(cell), contour) { zone } else { before[cell] }
   }
 }
 
-spec fn crosses_at(contour: Contour, x: sheet.X, level: Int) -> Bool {
-  any s in contour.segments() { spans(s, x) and depth(s, x) == level }
-}
-
-// Where a line crosses a column, the other line doesn't, and that place is on the line's side of
-// it.
-proof fn a_crossing_is_on_its_lines_side(line: Contour, other: Contour, x: sheet.X, level: Int) {
-  require never_meet(line, other) and crosses_at(line, x, level)
-  claim not crosses_at(other, x, level)
-  claim is_cut_off_at(other.segments(), x, level) == lies_beyond(line, other)
-
-  if line.segments().find_where(s => spans(s, x) and depth(s, x) == level) is some(i) {
-    spec walk = line.segment(i)
-    one_side_all_along(walk, other, x)
-    every_corner_is_on_one_side(line, other, if walk.from.x <= walk.to.x { i } else { i + 1 })
-    prove every s in other.segments() { not spans(s, x) or depth(s, x) != level } by {
-      if spans(s, x) { apart_segments_keep_their_order(walk, s, x, x) }
-    }
-  }
-}
-
-proof fn no_crossing_changes_nothing(contour: Contour, x: sheet.X, level: Int) {
-  require not crosses_at(contour, x, level + 1)
-  claim is_cut_off_at(contour.segments(), x, level)
-    == is_cut_off_at(contour.segments(), x, level + 1)
-
-  count_same(
-    contour.segments(),
-    s => crosses_below(s, x, level),
-    s => crosses_below(s, x, level + 1),
-  )
-}
-
-// This climbs a column from the sea, meeting one line at a time.
-proof fn nested_in_a_column(a: Contour, b: Contour, x: sheet.X, level: Int) {
-  require never_meet(a, b) and never_meet(b, a)
-
-  spec beyond_a = is_cut_off_at(a.segments(), x, level)
-  spec beyond_b = is_cut_off_at(b.segments(), x, level)
-  claim if beyond_a and beyond_b { lies_beyond(a, b) or lies_beyond(b, a) }
-  claim if beyond_a and lies_beyond(a, b) { beyond_b and not lies_beyond(b, a) }
-  claim if beyond_b and lies_beyond(b, a) { beyond_a and not lies_beyond(a, b) }
-
-  decreases max(sheet.depth * fineness - level, 0)
-
-  if level >= sheet.depth * fineness {
-    prove every s in a.segments() + b.segments() { not crosses_below(s, x, level) } by {
-      if spans(s, x) { depth_is_between_the_ends(s, x) }
-    }
-
-    prove not beyond_a and not beyond_b
+// How many of the first lines this one lies beyond.
+spec fn count_around(lines: [Contour], line: Int, first: Int) -> Int {
+  if first <= 0 {
+    0
   } else {
-    nested_in_a_column(a, b, x, level + 1)
-    if crosses_at(a, x, level + 1) {
-      a_crossing_is_on_its_lines_side(a, b, x, level + 1)
-    } else {
-      no_crossing_changes_nothing(a, x, level)
-    }
+    count_around(lines, line, first - 1) + Int(is_within(lines, line, first - 1))
+  }
+}
 
-    if crosses_at(b, x, level + 1) {
-      a_crossing_is_on_its_lines_side(b, a, x, level + 1)
-    } else {
-      no_crossing_changes_nothing(b, x, level)
+proof fn inner_lines_have_more_around(contours: Contours, inner: Size, outer: Size, first: Size) {
+  spec lines = contours.lines
+
+  require is_within(lines, inner, outer) and first <= lines.size
+
+  claim count_around(lines, outer, first) + Int(outer < first) <= count_around(lines, inner, first)
+
+  if first > 0 {
+    inner_lines_have_more_around(contours, inner, outer, first - 1)
+    if first - 1 != outer {
+      sides.lines_nest(contours, outer, first - 1, lines[inner].points[1])
     }
   }
 }
 
-proof fn a_maps_lines_never_meet(contours: Contours, first: Size, second: Size) {
-  require first < contours.lines.size and second < contours.lines.size and first != second
-  claim never_meet(contours.lines[first], contours.lines[second])
+pub proof fn none_within_each_other(contours: Contours) {
+  spec lines = contours.lines
+  claim every a in 0..lines.size {
+    every b in 0..lines.size { not (is_within(lines, a, b) and is_within(lines, b, a)) }
+  }
 
-  spec (a, b) = (contours.lines[first], contours.lines[second])
-  prove every i in 0..a.segment_count() {
-    every j in 0..b.segment_count() {
-      are_apart(a.segment(i), b.segment(j)) and are_apart(b.segment(j), a.segment(i))
-    }
+  prove every a in 0..lines.size {
+    every b in 0..lines.size { not (is_within(lines, a, b) and is_within(lines, b, a)) }
+  } by {
+    if a != b { sides.lines_nest(contours, a, b, lines[a].points[1]) }
+  }
+}
+
+// The innermost line that a point is beyond tells its side of the others, apart from one that the
+// point is on.
+proof fn innermost_settles_the_rest(contours: Contours, point: Point, innermost: Size, own: Int) {
+  spec lines = contours.lines
+
+  require innermost < lines.size and is_beyond(point, lines[innermost])
+  require every other in 0..lines.size {
+    if other != own and is_beyond(point, lines[other]) { not is_within(lines, other, innermost) }
+  }
+
+  claim every other in 0..lines.size {
+    other == own or is_beyond(point, lines[other]) == is_zone_beyond(lines, innermost + 1, other)
+  }
+
+  prove every other in 0..lines.size {
+    other == own or is_beyond(point, lines[other]) == is_zone_beyond(lines, innermost + 1, other)
+  } by {
+    if other != innermost { sides.lines_nest(contours, innermost, other, point) }
   }
 }
