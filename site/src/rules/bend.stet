@@ -2,10 +2,12 @@
 // lines that are in its way. Each result is worked out from the lines as they were when it was
 // grabbed, so dragging back undoes it. The shapes are only proposed, and are then checked.
 import ./contours { Contour, Contours }
+import ./nesting
 import ./polyline
 import ./sides { lies_beyond }
 import ./strand { Strand }
 import ./vector { Vector }
+import ./zones { Zones }
 
 // A drag that's refused is cut back by this many halvings.
 const retries = 4
@@ -105,4 +107,47 @@ fn Bend.shifts(self, heading: Vector, distance: F64) -> List<List<F64>> {
   }
 
   shifts
+}
+
+// So no drag turns a hill into a hollow, or changes which side of any line is uphill.
+pub proof fn reshaping_keeps_every_slope(before: Zones, after: Zones) {
+  require is_reshaping(before.lines(), after.lines())
+  claim every line in 0..before.lines().size {
+    after.falls_beyond(line) == before.falls_beyond(line)
+  }
+
+  nesting.none_within_each_other(before.nesting.contours)
+  prove every a in 0..before.lines().size {
+    every b in 0..before.lines().size {
+      nesting.is_within(before.lines(), a, b) == nesting.is_within(after.lines(), a, b)
+    }
+  }
+
+  prove every line in 0..before.lines().size {
+    after.nesting.outer_zones[line] == before.nesting.outer_zones[line]
+  }
+
+  prove every at, line in before.nesting.outermost_first {
+    after.falls_beyond(line) == before.falls_beyond(line)
+  } by {
+    slopes_follow_from_the_sea(before, after, at)
+  }
+}
+
+// Each line's slope follows from that of one that comes before it.
+proof fn slopes_follow_from_the_sea(before: Zones, after: Zones, at: Size) {
+  spec (order, outer_zones) = (before.nesting.outermost_first, before.nesting.outer_zones)
+
+  require at < order.size and after.nesting.outer_zones == outer_zones
+  require every i, line in before.lines() { after.lines()[i].height == line.height }
+
+  claim after.falls_beyond(order[at]) == before.falls_beyond(order[at])
+
+  decreases at
+
+  spec outer = outer_zones[order[at]] - 1
+  if outer >= 0 {
+    prove nesting.is_within(before.lines(), order[at], outer) and order.has(outer)
+    if order.find(outer) is some(earlier) { slopes_follow_from_the_sea(before, after, earlier) }
+  }
 }

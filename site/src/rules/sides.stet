@@ -92,6 +92,20 @@ pub proof fn a_crossing_changes_sides(walk: Segment, contour: Contour, crossed: 
   )
 }
 
+// So it doesn't matter which of a line's corners `lies_beyond` asks about.
+pub proof fn a_line_keeps_its_side(contours: Contours, line: Size, other: Size, corner: Size) {
+  require line < contours.lines.size and other < contours.lines.size and line != other
+
+  spec (a, b) = (contours.lines[line], contours.lines[other])
+
+  require corner < a.points.size and a.points[corner].x < sheet.width
+
+  claim is_beyond(a.points[corner], b) == lies_beyond(a, b)
+
+  a_maps_lines_never_meet(contours, line, other)
+  every_corner_is_on_one_side(a, b, corner)
+}
+
 // What's beyond one line of a map is all beyond another, or has the other beyond it, or is apart.
 pub proof fn lines_nest(contours: Contours, first: Size, second: Size, point: Point) {
   require first < contours.lines.size and second < contours.lines.size and first != second

@@ -1,7 +1,9 @@
 // Works out which lines border each zone, and whether it's uphill or downhill of them.
 import ./contours { Contour, Contours }
 import ./nesting { Nesting, positions }
+import ./segment { Segment }
 import ./sheet { Height, Point }
+import ./sides { is_beyond, lies_beyond, misses }
 
 pub type Side = uphill | downhill
 
@@ -26,6 +28,15 @@ pub type Zone { pub readonly borders: List<Border> }
 
 // A zone is entered from the sea's direction over one line, and left over any number of others.
 fn Zone.new(entrance: Border?, exits: [Size], lines: [Contour]) -> Zone {
+  require every line in exits { line < lines.size }
+  claim every border: Border {
+    result.borders.has(border)
+      == (entrance == border
+        or (exits.has(border.line)
+          and border.height == lines[border.line].height
+          and border.side == side_before(border.height, entrance)))
+  }
+
   var borders = exits.map(line => {
     height = lines[line].height
     Border { line, height, side: side_before(height, entrance) }
@@ -66,36 +77,160 @@ pub fn Zone.admit(self, height: Height) -> Height {
   admitted
 }
 
-pub type Zones { pub readonly nesting: Nesting, pub readonly all: List<Zone> }
+// The ground rises over the first line from the sea. It falls over a line that's lower than the one
+// before, and turns back over a second of the same height. `zone` is on the line's sea's side.
+spec fn follows_heights(lines: [Contour], falls: [Bool], line: Size, zone: Size) -> Bool {
+  if line >= lines.size or falls.size != lines.size or zone > lines.size { return false }
+  if zone == 0 { return not falls[line] }
+  (height, before) = (lines[line].height, lines[zone - 1].height)
+  falls[line] == (height < before or (height == before and not falls[zone - 1]))
+}
+
+// Each line borders the zone beyond it and the one before it, which are on opposite sides.
+spec fn is_border_of(zone: Size, border: Border, nesting: Nesting, falls: [Bool]) -> Bool {
+  (line, lines) = (border.line, nesting.contours.lines)
+  if line >= lines.size or line >= falls.size { return false }
+  is_far_side = (border.side == :downhill) == falls[line]
+  border.height == lines[line].height
+    and zone == if is_far_side { line + 1 } else { nesting.outer_zones[line] }
+}
+
+pub type Zones { pub readonly nesting: Nesting, pub readonly all: List<Zone>, falls: List<Bool> }
+  claim @all.size == @nesting.contours.lines.size + 1
+    and @falls.size == @nesting.contours.lines.size
+  claim every line, zone in @nesting.outer_zones {
+    follows_heights(@nesting.contours.lines, @falls, line, zone)
+  }
+  claim every position, zone in @all {
+    every border: Border {
+      zone.borders.has(border) == is_border_of(position, border, @nesting, @falls)
+    }
+  }
 
 pub fn Zones.lines(self) -> [Contour] { @nesting.contours.lines }
 
 pub fn Zones.of(contours: Contours) -> Zones {
   claim result.lines() == contours.lines
+  claim never panics
 
-  (lines, nesting) = (contours.lines, Nesting.of(contours))
-  exits = List.filled_by(lines.size + 1, zone => {
-    positions(lines).filter(line => nesting.outer_zones[line] == zone)
-  })
+  (lines, nested) = (contours.lines, Nesting.of(contours))
+  falls = falls_of(nested)
+  var all = List<Zone>()
+  for zone in 0..lines.size + 1 {
+    invariant all.size == zone
+    invariant every position, done in all {
+      every border: Border {
+        done.borders.has(border) == is_border_of(position, border, nested, falls)
+      }
+    }
 
-  var all = List.filled(lines.size + 1, Zone(none, exits[0], lines))
-  for line in nesting.outermost_first {
-    outside = all[nesting.outer_zones[line]].border_along(line)
-    entrance = Border { ..outside, side: if outside.side == :uphill { :downhill } else { :uphill } }
-    all[line + 1] = Zone(entrance, exits[line + 1], lines)
+    exits = positions(lines).filter(line => nested.outer_zones[line] == zone)
+    prove every line in 0..lines.size { exits.has(line) == (nested.outer_zones[line] == zone) }
+    all.push(Zone(entrance_to(zone, lines, falls), exits, lines))
   }
 
-  Zones { nesting, all }
+  Zones { nesting: nested, all, falls }
 }
 
-fn Zone.border_along(self, line: Size) -> Border {
-  @borders.first_where(border => border.line == line) else panic("the line borders this zone")
+// For each line, whether the ground falls away beyond it.
+fn falls_of(nested: Nesting) -> List<Bool> {
+  claim result.size == nested.contours.lines.size
+  claim every line, zone in nested.outer_zones {
+    follows_heights(nested.contours.lines, result, line, zone)
+  }
+
+  lines = nested.contours.lines
+  var falls = List.filled(lines.size, false)
+  for at, line in nested.outermost_first {
+    invariant falls.size == lines.size
+    invariant every done in nested.outermost_first[..at] {
+      follows_heights(lines, falls, done, nested.outer_zones[done])
+    }
+
+    prove every done in nested.outermost_first[..at + 1] { nested.outer_zones[done] != line + 1 }
+    entrance = entrance_to(nested.outer_zones[line], lines, falls)
+    falls[line] = side_before(lines[line].height, entrance) == :uphill
+  }
+
+  falls
+}
+
+fn entrance_to(zone: Size, lines: [Contour], falls: [Bool]) -> Border? {
+  if zone == 0 { return none }
+  line = zone - 1
+  Border { line, height: lines[line].height, side: if falls[line] { :downhill } else { :uphill } }
 }
 
 // Whether the ground falls away beyond a line, as it does into a hollow.
-pub fn Zones.falls_beyond(self, line: Size) -> Bool {
-  @all[line + 1].border_along(line).side == :downhill
+pub fn Zones.falls_beyond(self, line: Size) -> Bool { @falls[line] }
+
+// Whether no other line lies between a point and this one.
+pub spec fn is_next_to(lines: [Contour], point: Point, line: Size) -> Bool {
+  line < lines.size and every other in 0..lines.size {
+    other == line or is_beyond(point, lines[other]) == lies_beyond(lines[line], lines[other])
+  }
 }
 
-pub fn Zones.zone_at(self, point: Point) -> Size { @nesting.zone_at(point) }
+// Whether a border names a line that's next to a point, its height, and the point's side of it.
+pub spec fn Zones.is_border_at(self, point: Point, border: Border) -> Bool {
+  if not is_next_to(@lines(), point, border.line) { return false }
+  line = @lines()[border.line]
+  border.height == line.height
+    and (border.side == :downhill) == (is_beyond(point, line) == @falls_beyond(border.line))
+}
+
+pub fn Zones.zone_at(self, point: Point) -> Size {
+  claim result < @all.size
+  claim every border: Border {
+    @all[result].borders.has(border) == @is_border_at(point, border)
+  }
+
+  zone = @nesting.zone_at(point)
+  proof nesting.none_within_each_other(@nesting.contours)
+  prove every line in 0..@lines().size {
+    (zone == line + 1) == (is_next_to(@lines(), point, line) and is_beyond(point, @lines()[line]))
+  }
+
+  prove every line in 0..@lines().size {
+    (zone == @nesting.outer_zones[line])
+      == (is_next_to(@lines(), point, line) and not is_beyond(point, @lines()[line]))
+  }
+
+  zone
+}
+
 pub fn Zones.of_every_cell(self) -> List<Size> { @nesting.of_every_cell() }
+
+// Two places are in one zone if one can walk straight between them without meeting a line.
+pub proof fn a_clear_walk_stays_in_its_zone(zones: Zones, walk: Segment) {
+  require walk.from.x < sheet.width and walk.to.x < sheet.width
+  require every line in zones.lines() { misses(walk, line) }
+  claim zones.zone_at(walk.from) == zones.zone_at(walk.to)
+
+  prove every line in zones.lines() { is_beyond(walk.from, line) == is_beyond(walk.to, line) } by {
+    sides.a_walk_keeps_its_side(walk, line)
+  }
+
+  nesting.none_within_each_other(zones.nesting.contours)
+}
+
+// No line is overlooked. If one can walk straight to any of its corners without meeting another
+// line, it's next to the place where one began.
+pub proof fn a_line_in_sight_is_next(contours: Contours, walk: Segment, line: Size, corner: Size) {
+  spec lines = contours.lines
+
+  require line < lines.size and lines[line].points.get(corner) == walk.to
+  require walk.from.x < sheet.width and walk.to.x < sheet.width
+  require every other in 0..lines.size { other == line or misses(walk, lines[other]) }
+
+  claim is_next_to(lines, walk.from, line)
+
+  prove every other in 0..lines.size {
+    other == line or is_beyond(walk.from, lines[other]) == lies_beyond(lines[line], lines[other])
+  } by {
+    if other != line {
+      sides.a_walk_keeps_its_side(walk, lines[other])
+      sides.a_line_keeps_its_side(contours, line, other, corner)
+    }
+  }
+}
