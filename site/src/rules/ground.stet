@@ -4,7 +4,7 @@ import ./nearest { Finder }
 import ./sheet { Height }
 import ./spots { Spot }
 import ./vector { Vector }
-import ./zones { Side, Zone, Zones }
+import ./zones { Side, Zone, Zones, borders_speak_for_the_lines }
 
 // With no further line or spot to go by, a hilltop or a hollow levels off within this many
 // centimeters of its rim, and gets halfway there in this many meters.
@@ -17,22 +17,22 @@ const sea_bed_depth = 150.0
 // This keeps a weight finite at a distance of zero.
 const hair = 0.001
 
-pub fn build(zones: Zones, spots: [Spot], zone_of_cell: [Size]) -> Ground {
-  require zone_of_cell.size == cell_count and zone_of_cell.all(zone => zone < zones.all.size)
-
+pub fn build(zones: Zones, spots: [Spot]) -> Ground {
   // The ground never contradicts a contour, whatever the spots say.
-  claim every cell, height in result {
-    every border in zones.all[zone_of_cell[cell]].borders { not border.rules_out(height) }
-  }
+  claim every cell, height in result { zones.allow(grid.center_of(cell), height) }
 
+  zone_of_cell = zones.of_every_cell()
   var slopes = slopes_of(zones, spots)
   var heights = List<Height>()
   for cell in 0..cell_count {
+    invariant heights.size == cell
+    invariant every done, height in heights { zones.allow(grid.center_of(done), height) }
+
     zone = zone_of_cell[cell]
     estimate = slopes[zone].height_at(grid.center_of(cell).in_meters())
-    heights.push(
-      zones.all[zone].admit(estimate.round().to_int_clamped(sheet.lowest, sheet.highest))
-    )
+    height = zones.all[zone].admit(estimate.round().to_int_clamped(sheet.lowest, sheet.highest))
+    proof borders_speak_for_the_lines(zones, grid.center_of(cell), height)
+    heights.push(height)
   }
 
   heights

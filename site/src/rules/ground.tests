@@ -2,8 +2,7 @@ import ./contours { Contour }
 import ./shapes { across, at, box, untangled }
 
 fn ground_of(lines: List<Contour>, spots: [Spot] = []) -> Ground {
-  zones = Zones.of(untangled(lines))
-  build(zones, spots, zones.of_every_cell())
+  build(Zones.of(untangled(lines)), spots)
 }
 
 fn height(ground: Ground, x: Int, y: Int) -> Height { ground[grid.cell_at(at(x, y))] }

@@ -18,6 +18,8 @@ pub type Outlook {
   pub readonly conflicts: List<List<Border>>,  // There's a list for each spot.
   pub readonly fates: List<Fate>,              // There's one for each house.
 }
+  // The ground that's flooded agrees with the contours.
+  claim every cell, height in @flood.ground { @zones.allow(grid.center_of(cell), height) }
   claim every fate in @fates {
     fate.ground == @flood.ground[fate.cell]
       and fate.level == @flood.arrivals[fate.cell].level
@@ -27,11 +29,16 @@ pub type Outlook {
 pub fn Outlook.of(survey: Survey) -> Outlook {
   claim result.zones.lines() == survey.contours.lines
   claim result.conflicts == survey.spots.map(spot => spot.conflicts(result.zones))
+  claim every i, spot in survey.spots {
+    result.is_flagged(i) != result.zones.allow(spot.at, spot.height)
+  }
+
+  claim result.flood.ground == ground.build(result.zones, survey.spots)
   claim result.fates.size == survey.houses.size
   claim every i, house in survey.houses { result.fates[i].cell == grid.cell_at(house.at) }
 
   zones = Zones.of(survey.contours)
-  flood = Flood.over(ground.build(zones, survey.spots, zones.of_every_cell()))
+  flood = Flood.over(ground.build(zones, survey.spots))
   conflicts = survey.spots.map(spot => spot.conflicts(zones))
   fates = survey.houses.map(house => fate_of(house, flood))
   Outlook { zones, flood, conflicts, fates }

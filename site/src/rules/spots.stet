@@ -1,7 +1,7 @@
 // Measured heights, and whether the contours agree with them.
 import json { Json }
 import ./sheet { Height, Point }
-import ./zones { Border, Zones }
+import ./zones { Border, Zones, borders_speak_for_the_lines }
 
 pub type Place = Point where it.is_inside(), "is off the sheet or in the open sea"
 
@@ -18,14 +18,15 @@ pub fn Spot.conflicts(self, zones: Zones) -> List<Border> {
         or (border.side == :downhill and @height > border.height))
   }
 
+  claim result.is_empty() == zones.allow(@at, @height)
+
+  proof borders_speak_for_the_lines(zones, @at, @height)
   zones.all[zones.zone_at(@at)].borders.filter(border => border.rules_out(@height))
 }
 
 // A spot passes unflagged exactly when the ground that's built there could have its height.
 pub proof fn unflagged_spots_fit(spot: Spot, zones: Zones) {
   spec zone = zones.all[zones.zone_at(spot.at)]
-
-  require zones.zone_at(spot.at) < zones.all.size
 
   claim spot.conflicts(zones).is_empty() == (zone.admit(spot.height) == spot.height)
 }

@@ -179,6 +179,17 @@ pub spec fn Zones.is_border_at(self, point: Point, border: Border) -> Bool {
     and (border.side == :downhill) == (is_beyond(point, line) == @falls_beyond(border.line))
 }
 
+// Whether ground of this height, at this point, is on the right side of each line that it's next
+// to.
+pub spec fn Zones.allow(self, point: Point, height: Height) -> Bool {
+  every position, line in @lines() {
+    is_downhill = is_beyond(point, line) == @falls_beyond(position)
+    if is_next_to(@lines(), point, position) {
+      if is_downhill { height <= line.height } else { height >= line.height }
+    }
+  }
+}
+
 pub fn Zones.zone_at(self, point: Point) -> Size {
   claim result < @all.size
   claim every border: Border {
@@ -200,6 +211,24 @@ pub fn Zones.zone_at(self, point: Point) -> Size {
 }
 
 pub fn Zones.of_every_cell(self) -> List<Size> { @nesting.of_every_cell() }
+
+// A zone's borders rule out just the heights that the lines themselves do.
+pub proof fn borders_speak_for_the_lines(zones: Zones, point: Point, height: Height) {
+  spec borders = zones.all[zones.zone_at(point)].borders
+  claim zones.allow(point, height) == every border in borders { not border.rules_out(height) }
+
+  prove every border in borders { zones.is_border_at(point, border) }
+  prove every line, contour in zones.lines() {
+    side = if is_beyond(point, contour) == zones.falls_beyond(line) {
+      Side.downhill
+    } else {
+      :uphill
+    }
+
+    is_next_to(zones.lines(), point, line)
+      == borders.has(Border { line, height: contour.height, side })
+  }
+}
 
 // Two places are in one zone if one can walk straight between them without meeting a line.
 pub proof fn a_clear_walk_stays_in_its_zone(zones: Zones, walk: Segment) {
