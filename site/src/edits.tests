@@ -23,6 +23,21 @@ test "a new spot takes its typed height, and one on the bank makes a lower gap" 
   expect tab.attribute(css(".gap"), "transform") == "translate(102.0 282.0)"
 }
 
+// The bank's 1.30 m spot is moved up onto it, and then a 1.10 m spot is put in the same cell.
+test "a spot whose cell can't have its height says so" {
+  tab = open_with(bank())
+  click_at(tab, 202.0, 310.0)
+  tab.type("North (m)", "110")
+  tab.press("enter")
+  expect tab.has_text(css(".inspector"), "helps to shape the ground")
+  tab.click("Add spot")
+  click_at(tab, 102.0, 290.0)
+  tab.type("Spot height (m)", "1.1")
+  tab.type("East (m)", "203")
+  tab.press("enter")
+  expect tab.has_text(css(".inspector"), "but its cell is at 1.20 m")
+}
+
 test "a height that's out of range or isn't a number changes nothing" {
   tab = open_with(bank())
   click_at(tab, 202.0, 310.0)

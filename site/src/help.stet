@@ -22,13 +22,13 @@ pub view Help() {
     </p>
     <h3>"Ground and water"</h3>
     <p>
-      "The sheet is 600 by 400 m, in cells of 4 m. The ground slopes evenly between lines, and bends to meet each spot. The sea comes in from the bottom edge only, and passes between cells that share a side."
+      "The sheet is 600 by 400 m, in cells of 4 m. The ground slopes evenly between lines, and bends to meet each spot. A cell has one height, so if a line runs between a spot and the middle of its cell, the cell follows the line. The sea comes in from the bottom edge only, and passes between cells that share a side."
     </p>
     <p>
       "A house floods at the level of the highest ground on the lowest way to it. That place is its spill point: a gap if it's higher than the house, and otherwise the doorstep."
     </p>
     <p class="muted">
-      "This is still water over a sketch of the ground. It knows nothing of waves, rain, drains or seepage, and can miss a bank that's narrower than a cell, so don't use it to judge real flood risk."
+      "This is still water over a sketch of the ground. It knows nothing of waves, rain, drains or seepage, and can miss a bank that's narrower than a cell or a gap that's narrower than 6 m, so don't use it to judge real flood risk."
     </p>
     <div class="columns">
       <div><h3>"Keys"</h3><shortcuts.Sheet commands={commands.all}/></div>

@@ -5,6 +5,7 @@ import ../desk
 import ../edits
 import ../entries
 import ../hand
+import ../rules/grid
 import ../rules/items { Item }
 import ../rules/sheet { Height, Point }
 import ../words
@@ -62,6 +63,7 @@ view LineFields(line: Size) {
 
 view SpotFields(position: Size) {
   spot = desk.survey.spots.get(position) else return
+  ground = desk.outlook.flood.ground[grid.cell_at(spot.at)]
 
   <div class="fields">
     <HeightField label="Spot height (m)" item={:spot(position)} height={spot.height}/>
@@ -70,6 +72,10 @@ view SpotFields(position: Size) {
   </div>
   if desk.outlook.conflicts[position].first() is some(border) {
     <p class="flagged">"It's {words.conflict(border)}, so the ground leaves it out."</p>
+  } else if ground != spot.height {
+    <p>
+      "It agrees with the contours, but its cell is at {words.meters(ground)}, since a line or another spot shares that cell."
+    </p>
   } else {
     <p>"It agrees with the contours, and helps to shape the ground."</p>
   }

@@ -1,5 +1,5 @@
 // Builds the ground grid from the contours, and from the spots that agree with them.
-import ./grid { Ground, cell_count }
+import ./grid { Cell, Ground, cell_count }
 import ./nearest { Finder }
 import ./sheet { Height }
 import ./spots { Spot }
@@ -17,11 +17,85 @@ const sea_bed_depth = 150.0
 // This keeps a weight finite at a distance of zero.
 const hair = 0.001
 
+// Whether a spot agrees with the contours, and is in the same zone as the middle of its cell.
+pub spec fn speaks_for(cell: Cell, spot: Spot, zones: Zones) -> Bool {
+  grid.cell_at(spot.at) == cell
+    and zones.allow(spot.at, spot.height)
+    and zones.zone_at(spot.at) == zones.zone_at(grid.center_of(cell))
+}
+
 pub fn build(zones: Zones, spots: [Spot]) -> Ground {
   // The ground never contradicts a contour, whatever the spots say.
   claim every cell, height in result { zones.allow(grid.center_of(cell), height) }
 
+  // A cell that has been measured has the measured height, or one between them if there are
+  // several.
+  claim every spot in spots {
+    cell = grid.cell_at(spot.at)
+    if speaks_for(cell, spot, zones) { is_measured(cell, result[cell], spots, zones) }
+  }
+
+  agreeing = spots.filter(spot => spot.conflicts(zones).is_empty())
   zone_of_cell = zones.of_every_cell()
+  measured = agreeing.filter(spot => zones.zone_at(spot.at) == zone_of_cell[grid.cell_at(spot.at)])
+  prove every spot in spots {
+    measured.has(spot) == speaks_for(grid.cell_at(spot.at), spot, zones)
+  }
+
+  // A line or another spot close by would outweigh a pin, so a measured cell is set outright.
+  var heights = interpolated(zones, agreeing, zone_of_cell)
+  for at, spot in measured {
+    invariant heights.size == cell_count
+    invariant every cell, height in heights { zones.allow(grid.center_of(cell), height) }
+    invariant every done in measured[..at] {
+      is_measured(grid.cell_at(done.at), heights[grid.cell_at(done.at)], spots, zones)
+    }
+
+    cell = grid.cell_at(spot.at)
+    sharing = measured.filter(other => grid.cell_at(other.at) == cell)
+    mean = mean_height(sharing)
+    prove every other in sharing { spots.has(other) and speaks_for(cell, other, zones) }
+    prove is_measured(cell, mean, spots, zones)
+    proof measured_heights_are_allowed(cell, mean, spots, zones)
+    heights[cell] = mean
+  }
+
+  heights
+}
+
+// Whether a height is no lower than one of the spots that speak for a cell, and no higher than one.
+pub spec fn is_measured(cell: Cell, height: Height, spots: [Spot], zones: Zones) -> Bool {
+  (any low in spots { speaks_for(cell, low, zones) and low.height <= height })
+    and any high in spots { speaks_for(cell, high, zones) and height <= high.height }
+}
+
+proof fn measured_heights_are_allowed(cell: Cell, height: Height, spots: [Spot], zones: Zones) {
+  require is_measured(cell, height, spots, zones)
+  claim zones.allow(grid.center_of(cell), height)
+
+  spec borders = zones.all[zones.zone_at(grid.center_of(cell))].borders
+  prove every spot in spots {
+    if speaks_for(cell, spot, zones) {
+      every border in borders { not border.rules_out(spot.height) }
+    }
+  } by {
+    borders_speak_for_the_lines(zones, spot.at, spot.height)
+  }
+
+  borders_speak_for_the_lines(zones, grid.center_of(cell), height)
+}
+
+fn mean_height(spots: [Spot]) -> Height {
+  require not spots.is_empty()
+  claim (any low in spots { low.height <= result }) and any high in spots { result <= high.height }
+
+  (spots.sum(spot => Int(spot.height)) + spots.size / 2).floor_div(spots.size)
+}
+
+fn interpolated(zones: Zones, spots: [Spot], zone_of_cell: [Size]) -> Ground {
+  proved require zone_of_cell == zones.of_every_cell()
+  claim every cell, height in result { zones.allow(grid.center_of(cell), height) }
+
   var slopes = slopes_of(zones, spots)
   var heights = List<Height>()
   for cell in 0..cell_count {
@@ -55,9 +129,8 @@ fn slopes_of(zones: Zones, spots: [Spot]) -> List<Slope> {
     slopes.push(Slope { low, high, reaches_sea: index == 0 })
   }
 
-  // A pin goes in the middle of its spot's cell, so that the cell gets the very height measured.
+  // A pin goes in the middle of its spot's cell, so that the cells around slope toward that one.
   for spot in spots {
-    if not spot.conflicts(zones).is_empty() { continue }
     at = grid.center_of(grid.cell_at(spot.at)).in_meters()
     slopes[zones.zone_at(spot.at)].pins.push(Pin { at, height: F64(spot.height) })
   }

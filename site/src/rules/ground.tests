@@ -1,5 +1,6 @@
 import ./contours { Contour }
 import ./shapes { across, at, box, untangled }
+import ./sheet { Point }
 
 fn ground_of(lines: List<Contour>, spots: [Spot] = []) -> Ground {
   build(Zones.of(untangled(lines)), spots)
@@ -38,4 +39,38 @@ test "a spot has no say on the other side of a line" {
   lines = [across(0, 300), across(200, 100)]
   pinned = ground_of(lines, [Spot { at: at(302, 90), height: 900 }])
   expect height(pinned, 302, 90) == 900 and height(pinned, 302, 110) == 190
+}
+
+test "a spot gives its cell its very height, however near a line is to the cell's middle" {
+  tenths = each(0, 1, 5)
+  shore = Contour { height: 0, points: [0, 3000, 6000].map(x => Point { x, y: 3020 + tenths }) }
+  (y, measured) = if tenths == 0 { (303, -400) } else { (301, 4000) }
+  expect height(ground_of([shore], [Spot { at: at(302, y), height: measured }]), 302, y) == measured
+}
+
+test "a spot gives its cell its very height, among others that are far higher" {
+  around = [(298, 202), (306, 202), (302, 198), (302, 206)].map(((x, y)) => Spot {
+    at: at(x, y),
+    height: 5000,
+  })
+
+  ground = ground_of([across(0, 300)], around + [Spot { at: at(302, 202), height: 10 }])
+  expect height(ground, 302, 202) == 10 and height(ground, 298, 202) == 5000
+}
+
+test "spots that share a cell give it their mean, leaving out any that's flagged" {
+  spots = [(301, 100), (302, 110), (303, 182), (302, 201)].map(((x, height)) => Spot {
+    at: at(x, 202),
+    height,
+  })
+
+  expect height(ground_of([across(0, 300), across(200, 100)], spots), 302, 202) == 131
+}
+
+// The cell's middle is at y = 290, which is a meter up the hill from the 2 m line.
+test "a spot has no say in its own cell if a line runs between it and the cell's middle" {
+  lines = [across(0, 380), across(100, 301), across(200, 291)]
+  ground = ground_of(lines, [Spot { at: Point { x: 3000, y: 2915 }, height: 150 }])
+  expect height(ground, 300, 291) == 202
+    and height(ground, 300, 291) == height(ground_of(lines), 300, 291)
 }

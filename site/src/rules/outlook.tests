@@ -1,4 +1,5 @@
-import ./shapes { across, at, untangled }
+import ./contours { Contour }
+import ./shapes { across, at, line, untangled }
 import ./spots { Spot }
 
 // A bank runs the whole width, above 1 m from y = 300 to 280, and the land falls away behind it.
@@ -35,4 +36,38 @@ test "the list of houses grows as the sea passes each one's level" {
 test "only the spots on a wrong side are flagged" {
   outlook = behind_a_bank([Spot { at: at(9, 290), height: 90 }, Spot { at: at(9, 90), height: 90 }])
   expect outlook.is_flagged(0) and not outlook.is_flagged(1) and outlook.flag_count() == 1
+}
+
+fn level_behind(lines: List<Contour>) -> Height {
+  houses = [House { name: "Farm", at: at(302, 102) }]
+  Outlook.of(Survey {
+    title: "",
+    contours: untangled([across(0, 380)] + lines),
+    houses,
+  }).fates[0].level
+}
+
+// A bank above 2 m, with a gap that runs `slant` to the east on its way through.
+fn gapped_bank(left: Int, right: Int, slant: Int) -> List<Contour> {
+  [
+    line(200, [(0, 300), (left, 300), (left + slant, 260), (0, 260)]),
+    line(200, [(600, 300), (right, 300), (right + slant, 260), (600, 260)]),
+  ]
+}
+
+test "a gap of 6 m lets the water in, wherever it is and whichever way it runs" {
+  left = each(296..300)
+  (slant, across_its_mouth) = each((0, 6), (20, 7), (40, 9), (-40, 9))
+  expect level_behind(gapped_bank(left, left + across_its_mouth, slant)) <= 200
+}
+
+test "a bank that's wider than a cell keeps the water out, wherever it is" {
+  y = each(296..300)
+  expect level_behind([across(200, y), across(200, y - 5)]) >= 200
+}
+
+// These are the limits that the README and the help give. Cells have their middles at 298 and 302.
+test "a gap or a bank that passes between the middles of cells is missed" {
+  expect level_behind(gapped_bank(299, 301, 0)) == 202
+  expect level_behind([across(200, 301), across(200, 299)]) == 198
 }
