@@ -6,7 +6,7 @@ import ./entries
 import ./rules/grid
 import ./rules/outlook { Outlook }
 import ./rules/spots { Spot }
-import ./rules/survey { Survey }
+import ./rules/survey { House, Survey }
 import ./words
 
 pub data Unreadable { reason: Text }
@@ -66,17 +66,34 @@ fn bad_spot(position: Int, advice: Str) -> Unreadable {
   }
 }
 
-// A row for each house, from the first to flood to the last.
 pub fn report(survey: Survey, outlook: Outlook) -> Text {
   var out = csv.Writer.for_people(',')
   out.write_row([
     "house", "east", "north", "ground", "floods at", "gap", "spill east", "spill north",
   ])
+  for row in report_rows(survey.houses, outlook) { out.write_row(row) }
+  out.take_text()
+}
+
+// A row for each house, from the first to flood to the last.
+fn report_rows(houses: [House], outlook: Outlook) -> List<List<Text>> {
+  require outlook.fates.size == houses.size
+  spec order = outlook.in_flooding_order()
+  claim result.size == order.size
+  claim every i, house in order { is_row_of(house, houses[house], outlook, result[i]) }
+
   gaps = outlook.gaps()
-  for house in List.filled_by(survey.houses.size, i => i).sorted_by(i => outlook.fates[i].level) {
-    (site, fate) = (survey.houses[house], outlook.fates[house])
+  var rows = List<List<Text>>()
+  for i, house in outlook.in_flooding_order() {
+    invariant rows.size == i
+    invariant every done in 0..i {
+      is_row_of(order[done], houses[order[done]], outlook, rows[done])
+    }
+
+    (site, fate) = (houses[house], outlook.fates[house])
     spill = if fate.is_sheltered() { grid.center_of(fate.spill) } else { site.at }
-    out.write_row([
+    proof words.a_house_has_its_own_gaps_letter(outlook, house)
+    rows.push([
       site.name,
       entries.east(site.at),
       entries.north(site.at),
@@ -88,5 +105,28 @@ pub fn report(survey: Survey, outlook: Outlook) -> Text {
     ])
   }
 
-  out.take_text()
+  rows
+}
+
+// A row gives a house's own figures, and then the letter and place of the gap that it's behind.
+// With no gap, the letter is blank and the place is the house's.
+spec fn is_row_of(house: Size, site: House, outlook: Outlook, row: [Text]) -> Bool {
+  fate = outlook.fates.get(house) else return false
+  [name, east, north, ground, level, letter, spill_east, spill_north] = row else return false
+  has_own_figures = name == site.name
+    and east == entries.east(site.at)
+    and north == entries.north(site.at)
+    and ground == entries.height(outlook.flood.ground[fate.cell])
+    and level == entries.height(outlook.flood.arrivals[fate.cell].level)
+  has_own_figures
+    and if fate.is_sheltered() {
+      any position, gap in outlook.gaps() {
+        outlook.is_behind(house, gap.cell)
+          and letter == words.gap_letter(position)
+          and spill_east == entries.east(grid.center_of(gap.cell))
+          and spill_north == entries.north(grid.center_of(gap.cell))
+      }
+    } else {
+      letter == "" and spill_east == east and spill_north == north
+    }
 }

@@ -1,8 +1,9 @@
 import json
 import test_tabs { BrowserTab, css, open_blank_tab, open_tab, wait }
 import ./reading { bank, flags, house_rows, open_with, saved_survey }
-import ./rules/shapes { across, at, box, line }
+import ./rules/shapes { across, at, box, line, untangled }
 import ./rules/spots { Spot }
+import ./rules/survey { House }
 
 with test_tabs
 
@@ -36,6 +37,46 @@ test "the report has each house's figures and spill point" {
   ]
 }
 
+// Three hollows, each inside a 2 m bank that's a cell wide. A spot on each bank, at the 2 m of the
+// lines or a centimeter more, is its lowest place. The first two tie, and the third is first to go.
+fn three_hollows() -> Survey {
+  lefts = [100, 300, 500]
+  rims = lefts.flat_map(x => [box(200, x, 100, x + 60, 160), box(200, x + 4, 104, x + 56, 156)])
+  Survey {
+    title: "Hollows",
+    contours: untangled([across(0, 380)] + rims),
+    spots: [
+      Spot { at: at(102, 130), height: 201 },
+      Spot { at: at(330, 158), height: 201 },
+      Spot { at: at(558, 122), height: 200 },
+    ],
+    houses: [
+      House { name: "Middle", at: at(330, 130) },
+      House { name: "West, \"Old\"", at: at(130, 130) },
+      House { name: "East", at: at(530, 130) },
+      House { name: "West 2", at: at(110, 130) },
+    ],
+  }
+}
+
+// A house is 26 m from its rim, at 2 m − 50 cm × 26 / 51, or 6 m from it, at 2 m − 50 cm × 6 / 31.
+test "the report, the table and the map agree on which gap is whose, even when two tie" {
+  tab = open_with(three_hollows())
+  tab.click("Save")
+  tab.click("The houses' levels, as CSV")
+  expect tab.downloads()[0].text().lines() == [
+    "house,east,north,ground,floods at,gap,spill east,spill north",
+    "East,530.0,270.0,1.75,2.00,A,558.0,278.0",
+    "Middle,330.0,270.0,1.75,2.01,C,330.0,242.0",
+    `"West, ""Old""",130.0,270.0,1.75,2.01,B,102.0,270.0`,
+    "West 2,110.0,270.0,1.90,2.01,B,102.0,270.0",
+  ]
+  expect tab.texts(css(".houses .gap-name")) == ["Gap A", "Gap C", "Gap B", "Gap B"]
+  pins =
+    ["A", "B", "C"].map(letter => tab.attribute(css(".gap", text: letter), "transform") else "")
+  expect pins == ["translate(558.0 122.0)", "translate(102.0 130.0)", "translate(330.0 158.0)"]
+}
+
 test "spots from a CSV are added and checked, and only once" {
   tab = open_with(bank())
   for _ in 0..2 {
@@ -52,6 +93,13 @@ test "a file with crossing lines, or too many spots, is refused and changes noth
   expect tab.has_text(css(".toast"), "cross")
   open_file(tab, "east,north,height\n" + List.filled_by(500, i => "{i + 1},50,1\n").join(""))
   expect tab.has_text(css(".toast"), "500 spots") and saved_survey(tab) == bank()
+}
+
+test "a CSV with a row that's too long adds nothing, and says why" {
+  tab = open_with(bank())
+  open_file(tab, "east,north,height\n50,60,0.5\n10,20,1,25\n")
+  expect tab.has_text(css(".toast"), "spot 2 in that file is wrong. It has more fields")
+  expect saved_survey(tab) == bank()
 }
 
 test "a blank sheet says what to do, and Undo brings the old survey back" {

@@ -1,5 +1,5 @@
 // How heights and positions are written for people.
-import ./rules/outlook { Gap }
+import ./rules/outlook { Gap, Outlook }
 import ./rules/sheet { Height }
 import ./rules/zones { Border }
 
@@ -36,6 +36,31 @@ pub fn gap_letter(position: Size) -> Text {
 // The letter of the gap that lets the water in to a house, if one does.
 pub fn gap_name_for(house: Size, gaps: [Gap]) -> Text? {
   gaps.find_where(gap => gap.houses.has(house)).map(gap => gap_letter(gap))
+}
+
+pub proof fn no_two_gaps_share_a_letter(a: Size, b: Size) {
+  require a != b
+  claim gap_letter(a) != gap_letter(b)
+}
+
+// The map marks each gap with the letter of its position. A house is given that letter exactly when
+// that's its spill point, and has none if nothing shelters it.
+pub proof fn a_house_has_its_own_gaps_letter(outlook: Outlook, house: Size) {
+  require house < outlook.fates.size
+
+  spec gaps = outlook.gaps()
+  claim (gap_name_for(house, gaps) is not none) == outlook.fates[house].is_sheltered()
+  claim every position, gap in gaps {
+    (gap_name_for(house, gaps) == gap_letter(position)) == outlook.is_behind(house, gap.cell)
+  }
+
+  if gaps.find_where(gap => gap.houses.has(house)) is some(own) {
+    prove every position in 0..gaps.size {
+      position == own or gap_letter(position) != gap_letter(own)
+    } by {
+      if position != own { no_two_gaps_share_a_letter(position, own) }
+    }
+  }
 }
 
 expect [gap_letter(0), gap_letter(25), gap_letter(26)] == ["A", "Z", "A2"]

@@ -100,3 +100,12 @@ pub proof fn connected_ground_is_wet(flood: Flood, way: [Cell], start: Cell, sea
 
   if way.size > 1 { connected_ground_is_wet(flood, way[1..], way[1], sea_level) }
 }
+
+// Cells that share a spill point flood at one level, which is that point's height.
+pub proof fn the_spill_point_sets_the_level(flood: Flood, cell: Cell) {
+  spec arrival = flood.arrivals[cell]
+  claim flood.ground[arrival.spill] == arrival.level
+  decreases max(arrival.turn, 0)
+
+  if not is_open_sea(cell) { the_spill_point_sets_the_level(flood, arrival.from) }
+}

@@ -1,5 +1,5 @@
 // What follows from a survey: the flagged spots, the flood, and the fate of each house.
-import ./flood { Flood }
+import ./flood { Flood, the_spill_point_sets_the_level }
 import ./grid { Cell }
 import ./ground
 import ./sheet { Height }
@@ -71,20 +71,64 @@ pub proof fn rising_water_spares_no_house(outlook: Outlook, lower: Height, highe
   claim outlook.houses_reached(lower).size <= outlook.houses_reached(higher).size
 }
 
+// The position of each house, from the first to flood to the last.
+pub fn Outlook.in_flooding_order(self) -> List<Size> {
+  claim result.size == @fates.size
+  claim every house: Size { result.has(house) == (house < @fates.size) }
+  claim every i in 1..result.size { @fates[result[i - 1]].level <= @fates[result[i]].level }
+
+  List.filled_by(@fates.size, house => Size(house)).sorted_by(house => @fates[house].level)
+}
+
 // A spill point that holds the water back from some houses.
 pub data Gap { cell: Cell, level: Height, houses: List<Size> }
 
 // The gaps, from the first to be topped to the last.
 pub fn Outlook.gaps(self) -> List<Gap> {
+  // A gap has just the houses that it shelters, and is as high as the level that floods them.
+  claim every gap in result {
+    not gap.houses.is_empty()
+      and gap.level == @flood.ground[gap.cell]
+      and every house: Size { gap.houses.has(house) == @is_behind(house, gap.cell) }
+  }
+
+  // Every sheltered house has a gap, and no gap is listed twice.
+  claim every fate in @fates {
+    not fate.is_sheltered() or any gap in result { gap.cell == fate.spill }
+  }
+
+  claim every later in 0..result.size {
+    every earlier in 0..later {
+      result[earlier].cell != result[later].cell and result[earlier].level <= result[later].level
+    }
+  }
+
   var gaps = Map<Cell, Gap>()
   for house, fate in @fates {
+    invariant every cell, gap in gaps {
+      gap.cell == cell
+        and not gap.houses.is_empty()
+        and gap.level == @flood.ground[cell]
+        and every other: Size {
+          gap.houses.has(other) == (other < house and @is_behind(other, cell))
+        }
+    }
+
+    invariant every done in @fates[..house] { not done.is_sheltered() or gaps.has(done.spill) }
+
     if not fate.is_sheltered() { continue }
+    proof the_spill_point_sets_the_level(@flood, fate.cell)
     edit gap =
       gaps.get_or_insert(fate.spill, Gap { cell: fate.spill, level: fate.level, houses: [] })
     gap.houses.push(house)
   }
 
   gaps.values().sorted_by(gap => (gap.level, gap.cell))
+}
+
+// Whether the ground in this cell is what holds the water back from a house.
+pub spec fn Outlook.is_behind(self, house: Size, cell: Cell) -> Bool {
+  house < @fates.size and @fates[house].is_sheltered() and @fates[house].spill == cell
 }
 
 pub fn Outlook.is_flagged(self, spot: Size) -> Bool { not @conflicts[spot].is_empty() }
