@@ -105,6 +105,7 @@ pub proof fn connected_ground_is_wet(flood: Flood, way: [Cell], start: Cell, sea
 pub proof fn the_spill_point_sets_the_level(flood: Flood, cell: Cell) {
   spec arrival = flood.arrivals[cell]
   claim flood.ground[arrival.spill] == arrival.level
+
   decreases max(arrival.turn, 0)
 
   if not is_open_sea(cell) { the_spill_point_sets_the_level(flood, arrival.from) }

@@ -25,6 +25,12 @@ pub fn center_of(cell: Cell) -> Point {
   }
 }
 
+// A spot or a house gets the cell that it stands in.
+pub proof fn a_point_is_in_its_cell(point: Point) {
+  spec center = center_of(cell_at(point))
+  claim (center.x - point.x).abs() <= cell_size / 2 and (center.y - point.y).abs() <= cell_size / 2
+}
+
 // The bottom row is where the water comes from.
 pub fn is_open_sea(cell: Cell) -> Bool { cell >= cell_count - columns }
 

@@ -74,3 +74,19 @@ test "a spot has no say in its own cell if a line runs between it and the cell's
   expect height(ground, 300, 291) == 202
     and height(ground, 300, 291) == height(ground_of(lines), 300, 291)
 }
+
+type Near = Int where 0 <= it <= 11
+type Quarters = Int where -1 <= it <= 9
+
+// These are crowded round two close lines, so they share cells with those and with each other.
+test "flagged spots change no cell, among any others" (marks: [(Near, Near, Quarters); 6]) {
+  set_time_limit(2m)
+  lines = [across(100, 301), across(200, 295)]
+  spots = marks.map(((x, y, quarters)) => Spot { at: at(300 + x, 292 + y), height: quarters * 25 })
+  agreeing = spots.filter(spot => {
+    if spot.at.y >= 3010 { return spot.height <= 100 }
+    if spot.at.y >= 2950 { 100 <= spot.height <= 200 } else { spot.height >= 200 }
+  })
+
+  expect ground_of(lines, spots) == ground_of(lines, agreeing)
+}

@@ -10,11 +10,16 @@ const depth_gained_per_turn = 0.12
 pub data Waterline { level: Height, front: Int? }
 
 pub fn Waterline.covers(self, flood: Flood, cell: Cell) -> Bool {
+  claim if result { flood.is_wet(cell, @level) }
+  claim if @front is none { result == flood.is_wet(cell, @level) }
+
   flood.is_wet(cell, @level) and flood.arrivals[cell].turn <= (@front else Int.max_value())
 }
 
 // The depth in centimeters, which is negative where the water doesn't cover the cell.
 pub fn Waterline.depth_at(self, flood: Flood, cell: Cell) -> F64 {
+  claim if result > 0.0 { flood.is_wet(cell, @level) }
+
   depth = below_sea(flood, cell, @level)
   if not flood.is_wet(cell, @level) { return -depth.abs() }
   turn = @front else return depth
