@@ -92,7 +92,6 @@ fn report_rows(houses: [House], outlook: Outlook) -> List<List<Text>> {
 
     (site, fate) = (houses[house], outlook.fates[house])
     spill = if fate.is_sheltered() { grid.center_of(fate.spill) } else { site.at }
-    proof words.a_house_has_its_own_gaps_letter(outlook, house)
     rows.push([
       site.name,
       entries.east(site.at),

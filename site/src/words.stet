@@ -53,14 +53,6 @@ pub proof fn a_house_has_its_own_gaps_letter(outlook: Outlook, house: Size) {
   claim every position, gap in gaps {
     (gap_name_for(house, gaps) == gap_letter(position)) == outlook.is_behind(house, gap.cell)
   }
-
-  if gaps.find_where(gap => gap.houses.has(house)) is some(own) {
-    prove every position in 0..gaps.size {
-      position == own or gap_letter(position) != gap_letter(own)
-    } by {
-      if position != own { no_two_gaps_share_a_letter(position, own) }
-    }
-  }
 }
 
 expect [gap_letter(0), gap_letter(25), gap_letter(26)] == ["A", "Z", "A2"]

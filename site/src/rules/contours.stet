@@ -170,7 +170,6 @@ pub proof fn no_contour_meets_itself(
   claim is_corner or closes_ring
 
   prove contour.is_clear_of_itself()
-  prove b.runs_on_from(a) or a.runs_on_from(b) or are_apart(b, a)
   if contour.comes_next(earlier, later) {
     segment.running_on_meets_only_at_the_corner(a, b, steps_earlier, steps_later, whole)
   } else if contour.comes_next(later, earlier) {

@@ -81,8 +81,6 @@ proof fn measured_heights_are_allowed(cell: Cell, height: Height, spots: [Spot],
   } by {
     borders_speak_for_the_lines(zones, spot.at, spot.height)
   }
-
-  borders_speak_for_the_lines(zones, grid.center_of(cell), height)
 }
 
 fn mean_height(spots: [Spot]) -> Height {

@@ -90,9 +90,6 @@ fn lines_around(lines: [Contour], line: Size) -> List<Size> {
 
   var found = List<Size>()
   for other in 0..lines.size {
-    invariant found.size == count_around(lines, line, other)
-    invariant every it: Size { found.has(it) == (it < other and is_within(lines, line, it)) }
-
     if other != line and lies_beyond(lines[line], lines[other]) { found.push(other) }
   }
 
@@ -124,7 +121,6 @@ pub fn Nesting.of_every_cell(self) -> List<Size> {
 
   var zones = List.filled(cell_count, Size(0))
   for at, line in @outermost_first {
-    invariant zones.size == cell_count
     invariant every cell, zone in zones {
       zone == zone_beyond(
         @outermost_first[..at].last_where(it => is_beyond(center_of(cell), @contours.lines[it]))

@@ -78,6 +78,5 @@ pub proof fn running_on_meets_only_at_the_corner(
   spec back = whole - steps_a
   spec (a_x, a_y) = (a.to.x - a.from.x, a.to.y - a.from.y)
   spec (b_x, b_y) = (b.to.x - b.from.x, b.to.y - b.from.y)
-  prove a.side_of(b.to) == a_x * b_y - a_y * b_x
   only_zero_steps_meet(a_x, a_y, b_x, b_y, back, steps_b)
 }

@@ -37,7 +37,6 @@ pub proof fn the_sea_is_on_the_near_side(point: Point, contour: Contour) {
   claim not is_beyond(point, contour)
 
   cut_off_by_depth(point, contour.segments())
-  prove every i in 0..contour.points.size { contour.points[i].y <= sheet.sea_limit }
   prove every s in contour.segments() { not crosses_below(s, point.x, depth_of(point)) } by {
     if spans(s, point.x) { depth_is_between_the_ends(s, point.x) }
   }
@@ -53,7 +52,6 @@ pub proof fn a_walk_keeps_its_side(walk: Segment, contour: Contour) {
     one_side_when_upright(walk, contour)
   } else {
     one_side_all_along(walk, contour, right(walk).x)
-    depth_is_between_the_ends(walk, right(walk).x)
     cut_off_by_depth(right(walk), contour.segments())
   }
 }
@@ -116,10 +114,7 @@ pub proof fn lines_nest(contours: Contours, first: Size, second: Size, point: Po
   claim not (lies_beyond(a, b) and lies_beyond(b, a))
 
   a_maps_lines_never_meet(contours, first, second)
-  a_maps_lines_never_meet(contours, second, first)
   cut_off_by_depth(point, a.segments())
-  cut_off_by_depth(point, b.segments())
   nested_in_a_column(a, b, point.x, depth_of(point))
-  cut_off_by_depth(a.points[1], b.segments())
   nested_in_a_column(a, b, a.points[1].x, depth_of(a.points[1]))
 }

@@ -118,11 +118,6 @@ pub fn Zones.of(contours: Contours) -> Zones {
   var all = List<Zone>()
   for zone in 0..lines.size + 1 {
     invariant all.size == zone
-    invariant every position, done in all {
-      every border: Border {
-        done.borders.has(border) == is_border_of(position, border, nested, falls)
-      }
-    }
 
     exits = positions(lines).filter(line => nested.outer_zones[line] == zone)
     prove every line in 0..lines.size { exits.has(line) == (nested.outer_zones[line] == zone) }
@@ -142,12 +137,10 @@ fn falls_of(nested: Nesting) -> List<Bool> {
   lines = nested.contours.lines
   var falls = List.filled(lines.size, false)
   for at, line in nested.outermost_first {
-    invariant falls.size == lines.size
     invariant every done in nested.outermost_first[..at] {
       follows_heights(lines, falls, done, nested.outer_zones[done])
     }
 
-    prove every done in nested.outermost_first[..at + 1] { nested.outer_zones[done] != line + 1 }
     entrance = entrance_to(nested.outer_zones[line], lines, falls)
     falls[line] = side_before(lines[line].height, entrance) == :uphill
   }
@@ -198,13 +191,10 @@ pub fn Zones.zone_at(self, point: Point) -> Size {
 
   zone = @nesting.zone_at(point)
   proof nesting.none_within_each_other(@nesting.contours)
+
+  // The only line that a point is both next to and beyond is its zone's entrance.
   prove every line in 0..@lines().size {
     (zone == line + 1) == (is_next_to(@lines(), point, line) and is_beyond(point, @lines()[line]))
-  }
-
-  prove every line in 0..@lines().size {
-    (zone == @nesting.outer_zones[line])
-      == (is_next_to(@lines(), point, line) and not is_beyond(point, @lines()[line]))
   }
 
   zone
@@ -217,7 +207,6 @@ pub proof fn borders_speak_for_the_lines(zones: Zones, point: Point, height: Hei
   spec borders = zones.all[zones.zone_at(point)].borders
   claim zones.allow(point, height) == every border in borders { not border.rules_out(height) }
 
-  prove every border in borders { zones.is_border_at(point, border) }
   prove every line, contour in zones.lines() {
     side = if is_beyond(point, contour) == zones.falls_beyond(line) {
       Side.downhill
@@ -239,8 +228,6 @@ pub proof fn a_clear_walk_stays_in_its_zone(zones: Zones, walk: Segment) {
   prove every line in zones.lines() { is_beyond(walk.from, line) == is_beyond(walk.to, line) } by {
     sides.a_walk_keeps_its_side(walk, line)
   }
-
-  nesting.none_within_each_other(zones.nesting.contours)
 }
 
 // No line is overlooked. If one can walk straight to any of its corners without meeting another

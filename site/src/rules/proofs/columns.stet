@@ -13,11 +13,11 @@ proof fn every_corner_is_on_one_side(line: Contour, other: Contour, corner: Size
   claim is_beyond(line.points[corner], other) == lies_beyond(line, other)
 
   if corner == 0 {
-    prove line.points[1].is_inside()
     a_walk_keeps_its_side(line.segment(0), other)
   } else if corner > 1 {
-    prove line.points[corner - 1].is_inside()
     every_corner_is_on_one_side(line, other, corner - 1)
+
+    // The segment from that corner to this one is a walk that misses the other line.
     a_walk_keeps_its_side(line.segment(corner - 1), other)
   }
 }
@@ -47,12 +47,6 @@ proof fn no_crossing_changes_nothing(contour: Contour, x: sheet.X, level: Int) {
   require not crosses_at(contour, x, level + 1)
   claim is_cut_off_at(contour.segments(), x, level)
     == is_cut_off_at(contour.segments(), x, level + 1)
-
-  count_same(
-    contour.segments(),
-    s => crosses_below(s, x, level),
-    s => crosses_below(s, x, level + 1),
-  )
 }
 
 // This climbs a column from the sea, meeting one line at a time.
@@ -68,9 +62,7 @@ proof fn nested_in_a_column(a: Contour, b: Contour, x: sheet.X, level: Int) {
   decreases max(sheet.depth * fineness - level, 0)
 
   if level >= sheet.depth * fineness {
-    prove every s in a.segments() + b.segments() { not crosses_below(s, x, level) } by {
-      if spans(s, x) { depth_is_between_the_ends(s, x) }
-    }
+    prove every s in a.segments() + b.segments() { not crosses_below(s, x, level) }
 
     prove not beyond_a and not beyond_b
   } else {
@@ -81,6 +73,7 @@ proof fn nested_in_a_column(a: Contour, b: Contour, x: sheet.X, level: Int) {
       no_crossing_changes_nothing(a, x, level)
     }
 
+    // The same goes for the other line.
     if crosses_at(b, x, level + 1) {
       a_crossing_is_on_its_lines_side(b, a, x, level + 1)
     } else {

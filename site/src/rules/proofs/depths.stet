@@ -40,9 +40,9 @@ proof fn rounding_keeps_order(a: Int, a_run: Int, b: Int, b_run: Int) {
   spec high = b * fineness / b_run
   prove low * a_run <= a * fineness and b * fineness < (high + 1) * b_run
   prove low * a_run * b_run <= a * fineness * b_run
-  prove b * fineness * a_run < (high + 1) * b_run * a_run
+
+  // This is why a depth is as fine as it is.
   prove a_run * b_run <= fineness
-  prove (high - low) * (a_run * b_run) > 0
 }
 
 proof fn depth_is_between_the_ends(s: Segment, x: Int) {
@@ -70,14 +70,8 @@ proof fn depth_against_a_point(s: Segment, point: Point) {
   claim (drop_to(s, point) > 0) == (depth(s, point.x) > depth_of(point))
   claim (drop_to(s, point) < 0) == (depth(s, point.x) < depth_of(point))
 
-  drop_is_the_side(s, point)
-  depth_is_between_the_ends(s, point.x)
   if drop_to(s, point) > 0 {
     rounding_keeps_order(point.y, 1, scaled_y(s, point.x), run(s))
-  }
-
-  if drop_to(s, point) < 0 {
-    rounding_keeps_order(scaled_y(s, point.x), run(s), point.y, 1)
   }
 }
 
@@ -92,17 +86,9 @@ proof fn depth_against_a_segment(s: Segment, other: Segment, x: Int) {
   spec (mine, its) = (scaled_y(s, x), scaled_y(other, x))
   spec (before, after) = (x - left(other).x, right(other).x - x)
   prove mine * run(other) - its * run(s) == first * after + last * before
-  depth_is_between_the_ends(s, x)
-  depth_is_between_the_ends(other, x)
-  if first > 0 and last > 0 {
-    prove first * after + last * before > 0
-    rounding_keeps_order(its, run(other), mine, run(s))
-  }
+  if first > 0 and last > 0 { rounding_keeps_order(its, run(other), mine, run(s)) }
 
-  if first < 0 and last < 0 {
-    prove first * after + last * before < 0
-    rounding_keeps_order(mine, run(s), its, run(other))
-  }
+  if first < 0 and last < 0 { rounding_keeps_order(mine, run(s), its, run(other)) }
 }
 
 // Of two segments that are apart, the same one is the deeper in every column that both cover.
@@ -141,6 +127,5 @@ proof fn an_upright_is_to_one_side(upright: Segment, s: Segment) {
   depth_is_between_the_ends(s, upright.from.x)
   depth_against_a_point(s, upright.from)
   depth_against_a_point(s, upright.to)
-  drop_is_the_side(s, upright.from)
   drop_is_the_side(s, upright.to)
 }

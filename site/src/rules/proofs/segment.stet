@@ -21,12 +21,5 @@ proof fn only_zero_steps_meet(a_x: Int, a_y: Int, b_x: Int, b_y: Int, back: Int,
   claim back == 0 and on == 0
 
   spec turn = a_x * b_y - a_y * b_x
-  spec onward = a_x * b_x + a_y * b_y
   prove turn * on == 0 and turn * back == 0
-  prove a_x * a_x * back + a_y * a_y * back + onward * on == 0
-  prove b_x * b_x * on + b_y * b_y * on + onward * back == 0
-  prove a_x * a_x * back >= 0
-    and a_y * a_y * back >= 0
-    and b_x * b_x * on >= 0
-    and b_y * b_y * on >= 0
 }

@@ -62,7 +62,6 @@ proof fn enters_by_the_sides(
   if count > 0 {
     enters_by_the_sides(walk, contour, count - 1, x, last_x)
     enters_by_a_side(walk, contour.segment(count - 1), x, last_x)
-    prove first == contour.segments()[..count - 1] + [contour.segment(count - 1)]
   }
 }
 
@@ -79,7 +78,6 @@ proof fn one_side_between_columns(walk: Segment, contour: Contour, x: sheet.X, l
   enters_by_the_sides(walk, contour, contour.segment_count(), x, last_x)
   if x < start.x <= last_x { depth_is_between_the_ends(walk, start.x) }
   if x < end.x <= last_x { depth_is_between_the_ends(walk, end.x) }
-  prove is_in_strip(start, walk, x, last_x) == is_in_strip(end, walk, x, last_x)
 }
 
 // Every place along a walk is on the same side as its left end.
@@ -88,7 +86,6 @@ proof fn one_side_all_along(walk: Segment, contour: Contour, x: sheet.X) {
   claim is_cut_off_at(contour.segments(), x, depth(walk, x)) == is_beyond(left(walk), contour)
 
   one_side_between_columns(walk, contour, left(walk).x, x)
-  depth_is_between_the_ends(walk, left(walk).x)
   cut_off_by_depth(left(walk), contour.segments())
 }
 
