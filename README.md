@@ -14,42 +14,53 @@ It opens on Saltby, a made-up village where three measured spots disagree with t
 - **Drag a line** past each red flag. It bends round the point that you hold, and pushes along any lines in its way. One of the flags turns out to be a breach in the dunes.
 - **Raise the sea,** with the button or the slider. Hatched ground is below the sea but cut off from it.
 - **Choose a house** to see its flood level, its spill point, and a section along the water's way to it.
-- **Survey your own coast.** Draw contours, add spots and houses, or open a CSV with the columns `east`, `north` and `height`, in meters from the bottom left corner.
+- **Survey your own coast.** Draw contours, add spots and houses, or open a CSV with the columns `east`, `north` and `height`, in meters from the bottom left corner. One bad row refuses the whole file, and a row with more fields than the header is bad.
 
 The survey is kept in the browser, and any change can be undone. Save downloads it, or the houses' levels as CSV. Press `?` for the keys.
 
-It models still water over interpolated ground, with no waves, rain, drains or seepage, and it can miss a bank that's narrower than a cell. Don't use it to judge real flood risk.
+It models still water over interpolated ground, with no waves, rain, drains or seepage, and it can miss a bank that's narrower than a cell (4 m), or a gap that's narrower than a cell's diagonal (about 6 m). Don't use it to judge real flood risk.
 
 ## The rules that it keeps
 
 | Rule | What's proved | What's only tested |
 |-|-|-|
-| Contours never cross | No point of one contour is a point of another, even of the same height. Every drag, drawing and opened file is checked, and the proof is that the check is sound and can't be bypassed. | That the check refuses only lines that really meet, and that it stops a line crossing itself. How lines bend and push. |
-| A spot on the wrong side is flagged | A spot is flagged exactly when it's lower than a line that its zone is uphill of, or higher than one that it's downhill of. A zone is an area between contours. | Finding a point's zone, the lines that border it, and which side of each is uphill. |
-| The ground agrees with the contours | No cell's height is on the wrong side of a line that borders the zone found for it. | The heights between the lines, and the spots' effect on them. |
-| Low ground floods only when it's connected to the sea | On any ground grid, a cell is wet at a level exactly when some chain of cells, side by side and none above that level, joins it to the bottom row. | That the flood is run on the ground that was built. |
-| Each house gets its level and spill point | Its level is the lowest at which its cell is wet. Its spill point is on such a chain, and is exactly that high. | Grouping houses by gap, and the gaps' letters. |
+| Contours never cross | No point of one contour is a point of another, even of the same height, and none meets itself except to close a ring. This is checked on every drag, drawing and opened file, and the proof is that the check is sound and can't be bypassed. | That the check refuses only lines that really meet. |
+| A drag never leaves a line on the other side of another | Each line keeps its height, its side of every other line, and which of its sides is uphill. This is checked on every move, which stops short if it fails. | That lines follow the pointer at all, and how they bend and push. |
+| Each place is in the right zone | A zone is an area between contours. The open sea is on the near side of every line. A straight walk that meets no line stays in its zone, and one due north or south that cuts a line once changes sides. A place's zone is on that place's side of every line, and its borders are just the lines with no other in between. Uphill sides follow the rule that's given below. | |
+| A spot on the wrong side is flagged | A spot is flagged exactly when it's lower than a border that it's uphill of, or higher than one that it's downhill of. | |
+| The ground agrees with the contours | In the ground that's flooded, no cell has a height that would be flagged at its middle, among the survey's own lines. | The heights between the lines. |
+| The ground agrees with the spots | An unflagged spot in the same zone as its cell's middle gives the cell its height. If there are several, the cell is between the lowest and the highest. | That several give their mean, how a spot pulls the cells around, and that a flagged spot changes nothing. |
+| Low ground floods only when it's connected to the sea | A cell is wet at a level exactly when some chain of cells, side by side and none above that level, joins it to the bottom row. The water that's to be drawn has depth only in wet cells. | That the grid finds a gap of 6 m and a bank wider than 4 m, and the water's outline. |
+| Each house gets its level and spill point | Its level is the lowest at which the cell that it stands in is wet. Its spill point is on such a chain, and is exactly that high. | |
+| Each house is given its own gap | A gap has just the sheltered houses that spill there, and is listed once, lowest first. No two gaps share a letter, and a house's letter is its own gap's. The report has one row for each house, in the order that they flood, with its own figures, letter and spill point. | Turning figures into text and rows into CSV, and the letters on the map and in the table. |
 | Raising the water never shortens the list of houses reached | Every house on the list stays on it at any higher level, and the list has just the houses whose cells are wet. | |
 
-The proofs are about calls that return, and say nothing of what's drawn. Page tests read back the tables, the water, the flags, the section and the files, many of them on a coast whose figures were worked out by hand. Another test traces the true contours of made-up islands, and checks the ground and the flags against their real heights.
+The proofs stop at the functions that work these out. They're about calls that return, and rely on Stet's libraries. That the page calls them with the survey that's open, what it draws, and how it reads a CSV are only tested. The proofs about walks leave out the sheet's right edge, where there's never a spot, a house or a cell's middle.
+
+Page tests read back the tables, the water, the flags, the section and the files, many of them on coasts whose figures were worked out by hand. Two more tests check the ground and the flags: one against the real heights of made-up islands, and one against a plain model of generated maps.
 
 ## What the brief left open
 
 - The sheet is 600 by 400 m, in cells of 4 m. Heights are whole centimeters, from −5 to 50 m. A survey can have 500 spots, 500 houses, and 150 contours of 20,000 points in all.
 - The sea comes in only from the bottom edge, whose last 10 m are kept clear. The other edges are walls. A contour is a ring, or runs between those other edges.
 - Coming from the sea, the ground rises toward a higher line and falls toward a lower one, and turns back for a second line of the same height. If a 2 m hill and a 4 m hill share a zone, the ground between them stays under 2 m, so the second gets a cliff.
-- A spot at a line's own height may be on either side. A flagged spot is left out of the ground, and one that agrees pulls the ground to its height.
+- A spot at a line's own height may be on either side. One that's exactly on a line counts as just south of it, or just east if the line runs north and south.
+- A flagged spot is left out of the ground. One that agrees gives its cell its height, and pulls the cells around toward that. Spots that share a cell give it their mean.
+- A cell has one height, and the contours come first. So a spot has no say in its cell if a line runs between it and the cell's middle, and a house on a 1.50 m spot that's half a meter from a 2 m line can stand at 2.02 m. Selecting such a spot shows its cell's height.
 - With no spot to go by, a hilltop or a hollow levels off within half a meter of its rim.
 - Water arrives when it's level with the ground, and doesn't pass between corners. A house has its cell's height. If no higher ground shelters it, its spill point is its doorstep.
 - On the map and in the section, rising water creeps in over a moment. The figures never lag.
+- A tiny ring may fail to push a line, and then stops short of it. What's checked is where the lines end up, and not the way that they took.
 - A spot can be dragged only with its own tool, so that a slip can't move a measurement.
+- A ring has to enclose something. A file with one that doesn't is refused, and a survey that the browser kept from before that rule loses just that ring.
 - Streets are only a backdrop. They come with the samples, and can't be drawn.
 
 ## The code
 
 | In site/src | |
 |-|-|
-| rules/ | The rules and their proofs, with no vars or views. Start at outlook.stet, which runs zones, ground and flood in turn. |
+| rules/ | The rules and their proofs, with no vars or views. Start at outlook.stet, which runs zones, ground and flood in turn. Zones rest on nesting, and that on sides. |
+| rules/proofs/ | The longer proofs. Those about sides read in the order depths, walks, columns. |
 | desk, tide, hand, viewport | The state: the survey and its history, the sea, the pointer, and the zoom |
 | edits, nudging, commands, files | What the fields, keys and menus do |
 | map/, panel/, the bars and help | The views |

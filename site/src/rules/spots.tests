@@ -23,3 +23,8 @@ test "a summit, the bottom of a hollow and a sounding have no further limit" {
   expect flagged_by(100, 100, -200).is_empty()
   expect flagged_by(100, 350, -500).is_empty()
 }
+
+test "a spot that's exactly on a line counts as just south of it, or just east" {
+  expect flagged_by(350, 150, 150).is_empty() and flagged_by(350, 50, 150) == [1]
+  expect flagged_by(400, 100, 150).is_empty() and flagged_by(300, 100, 150) == [1]
+}
