@@ -1,6 +1,6 @@
 import test_tabs { BrowserTab, css }
 import ./reading { bank, click_at, drag, flags, house_rows, lines_of, open_with, saved_survey }
-import ./rules/shapes { at }
+import ./rules/shapes { across, at, untangled }
 
 with test_tabs
 
@@ -21,6 +21,21 @@ test "a new spot takes its typed height, and one on the bank makes a lower gap" 
   tab.press("enter")
   expect flags(tab) == ["1.30"] and house_rows(tab)[1] == "Farm (reached) 0.75 m 1.03 m Gap A"
   expect tab.attribute(css(".gap"), "transform") == "translate(102.0 282.0)"
+}
+
+// The place is in front of the 1 m line, and the middle of its cell is behind it.
+test "beside a line, the readout and a new spot give the ground on their own side of it" {
+  tab = open_with(Survey {
+    ..bank(),
+    contours: untangled([across(0, 380), across(100, 303)]),
+    spots: [],
+  })
+
+  tab.click("Add spot")
+  tab.point_at(css("#map"), 102.0, 303.7)
+  expect tab.texts(css(".readout b")) == ["0.96 m", "0.96 m"]
+  click_at(tab, 102.0, 303.7)
+  expect tab.value("Spot height (m)") == "0.96" and flags(tab).is_empty()
 }
 
 // The bank's 1.30 m spot is moved up onto it, and then a 1.10 m spot is put in the same cell.

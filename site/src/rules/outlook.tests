@@ -1,5 +1,6 @@
 import ./contours { Contour }
 import ./shapes { across, at, line, untangled }
+import ./sheet { Point }
 import ./spots { Spot }
 
 // A bank runs the whole width, above 1 m from y = 300 to 280, and the land falls away behind it.
@@ -70,4 +71,30 @@ test "a bank that's wider than a cell keeps the water out, wherever it is" {
 test "a gap or a bank that passes between the middles of cells is missed" {
   expect level_behind(gapped_bank(299, 301, 0)) == 202
   expect level_behind([across(200, 301), across(200, 299)]) == 198
+}
+
+// The house is half a meter downhill of the 2 m line, and the middle of its cell is uphill of it.
+test "a house on a measured spot stands at that height, even right beside a line" {
+  place = Point { x: 3000, y: 2915 }
+  outlook = Outlook.of(Survey {
+    title: "",
+    contours: untangled([across(0, 380), across(100, 301), across(200, 291)]),
+    spots: [Spot { at: place, height: 150 }],
+    houses: [House { name: "Quay", at: place }],
+  })
+
+  expect outlook.fates[0].ground == 150 and outlook.fates[0].level == 150
+}
+
+// The yard is behind a 2 m bank, which has a wide gap. The middle of the house's cell is on the
+// bank.
+test "a house at the foot of a bank floods with its yard, and not with the bank" {
+  outlook = Outlook.of(Survey {
+    title: "",
+    contours: untangled([across(0, 380), line(200, [(0, 300), (400, 300), (400, 261), (0, 261)])]),
+    spots: [Spot { at: at(102, 262), height: 600 }],
+    houses: [House { name: "Foot", at: at(102, 260) }],
+  })
+
+  expect outlook.fates[0].level <= 200
 }
