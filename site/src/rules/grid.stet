@@ -31,6 +31,12 @@ pub proof fn a_point_is_in_its_cell(point: Point) {
   claim (center.x - point.x).abs() <= cell_size / 2 and (center.y - point.y).abs() <= cell_size / 2
 }
 
+// Whether a cell's middle is one of those round a point, of which there are up to four.
+pub fn is_close_to(point: Point, cell: Cell) -> Bool {
+  center = center_of(cell)
+  (center.x - point.x).abs() < cell_size and (center.y - point.y).abs() < cell_size
+}
+
 // The bottom row is where the water comes from.
 pub fn is_open_sea(cell: Cell) -> Bool { cell >= cell_count - columns }
 

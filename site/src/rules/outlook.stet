@@ -37,6 +37,11 @@ pub fn Outlook.of(survey: Survey) -> Outlook {
   claim result.fates.size == survey.houses.size
   claim every i, house in survey.houses { result.fates[i].cell == grid.cell_at(house.at) }
 
+  // No house is given a height that would be flagged if it were measured at its door.
+  claim every i, house in survey.houses {
+    if result.zones.has_cell_for(house.at) { result.zones.allow(house.at, result.fates[i].ground) }
+  }
+
   zones = Zones.of(survey.contours)
   flood = Flood.over(ground.build(zones, survey.spots))
   conflicts = survey.spots.map(spot => spot.conflicts(zones))

@@ -1,5 +1,6 @@
 // Works out which lines border each zone, and whether it's uphill or downhill of them.
 import ./contours { Contour, Contours }
+import ./grid { Cell }
 import ./nesting { Nesting, positions }
 import ./segment { Segment }
 import ./sheet { Height, Point }
@@ -201,6 +202,18 @@ pub fn Zones.zone_at(self, point: Point) -> Size {
 }
 
 pub fn Zones.of_every_cell(self) -> List<Size> { @nesting.of_every_cell() }
+
+// Whether a cell's middle is in the same zone as a point.
+pub fn Zones.has_in_one_zone(self, point: Point, cell: Cell) -> Bool {
+  @zone_at(point) == @zone_at(grid.center_of(cell))
+}
+
+// Whether the grid has a point's zone close by. It may not where that's narrower than a cell.
+pub spec fn Zones.has_cell_for(self, point: Point) -> Bool {
+  any cell: Cell {
+    grid.is_close_to(point, cell) and @has_in_one_zone(point, cell)
+  }
+}
 
 // A zone's borders rule out just the heights that the lines themselves do.
 pub proof fn borders_speak_for_the_lines(zones: Zones, point: Point, height: Height) {
