@@ -29,9 +29,10 @@ It models still water over interpolated ground, with no waves, rain, drains or s
 | Each place is in the right zone | A zone is an area between contours. The open sea is on the near side of every line. A straight walk that meets no line stays in its zone, and one due north or south that cuts a line once changes sides. A place's zone is on that place's side of every line, and its borders are just the lines with no other in between. Uphill sides follow the rule that's given below. | |
 | A spot on the wrong side is flagged | A spot is flagged exactly when it's lower than a border that it's uphill of, or higher than one that it's downhill of. | |
 | The ground agrees with the contours | In the ground that's flooded, no cell has a height that would be flagged at its middle, among the survey's own lines. | The heights between the lines. |
-| The ground agrees with the spots | An unflagged spot in the same zone as its cell's middle gives the cell its height. If there are several, the cell is between the lowest and the highest. | That several give their mean, how a spot pulls the cells around, and that a flagged spot changes nothing. |
+| The ground agrees with the spots | An unflagged spot gives its height to its cell, unless no cell close by is in its zone. If there are several, the cell is between the lowest and the highest. | That several give their mean, how a spot pulls the cells around, and that a flagged spot changes nothing. |
+| A house stands on its own side of every line | Its ground is a height that wouldn't be flagged at its door, unless no cell close by is in its zone. | That the page warns of such a house. |
 | Low ground floods only when it's connected to the sea | A cell is wet at a level exactly when some chain of cells, side by side and none above that level, joins it to the bottom row. The water that's to be drawn has depth only in wet cells. | That the grid finds a gap of 6 m and a bank wider than 4 m, and the water's outline. |
-| Each house gets its level and spill point | Its level is the lowest at which the cell that it stands in is wet. Its spill point is on such a chain, and is exactly that high. | |
+| Each house gets its level and spill point | Its level is the lowest at which its cell is wet. Its spill point is on such a chain, and is exactly that high. | |
 | Each house is given its own gap | A gap has just the sheltered houses that spill there, and is listed once, lowest first. No two gaps share a letter, and a house's letter is its own gap's. The report has one row for each house, in the order that they flood, with its own figures, letter and spill point. | Turning figures into text and rows into CSV, and the letters on the map and in the table. |
 | Raising the water never shortens the list of houses reached | Every house on the list stays on it at any higher level, and the list has just the houses whose cells are wet. | |
 
@@ -46,7 +47,7 @@ Page tests read back the tables, the water, the flags, the section and the files
 - Coming from the sea, the ground rises toward a higher line and falls toward a lower one, and turns back for a second line of the same height. If a 2 m hill and a 4 m hill share a zone, the ground between them stays under 2 m, so the second gets a cliff.
 - A spot at a line's own height may be on either side. One that's exactly on a line counts as just south of it, or just east if the line runs north and south.
 - A flagged spot is left out of the ground. One that agrees gives its cell its height, and pulls the cells around toward that. Spots that share a cell give it their mean.
-- A cell has one height, and the contours come first. So a spot has no say in its cell if a line runs between it and the cell's middle, and a house on a 1.50 m spot that's half a meter from a 2 m line can stand at 2.02 m. Selecting such a spot shows its cell's height.
+- A cell has one height, and the contours come first. A spot's or a house's cell is the one that it's in, unless that one's middle is in another zone. Then it's the nearest of the four around that's in its own. Where lines are so close that there's none, a spot has no say in its cell and a house takes its height from across a line. Selecting either says so.
 - With no spot to go by, a hilltop or a hollow levels off within half a meter of its rim.
 - Water arrives when it's level with the ground, and doesn't pass between corners. A house has its cell's height. If no higher ground shelters it, its spill point is its doorstep.
 - On the map and in the section, rising water creeps in over a moment. The figures never lag.

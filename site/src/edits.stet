@@ -4,7 +4,6 @@ import widgets/toasts
 import ./desk
 import ./entries
 import ./rules/editing
-import ./rules/grid
 import ./rules/items { Item }
 import ./rules/sheet { Point }
 import ./rules/sketch
@@ -15,7 +14,7 @@ import ./rules/vector { Vector }
 // A new spot starts at the ground's height, until the measured one is typed.
 pub fn add_spot(point: Point) {
   at = point.moved_inside()
-  spot = Spot { at, height: desk.outlook.flood.ground[grid.cell_at(at)] }
+  spot = Spot { at, height: desk.outlook.flood.ground[desk.outlook.zones.cell_for(at)] }
   if desk.commit(Survey { ..desk.survey, spots: desk.survey.spots + [spot] }) {
     begin_editing(:spot(desk.survey.spots.size - 1))
   }

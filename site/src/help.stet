@@ -22,7 +22,7 @@ pub view Help() {
     </p>
     <h3>"Ground and water"</h3>
     <p>
-      "The sheet is 600 by 400 m, in cells of 4 m. The ground slopes evenly between lines, and bends to meet each spot. A cell has one height, so if a line runs between a spot and the middle of its cell, the cell follows the line. The sea comes in from the bottom edge only, and passes between cells that share a side."
+      "The sheet is 600 by 400 m, in cells of 4 m. The ground slopes evenly between lines, and bends to meet each spot. A cell has one height, so a spot or a house that's beside a line uses the nearest cell on its own side. The sea comes in from the bottom edge only, and passes between cells that share a side."
     </p>
     <p>
       "A house floods at the level of the highest ground on the lowest way to it. That place is its spill point: a gap if it's higher than the house, and otherwise the doorstep."

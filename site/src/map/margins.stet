@@ -2,7 +2,6 @@
 import ../desk
 import ../entries
 import ../hand
-import ../rules/grid
 import ../rules/sheet { Point }
 import ../viewport
 import ../words
@@ -15,7 +14,7 @@ pub view ScaleBar() {
 
 pub view Readout() {
   point = Point.near(hand.place else return)
-  cell = grid.cell_at(point)
+  cell = desk.outlook.zones.cell_for(point)
 
   <p class="readout">
     "Ground "

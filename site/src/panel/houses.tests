@@ -1,8 +1,8 @@
 import test_tabs { becomes_true, css, open_tab, wait }
 import ../reading { bank, covers, house_rows, lines_of, open_with }
-import ../rules/shapes { at }
+import ../rules/shapes { across, at, untangled }
 import ../rules/spots { Spot }
-import ../rules/survey { Survey }
+import ../rules/survey { House, Survey }
 
 with test_tabs
 
@@ -85,4 +85,15 @@ test "removing a house doesn't hand its story to the next one" {
   tab.click("Reed House")
   tab.click("Remove this house")
   expect tab.has_text(css(".story"), "Mill Cottage stands at")
+}
+
+// The strip between y = 299 and 301 has no cell's middle in it.
+test "a house between lines that are too close for the grid says so" {
+  contours = untangled([across(0, 380), across(100, 301), across(200, 299)])
+  houses = [House { name: "Ledge", at: at(102, 300) }, House { name: "Foot", at: at(102, 302) }]
+  tab = open_with(Survey { title: "Cliff", contours, houses })
+  tab.click("Ledge")
+  expect tab.has_text(css(".story"), "closer together than a cell")
+  tab.click("Foot")
+  expect not tab.has_text(css(".story"), "closer together than a cell")
 }

@@ -5,7 +5,6 @@ import ../desk
 import ../edits
 import ../entries
 import ../hand
-import ../rules/grid
 import ../rules/items { Item }
 import ../rules/sheet { Height, Point }
 import ../words
@@ -63,7 +62,7 @@ view LineFields(line: Size) {
 
 view SpotFields(position: Size) {
   spot = desk.survey.spots.get(position) else return
-  ground = desk.outlook.flood.ground[grid.cell_at(spot.at)]
+  ground = desk.outlook.flood.ground[desk.outlook.zones.cell_for(spot.at)]
 
   <div class="fields">
     <HeightField label="Spot height (m)" item={:spot(position)} height={spot.height}/>

@@ -8,12 +8,12 @@ import ./section { Section }
 
 pub view Story(house: Size) {
   fate = desk.outlook.fates.get(house) else return
-  name = desk.survey.houses[house].name
+  site = desk.survey.houses[house]
   gap = words.gap_name_for(house, desk.gaps)
 
   <section class="story" aria-label="The water's way in">
     <p>
-      <strong>{name}</strong>
+      <strong>{site.name}</strong>
       " stands at {words.meters(fate.ground)}"
       if gap is some(letter) {
         ", but stays dry until the sea reaches "
@@ -25,6 +25,11 @@ pub view Story(house: Size) {
         ". No higher ground shelters it, so the sea gets there as soon as it's that high."
       }
     </p>
+    if not desk.outlook.zones.has_in_one_zone(site.at, fate.cell) {
+      <p class="flagged">
+        "The lines here are closer together than a cell, so these figures are for ground on the other side of one."
+      </p>
+    }
     <Section fate={fate} gap={gap}/>
     <button class="small" on.click={tide.replay_up_to(fate.level)}>"Watch the water arrive"</button>
   </section>

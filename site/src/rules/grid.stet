@@ -25,7 +25,6 @@ pub fn center_of(cell: Cell) -> Point {
   }
 }
 
-// A spot or a house gets the cell that it stands in.
 pub proof fn a_point_is_in_its_cell(point: Point) {
   spec center = center_of(cell_at(point))
   claim (center.x - point.x).abs() <= cell_size / 2 and (center.y - point.y).abs() <= cell_size / 2
@@ -35,6 +34,18 @@ pub proof fn a_point_is_in_its_cell(point: Point) {
 pub fn is_close_to(point: Point, cell: Cell) -> Bool {
   center = center_of(cell)
   (center.x - point.x).abs() < cell_size and (center.y - point.y).abs() < cell_size
+}
+
+pub fn cells_close_to(point: Point) -> List<Cell> {
+  claim every cell: Cell { result.has(cell) == is_close_to(point, cell) }
+
+  corner = cell_at(Point { x: max(point.x - cell_size / 2, 0), y: max(point.y - cell_size / 2, 0) })
+  var found = List<Cell>()
+  for step in [0, 1, columns, columns + 1] {
+    if Cell.of(corner + step) is some(cell) and is_close_to(point, cell) { found.push(cell) }
+  }
+
+  found
 }
 
 // The bottom row is where the water comes from.

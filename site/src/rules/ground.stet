@@ -17,11 +17,18 @@ const sea_bed_depth = 150.0
 // This keeps a weight finite at a distance of zero.
 const hair = 0.001
 
-// Whether a spot agrees with the contours, and is in the same zone as the middle of its cell.
+// Whether a spot agrees with the contours, and this cell stands for it and is in its zone.
 pub spec fn speaks_for(cell: Cell, spot: Spot, zones: Zones) -> Bool {
-  grid.cell_at(spot.at) == cell
+  zones.cell_for(spot.at) == cell
     and zones.allow(spot.at, spot.height)
-    and zones.zone_at(spot.at) == zones.zone_at(grid.center_of(cell))
+    and zones.has_in_one_zone(spot.at, cell)
+}
+
+// A spot that agrees with the contours, with its zone and the cell that stands for it.
+data Reading { spot: Spot, zone: Size, cell: Cell }
+
+fn Reading.of(spot: Spot, zones: Zones) -> Reading {
+  Reading { spot, zone: zones.zone_at(spot.at), cell: zones.cell_for(spot.at) }
 }
 
 pub fn build(zones: Zones, spots: [Spot]) -> Ground {
@@ -31,28 +38,30 @@ pub fn build(zones: Zones, spots: [Spot]) -> Ground {
   // A cell that has been measured has the measured height, or one between them if there are
   // several.
   claim every spot in spots {
-    cell = grid.cell_at(spot.at)
+    cell = zones.cell_for(spot.at)
     if speaks_for(cell, spot, zones) { is_measured(cell, result[cell], spots, zones) }
   }
 
   agreeing = spots.filter(spot => spot.conflicts(zones).is_empty())
+  readings = agreeing.map(spot => Reading.of(spot, zones))
   zone_of_cell = zones.of_every_cell()
-  measured = agreeing.filter(spot => zones.zone_at(spot.at) == zone_of_cell[grid.cell_at(spot.at)])
+  measured = readings.filter(it => it.zone == zone_of_cell[it.cell])
+  prove every it in measured { spots.has(it.spot) and speaks_for(it.cell, it.spot, zones) }
   prove every spot in spots {
-    measured.has(spot) == speaks_for(grid.cell_at(spot.at), spot, zones)
+    if speaks_for(zones.cell_for(spot.at), spot, zones) { measured.has(Reading.of(spot, zones)) }
   }
 
   // A line or another spot close by would outweigh a pin, so a measured cell is set outright.
-  var heights = interpolated(zones, agreeing, zone_of_cell)
-  for at, spot in measured {
+  var heights = interpolated(zones, readings, zone_of_cell)
+  for at, reading in measured {
     invariant heights.size == cell_count
     invariant every cell, height in heights { zones.allow(grid.center_of(cell), height) }
     invariant every done in measured[..at] {
-      is_measured(grid.cell_at(done.at), heights[grid.cell_at(done.at)], spots, zones)
+      is_measured(done.cell, heights[done.cell], spots, zones)
     }
 
-    cell = grid.cell_at(spot.at)
-    sharing = measured.filter(other => grid.cell_at(other.at) == cell)
+    cell = reading.cell
+    sharing = measured.filter(other => other.cell == cell).map(other => other.spot)
     mean = mean_height(sharing)
     prove every other in sharing { spots.has(other) and speaks_for(cell, other, zones) }
     prove is_measured(cell, mean, spots, zones)
@@ -90,11 +99,11 @@ fn mean_height(spots: [Spot]) -> Height {
   (spots.sum(spot => Int(spot.height)) + spots.size / 2).floor_div(spots.size)
 }
 
-fn interpolated(zones: Zones, spots: [Spot], zone_of_cell: [Size]) -> Ground {
+fn interpolated(zones: Zones, readings: [Reading], zone_of_cell: [Size]) -> Ground {
   proved require zone_of_cell == zones.of_every_cell()
   claim every cell, height in result { zones.allow(grid.center_of(cell), height) }
 
-  var slopes = slopes_of(zones, spots)
+  var slopes = slopes_of(zones, readings)
   var heights = List<Height>()
   for cell in 0..cell_count {
     invariant heights.size == cell
@@ -119,7 +128,7 @@ data Pin { at: Vector, height: F64 }
 // What shapes the ground in one zone.
 type Slope { low: Rim?, high: Rim?, reaches_sea: Bool, pins: List<Pin> = [] }
 
-fn slopes_of(zones: Zones, spots: [Spot]) -> List<Slope> {
+fn slopes_of(zones: Zones, readings: [Reading]) -> List<Slope> {
   var slopes = List<Slope>()
   for index, zone in zones.all {
     low = zone.floor().map(height => Rim.of(zones, zone, :uphill, height))
@@ -128,9 +137,9 @@ fn slopes_of(zones: Zones, spots: [Spot]) -> List<Slope> {
   }
 
   // A pin goes in the middle of its spot's cell, so that the cells around slope toward that one.
-  for spot in spots {
-    at = grid.center_of(grid.cell_at(spot.at)).in_meters()
-    slopes[zones.zone_at(spot.at)].pins.push(Pin { at, height: F64(spot.height) })
+  for reading in readings {
+    at = grid.center_of(reading.cell).in_meters()
+    slopes[reading.zone].pins.push(Pin { at, height: F64(reading.spot.height) })
   }
 
   slopes

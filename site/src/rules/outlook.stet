@@ -3,8 +3,8 @@ import ./flood { Flood, the_spill_point_sets_the_level }
 import ./grid { Cell }
 import ./ground
 import ./sheet { Height }
-import ./survey { House, Survey }
-import ./zones { Border, Zones }
+import ./survey { Survey }
+import ./zones { Border, Zones, borders_speak_for_the_lines }
 
 // When and how the water gets to a house.
 pub data Fate { cell: Cell, ground: Height, level: Height, spill: Cell }
@@ -35,7 +35,7 @@ pub fn Outlook.of(survey: Survey) -> Outlook {
 
   claim result.flood.ground == ground.build(result.zones, survey.spots)
   claim result.fates.size == survey.houses.size
-  claim every i, house in survey.houses { result.fates[i].cell == grid.cell_at(house.at) }
+  claim every i, house in survey.houses { result.fates[i].cell == result.zones.cell_for(house.at) }
 
   // No house is given a height that would be flagged if it were measured at its door.
   claim every i, house in survey.houses {
@@ -45,12 +45,18 @@ pub fn Outlook.of(survey: Survey) -> Outlook {
   zones = Zones.of(survey.contours)
   flood = Flood.over(ground.build(zones, survey.spots))
   conflicts = survey.spots.map(spot => spot.conflicts(zones))
-  fates = survey.houses.map(house => fate_of(house, flood))
+  fates = survey.houses.map(house => fate_of(zones.cell_for(house.at), flood))
+  prove every i, house in survey.houses {
+    if zones.has_cell_for(house.at) { zones.allow(house.at, fates[i].ground) }
+  } by {
+    borders_speak_for_the_lines(zones, house.at, fates[i].ground)
+    borders_speak_for_the_lines(zones, grid.center_of(fates[i].cell), fates[i].ground)
+  }
+
   Outlook { zones, flood, conflicts, fates }
 }
 
-fn fate_of(house: House, flood: Flood) -> Fate {
-  cell = grid.cell_at(house.at)
+fn fate_of(cell: Cell, flood: Flood) -> Fate {
   arrival = flood.arrivals[cell]
   Fate { cell, ground: flood.ground[cell], level: arrival.level, spill: arrival.spill }
 }

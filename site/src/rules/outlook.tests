@@ -2,6 +2,7 @@ import ./contours { Contour }
 import ./shapes { across, at, line, untangled }
 import ./sheet { Point }
 import ./spots { Spot }
+import ./survey { House }
 
 // A bank runs the whole width, above 1 m from y = 300 to 280, and the land falls away behind it.
 fn behind_a_bank(spots: List<Spot>) -> Outlook {

@@ -36,6 +36,10 @@ pub fn Point.near(place: Vector) -> Point {
 
 pub fn Point.in_meters(self) -> Vector { Vector { x: F64(@x), y: F64(@y) } / F64(per_meter) }
 
+pub fn Point.squared_distance_to(self, other: Point) -> Int {
+  (other.x - @x) * (other.x - @x) + (other.y - @y) * (other.y - @y)
+}
+
 // Whether it's clear of the sheet's edges and of the open sea.
 pub fn Point.is_inside(self) -> Bool { 0 < @x < width and 0 < @y <= sea_limit }
 

@@ -215,6 +215,20 @@ pub spec fn Zones.has_cell_for(self, point: Point) -> Bool {
   }
 }
 
+// The cell that stands for a place. That's the one that it's in, unless a line puts that cell's
+// middle in another zone. Then it's the nearest that's in the place's own.
+pub fn Zones.cell_for(self, point: Point) -> Cell {
+  claim grid.is_close_to(point, result)
+  claim @has_in_one_zone(point, result) == @has_cell_for(point)
+  claim result == grid.cell_at(point)
+    or (@has_in_one_zone(point, result) and not @has_in_one_zone(point, grid.cell_at(point)))
+
+  own = grid.cell_at(point)
+  if @has_in_one_zone(point, own) { return own }
+  others = grid.cells_close_to(point).filter(cell => @has_in_one_zone(point, cell))
+  others.min_by(cell => point.squared_distance_to(grid.center_of(cell))) else own
+}
+
 // A zone's borders rule out just the heights that the lines themselves do.
 pub proof fn borders_speak_for_the_lines(zones: Zones, point: Point, height: Height) {
   spec borders = zones.all[zones.zone_at(point)].borders

@@ -58,3 +58,12 @@ test "a diamond holds just the points that are near enough its middle" (reach: R
 test "an empty sheet is one zone, with no limits" {
   expect range_at(Zones.of(Contours()), 300, 200) == (none, none)
 }
+
+test "a place beside a line gets the nearest cell on its own side, and any other keeps its own" {
+  zones = Zones.of(untangled([across(100, 303)]))
+  middles = [(101, 304), (103, 303), (105, 303), (103, 301)].map(((x, y)) => {
+    grid.center_of(zones.cell_for(at(x, y)))
+  })
+
+  expect middles == [at(102, 306), at(102, 306), at(106, 306), at(102, 302)]
+}
