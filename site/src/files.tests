@@ -111,6 +111,21 @@ test "a blank sheet says what to do, and Undo brings the old survey back" {
   expect saved_survey(tab) == bank()
 }
 
+// Tabs share one survey, and Undo lasts only as long as a tab does.
+test "a look at another survey, in a tab that's then closed, doesn't erase this one" {
+  tab = open_with(bank())
+  other = open_tab("/")
+  if each(true, false) {
+    other.click("New")
+    other.click("Gull Island, with a sunken middle")
+  } else {
+    open_file(other, documents.write_survey(three_hollows()))
+  }
+
+  other.close()
+  expect saved_survey(tab) == bank()
+}
+
 test "if what's saved can't be read, the page says so and starts from the sample" {
   tab = open_blank_tab()
   tab.store(:local, "survey", "\{\"title\":")
