@@ -10,6 +10,14 @@ import ./viewport
 
 const most_bytes = 1_000_000
 
+// The survey that this tab last saved to a file, or opened from one.
+var filed: Survey? = none
+
+// Whether the survey that's open could be had again, from a file or from the samples.
+pub fn has_another_copy() -> Bool {
+  @filed == desk.survey or Sample.all.any(sample => sample.survey() == desk.survey)
+}
+
 pub fn start_from(sample: Sample) { replace_with(sample.survey()) }
 
 fn replace_with(survey: Survey) {
@@ -44,6 +52,7 @@ fn complain(reason: Str) { toasts.show(reason, kind: :error, duration: 12s) }
 
 pub fn save_survey() {
   Files.download(File([documents.write_survey(desk.survey)], "{desk.survey.title}.json"))
+  @filed = desk.survey
 }
 
 pub fn save_report() {
