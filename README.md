@@ -16,7 +16,7 @@ It opens on Saltby, a made-up village where three measured spots disagree with t
 - **Choose a house** to see its flood level, its spill point, and a section along the water's way to it.
 - **Survey your own coast.** Draw contours, add spots and houses, or open a CSV with the columns `east`, `north` and `height`, in meters from the bottom left corner. One bad row refuses the whole file, and a row with more fields than the header is bad.
 
-The survey is kept in the browser, and any change can be undone. Save downloads it, or the houses' levels as CSV. Press `?` for the keys.
+The survey is kept in the browser, and is the same in every tab. The last 200 changes can be undone, until the page is reloaded or another tab makes one. Save downloads the survey, or the houses' levels as CSV. New and Open ask before they replace a survey that may not be in a file. Press `?` for the keys.
 
 It models still water over interpolated ground, with no waves, rain, drains or seepage, and it can miss a bank that's narrower than a cell (4 m), or a gap that's narrower than a cell's diagonal (about 6 m). Don't use it to judge real flood risk.
 
@@ -35,6 +35,7 @@ It models still water over interpolated ground, with no waves, rain, drains or s
 | Each house gets its level and spill point | Its level is the lowest at which its cell is wet. Its spill point is on such a chain, and is exactly that high. | |
 | Each house is given its own gap | A gap has just the sheltered houses that spill there, and is listed once, lowest first. No two gaps share a letter, and a house's letter is its own gap's. The report has one row for each house, in the order that they flood, with its own figures, letter and spill point. | Turning figures into text and rows into CSV, and the letters on the map and in the table. |
 | Raising the water never shortens the list of houses reached | Every house on the list stays on it at any higher level, and the list has just the houses whose cells are wet. | |
+| New and Open don't erase work unasked | They replace a survey only after a yes, or after a check that it has another copy. | That check, which passes a sample and what this tab last saved or opened. |
 
 The proofs stop at the functions that work these out. They're about calls that return, and rely on Stet's libraries. That the page calls them with the survey that's open, what it draws, and how it reads a CSV are only tested. The proofs about walks leave out the sheet's right edge, where there's never a spot, a house or a cell's middle.
 

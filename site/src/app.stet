@@ -33,6 +33,7 @@ view Page() {
       <Panel/>
     </main>
     if commands.shows_help { <Help/> }
+    <dialog.ConfirmDialog/>
     <toasts.ToastList/>
     <tooltips.Tooltips/>
   </div>

@@ -57,14 +57,17 @@ pub fn select(item: Item?) {
 pub fn preview(next: Survey) { @draft = next }
 pub fn drop_preview() { @draft = none }
 
+// Whether a survey is within the limits. If it isn't, this says which it's over.
+pub fn accepts(survey: Survey) -> Bool {
+  limit = survey.excess() else return true
+  toasts.show("A survey can have at most {limit}.", kind: :error)
+  false
+}
+
 // Makes a change as one step that can be undone, and saves it. Returns false if it's refused.
 pub fn commit(next: Survey) -> ignorable Bool {
   @draft = none
-  if next.excess() is some(limit) {
-    toasts.show("A survey can have at most {limit}.", kind: :error)
-    return false
-  }
-
+  if not accepts(next) { return false }
   if next != @settled {
     @history.record(@settled)
     go_to(next)
@@ -74,7 +77,7 @@ pub fn commit(next: Survey) -> ignorable Bool {
 }
 
 // Puts another survey on the desk.
-pub fn open(survey: Survey) -> Bool {
+pub fn open(survey: Survey) {
   @selected = none
   @watched_house = none
   commit(survey)

@@ -1,5 +1,6 @@
 // Opening and saving files, and starting over from a sample.
 import browser
+import widgets/dialog
 import widgets/toasts
 import ./desk
 import ./documents
@@ -18,13 +19,29 @@ pub fn has_another_copy() -> Bool {
   @filed == desk.survey or Sample.all.any(sample => sample.survey() == desk.survey)
 }
 
-pub fn start_from(sample: Sample) { replace_with(sample.survey()) }
+pub action start_from(sample: Sample) {
+  skip if running
 
-fn replace_with(survey: Survey) {
-  if not desk.open(survey) { return }
+  _ = await replace_with(sample.survey())
+}
+
+// Returns false if the survey is too large, or the one that's open is to stay.
+fn replace_with(survey: Survey) -> Bool {
+  if not desk.accepts(survey) { return false }
+  may_go = has_another_copy()
+    or await dialog.confirm(
+      "Replace {desk.survey.title}?",
+      detail: "It may not be in a file as it is now. Undo can bring it back, but only until this tab is closed or reloaded. To keep it, cancel and choose Save.",
+      accept: "Replace it",
+      is_destructive: true,
+    )
+
+  if not may_go { return false }
+  desk.open(survey)
   hand.take_up(:drag)
   viewport.zoom_by(0.0)
   toasts.show("Opened {survey.title}. Undo brings back what was here.")
+  true
 }
 
 // A survey takes the place of the one that's open, and a list of spots is added to it.
@@ -34,11 +51,15 @@ pub action open(file: File) {
   if Files.size(file) > most_bytes { return complain("That file is too large to be a survey.") }
   text = await Files.read_text(file) else return complain("That file isn't UTF-8 text.")
   hand.cancel()
-  take_in(text) catch problem { complain(problem.reason) }
+  await take_in(text) catch problem { complain(problem.reason) }
 }
 
 fn take_in(text: Str) {
-  if text.trim().starts_with("\{") { return replace_with(documents.read_survey(text)) }
+  if text.trim().starts_with("\{") {
+    survey = documents.read_survey(text)
+    if await replace_with(survey) { @filed = survey }
+    return
+  }
 
   // A file that's opened twice, or again with more rows, doesn't double its spots.
   new_spots = documents.read_spots(text).filter(spot => not desk.survey.spots.has(spot))

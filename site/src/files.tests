@@ -106,6 +106,7 @@ test "a blank sheet says what to do, and Undo brings the old survey back" {
   tab = open_with(bank())
   tab.click("New")
   tab.click("A blank sheet, with only a shoreline")
+  tab.click("Replace it")
   expect tab.is_visible("Start your survey") and tab.has_text(css(".houses"), "no houses yet")
   tab.click("Undo")
   expect saved_survey(tab) == bank()
@@ -124,6 +125,29 @@ test "a look at another survey, in a tab that's then closed, doesn't erase this 
 
   other.close()
   expect saved_survey(tab) == bank()
+}
+
+fn start_from_saltby(tab: BrowserTab) {
+  tab.click("New")
+  tab.click("Saltby, a village behind dunes")
+}
+
+test "the page asks before it replaces a survey that has changed since it was in a file" {
+  tab = open_tab("/")
+  open_file(tab, documents.write_survey(bank()))
+  start_from_saltby(tab)
+  expect saved_survey(tab).title == "Saltby"
+
+  tab.type("Name of this survey", "Mine")
+  start_from_saltby(tab)
+  expect tab.is_visible("Replace Mine?")
+  tab.click("Cancel")
+  expect saved_survey(tab).title == "Mine"
+
+  tab.click("Save")
+  tab.click("The survey, to open later")
+  start_from_saltby(tab)
+  expect saved_survey(tab).title == "Saltby"
 }
 
 test "if what's saved can't be read, the page says so and starts from the sample" {
