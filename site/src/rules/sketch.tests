@@ -1,4 +1,5 @@
 import math { tau }
+import ./nearest { Finder }
 import ./shapes { across, box, untangled }
 
 fn coast() -> Contours {
@@ -25,6 +26,21 @@ test "a loop becomes a ring, whether it stops short or overshoots" {
 test "a stroke between two edges is carried out to them" {
   line = added(straight(300.0, each(590.0, 700.0)))
   expect line.points.map(it => (it.x, it.y)) == [(0, 3000), (3000, 3000), (6000, 3000)]
+}
+
+fn stroke_through(corners: [(Int, Int)]) -> List<Vector> {
+  corners.map(((x, y)) => Vector { x: F64(x), y: F64(y) })
+}
+
+fn distance_to(line: [Vector], place: Vector) -> F64 {
+  (Finder([line]).nearest_to(place) else panic("there's a line")).distance_to(place)
+}
+
+test "a line that's drawn beside the sheet's edges stays where it was drawn" {
+  stroke = stroke_through([(10, 300), (10, 10), (300, 10), (300, 200), (595, 200)])
+  line = add(Contours(), stroke).lines[0].in_meters()
+  expect distance_to(line, Vector { x: 10.0, y: 100.0 }) < 0.5
+  expect distance_to(line, Vector { x: 100.0, y: 10.0 }) < 0.5
 }
 
 test "a new line's height suits where it is" {
