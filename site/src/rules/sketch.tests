@@ -68,3 +68,26 @@ test "any scribble is either refused or added, with no panic" (
   contours = add(coast(), stroke) catch _ { return }
   expect contours.lines[..3] == coast().lines and Zones.of(contours).all.size == 5
 }
+
+// Half of these are close enough to an edge to count as on it.
+type Margin = Int where 2 <= it <= 34
+
+// On its way from the left edge to the right, it runs beside each of the three edges.
+test "a contour and the stroke that drew it never stray apart" (margins: [Margin; 3]) {
+  (left, top, right) = (margins[0], margins[1], 600 - margins[2])
+  stroke = stroke_through([
+    (0, 320),
+    (left, 300),
+    (left, top),
+    (300, top),
+    (300, 200),
+    (right, 200),
+    (right, 300),
+    (600, 320),
+  ])
+
+  // Smoothing cuts a corner by a few meters.
+  line = add(Contours(), stroke).lines[0].in_meters()
+  expect polyline.subdivided(stroke, 5.0).all(place => distance_to(line, place) < 6.0)
+  expect line.all(place => distance_to(stroke, place) < 6.0)
+}
