@@ -24,15 +24,21 @@ pub fn add(contours: Contours, stroke: [Vector]) -> Contours fails Refusal {
 }
 
 fn finished(stroke: [Vector]) -> List<Vector> fails Refusal {
-  line = polyline.subdivided(polyline.without_overhang(stroke), 1.0)
+  line = polyline.without_overhang(polyline.subdivided(stroke, 1.0))
   if polyline.length_of(line) < shortest_stroke { fail Refusal.unfinished }
   (first, last) = (line[0], line[line.size - 1])
   if first.distance_to(last) > near_an_edge
       and edge_near(first) is some(start)
       and edge_near(last) is some(end) {
-    middle = line.filter(point => edge_near(point) is none)
-    if middle.is_empty() { fail Refusal.unfinished }
-    return [start] + middle + [end]
+    if line.all(point => edge_near(point) is not none) { fail Refusal.unfinished }
+
+    // A hand wavers as it starts and stops, so the last few meters go straight to the edge.
+    (some(from), some(to)) = (
+      line.find_where(point => point.distance_to(start) > near_an_edge),
+      line.find_last_where(point => point.distance_to(end) > near_an_edge),
+    ) else panic("some point is clear of every edge")
+
+    return [start] + line[from..to + 1] + [end]
   }
 
   closed(line)

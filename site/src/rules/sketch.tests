@@ -43,6 +43,11 @@ test "a line that's drawn beside the sheet's edges stays where it was drawn" {
   expect distance_to(line, Vector { x: 100.0, y: 10.0 }) < 0.5
 }
 
+test "a stroke that overshoots an edge ends where it crossed it" {
+  line = add(Contours(), stroke_through([(-100, 50), (300, 250), (700, 50)])).lines[0].in_meters()
+  expect (line[0].y - 100.0).abs() < 1.0 and (line[line.size - 1].y - 100.0).abs() < 1.0
+}
+
 test "a new line's height suits where it is" {
   expect added(circle(200.0, 100.0, 1.0)).height == 200
   expect added(circle(200.0, 300.0, 1.0)).height == 100
