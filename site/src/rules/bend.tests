@@ -1,5 +1,6 @@
 import ../samples { Sample }
 import ./shapes { across, box, untangled }
+import ./sheet { Point }
 import ./zones { Zones }
 
 fn pulled(lines: List<Contour>, x: F64, y: F64, dx: F64, dy: F64) -> Pulled {
@@ -88,4 +89,26 @@ test "nor does a drag among small rings and close lines" (drags: [Drag; 2], size
     contours = dragged(contours, drag)
     expect Zones.of(contours).all == zones
   }
+}
+
+// As many lines and points as a survey may have. They wave across the sheet, 2.3 m apart.
+fn crowded_coast() -> List<Contour> {
+  List.filled_by(150, i => {
+    points = List.filled_by(133, k => {
+      Point.near(Vector {
+        x: F64(k) * 600.0 / 132.0,
+        y: 28.0 + F64(i) * 2.3 + 4.0 * (F64(k) / 5.0).sin(),
+      })
+    })
+
+    Contour { height: (150 - i) * 20, points }
+  })
+}
+
+// The limit is what this tests. It's many times what the moves should need.
+test "a drag on the largest survey doesn't freeze the page" {
+  set_time_limit(30s)
+  bend = Bend.grab(untangled(crowded_coast()), 75, Vector { x: 300.0, y: 200.0 }, 60.0)
+  expect bend.pull(Vector { y: -5.0 }).offset.y == -5.0
+  for meters in 10..=50 by 10 { expect bend.pull(Vector { y: -F64(meters) }).offset.y < 0.0 }
 }
