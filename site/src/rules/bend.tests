@@ -1,3 +1,4 @@
+import math { tau }
 import ../samples { Sample }
 import ./shapes { across, box, untangled }
 import ./sheet { Point }
@@ -111,4 +112,33 @@ test "a drag on the largest survey doesn't freeze the page" {
   bend = Bend.grab(untangled(crowded_coast()), 75, Vector { x: 300.0, y: 200.0 }, 60.0)
   expect bend.pull(Vector { y: -5.0 }).offset.y == -5.0
   for meters in 10..=50 by 10 { expect bend.pull(Vector { y: -F64(meters) }).offset.y < 0.0 }
+}
+
+type Crowd = waves | rings | islands
+
+fn circle(x: F64, y: F64, radius: F64) -> Contour {
+  points = List.filled_by(132, k => {
+    angle = tau * F64(k) / 132.0
+    Point.near(Vector { x: x + radius * angle.cos(), y: y + radius * angle.sin() })
+  })
+
+  Contour { height: 100, points: points + [points[0]] }
+}
+
+fn crowded(crowd: Crowd) -> List<Contour> {
+  match crowd {
+    :waves => crowded_coast()
+    :rings => List.filled_by(150, i => circle(300.0, 195.0, 20.0 + F64(i) * 1.1))
+    :islands =>
+      List.filled_by(150, i => circle(F64(i % 15) * 39.0 + 25.0, F64(i / 15) * 38.0 + 22.0, 17.0))
+  }
+}
+
+test "nor does one in any direction, however the lines are laid out and listed" {
+  set_time_limit(30s)
+  lines = crowded(each(Crowd.all))
+  contours = untangled(if each(true, false) { lines.reversed() } else { lines })
+  for (dx, dy) in [(0, -40), (0, 40), (40, 0), (-30, 30)] {
+    expect dragged(contours, Drag { line: 70, point: 40, dx, dy, reach: 160 }).lines.size == 150
+  }
 }
