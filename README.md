@@ -43,7 +43,7 @@ Page tests read back the tables, the water, the flags, the section and the files
 
 ## What the brief left open
 
-- The sheet is 600 by 400 m, in cells of 4 m. Heights are whole centimeters, from −5 to 50 m. A survey can have 500 spots, 500 houses, and 150 contours of 20,000 points in all.
+- The sheet is 600 by 400 m, in cells of 4 m. Heights are whole centimeters, from −5 to 50 m. A survey can have 500 spots, 500 houses, and 150 contours of 20,000 points in all. At those limits the page takes about 3 s to load, and 1 to 2 s to follow each move of a drag. With 30 contours a move takes about 0.1 s.
 - The sea comes in only from the bottom edge, whose last 10 m are kept clear. The other edges are walls. A contour is a ring, or runs between those other edges.
 - Coming from the sea, the ground rises toward a higher line and falls toward a lower one, and turns back for a second line of the same height. If a 2 m hill and a 4 m hill share a zone, the ground between them stays under 2 m, so the second gets a cliff.
 - A spot at a line's own height may be on either side. One that's exactly on a line counts as just south of it, or just east if the line runs north and south.

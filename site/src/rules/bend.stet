@@ -96,13 +96,17 @@ fn Bend.shifts(self, heading: Vector, distance: F64) -> List<List<F64>> {
   var shifts = @strands.map(strand => List.filled(strand.points.size, 0.0))
   shifts[@held] = @strands[@held].without_folds(heading, @pulls.map(pull => pull * distance))
 
-  var pushers = Deque<Size>()
+  var pushers = Deque<Size>(), is_waiting = List.filled(@strands.size, false)
   pushers.push_back(@held)
   for _ in 0..@strands.size * pushes_per_line {
     pusher = pushers.pop_front() else break
+    is_waiting[pusher] = false
     blade = @strands[pusher].blade(heading, shifts[pusher])
     for line, strand in @strands {
-      if strand.give_way(blade, edit shifts[line]) { pushers.push_back(line) }
+      if strand.give_way(blade, edit shifts[line]) and not is_waiting[line] {
+        is_waiting[line] = true
+        pushers.push_back(line)
+      }
     }
   }
 

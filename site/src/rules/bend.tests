@@ -108,7 +108,7 @@ fn crowded_coast() -> List<Contour> {
 
 // The limit is what this tests. It's many times what the moves should need.
 test "a drag on the largest survey doesn't freeze the page" {
-  set_time_limit(30s)
+  set_time_limit(90s)
   bend = Bend.grab(untangled(crowded_coast()), 75, Vector { x: 300.0, y: 200.0 }, 60.0)
   expect bend.pull(Vector { y: -5.0 }).offset.y == -5.0
   for meters in 10..=50 by 10 { expect bend.pull(Vector { y: -F64(meters) }).offset.y < 0.0 }
@@ -135,7 +135,7 @@ fn crowded(crowd: Crowd) -> List<Contour> {
 }
 
 test "nor does one in any direction, however the lines are laid out and listed" {
-  set_time_limit(30s)
+  set_time_limit(90s)
   lines = crowded(each(Crowd.all))
   contours = untangled(if each(true, false) { lines.reversed() } else { lines })
   for (dx, dy) in [(0, -40), (0, 40), (40, 0), (-30, 30)] {

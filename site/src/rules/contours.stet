@@ -1,5 +1,6 @@
 // Contour lines, and the rule that they never cross.
 import json { Json }
+import ./runs
 import ./segment { Segment, are_apart }
 import ./sheet { Height, Point }
 import ./vector { Vector }
@@ -114,7 +115,7 @@ pub fn Contours.changed_to(self, lines: [Contour]) -> Contours? {
   is_kept = List.filled_by(lines.size, i => i < @lines.size and @lines[i] == lines[i])
   is_untangled = every i in 0..lines.size {
     (is_kept[i] or lines[i].is_clear_of_itself()) and every j in 0..i {
-      (is_kept[i] and is_kept[j]) or lines[i].is_clear_of(lines[j])
+      (is_kept[i] and is_kept[j]) or runs.are_clear(lines[i], lines[j])
     }
   }
 

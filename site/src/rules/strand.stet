@@ -11,6 +11,10 @@ const clearance = 7.0
 const shoulder = 32.0
 const negligible = 0.3
 
+// No point is further ahead or aside than the sheet's diagonal, whatever the heading.
+const diagonal = 725.0
+const lane_count = 580
+
 // A corner is sharp if it turns by more than about 20°.
 const sharp_cosine = 0.94
 const softening_passes = 12
@@ -33,44 +37,59 @@ pub fn Strand.nearest_to(self, place: Vector) -> Size {
 
 // How strongly each point follows the one that's held, from 1 there to 0 at `reach` along the line.
 pub fn Strand.pulls_around(self, held: Size, reach: F64) -> List<F64> {
+  List.filled_by(@points.size, point => @pull_on(point, held, reach))
+}
+
+fn Strand.pull_on(self, point: Size, held: Size, reach: F64) -> F64 {
   length = @along[@along.size - 1]
 
   // On a small ring the two sides of the bend would meet in a kink.
   limit = if @is_ring { min(reach, length / 2.0) } else { reach }
-  @along.map(along => {
-    apart = (along - @along[held]).abs()
-    shortest = if @is_ring { min(apart, length - apart) } else { apart }
-    if shortest < limit { (1.0 + (pi * shortest / limit).cos()) / 2.0 } else { 0.0 }
-  })
+  apart = (@along[point] - @along[held]).abs()
+  shortest = if @is_ring { min(apart, length - apart) } else { apart }
+  if shortest < limit { (1.0 + (pi * shortest / limit).cos()) / 2.0 } else { 0.0 }
 }
 
 // A point as it's seen along the heading of a drag, and how far it moves.
 data Bead { ahead: F64, aside: F64, shift: F64 }
 
-fn Strand.beads(self, heading: Vector, shifts: [F64]) -> List<Bead> {
-  sideways = Vector { x: -heading.y, y: heading.x }
-  List.filled_by(@points.size, i => {
-    Bead { ahead: @points[i].dot(heading), aside: @points[i].dot(sideways), shift: shifts[i] }
-  })
+fn Bead.of(point: Vector, heading: Vector, shift: F64) -> Bead {
+  Bead { ahead: point.dot(heading), aside: point.y * heading.x - point.x * heading.y, shift }
 }
 
-// The moving pieces of a line, which push what's in front of them.
-pub type Blade { heading: Vector, pieces: List<(Bead, Bead)> }
+fn Strand.beads(self, heading: Vector, shifts: [F64]) -> List<Bead> {
+  List.filled_by(@points.size, i => Bead.of(@points[i], heading, shifts[i]))
+}
+
+// The moving pieces of a line, which push what's in front of them. They're sorted into lanes that
+// run along the heading, so that a point is only tried against the few in its own. They
+// can only push a point that's between `back` and `front`.
+pub type Blade { heading: Vector, lanes: List<List<(Bead, Bead)>>, back: F64, front: F64 }
+
+fn lane_of(bead: Bead) -> Size {
+  ((bead.aside + diagonal) / spacing).floor().to_int_clamped(0, lane_count - 1)
+}
 
 pub fn Strand.blade(self, heading: Vector, shifts: [F64]) -> Blade {
   beads = @beads(heading, shifts)
-  var pieces = List<(Bead, Bead)>()
+  var lanes = List.filled(lane_count, List<(Bead, Bead)>()), back = diagonal, front = -diagonal
   for i in 1..beads.size {
-    if beads[i - 1].shift + beads[i].shift > 0.0 { pieces.push((beads[i - 1], beads[i])) }
+    (from, to) = (beads[i - 1], beads[i])
+    if from.shift + to.shift <= 0.0 { continue }
+    back = min(back, min(from.ahead, to.ahead))
+    front = max(front, max(from.ahead + from.shift, to.ahead + to.shift) + clearance)
+    for lane in min(lane_of(from), lane_of(to))..=max(lane_of(from), lane_of(to)) {
+      lanes[lane].push((from, to))
+    }
   }
 
-  Blade { heading, pieces }
+  Blade { heading, lanes, back, front }
 }
 
 // How far a point has to move to stay in front of the blade.
 fn Blade.push_on(self, bead: Bead) -> F64 {
   var push = 0.0
-  for (from, to) in @pieces {
+  for (from, to) in @lanes[lane_of(bead)] {
     if (from.aside <= bead.aside) == (to.aside <= bead.aside) { continue }
     share = (bead.aside - from.aside) / (to.aside - from.aside)
     gap = bead.ahead - (from.ahead + (to.ahead - from.ahead) * share)
@@ -83,16 +102,29 @@ fn Blade.push_on(self, bead: Bead) -> F64 {
 
 // Moves this line out of a blade's way, and returns whether it had to.
 pub fn Strand.give_way(self, blade: Blade, edit shifts: List<F64>) -> Bool {
-  var has_moved = false
-  for i, bead in @beads(blade.heading, shifts) {
-    push = blade.push_on(bead)
-    if push <= bead.shift + negligible { continue }
-    has_moved = true
-    for j, pull in @pulls_around(i, shoulder) { shifts[j] = max(shifts[j], push * pull) }
+  var pushes = List<(Size, F64)>()
+  for i, point in @points {
+    if not blade.back < point.dot(blade.heading) < blade.front { continue }
+    push = blade.push_on(Bead.of(point, blade.heading, shifts[i]))
+    if push > shifts[i] + negligible { pushes.push((i, push)) }
   }
 
-  if has_moved { shifts = @without_folds(blade.heading, shifts) }
-  has_moved
+  if pushes.is_empty() { return false }
+  for (pushed, push) in pushes { @spread(pushed, push, edit shifts) }
+  shifts = @without_folds(blade.heading, shifts)
+  true
+}
+
+// A point that's pushed takes the line to each side along, as far as its shoulders.
+fn Strand.spread(self, pushed: Size, push: F64, edit shifts: List<F64>) {
+  for direction in [-1, 1] {
+    for steps in 0..@points.size {
+      point = (pushed + direction * steps).floor_mod(@points.size)
+      pull = @pull_on(point, pushed, shoulder)
+      if pull == 0.0 { break }
+      shifts[point] = max(shifts[point], push * pull)
+    }
+  }
 }
 
 // Where a line runs the same way as the drag, a point could overtake the next and leave a spike.
