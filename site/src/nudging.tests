@@ -1,6 +1,8 @@
 import test_tabs { BrowserTab, css }
-import ./reading { bank, click_at, flags, open_with, saved_survey }
+import ./reading { bank, click_at, drag, flags, open_with, saved_survey, start_drag }
 import ./rules/shapes { at }
+import ./rules/spots { Spot }
+import ./rules/survey { House }
 
 with test_tabs
 
@@ -69,3 +71,49 @@ test "the arrows read the ground, and pan a map that's zoomed in" {
   expect tab.texts(css(".readout b")) == ["0.77 m", "1.14 m"]
   expect tab.attribute(css("#map"), "viewBox") == "225 166 150 100"
 }
+
+// A new tool won't compile until it has a case here.
+test "every tool does by the keyboard what it does by the pointer" {
+  tool = each(hand.Tool.all)
+  (by_pointer, by_keys) = (open_with(bank()), open_with(bank(), browser: "other"))
+  by_pointer.click(tool.label)
+  by_keys.click(tool.label)
+  by_keys.focus(css("#map"))
+  match tool {
+    :drag => {
+      drag(by_pointer, 300.0, 300.0, 300.0, 304.0)
+      for key in ["n", "n", "down"] { by_keys.press(key) }
+    }
+    :contour => {
+      start_drag(by_pointer, 300.0, 200.0, 332.0, 200.0)
+      for (x, y) in [(332.0, 232.0), (300.0, 232.0), (300.0, 200.0)] {
+        by_pointer.point_at(css("#map"), x, y)
+      }
+
+      by_pointer.pointer_up()
+      draw_a_square(by_keys)
+    }
+    :spot | :house => {
+      click_at(by_pointer, 292.0, 204.0)
+      for key in ["left", "left", "down", "enter"] { by_keys.press(key) }
+    }
+  }
+
+  expect saved_survey(by_pointer) != bank()
+  expect figures_of(saved_survey(by_keys)) == figures_of(saved_survey(by_pointer))
+}
+
+// A pointer is only as exact as a pixel, so a line is known by its height and how far it reaches.
+fn figures_of(survey: Survey) -> (List<(Int, Int, Int)>, List<Spot>, List<House>) {
+  lines = survey.contours.lines.map(line => {
+    (
+      Int(line.height),
+      to_meters(line.points.map(it => Int(it.x)).max()),
+      to_meters(line.points.map(it => Int(it.y)).max()),
+    )
+  })
+
+  (lines, survey.spots, survey.houses)
+}
+
+fn to_meters(tenths: Int?) -> Int { ((tenths else 0) + 5) / 10 }

@@ -51,8 +51,8 @@ pub fn bank() -> Survey {
   }
 }
 
-pub fn open_with(survey: Survey) -> BrowserTab {
-  tab = open_blank_tab()
+pub fn open_with(survey: Survey, browser: Str = "tab") -> BrowserTab {
+  tab = open_blank_tab(browser: browser)
   tab.store(:local, "survey", json.encode(survey))
   tab.visit("/")
   tab
