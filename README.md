@@ -16,7 +16,7 @@ It opens on Saltby, a made-up village where three measured spots disagree with t
 - **Choose a house** to see its flood level, its spill point, and a section along the water's way to it.
 - **Survey your own coast.** Draw contours, add spots and houses, or open a CSV with the columns `east`, `north` and `height`, in meters from the bottom left corner. One bad row refuses the whole file, and a row with more fields than the header is bad.
 
-The survey is kept in the browser, and is the same in every tab. The last 200 changes can be undone, until the page is reloaded or another tab makes one. Save downloads the survey, or the houses' levels as CSV. New and Open ask before they replace a survey that may not be in a file. Press `?` for the keys.
+The survey is kept in the browser, and is the same in every tab. The last 200 changes can be undone, until the page is reloaded or another tab makes one. Save downloads the survey, or the houses' levels as CSV. New and Open ask before they replace a survey that may not be in a file. Every tool works by the keyboard too, with a cursor that the arrows move while the map has the focus. The view follows it. Press `?` for the keys.
 
 It models still water over interpolated ground, with no waves, rain, drains or seepage, and it can miss a bank that's narrower than a cell (4 m), or a gap that's narrower than a cell's diagonal (about 6 m). Don't use it to judge real flood risk.
 

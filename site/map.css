@@ -149,6 +149,9 @@
 
   .stroke { stroke: #5a2a06; stroke-width: 2.5px; stroke-dasharray: 6 5 }
 
+  .cursor { stroke: var(--ink); stroke-width: 2px }
+  &:not(:focus-visible) .cursor { display: none }
+
   .grip {
     .stretch { stroke: #ff9d1f; stroke-width: 7px; opacity: 0.55 }
     circle { fill: #fff; stroke: #5a2a06; stroke-width: 2px }

@@ -33,7 +33,7 @@ pub fn hear(event: KeyEvent) {
 
 // Each of these first calls off any drag, so none of them acts on a survey that's half changed.
 pub fn run(action: Action) {
-  was_dragging = hand.is_dragging
+  was_dragging = hand.is_dragging or not hand.stroke.is_empty()
   if action != :play { hand.cancel() }
   match action {
     :use(tool) => hand.take_up(tool)

@@ -40,7 +40,7 @@ pub var tool = Tool.drag
 // How far a bend spreads along its line, in meters.
 pub var reach = 60
 
-// Where a mouse or a pen is on the sheet.
+// Where a mouse, a pen or the keyboard's cursor last was on the sheet.
 pub var place: Vector? = none
 
 // What a press would take hold of, or during a drag, where that is now.
@@ -63,9 +63,11 @@ fn can_be_moved(item: Item) -> Bool { item is not :spot(_) or @tool == :spot }
 
 pub fn take_up(tool: Tool) {
   @tool = tool
+  @stroke.clear()
   desk.select(none)
 }
 
+pub fn point_at(place: Vector) { @place = place }
 pub fn aim_at(hit: Hit?) { @target = hit }
 pub fn set_reach(meters: Int) { @reach = meters }
 
@@ -116,6 +118,7 @@ pub fn move(event: PointerEvent) {
 }
 
 fn take_hold(press: Press) {
+  @stroke.clear()
   hit = hit_by(press)
   if hit is some(found) { desk.select(found.item) }
   @drag = Drag { revision: desk.revision, work: work_on(hit) }
@@ -166,6 +169,13 @@ fn click(press: Press) {
     :spot => edits.add_spot(Point.near(press.at))
     :house => edits.add_house(Point.near(press.at))
   }
+}
+
+// The keyboard draws a contour from corner to corner, and ends it by giving a corner twice.
+pub fn add_corner(corner: Vector) {
+  if @stroke.last() != corner { return @stroke.push(corner) }
+  edits.add_contour(@stroke)
+  cancel()
 }
 
 // Puts back whatever is being dragged.

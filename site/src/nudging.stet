@@ -22,14 +22,33 @@ pub const all: List<Command<Nudge>> = [
   Command { id: :next(-1), label: "Select the previous one", keys: "shift+n" },
   Command { id: :slide(1), label: "Slide the grip along a line", keys: "]" },
   Command { id: :slide(-1), label: "Slide it back", keys: "[" },
-  Command { id: :push(Vector { x: -1.0 }), label: "Drag left", keys: "left" },
-  Command { id: :push(Vector { x: 1.0 }), label: "Drag right", keys: "right" },
-  Command { id: :push(Vector { y: -1.0 }), label: "Drag up", keys: "up" },
-  Command { id: :push(Vector { y: 1.0 }), label: "Drag down", keys: "down" },
-  Command { id: :add, label: "Add a spot or a house, with its tool", keys: "enter" },
+  Command {
+    id: :push(Vector { x: -1.0 }),
+    label: "Move a selected line or house left, or else the cursor",
+    keys: "left",
+  },
+  Command { id: :push(Vector { x: 1.0 }), label: "Move it right", keys: "right" },
+  Command { id: :push(Vector { y: -1.0 }), label: "Move it up", keys: "up" },
+  Command { id: :push(Vector { y: 1.0 }), label: "Move it down", keys: "down" },
+  Command {
+    id: :add,
+    label: "Add a spot, a house or a corner of a contour, with its tool. A corner twice ends the contour",
+    keys: "enter",
+  },
 ]
 
 var listener = shortcuts.Listener()
+var last_cursor: Vector? = none
+
+// This is the keyboard's pointer. It starts in the middle of the view, and again if it's left out.
+pub live cursor = if @last_cursor is some(place) and viewport.shows(place) {
+  place
+} else {
+  Point.near(viewport.corner + viewport.size / 2.0).in_meters()
+}
+
+// The arrows move a line or a house that's selected, and otherwise the cursor.
+pub live has_cursor = desk.selected is none or desk.selected is some(:spot(_))
 
 pub fn hear(event: KeyEvent) {
   if hand.is_dragging { return }
@@ -37,13 +56,37 @@ pub fn hear(event: KeyEvent) {
     :next(step) => select_next(step)
     :slide(step) => slide(step)
     :push(heading) => push(heading * step_meters)
-    :add => add_at(Point.near(viewport.corner + viewport.size / 2.0))
+    :add => add_at(@cursor)
   }
 }
 
-fn add_at(point: Point) {
-  if hand.tool == :spot { edits.add_spot(point) }
-  if hand.tool == :house { edits.add_house(point) }
+fn add_at(place: Vector) {
+  match hand.tool {
+    :drag => {}
+    :contour => {
+      desk.select(none)
+      hand.add_corner(place)
+    }
+    :spot => edits.add_spot(Point.near(place))
+    :house => edits.add_house(Point.near(place))
+  }
+}
+
+// The cursor and the view keep up with whatever the keys are working on.
+fn go_to(place: Vector) {
+  on_sheet = Point.near(place).in_meters()
+  @last_cursor = on_sheet
+  hand.point_at(on_sheet)
+  viewport.bring_into_view(on_sheet)
+}
+
+fn go_to_selection() {
+  match desk.selected {
+    some(:line(_)) => if grip() is some(hit) { go_to(hit.at) }
+    some(:spot(spot)) => go_to(desk.survey.spots[spot].at.in_meters())
+    some(:house(house)) => go_to(desk.survey.houses[house].at.in_meters())
+    none => {}
+  }
 }
 
 fn select_next(step: Int) {
@@ -53,6 +96,7 @@ fn select_next(step: Int) {
   next = current.map(position => position + step) else min(step, 0)
   desk.select(every_item[next.floor_mod(every_item.size)])
   hand.aim_at(grip())
+  go_to_selection()
 }
 
 // Where the selected line is held. Until it has been pointed at, that's its middle.
@@ -68,9 +112,11 @@ fn slide(step: Int) {
   strand = Strand.of(desk.survey.contours.lines[line])
   position = (strand.nearest_to(at) + step * points_per_slide).floor_mod(strand.points.size)
   hand.aim_at(Hit { item: :line(line), at: strand.points[position] })
+  go_to_selection()
 }
 
 fn push(offset: Vector) {
+  if @has_cursor { return go_to(@cursor + offset) }
   if grip() is some(Hit { item: :line(line), at }) {
     pulled = Bend.grab(desk.survey.contours, line, at, F64(hand.reach)).pull(offset)
     desk.commit(Survey { ..desk.survey, contours: pulled.contours })
@@ -79,4 +125,6 @@ fn push(offset: Vector) {
     place = desk.survey.houses[house].at.in_meters() + offset
     desk.commit(editing.with_place(desk.survey, :house(house), Point.near(place)))
   }
+
+  go_to_selection()
 }

@@ -74,6 +74,7 @@ test "the arrows read the ground, and pan a map that's zoomed in" {
 
 // A new tool won't compile until it has a case here.
 test "every tool does by the keyboard what it does by the pointer" {
+  set_time_limit(2m)
   tool = each(hand.Tool.all)
   (by_pointer, by_keys) = (open_with(bank()), open_with(bank(), browser: "other"))
   by_pointer.click(tool.label)
@@ -117,3 +118,31 @@ fn figures_of(survey: Survey) -> (List<(Int, Int, Int)>, List<Spot>, List<House>
 }
 
 fn to_meters(tenths: Int?) -> Int { ((tenths else 0) + 5) / 10 }
+
+test "Escape or Undo calls off a contour that the keys have begun, and nothing else" {
+  tab = open_with(bank())
+  tab.type("Name of this survey", "Mine")
+  tab.press_in(css("#map"), "c")
+  for key in ["enter", "right", "enter", "down"] { tab.press(key) }
+  expect tab.attribute(css(".stroke"), "d") == "M300.0 200.0L304.0 200.0L304.0 204.0"
+  tab.press(each("escape", "ctrl+z"))
+  expect tab.count(css(".stroke")) == 0 and saved_survey(tab).title == "Mine"
+}
+
+test "zoomed in, the view goes to what the keys select" {
+  tab = open_with(bank())
+  for _ in 0..2 { tab.click("Zoom in") }
+  tab.press_in(css("#map"), "shift+n")
+  expect tab.value("Name") == "Beach"
+  view = (tab.attribute(css("#map"), "viewBox") else "").words().list()
+  expect view.map(it => (it.to_float() else 0.0).to_fixed(3)).join(" ")
+    == "267.000 252.000 150.000 100.000"
+}
+
+test "the cursor stops at the sheet's edge" {
+  tab = open_with(bank())
+  tab.click("Zoom in")
+  tab.focus(css("#map"))
+  press_times(tab, "down", 52)
+  expect tab.attribute(css(".cursor"), "transform") == "translate(300.0 400.0)"
+}

@@ -5,6 +5,10 @@ import ./rules/sheet
 import ./rules/vector { Vector }
 
 pub const most_zoom = 6.0
+
+// A place that's brought into view is kept this share of the view from its sides.
+const margin = 0.1
+
 const sheet_size = Vector { x: sheet.width_in_meters, y: sheet.depth_in_meters }
 
 var zoom = Zoom()
@@ -38,6 +42,25 @@ pub fn turn_wheel(event: PointerEvent) {
   if motion.scale == 1.0 and @scale == 1.0 { return }
   event.prevent_default()
   follow(motion, event.width, event.height)
+}
+
+// Rounding can leave the view a hair short of the sheet's edge.
+pub fn shows(place: Vector) -> Bool {
+  nearest_in(@corner, @corner + @size, place).distance_to(place) < 0.01
+}
+
+// Pans just far enough to bring a place into view.
+pub fn bring_into_view(place: Vector) {
+  inset = @size * margin
+  pan = (nearest_in(@corner + inset, @corner + @size - inset, place) - place) * @scale
+  follow(Motion { x: 0.0, y: 0.0, dx: pan.x, dy: pan.y }, sheet_size.x, sheet_size.y)
+}
+
+fn nearest_in(top_left: Vector, bottom_right: Vector, place: Vector) -> Vector {
+  Vector {
+    x: place.x.clamp(top_left.x, bottom_right.x),
+    y: place.y.clamp(top_left.y, bottom_right.y),
+  }
 }
 
 // A factor of 0 shows the whole sheet.

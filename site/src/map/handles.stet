@@ -1,6 +1,7 @@
 // What shows the pointer's work, and what each flagged spot needs.
 import ../desk
 import ../hand
+import ../nudging
 import ../rules/items { Hit }
 import ../rules/nearest { Finder }
 import ../rules/spots { Spot }
@@ -24,7 +25,20 @@ fn nearest_conflict(spot: Spot, conflicts: [Border]) -> Vector? {
 }
 
 pub view Stroke() {
-  if not hand.stroke.is_empty() { <path class="stroke" d={paths.line(hand.stroke)}/> }
+  if hand.stroke.is_empty() { return }
+
+  points = if hand.is_dragging { hand.stroke } else { hand.stroke + [nudging.cursor] }
+
+  <path class="stroke" d={paths.line(points)}/>
+}
+
+// The style sheet hides this unless the keyboard is working on the map.
+pub view Cursor() {
+  if nudging.has_cursor {
+    <g class="cursor" transform={paths.move_to(nudging.cursor)}>
+      <path class="mark" d="M-9 0H-3M3 0H9M0 -9V-3M0 3V9"/>
+    </g>
+  }
 }
 
 // The point of a line that's held or about to be, with the stretch that will bend.

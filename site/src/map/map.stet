@@ -55,6 +55,7 @@ pub view SurveyMap() {
       <ways.Gaps/>
       <handles.Grip/>
       <handles.Stroke/>
+      <handles.Cursor/>
     </svg>
     <margins.ScaleBar/>
     <margins.Readout/>
