@@ -67,12 +67,14 @@ fn bad_spot(position: Int, advice: Str) -> Unreadable {
 }
 
 pub fn report(survey: Survey, outlook: Outlook) -> Text {
-  var out = csv.Writer.for_people(',')
+  var out = csv.Writer.for_people(',', [:words])
   out.write_row([
     "house", "east", "north", "ground", "floods at", "gap", "spill east", "spill north",
   ])
   for row in report_rows(survey.houses, outlook) { out.write_row(row) }
-  out.take_text()
+
+  // Excel needs this mark to read letters that aren't ASCII.
+  "\u{feff}{out.take_text()}"
 }
 
 // A row for each house, from the first to flood to the last.
