@@ -21,6 +21,11 @@ test "a file with a missing column or a bad row gives no spots" {
   }
 }
 
+test "a row of empty cells isn't counted as a spot" {
+  text = "east,north,height\n5,20,1\n,,\n5,20,high"
+  expect read_spots(text) fails bad_spot(1, entries.height_advice)
+}
+
 // A decimal comma splits a figure in two, and moves the fields after it along.
 test "a row with more fields than the header is refused, even if the last is blank" {
   text = each(
