@@ -26,6 +26,25 @@ test "a row of empty cells isn't counted as a spot" {
   expect read_spots(text) fails bad_spot(1, entries.height_advice)
 }
 
+type Row = good | empty_line | empty_cells
+
+test "a refusal counts just the spots before the bad one, whatever is wrong" (before: List<Row>) {
+  (bad, advice) = each(
+    ("5,20,high", entries.height_advice),
+    ("5,2,1", entries.place_advice),
+    ("5,20,1,5", long_row_advice),
+  )
+
+  rows = before.map(row => match row {
+    :good => "5,20,1\n"
+    :empty_line => "\n"
+    :empty_cells => ",,\n"
+  })
+
+  good = before.count(row => row == :good)
+  expect read_spots("east,north,height\n{rows.join("")}{bad}") fails bad_spot(good, advice)
+}
+
 // A decimal comma splits a figure in two, and moves the fields after it along.
 test "a row with more fields than the header is refused, even if the last is blank" {
   text = each(
