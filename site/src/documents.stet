@@ -46,15 +46,17 @@ pub fn read_spots(text: Str) -> List<Spot> fails Unreadable {
   }
 
   var spots = List<Spot>()
-  for i, row in rows[1..] {
+  for row in rows[1..] {
     if row.all(cell => cell.is_blank()) { continue }
-    if row.size > names.size { fail bad_spot(i, long_row_advice) }
-    spots.push(Spot {
+    if row.size > names.size { fail bad_spot(spots.size, long_row_advice) }
+    spot = Spot {
       at: entries.read_place(row.get(east) else "", row.get(north) else "")
-        else fail bad_spot(i, entries.place_advice),
+        else fail bad_spot(spots.size, entries.place_advice),
       height: entries.read_height(row.get(height) else "")
-        else fail bad_spot(i, entries.height_advice),
-    })
+        else fail bad_spot(spots.size, entries.height_advice),
+    }
+
+    spots.push(spot)
   }
 
   spots
