@@ -32,7 +32,7 @@ It models still water over interpolated ground, with no waves, rain, drains or s
 | The ground agrees with the spots | An unflagged spot gives its height to its cell, unless no cell close by is in its zone. If there are several, the cell is between the lowest and the highest. | That several give their mean, how a spot pulls the cells around, and that a flagged spot changes nothing. |
 | A house stands on its own side of every line | Its ground is a height that wouldn't be flagged at its door, unless no cell close by is in its zone. | That the page warns of such a house. |
 | Low ground floods only when it's connected to the sea | A cell is wet at a level exactly when some chain of cells, side by side and none above that level, joins it to the bottom row. The water that's to be drawn has depth only in wet cells. | That the grid finds a gap of 6 m and a bank wider than 4 m, and the water's outline. |
-| Each house gets its level and spill point | Its level is the lowest at which its cell is wet. Its spill point is on such a chain, and is exactly that high. | |
+| Each house gets its level and spill point | Its level is the lowest at which its cell is wet. Its spill point is on such a chain, and is exactly that high. Sheltered cells that are side by side have the same one, so a hollow has just one gap. | |
 | Each house is given its own gap | A gap has just the sheltered houses that spill there, and is listed once, lowest first. No two gaps share a letter, and a house's letter is its own gap's. The report has one row for each house, in the order that they flood, with its own figures, letter and spill point. | Turning figures into text and rows into CSV, and the letters on the map and in the table. |
 | Raising the water never shortens the list of houses reached | Every house on the list stays on it at any higher level, and the list has just the houses whose cells are wet. | |
 | New and Open don't erase work unasked | They replace a survey only after a yes, or after a check that it has another copy. | That check, which passes a sample and what this tab last saved or opened. |

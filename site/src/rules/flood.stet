@@ -25,6 +25,11 @@ spec fn is_fed(ground: Ground, arrivals: [Arrival], cell: Cell) -> Bool {
     and here.spill == if ground[cell] >= before.level { cell } else { before.spill }
 }
 
+// Whether two cells are side by side, and higher ground shelters them both.
+spec fn are_in_one_hollow(ground: Ground, arrivals: [Arrival], a: Cell, b: Cell) -> Bool {
+  share_a_side(a, b) and ground[a] < arrivals[a].level and ground[b] < arrivals[b].level
+}
+
 pub type Flood { pub readonly ground: Ground, pub readonly arrivals: List<Arrival> }
   claim @arrivals.size == cell_count
   claim every cell in 0..cell_count { is_fed(@ground, @arrivals, cell) }
@@ -33,6 +38,14 @@ pub type Flood { pub readonly ground: Ground, pub readonly arrivals: List<Arriva
   claim every a in 0..cell_count {
     every b in 0..cell_count {
       if share_a_side(a, b) { @arrivals[b].level <= max(@arrivals[a].level, @ground[b]) }
+    }
+  }
+
+  // A hollow has one spill point. So that's where the water gets in to it, and never some other
+  // place of the same height that the water passes once it's inside.
+  claim every a in 0..cell_count {
+    every b in 0..cell_count {
+      if are_in_one_hollow(@ground, @arrivals, a, b) { @arrivals[a].spill == @arrivals[b].spill }
     }
   }
 

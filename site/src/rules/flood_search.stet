@@ -20,7 +20,7 @@ fn Search.from_the_sea(ground: Ground) -> Search {
   var edges = Heap<Edge>()
   for cell in cell_count - grid.columns..cell_count {
     invariant every edge in edges.items() {
-      is_open_sea(edge.cell) and edge.cell < cell and edge.level == ground[edge.cell]
+      is_open_sea(edge.cell) and edge.cell < cell and edge.level == edge.ground == ground[edge.cell]
     }
 
     invariant every done in cell_count - grid.columns..cell { is_waiting(edges.items(), done) }
@@ -50,7 +50,7 @@ fn take_edge(edit edges: Heap<Edge>) -> Edge? {
   claim every it in edges.items() { (old edges).items().has(it) }
   claim if result is none { (old edges).items().is_empty() }
   claim if result is some(edge) {
-    (old edges).items().has(edge) and every it in edges.items() { edge.level <= it.level }
+    (old edges).items().has(edge) and every it in edges.items() { not spreads_sooner(it, edge) }
   }
 
   claim if result is some(edge) {

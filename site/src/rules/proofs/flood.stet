@@ -10,7 +10,9 @@ spec fn Search.is_sound(self, ground: Ground, sea_level: Int) -> Bool {
     and @is_found.size == cell_count
     and is_heap(@edges.items(), spreads_sooner)
     and (every edge in @edges.items() {
-      @is_found[edge.cell] and @arrivals[edge.cell].level == edge.level >= sea_level
+      @is_found[edge.cell]
+        and @arrivals[edge.cell].level == edge.level >= sea_level
+        and edge.ground == ground[edge.cell]
     })
     and (every cell in 0..cell_count {
       if is_open_sea(cell) { @is_found[cell] }
@@ -23,6 +25,7 @@ spec fn Search.is_sound(self, ground: Ground, sea_level: Int) -> Bool {
           and @arrivals[cell].level <= max(sea_level, ground[cell])
       }
     })
+    and @fills_one_hollow_at_a_time(ground)
     and every a in 0..cell_count {
       every b in 0..cell_count {
         if share_a_side(a, b) and @is_found[a] and @is_found[b] {
@@ -30,6 +33,26 @@ spec fn Search.is_sound(self, ground: Ground, sea_level: Int) -> Bool {
         }
       }
     }
+}
+
+// The lowest ground spreads first, so all the sheltered cells that are waiting came in one way.
+spec fn Search.fills_one_hollow_at_a_time(self, ground: Ground) -> Bool {
+  (every edge in @edges.items() {
+    if edge.ground < edge.level { @is_filling_from(edge) }
+  })
+    and every a in 0..cell_count {
+      every b in 0..cell_count {
+        if @is_found[a] and @is_found[b] and are_in_one_hollow(ground, @arrivals, a, b) {
+          @arrivals[a].spill == @arrivals[b].spill
+        }
+      }
+    }
+}
+
+spec fn Search.is_filling_from(self, edge: Edge) -> Bool {
+  every other in @edges.items() {
+    if other.ground < other.level { @arrivals[other.cell].spill == @arrivals[edge.cell].spill }
+  }
 }
 
 // Each cell that has a dry neighbor is waiting its turn, apart from the one whose turn it is.
@@ -48,6 +71,7 @@ spec fn Search.is_spreading_from(self, ground: Ground, edge: Edge) -> Bool {
     and @has_every_edge_but(edge.cell)
     and @is_found[edge.cell]
     and @arrivals[edge.cell].level == edge.level
+    and @is_filling_from(edge)
 }
 
 // Once no edge is left, every cell has been found, since the one below it has.
