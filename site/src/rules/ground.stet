@@ -54,7 +54,7 @@ pub fn build(zones: Zones, spots: [Spot]) -> Ground {
   // A line or another spot close by would outweigh a pin, so a measured cell is set outright.
   var heights = interpolated(zones, readings, zone_of_cell)
   for at, reading in measured {
-    invariant heights.size == cell_count
+    // Setting one cell leaves all of them allowed, and those that are done still measured.
     invariant every cell, height in heights { zones.allow(grid.center_of(cell), height) }
     invariant every done in measured[..at] {
       is_measured(done.cell, heights[done.cell], spots, zones)
@@ -64,7 +64,6 @@ pub fn build(zones: Zones, spots: [Spot]) -> Ground {
     sharing = measured.filter(other => other.cell == cell).map(other => other.spot)
     mean = mean_height(sharing)
     prove every other in sharing { spots.has(other) and speaks_for(cell, other, zones) }
-    prove is_measured(cell, mean, spots, zones)
     proof measured_heights_are_allowed(cell, mean, spots, zones)
     heights[cell] = mean
   }

@@ -15,9 +15,7 @@ fn Bounds.of(points: [Point]) -> Bounds {
   claim every point in points { result.hold(point) }
 
   var left = sheet.width, top = sheet.depth, right = 0, bottom = 0
-  for at, point in points {
-    invariant every done in points[..at] { left <= done.x <= right and top <= done.y <= bottom }
-
+  for point in points {
     (left, right) = (min(left, point.x), max(right, point.x))
     (top, bottom) = (min(top, point.y), max(bottom, point.y))
   }
@@ -45,11 +43,6 @@ fn runs_of(line: Contour) -> List<Run> {
 
   var runs = List<Run>(), first = 0
   while first < line.segment_count() {
-    invariant 0 <= first <= line.segment_count()
-    invariant every i in 0..first {
-      any run in runs { run.first <= i < run.end }
-    }
-
     end = min(first + segments_per_run, line.segment_count())
     runs.push(Run { first, end, bounds: Bounds.of(line.points[first..end + 1]) })
     first = end

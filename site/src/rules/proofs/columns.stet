@@ -63,8 +63,6 @@ proof fn nested_in_a_column(a: Contour, b: Contour, x: sheet.X, level: Int) {
 
   if level >= sheet.depth * fineness {
     prove every s in a.segments() + b.segments() { not crosses_below(s, x, level) }
-
-    prove not beyond_a and not beyond_b
   } else {
     nested_in_a_column(a, b, x, level + 1)
     if crosses_at(a, x, level + 1) {

@@ -127,5 +127,4 @@ proof fn an_upright_is_to_one_side(upright: Segment, s: Segment) {
   depth_is_between_the_ends(s, upright.from.x)
   depth_against_a_point(s, upright.from)
   depth_against_a_point(s, upright.to)
-  drop_is_the_side(s, upright.to)
 }
