@@ -7,6 +7,16 @@ Drag contour lines among surveyed heights, and see which low gap lets a rising s
     stet prove
     stet release        # writes the site to site/dist
 
+## Questions for the owner
+
+The spec doesn't settle these. The first two can call a house safer than it is.
+
+1. **Is a 4 m grid fine enough?** It can miss a gap under 6 m, and doesn't say when it has. Behind a steep 3 m bank with a slanting 3 m gap that's below 1 m, a house is given 1.67 m. Cells of 2 m would halve the limit, for four times the work on every move of a drag.
+2. **Should spots that share a cell give it their mean?** A low one can be hidden by a high one beside it. Taking the lowest would err toward flooding.
+3. **Do the lines come at a fixed interval?** The page assumes not, so a 9 m spot inside a 2 m ring with no other line in it isn't flagged, even on a map that has 3 m lines elsewhere.
+4. **Should the surveyor be able to say which side of a line is uphill, or leave lines out?** The page works sides out from heights, and takes the map as complete. So a −2 m ring in the open sea is always a shoal and never a hole. And one 1 m mound between a 0 m and a 5 m line holds that whole slope under 1 m, which takes a house there from 4.09 m to 0.82 m.
+5. **Does the browser's copy have to outlast a crash?** A browser that's killed can lose the last minute. Stet's `:unsent` area wouldn't, but the surveys that browsers have kept would have to be moved there, and an older build wouldn't find them.
+
 ## Using it
 
 It opens on Saltby, a made-up village where three measured spots disagree with the map.
@@ -25,19 +35,19 @@ It models still water over interpolated ground, with no waves, rain, drains or s
 | Rule | What's proved | What's only tested |
 |-|-|-|
 | Contours never cross | No point of one contour is a point of another, even of the same height, and none meets itself except to close a ring. This is checked on every drag, drawing and opened file, and the proof is that the check is sound and can't be bypassed. | That the check refuses only lines that really meet. |
-| A drag never leaves a line on the other side of another | Each line keeps its height, its side of every other line, and which of its sides is uphill. This is checked on every move, which stops short if it fails. | That lines follow the pointer at all, and how they bend and push. |
+| A drag never leaves a line on the other side of another | Each line keeps its height, its side of every other line, and which of its sides is uphill. This is checked on every move, which stops short if it fails. | That lines follow the pointer at all, how they bend and push, and that a drawn one follows its stroke. |
 | Each place is in the right zone | A zone is an area between contours. The open sea is on the near side of every line. A straight walk that meets no line stays in its zone, and one due north or south that cuts a line once changes sides. A place's zone is on that place's side of every line, and its borders are just the lines with no other in between. Uphill sides follow the rule that's given below. | |
 | A spot on the wrong side is flagged | A spot is flagged exactly when it's lower than a border that it's uphill of, or higher than one that it's downhill of. | |
 | The ground agrees with the contours | In the ground that's flooded, no cell has a height that would be flagged at its middle, among the survey's own lines. | The heights between the lines. |
 | The ground agrees with the spots | An unflagged spot gives its height to its cell, unless no cell close by is in its zone. If there are several, the cell is between the lowest and the highest. | That several give their mean, how a spot pulls the cells around, and that a flagged spot changes nothing. |
-| A house stands on its own side of every line | Its ground is a height that wouldn't be flagged at its door, unless no cell close by is in its zone. | That the page warns of such a house. |
+| A house stands on its own side of every line | Its ground is a height that wouldn't be flagged at its door, unless no cell close by is in its zone. | That there's such a cell beside a single line, that it's the nearest, and that the page warns when there's none. |
 | Low ground floods only when it's connected to the sea | A cell is wet at a level exactly when some chain of cells, side by side and none above that level, joins it to the bottom row. The water that's to be drawn has depth only in wet cells. | That the grid finds a gap of 6 m and a bank wider than 4 m, and the water's outline. |
 | Each house gets its level and spill point | Its level is the lowest at which its cell is wet. Its spill point is on such a chain, and is exactly that high. Sheltered cells that are side by side have the same one, so a hollow has just one gap. | |
 | Each house is given its own gap | A gap has just the sheltered houses that spill there, and is listed once, lowest first. No two gaps share a letter, and a house's letter is its own gap's. The report has one row for each house, in the order that they flood, with its own figures, letter and spill point. | Turning figures into text and rows into CSV, and the letters on the map and in the table. |
 | Raising the water never shortens the list of houses reached | Every house on the list stays on it at any higher level, and the list has just the houses whose cells are wet. | |
-| New and Open don't erase work unasked | They replace a survey only after a yes, or after a check that it has another copy. | That check, which passes a sample and what this tab last saved or opened. |
+| New and Open don't erase work unasked | The one function that replaces a survey is called only after a yes, or after a check that the survey has another copy. | That New and Open both use that function, and the check, which passes a sample and what this tab last saved or opened. |
 
-The proofs stop at the functions that work these out. They're about calls that return, and rely on Stet's libraries. That the page calls them with the survey that's open, what it draws, and how it reads a CSV are only tested. The proofs about walks leave out the sheet's right edge, where there's never a spot, a house or a cell's middle.
+The proofs stop at the functions that work these out. They're about calls that return, and rely on Stet's libraries, some of whose claims are assumed. The one about New and Open also rests on Stet's experimental model of a page. That the page calls them with the survey that's open, what it draws, and how it reads a CSV are only tested. The proofs about walks leave out the sheet's right edge, where there's never a spot, a house or a cell's middle.
 
 Page tests read back the tables, the water, the flags, the section and the files, many of them on coasts whose figures were worked out by hand. Two more tests check the ground and the flags: one against the real heights of made-up islands, and one against a plain model of generated maps.
 
@@ -53,6 +63,8 @@ Page tests read back the tables, the water, the flags, the section and the files
 - Water arrives when it's level with the ground, and doesn't pass between corners. A house has its cell's height. If no higher ground shelters it, its spill point is its doorstep.
 - On the map and in the section, rising water creeps in over a moment. The figures never lag.
 - A tiny ring may fail to push a line, and then stops short of it. What's checked is where the lines end up, and not the way that they took.
+- What's typed in a field counts once it's entered or the focus leaves. Escape or a reload drops it.
+- The report starts with a byte-order mark, and puts a `'` before a name that a spreadsheet would take for a date, a number or a formula.
 - A spot can be dragged only with its own tool, so that a slip can't move a measurement.
 - A ring has to enclose something. A file with one that doesn't is refused, and a survey that the browser kept from before that rule loses just that ring.
 - Streets are only a backdrop. They come with the samples, and can't be drawn.
