@@ -1,5 +1,6 @@
 import test_tabs { becomes_true, css, open_tab, wait }
 import ../reading { bank, covers, house_rows, lines_of, open_with }
+import ../rules/cuts { cut }
 import ../rules/shapes { across, at, untangled }
 import ../rules/spots { Spot }
 import ../rules/survey { House, Survey }
@@ -96,4 +97,20 @@ test "a house between lines that are too close for the grid says so" {
   expect tab.has_text(css(".story"), "closer together than a cell")
   tab.click("Foot")
   expect not tab.has_text(css(".story"), "closer together than a cell")
+}
+
+test "a house behind a cut that's too narrow for the grid is warned, in its story" {
+  tab = open_with(cut())
+  expect tab.has_text(
+    css(".story"),
+    "Yard stands at 0.62 m, but stays dry until the sea reaches 3.01 m and spills over gap A",
+  )
+  expect tab.has_text(
+    css(".story"),
+    "It may flood at 1.00 m, since the contours show a way in that's too narrow for the grid.",
+  )
+
+  tab.click("Beach")
+  expect tab.has_text(css(".story"), "Beach stands at 0.43 m")
+  expect not tab.has_text(css(".story"), "may flood")
 }
