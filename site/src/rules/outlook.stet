@@ -7,10 +7,20 @@ import ./survey { Survey }
 import ./zones { Border, Zones, borders_speak_for_the_lines }
 
 // When and how the water gets to a house.
-pub data Fate { cell: Cell, ground: Height, level: Height, spill: Cell }
+pub data Fate {
+  cell: Cell,
+  ground: Height,
+  level: Height,
+  spill: Cell,
+  warning: Height?,  // A lower level at which it may flood, by a way that the grid misses.
+}
 
 // Whether higher ground holds the water back. If not, it simply climbs to the door.
 pub fn Fate.is_sheltered(self) -> Bool { @level > @ground }
+
+pub fn Fate.is_warned_at(self, sea_level: Height) -> Bool {
+  @warning is some(level) and level <= sea_level
+}
 
 pub type Outlook {
   pub readonly zones: Zones,
@@ -24,6 +34,15 @@ pub type Outlook {
     fate.ground == @flood.ground[fate.cell]
       and fate.level == @flood.arrivals[fate.cell].level
       and fate.spill == @flood.arrivals[fate.cell].spill
+  }
+
+  // No house is called dry, with no warning, while the contours alone put its cell under water.
+  claim every fate in @fates {
+    every sea_level: Height {
+      if @zones.is_surely_under(@zones.zone_at(grid.center_of(fate.cell)), sea_level) {
+        fate.level <= sea_level or fate.is_warned_at(sea_level)
+      }
+    }
   }
 
 pub fn Outlook.of(survey: Survey) -> Outlook {
@@ -58,7 +77,13 @@ pub fn Outlook.of(survey: Survey) -> Outlook {
 
 fn fate_of(cell: Cell, flood: Flood) -> Fate {
   arrival = flood.arrivals[cell]
-  Fate { cell, ground: flood.ground[cell], level: arrival.level, spill: arrival.spill }
+  Fate {
+    cell,
+    ground: flood.ground[cell],
+    level: arrival.level,
+    spill: arrival.spill,
+    warning: none,
+  }
 }
 
 // The positions of the houses that the water has got to.

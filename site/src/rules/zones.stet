@@ -1,7 +1,7 @@
 // Works out which lines border each zone, and whether it's uphill or downhill of them.
 import ./contours { Contour, Contours }
 import ./grid { Cell }
-import ./nesting { Nesting, positions }
+import ./nesting { Nesting, is_zone_beyond, positions }
 import ./segment { Segment }
 import ./sheet { Height, Point }
 import ./sides { is_beyond, lies_beyond, misses }
@@ -199,6 +199,16 @@ pub fn Zones.zone_at(self, point: Point) -> Size {
   }
 
   zone
+}
+
+// Whether the contours alone put a zone under water. They do if it, the open sea and every zone in
+// between are each downhill of a border that's no higher than the sea.
+pub spec fn Zones.is_surely_under(self, zone: Size, sea_level: Height) -> Bool {
+  every position, other in @all {
+    if position == 0 or is_zone_beyond(@lines(), zone, position - 1) {
+      any border in other.borders { border.side == :downhill and border.height <= sea_level }
+    }
+  }
 }
 
 pub fn Zones.of_every_cell(self) -> List<Size> { @nesting.of_every_cell() }
