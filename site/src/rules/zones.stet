@@ -211,6 +211,18 @@ pub spec fn Zones.is_surely_under(self, zone: Size, sea_level: Height) -> Bool {
   }
 }
 
+// The lowest level at which a zone is surely under water, if there is one.
+pub fn Zones.sure_level(self, zone: Size) -> Height? {
+  require zone < @all.size
+  claim every sea_level: Height {
+    @is_surely_under(zone, sea_level) == (result is some(level) and level <= sea_level)
+  }
+
+  ceiling = try @all[zone].ceiling()
+  if zone == 0 { return ceiling }
+  max(ceiling, try @sure_level(@nesting.outer_zones[zone - 1]))
+}
+
 pub fn Zones.of_every_cell(self) -> List<Size> { @nesting.of_every_cell() }
 
 // Whether a cell's middle is in the same zone as a point.

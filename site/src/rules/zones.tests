@@ -67,3 +67,25 @@ test "a place beside a line gets the nearest cell on its own side, and any other
 
   expect middles == [at(102, 306), at(102, 306), at(106, 306), at(102, 302)]
 }
+
+fn sure_levels(lines: List<Contour>, ys: [Int]) -> List<Height?> {
+  zones = Zones.of(untangled(lines))
+  ys.map(y => zones.sure_level(zones.zone_at(at(300, y))))
+}
+
+test "a zone is surely under water once the sea tops every zone on the way to it" {
+  // The 1 m ring is a hollow, in ground that may be anywhere up to 3 m.
+  lines = [across(0, 380), across(200, 300), box(100, 250, 150, 350, 250), across(300, 100)]
+  expect sure_levels(lines, [390, 340, 280, 200, 50]) == [0, 200, 300, 300, none]
+}
+
+test "the open sea has to be downhill of a line too, and its lowest is the one that counts" {
+  expect sure_levels([], [390]) == [none]
+  expect sure_levels([across(200, 300), box(50, 10, 350, 20, 360)], [390]) == [50]
+}
+
+// No cell has its middle between y = 299 and 301.
+test "a bank with no line above it shelters what's behind it, even if it holds no cell" {
+  lines = [across(0, 380), across(100, 301), across(100, 299), across(100, 100)]
+  expect sure_levels(lines, [340, 300, 200]) == [100, none, none]
+}
