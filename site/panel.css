@@ -11,6 +11,7 @@
 .gap-name { color: light-dark(var(--gap), #d3a5f7); font-weight: 700; white-space: nowrap }
 
 .flagged { color: light-dark(#b9231f, #ff9a92) }
+.may-flood { color: light-dark(#8a4b00, #f5c169) }
 .agreed { color: light-dark(#1d7040, #7fd8a2) }
 
 /* Its height is the same whatever is selected, so that the table doesn't jump. */

@@ -25,6 +25,13 @@ pub view Story(house: Size) {
         ". No higher ground shelters it, so the sea gets there as soon as it's that high."
       }
     </p>
+    if fate.warning is some(level) {
+      <p class="may-flood">
+        "It may flood at "
+        <strong>{words.meters(level)}</strong>
+        ", since the contours show a way in that's too narrow for the grid."
+      </p>
+    }
     if not desk.outlook.zones.has_in_one_zone(site.at, fate.cell) {
       <p class="flagged">
         "The lines here are closer together than a cell, so these figures are for ground on the other side of one."

@@ -31,7 +31,9 @@ fn Reading.of(spot: Spot, zones: Zones) -> Reading {
   Reading { spot, zone: zones.zone_at(spot.at), cell: zones.cell_for(spot.at) }
 }
 
-pub fn build(zones: Zones, spots: [Spot]) -> Ground {
+pub fn build(zones: Zones, zone_of_cell: [Size], spots: [Spot]) -> Ground {
+  proved require zone_of_cell == zones.of_every_cell()
+
   // The ground never contradicts a contour, whatever the spots say.
   claim every cell, height in result { zones.allow(grid.center_of(cell), height) }
 
@@ -44,7 +46,6 @@ pub fn build(zones: Zones, spots: [Spot]) -> Ground {
 
   agreeing = spots.filter(spot => spot.conflicts(zones).is_empty())
   readings = agreeing.map(spot => Reading.of(spot, zones))
-  zone_of_cell = zones.of_every_cell()
   measured = readings.filter(it => it.zone == zone_of_cell[it.cell])
   prove every it in measured { spots.has(it.spot) and speaks_for(it.cell, it.spot, zones) }
   prove every spot in spots {

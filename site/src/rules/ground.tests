@@ -3,7 +3,8 @@ import ./shapes { across, at, box, untangled }
 import ./sheet { Point }
 
 fn ground_of(lines: List<Contour>, spots: [Spot] = []) -> Ground {
-  build(Zones.of(untangled(lines)), spots)
+  zones = Zones.of(untangled(lines))
+  build(zones, zones.of_every_cell(), spots)
 }
 
 fn height(ground: Ground, x: Int, y: Int) -> Height { ground[grid.cell_at(at(x, y))] }

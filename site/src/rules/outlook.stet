@@ -2,6 +2,7 @@
 import ./flood { Flood, the_spill_point_sets_the_level }
 import ./grid { Cell }
 import ./ground
+import ./leaks
 import ./sheet { Height }
 import ./survey { Survey }
 import ./zones { Border, Zones, borders_speak_for_the_lines }
@@ -52,7 +53,8 @@ pub fn Outlook.of(survey: Survey) -> Outlook {
     result.is_flagged(i) != result.zones.allow(spot.at, spot.height)
   }
 
-  claim result.flood.ground == ground.build(result.zones, survey.spots)
+  claim result.flood.ground
+    == ground.build(result.zones, result.zones.of_every_cell(), survey.spots)
   claim result.fates.size == survey.houses.size
   claim every i, house in survey.houses { result.fates[i].cell == result.zones.cell_for(house.at) }
 
@@ -62,9 +64,11 @@ pub fn Outlook.of(survey: Survey) -> Outlook {
   }
 
   zones = Zones.of(survey.contours)
-  flood = Flood.over(ground.build(zones, survey.spots))
+  zone_of_cell = zones.of_every_cell()
+  flood = Flood.over(ground.build(zones, zone_of_cell, survey.spots))
+  lowest_levels = leaks.lowest_levels(flood, zones, zone_of_cell)
   conflicts = survey.spots.map(spot => spot.conflicts(zones))
-  fates = survey.houses.map(house => fate_of(zones.cell_for(house.at), flood))
+  fates = survey.houses.map(house => fate_of(zones.cell_for(house.at), flood, lowest_levels))
   prove every i, house in survey.houses {
     if zones.has_cell_for(house.at) { zones.allow(house.at, fates[i].ground) }
   } by {
@@ -75,14 +79,14 @@ pub fn Outlook.of(survey: Survey) -> Outlook {
   Outlook { zones, flood, conflicts, fates }
 }
 
-fn fate_of(cell: Cell, flood: Flood) -> Fate {
+fn fate_of(cell: Cell, flood: Flood, lowest_levels: [Height]) -> Fate {
   arrival = flood.arrivals[cell]
   Fate {
     cell,
     ground: flood.ground[cell],
     level: arrival.level,
     spill: arrival.spill,
-    warning: none,
+    warning: if lowest_levels[cell] < arrival.level { lowest_levels[cell] } else { none },
   }
 }
 

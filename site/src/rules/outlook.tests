@@ -1,8 +1,11 @@
+import math { tau }
 import ./contours { Contour }
+import ./cuts { cut }
 import ./shapes { across, at, line, untangled }
 import ./sheet { Point }
 import ./spots { Spot }
 import ./survey { House }
+import ./vector { Vector }
 
 // A bank runs the whole width, above 1 m from y = 300 to 280, and the land falls away behind it.
 fn behind_a_bank(spots: List<Spot>) -> Outlook {
@@ -98,4 +101,36 @@ test "a house at the foot of a bank floods with its yard, and not with the bank"
   })
 
   expect outlook.fates[0].level <= 200
+}
+
+// Each house's flood level and warning.
+fn levels_in(survey: Survey) -> List<(Height, Height?)> {
+  Outlook.of(survey).fates.map(fate => (fate.level, fate.warning))
+}
+
+test "a house behind a cut that the grid misses may flood at the cut's level" {
+  expect levels_in(cut()) == [(301, 100), (43, none)]
+}
+
+test "water from a missed cut has to climb to a house on a knoll, and may come no sooner" {
+  (height, expected) = each<(Height, (Height, Height?))>((180, (301, 180)), (350, (350, none)))
+  ring = List.filled_by(36, step => {
+    angle = tau * F64(step) / 36.0
+    Point.near(Vector { x: 102.0 + 40.0 * angle.cos(), y: 102.0 + 40.0 * angle.sin() })
+  })
+
+  survey = Survey {
+    title: "",
+    contours: untangled(cut().contours.lines + [Contour { height: 100, points: ring + [ring[0]] }]),
+    spots: [Spot { at: at(102, 102), height }],
+    houses: [House { name: "Knoll", at: at(102, 102) }],
+  }
+
+  expect levels_in(survey) == [expected]
+}
+
+test "there's no warning if the cut is wide enough for the grid, or is closed" {
+  expect levels_in(cut(width: 8))[0] == (98, none)
+  closed = [across(0, 380), across(100, 310), across(300, 309), across(300, 291), across(100, 290)]
+  expect levels_in(Survey { ..cut(), contours: untangled(closed) })[0] == (311, none)
 }
