@@ -53,6 +53,8 @@
   :is(td, th) { height: auto; padding: 5px 8px; white-space: nowrap }
   &.spots { max-height: max(300px, 100dvh - 250px) }
   &.houses .row-link { display: flex; align-items: center; gap: 7px }
+  .may-flood { font-size: 12.5px; font-weight: 600; white-space: normal }
+  .may-flood span { white-space: nowrap }
 }
 
 .story {

@@ -1,11 +1,12 @@
 // The table of houses: when the water gets to each, and by which gap.
 import fields
+import icons { Icon }
 import extra/data_table
 import ../desk
 import ../tide
 import ../words
 
-data HouseRow { position: Int, name: Text, ground: Int, level: Int, way_in: Text }
+data HouseRow { position: Int, name: Text, ground: Int, level: Int, warning: Int?, way_in: Text }
 HouseRow is fields.Fields
 
 const columns: List<data_table.Column> = [
@@ -22,6 +23,7 @@ fn row_for(house: Size) -> HouseRow {
     name: desk.survey.houses[house].name,
     ground: fate.ground,
     level: fate.level,
+    warning: fate.warning,
     way_in: words.gap_name_for(house, desk.gaps).map(name => "Gap {name}") else "Doorstep",
   }
 }
@@ -52,7 +54,7 @@ pub view HouseTable() {
       match field {
         "name" => <HouseName house={row.position} name={row.name}/>
         "ground" => "{words.meters(row.ground)}"
-        "level" => <b>{words.meters(row.level)}</b>
+        "level" => <FloodLevel level={row.level} warning={row.warning}/>
         else => <span class.gap-name={row.way_in != "Doorstep"}>{row.way_in}</span>
       }
     }
@@ -71,4 +73,15 @@ view HouseName(house: Size, name: Str) {
     {name}
   </button>
   if @is_wet { <span class="sr-only">" (reached)"</span> }
+}
+
+view FloodLevel(level: Int, warning: Int?) {
+  <b>{words.meters(level)}</b>
+  if warning is some(sooner) {
+    <div class="may-flood">
+      <span><Icon name={icons.triangle_alert}/>" may flood"</span>
+      " "
+      <span>"at {words.meters(sooner)}"</span>
+    </div>
+  }
 }

@@ -1,5 +1,5 @@
 import test_tabs { becomes_true, css, open_tab, wait }
-import ../reading { bank, covers, house_rows, lines_of, open_with }
+import ../reading { bank, click_at, covers, house_rows, lines_of, open_with, start_drag }
 import ../rules/cuts { cut }
 import ../rules/shapes { across, at, untangled }
 import ../rules/spots { Spot }
@@ -113,4 +113,37 @@ test "a house behind a cut that's too narrow for the grid is warned, in its stor
   tab.click("Beach")
   expect tab.has_text(css(".story"), "Beach stands at 0.43 m")
   expect not tab.has_text(css(".story"), "may flood")
+}
+
+test "the table gives a warning in words, beside the flood level, and it fits a phone" {
+  houses = [House { ..cut().houses[0], name: "Quarry Yard" }, cut().houses[1]]
+  tab = open_with(Survey { ..cut(), houses })
+  expect house_rows(tab) == [
+    "Beach (reached) 0.43 m 0.43 m Doorstep",
+    "Quarry Yard 0.62 m 3.01 m may flood at 1.00 m Gap A",
+  ]
+
+  tab.resize(360, 740)
+  expect tab.is_visible(css(".houses .may-flood"))
+  expect not tab.overflows_horizontally(css("html"))
+  expect not tab.overflows_horizontally(css(".houses"))
+}
+
+test "a warning follows a drag, an edit and Undo" {
+  tab = open_with(cut())
+  warnings = css(".houses .may-flood")
+
+  // The yard is dragged on to the beach, and that's called off.
+  start_drag(tab, 300.0, 150.0, 200.0, 350.0)
+  expect tab.count(warnings) == 0
+  tab.press("escape")
+  tab.pointer_up()
+  expect tab.texts(warnings) == ["may flood at 1.00 m"]
+
+  click_at(tab, 100.0, 312.0)
+  tab.type("Contour height (m)", "0.8")
+  tab.press("enter")
+  expect tab.texts(warnings) == ["may flood at 0.80 m"]
+  tab.click("Undo")
+  expect tab.texts(warnings) == ["may flood at 1.00 m"]
 }
