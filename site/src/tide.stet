@@ -26,6 +26,7 @@ pub live top = top_of_scale(desk.survey)
 pub live level: Height = min(@chosen_level, @top)
 pub live water = Waterline { level: @level, front: @front }
 pub live reached = desk.outlook.houses_reached(@level)
+pub live in_doubt = desk.outlook.count_in_doubt(@level)
 live last_turn = last_turn_at(desk.outlook.flood, @level)
 live last_house = desk.outlook.fates.map(fate => fate.level).filter(it => it > 0).max()
 live last_stop = min(@stop else @last_house else @top, @top)

@@ -42,6 +42,10 @@ pub view HouseTable() {
     "At {words.meters(tide.level)}, the water has reached "
     <strong>"{tide.reached.size} of {@rows.size.with_noun("house", "houses")}"</strong>
     "."
+    if tide.in_doubt > 0 {
+      " "
+      <b class="may-flood">"{tide.in_doubt} more may be reached."</b>
+    }
   </p>
   <data_table.Table
     table={@table}

@@ -147,3 +147,20 @@ test "a warning follows a drag, an edit and Undo" {
   tab.click("Undo")
   expect tab.texts(warnings) == ["may flood at 1.00 m"]
 }
+
+test "a dry house counts as one that may be reached from its warning's level, and is drawn dry" {
+  tab = open_with(cut())
+  tab.set_frame_rate(5)
+  for (level, tally, wet) in [
+    (99, "At 0.99 m, the water has reached 1 of 2 houses.", 1),
+    (100, "At 1.00 m, the water has reached 1 of 2 houses. 1 more may be reached.", 1),
+    (300, "At 3.00 m, the water has reached 1 of 2 houses. 1 more may be reached.", 1),
+    (301, "At 3.01 m, the water has reached 2 of 2 houses.", 2),
+  ] {
+    tab.type("Sea level", "{level}")
+    wait(5s)
+    expect tab.texts(css(".tally")) == [tally]
+    expect tab.count(css(".house.wet")) == wet and tab.count(css(".houses .wet")) == wet
+    expect covers(tab, ".water", 300.0, 150.0) == (wet == 2)
+  }
+}

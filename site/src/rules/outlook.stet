@@ -104,6 +104,11 @@ pub fn Outlook.houses_reached(self, sea_level: Height) -> List<Size> {
   reached
 }
 
+// How many houses are still dry, but have a warning that the sea has risen to.
+pub fn Outlook.count_in_doubt(self, sea_level: Height) -> Size {
+  @fates.count(fate => fate.level > sea_level and fate.is_warned_at(sea_level))
+}
+
 // Raising the water never takes a house off the list, or shortens it.
 pub proof fn rising_water_spares_no_house(outlook: Outlook, lower: Height, higher: Height) {
   require lower <= higher
