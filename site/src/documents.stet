@@ -72,6 +72,7 @@ pub fn report(survey: Survey, outlook: Outlook) -> Text {
   var out = csv.Writer.for_people(',', [:words])
   out.write_row([
     "house", "east", "north", "ground", "floods at", "gap", "spill east", "spill north",
+    "may flood at",
   ])
   for row in report_rows(survey.houses, outlook) { out.write_row(row) }
 
@@ -105,6 +106,7 @@ fn report_rows(houses: [House], outlook: Outlook) -> List<List<Text>> {
       words.gap_name_for(house, gaps) else "",
       entries.east(spill),
       entries.north(spill),
+      fate.warning.map(level => entries.height(level)) else "",
     ])
   }
 
@@ -112,15 +114,17 @@ fn report_rows(houses: [House], outlook: Outlook) -> List<List<Text>> {
 }
 
 // A row gives a house's own figures, and then the letter and place of the gap that it's behind.
-// With no gap, the letter is blank and the place is the house's.
+// With no gap, the letter is blank and the place is the house's. Last comes its warning, if any.
 spec fn is_row_of(house: Size, site: House, outlook: Outlook, row: [Text]) -> Bool {
   fate = outlook.fates.get(house) else return false
-  [name, east, north, ground, level, letter, spill_east, spill_north] = row else return false
+  [name, east, north, ground, level, letter, spill_east, spill_north, warning] =
+    row else return false
   has_own_figures = name == site.name
     and east == entries.east(site.at)
     and north == entries.north(site.at)
     and ground == entries.height(outlook.flood.ground[fate.cell])
     and level == entries.height(outlook.flood.arrivals[fate.cell].level)
+    and warning == if fate.warning is some(sooner) { entries.height(sooner) } else { "" }
   has_own_figures
     and if fate.is_sheltered() {
       any position, gap in outlook.gaps() {

@@ -1,6 +1,7 @@
 import json
 import test_tabs { BrowserTab, css, open_blank_tab, open_tab, wait }
 import ./reading { bank, flags, house_rows, open_with, saved_survey }
+import ./rules/cuts { cut }
 import ./rules/shapes { across, at, box, line, untangled }
 import ./rules/spots { Spot }
 import ./rules/survey { House }
@@ -32,9 +33,18 @@ test "the report has each house's figures and spill point" {
   tab.click("Save")
   tab.click("The houses' levels, as CSV")
   expect tab.downloads()[0].text().lines()[1..] == [
-    "Beach,402.0,58.0,0.48,0.48,,402.0,58.0",
-    "Farm,502.0,146.0,0.75,1.03,A,102.0,118.0",
+    "Beach,402.0,58.0,0.48,0.48,,402.0,58.0,",
+    "Farm,502.0,146.0,0.75,1.03,A,102.0,118.0,",
   ]
+}
+
+test "the report's last column has each warning, and is blank for a house with none" {
+  tab = open_with(cut())
+  tab.click("Save")
+  tab.click("The houses' levels, as CSV")
+  rows = tab.downloads()[0].text().lines().map(row => row.split(',').list())
+  expect rows.map(row => "{row[0]}: {row[4]}, {row[8..].join(",")}")
+    == ["house: floods at, may flood at", "Beach: 0.43, ", "Yard: 3.01, 1.00"]
 }
 
 // Three hollows, each inside a 2 m bank that's a cell wide. A spot on each bank, at the 2 m of the
@@ -65,11 +75,11 @@ test "the report, the table and the map agree on which gap is whose, even when t
   tab.click("Save")
   tab.click("The houses' levels, as CSV")
   expect tab.downloads()[0].text().lines() == [
-    "house,east,north,ground,floods at,gap,spill east,spill north",
-    "East,530.0,270.0,1.75,2.00,A,558.0,278.0",
-    "Middle,330.0,270.0,1.75,2.01,C,330.0,242.0",
-    `"West, ""Old""",130.0,270.0,1.75,2.01,B,102.0,270.0`,
-    "West 2,110.0,270.0,1.90,2.01,B,102.0,270.0",
+    "house,east,north,ground,floods at,gap,spill east,spill north,may flood at",
+    "East,530.0,270.0,1.75,2.00,A,558.0,278.0,",
+    "Middle,330.0,270.0,1.75,2.01,C,330.0,242.0,",
+    `"West, ""Old""",130.0,270.0,1.75,2.01,B,102.0,270.0,`,
+    "West 2,110.0,270.0,1.90,2.01,B,102.0,270.0,",
   ]
   expect tab.texts(css(".houses .gap-name")) == ["Gap A", "Gap C", "Gap B", "Gap B"]
   pins =
