@@ -134,3 +134,23 @@ test "there's no warning if the cut is wide enough for the grid, or is closed" {
   closed = [across(0, 380), across(100, 310), across(300, 309), across(300, 291), across(100, 290)]
   expect levels_in(Survey { ..cut(), contours: untangled(closed) })[0] == (311, none)
 }
+
+fn quay(spots: List<Spot>) -> Outlook {
+  Outlook.of(Survey {
+    title: "",
+    contours: untangled([across(0, 380), across(200, 100)]),
+    spots,
+    houses: [House { name: "Quay", at: at(102, 202) }],
+  })
+}
+
+test "a high step doesn't hide a low door beside it, and a flagged spot hides neither" {
+  door = Spot { at: at(102, 202), height: 40 }
+  step = Spot { at: at(103, 203), height: 180 }
+  flagged = Spot { at: at(101, 201), height: -50 }
+  spots = each<List<Spot>>([door, step], [step, door], [door, step, flagged])
+  outlook = quay(spots)
+  expect (outlook.fates[0].ground, outlook.fates[0].level) == (40, 52)
+  expect every i, spot in spots { outlook.is_flagged(i) == (spot == flagged) }
+  expect outlook.flood.ground == quay([door]).flood.ground
+}
