@@ -37,8 +37,7 @@ pub fn build(zones: Zones, zone_of_cell: [Size], spots: [Spot]) -> Ground {
   // The ground never contradicts a contour, whatever the spots say.
   claim every cell, height in result { zones.allow(grid.center_of(cell), height) }
 
-  // A cell that has been measured has the measured height, or one between them if there are
-  // several.
+  // A cell that has been measured has exactly the height of its lowest spot.
   claim every spot in spots {
     cell = zones.cell_for(spot.at)
     if speaks_for(cell, spot, zones) { is_measured(cell, result[cell], spots, zones) }
@@ -72,10 +71,10 @@ pub fn build(zones: Zones, zone_of_cell: [Size], spots: [Spot]) -> Ground {
   heights
 }
 
-// Whether a height is no lower than one of the spots that speak for a cell, and no higher than one.
+// Whether a height is that of the lowest of the spots that speak for a cell.
 pub spec fn is_measured(cell: Cell, height: Height, spots: [Spot], zones: Zones) -> Bool {
-  (any low in spots { speaks_for(cell, low, zones) and low.height <= height })
-    and any high in spots { speaks_for(cell, high, zones) and height <= high.height }
+  (any lowest in spots { speaks_for(cell, lowest, zones) and lowest.height == height })
+    and every spot in spots { not speaks_for(cell, spot, zones) or height <= spot.height }
 }
 
 proof fn measured_heights_are_allowed(cell: Cell, height: Height, spots: [Spot], zones: Zones) {

@@ -91,3 +91,31 @@ test "flagged spots change no cell, among any others" (marks: [(Near, Near, Quar
 
   expect ground_of(lines, spots) == ground_of(lines, agreeing)
 }
+
+type Inset = Int where 0 <= it <= 3
+type Rise = Int where 0 <= it <= 4
+
+// Each spot is somewhere in one of four cells in a row, and they all agree with the lines.
+test "the ground is just as if each cell had only its lowest spot" (
+  marks: [(Inset, Inset, Inset, Rise); 6],
+) {
+  set_time_limit(2m)
+  lines = [across(0, 380), across(200, 100)]
+  spots = marks.map(((column, x, y, rise)) => Spot {
+    at: at(100 + column * 4 + x, 200 + y),
+    height: rise * 50,
+  })
+
+  var lowest = List<Spot>()
+  for i, spot in spots {
+    is_beaten = any j, other in spots {
+      marks[j].0 == marks[i].0 and (other.height, j) < (spot.height, i)
+    }
+
+    if not is_beaten { lowest.push(spot) }
+  }
+
+  ground = ground_of(lines, spots)
+  expect every spot in lowest { ground[grid.cell_at(spot.at)] == spot.height }
+  expect ground == ground_of(lines, lowest)
+}
