@@ -50,7 +50,10 @@ test "a spot whose cell can't have its height says so" {
   tab.type("Spot height (m)", "1.1")
   tab.type("East (m)", "203")
   tab.press("enter")
-  expect tab.has_text(css(".inspector"), "but its cell is at 1.20 m")
+  expect tab.has_text(css(".inspector"), "helps to shape the ground")
+  tab.click("Spots all agree")
+  tab.click("1.30 m")
+  expect tab.has_text(css(".inspector"), "so the cell is at 1.10 m")
 }
 
 test "a height that's out of range or isn't a number changes nothing" {

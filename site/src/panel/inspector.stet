@@ -62,7 +62,8 @@ view LineFields(line: Size) {
 
 view SpotFields(position: Size) {
   spot = desk.survey.spots.get(position) else return
-  ground = desk.outlook.flood.ground[desk.outlook.zones.cell_for(spot.at)]
+  cell = desk.outlook.zones.cell_for(spot.at)
+  ground = desk.outlook.flood.ground[cell]
 
   <div class="fields">
     <HeightField label="Spot height (m)" item={:spot(position)} height={spot.height}/>
@@ -71,12 +72,16 @@ view SpotFields(position: Size) {
   </div>
   if desk.outlook.conflicts[position].first() is some(border) {
     <p class="flagged">"It's {words.conflict(border)}, so the ground leaves it out."</p>
-  } else if ground != spot.height {
+  } else if ground == spot.height {
+    <p>"It agrees with the contours, and helps to shape the ground."</p>
+  } else if desk.outlook.zones.has_in_one_zone(spot.at, cell) {
     <p>
-      "It agrees with the contours, but its cell is at {words.meters(ground)}, since a line or another spot shares that cell."
+      "It agrees with the contours, but a lower spot shares its cell. Only that one counts, so the cell is at {words.meters(ground)}."
     </p>
   } else {
-    <p>"It agrees with the contours, and helps to shape the ground."</p>
+    <p>
+      "It agrees with the contours, but its cell is at {words.meters(ground)}, since a line shares that cell."
+    </p>
   }
 }
 

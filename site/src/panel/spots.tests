@@ -1,8 +1,8 @@
 import test_tabs { css }
-import ../reading { bank, drag, open_with }
-import ../rules/shapes { at }
+import ../reading { bank, drag, house_rows, open_with }
+import ../rules/shapes { across, at, untangled }
 import ../rules/spots { Spot }
-import ../rules/survey { Survey }
+import ../rules/survey { House, Survey }
 
 with test_tabs
 
@@ -23,4 +23,38 @@ test "flagged spots are listed first, and the list follows a drag" {
   expect tab.texts(css(".spot.selected")) == ["−0.20"]
   tab.click("Remove this spot")
   expect tab.is_visible("Spots all agree") and tab.is_visible("The contours agree with every spot")
+}
+
+test "a spot says that a lower one shares its cell, and removing it changes nothing" {
+  tab = open_with(Survey {
+    title: "Quay",
+    contours: untangled([across(0, 380), across(200, 100)]),
+    spots: [Spot { at: at(103, 203), height: 180 }, Spot { at: at(102, 202), height: 40 }],
+    houses: [House { name: "Quay", at: at(102, 202) }],
+  })
+
+  rows: List<Text> = ["Quay (reached) 0.40 m 0.52 m Gap A"]
+  expect house_rows(tab) == rows
+  tab.click("Spots all agree")
+  tab.click("0.40 m")
+  expect tab.has_text(css(".inspector"), "helps to shape the ground")
+  tab.click("1.80 m")
+  expect tab.texts(css(".inspector p")) == [
+    "It agrees with the contours, but a lower spot shares its cell. Only that one counts, so the cell is at 0.40 m.",
+  ]
+
+  tab.click("Remove this spot")
+  tab.click("Houses")
+  expect house_rows(tab) == rows
+}
+
+// The strip between y = 299 and 301 has no cell's middle in it.
+test "a spot between lines that are too close for the grid blames a line, and not a lower spot" {
+  contours = untangled([across(100, 301), across(200, 299)])
+  spots = [Spot { at: at(102, 300), height: 150 }, Spot { at: at(102, 302), height: 40 }]
+  tab = open_with(Survey { title: "Cliff", contours, spots })
+  tab.click("Spots all agree")
+  tab.click("1.50 m")
+  expect tab.texts(css(".inspector p"))
+    == ["It agrees with the contours, but its cell is at 0.40 m, since a line shares that cell."]
 }

@@ -24,11 +24,30 @@ pub spec fn speaks_for(cell: Cell, spot: Spot, zones: Zones) -> Bool {
     and zones.has_in_one_zone(spot.at, cell)
 }
 
-// A spot that agrees with the contours, with its zone and the cell that stands for it.
-data Reading { spot: Spot, zone: Size, cell: Cell }
+// A spot that agrees with the contours, with its zone and the cell that stands for it. It has no
+// say in that cell's height if the cell is in another zone.
+data Reading { spot: Spot, zone: Size, cell: Cell, has_say: Bool }
 
-fn Reading.of(spot: Spot, zones: Zones) -> Reading {
-  Reading { spot, zone: zones.zone_at(spot.at), cell: zones.cell_for(spot.at) }
+fn Reading.of(spot: Spot, zones: Zones, zone_of_cell: [Size]) -> Reading {
+  (zone, cell) = (zones.zone_at(spot.at), zones.cell_for(spot.at))
+  Reading { spot, zone, cell, has_say: zone == zone_of_cell[cell] }
+}
+
+fn are_rivals(a: Reading, b: Reading) -> Bool { a.cell == b.cell and a.has_say and b.has_say }
+
+// Of the readings that have a say in one cell, this keeps just the first of the lowest.
+fn lowest_in_each_cell(readings: [Reading]) -> List<Reading> {
+  var kept = List<Reading>()
+  for reading in readings {
+    if kept.any(it => are_rivals(it, reading) and it.spot.height <= reading.spot.height) {
+      continue
+    }
+
+    kept.retain(it => not are_rivals(it, reading))
+    kept.push(reading)
+  }
+
+  kept
 }
 
 pub fn build(zones: Zones, zone_of_cell: [Size], spots: [Spot]) -> Ground {
@@ -44,12 +63,8 @@ pub fn build(zones: Zones, zone_of_cell: [Size], spots: [Spot]) -> Ground {
   }
 
   agreeing = spots.filter(spot => spot.conflicts(zones).is_empty())
-  readings = agreeing.map(spot => Reading.of(spot, zones))
-  measured = readings.filter(it => it.zone == zone_of_cell[it.cell])
-  prove every it in measured { spots.has(it.spot) and speaks_for(it.cell, it.spot, zones) }
-  prove every spot in spots {
-    if speaks_for(zones.cell_for(spot.at), spot, zones) { measured.has(Reading.of(spot, zones)) }
-  }
+  readings = lowest_in_each_cell(agreeing.map(spot => Reading.of(spot, zones, zone_of_cell)))
+  measured = readings.filter(reading => reading.has_say)
 
   // A line or another spot close by would outweigh a pin, so a measured cell is set outright.
   var heights = interpolated(zones, readings, zone_of_cell)
@@ -60,12 +75,8 @@ pub fn build(zones: Zones, zone_of_cell: [Size], spots: [Spot]) -> Ground {
       is_measured(done.cell, heights[done.cell], spots, zones)
     }
 
-    cell = reading.cell
-    sharing = measured.filter(other => other.cell == cell).map(other => other.spot)
-    mean = mean_height(sharing)
-    prove every other in sharing { spots.has(other) and speaks_for(cell, other, zones) }
-    proof measured_heights_are_allowed(cell, mean, spots, zones)
-    heights[cell] = mean
+    proof measured_heights_are_allowed(reading.cell, reading.spot.height, spots, zones)
+    heights[reading.cell] = reading.spot.height
   }
 
   heights
@@ -89,13 +100,6 @@ proof fn measured_heights_are_allowed(cell: Cell, height: Height, spots: [Spot],
   } by {
     borders_speak_for_the_lines(zones, spot.at, spot.height)
   }
-}
-
-fn mean_height(spots: [Spot]) -> Height {
-  require not spots.is_empty()
-  claim (any low in spots { low.height <= result }) and any high in spots { result <= high.height }
-
-  (spots.sum(spot => Int(spot.height)) + spots.size / 2).floor_div(spots.size)
 }
 
 fn interpolated(zones: Zones, readings: [Reading], zone_of_cell: [Size]) -> Ground {

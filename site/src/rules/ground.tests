@@ -59,13 +59,13 @@ test "a spot gives its cell its very height, among others that are far higher" {
   expect height(ground, 302, 202) == 10 and height(ground, 298, 202) == 5000
 }
 
-test "spots that share a cell give it their mean, leaving out any that's flagged" {
-  spots = [(301, 100), (302, 110), (303, 182), (302, 201)].map(((x, height)) => Spot {
+test "spots that share a cell give it their lowest height, leaving out any that's flagged" {
+  spots = [(302, 110), (301, 100), (303, 182), (302, 201), (302, -1)].map(((x, height)) => Spot {
     at: at(x, 202),
     height,
   })
 
-  expect height(ground_of([across(0, 300), across(200, 100)], spots), 302, 202) == 131
+  expect height(ground_of([across(0, 300), across(200, 100)], spots), 302, 202) == 100
 }
 
 // The cell's middle is at y = 290, which is a meter up the hill from the 2 m line.
@@ -118,4 +118,12 @@ test "the ground is just as if each cell had only its lowest spot" (
   ground = ground_of(lines, spots)
   expect every spot in lowest { ground[grid.cell_at(spot.at)] == spot.height }
   expect ground == ground_of(lines, lowest)
+}
+
+// The strip between y = 299 and 301 has no cell's middle in it.
+test "a spot with no say in its cell doesn't hide a higher one that has" {
+  lines = [across(100, 301), across(200, 299)]
+  spots = [Spot { at: at(302, 299), height: 150 }, Spot { at: at(302, 298), height: 250 }]
+  expect height(ground_of(lines, spots), 302, 298) == 250
+  expect ground_of(lines, spots) == ground_of(lines, spots[1..])
 }
