@@ -37,8 +37,12 @@ fn are_rivals(a: Reading, b: Reading) -> Bool { a.cell == b.cell and a.has_say a
 
 // Of the readings that have a say in one cell, this keeps just the first of the lowest.
 fn lowest_in_each_cell(readings: [Reading]) -> List<Reading> {
+  claim are_lowest(result, readings)
+
   var kept = List<Reading>()
-  for reading in readings {
+  for at, reading in readings {
+    invariant are_lowest(kept, readings[..at])
+
     if kept.any(it => are_rivals(it, reading) and it.spot.height <= reading.spot.height) {
       continue
     }
@@ -48,6 +52,18 @@ fn lowest_in_each_cell(readings: [Reading]) -> List<Reading> {
   }
 
   kept
+}
+
+// Whether no kept reading has a lower rival, and each that's left out has a rival that's kept.
+spec fn are_lowest(kept: [Reading], readings: [Reading]) -> Bool {
+  (every it in kept {
+    readings.has(it) and every other in readings {
+      if are_rivals(it, other) { it.spot.height <= other.spot.height }
+    }
+  })
+    and every reading in readings {
+      any it in kept { it == reading or are_rivals(it, reading) }
+    }
 }
 
 pub fn build(zones: Zones, zone_of_cell: [Size], spots: [Spot]) -> Ground {
@@ -63,8 +79,22 @@ pub fn build(zones: Zones, zone_of_cell: [Size], spots: [Spot]) -> Ground {
   }
 
   agreeing = spots.filter(spot => spot.conflicts(zones).is_empty())
-  readings = lowest_in_each_cell(agreeing.map(spot => Reading.of(spot, zones, zone_of_cell)))
+  all = agreeing.map(spot => Reading.of(spot, zones, zone_of_cell))
+  prove every it in all {
+    spots.has(it.spot) and it.has_say == speaks_for(it.cell, it.spot, zones)
+  }
+
+  prove every spot in spots {
+    if speaks_for(zones.cell_for(spot.at), spot, zones) {
+      any it in all {
+        it.has_say and it.spot == spot and it.cell == zones.cell_for(spot.at)
+      }
+    }
+  }
+
+  readings = lowest_in_each_cell(all)
   measured = readings.filter(reading => reading.has_say)
+  prove every it in measured { is_measured(it.cell, it.spot.height, spots, zones) }
 
   // A line or another spot close by would outweigh a pin, so a measured cell is set outright.
   var heights = interpolated(zones, readings, zone_of_cell)

@@ -5,6 +5,8 @@ import ./grid { Cell, Ground, cell_count, share_a_side }
 import ./sheet { Height }
 import ./zones { Zones }
 
+part proofs/leaks
+
 // Whether these cells lead side by side to one that's surely under water, with none above the sea.
 pub spec fn is_leak(zones: Zones, ground: Ground, way: [Cell], sea_level: Height) -> Bool {
   way.size > 0
@@ -13,8 +15,13 @@ pub spec fn is_leak(zones: Zones, ground: Ground, way: [Cell], sea_level: Height
     and every cell in way { ground[cell] <= sea_level }
 }
 
+// A proof can always add a cell to this, where a List could be full.
+spec data Way { cells: [Cell] }
+
 pub spec fn has_leak(zones: Zones, ground: Ground, cell: Cell, sea_level: Height) -> Bool {
-  any way: List<Cell> { is_leak(zones, ground, way, sea_level) and way[0] == cell }
+  any way: Way {
+    is_leak(zones, ground, way.cells, sea_level) and way.cells[0] == cell
+  }
 }
 
 // A cell from which the water hasn't spread since it got there at this level.
@@ -28,15 +35,50 @@ type Search { levels: List<Height>, edges: Heap<Edge> }
 // starts from the flood's own levels, so it visits only the cells that a leak gets to sooner.
 pub fn lowest_levels(flood: Flood, zones: Zones, zone_of_cell: [Size]) -> List<Height> {
   proved require zone_of_cell == zones.of_every_cell()
+  claim result.size == cell_count
+  claim every cell in 0..cell_count {
+    every sea_level: Height {
+      (result[cell] <= sea_level)
+        == (flood.is_wet(cell, sea_level) or has_leak(zones, flood.ground, cell, sea_level))
+    }
+  }
 
   sure_levels = List.filled_by(zones.all.size, zone => zones.sure_level(zone))
   var search = Search { levels: flood.arrivals.map(arrival => arrival.level), edges: Heap() }
   for cell, zone in zone_of_cell {
-    if sure_levels[zone] is some(level) { search.pour(flood.ground, cell, level) }
+    invariant search.is_sound(flood, zones) and search.has_every_edge_but(flood.ground, none)
+    invariant has_started(search.levels, zones, flood.ground, cell)
+
+    level = sure_levels[zone] else continue
+    proof a_leak_starts(zones, flood.ground, cell, level)
+    search.pour(flood.ground, cell, level)
   }
 
-  while search.edges.pop(is_lower) is some(edge) {
-    for cell in grid.neighbors(edge.cell) { search.pour(flood.ground, cell, edge.level) }
+  loop {
+    invariant search.is_sound(flood, zones) and search.has_every_edge_but(flood.ground, none)
+    invariant has_started(search.levels, zones, flood.ground, cell_count)
+
+    edge = search.edges.pop(is_lower) else break
+    beside = grid.neighbors(edge.cell)
+    for i, cell in beside {
+      invariant search.is_sound(flood, zones) and search.has_every_edge_but(flood.ground, edge)
+      invariant has_started(search.levels, zones, flood.ground, cell_count)
+      invariant every done in beside[..i] {
+        search.levels[done] <= max(edge.level, flood.ground[done])
+      }
+
+      proof a_leak_spreads(zones, flood.ground, edge, cell)
+      search.pour(flood.ground, cell, edge.level)
+    }
+  }
+
+  prove every cell in 0..cell_count {
+    every sea_level: Height {
+      (search.levels[cell] <= sea_level)
+        == (flood.is_wet(cell, sea_level) or has_leak(zones, flood.ground, cell, sea_level))
+    }
+  } by {
+    levels_are_lowest(search, flood, zones, cell, sea_level)
   }
 
   search.levels

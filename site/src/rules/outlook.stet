@@ -2,7 +2,7 @@
 import ./flood { Flood, the_spill_point_sets_the_level }
 import ./grid { Cell }
 import ./ground
-import ./leaks
+import ./leaks { has_leak }
 import ./sheet { Height }
 import ./survey { Survey }
 import ./zones { Border, Zones, borders_speak_for_the_lines }
@@ -35,6 +35,15 @@ pub type Outlook {
     fate.ground == @flood.ground[fate.cell]
       and fate.level == @flood.arrivals[fate.cell].level
       and fate.spill == @flood.arrivals[fate.cell].spill
+  }
+
+  // A warning is below the flood level, and is the lowest level at which a leak gets to the house.
+  claim every fate in @fates {
+    (if fate.warning is some(level) { level < fate.level }) and every sea_level: Height {
+      if sea_level < fate.level {
+        fate.is_warned_at(sea_level) == has_leak(@zones, @flood.ground, fate.cell, sea_level)
+      }
+    }
   }
 
   // No house is called dry, with no warning, while the contours alone put its cell under water.
@@ -76,6 +85,15 @@ pub fn Outlook.of(survey: Survey) -> Outlook {
     borders_speak_for_the_lines(zones, grid.center_of(fates[i].cell), fates[i].ground)
   }
 
+  prove every cell: Cell, sea_level: Height {
+    if zones.is_surely_under(zones.zone_at(grid.center_of(cell)), sea_level) {
+      has_leak(zones, flood.ground, cell, sea_level)
+    }
+  } by {
+    borders_speak_for_the_lines(zones, grid.center_of(cell), flood.ground[cell])
+    leaks.a_leak_starts(zones, flood.ground, cell, sea_level)
+  }
+
   Outlook { zones, flood, conflicts, fates }
 }
 
@@ -106,6 +124,11 @@ pub fn Outlook.houses_reached(self, sea_level: Height) -> List<Size> {
 
 // How many houses are still dry, but have a warning that the sea has risen to.
 pub fn Outlook.count_in_doubt(self, sea_level: Height) -> Size {
+  claim result == @fates.count(fate => {
+    not @flood.is_wet(fate.cell, sea_level)
+      and has_leak(@zones, @flood.ground, fate.cell, sea_level)
+  })
+
   @fates.count(fate => fate.level > sea_level and fate.is_warned_at(sea_level))
 }
 
