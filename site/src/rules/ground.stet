@@ -40,9 +40,7 @@ fn lowest_in_each_cell(readings: [Reading]) -> List<Reading> {
   claim are_lowest(result, readings)
 
   var kept = List<Reading>()
-  for at, reading in readings {
-    invariant are_lowest(kept, readings[..at])
-
+  for reading in readings {
     if kept.any(it => are_rivals(it, reading) and it.spot.height <= reading.spot.height) {
       continue
     }

@@ -62,7 +62,6 @@ pub fn lowest_levels(flood: Flood, zones: Zones, zone_of_cell: [Size]) -> List<H
     beside = grid.neighbors(edge.cell)
     for i, cell in beside {
       invariant search.is_sound(flood, zones) and search.has_every_edge_but(flood.ground, edge)
-      invariant has_started(search.levels, zones, flood.ground, cell_count)
       invariant every done in beside[..i] {
         search.levels[done] <= max(edge.level, flood.ground[done])
       }

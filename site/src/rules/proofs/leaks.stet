@@ -86,17 +86,6 @@ proof fn a_way_is_a_leak(zones: Zones, ground: Ground, way: Way, sea_level: Heig
   claim has_leak(zones, ground, way.cells[0], sea_level)
 }
 
-proof fn a_leak_stays_open(
-  zones: Zones,
-  ground: Ground,
-  cell: Cell,
-  lower: Height,
-  higher: Height,
-) {
-  require has_leak(zones, ground, cell, lower) and lower <= higher
-  claim has_leak(zones, ground, cell, higher)
-}
-
 proof fn levels_are_lowest(
   search: Search,
   flood: Flood,
@@ -110,10 +99,6 @@ proof fn levels_are_lowest(
 
   claim (levels[cell] <= sea_level)
     == (flood.is_wet(cell, sea_level) or has_leak(zones, ground, cell, sea_level))
-
-  if levels[cell] <= sea_level and not flood.is_wet(cell, sea_level) {
-    a_leak_stays_open(zones, ground, cell, levels[cell], sea_level)
-  }
 
   prove every way: Way {
     if is_leak(zones, ground, way.cells, sea_level) { levels[way.cells[0]] <= sea_level }
