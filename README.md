@@ -7,16 +7,6 @@ Drag contour lines among surveyed heights, and see which low gap lets a rising s
     stet prove
     stet release        # writes the site to site/dist
 
-## Questions for the owner
-
-The spec doesn't settle these. The first two can call a house safer than it is.
-
-1. **Is a 4 m grid fine enough?** It can miss a gap under 6 m, and doesn't say when it has. Behind a steep 3 m bank with a slanting 3 m gap that's below 1 m, a house is given 1.67 m. Cells of 2 m would halve the limit, for four times the work on every move of a drag.
-2. **Should spots that share a cell give it their mean?** A low one can be hidden by a high one beside it. Taking the lowest would err toward flooding.
-3. **Do the lines come at a fixed interval?** The page assumes not, so a 9 m spot inside a 2 m ring with no other line in it isn't flagged, even on a map that has 3 m lines elsewhere.
-4. **Should the surveyor be able to say which side of a line is uphill, or leave lines out?** The page works sides out from heights, and takes the map as complete. So a −2 m ring in the open sea is always a shoal and never a hole. And one 1 m mound between a 0 m and a 5 m line holds that whole slope under 1 m, which takes a house there from 4.09 m to 0.82 m.
-5. **Does the browser's copy have to outlast a crash?** A browser that's killed can lose the last minute. Stet's `:unsent` area wouldn't, but the surveys that browsers have kept would have to be moved there, and an older build wouldn't find them.
-
 ## Using it
 
 It opens on Saltby, a made-up village where three measured spots disagree with the map.
@@ -24,11 +14,12 @@ It opens on Saltby, a made-up village where three measured spots disagree with t
 - **Drag a line** past each red flag. It bends round the point that you hold, and pushes along any lines in its way. One of the flags turns out to be a breach in the dunes.
 - **Raise the sea,** with the button or the slider. Hatched ground is below the sea but cut off from it.
 - **Choose a house** to see its flood level, its spill point, and a section along the water's way to it.
+- **Heed "may flood at".** It's a lower level at which the contours let the water in, by a way that's too narrow for the grid.
 - **Survey your own coast.** Draw contours, add spots and houses, or open a CSV with the columns `east`, `north` and `height`, in meters from the bottom left corner. One bad row refuses the whole file, and a row with more fields than the header is bad.
 
 The survey is kept in the browser, and is the same in every tab. The last 200 changes can be undone, until the page is reloaded or another tab makes one. Save downloads the survey, or the houses' levels as CSV. New and Open ask before they replace a survey that may not be in a file. Every tool works by the keyboard too, with a cursor that the arrows move while the map has the focus. The view follows it. Press `?` for the keys.
 
-It models still water over interpolated ground, with no waves, rain, drains or seepage, and it can miss a bank that's narrower than a cell (4 m), or a gap that's narrower than a cell's diagonal (about 6 m). Don't use it to judge real flood risk.
+It models still water over interpolated ground, with no waves, rain, drains or seepage, and it can miss a bank that's narrower than a cell (4 m), or a gap that's narrower than a cell's diagonal (about 6 m). If the contours show that such a gap floods a house's cell sooner, the house gets a warning. A gap that no contour shows can still be missed. Don't use it to judge real flood risk.
 
 ## The rules that it keeps
 
@@ -39,31 +30,37 @@ It models still water over interpolated ground, with no waves, rain, drains or s
 | Each place is in the right zone | A zone is an area between contours. The open sea is on the near side of every line. A straight walk that meets no line stays in its zone, and one due north or south that cuts a line once changes sides. A place's zone is on that place's side of every line, and its borders are just the lines with no other in between. Uphill sides follow the rule that's given below. | |
 | A spot on the wrong side is flagged | A spot is flagged exactly when it's lower than a border that it's uphill of, or higher than one that it's downhill of. | |
 | The ground agrees with the contours | In the ground that's flooded, no cell has a height that would be flagged at its middle, among the survey's own lines. | The heights between the lines. |
-| The ground agrees with the spots | An unflagged spot gives its height to its cell, unless no cell close by is in its zone. If there are several, the cell is between the lowest and the highest. | That several give their mean, how a spot pulls the cells around, and that a flagged spot changes nothing. |
+| The ground agrees with the spots | A measured cell has exactly the height of its lowest unflagged spot. A spot measures no cell if none close by is in its zone. | How a spot pulls the cells around, that only one lowest spot in a cell does, and that a flagged spot changes nothing. |
 | A house stands on its own side of every line | Its ground is a height that wouldn't be flagged at its door, unless no cell close by is in its zone. | That there's such a cell beside a single line, that it's the nearest, and that the page warns when there's none. |
 | Low ground floods only when it's connected to the sea | A cell is wet at a level exactly when some chain of cells, side by side and none above that level, joins it to the bottom row. The water that's to be drawn has depth only in wet cells. | That the grid finds a gap of 6 m and a bank wider than 4 m, and the water's outline. |
 | Each house gets its level and spill point | Its level is the lowest at which its cell is wet. Its spill point is on such a chain, and is exactly that high. Sheltered cells that are side by side have the same one, so a hollow has just one gap. | |
-| Each house is given its own gap | A gap has just the sheltered houses that spill there, and is listed once, lowest first. No two gaps share a letter, and a house's letter is its own gap's. The report has one row for each house, in the order that they flood, with its own figures, letter and spill point. | Turning figures into text and rows into CSV, and the letters on the map and in the table. |
+| A house is warned if the contours flood its cell sooner | If the contours alone put a house's cell under water at some level, the house floods by then or has a warning no higher. A house has a warning exactly when, below its flood level, some chain of cells joins its own to a zone that's surely under water, with none above the sea. It gives the lowest such level. The houses that may be reached are just the dry ones with such a chain. | That the table, the story and the count show it. |
+| Each house is given its own gap | A gap has just the sheltered houses that spill there, and is listed once, lowest first. No two gaps share a letter, and a house's letter is its own gap's. The report has one row for each house, in the order that they flood, with its own figures, letter, spill point and warning. | Turning figures into text and rows into CSV, and the letters on the map and in the table. |
 | Raising the water never shortens the list of houses reached | Every house on the list stays on it at any higher level, and the list has just the houses whose cells are wet. | |
 | New and Open don't erase work unasked | The one function that replaces a survey is called only after a yes, or after a check that the survey has another copy. | That New and Open both use that function, and the check, which passes a sample and what this tab last saved or opened. |
 
 The proofs stop at the functions that work these out. They're about calls that return, and rely on Stet's libraries, some of whose claims are assumed. The one about New and Open also rests on Stet's experimental model of a page. That the page calls them with the survey that's open, what it draws, and how it reads a CSV are only tested. The proofs about walks leave out the sheet's right edge, where there's never a spot, a house or a cell's middle.
 
-Page tests read back the tables, the water, the flags, the section and the files, many of them on coasts whose figures were worked out by hand. Two more tests check the ground and the flags: one against the real heights of made-up islands, and one against a plain model of generated maps.
+Page tests read back the tables, the water, the flags, the section and the files, many of them on coasts whose figures were worked out by hand. The ground and the flags are also checked against the real heights of made-up islands. They and the warnings are checked against a plain model of generated maps.
 
-## What the brief left open
+## Settled rules
 
 - The sheet is 600 by 400 m, in cells of 4 m. Heights are whole centimeters, from −5 to 50 m. A survey can have 500 spots, 500 houses, and 150 contours of 20,000 points in all. At those limits the page takes about 3 s to load, and 1 to 2 s to follow each move of a drag. With 30 contours a move takes about 0.1 s.
 - The sea comes in only from the bottom edge, whose last 10 m are kept clear. The other edges are walls. A contour is a ring, or runs between those other edges.
 - Coming from the sea, the ground rises toward a higher line and falls toward a lower one, and turns back for a second line of the same height. If a 2 m hill and a 4 m hill share a zone, the ground between them stays under 2 m, so the second gets a cliff.
+- Uphill sides are always worked out from the heights in that way, and the map is taken as complete. So a −2 m ring in the open sea is a shoal and never a hole, and one 1 m mound between a 0 m and a 5 m line holds that whole slope under 1 m.
+- Contours have no fixed interval. A 9 m spot inside a 2 m ring with no other line in it isn't flagged, even on a map that has 3 m lines elsewhere.
 - A spot at a line's own height may be on either side. One that's exactly on a line counts as just south of it, or just east if the line runs north and south.
-- A flagged spot is left out of the ground. One that agrees gives its cell its height, and pulls the cells around toward that. Spots that share a cell give it their mean.
+- A flagged spot is left out of the ground. One that agrees gives its cell its height, and pulls the cells around toward that. Where several give their height to one cell, only the lowest counts, there and all around, and equally low ones count once. The others stay unflagged, and selecting a higher one says that a lower spot shares its cell.
 - A cell has one height, and the contours come first. A spot's or a house's cell is the one that it's in, unless that one's middle is in another zone. Then it's the nearest of the four around that's in its own. Where lines are so close that there's none, a spot has no say in its cell and a house takes its height from across a line. Selecting either says so.
 - With no spot to go by, a hilltop or a hollow levels off within half a meter of its rim.
 - Water arrives when it's level with the ground, and doesn't pass between corners. A house has its cell's height. If no higher ground shelters it, its spill point is its doorstep.
+- A zone is surely under water at a level if it, the open sea and every zone in between are each downhill of a border that's no higher. Zones that hold no cell count too. If water that started in such zones' cells would spread to a house's cell below its flood level, the house may flood at the lowest such level.
+- That warning is in the table, the story and the report's last column, and a dry house counts as one that may be reached once the sea is that high. It changes no flood level, spill point, gap, water on the map or list of houses reached. It goes by the house's cell, so a house in the narrow gap itself, whose cell is up on the bank, may have none.
 - On the map and in the section, rising water creeps in over a moment. The figures never lag.
 - A tiny ring may fail to push a line, and then stops short of it. What's checked is where the lines end up, and not the way that they took.
 - What's typed in a field counts once it's entered or the focus leaves. Escape or a reload drops it.
+- The browser's copy needn't outlast a crash, which can lose its last minute. Save is the lasting copy.
 - The report starts with a byte-order mark, and puts a `'` before a name that a spreadsheet would take for a date, a number or a formula.
 - A spot can be dragged only with its own tool, so that a slip can't move a measurement.
 - A ring has to enclose something. A file with one that doesn't is refused, and a survey that the browser kept from before that rule loses just that ring.
@@ -73,7 +70,7 @@ Page tests read back the tables, the water, the flags, the section and the files
 
 | In site/src | |
 |-|-|
-| rules/ | The rules and their proofs, with no vars or views. Start at outlook.stet, which runs zones, ground and flood in turn. Zones rest on nesting, and that on sides. |
+| rules/ | The rules and their proofs, with no vars or views. Start at outlook.stet, which runs zones, ground, flood and leaks in turn. Zones rest on nesting, and that on sides. |
 | rules/proofs/ | The longer proofs. Those about sides read in the order depths, walks, columns. |
 | desk, tide, hand, viewport | The state: the survey and its history, the sea, the pointer, and the zoom |
 | edits, nudging, commands, files | What the fields, keys and menus do |

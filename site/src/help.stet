@@ -15,20 +15,26 @@ pub view Help() {
     </p>
     <h3>"Lines and spots"</h3>
     <p>
-      "A contour joins points of equal height. Contours never cross, so one that you drag pushes its neighbors along. Coming from the sea, the ground rises to each higher line. A line that's no higher than the hill it's on is the rim of a hollow, and gets ticks."
+      "A contour joins points of equal height. Contours never cross, so one that you drag pushes its neighbors along. Coming from the sea, the ground rises to each higher line. A line that's no higher than the hill it's on is the rim of a hollow, and gets ticks. Lines needn't come at a fixed interval, and the map is taken as complete."
     </p>
     <p>
       "A spot is flagged if it's lower than a line that it's uphill of, or higher than one that it's downhill of. A dashed red leader points to that line. A flagged spot has no effect on the ground until you put it right."
     </p>
     <h3>"Ground and water"</h3>
     <p>
-      "The sheet is 600 by 400 m, in cells of 4 m. The ground slopes evenly between lines, and bends to meet each spot. A cell has one height, so a spot or a house that's beside a line uses the nearest cell on its own side. The sea comes in from the bottom edge only, and passes between cells that share a side."
+      "The sheet is 600 by 400 m, in cells of 4 m. The ground slopes evenly between lines, and bends to meet each spot. A cell has one height, so a spot or a house that's beside a line uses the nearest cell on its own side. If several unflagged spots share a cell, only the lowest counts. The sea comes in from the bottom edge only, and passes between cells that share a side."
     </p>
     <p>
       "A house floods at the level of the highest ground on the lowest way to it. That place is its spill point: a gap if it's higher than the house, and otherwise the doorstep."
     </p>
+    <p>
+      "The grid can miss a gap that's narrower than 6 m. If your contours show that the water would get to a house sooner by such a way, the house gets a warning that it may flood at that lower level. Its flood level and the water on the map stay as the grid has them."
+    </p>
     <p class="muted">
-      "This is still water over a sketch of the ground. It knows nothing of waves, rain, drains or seepage, and can miss a bank that's narrower than a cell or a gap that's narrower than 6 m, so don't use it to judge real flood risk."
+      "This is still water over a sketch of the ground. It knows nothing of waves, rain, drains or seepage, and can miss a bank that's narrower than a cell or a narrow gap that no contour shows, so don't use it to judge real flood risk."
+    </p>
+    <p class="muted">
+      "This browser keeps your survey, but a crash can lose the latest changes. Save gives you a lasting copy."
     </p>
     <div class="columns">
       <div><h3>"Keys"</h3><shortcuts.Sheet commands={commands.all}/></div>
