@@ -56,7 +56,7 @@ Page tests read back the tables, the water, the flags, the section and the files
 - With no spot to go by, a hilltop or a hollow levels off within half a meter of its rim.
 - Water arrives when it's level with the ground, and doesn't pass between corners. A house has its cell's height. If no higher ground shelters it, its spill point is its doorstep.
 - A zone is surely under water at a level if it, the open sea and every zone in between are each downhill of a border that's no higher. Zones that hold no cell count too. If water that started in such zones' cells would spread to a house's cell below its flood level, the house may flood at the lowest such level.
-- That warning is in the table, the story and the report's last column, and a dry house counts as one that may be reached once the sea is that high. It changes no flood level, spill point, gap, water on the map or list of houses reached. It goes by the house's cell, so a house in the narrow gap itself, whose cell is up on the bank, may have none.
+- That warning is in the table, the story and the report's last column, and a dry house counts as one that may be reached once the sea is that high. It changes no flood level, spill point, gap, water on the map or list of houses reached. It also goes by the zone at the door, so a house in the narrow gap itself, whose cell is up on the bank, may flood as soon as that zone is surely under water.
 - On the map and in the section, rising water creeps in over a moment. The figures never lag.
 - A tiny ring may fail to push a line, and then stops short of it. What's checked is where the lines end up, and not the way that they took.
 - What's typed in a field counts once it's entered or the focus leaves. Escape or a reload drops it.
@@ -65,6 +65,18 @@ Page tests read back the tables, the water, the flags, the section and the files
 - A spot can be dragged only with its own tool, so that a slip can't move a measurement.
 - A ring has to enclose something. A file with one that doesn't is refused, and a survey that the browser kept from before that rule loses just that ring.
 - Streets are only a backdrop. They come with the samples, and can't be drawn.
+
+### Walls
+
+- A wall has a name and two or more corners, each with a place and a crest height that are limited like a spot's. Successive corners can't share a place. The crest runs evenly between them. A wall has no thickness, may close or cross anything, and changes no cell's height or flag. A survey can have 50 walls, with 1,000 corners in all.
+- Wherever a wall crosses or touches the straight line between the middles of two side-by-side cells, water passes only once it's level with the crest there, rounded down to a centimeter. That wall's lowest corner within 6 m counts instead, if it's lower. A wall that runs along such a line is measured at both ends of the stretch that they share.
+- So every cell inside a closed wall stays dry until the sea reaches its lowest corner, and adding or raising a wall never floods any cell sooner.
+- A house's cell is the nearest of the four around, in its zone, whose middle it can reach without meeting a wall. If there's none, it has the cell that it would have with no walls, and selecting it says so.
+- If a wall sets a house's level, the spill point is that crossing or low corner, and is lettered like any gap. Where a wall ties with the ground at another place, the wall is named.
+- Where a house's cell would flood sooner with no walls, that level is given too, as "without walls".
+- "May flood at" is worked out for the house's cell and its door as if no wall held the water back, so it's always below the level without walls.
+- A corner that's put on a spot takes its place and height. Others start at the previous corner's height, or 1 m above the ground if first. Corners drag only with Draw wall.
+- In a CSV, rows with the same name in a `wall` column are one wall's corners, in file order. A wall that breaks a rule refuses the whole file. One that the survey already has isn't added again.
 
 ## The code
 
