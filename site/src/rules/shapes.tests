@@ -1,8 +1,17 @@
 // Plain shapes for the rules' tests. Their arguments are in meters.
 import ./contours { Contour, Contours }
 import ./sheet { Height, Point }
+import ./vector { Vector }
+import ./walls { Corner }
 
 pub fn at(x: Int, y: Int) -> Point { Point { x: x * 10, y: y * 10 } }
+
+// These two count from the bottom left corner, as a surveyor does.
+pub fn place(east: F64, north: F64) -> Point { Point.near(Vector { x: east, y: 400.0 - north }) }
+
+pub fn corner(east: F64, north: F64, height: Height) -> Corner {
+  Corner { at: place(east, north), height }
+}
 
 pub fn line(height: Height, corners: [(Int, Int)]) -> Contour {
   Contour { height, points: corners.map(((x, y)) => at(x, y)) }

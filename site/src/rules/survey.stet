@@ -3,6 +3,7 @@ import json { Json }
 import ./contours { Contours }
 import ./sheet { Point }
 import ./spots { Place, Spot }
+import ./walls { Wall }
 
 pub data House { name: Text, at: Place }
 pub House is Json
@@ -17,6 +18,7 @@ pub data Survey {
   spots: List<Spot> = [],
   houses: List<House> = [],
   streets: List<Street> = [],
+  walls: List<Wall> = [],
 }
 
 pub Survey is Json { is_saved = true }
@@ -25,12 +27,19 @@ pub Survey is Json { is_saved = true }
 const most_marks = 500
 const most_lines = 150
 const most_points = 20_000
+const most_walls = 50
+const most_corners = 1000
 
 // The limit that a survey is over, if any.
 pub fn Survey.excess(self) -> Text? {
   if @spots.size > most_marks { return "{most_marks} spots" }
   if @houses.size > most_marks { return "{most_marks} houses" }
   if @contours.lines.size > most_lines { return "{most_lines} contours" }
+  if @walls.size > most_walls { return "{most_walls} walls" }
+  if @walls.sum(wall => wall.corners.size) > most_corners {
+    return "{most_corners} corners in its walls"
+  }
+
   points = @contours.lines.sum(line => line.points.size)
   if points > most_points { "{most_points} points in its contours" } else { none }
 }

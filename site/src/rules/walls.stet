@@ -1,0 +1,28 @@
+// Sea walls. A wall has no thickness and leaves the ground as it is, but it holds the water back.
+import json { Json }
+import ./sheet { Height }
+import ./spots { Place }
+
+// The height is the crest's, which runs evenly from each corner to the next.
+pub data Corner { at: Place, height: Height }
+pub Corner is Json
+
+pub data Wall { name: Text, corners: List<Corner> }
+  where flaw_in(corners) is none, "needs two or more corners, with no two in a row at one place"
+
+pub Wall is Json
+
+pub table Flaw | advice: Str {
+  too_short    | "A wall can't have only one corner."
+  stands_still | "Two corners in a row can't share a place."
+}
+
+fn flaw_in(corners: [Corner]) -> Flaw? {
+  if corners.size < 2 { return :too_short }
+  if any i in 1..corners.size { corners[i - 1].at == corners[i].at } { :stands_still } else { none }
+}
+
+pub fn Wall.through(take corners: List<Corner>, name: Str) -> Wall fails Flaw {
+  if flaw_in(corners) is some(flaw) { fail flaw }
+  Wall { name, corners }
+}
