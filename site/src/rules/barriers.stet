@@ -1,7 +1,7 @@
 // What a survey's walls put in the water's way, between each cell and the next.
 import ./crossings { Crossing, Piece, meetings, notch_reach }
 import ./grid { Cell, cell_count, columns, rows }
-import ./segment { Segment, have_separate_boxes }
+import ./segment { Segment }
 import ./sheet { Height }
 import ./walls { Corner, Wall }
 
@@ -66,16 +66,18 @@ fn Nearby.of(walls: [Wall]) -> Nearby {
 
 fn Nearby.near(self, line: Segment) -> Nearby {
   Nearby {
-    pieces: @pieces.filter(piece => not have_separate_boxes(line, piece.segment())),
-    corners: @corners.map(corners => corners_near(line, corners)),
+    pieces: @pieces.filter(piece => are_boxes_near(line, piece.segment(), 0)),
+    corners: @corners.map(corners => {
+      corners.filter(it => are_boxes_near(line, Segment { from: it.at, to: it.at }, notch_reach))
+    }),
   }
 }
 
-fn corners_near(line: Segment, corners: [Corner]) -> List<Corner> {
-  corners.filter(corner => {
-    line.from.x - notch_reach <= corner.at.x <= line.to.x + notch_reach
-      and line.from.y - notch_reach <= corner.at.y <= line.to.y + notch_reach
-  })
+fn are_boxes_near(line: Segment, other: Segment, margin: Int) -> Bool {
+  line.from.x - margin <= max(other.from.x, other.to.x)
+    and line.from.y - margin <= max(other.from.y, other.to.y)
+    and min(other.from.x, other.to.x) <= line.to.x + margin
+    and min(other.from.y, other.to.y) <= line.to.y + margin
 }
 
 fn Nearby.crossings_on(self, line: Segment) -> List<Crossing> {

@@ -1,6 +1,8 @@
-// Spreads a rising sea inward over the ground, and records how it first gets to each cell.
+// Spreads a rising sea inward over the ground and the walls, and records how it first gets to each
+// cell.
+import ./barriers { Barriers }
 import ./grid { Cell, Ground, cell_count, is_open_sea, share_a_side }
-import ./sheet { Height }
+import ./sheet { Height, Point }
 
 part flood_search
 part proofs/flood
@@ -9,35 +11,56 @@ part proofs/flood
 pub data Arrival {
   level: Height,  // The sea's level at that moment.
   from: Cell,     // The neighbor that it comes from.
-  spill: Cell,    // The highest ground on its way, which is what sets the level.
+  spill: Cell,    // The cell on its way that's hardest to enter, which is what sets the level.
   turn: Int,      // This orders the cells as the water finds them.
 }
 
-// The water comes from a neighbor that it found earlier, once it's high enough for both cells.
-spec fn is_fed(ground: Ground, arrivals: [Arrival], cell: Cell) -> Bool {
+// The level that water needs to go from one cell into the next, over its ground and any walls.
+pub spec fn threshold(ground: Ground, barriers: Barriers, from: Cell, to: Cell) -> Height {
+  max(ground[to], barriers.height(from, to))
+}
+
+// The water comes from a neighbor that it found earlier, once it's high enough to go on from there.
+spec fn is_fed(ground: Ground, barriers: Barriers, arrivals: [Arrival], cell: Cell) -> Bool {
   here = arrivals[cell]
   before = arrivals[here.from]
   if is_open_sea(cell) { return here.level == ground[cell] and here.spill == cell }
 
+  needed = threshold(ground, barriers, here.from, cell)
   share_a_side(here.from, cell)
     and 0 <= before.turn < here.turn
-    and here.level == max(before.level, ground[cell])
-    and here.spill == if ground[cell] >= before.level { cell } else { before.spill }
+    and here.level == max(before.level, needed)
+    and here.spill == if needed >= before.level { cell } else { before.spill }
 }
 
-// Whether two cells are side by side, and higher ground shelters them both.
-spec fn are_in_one_hollow(ground: Ground, arrivals: [Arrival], a: Cell, b: Cell) -> Bool {
-  share_a_side(a, b) and ground[a] < arrivals[a].level and ground[b] < arrivals[b].level
+// Whether two cells are side by side, and both are sheltered by something that's higher than they
+// are, and than any wall between them.
+spec fn are_in_one_hollow(
+  ground: Ground,
+  barriers: Barriers,
+  arrivals: [Arrival],
+  a: Cell,
+  b: Cell,
+) -> Bool {
+  share_a_side(a, b)
+    and threshold(ground, barriers, b, a) < arrivals[a].level
+    and threshold(ground, barriers, a, b) < arrivals[b].level
 }
 
-pub type Flood { pub readonly ground: Ground, pub readonly arrivals: List<Arrival> }
+pub type Flood {
+  pub readonly ground: Ground,
+  pub readonly barriers: Barriers,
+  pub readonly arrivals: List<Arrival>,
+}
   claim @arrivals.size == cell_count
-  claim every cell in 0..cell_count { is_fed(@ground, @arrivals, cell) }
+  claim every cell in 0..cell_count { is_fed(@ground, @barriers, @arrivals, cell) }
 
-  // No cell stays dry while it's below the water in the cell beside it.
+  // No cell stays dry while it's below the water in the cell beside it, unless a wall holds.
   claim every a in 0..cell_count {
     every b in 0..cell_count {
-      if share_a_side(a, b) { @arrivals[b].level <= max(@arrivals[a].level, @ground[b]) }
+      if share_a_side(a, b) {
+        @arrivals[b].level <= max(@arrivals[a].level, threshold(@ground, @barriers, a, b))
+      }
     }
   }
 
@@ -45,20 +68,27 @@ pub type Flood { pub readonly ground: Ground, pub readonly arrivals: List<Arriva
   // place of the same height that the water passes once it's inside.
   claim every a in 0..cell_count {
     every b in 0..cell_count {
-      if are_in_one_hollow(@ground, @arrivals, a, b) { @arrivals[a].spill == @arrivals[b].spill }
+      if are_in_one_hollow(@ground, @barriers, @arrivals, a, b) {
+        @arrivals[a].spill == @arrivals[b].spill
+      }
     }
   }
 
-pub fn Flood.over(ground: Ground) -> Flood {
-  claim result.ground == ground
+pub fn Flood.over(ground: Ground, barriers: Barriers = Barriers()) -> Flood {
+  claim result.ground == ground and result.barriers == barriers
 
-  var search = Search.from_the_sea(ground)
+  var search = Search.from_the_sea(ground, barriers)
   spec var sea_level = sheet.lowest
   loop {
-    invariant search.is_sound(ground, sea_level) and search.has_every_edge_but(-1)
+    invariant search.is_sound(ground, barriers, sea_level) and search.has_every_edge_but(none)
 
     edge = take_edge(edit search.edges) else break
-    search.spread(ground, edge)
+    if edge.beyond is some(cell) {
+      search.overflow(ground, barriers, edge, cell)
+    } else {
+      search.spread(ground, barriers, edge)
+    }
+
     spec sea_level = edge.level
   }
 
@@ -66,19 +96,43 @@ pub fn Flood.over(ground: Ground) -> Flood {
     all_are_found(search.is_found, cell)
   }
 
-  Flood { ground, arrivals: search.arrivals }
+  Flood { ground, barriers, arrivals: search.arrivals }
 }
 
 pub fn Flood.is_wet(self, cell: Cell, sea_level: Height) -> Bool {
   @arrivals[cell].level <= sea_level
 }
 
-// Whether these cells lead side by side from a cell to the open sea, with none above a level.
-pub spec fn is_waterway(ground: Ground, way: [Cell], start: Cell, level: Height) -> Bool {
+// The highest thing on the water's way, which is the middle of a cell or a place on a wall.
+pub data Spill { at: Point, level: Height, wall: Size? }
+
+pub fn Flood.spill_for(self, cell: Cell) -> Spill {
+  entered = @arrivals[cell].spill
+  Arrival { level, from, .. } = @arrivals[entered]
+  if @ground[entered] == level {
+    return Spill { at: grid.center_of(entered), level, wall: none }
+  }
+
+  crossing = @barriers.between(from, entered).first_where(it => it.height == level)
+    else panic("a wall holds the water back if the ground doesn't")
+  Spill { at: crossing.spills_at, level, wall: crossing.piece.wall }
+}
+
+// Whether these cells lead side by side from a cell to the open sea, with none of them above a
+// level, and no wall between them that is.
+pub spec fn is_waterway(
+  ground: Ground,
+  barriers: Barriers,
+  way: [Cell],
+  start: Cell,
+  level: Height,
+) -> Bool {
   way.size > 0
     and way[0] == start
     and is_open_sea(way[way.size - 1])
-    and (every i in 1..way.size { share_a_side(way[i], way[i - 1]) })
+    and (every i in 1..way.size {
+      share_a_side(way[i], way[i - 1]) and barriers.height(way[i], way[i - 1]) <= level
+    })
     and every cell in way { ground[cell] <= level }
 }
 
@@ -86,16 +140,15 @@ pub spec fn is_waterway(ground: Ground, way: [Cell], start: Cell, level: Height)
 // floods only when it's connected to the sea, and that the spill point is what held the water back.
 pub fn Flood.way_back(self, start: Cell) -> List<Cell> {
   spec arrival = @arrivals[start]
-  claim is_waterway(@ground, result, start, arrival.level)
-  claim result.has(arrival.spill) and @ground[arrival.spill] == arrival.level
+  claim is_waterway(@ground, @barriers, result, start, arrival.level)
+  claim result.has(arrival.spill)
   claim terminates
 
   var way: List<Cell> = [start], cell = start
   while not is_open_sea(cell) {
     invariant way.size > 0 and way[0] == start and way[way.size - 1] == cell
     invariant @arrivals[cell].level <= arrival.level
-    invariant (way.has(arrival.spill) and @ground[arrival.spill] == arrival.level)
-      or (@arrivals[cell].spill == arrival.spill and @arrivals[cell].level == arrival.level)
+    invariant way.has(arrival.spill) or @arrivals[cell].spill == arrival.spill
     decreases max(@arrivals[cell].turn, 0)
 
     cell = @arrivals[cell].from
@@ -108,7 +161,7 @@ pub fn Flood.way_back(self, start: Cell) -> List<Cell> {
 // The other half of the rule: wherever there's any waterway at all, the cell is wet. So no lower
 // gap is ever missed.
 pub proof fn connected_ground_is_wet(flood: Flood, way: [Cell], start: Cell, sea_level: Height) {
-  require is_waterway(flood.ground, way, start, sea_level)
+  require is_waterway(flood.ground, flood.barriers, way, start, sea_level)
   claim flood.is_wet(start, sea_level)
 
   if way.size > 1 { connected_ground_is_wet(flood, way[1..], way[1], sea_level) }

@@ -1,4 +1,6 @@
 import ./grid { columns, rows }
+import ./marshes { level_wall }
+import ./shapes { place }
 
 fn cell(column: Int, row: Int) -> Cell { row * columns + column }
 
@@ -75,4 +77,39 @@ test "the wet cells are those that a plain pour wets" (pits: [Pit; 8], step: Ste
 
   flood = Flood.over(ground)
   expect List.filled_by(cell_count, it => flood.is_wet(it, step * 100)) == pour(ground, step * 100)
+}
+
+// It's flat at 0 m, so the walls alone decide.
+fn flats() -> Ground { List.filled(cell_count, 0) }
+
+test "the higher of two walls in a row is in control, and the later one if they tie" {
+  (outer, inner, wall) = each<(Height, Height, Size)>((120, 160, 1), (160, 120, 0), (160, 160, 1))
+  north = each(101.0, 140.0)
+  walls = [
+    level_wall(outer, [(1.0, 100.0), (599.0, 100.0)]),
+    level_wall(inner, [(1.0, north), (599.0, north)]),
+  ]
+
+  flood = Flood.over(flats(), Barriers.of(walls))
+  spill = flood.spill_for(cell(30, 10))
+  expect flood.arrivals[cell(30, 10)].level == 160 and spill.level == 160
+
+  // Two that are between the same cells are topped together.
+  expect spill.wall == if outer == inner and north == 101.0 { 0 } else { wall }
+}
+
+test "a wall isn't named if the water gets round it, even if it's just as high as the gap" {
+  var ground: Ground = plateau()
+  dig(edit ground, 10, 50, 60, 88, 0)
+  dig(edit ground, 20, 89, 20, 89, 150)
+  walls = [level_wall(each(100, 150, 200), [(1.0, 100.0), (200.0, 100.0)])]
+  expect Flood.over(ground, Barriers.of(walls)).spill_for(cell(20, 60))
+    == Spill { at: place(82.0, 42.0), level: 150, wall: none }
+}
+
+test "a wall is named for a yard that it closes, even where it runs on to ground that's as high" {
+  var ground: Ground = flats()
+  dig(edit ground, 0, 0, 149, 50, 150)
+  walls = [level_wall(150, [(100.0, 300.0), (100.0, 100.0), (200.0, 100.0), (200.0, 300.0)])]
+  expect Flood.over(ground, Barriers.of(walls)).spill_for(cell(37, 60)).wall == 0
 }

@@ -1,29 +1,38 @@
 // The steps of Flood.over, which spreads the water one cell at a time, lowest first.
 part of flood
 
-// A cell at the water's edge, from which it hasn't spread yet.
-data Edge { cell: Cell, level: Height, ground: Height }
+// A cell at the water's edge, from which it hasn't spread yet. If it has a cell `beyond`, it stands
+// for a wall between the two that the sea has yet to top, and its level and ground are that wall's.
+data Edge { cell: Cell, level: Height, ground: Height, beyond: Cell? = none }
 
 // Of cells that flood at one level, the lowest goes first. So water that tops a ridge runs down to
-// the bottom of the hollow behind it, and fills that from there.
+// the bottom of the hollow behind it, and fills that from there. A wall goes before ground that's
+// just as high, so that it's named for a hollow that it runs round on to higher ground.
 fn spreads_sooner(a: Edge, b: Edge) -> Bool {
-  a.level < b.level or (a.level == b.level and a.ground < b.ground)
+  if a.level != b.level { return a.level < b.level }
+  if a.ground != b.ground { return a.ground < b.ground }
+  a.beyond is not none and b.beyond is none
 }
 
 // A flood that's partly worked out.
 type Search { arrivals: List<Arrival>, is_found: List<Bool>, edges: Heap<Edge>, turns: Int = 0 }
 
-fn Search.from_the_sea(ground: Ground) -> Search {
-  claim result.is_sound(ground, sheet.lowest) and result.has_every_edge_but(-1)
+fn Search.from_the_sea(ground: Ground, barriers: Barriers) -> Search {
+  claim result.is_sound(ground, barriers, sheet.lowest) and result.has_every_edge_but(none)
 
   var arrivals = List.filled(cell_count, Arrival { level: 0, from: 0, spill: 0, turn: 0 })
   var edges = Heap<Edge>()
   for cell in cell_count - grid.columns..cell_count {
     invariant every edge in edges.items() {
-      is_open_sea(edge.cell) and edge.cell < cell and edge.level == edge.ground == ground[edge.cell]
+      is_open_sea(edge.cell)
+        and edge.cell < cell
+        and edge.level == edge.ground == ground[edge.cell]
+        and edge.beyond is none
     }
 
-    invariant every done in cell_count - grid.columns..cell { is_waiting(edges.items(), done) }
+    invariant every done in cell_count - grid.columns..cell {
+      is_waiting(edges.items(), done, none)
+    }
 
     arrivals[cell] = Arrival { level: ground[cell], from: cell, spill: cell, turn: 0 }
     add_edge(edit edges, Edge { cell, level: ground[cell], ground: ground[cell] })
@@ -34,10 +43,10 @@ fn Search.from_the_sea(ground: Ground) -> Search {
 
 fn add_edge(edit edges: Heap<Edge>, edge: Edge) {
   proved require is_heap(edges.items(), spreads_sooner)
-  claim is_heap(edges.items(), spreads_sooner) and is_waiting(edges.items(), edge.cell)
+  claim is_heap(edges.items(), spreads_sooner) and is_waiting(edges.items(), edge.cell, edge.beyond)
   claim every it in edges.items() { it == edge or (old edges).items().has(it) }
-  claim every cell: Cell {
-    if is_waiting((old edges).items(), cell) { is_waiting(edges.items(), cell) }
+  claim every cell: Cell, beyond: Cell? {
+    if is_waiting((old edges).items(), cell, beyond) { is_waiting(edges.items(), cell, beyond) }
   }
 
   edges.push(edge, spreads_sooner)
@@ -54,9 +63,9 @@ fn take_edge(edit edges: Heap<Edge>) -> Edge? {
   }
 
   claim if result is some(edge) {
-    every cell: Cell {
-      if is_waiting((old edges).items(), cell) {
-        cell == edge.cell or is_waiting(edges.items(), cell)
+    every cell: Cell, beyond: Cell? {
+      if is_waiting((old edges).items(), cell, beyond) {
+        (cell == edge.cell and beyond == edge.beyond) or is_waiting(edges.items(), cell, beyond)
       }
     }
   }
@@ -64,37 +73,58 @@ fn take_edge(edit edges: Heap<Edge>) -> Edge? {
   edges.pop(spreads_sooner)
 }
 
-// Lets the water into a dry cell from an edge beside it.
-fn Search.enter(edit self, ground: Ground, edge: Edge, cell: Cell) {
-  proved require @is_spreading_from(ground, edge)
+// Lets the water into a dry cell from an edge beside it, which is high enough for any wall between.
+fn Search.enter(edit self, ground: Ground, barriers: Barriers, edge: Edge, cell: Cell) {
+  proved require @is_spreading_from(ground, barriers, edge)
   proved require share_a_side(edge.cell, cell) and not @is_found[cell]
-  claim @is_spreading_from(ground, edge) and @is_found[cell]
-  claim every other in 0..cell_count {
-    if (old @is_found)[other] { @is_found[other] }
+  proved require if edge.beyond is none {
+    not may_hold(barriers.height(edge.cell, cell), edge.level, ground[cell])
+  } else {
+    edge.beyond == cell
   }
 
-  // This is why the first way in is the lowest: any other flooded neighbor is still waiting its
-  // turn.
-  prove every other in 0..cell_count {
-    if @is_found[other] and share_a_side(other, cell) { @arrivals[other].level >= edge.level }
+  claim @is_spreading_from(ground, barriers, edge) and @is_found[cell]
+  claim every other in 0..cell_count {
+    if old @has_tried(edge.cell, other) { @has_tried(edge.cell, other) }
   }
 
   level = max(edge.level, ground[cell])
-  spill = if ground[cell] >= edge.level { cell } else { @arrivals[edge.cell].spill }
+  is_highest = edge.beyond is not none or ground[cell] >= edge.level
+  spill = if is_highest { cell } else { @arrivals[edge.cell].spill }
   @turns += 1
   @arrivals[cell] = Arrival { level, from: edge.cell, spill, turn: @turns }
   @is_found[cell] = true
   add_edge(edit @edges, Edge { cell, level, ground: ground[cell] })
 }
 
-fn Search.spread(edit self, ground: Ground, edge: Edge) {
-  proved require @is_spreading_from(ground, edge)
-  claim @is_sound(ground, edge.level) and @has_every_edge_but(-1)
+// Whether a wall of this height would be the spill point for the ground behind it.
+fn may_hold(wall: Height, sea_level: Height, ground: Height) -> Bool {
+  wall >= sea_level and wall > ground
+}
+
+fn Search.spread(edit self, ground: Ground, barriers: Barriers, edge: Edge) {
+  proved require @is_spreading_from(ground, barriers, edge) and edge.beyond is none
+  claim @is_sound(ground, barriers, edge.level) and @has_every_edge_but(none)
 
   beside = grid.neighbors(edge.cell)
   for i, cell in beside {
-    invariant every done in beside[..i] { @is_found[done] }
+    invariant @is_spreading_from(ground, barriers, edge)
+    invariant every done in beside[..i] { @has_tried(edge.cell, done) }
 
-    if not @is_found[cell] { @enter(ground, edge, cell) }
+    if @is_found[cell] { continue }
+    wall = barriers.height(edge.cell, cell)
+    if may_hold(wall, edge.level, ground[cell]) {
+      add_edge(edit @edges, Edge { cell: edge.cell, level: wall, ground: wall, beyond: cell })
+    } else {
+      @enter(ground, barriers, edge, cell)
+    }
   }
+}
+
+// The sea tops a wall, though the water may have got round to the cell beyond it by now.
+fn Search.overflow(edit self, ground: Ground, barriers: Barriers, edge: Edge, cell: Cell) {
+  proved require @is_spreading_from(ground, barriers, edge) and edge.beyond == cell
+  claim @is_sound(ground, barriers, edge.level) and @has_every_edge_but(none)
+
+  if not @is_found[cell] { @enter(ground, barriers, edge, cell) }
 }

@@ -25,7 +25,11 @@ pub fn level_wall(height: Height, places: [(F64, F64)]) -> Wall {
 // It's at 1.90 m along north 100, but for a dip at 400 east that reaches this far to either side.
 pub fn sea_wall(dip: Height = 160, reach: F64 = 20.0) -> Wall {
   crests: List<(F64, Height)> = [
-    (1.0, 190), (400.0 - reach, 190), (400.0, dip), (400.0 + reach, 190), (599.0, 190),
+    (1.0, 190),
+    (400.0 - reach, 190),
+    (400.0, dip),
+    (400.0 + reach, 190),
+    (599.0, 190),
   ]
   Wall { name: "Sea Wall", corners: crests.map(((east, height)) => corner(east, 100.0, height)) }
 }

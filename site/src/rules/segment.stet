@@ -27,7 +27,7 @@ pub fn are_apart(a: Segment, b: Segment) -> Bool {
   have_separate_boxes(a, b) or is_to_one_side(a, b) or is_to_one_side(b, a)
 }
 
-pub fn have_separate_boxes(a: Segment, b: Segment) -> Bool {
+fn have_separate_boxes(a: Segment, b: Segment) -> Bool {
   max(a.from.x, a.to.x) < min(b.from.x, b.to.x)
     or max(b.from.x, b.to.x) < min(a.from.x, a.to.x)
     or max(a.from.y, a.to.y) < min(b.from.y, b.to.y)
