@@ -3,7 +3,6 @@ import csv
 import format { Flat }
 import json { Json }
 import ./entries
-import ./rules/grid
 import ./rules/outlook { Outlook }
 import ./rules/spots { Spot }
 import ./rules/survey { House, Survey }
@@ -96,7 +95,7 @@ fn report_rows(houses: [House], outlook: Outlook) -> List<List<Text>> {
     }
 
     (site, fate) = (houses[house], outlook.fates[house])
-    spill = if fate.is_sheltered() { grid.center_of(fate.spill) } else { site.at }
+    spill = if fate.is_sheltered() { fate.spill.at } else { site.at }
     rows.push([
       site.name,
       entries.east(site.at),
@@ -128,10 +127,10 @@ spec fn is_row_of(house: Size, site: House, outlook: Outlook, row: [Text]) -> Bo
   has_own_figures
     and if fate.is_sheltered() {
       any position, gap in outlook.gaps() {
-        outlook.is_behind(house, gap.cell)
+        outlook.is_behind(house, gap.spill)
           and letter == words.gap_letter(position)
-          and spill_east == entries.east(grid.center_of(gap.cell))
-          and spill_north == entries.north(grid.center_of(gap.cell))
+          and spill_east == entries.east(gap.spill.at)
+          and spill_north == entries.north(gap.spill.at)
       }
     } else {
       letter == "" and spill_east == east and spill_north == north

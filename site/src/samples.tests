@@ -1,4 +1,6 @@
+import ./rules/marshes { level_wall }
 import ./rules/outlook { Outlook }
+import ./rules/shapes { place }
 
 test "each sample can be built, with the flags that it's meant to have" {
   expect Sample.all.map(sample => Outlook.of(sample.survey()).flag_count()) == [3, 2, 0]
@@ -13,4 +15,16 @@ test "the samples' houses have these heights and flood levels, and no warnings" 
   fates = Outlook.of(sample.survey()).fates
   expect fates.map(fate => (Int(fate.ground), Int(fate.level))) == figures
   expect fates.all(fate => fate.warning is none)
+}
+
+test "a wall across Saltby's lowest gap leaves its marsh to flood over the dunes" {
+  outlook =
+    Outlook.of(Survey { ..saltby(), walls: [level_wall(200, [(340.0, 160.0), (370.0, 260.0)])] })
+  expect outlook.fates.map(fate => Int(fate.level)) == [71, 178, 178, 154, 168, 225, 333]
+  expect outlook.fates.map(fate => fate.without_walls) == [none, 155, 155, none, none, none, none]
+  expect outlook.flag_count() == 3
+  for fate in outlook.fates[1..3] {
+    expect fate.spill.wall is none
+      and fate.spill.at.squared_distance_to(place(150.0, 106.0)) <= 40 * 40
+  }
 }

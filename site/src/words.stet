@@ -51,7 +51,7 @@ pub proof fn a_house_has_its_own_gaps_letter(outlook: Outlook, house: Size) {
   spec gaps = outlook.gaps()
   claim (gap_name_for(house, gaps) is not none) == outlook.fates[house].is_sheltered()
   claim every position, gap in gaps {
-    (gap_name_for(house, gaps) == gap_letter(position)) == outlook.is_behind(house, gap.cell)
+    (gap_name_for(house, gaps) == gap_letter(position)) == outlook.is_behind(house, gap.spill)
   }
 }
 

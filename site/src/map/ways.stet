@@ -25,8 +25,8 @@ pub view Gaps() {
   for i, gap in desk.gaps key i {
     <g
       class="gap"
-      class.topped={gap.level <= tide.level}
-      transform={paths.move_to(grid.center_of(gap.cell).in_meters())}
+      class.topped={gap.spill.level <= tide.level}
+      transform={paths.move_to(gap.spill.at.in_meters())}
     >
       <g class="mark">
         <path d="M0 0L-4.6 -7.4A6.2 6.2 0 1 1 4.6 -7.4Z"/>

@@ -46,7 +46,7 @@ pub view Section(fate: Fate, gap: Text?) {
   }
 
   live door = @frame.place(@way.size - 1, F64(fate.ground))
-  live spill = @frame.place(@way.find(fate.spill) else 0, F64(fate.level))
+  live spill = @frame.place(@way.find(desk.outlook.flood.arrivals[fate.cell].spill) else 0, F64(fate.level))
 
   // Where the depth is negative, the land hides the sea.
   live sea = List.filled_by(

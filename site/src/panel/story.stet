@@ -43,5 +43,5 @@ pub view Story(house: Size) {
 }
 
 fn meters_to_spill(fate: Fate) -> F64 {
-  grid.center_of(fate.cell).in_meters().distance_to(grid.center_of(fate.spill).in_meters())
+  grid.center_of(fate.cell).in_meters().distance_to(fate.spill.at.in_meters())
 }

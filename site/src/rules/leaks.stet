@@ -34,7 +34,7 @@ type Search { levels: List<Height>, edges: Heap<Edge> }
 // For each cell, the lowest level at which water gets there, from the sea or by a leak. The search
 // starts from the flood's own levels, so it visits only the cells that a leak gets to sooner.
 pub fn lowest_levels(flood: Flood, zones: Zones, zone_of_cell: [Size]) -> List<Height> {
-  proved require zone_of_cell == zones.of_every_cell()
+  proved require zone_of_cell == zones.of_every_cell() and flood.barriers.walls.is_empty()
   claim result.size == cell_count
   claim every cell in 0..cell_count {
     every sea_level: Height {

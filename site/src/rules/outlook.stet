@@ -1,9 +1,11 @@
 // What follows from a survey: the flagged spots, the flood, and the fate of each house.
-import ./flood { Flood, the_spill_point_sets_the_level }
+import ./barriers { Barriers }
+import ./flood { Flood, Spill }
 import ./grid { Cell }
 import ./ground
 import ./leaks { has_leak }
 import ./sheet { Height }
+import ./sites
 import ./survey { Survey }
 import ./zones { Border, Zones, borders_speak_for_the_lines }
 
@@ -12,12 +14,16 @@ pub data Fate {
   cell: Cell,
   ground: Height,
   level: Height,
-  spill: Cell,
+  spill: Spill,
+  // The level at which its cell would flood with no walls, if that's lower.
+  without_walls: Height?,
   warning: Height?,  // A lower level at which it may flood, by a way that the grid misses.
 }
 
-// Whether higher ground holds the water back. If not, it simply climbs to the door.
+// Whether a wall or higher ground holds the water back. If not, it simply climbs to the door.
 pub fn Fate.is_sheltered(self) -> Bool { @level > @ground }
+
+pub fn Fate.unwalled_level(self) -> Height { @without_walls else @level }
 
 pub fn Fate.is_warned_at(self, sea_level: Height) -> Bool {
   @warning is some(level) and level <= sea_level
@@ -34,23 +40,27 @@ pub type Outlook {
   claim every fate in @fates {
     fate.ground == @flood.ground[fate.cell]
       and fate.level == @flood.arrivals[fate.cell].level
-      and fate.spill == @flood.arrivals[fate.cell].spill
+      and fate.spill == @flood.spill_for(fate.cell)
+      and fate.unwalled_level() == Flood.over(@flood.ground).arrivals[fate.cell].level
+      and if fate.without_walls is some(level) { level < fate.level }
   }
 
-  // A warning is below the flood level, and is the lowest level at which a leak gets to the house.
+  // A warning is below the level with no walls, and is the lowest at which a leak gets to the
+  // house.
   claim every fate in @fates {
-    (if fate.warning is some(level) { level < fate.level }) and every sea_level: Height {
-      if sea_level < fate.level {
+    (if fate.warning is some(level) { level < fate.unwalled_level() }) and every sea_level: Height {
+      if sea_level < fate.unwalled_level() {
         fate.is_warned_at(sea_level) == has_leak(@zones, @flood.ground, fate.cell, sea_level)
       }
     }
   }
 
-  // No house is called dry, with no warning, while the contours alone put its cell under water.
+  // No house is called dry while the contours alone put its cell under water, unless its warning
+  // or its level without walls says so.
   claim every fate in @fates {
     every sea_level: Height {
       if @zones.is_surely_under(@zones.zone_at(grid.center_of(fate.cell)), sea_level) {
-        fate.level <= sea_level or fate.is_warned_at(sea_level)
+        fate.unwalled_level() <= sea_level or fate.is_warned_at(sea_level)
       }
     }
   }
@@ -64,8 +74,11 @@ pub fn Outlook.of(survey: Survey) -> Outlook {
 
   claim result.flood.ground
     == ground.build(result.zones, result.zones.of_every_cell(), survey.spots)
+  claim result.flood.barriers.walls == survey.walls
   claim result.fates.size == survey.houses.size
-  claim every i, house in survey.houses { result.fates[i].cell == result.zones.cell_for(house.at) }
+  claim every i, house in survey.houses {
+    result.fates[i].cell == sites.cell_for(house.at, result.zones, survey.walls)
+  }
 
   // No house is given a height that would be flagged if it were measured at its door.
   claim every i, house in survey.houses {
@@ -74,10 +87,21 @@ pub fn Outlook.of(survey: Survey) -> Outlook {
 
   zones = Zones.of(survey.contours)
   zone_of_cell = zones.of_every_cell()
-  flood = Flood.over(ground.build(zones, zone_of_cell, survey.spots))
-  lowest_levels = leaks.lowest_levels(flood, zones, zone_of_cell)
+  unwalled = Flood.over(ground.build(zones, zone_of_cell, survey.spots))
+  lowest_levels = leaks.lowest_levels(unwalled, zones, zone_of_cell)
+  cells = survey.houses.map(house => sites.cell_for(house.at, zones, survey.walls))
+  unwalled_levels = cells.map(cell => unwalled.arrivals[cell].level)
+  flood = if survey.walls.is_empty() {
+    unwalled
+  } else {
+    Flood.over(unwalled.ground, Barriers.of(survey.walls))
+  }
+
   conflicts = survey.spots.map(spot => spot.conflicts(zones))
-  fates = survey.houses.map(house => fate_of(zones.cell_for(house.at), flood, lowest_levels))
+  fates = List.filled_by(
+    cells.size,
+    i => fate_of(cells[i], flood, unwalled_levels[i], lowest_levels[cells[i]]),
+  )
   prove every i, house in survey.houses {
     if zones.has_cell_for(house.at) { zones.allow(house.at, fates[i].ground) }
   } by {
@@ -97,14 +121,15 @@ pub fn Outlook.of(survey: Survey) -> Outlook {
   Outlook { zones, flood, conflicts, fates }
 }
 
-fn fate_of(cell: Cell, flood: Flood, lowest_levels: [Height]) -> Fate {
-  arrival = flood.arrivals[cell]
+fn fate_of(cell: Cell, flood: Flood, unwalled_level: Height, lowest_level: Height) -> Fate {
+  level = flood.arrivals[cell].level
   Fate {
     cell,
     ground: flood.ground[cell],
-    level: arrival.level,
-    spill: arrival.spill,
-    warning: if lowest_levels[cell] < arrival.level { lowest_levels[cell] } else { none },
+    level,
+    spill: flood.spill_for(cell),
+    without_walls: if unwalled_level < level { unwalled_level } else { none },
+    warning: if lowest_level < unwalled_level { lowest_level } else { none },
   }
 }
 
@@ -125,8 +150,11 @@ pub fn Outlook.houses_reached(self, sea_level: Height) -> List<Size> {
 // How many houses are still dry, but have a warning that the sea has risen to.
 pub fn Outlook.count_in_doubt(self, sea_level: Height) -> Size {
   claim result == @fates.count(fate => {
-    not @flood.is_wet(fate.cell, sea_level)
-      and has_leak(@zones, @flood.ground, fate.cell, sea_level)
+    not @flood.is_wet(fate.cell, sea_level) and any level: Height {
+      level <= sea_level
+        and level < fate.unwalled_level()
+        and has_leak(@zones, @flood.ground, fate.cell, level)
+    }
   })
 
   @fates.count(fate => fate.level > sea_level and fate.is_warned_at(sea_level))
@@ -149,54 +177,50 @@ pub fn Outlook.in_flooding_order(self) -> List<Size> {
 }
 
 // A spill point that holds the water back from some houses.
-pub data Gap { cell: Cell, level: Height, houses: List<Size> }
+pub data Gap { spill: Spill, houses: List<Size> }
 
 // The gaps, from the first to be topped to the last.
 pub fn Outlook.gaps(self) -> List<Gap> {
   // A gap has just the houses that it shelters, and is as high as the level that floods them.
   claim every gap in result {
     not gap.houses.is_empty()
-      and gap.level == @flood.ground[gap.cell]
-      and every house: Size { gap.houses.has(house) == @is_behind(house, gap.cell) }
+      and (every house: Size { gap.houses.has(house) == @is_behind(house, gap.spill) })
+      and every house in gap.houses { @fates[house].level == gap.spill.level }
   }
 
   // Every sheltered house has a gap, and no gap is listed twice.
   claim every fate in @fates {
-    not fate.is_sheltered() or any gap in result { gap.cell == fate.spill }
+    not fate.is_sheltered() or any gap in result { gap.spill == fate.spill }
   }
 
   claim every later in 0..result.size {
     every earlier in 0..later {
-      result[earlier].cell != result[later].cell and result[earlier].level <= result[later].level
+      result[earlier].spill != result[later].spill
+        and result[earlier].spill.level <= result[later].spill.level
     }
   }
 
-  var gaps = Map<Cell, Gap>()
+  var gaps = Map<Spill, Gap>()
   for house, fate in @fates {
-    invariant every cell, gap in gaps {
-      gap.cell == cell
-        and not gap.houses.is_empty()
-        and gap.level == @flood.ground[cell]
-        and every other: Size {
-          gap.houses.has(other) == (other < house and @is_behind(other, cell))
-        }
+    invariant every spill, gap in gaps {
+      gap.spill == spill and not gap.houses.is_empty() and every other: Size {
+        gap.houses.has(other) == (other < house and @is_behind(other, spill))
+      }
     }
 
     invariant every done in @fates[..house] { not done.is_sheltered() or gaps.has(done.spill) }
 
     if not fate.is_sheltered() { continue }
-    proof the_spill_point_sets_the_level(@flood, fate.cell)
-    edit gap =
-      gaps.get_or_insert(fate.spill, Gap { cell: fate.spill, level: fate.level, houses: [] })
+    edit gap = gaps.get_or_insert(fate.spill, Gap { spill: fate.spill, houses: [] })
     gap.houses.push(house)
   }
 
-  gaps.values().sorted_by(gap => (gap.level, gap.cell))
+  gaps.values().sorted_by(gap => (gap.spill.level, gap.spill.at.y, gap.spill.at.x))
 }
 
-// Whether the ground in this cell is what holds the water back from a house.
-pub spec fn Outlook.is_behind(self, house: Size, cell: Cell) -> Bool {
-  house < @fates.size and @fates[house].is_sheltered() and @fates[house].spill == cell
+// Whether this spill point is what holds the water back from a house.
+pub spec fn Outlook.is_behind(self, house: Size, spill: Spill) -> Bool {
+  house < @fates.size and @fates[house].is_sheltered() and @fates[house].spill == spill
 }
 
 pub fn Outlook.is_flagged(self, spot: Size) -> Bool { not @conflicts[spot].is_empty() }

@@ -1,7 +1,8 @@
 import math { tau }
 import ./contours { Contour }
 import ./cuts { cut }
-import ./shapes { across, at, line, untangled }
+import ./marshes { level_wall, marsh, ring, sea_wall }
+import ./shapes { across, at, line, place, untangled }
 import ./sheet { Point }
 import ./spots { Spot }
 import ./survey { House }
@@ -26,8 +27,8 @@ test "houses behind a bank share its lowest gap, and a house on the beach has no
   expect outlook.fates.map(fate => fate.is_sheltered()) == [true, false, true]
   expect outlook.fates[1].level == 48 and outlook.fates[2].ground == 75
   [gap] = outlook.gaps() else panic("there should be one gap")
-  expect gap.houses == [0, 2] and 105 <= gap.level <= 108
-  expect grid.center_of(gap.cell).x == 4020
+  expect gap.houses == [0, 2] and 105 <= gap.spill.level <= 108
+  expect gap.spill.at.x == 4020
 }
 
 test "the list of houses grows as the sea passes each one's level" {
@@ -153,4 +154,64 @@ test "a high step doesn't hide a low door beside it, and a flagged spot hides ne
   expect (outlook.fates[0].ground, outlook.fates[0].level) == (40, 52)
   expect every i, spot in spots { outlook.is_flagged(i) == (spot == flagged) }
   expect outlook.flood.ground == quay([door]).flood.ground
+}
+
+// Each house's ground, flood level and level without walls.
+fn figures_in(survey: Survey) -> List<(Height, Height, Height?)> {
+  Outlook.of(survey).fates.map(fate => (fate.ground, fate.level, fate.without_walls))
+}
+
+test "the houses behind a wall share its low corner, and would flood sooner without it" {
+  expect figures_in(marsh([])) == [(21, 21, none), (64, 64, none), (127, 127, none)]
+  survey = marsh([sea_wall()])
+  expect figures_in(survey) == [(21, 21, none), (64, 160, 64), (127, 160, 127)]
+  outlook = Outlook.of(survey)
+  expect outlook.gaps()
+    == [Gap { spill: Spill { at: place(400.0, 100.0), level: 160, wall: 0 }, houses: [1, 2] }]
+  expect outlook.fates.all(fate => fate.warning is none)
+  expect outlook.houses_reached(159) == [0] and outlook.houses_reached(160) == [0, 1, 2]
+  expect outlook.flood.ground == Outlook.of(marsh([])).flood.ground
+}
+
+test "a notch of 1 m lets the water in, and a house that's higher floods at its doorstep" {
+  survey = marsh([sea_wall(dip: 80, reach: 0.5)])
+  expect figures_in(survey)[1..] == [(64, 80, 64), (127, 127, none)]
+  fates = Outlook.of(survey).fates
+  expect fates[1].spill == Spill { at: place(400.0, 100.0), level: 80, wall: 0 }
+  expect not fates[2].is_sheltered() and fates[2].spill.wall is none
+}
+
+test "the water goes round the end of a wall" {
+  short = level_wall(190, [(1.0, 100.0), (500.0, 100.0)])
+  expect Outlook.of(marsh([short])).fates == Outlook.of(marsh([])).fates
+}
+
+test "a ring through the middles of cells holds until its lowest corner" {
+  survey = marsh([sea_wall(), ring()])
+  outlook = Outlook.of(survey)
+  expect figures_in(survey)[1..] == [(64, 160, 64), (127, 230, 127)]
+  expect outlook.gaps() == [
+    Gap { spill: Spill { at: place(400.0, 100.0), level: 160, wall: 0 }, houses: [1] },
+    Gap { spill: Spill { at: place(142.0, 198.0), level: 230, wall: 1 }, houses: [2] },
+  ]
+  expect outlook.fates.all(fate => fate.warning is none) and outlook.count_in_doubt(220) == 0
+}
+
+test "two houses in one cell each stand on their own side of a wall, and one on it keeps that cell" {
+  houses = [100.5, 101.5, 101.0].map(north => House { name: "", at: place(302.0, north) })
+  survey = Survey { ..marsh([level_wall(190, [(1.0, 101.0), (599.0, 101.0)])]), houses }
+  expect figures_in(survey) == [(56, 56, none), (59, 190, 59), (59, 190, 59)]
+}
+
+// The wall cuts off the house's own cell. The next nearest is to the east, where a line may be.
+test "a house that a wall parts from its cell takes the nearest in its own zone" {
+  (line_at, east, north) = each((305, 302.0, 98.0), (307, 306.0, 102.0))
+  survey = Survey {
+    title: "",
+    contours: untangled([across(0, 380), shapes.box(100, line_at, 200, 400, 350)]),
+    houses: [House { name: "", at: place(303.5, 101.0) }],
+    walls: [level_wall(190, [(300.0, 99.0), (306.0, 105.0)])],
+  }
+
+  expect grid.center_of(Outlook.of(survey).fates[0].cell) == place(east, north)
 }

@@ -1,5 +1,6 @@
 // Sea walls. A wall has no thickness and leaves the ground as it is, but it holds the water back.
 import json { Json }
+import ./segment { Segment, are_apart }
 import ./sheet { Height }
 import ./spots { Place }
 
@@ -25,4 +26,15 @@ fn flaw_in(corners: [Corner]) -> Flaw? {
 pub fn Wall.through(take corners: List<Corner>, name: Str) -> Wall fails Flaw {
   if flaw_in(corners) is some(flaw) { fail flaw }
   Wall { name, corners }
+}
+
+pub fn Wall.segment(self, index: Size) -> Segment {
+  require index + 1 < @corners.size
+
+  Segment { from: @corners[index].at, to: @corners[index + 1].at }
+}
+
+// Whether a straight walk neither crosses nor touches the wall.
+pub fn Wall.is_clear_of(self, walk: Segment) -> Bool {
+  every i in 0..@corners.size - 1 { are_apart(walk, @segment(i)) }
 }
