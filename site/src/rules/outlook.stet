@@ -1,16 +1,17 @@
 // What follows from a survey: the flagged spots, the flood, and the fate of each house.
 import ./barriers { Barriers }
 import ./flood { Flood, Spill }
-import ./grid { Cell }
+import ./grid { Cell, Ground }
 import ./ground
 import ./leaks { has_leak }
-import ./sheet { Height }
+import ./sheet { Height, Point }
 import ./sites
 import ./survey { Survey }
 import ./zones { Border, Zones, borders_speak_for_the_lines }
 
 // When and how the water gets to a house.
 pub data Fate {
+  door: Point,
   cell: Cell,
   ground: Height,
   level: Height,
@@ -29,6 +30,13 @@ pub fn Fate.is_warned_at(self, sea_level: Height) -> Bool {
   @warning is some(level) and level <= sea_level
 }
 
+// Whether the contours put a house's door under water, or let a leak get to its cell. Neither
+// takes any notice of walls.
+pub spec fn Fate.is_exposed_at(self, zones: Zones, ground: Ground, sea_level: Height) -> Bool {
+  zones.is_surely_under(zones.zone_at(@door), sea_level)
+    or has_leak(zones, ground, @cell, sea_level)
+}
+
 pub type Outlook {
   pub readonly zones: Zones,
   pub readonly flood: Flood,
@@ -45,21 +53,21 @@ pub type Outlook {
       and if fate.without_walls is some(level) { level < fate.level }
   }
 
-  // A warning is below the level with no walls, and is the lowest at which a leak gets to the
-  // house.
+  // A warning is below the level with no walls, and is the lowest at which the house is exposed.
   claim every fate in @fates {
     (if fate.warning is some(level) { level < fate.unwalled_level() }) and every sea_level: Height {
       if sea_level < fate.unwalled_level() {
-        fate.is_warned_at(sea_level) == has_leak(@zones, @flood.ground, fate.cell, sea_level)
+        fate.is_warned_at(sea_level) == fate.is_exposed_at(@zones, @flood.ground, sea_level)
       }
     }
   }
 
-  // No house is called dry while the contours alone put its cell under water, unless its warning
-  // or its level without walls says so.
+  // No house is called dry while the contours alone put its door or its cell under water, unless
+  // its warning or its level without walls says so.
   claim every fate in @fates {
     every sea_level: Height {
-      if @zones.is_surely_under(@zones.zone_at(grid.center_of(fate.cell)), sea_level) {
+      if @zones.is_surely_under(@zones.zone_at(fate.door), sea_level)
+          or @zones.is_surely_under(@zones.zone_at(grid.center_of(fate.cell)), sea_level) {
         fate.unwalled_level() <= sea_level or fate.is_warned_at(sea_level)
       }
     }
@@ -77,7 +85,8 @@ pub fn Outlook.of(survey: Survey) -> Outlook {
   claim result.flood.barriers.walls == survey.walls
   claim result.fates.size == survey.houses.size
   claim every i, house in survey.houses {
-    result.fates[i].cell == sites.cell_for(house.at, result.zones, survey.walls)
+    result.fates[i].door == house.at
+      and result.fates[i].cell == sites.cell_for(house.at, result.zones, survey.walls)
   }
 
   // No house is given a height that would be flagged if it were measured at its door.
@@ -89,19 +98,17 @@ pub fn Outlook.of(survey: Survey) -> Outlook {
   zone_of_cell = zones.of_every_cell()
   unwalled = Flood.over(ground.build(zones, zone_of_cell, survey.spots))
   lowest_levels = leaks.lowest_levels(unwalled, zones, zone_of_cell)
-  cells = survey.houses.map(house => sites.cell_for(house.at, zones, survey.walls))
-  unwalled_levels = cells.map(cell => unwalled.arrivals[cell].level)
-  flood = if survey.walls.is_empty() {
-    unwalled
+  walled = if survey.walls.is_empty() {
+    none
   } else {
     Flood.over(unwalled.ground, Barriers.of(survey.walls))
   }
 
   conflicts = survey.spots.map(spot => spot.conflicts(zones))
-  fates = List.filled_by(
-    cells.size,
-    i => fate_of(cells[i], flood, unwalled_levels[i], lowest_levels[cells[i]]),
+  fates = survey.houses.map(
+    house => fate_of(house.at, zones, walled else unwalled, unwalled, lowest_levels)
   )
+  flood = walled else unwalled
   prove every i, house in survey.houses {
     if zones.has_cell_for(house.at) { zones.allow(house.at, fates[i].ground) }
   } by {
@@ -121,15 +128,29 @@ pub fn Outlook.of(survey: Survey) -> Outlook {
   Outlook { zones, flood, conflicts, fates }
 }
 
-fn fate_of(cell: Cell, flood: Flood, unwalled_level: Height, lowest_level: Height) -> Fate {
-  level = flood.arrivals[cell].level
+fn fate_of(
+  door: Point,
+  zones: Zones,
+  flood: Flood,
+  unwalled: Flood,
+  lowest_levels: [Height],
+) -> Fate {
+  cell = sites.cell_for(door, zones, flood.barriers.walls)
+  (level, unwalled_level) = (flood.arrivals[cell].level, unwalled.arrivals[cell].level)
+  lowest = if zones.sure_level(zones.zone_at(door)) is some(at_door) {
+    min(at_door, lowest_levels[cell])
+  } else {
+    lowest_levels[cell]
+  }
+
   Fate {
+    door,
     cell,
     ground: flood.ground[cell],
     level,
     spill: flood.spill_for(cell),
     without_walls: if unwalled_level < level { unwalled_level } else { none },
-    warning: if lowest_level < unwalled_level { lowest_level } else { none },
+    warning: if lowest < unwalled_level { lowest } else { none },
   }
 }
 
@@ -153,7 +174,7 @@ pub fn Outlook.count_in_doubt(self, sea_level: Height) -> Size {
     not @flood.is_wet(fate.cell, sea_level) and any level: Height {
       level <= sea_level
         and level < fate.unwalled_level()
-        and has_leak(@zones, @flood.ground, fate.cell, level)
+        and fate.is_exposed_at(@zones, @flood.ground, level)
     }
   })
 

@@ -7,6 +7,7 @@ import ./sheet { Point }
 import ./spots { Spot }
 import ./survey { House }
 import ./vector { Vector }
+import ./walls { Wall }
 
 // A bank runs the whole width, above 1 m from y = 300 to 280, and the land falls away behind it.
 fn behind_a_bank(spots: List<Spot>) -> Outlook {
@@ -214,4 +215,21 @@ test "a house that a wall parts from its cell takes the nearest in its own zone"
   }
 
   expect grid.center_of(Outlook.of(survey).fates[0].cell) == place(east, north)
+}
+
+fn cut_with_a_lock(walls: List<Wall>) -> Outlook {
+  houses = [House { name: "Lock", at: place(300.0, 100.0) }, cut().houses[0]]
+  Outlook.of(Survey { ..cut(), houses, walls })
+}
+
+test "a house in the narrow gap itself is warned by its door, and a wall changes no warning" {
+  open = cut_with_a_lock([])
+  expect open.fates.map(it => (it.level, it.without_walls, it.warning))
+    == [(301, none, 100), (301, none, 100)]
+  expect open.count_in_doubt(99) == 0 and open.count_in_doubt(100) == 2
+
+  walled = cut_with_a_lock([level_wall(350, [(1.0, 80.0), (599.0, 80.0)])])
+  expect walled.fates.map(it => (it.level, it.without_walls, it.warning))
+    == [(350, 301, 100), (350, 301, 100)]
+  expect walled.count_in_doubt(349) == 2 and walled.count_in_doubt(350) == 0
 }
