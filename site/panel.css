@@ -55,7 +55,9 @@
   &.spots { max-height: max(300px, 100dvh - 250px) }
   &.houses .row-link { display: flex; align-items: center; gap: 7px }
   .may-flood { font-size: 12.5px; font-weight: 600; white-space: normal }
-  .may-flood span { white-space: nowrap }
+  .aside { color: var(--muted-foreground); font-size: 12.5px; white-space: normal }
+  :is(.may-flood, .aside) span { white-space: nowrap }
+  .wall-name { overflow-wrap: anywhere }
 }
 
 .story {

@@ -71,7 +71,7 @@ pub fn report(survey: Survey, outlook: Outlook) -> Text {
   var out = csv.Writer.for_people(',', [:words])
   out.write_row([
     "house", "east", "north", "ground", "floods at", "gap", "spill east", "spill north",
-    "may flood at",
+    "may flood at", "wall", "without walls",
   ])
   for row in report_rows(survey.houses, outlook) { out.write_row(row) }
 
@@ -106,6 +106,8 @@ fn report_rows(houses: [House], outlook: Outlook) -> List<List<Text>> {
       entries.east(spill),
       entries.north(spill),
       fate.warning.map(level => entries.height(level)) else "",
+      words.wall_name_for(fate, outlook.flood.barriers.walls) else "",
+      fate.without_walls.map(level => entries.height(level)) else "",
     ])
   }
 
@@ -113,10 +115,11 @@ fn report_rows(houses: [House], outlook: Outlook) -> List<List<Text>> {
 }
 
 // A row gives a house's own figures, and then the letter and place of the gap that it's behind.
-// With no gap, the letter is blank and the place is the house's. Last comes its warning, if any.
+// With no gap, the letter is blank and the place is the house's. Last come its warning, the
+// wall that its gap is on and its level without walls, each of which may be blank.
 spec fn is_row_of(house: Size, site: House, outlook: Outlook, row: [Text]) -> Bool {
   fate = outlook.fates.get(house) else return false
-  [name, east, north, ground, level, letter, spill_east, spill_north, warning] =
+  [name, east, north, ground, level, letter, spill_east, spill_north, warning, wall, unwalled] =
     row else return false
   has_own_figures = name == site.name
     and east == entries.east(site.at)
@@ -124,6 +127,7 @@ spec fn is_row_of(house: Size, site: House, outlook: Outlook, row: [Text]) -> Bo
     and ground == entries.height(outlook.flood.ground[fate.cell])
     and level == entries.height(outlook.flood.arrivals[fate.cell].level)
     and warning == if fate.warning is some(sooner) { entries.height(sooner) } else { "" }
+    and unwalled == if fate.without_walls is some(sooner) { entries.height(sooner) } else { "" }
   has_own_figures
     and if fate.is_sheltered() {
       any position, gap in outlook.gaps() {
@@ -131,8 +135,13 @@ spec fn is_row_of(house: Size, site: House, outlook: Outlook, row: [Text]) -> Bo
           and letter == words.gap_letter(position)
           and spill_east == entries.east(gap.spill.at)
           and spill_north == entries.north(gap.spill.at)
+          and if gap.spill.wall is some(named) {
+            outlook.flood.barriers.walls.get(named)?.name == wall
+          } else {
+            wall == ""
+          }
       }
     } else {
-      letter == "" and spill_east == east and spill_north == north
+      letter == "" and wall == "" and spill_east == east and spill_north == north
     }
 }

@@ -2,6 +2,7 @@ import json
 import test_tabs { BrowserTab, css, open_blank_tab, open_tab, wait }
 import ./reading { bank, flags, house_rows, open_with, saved_survey }
 import ./rules/cuts { cut }
+import ./rules/marshes { marsh, ring, sea_wall }
 import ./rules/shapes { across, at, box, line, untangled }
 import ./rules/spots { Spot }
 import ./rules/survey { House }
@@ -33,18 +34,54 @@ test "the report has each house's figures and spill point" {
   tab.click("Save")
   tab.click("The houses' levels, as CSV")
   expect tab.downloads()[0].text().lines()[1..] == [
-    "Beach,402.0,58.0,0.48,0.48,,402.0,58.0,",
-    "Farm,502.0,146.0,0.75,1.03,A,102.0,118.0,",
+    "Beach,402.0,58.0,0.48,0.48,,402.0,58.0,,,",
+    "Farm,502.0,146.0,0.75,1.03,A,102.0,118.0,,,",
   ]
 }
 
-test "the report's last column has each warning, and is blank for a house with none" {
+test "the report has each warning, and is blank there for a house with none" {
   tab = open_with(cut())
   tab.click("Save")
   tab.click("The houses' levels, as CSV")
   rows = tab.downloads()[0].text().lines().map(row => row.split(',').list())
-  expect rows.map(row => "{row[0]}: {row[4]}, {row[8..].join(",")}")
-    == ["house: floods at, may flood at", "Beach: 0.43, ", "Yard: 3.01, 1.00"]
+  expect rows.map(row => "{row[0]}: {row[4]}, {row[8..].join(",")}") == [
+    "house: floods at, may flood at,wall,without walls",
+    "Beach: 0.43, ,,",
+    "Yard: 3.01, 1.00,,",
+  ]
+}
+
+test "the report's last two columns name each house's wall, and give its level without walls" {
+  tab = open_with(marsh([sea_wall(), ring()]))
+  tab.click("Save")
+  tab.click("The houses' levels, as CSV")
+  expect tab.downloads()[0].text().lines()[1..] == [
+    "Slip,202.0,50.0,0.21,0.21,,202.0,50.0,,,",
+    "Store,402.0,110.0,0.64,1.60,A,400.0,100.0,,Sea Wall,0.64",
+    "Quay,102.0,198.0,1.27,2.30,B,142.0,198.0,,Ring,1.27",
+  ]
+}
+
+test "walls and their figures are the same in another tab, after a reload, and from a file" {
+  tab = open_with(Survey { ..marsh([sea_wall(), ring()]), title: "Old" })
+  rows = house_rows(tab)
+  tab.type("Name of this survey", "Marsh")
+  tab.click("Save")
+  tab.click("The survey, to open later")
+  elsewhere = open_tab("/", browser: "other")
+  open_file(elsewhere, tab.downloads()[0].text())
+  expect saved_survey(elsewhere) == marsh([sea_wall(), ring()]) and house_rows(elsewhere) == rows
+  tab.reload()
+  expect house_rows(tab) == rows and house_rows(open_tab("/", browser: "tab")) == rows
+}
+
+test "a survey that the browser kept before there were walls opens with its old figures" {
+  tab = open_blank_tab()
+  old_text = json.encode(bank()).replace(`,"walls":[]`, "")
+  expect not old_text.contains("walls")
+  tab.store(:local, "survey", old_text)
+  tab.visit("/")
+  expect house_rows(tab) == ["Beach (reached) 0.48 m 0.48 m Doorstep", "Farm 0.75 m 1.14 m Gap A"]
 }
 
 // Three hollows, each inside a 2 m bank that's a cell wide. A spot on each bank, at the 2 m of the
@@ -75,11 +112,11 @@ test "the report, the table and the map agree on which gap is whose, even when t
   tab.click("Save")
   tab.click("The houses' levels, as CSV")
   expect tab.downloads()[0].text().lines() == [
-    "house,east,north,ground,floods at,gap,spill east,spill north,may flood at",
-    "East,530.0,270.0,1.75,2.00,A,558.0,278.0,",
-    "Middle,330.0,270.0,1.75,2.01,C,330.0,242.0,",
-    `"West, ""Old""",130.0,270.0,1.75,2.01,B,102.0,270.0,`,
-    "West 2,110.0,270.0,1.90,2.01,B,102.0,270.0,",
+    "house,east,north,ground,floods at,gap,spill east,spill north,may flood at,wall,without walls",
+    "East,530.0,270.0,1.75,2.00,A,558.0,278.0,,,",
+    "Middle,330.0,270.0,1.75,2.01,C,330.0,242.0,,,",
+    `"West, ""Old""",130.0,270.0,1.75,2.01,B,102.0,270.0,,,`,
+    "West 2,110.0,270.0,1.90,2.01,B,102.0,270.0,,,",
   ]
   expect tab.texts(css(".houses .gap-name")) == ["Gap A", "Gap C", "Gap B", "Gap B"]
   pins =

@@ -1,6 +1,7 @@
 // How heights and positions are written for people.
-import ./rules/outlook { Gap, Outlook }
+import ./rules/outlook { Fate, Gap, Outlook }
 import ./rules/sheet { Height }
+import ./rules/walls { Wall }
 import ./rules/zones { Border }
 
 // A height in meters, to the centimeter, as in "1.50".
@@ -36,6 +37,11 @@ pub fn gap_letter(position: Size) -> Text {
 // The letter of the gap that lets the water in to a house, if one does.
 pub fn gap_name_for(house: Size, gaps: [Gap]) -> Text? {
   gaps.find_where(gap => gap.houses.has(house)).map(gap => gap_letter(gap))
+}
+
+// The name of the wall that sets a house's level, if one does.
+pub fn wall_name_for(fate: Fate, walls: [Wall]) -> Text? {
+  walls[try fate.spill.wall].name
 }
 
 pub proof fn no_two_gaps_share_a_letter(a: Size, b: Size) {

@@ -3,6 +3,7 @@ import ../desk
 import ../entries
 import ../hand
 import ../rules/sheet { Point }
+import ../rules/sites
 import ../viewport
 import ../words
 
@@ -14,7 +15,7 @@ pub view ScaleBar() {
 
 pub view Readout() {
   point = Point.near(hand.place else return)
-  cell = desk.outlook.zones.cell_for(point)
+  cell = sites.cell_for(point, desk.outlook.zones, desk.survey.walls)
 
   <p class="readout">
     "Ground "

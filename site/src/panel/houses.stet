@@ -6,7 +6,17 @@ import ../desk
 import ../tide
 import ../words
 
-data HouseRow { position: Int, name: Text, ground: Int, level: Int, warning: Int?, way_in: Text }
+data HouseRow {
+  position: Int,
+  name: Text,
+  ground: Int,
+  level: Int,
+  without_walls: Int?,
+  warning: Int?,
+  way_in: Text,
+  wall: Text?,
+}
+
 HouseRow is fields.Fields
 
 const columns: List<data_table.Column> = [
@@ -23,8 +33,10 @@ fn row_for(house: Size) -> HouseRow {
     name: desk.survey.houses[house].name,
     ground: fate.ground,
     level: fate.level,
+    without_walls: fate.without_walls,
     warning: fate.warning,
     way_in: words.gap_name_for(house, desk.gaps).map(name => "Gap {name}") else "Doorstep",
+    wall: words.wall_name_for(fate, desk.survey.walls),
   }
 }
 
@@ -58,8 +70,12 @@ pub view HouseTable() {
       match field {
         "name" => <HouseName house={row.position} name={row.name}/>
         "ground" => "{words.meters(row.ground)}"
-        "level" => <FloodLevel level={row.level} warning={row.warning}/>
-        else => <span class.gap-name={row.way_in != "Doorstep"}>{row.way_in}</span>
+        "level" => <FloodLevel
+          level={row.level}
+          without_walls={row.without_walls}
+          warning={row.warning}
+        />
+        else => <SpillPoint way_in={row.way_in} wall={row.wall}/>
       }
     }
   </data_table.Table>
@@ -79,8 +95,11 @@ view HouseName(house: Size, name: Str) {
   if @is_wet { <span class="sr-only">" (reached)"</span> }
 }
 
-view FloodLevel(level: Int, warning: Int?) {
+view FloodLevel(level: Int, without_walls: Int?, warning: Int?) {
   <b>{words.meters(level)}</b>
+  if without_walls is some(sooner) {
+    <div class="aside">"without walls " <span>{words.meters(sooner)}</span></div>
+  }
   if warning is some(sooner) {
     <div class="may-flood">
       <span><Icon name={icons.triangle_alert}/>" may flood"</span>
@@ -88,4 +107,9 @@ view FloodLevel(level: Int, warning: Int?) {
       <span>"at {words.meters(sooner)}"</span>
     </div>
   }
+}
+
+view SpillPoint(way_in: Str, wall: Text?) {
+  <span class.gap-name={way_in != "Doorstep"}>{way_in}</span>
+  if wall is some(name) { <div class="aside wall-name">"on {name}"</div> }
 }

@@ -1,9 +1,11 @@
 import test_tabs { becomes_true, css, open_tab, wait }
 import ../reading { bank, click_at, covers, house_rows, lines_of, open_with, start_drag }
 import ../rules/cuts { cut }
-import ../rules/shapes { across, at, untangled }
+import ../rules/marshes { level_wall, marsh, ring, sea_wall }
+import ../rules/shapes { across, at, place, untangled }
 import ../rules/spots { Spot }
 import ../rules/survey { House, Survey }
+import ../rules/walls { Wall }
 
 with test_tabs
 
@@ -162,5 +164,59 @@ test "a dry house counts as one that may be reached from its warning's level, an
     expect tab.texts(css(".tally")) == [tally]
     expect tab.count(css(".house.wet")) == wet and tab.count(css(".houses .wet")) == wet
     expect covers(tab, ".water", 300.0, 150.0) == (wet == 2)
+  }
+}
+
+test "the table and the story name a house's wall, and give its level without walls" {
+  tab = open_with(marsh([sea_wall(), ring()]))
+  expect house_rows(tab) == [
+    "Slip (reached) 0.21 m 0.21 m Doorstep",
+    "Store 0.64 m 1.60 m without walls 0.64 m Gap A on Sea Wall",
+    "Quay 1.27 m 2.30 m without walls 1.27 m Gap B on Ring",
+  ]
+  expect tab.texts(css(".story p")) == [
+    "Store stands at 0.64 m, but stays dry until the sea reaches 1.60 m and spills over gap A, on Sea Wall at 400.0 m east and 100.0 m north, 10 m away. Without walls it would flood at 0.64 m.",
+  ]
+  pins = ["A", "B"].map(letter => tab.attribute(css(".gap", text: letter), "transform") else "")
+  expect pins == ["translate(400.0 300.0)", "translate(142.0 202.0)"]
+}
+
+test "a house behind a wall and a narrow cut has all three levels, which fit a phone" {
+  wall = Wall { ..level_wall(350, [(1.0, 80.0), (599.0, 80.0)]), name: "Harbormaster's Breakwater" }
+  houses = [House { name: "Quarry Yard", at: place(300.0, 100.0) }]
+  tab = open_with(Survey { ..cut(), houses, walls: [wall] })
+  expect house_rows(tab) == [
+    "Quarry Yard 3.01 m 3.50 m without walls 3.01 m may flood at 1.00 m Gap A on Harbormaster's Breakwater",
+  ]
+  expect tab.has_text(css(".story"), "too narrow for the grid. That takes no account of walls.")
+
+  tab.resize(360, 740)
+  expect not tab.overflows_horizontally(css("html"))
+  expect not tab.overflows_horizontally(css(".houses"))
+}
+
+test "beside a wall the readout is for its own side, and a house on the wall says so" {
+  houses = [
+    House { name: "Out", at: place(302.0, 100.5) },
+    House { name: "On", at: place(302.0, 101.0) },
+  ]
+  tab = open_with(Survey { ..marsh([level_wall(190, [(1.0, 101.0), (599.0, 101.0)])]), houses })
+  for (name, is_told) in [("On", true), ("Out", false)] {
+    tab.click(name)
+    expect tab.has_text(css(".story"), "No cell close by is on its side of every wall") == is_told
+    expect tab.has_text(css(".inspector"), "without meeting a wall") == is_told
+  }
+
+  tab.point_at(css("#map"), 102.0, 299.6)
+  expect tab.texts(css(".readout b")) == ["0.56 m", "0.56 m"]
+  tab.point_at(css("#map"), 102.0, 298.0)
+  expect tab.texts(css(".readout b")) == ["0.59 m", "1.90 m"]
+}
+
+test "the sea can be raised over a wall that's higher than all the ground" {
+  tab = open_with(marsh([level_wall(650, [(1.0, 100.0), (599.0, 100.0)])]))
+  for (level, count) in [(649, 1), (650, 3)] {
+    tab.type("Sea level", "{level}")
+    expect tab.texts(css(".tally strong")) == ["{count} of 3 houses"]
   }
 }

@@ -7,6 +7,7 @@ import ../entries
 import ../hand
 import ../rules/items { Item }
 import ../rules/sheet { Height, Point }
+import ../rules/sites
 import ../words
 
 pub view Inspector() {
@@ -101,7 +102,11 @@ view HouseFields(position: Size) {
     <PlaceFields item={:house(position)} at={house.at}/>
     <RemoveButton noun="house"/>
   </div>
-  <p>"Drag it on the map to try another site."</p>
+  if sites.can_reach(house.at, desk.outlook.fates[position].cell, desk.survey.walls) {
+    <p>"Drag it on the map to try another site."</p>
+  } else {
+    <p class="flagged">"It can't reach a cell without meeting a wall, so it keeps its usual one."</p>
+  }
 }
 
 view HeightField(label: Str, item: Item, height: Height) {
