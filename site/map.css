@@ -7,6 +7,7 @@
   --deep-water: #14587f;
   --flag: #cf2f2a;
   --gap: #7a35b0;
+  --wall: #343b43;
 }
 
 .sheet {
@@ -78,6 +79,12 @@
       repeating-linear-gradient(90deg, #0000 0 3px, var(--contour) 3px 4px, #0000 4px 7px) 0 4px / 100% 6px no-repeat #d5e3b8;
   }
 
+  .walled {
+    background:
+      repeating-linear-gradient(90deg, #0000 0 2px, #e8ebee 2px 5px, #0000 5px 7px) 0 50% / 100% 1.5px no-repeat,
+      linear-gradient(var(--wall) 0 0) 0 50% / 100% 5px no-repeat #d5e3b8;
+  }
+
   .pin {
     width: 16px;
     height: 16px;
@@ -133,6 +140,12 @@
     &.selected .line { stroke-width: 2.8px }
     .ticks { stroke-width: 1px }
     text { fill: currentColor; font-style: italic; font-weight: 600; text-anchor: middle }
+  }
+
+  .wall {
+    .masonry { stroke: var(--wall); stroke-width: 4.5px }
+    .joints { stroke: #e8ebee; stroke-width: 1.3px; stroke-dasharray: 3 4; stroke-linecap: butt }
+    text { fill: var(--wall); font-weight: 700; text-anchor: middle }
   }
 
   .route-edge { stroke: #fffc; stroke-width: 5px }

@@ -1,8 +1,9 @@
-// The contours and the streets.
+// The contours, the walls and the streets.
 import ../desk
 import ../rules/contours { Contour }
 import ../rules/survey { Street }
 import ../rules/vector { Vector }
+import ../rules/walls { Wall }
 import ../words
 import ./lettering
 import ./paths
@@ -33,10 +34,25 @@ view ContourLine(contour: Contour, is_hollow: Bool, is_selected: Bool) {
   </g>
 }
 
-view Labels(line: List<Vector>, text: Str) {
+pub view Walls() {
+  for position, wall in desk.survey.walls key position { <WallLine wall={wall}/> }
+}
+
+view WallLine(wall: Wall) {
+  live path = paths.line(wall.in_meters())
+
+  <g class="wall">
+    <path class="masonry" d={@path}/>
+    <path class="joints" d={@path}/>
+    <Labels line={wall.in_meters()} text="{wall.name} · {words.meters(wall.lowest_crest())}" drop={9}/>
+  </g>
+}
+
+// `drop` puts the words that far below the line.
+view Labels(line: List<Vector>, text: Str, drop: Int = 0) {
   for i, label in lettering.labels(line, @taken) key i {
     <g transform="{paths.move_to(label.at)} rotate({label.degrees().to_fixed(0)})">
-      <text class="mark">{text}</text>
+      <text class="mark" y={drop}>{text}</text>
     </g>
   }
 }

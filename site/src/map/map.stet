@@ -48,6 +48,7 @@ pub view SurveyMap() {
       <water.Water/>
       if viewport.shows_grid { <terrain.GridLines/> }
       <lines.ContourLines/>
+      <lines.Walls/>
       <ways.Route/>
       <handles.Leaders/>
       <marks.Houses/>

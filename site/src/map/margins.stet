@@ -31,6 +31,7 @@ pub view Key() {
     <li><span class="swatch flooded"></span>"Flooded"</li>
     <li><span class="swatch hatched"></span>"Below the sea, but cut off"</li>
     <li><span class="swatch ticked"></span>"Rim of a hollow"</li>
+    <li><span class="swatch walled"></span>"Wall, with its lowest crest"</li>
     <li><span class="swatch dotted"></span>"Way in"</li>
     <li><span class="swatch pin">"A"</span>"Gap that lets water in"</li>
   </ul>

@@ -1,5 +1,9 @@
 // Traces smooth outlines round parts of the grid, by marching squares.
+import ../rules/barriers { Barriers }
+import ../rules/crossings
 import ../rules/grid { Cell, cell_count, cell_meters, columns, rows }
+import ../rules/segment { are_apart }
+import ../rules/sheet { Height }
 import ../rules/vector { Vector }
 
 // The grid gets a frame of cells that are outside everything, so that each outline closes.
@@ -10,8 +14,13 @@ const framed_rows = rows + 2
 data Crossing { inside: Int, outside: Int }
 
 // The rings round the cells whose value is above zero. As with the water, cells that meet only at
-// a corner aren't joined.
-pub fn around(values: [F64]) -> List<List<Vector>> {
+// a corner aren't joined. Where a ring passes between cells that a wall above the sea parts, it
+// runs along that wall.
+pub fn around(
+  values: [F64],
+  barriers: Barriers = Barriers(),
+  sea_level: Height = 0,
+) -> List<List<Vector>> {
   require values.size == cell_count
 
   var framed = List.filled(framed_columns * framed_rows, 0.0)
@@ -23,7 +32,16 @@ pub fn around(values: [F64]) -> List<List<Vector>> {
   for start in links.keys() {
     var ring = List<Vector>(), crossing = start
     while links.swap_remove(crossing) is some(next) {
-      ring.push(place_of(crossing, framed))
+      if wall_at(crossing, barriers, sea_level) is some(wall) {
+        ring.push(wall.at.in_meters())
+        if wall_at(next, barriers, sea_level) is some(after)
+            and turn_between(wall, after) is some(turn) {
+          ring.push(turn)
+        }
+      } else {
+        ring.push(place_of(crossing, framed))
+      }
+
       crossing = next
     }
 
@@ -60,4 +78,26 @@ fn place_of(crossing: Crossing, framed: [F64]) -> Vector {
 fn center_of(framed_cell: Int) -> Vector {
   corner = Vector { x: F64(framed_cell % framed_columns), y: F64(framed_cell / framed_columns) }
   (corner - 0.5) * cell_meters
+}
+
+// Of the walls that hold there, it's the nearest to the cell that's inside.
+fn wall_at(crossing: Crossing, barriers: Barriers, sea_level: Height) -> crossings.Crossing? {
+  if barriers.walls.is_empty() { return none }
+  (inside, outside) = (try unframed(crossing.inside), try unframed(crossing.outside))
+  holding = barriers.between(inside, outside).filter(it => it.height > sea_level)
+  holding.min_by(it => it.at.squared_distance_to(grid.center_of(inside)))
+}
+
+fn unframed(framed_cell: Int) -> Cell? {
+  (column, row) = (framed_cell % framed_columns - 1, framed_cell / framed_columns - 1)
+  if 0 <= column < columns { Cell.of(row * columns + column) } else { none }
+}
+
+// Where the walls at two crossings meet, if that's close by. A straight line would cut that corner.
+fn turn_between(first: crossings.Crossing, second: crossings.Crossing) -> Vector? {
+  (a, b) = (first.piece.segment(), second.piece.segment())
+  (before, after) = (b.side_of(a.from), b.side_of(a.to))
+  if before == after or are_apart(a, b) { return none }
+  turn = a.from.in_meters().toward(a.to.in_meters(), F64(before) / F64(before - after))
+  if turn.distance_to(first.at.in_meters()) < 3.0 * cell_meters { turn } else { none }
 }

@@ -22,6 +22,10 @@ fn cut_off_depths(flood: Flood, level: Height) -> List<F64> {
   })
 }
 
+fn path_around(values: [F64], flood: Flood, level: Height) -> Text {
+  paths.lines(outline.around(values, flood.barriers, level))
+}
+
 pub view Water() {
   live depths = depths_of(desk.outlook.flood, tide.water)
   live cut_off = cut_off_depths(desk.outlook.flood, tide.level)
@@ -37,9 +41,12 @@ pub view Water() {
       <path d="M2 0V4"/>
     </pattern>
   </defs>
-  <path class="cut-off" d={paths.lines(outline.around(@cut_off))}/>
-  <path class="water" d={paths.lines(outline.around(@depths))}/>
+  <path class="cut-off" d={path_around(@cut_off, desk.outlook.flood, tide.level)}/>
+  <path class="water" d={path_around(@depths, desk.outlook.flood, tide.level)}/>
   for i, least in deeper_layers key i {
-    <path class="deeper" d={paths.lines(outline.around(@depths.map(depth => depth - least)))}/>
+    <path
+      class="deeper"
+      d={path_around(@depths.map(depth => depth - least), desk.outlook.flood, tide.level)}
+    />
   }
 }

@@ -3,19 +3,32 @@ import ../desk
 import ../rules/grid { Cell }
 import ../rules/polyline
 import ../rules/route
+import ../rules/segment { Segment }
+import ../rules/sheet { Point }
+import ../rules/vector { Vector }
+import ../rules/walls { Wall }
 import ../tide
 import ../words
 import ./paths
 
-// The water steps from cell to cell, and this takes out the stairs.
-fn smooth_path(way: [Cell]) -> Text {
+// The water steps from cell to cell, and this takes out the stairs. A stretch that would then meet
+// a wall is done in halves, so that the path crosses one only where the water does.
+fn smoothed(way: [Cell], walls: [Wall]) -> List<Vector> {
   corners = polyline.simplified(way.map(cell => grid.center_of(cell).in_meters()), grid.cell_meters)
-  paths.line(polyline.rounded(polyline.subdivided(corners, 16.0), 2))
+  line = polyline.rounded(polyline.subdivided(corners, 16.0), 2)
+  is_clear = every i in 1..line.size {
+    step = Segment { from: Point.near(line[i - 1]), to: Point.near(line[i]) }
+    walls.all(wall => wall.is_clear_of(step))
+  }
+
+  if is_clear or way.size <= 2 { return line }
+  smoothed(way[..way.size / 2 + 1], walls) + smoothed(way[way.size / 2..], walls)[1..]
 }
 
 pub view Route() {
   house = desk.watched else return
-  path = smooth_path(route.to(desk.outlook.fates[house].cell, desk.outlook.flood))
+  way = route.to(desk.outlook.fates[house].cell, desk.outlook.flood)
+  path = paths.line(smoothed(way, desk.survey.walls))
 
   <path class="route-edge" d={path}/>
   <path class="route" d={path}/>

@@ -3,6 +3,7 @@ import json { Json }
 import ./segment { Segment, are_apart }
 import ./sheet { Height }
 import ./spots { Place }
+import ./vector { Vector }
 
 // The height is the crest's, which runs evenly from each corner to the next.
 pub data Corner { at: Place, height: Height }
@@ -37,4 +38,13 @@ pub fn Wall.segment(self, index: Size) -> Segment {
 // Whether a straight walk neither crosses nor touches the wall.
 pub fn Wall.is_clear_of(self, walk: Segment) -> Bool {
   every i in 0..@corners.size - 1 { are_apart(walk, @segment(i)) }
+}
+
+pub fn Wall.in_meters(self) -> List<Vector> { @corners.map(corner => corner.at.in_meters()) }
+
+pub fn Wall.lowest_crest(self) -> Height {
+  claim every corner in @corners { result <= corner.height }
+  claim any corner in @corners { result == corner.height }
+
+  @corners.map(corner => corner.height).min() else panic("a wall has corners")
 }
