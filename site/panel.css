@@ -76,6 +76,7 @@
   text { fill: var(--gap); font-size: 11px; font-weight: 700 }
   .sea { fill: #74bce2 }
   .land { fill: #e3d3a2; stroke: var(--contour); stroke-width: 1.3; stroke-linejoin: round }
+  .rampart { stroke: var(--wall); stroke-width: 4 }
   .threshold { stroke: var(--gap); stroke-dasharray: 3 3 }
   .home { fill: #dd8a4e; stroke: var(--ink); stroke-linejoin: round }
   .home.wet { fill: var(--deep-water) }

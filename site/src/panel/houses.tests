@@ -220,3 +220,37 @@ test "the sea can be raised over a wall that's higher than all the ground" {
     expect tab.texts(css(".tally strong")) == ["{count} of 3 houses"]
   }
 }
+
+// The section's scale runs from the house's 2.30 m at y = 26 to the sea bed's −1.35 m at y = 104.
+test "the section draws each wall that the water crosses, and the sea stops at one that holds" {
+  aside = level_wall(300, [(500.0, 300.0), (550.0, 300.0)])
+  tab = open_with(marsh([aside, sea_wall(), ring()]))
+  tab.click("Quay")
+  expect tab.count(css(".rampart")) == 2
+  outer = lines_of(tab, ".rampart[data-tip='Sea Wall, 1.60 m']")[0][0]
+  inner = lines_of(tab, ".rampart[data-tip='Ring, 2.30 m']")[0][0]
+  expect outer.x < inner.x and inner.y == 26.0 and outer.y == 41.0
+  expect tab.attribute(css(".saddle"), "transform") == "translate({inner.x.to_fixed(1)} 26.0)"
+
+  tab.set_frame_rate(5)
+  for (level, holding) in [(159, outer), (229, inner)] {
+    tab.type("Sea level", "{level}")
+    wait(5s)
+    expect covers(tab, ".section .sea", holding.x - 0.2, holding.y + 1.0)
+    expect not covers(tab, ".section .sea", holding.x + 0.2, holding.y + 1.0)
+  }
+
+  tab.click("Slip")
+  expect tab.count(css(".rampart")) == 0
+}
+
+test "the section reaches out to a wall that's under the sea" {
+  survey = Survey {
+    ..marsh([level_wall(-20, [(1.0, 12.0), (599.0, 12.0)])]),
+    contours: untangled([across(0, 300), across(200, 100)]),
+  }
+
+  tab = open_with(survey)
+  tab.click("Quay")
+  expect tab.attribute(css(".rampart"), "data-tip") == "Level, −0.20 m"
+}

@@ -1,8 +1,9 @@
-// A section through the ground along the water's way to a house.
+// A section through the ground and the walls along the water's way to a house.
 import ../desk
 import ../map/paths
+import ../rules/grid { Cell }
 import ../rules/outlook { Fate }
-import ../rules/route
+import ../rules/route { Hurdle }
 import ../rules/vector { Vector }
 import ../tide
 import ../words
@@ -17,16 +18,16 @@ const plot_bottom = 104.0
 // The scales of a section: how many cells it spans, and its lowest and highest heights.
 data Frame { steps: Int, low: F64, high: F64 }
 
-fn Frame.place(self, step: Int, level: F64) -> Vector {
+fn Frame.place(self, step: F64, level: F64) -> Vector {
   Vector {
-    x: F64(step) * plot_width / F64(max(@steps - 1, 1)),
+    x: step * plot_width / F64(max(@steps - 1, 1)),
     y: plot_bottom + (plot_top - plot_bottom) * (level - @low) / (@high - @low),
   }
 }
 
 // The outline of all that's below these levels, one for each step.
 fn Frame.area_under(self, levels: [F64]) -> Text {
-  surface = List.filled_by(levels.size, step => @place(step, levels[step]))
+  surface = List.filled_by(levels.size, step => @place(F64(step), levels[step]))
   beyond = [
     Vector { x: width + 2.0, y: surface[surface.size - 1].y },
     Vector { x: width + 2.0, y: height + 2.0 },
@@ -36,17 +37,34 @@ fn Frame.area_under(self, levels: [F64]) -> Text {
   paths.line(surface + beyond)
 }
 
+// The sea ends sheer at a wall that holds it back, if it has got that far.
+fn Frame.sea_outline(self, sea: [F64], land: [F64], holding: Hurdle?) -> Text {
+  wall = holding else return @area_under(sea)
+  last = max(wall.step.ceil().to_int_clamped(0, sea.size) - 1, 0)
+  if sea[last] <= land[last] { return @area_under(sea) }
+  surface = List.filled_by(last + 1, step => @place(F64(step), sea[step]))
+  top = @place(wall.step, sea[last])
+  paths.line(surface + [top, Vector { ..top, y: height + 2.0 }, Vector { x: -2.0, y: height + 2.0 }, surface[0]])
+}
+
+// How far along the way a house's spill point is.
+fn spill_step(fate: Fate, way: [Cell], hurdles: [Hurdle]) -> F64 {
+  entered = F64(way.find(desk.outlook.flood.arrivals[fate.cell].spill) else 0)
+  hurdles.last_where(it => fate.spill.wall == it.wall and it.height == fate.level)?.step else entered
+}
+
 pub view Section(fate: Fate, gap: Text?) {
   live way = route.to(fate.cell, desk.outlook.flood)
   live land = @way.map(cell => F64(desk.outlook.flood.ground[cell]))
+  live hurdles = route.hurdles_on(@way, desk.outlook.flood.barriers)
   live frame = Frame {
     steps: @way.size,
-    low: min(@land.min() else 0.0, 0.0),
+    low: min((@land + @hurdles.map(it => F64(it.height))).min() else 0.0, 0.0),
     high: F64(max(fate.level, 50)),
   }
 
-  live door = @frame.place(@way.size - 1, F64(fate.ground))
-  live spill = @frame.place(@way.find(desk.outlook.flood.arrivals[fate.cell].spill) else 0, F64(fate.level))
+  live door = @frame.place(F64(@way.size - 1), F64(fate.ground))
+  live spill = @frame.place(spill_step(fate, @way, @hurdles), F64(fate.level))
 
   // Where the depth is negative, the land hides the sea.
   live sea = List.filled_by(
@@ -60,8 +78,16 @@ pub view Section(fate: Fate, gap: Text?) {
     role="img"
     aria-label="The ground along the water's way"
   >
-    <path class="sea" d={@frame.area_under(@sea)}/>
+    <path class="sea" d={@frame.sea_outline(@sea, @land, @hurdles.first_where(it => it.height > tide.level))}/>
     <path class="land" d={@frame.area_under(@land)}/>
+    for i, hurdle in @hurdles key i {
+      crest = @frame.place(hurdle.step, F64(hurdle.height))
+      <path
+        class="rampart"
+        d={paths.line([crest, Vector { ..crest, y: height }])}
+        data-tip="{desk.survey.walls[hurdle.wall].name}, {words.meters(hurdle.height)}"
+      />
+    }
     <path class="threshold" d="M0 {@spill.y}H{width}"/>
     <text x="4" y={@spill.y - 5.0}>{words.meters(fate.level)}</text>
     <path
