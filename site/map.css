@@ -143,10 +143,13 @@
   }
 
   .wall {
+    .glow { stroke: #ff9d1f; stroke-width: 11px; opacity: 0.55 }
     .masonry { stroke: var(--wall); stroke-width: 4.5px }
     .joints { stroke: #e8ebee; stroke-width: 1.3px; stroke-dasharray: 3 4; stroke-linecap: butt }
     text { fill: var(--wall); font-weight: 700; text-anchor: middle }
   }
+
+  .post { fill: #fff; stroke: var(--wall); stroke-width: 2px }
 
   .route-edge { stroke: #fffc; stroke-width: 5px }
   .route { stroke: var(--gap); stroke-width: 2.5px; stroke-dasharray: 1 6 }

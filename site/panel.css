@@ -38,7 +38,7 @@
 
     label { flex: 2; min-width: 0; gap: 2px; font-size: 12.5px }
     .main { flex: 3.4 }
-    input { width: 100%; min-width: 0 }
+    :is(input, select) { width: 100%; min-width: 0 }
   }
 }
 

@@ -26,6 +26,7 @@ pub live can_undo = @history.can_undo()
 pub live can_redo = @history.can_redo()
 
 pub var selected: Item? = none
+pub live selected_wall = @selected?.wall_position()
 
 // The house whose way in is shown. It stays so while other things are selected, so that one can
 // watch it while dragging a line.
@@ -113,6 +114,7 @@ fn settle(next: Survey) {
   @revision += 1
 }
 
-fn counts_of(survey: Survey) -> (Size, Size, Size) {
-  (survey.contours.lines.size, survey.spots.size, survey.houses.size)
+fn counts_of(survey: Survey) -> (Size, Size, Size, List<Int>) {
+  corners = survey.walls.map(wall => wall.corners.size)
+  (survey.contours.lines.size, survey.spots.size, survey.houses.size, corners)
 }

@@ -10,6 +10,7 @@ import ./rules/sketch
 import ./rules/spots { Spot }
 import ./rules/survey { House, Survey }
 import ./rules/vector { Vector }
+import ./rules/walls { Flaw }
 
 // A new spot starts at the ground's height, until the measured one is typed.
 pub fn add_spot(point: Point) {
@@ -56,7 +57,7 @@ pub fn set_height(item: Item, typed: Str) {
 pub fn set_place(item: Item, east: Str, north: Str) {
   point =
     entries.read_place(east, north) else return toasts.show(entries.place_advice, kind: :warning)
-  desk.commit(editing.with_place(desk.survey, item, point))
+  desk.commit(editing.with_place(desk.survey, item, point) catch flaw { return refuse(flaw) })
 }
 
 // A blank name is turned down.
@@ -67,10 +68,29 @@ pub fn rename_house(house: Size, name: Str) {
   desk.commit(changed)
 }
 
+pub fn rename_wall(wall: Size, name: Str) {
+  if name.is_blank() { return }
+  var changed = copy desk.survey
+  changed.walls[wall].name = name.trim()
+  desk.commit(changed)
+}
+
+// The new corner comes after this one, or before it if it's the last.
+pub fn insert_corner(wall: Size, corner: Size) {
+  var changed = copy desk.survey
+  position = min(corner + 1, changed.walls[wall].corners.size - 1)
+  changed.walls[wall] = changed.walls[wall].split_before(position) catch flaw { return refuse(flaw) }
+  if desk.commit(changed) { begin_editing(:corner(wall, position)) }
+}
+
+pub fn refuse(flaw: Flaw) { toasts.show(flaw.advice, kind: :warning) }
+
 pub fn retitle(title: Str) {
   if not title.is_blank() { desk.commit(Survey { ..desk.survey, title: title.trim() }) }
 }
 
 pub fn remove_selected() {
-  if desk.selected is some(item) { desk.commit(editing.without(desk.survey, item)) }
+  item = desk.selected else return
+  desk.commit(editing.without(desk.survey, item) catch flaw { return refuse(flaw) })
+  if item is :corner(wall, corner) { desk.select(:corner(wall, max(corner - 1, 0))) }
 }

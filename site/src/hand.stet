@@ -59,7 +59,13 @@ pub live can_grab = @target is some(hit) and can_be_moved(hit.item)
 pub live is_free = @pressed is none or @drag?.work is some(:nothing)
 
 // A measurement shouldn't be moved by a slip, while reaching for the line beside it.
-fn can_be_moved(item: Item) -> Bool { item is not :spot(_) or @tool == :spot }
+fn can_be_moved(item: Item) -> Bool {
+  match item {
+    :line(_) | :house(_) => true
+    :spot(_) => @tool == :spot
+    :wall(_) | :corner(_, _) => false
+  }
+}
 
 pub fn take_up(tool: Tool) {
   @tool = tool
@@ -85,8 +91,8 @@ fn hit_by(press: Press) -> Hit? {
   within_reach = match @tool {
     :drag => desk.survey
     :contour => return none
-    :spot => Survey { title: "", contours: Contours(), spots: desk.survey.spots }
-    :house => Survey { title: "", contours: Contours(), houses: desk.survey.houses }
+    :spot => Survey { title: "", contours: Contours(), spots: desk.survey.spots, walls: [] }
+    :house => Survey { title: "", contours: Contours(), houses: desk.survey.houses, walls: [] }
   }
 
   items.item_near(within_reach, press.at, press.radius)
@@ -143,7 +149,7 @@ fn follow(work: Work, from: Vector, to: Vector) {
       @target = Hit { ..hit, at: hit.at + pulled.offset }
     }
     :carrying(hit) =>
-      desk.preview(editing.with_place(desk.survey, hit.item, Point.near(hit.at + offset)))
+      desk.preview(editing.with_place(desk.survey, hit.item, Point.near(hit.at + offset)) catch _ { return })
     :sketching => @stroke = if @stroke.is_empty() { [from, to] } else { @stroke + [to] }
     :nothing => {}
   }

@@ -18,10 +18,10 @@ const points_per_slide = 6
 pub type Nudge = next(Int) | slide(Int) | push(Vector) | add
 
 pub const all: List<Command<Nudge>> = [
-  Command { id: :next(1), label: "Select the next line, spot or house", keys: "n" },
+  Command { id: :next(1), label: "Select the next line, spot, house or wall", keys: "n" },
   Command { id: :next(-1), label: "Select the previous one", keys: "shift+n" },
-  Command { id: :slide(1), label: "Slide the grip along a line", keys: "]" },
-  Command { id: :slide(-1), label: "Slide it back", keys: "[" },
+  Command { id: :slide(1), label: "Slide the grip along a line, or select a wall's next corner", keys: "]" },
+  Command { id: :slide(-1), label: "Go back along it", keys: "[" },
   Command {
     id: :push(Vector { x: -1.0 }),
     label: "Move a selected line or house left, or else the cursor",
@@ -48,7 +48,7 @@ pub live cursor = if @last_cursor is some(place) and viewport.shows(place) {
 }
 
 // The arrows move a line or a house that's selected, and otherwise the cursor.
-pub live has_cursor = desk.selected is none or desk.selected is some(:spot(_))
+pub live has_cursor = desk.selected is not some(:line(_) | :house(_))
 
 pub fn hear(event: KeyEvent) {
   if hand.is_dragging { return }
@@ -85,6 +85,8 @@ fn go_to_selection() {
     some(:line(_)) => if grip() is some(hit) { go_to(hit.at) }
     some(:spot(spot)) => go_to(desk.survey.spots[spot].at.in_meters())
     some(:house(house)) => go_to(desk.survey.houses[house].at.in_meters())
+    some(:wall(wall)) => go_to(desk.survey.walls[wall].corners[0].at.in_meters())
+    some(:corner(wall, corner)) => go_to(desk.survey.walls[wall].corners[corner].at.in_meters())
     none => {}
   }
 }
@@ -92,7 +94,10 @@ fn go_to_selection() {
 fn select_next(step: Int) {
   every_item = items.all_in(desk.survey)
   if every_item.is_empty() { return }
-  current = every_item.find_where(item => desk.selected == item)
+  current = every_item.find_where(item => {
+    desk.selected == item or (item is :wall(wall) and desk.selected_wall == wall)
+  })
+
   next = current.map(position => position + step) else min(step, 0)
   desk.select(every_item[next.floor_mod(every_item.size)])
   hand.aim_at(grip())
@@ -108,10 +113,17 @@ fn grip() -> Hit? {
 }
 
 fn slide(step: Int) {
+  if desk.selected_wall is some(wall) { return select_next_corner(wall, step) }
   some(Hit { item: :line(line), at }) = grip() else return
   strand = Strand.of(desk.survey.contours.lines[line])
   position = (strand.nearest_to(at) + step * points_per_slide).floor_mod(strand.points.size)
   hand.aim_at(Hit { item: :line(line), at: strand.points[position] })
+  go_to_selection()
+}
+
+fn select_next_corner(wall: Size, step: Int) {
+  next = if desk.selected is some(:corner(_, corner)) { corner + step } else { min(step, 0) }
+  desk.select(:corner(wall, next.floor_mod(desk.survey.walls[wall].corners.size)))
   go_to_selection()
 }
 
@@ -123,7 +135,7 @@ fn push(offset: Vector) {
     hand.aim_at(Hit { item: :line(line), at: at + pulled.offset })
   } else if desk.selected is some(:house(house)) {
     place = desk.survey.houses[house].at.in_meters() + offset
-    desk.commit(editing.with_place(desk.survey, :house(house), Point.near(place)))
+    desk.commit(editing.with_place(desk.survey, :house(house), Point.near(place)) catch _ { panic("only a wall has flaws") })
   }
 
   go_to_selection()

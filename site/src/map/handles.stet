@@ -24,6 +24,17 @@ fn nearest_conflict(spot: Spot, conflicts: [Border]) -> Vector? {
   Finder(lines).nearest_to(spot.at.in_meters())
 }
 
+pub view Corners() {
+  for i, wall in desk.survey.walls key i {
+    if desk.selected_wall != i { continue }
+    for j, at in wall.in_meters() key j {
+      <g class="corner" class.selected={desk.selected == :corner(i, j)} transform={paths.move_to(at)}>
+        <g class="mark"><circle class="halo" r="7"/><circle class="post" r="2.6"/></g>
+      </g>
+    }
+  }
+}
+
 pub view Stroke() {
   if hand.stroke.is_empty() { return }
 

@@ -35,13 +35,14 @@ view ContourLine(contour: Contour, is_hollow: Bool, is_selected: Bool) {
 }
 
 pub view Walls() {
-  for position, wall in desk.survey.walls key position { <WallLine wall={wall}/> }
+  for position, wall in desk.survey.walls key position { <WallLine wall={wall} is_selected={desk.selected_wall == position}/> }
 }
 
-view WallLine(wall: Wall) {
+view WallLine(wall: Wall, is_selected: Bool) {
   live path = paths.line(wall.in_meters())
 
   <g class="wall">
+    if is_selected { <path class="glow" d={@path}/> }
     <path class="masonry" d={@path}/>
     <path class="joints" d={@path}/>
     <Labels line={wall.in_meters()} text="{wall.name} · {words.meters(wall.lowest_crest())}" drop={9}/>

@@ -54,6 +54,7 @@ pub view SurveyMap() {
       <marks.Houses/>
       <marks.Spots/>
       <ways.Gaps/>
+      <handles.Corners/>
       <handles.Grip/>
       <handles.Stroke/>
       <handles.Cursor/>

@@ -16,6 +16,8 @@ pub view Inspector() {
       some(:line(line)) => <LineFields key={line} line={line}/>
       some(:spot(spot)) => <SpotFields key={spot} position={spot}/>
       some(:house(house)) => <HouseFields key={house} position={house}/>
+      some(:wall(wall)) => <WallFields key={wall} position={wall} corner={none}/>
+      some(:corner(wall, corner)) => <WallFields key={wall} position={wall} corner={corner}/>
       none => <Advice/>
     }
   </section>
@@ -50,7 +52,7 @@ view LineFields(line: Size) {
 
   <div class="fields">
     <HeightField label="Contour height (m)" item={:line(line)} height={contour.height}/>
-    <RemoveButton noun="contour"/>
+    <RemoveButton noun="contour" item={:line(line)}/>
   </div>
   <p>
     if desk.outlook.zones.falls_beyond(line) {
@@ -69,7 +71,7 @@ view SpotFields(position: Size) {
   <div class="fields">
     <HeightField label="Spot height (m)" item={:spot(position)} height={spot.height}/>
     <PlaceFields item={:spot(position)} at={spot.at}/>
-    <RemoveButton noun="spot"/>
+    <RemoveButton noun="spot" item={:spot(position)}/>
   </div>
   if desk.outlook.conflicts[position].first() is some(border) {
     <p class="flagged">"It's {words.conflict(border)}, so the ground leaves it out."</p>
@@ -100,13 +102,77 @@ view HouseFields(position: Size) {
       />
     </label>
     <PlaceFields item={:house(position)} at={house.at}/>
-    <RemoveButton noun="house"/>
+    <RemoveButton noun="house" item={:house(position)}/>
   </div>
   if sites.can_reach(house.at, desk.outlook.fates[position].cell, desk.survey.walls) {
     <p>"Drag it on the map to try another site."</p>
   } else {
-    <p class="flagged">"It can't reach a cell without meeting a wall, so it keeps its usual one."</p>
+    <p class="flagged">
+      "It can't reach a cell without meeting a wall, so it keeps its usual one."
+    </p>
   }
+}
+
+// It has the fields of a corner too, if one is selected.
+view WallFields(position: Size, corner: Size?) {
+  wall = desk.survey.walls.get(position) else return
+  is_level = wall.corners.all(it => it.height == wall.corners[0].height)
+
+  <div class="fields">
+    <label class="main">
+      "Wall name"
+      <input
+        id={if corner is none { "main-field" } else { "wall-name" }}
+        maxlength="40"
+        value={wall.name}
+        on.change={edits.rename_wall(position, value)}
+      />
+    </label>
+    <label class="main">
+      "All corners (m)"
+      <input
+        placeholder="Varies"
+        value={if is_level { entries.height(wall.corners[0].height) } else { "" }}
+        on.change={edits.set_height(:wall(position), value)}
+      />
+    </label>
+    <label>
+      "Corner"
+      <select
+        value={corner.map(it => Int(it)) else -1}
+        on.change={desk.select(if value < 0 { :wall(position) } else { :corner(position, value) })}
+      >
+        <option value="-1">"None"</option>
+        for i in 0..wall.corners.size { <option value={i}>"{i + 1}"</option> }
+      </select>
+    </label>
+    <RemoveButton noun="wall" item={:wall(position)}/>
+  </div>
+  if corner is some(index) {
+    <CornerFields key={index} wall={position} position={index}/>
+  } else {
+    <p>
+      "Its lowest crest is {words.meters(wall.lowest_crest())}. Choose a corner to change just that one."
+    </p>
+  }
+}
+
+view CornerFields(wall: Size, position: Size) {
+  corner = desk.survey.walls.get(wall)?.corners.get(position) else return
+
+  <div class="fields">
+    <HeightField label="Crest (m)" item={:corner(wall, position)} height={corner.height}/>
+    <PlaceFields item={:corner(wall, position)} at={corner.at}/>
+    <button
+      class="ghost icon"
+      aria-label="Insert a corner"
+      data-tip="Insert a corner, halfway to the next"
+      on.click={edits.insert_corner(wall, position)}
+    >
+      <Icon name={icons.plus}/>
+    </button>
+    <RemoveButton noun="corner" item={:corner(wall, position)}/>
+  </div>
 }
 
 view HeightField(label: Str, item: Item, height: Height) {
@@ -134,12 +200,15 @@ view PlaceFields(item: Item, at: Point) {
   </label>
 }
 
-view RemoveButton(noun: Str) {
+view RemoveButton(noun: Str, item: Item) {
   <button
     class="ghost icon"
     aria-label="Remove this {noun}"
     data-tip="Remove this {noun}"
-    on.click={commands.run(:remove)}
+    on.click={
+      desk.select(item)
+      commands.run(:remove)
+    }
   >
     <Icon name={icons.trash_2}/>
   </button>

@@ -1,13 +1,16 @@
-// Changes to one item of a survey.
+// Changes to one item of a survey. One that would break a wall's rules fails, with its flaw.
 import ./items { Item }
 import ./sheet { Height, Point }
 import ./survey { Survey }
+import ./walls { Corner }
 
 pub fn without(survey: Survey, item: Item) -> Survey {
   var changed = survey
   match item {
     :spot(i) => changed.spots.remove(i)
     :house(i) => changed.houses.remove(i)
+    :wall(i) => changed.walls.remove(i)
+    :corner(i, j) => changed.walls[i] = survey.walls[i].spliced(j, j + 1, [])
     :line(i) => {
       lines = survey.contours.lines
       changed.contours = survey.contours.changed_to(lines[..i] + lines[i + 1..])
@@ -18,12 +21,14 @@ pub fn without(survey: Survey, item: Item) -> Survey {
   changed
 }
 
-// A house stands on the ground, and has no height of its own.
+// A house stands on the ground, and has no height of its own. A wall's is given to all its corners.
 pub fn with_height(survey: Survey, item: Item, height: Height) -> Survey {
   var changed = survey
   match item {
     :spot(i) => changed.spots[i].height = height
     :house(_) => {}
+    :wall(i) => changed.walls[i] = survey.walls[i].leveled(height)
+    :corner(i, j) => changed.walls[i].corners[j].height = height
     :line(i) => {
       var lines = survey.contours.lines
       lines[i].height = height
@@ -34,13 +39,17 @@ pub fn with_height(survey: Survey, item: Item, height: Height) -> Survey {
   changed
 }
 
-// A line is moved by bending it, and not here.
+// A line is moved by bending it, and a wall by its corners.
 pub fn with_place(survey: Survey, item: Item, point: Point) -> Survey {
   var changed = survey
   match item {
     :spot(i) => changed.spots[i].at = point.moved_inside()
     :house(i) => changed.houses[i].at = point.moved_inside()
-    :line(_) => {}
+    :corner(i, j) => {
+      moved = Corner { ..survey.walls[i].corners[j], at: point.moved_inside() }
+      changed.walls[i] = survey.walls[i].spliced(j, j + 1, [moved])
+    }
+    :line(_) | :wall(_) => {}
   }
 
   changed

@@ -1,7 +1,7 @@
 // Sea walls. A wall has no thickness and leaves the ground as it is, but it holds the water back.
 import json { Json }
 import ./segment { Segment, are_apart }
-import ./sheet { Height }
+import ./sheet { Height, Point }
 import ./spots { Place }
 import ./vector { Vector }
 
@@ -47,4 +47,20 @@ pub fn Wall.lowest_crest(self) -> Height {
   claim any corner in @corners { result == corner.height }
 
   @corners.map(corner => corner.height).min() else panic("a wall has corners")
+}
+
+// The wall with other corners in place of those from `start` up to `end`.
+pub fn Wall.spliced(self, start: Size, end: Size, others: [Corner]) -> Wall fails Flaw {
+  Wall.through(@corners[..start] + others + @corners[end..], @name)
+}
+
+pub fn Wall.leveled(self, height: Height) -> Wall {
+  Wall { name: @name, corners: @corners.map(corner => Corner { ..corner, height }) }
+}
+
+// The wall with a new corner before this one, on its crest and halfway from the one before that.
+pub fn Wall.split_before(self, index: Size) -> Wall fails Flaw {
+  (a, b) = (@corners[index - 1], @corners[index])
+  at = Point { x: (a.at.x + b.at.x) / 2, y: (a.at.y + b.at.y) / 2 }
+  @spliced(index, index, [Corner { at, height: (a.height + b.height).floor_div(2) }])
 }
