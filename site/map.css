@@ -149,6 +149,7 @@
     text { fill: var(--wall); font-weight: 700; text-anchor: middle }
   }
 
+  .next-piece { stroke: var(--wall); stroke-width: 2.5px; stroke-dasharray: 2 5 }
   .post { fill: #fff; stroke: var(--wall); stroke-width: 2px }
 
   .route-edge { stroke: #fffc; stroke-width: 5px }

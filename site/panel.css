@@ -30,6 +30,8 @@
   h2 { display: flex; align-items: center; gap: 6px; margin: 0; font: 700 15px/1.3 var(--font-sans) }
   p:not(.flagged) { color: var(--muted-foreground) }
   .fields + p { font-size: 12.5px }
+  .unfinished { display: flex; align-items: center; justify-content: space-between; gap: 8px; font-size: 12.5px }
+  .unfinished button { flex: none }
 
   .fields {
     display: flex;

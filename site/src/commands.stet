@@ -4,17 +4,19 @@ import ./desk
 import ./edits
 import ./hand
 import ./tide
+import ./walling
 
 pub type Action = use(hand.Tool) | remove | undo | redo | let_go | play | help
 
 pub const all: List<Command<Action>> = [
   Command { id: :use(:drag), label: "Drag", keys: "d" },
   Command { id: :use(:contour), label: "Draw contours", keys: "c" },
+  Command { id: :use(:wall), label: "Draw walls", keys: "w" },
   Command { id: :use(:spot), label: "Add spots", keys: "s" },
   Command { id: :use(:house), label: "Add houses", keys: "h" },
   Command { id: :remove, label: "Remove what's selected", keys: "delete" },
   Command { id: :play, label: "Raise or hold the sea", keys: "p" },
-  Command { id: :let_go, label: "Call off a drag, or deselect", keys: "escape" },
+  Command { id: :let_go, label: "Call off a drag, end a wall, or deselect", keys: "escape" },
   Command { id: :undo, label: "Undo", keys: "mod+z" },
   Command { id: :redo, label: "Redo", keys: "mod+shift+z" },
   Command { id: :help, label: "Show this help", keys: "?" },
@@ -35,12 +37,18 @@ pub fn hear(event: KeyEvent) {
 pub fn run(action: Action) {
   was_dragging = hand.is_dragging or not hand.stroke.is_empty()
   if action != :play { hand.cancel() }
+
+  // A wall's first corner isn't in the survey yet, so it's all that these take back.
+  takes_back = action == :undo or (action == :remove and desk.selected is none)
+  if walling.first is not none and takes_back { return walling.stop() }
   match action {
     :use(tool) => hand.take_up(tool)
     :remove => if not was_dragging { edits.remove_selected() }
     :undo => if not was_dragging { desk.undo() }
     :redo => if not was_dragging { desk.redo() }
-    :let_go => if not was_dragging { hand.take_up(:drag) }
+    :let_go => if not was_dragging {
+      if walling.is_drawing { walling.stop() } else { hand.take_up(:drag) }
+    }
     :play => tide.start_or_stop()
     :help => @shows_help = true
   }

@@ -28,6 +28,9 @@ pub live can_redo = @history.can_redo()
 pub var selected: Item? = none
 pub live selected_wall = @selected?.wall_position()
 
+// The wall that's being drawn, if it has got as far as a second corner.
+pub var unfinished_wall: Size? = none
+
 // The house whose way in is shown. It stays so while other things are selected, so that one can
 // watch it while dragging a line.
 var watched_house: Size? = none
@@ -54,6 +57,8 @@ pub fn select(item: Item?) {
   @selected = item
   if item is some(:house(house)) { @watched_house = house }
 }
+
+pub fn leave_unfinished(wall: Size?) { @unfinished_wall = wall }
 
 pub fn preview(next: Survey) { @draft = next }
 pub fn drop_preview() { @draft = none }
@@ -102,12 +107,14 @@ fn go_to(version: Survey) {
 // Undo would erase another tab's work, so the history goes.
 fn take_outside_change() {
   @history.clear()
+  @unfinished_wall = none
   settle(@saved.value)
 }
 
 // Items are known by their positions, which may all have changed if a list's size has.
 fn settle(next: Survey) {
   if next.houses.size != @settled.houses.size { @watched_house = none }
+  if next.walls.size != @settled.walls.size { @unfinished_wall = none }
   if counts_of(next) != counts_of(@settled) { @selected = none }
   @settled = next
   @draft = none

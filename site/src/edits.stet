@@ -5,9 +5,9 @@ import ./desk
 import ./entries
 import ./rules/editing
 import ./rules/items { Item }
-import ./rules/sheet { Point }
+import ./rules/sheet { Height, Point }
 import ./rules/sketch
-import ./rules/spots { Spot }
+import ./rules/spots { Place, Spot }
 import ./rules/survey { House, Survey }
 import ./rules/vector { Vector }
 import ./rules/walls { Flaw }
@@ -39,7 +39,7 @@ pub fn add_contour(stroke: [Vector]) {
 }
 
 // Selects an item, and readies its main field to be typed over.
-action begin_editing(item: Item) {
+pub action begin_editing(item: Item) {
   restart if running
 
   desk.select(item)
@@ -49,14 +49,26 @@ action begin_editing(item: Item) {
   field.select()
 }
 
+// These two say what's wrong with an entry that they can't read.
+pub fn height_from(typed: Str) -> Height? {
+  height = entries.read_height(typed)
+  if height is none { toasts.show(entries.height_advice, kind: :warning) }
+  height
+}
+
+pub fn place_from(east: Str, north: Str) -> Place? {
+  place = entries.read_place(east, north)
+  if place is none { toasts.show(entries.place_advice, kind: :warning) }
+  place
+}
+
 pub fn set_height(item: Item, typed: Str) {
-  height = entries.read_height(typed) else return toasts.show(entries.height_advice, kind: :warning)
+  height = height_from(typed) else return
   desk.commit(editing.with_height(desk.survey, item, height))
 }
 
 pub fn set_place(item: Item, east: Str, north: Str) {
-  point =
-    entries.read_place(east, north) else return toasts.show(entries.place_advice, kind: :warning)
+  point = place_from(east, north) else return
   desk.commit(editing.with_place(desk.survey, item, point) catch flaw { return refuse(flaw) })
 }
 
@@ -79,7 +91,10 @@ pub fn rename_wall(wall: Size, name: Str) {
 pub fn insert_corner(wall: Size, corner: Size) {
   var changed = copy desk.survey
   position = min(corner + 1, changed.walls[wall].corners.size - 1)
-  changed.walls[wall] = changed.walls[wall].split_before(position) catch flaw { return refuse(flaw) }
+  changed.walls[wall] = changed.walls[wall].split_before(position) catch flaw {
+    return refuse(flaw)
+  }
+
   if desk.commit(changed) { begin_editing(:corner(wall, position)) }
 }
 

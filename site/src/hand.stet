@@ -10,6 +10,7 @@ import ./rules/sheet { Point }
 import ./rules/survey { Survey }
 import ./rules/vector { Vector }
 import ./viewport
+import ./walling
 
 // How near a thing has to be to count as pressed, in pixels.
 const mouse_radius = 9.0
@@ -21,6 +22,7 @@ const slop = 0.3
 pub table Tool | label: Str     | advice: Str {
   drag         | "Drag"         | ""
   contour      | "Draw contour" | "Draw a loop, or a line from edge to edge, and type its height. A loop that's no higher than the line around it makes a hollow."
+  wall | "Draw wall" | "Click each corner in turn, and the last one again to finish. A corner on a spot takes its height. With this tool, corners can be dragged too."
   spot         | "Add spot"     | "Click where you measured, and type the height. With this tool, spots can be dragged too."
   house        | "Add house"    | "Click to put a house on the map, and type its name."
 }
@@ -70,6 +72,7 @@ fn can_be_moved(item: Item) -> Bool {
 pub fn take_up(tool: Tool) {
   @tool = tool
   @stroke.clear()
+  walling.stop()
   desk.select(none)
 }
 
@@ -91,6 +94,7 @@ fn hit_by(press: Press) -> Hit? {
   within_reach = match @tool {
     :drag => desk.survey
     :contour => return none
+    :wall => return items.corner_near(desk.survey.walls, press.at, press.radius)
     :spot => Survey { title: "", contours: Contours(), spots: desk.survey.spots, walls: [] }
     :house => Survey { title: "", contours: Contours(), houses: desk.survey.houses, walls: [] }
   }
@@ -169,9 +173,10 @@ pub fn lift(event: PointerEvent) {
 }
 
 fn click(press: Press) {
-  if hit_by(press) is some(hit) { return desk.select(hit.item) }
+  if not walling.is_drawing and hit_by(press) is some(hit) { return desk.select(hit.item) }
   match @tool {
     :drag | :contour => desk.select(none)
+    :wall => walling.add_corner(press.at, press.radius)
     :spot => edits.add_spot(Point.near(press.at))
     :house => edits.add_house(Point.near(press.at))
   }

@@ -11,8 +11,12 @@ import ./rules/strand { Strand }
 import ./rules/survey { Survey }
 import ./rules/vector { Vector }
 import ./viewport
+import ./walling
 
 const step_meters = 4.0
+
+// Some step of the cursor comes this close to any spot, and the next step is further than this.
+const cursor_radius = 3.0
 const points_per_slide = 6
 
 pub type Nudge = next(Int) | slide(Int) | push(Vector) | add
@@ -20,7 +24,11 @@ pub type Nudge = next(Int) | slide(Int) | push(Vector) | add
 pub const all: List<Command<Nudge>> = [
   Command { id: :next(1), label: "Select the next line, spot, house or wall", keys: "n" },
   Command { id: :next(-1), label: "Select the previous one", keys: "shift+n" },
-  Command { id: :slide(1), label: "Slide the grip along a line, or select a wall's next corner", keys: "]" },
+  Command {
+    id: :slide(1),
+    label: "Slide the grip along a line, or select a wall's next corner",
+    keys: "]",
+  },
   Command { id: :slide(-1), label: "Go back along it", keys: "[" },
   Command {
     id: :push(Vector { x: -1.0 }),
@@ -32,7 +40,7 @@ pub const all: List<Command<Nudge>> = [
   Command { id: :push(Vector { y: 1.0 }), label: "Move it down", keys: "down" },
   Command {
     id: :add,
-    label: "Add a spot, a house or a corner of a contour, with its tool. A corner twice ends the contour",
+    label: "Add a spot, a house or a corner, with its tool. A corner twice ends its contour or wall",
     keys: "enter",
   },
 ]
@@ -66,6 +74,10 @@ fn add_at(place: Vector) {
     :contour => {
       desk.select(none)
       hand.add_corner(place)
+    }
+    :wall => {
+      walling.add_corner(place, cursor_radius)
+      if walling.corners.last() is some(corner) { go_to(corner.at.in_meters()) }
     }
     :spot => edits.add_spot(Point.near(place))
     :house => edits.add_house(Point.near(place))
@@ -135,7 +147,9 @@ fn push(offset: Vector) {
     hand.aim_at(Hit { item: :line(line), at: at + pulled.offset })
   } else if desk.selected is some(:house(house)) {
     place = desk.survey.houses[house].at.in_meters() + offset
-    desk.commit(editing.with_place(desk.survey, :house(house), Point.near(place)) catch _ { panic("only a wall has flaws") })
+    desk.commit(editing.with_place(desk.survey, :house(house), Point.near(place)) catch _ {
+      panic("only a wall has flaws")
+    })
   }
 
   go_to_selection()

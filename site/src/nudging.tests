@@ -3,6 +3,7 @@ import ./reading { bank, click_at, drag, flags, open_with, saved_survey, start_d
 import ./rules/shapes { at }
 import ./rules/spots { Spot }
 import ./rules/survey { House }
+import ./rules/walls { Wall }
 
 with test_tabs
 
@@ -94,6 +95,19 @@ test "every tool does by the keyboard what it does by the pointer" {
       by_pointer.pointer_up()
       draw_a_square(by_keys)
     }
+    :wall => {
+      for (x, y) in [
+        (300.0, 200.0), (332.0, 200.0), (332.0, 232.0), (300.0, 232.0), (300.0, 200.0),
+      ] {
+        click_at(by_pointer, x, y)
+      }
+
+      by_keys.press("enter")
+      for key in ["right", "down", "left", "up"] {
+        press_times(by_keys, key, 8)
+        by_keys.press("enter")
+      }
+    }
     :spot | :house => {
       click_at(by_pointer, 292.0, 204.0)
       for key in ["left", "left", "down", "enter"] { by_keys.press(key) }
@@ -105,7 +119,7 @@ test "every tool does by the keyboard what it does by the pointer" {
 }
 
 // A pointer is only as exact as a pixel, so a line is known by its height and how far it reaches.
-fn figures_of(survey: Survey) -> (List<(Int, Int, Int)>, List<Spot>, List<House>) {
+fn figures_of(survey: Survey) -> (List<(Int, Int, Int)>, List<Spot>, List<House>, List<Wall>) {
   lines = survey.contours.lines.map(line => {
     (
       Int(line.height),
@@ -114,7 +128,7 @@ fn figures_of(survey: Survey) -> (List<(Int, Int, Int)>, List<Spot>, List<House>
     )
   })
 
-  (lines, survey.spots, survey.houses)
+  (lines, survey.spots, survey.houses, survey.walls)
 }
 
 fn to_meters(tenths: Int?) -> Int { ((tenths else 0) + 5) / 10 }

@@ -9,6 +9,7 @@ pub view ToolBar() {
     <div class="segmented" role="group" aria-label="Tool">
       <ToolButton tool={:drag}><Icon name={icons.hand}/></ToolButton>
       <ToolButton tool={:contour}><Icon name={icons.pen_line}/></ToolButton>
+      <ToolButton tool={:wall}><Icon name={icons.brick_wall}/></ToolButton>
       <ToolButton tool={:spot}><Icon name={icons.crosshair}/></ToolButton>
       <ToolButton tool={:house}><Icon name={icons.house}/></ToolButton>
     </div>

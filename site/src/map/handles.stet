@@ -8,6 +8,7 @@ import ../rules/spots { Spot }
 import ../rules/strand { Strand }
 import ../rules/vector { Vector }
 import ../rules/zones { Border }
+import ../walling
 import ./paths
 
 // A line from each flagged spot to the nearest contour that it's on the wrong side of.
@@ -26,13 +27,27 @@ fn nearest_conflict(spot: Spot, conflicts: [Border]) -> Vector? {
 
 pub view Corners() {
   for i, wall in desk.survey.walls key i {
-    if desk.selected_wall != i { continue }
+    if hand.tool != :wall and desk.selected_wall != i { continue }
     for j, at in wall.in_meters() key j {
-      <g class="corner" class.selected={desk.selected == :corner(i, j)} transform={paths.move_to(at)}>
-        <g class="mark"><circle class="halo" r="7"/><circle class="post" r="2.6"/></g>
-      </g>
+      <Corner at={at} is_selected={desk.selected == :corner(i, j)}/>
     }
   }
+}
+
+// The wall that's being drawn goes on from its last corner to the pointer.
+pub view NextPiece() {
+  last = (walling.corners.last() else return).at.in_meters()
+
+  if hand.place is some(place) and not hand.is_dragging {
+    <path class="next-piece" d={paths.line([last, place])}/>
+  }
+  if walling.first is not none { <Corner at={last} is_selected={true}/> }
+}
+
+view Corner(at: Vector, is_selected: Bool) {
+  <g class="corner" class.selected={is_selected} transform={paths.move_to(at)}>
+    <g class="mark"><circle class="halo" r="7"/><circle class="post" r="2.6"/></g>
+  </g>
 }
 
 pub view Stroke() {

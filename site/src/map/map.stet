@@ -55,6 +55,7 @@ pub view SurveyMap() {
       <marks.Spots/>
       <ways.Gaps/>
       <handles.Corners/>
+      <handles.NextPiece/>
       <handles.Grip/>
       <handles.Stroke/>
       <handles.Cursor/>

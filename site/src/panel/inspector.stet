@@ -8,6 +8,8 @@ import ../hand
 import ../rules/items { Item }
 import ../rules/sheet { Height, Point }
 import ../rules/sites
+import ../rules/walls { Corner }
+import ../walling
 import ../words
 
 pub view Inspector() {
@@ -18,7 +20,17 @@ pub view Inspector() {
       some(:house(house)) => <HouseFields key={house} position={house}/>
       some(:wall(wall)) => <WallFields key={wall} position={wall} corner={none}/>
       some(:corner(wall, corner)) => <WallFields key={wall} position={wall} corner={corner}/>
-      none => <Advice/>
+      none => if walling.first is some(corner) {
+        <FirstCornerFields corner={corner}/>
+      } else {
+        <Advice/>
+      }
+    }
+    if walling.is_drawing {
+      <p class="unfinished">
+        "Add the next corner, or the last one again to finish."
+        <button class="small" on.click={walling.finish()}>"Finish wall"</button>
+      </p>
     }
   </section>
 }
@@ -51,7 +63,11 @@ view LineFields(line: Size) {
   contour = desk.survey.contours.lines.get(line) else return
 
   <div class="fields">
-    <HeightField label="Contour height (m)" item={:line(line)} height={contour.height}/>
+    <HeightField
+      label="Contour height (m)"
+      height={contour.height}
+      on.enter={edits.set_height(:line(line), value)}
+    />
     <RemoveButton noun="contour" item={:line(line)}/>
   </div>
   <p>
@@ -69,8 +85,12 @@ view SpotFields(position: Size) {
   ground = desk.outlook.flood.ground[cell]
 
   <div class="fields">
-    <HeightField label="Spot height (m)" item={:spot(position)} height={spot.height}/>
-    <PlaceFields item={:spot(position)} at={spot.at}/>
+    <HeightField
+      label="Spot height (m)"
+      height={spot.height}
+      on.enter={edits.set_height(:spot(position), value)}
+    />
+    <PlaceFields at={spot.at} on.enter={edits.set_place(:spot(position), value.0, value.1)}/>
     <RemoveButton noun="spot" item={:spot(position)}/>
   </div>
   if desk.outlook.conflicts[position].first() is some(border) {
@@ -101,7 +121,7 @@ view HouseFields(position: Size) {
         on.change={edits.rename_house(position, value)}
       />
     </label>
-    <PlaceFields item={:house(position)} at={house.at}/>
+    <PlaceFields at={house.at} on.enter={edits.set_place(:house(position), value.0, value.1)}/>
     <RemoveButton noun="house" item={:house(position)}/>
   </div>
   if sites.can_reach(house.at, desk.outlook.fates[position].cell, desk.survey.walls) {
@@ -161,8 +181,15 @@ view CornerFields(wall: Size, position: Size) {
   corner = desk.survey.walls.get(wall)?.corners.get(position) else return
 
   <div class="fields">
-    <HeightField label="Crest (m)" item={:corner(wall, position)} height={corner.height}/>
-    <PlaceFields item={:corner(wall, position)} at={corner.at}/>
+    <HeightField
+      label="Crest (m)"
+      height={corner.height}
+      on.enter={edits.set_height(:corner(wall, position), value)}
+    />
+    <PlaceFields
+      at={corner.at}
+      on.enter={edits.set_place(:corner(wall, position), value.0, value.1)}
+    />
     <button
       class="ghost icon"
       aria-label="Insert a corner"
@@ -175,28 +202,35 @@ view CornerFields(wall: Size, position: Size) {
   </div>
 }
 
-view HeightField(label: Str, item: Item, height: Height) {
+view FirstCornerFields(corner: Corner) {
+  <div class="fields">
+    <HeightField
+      label="Crest (m)"
+      height={corner.height}
+      on.enter={walling.set_first_height(value)}
+    />
+    <PlaceFields at={corner.at} on.enter={walling.set_first_place(value.0, value.1)}/>
+  </div>
+}
+
+view HeightField(label: Str, height: Height, on.enter: Text) {
   <label class="main">
     {label}
-    <input
-      id="main-field"
-      value={entries.height(height)}
-      on.change={edits.set_height(item, value)}
-    />
+    <input id="main-field" value={entries.height(height)} on.change={on.enter(value)}/>
   </label>
 }
 
-view PlaceFields(item: Item, at: Point) {
+view PlaceFields(at: Point, on.enter: (Text, Text)) {
   live east = entries.east(at)
   live north = entries.north(at)
 
   <label>
     "East (m)"
-    <input inputmode="decimal" value={@east} on.change={edits.set_place(item, value, @north)}/>
+    <input inputmode="decimal" value={@east} on.change={on.enter((value, @north))}/>
   </label>
   <label>
     "North (m)"
-    <input inputmode="decimal" value={@north} on.change={edits.set_place(item, @east, value)}/>
+    <input inputmode="decimal" value={@north} on.change={on.enter((@east, value))}/>
   </label>
 }
 

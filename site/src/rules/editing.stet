@@ -2,6 +2,7 @@
 import ./items { Item }
 import ./sheet { Height, Point }
 import ./survey { Survey }
+import ./vector { Vector }
 import ./walls { Corner }
 
 pub fn without(survey: Survey, item: Item) -> Survey {
@@ -60,4 +61,21 @@ pub fn next_house_name(survey: Survey) -> Text {
   var number = 1
   while survey.houses.any(house => house.name == "House {number}") { number += 1 }
   "House {number}"
+}
+
+pub fn next_wall_name(survey: Survey) -> Text {
+  var number = 1
+  while survey.walls.any(wall => wall.name == "Wall {number}") { number += 1 }
+  "Wall {number}"
+}
+
+// The position of the first of the nearest points, if that's within `radius`.
+pub fn nearest_within(points: [Point], place: Vector, radius: F64) -> Size? {
+  var nearest: Size? = none, least = radius
+  for position, point in points {
+    distance = point.in_meters().distance_to(place)
+    if distance < least { (nearest, least) = (position, distance) }
+  }
+
+  nearest
 }

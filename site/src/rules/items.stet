@@ -2,6 +2,7 @@
 import ./nearest { Finder }
 import ./survey { Survey }
 import ./vector { Vector }
+import ./walls { Wall }
 
 // Each is known by its position in the survey's list, and a corner by its wall's and then its own.
 pub type Item = line(Size) | spot(Size) | house(Size) | wall(Size) | corner(Size, Size)
@@ -38,6 +39,17 @@ pub fn item_near(survey: Survey, place: Vector, radius: F64) -> Hit? {
 
     distance = hit.at.distance_to(place) - head_start * radius
     if distance <= least { (best, least) = (hit, distance) }
+  }
+
+  best
+}
+
+pub fn corner_near(walls: [Wall], place: Vector, radius: F64) -> Hit? {
+  var best: Hit? = none, least = radius
+  for i, wall in walls {
+    for j, at in wall.in_meters() {
+      if at.distance_to(place) < least { (best, least) = (Hit { item: :corner(i, j), at }, at.distance_to(place)) }
+    }
   }
 
   best

@@ -1,0 +1,117 @@
+import json
+import test_tabs { BrowserTab, css, open_tab }
+import ./reading { click_at, flags, house_rows, open_with, saved_survey }
+import ./rules/marshes { level_wall, marsh, sea_wall }
+import ./rules/shapes { corner, place }
+import ./rules/spots { Spot }
+import ./rules/survey { Survey }
+
+with test_tabs
+
+fn tap_at(tab: BrowserTab, x: F64, y: F64) {
+  tab.finger_down(css("#map"), x, y)
+  tab.finger_up()
+}
+
+fn with_a_spot() -> Survey {
+  Survey { ..marsh([]), spots: [Spot { at: place(321.5, 198.5), height: 135 }] }
+}
+
+// The ground at north 22 is at 0.01 m, and the spot is too far off to change that.
+test "a first corner is 1 m above the ground, one on a spot is that spot, and the rest follow" {
+  tab = open_with(with_a_spot())
+  tab.click("Draw wall")
+  is_finger = each(true, false)
+  for (x, y) in [(50.0, 378.0), (150.0, 300.0), (324.0, 203.0), (400.0, 250.0), (401.0, 250.0)] {
+    if is_finger { tap_at(tab, x, y) } else { click_at(tab, x, y) }
+  }
+
+  expected = [
+    corner(50.0, 22.0, 101), corner(150.0, 100.0, 101), corner(321.5, 198.5, 135),
+    corner(400.0, 150.0, 135),
+  ]
+  expect saved_survey(tab)
+    == Survey { ..with_a_spot(), walls: [Wall { name: "Wall 1", corners: expected }] }
+  expect tab.value("Wall name") == "Wall 1" and not tab.is_visible("Finish wall")
+
+  // After a tap, the browser gives the focus to the map, whichever tool it is.
+  expect tab.is_focused("Wall name") == not is_finger
+}
+
+test "the keys put a corner on a spot, and each corner's figures can be typed as it's added" {
+  tab = open_with(with_a_spot())
+  tab.press_in(css("#map"), "w")
+  tab.press("enter")
+  tab.type("Crest (m)", "2.4")
+  tab.type("East (m)", "280")
+  for key in ["up", "enter", "down"] { tab.press_in(css("#map"), key) }
+  for _ in 0..5 { tab.press("right") }
+  tab.press("enter")
+  tab.click("Finish wall")
+  expect saved_survey(tab).walls[0].corners
+    == [corner(280.0, 200.0, 240), corner(300.0, 204.0, 240), corner(321.5, 198.5, 135)]
+}
+
+test "a wall drawn across Saltby's lowest gap moves its houses' spill point, until it's undone" {
+  tab = open_tab("/")
+  before = house_rows(tab)
+  tab.click("Draw wall")
+  click_at(tab, 340.0, 240.0)
+  tab.type("Crest (m)", "2")
+  click_at(tab, 370.0, 140.0)
+  expect saved_survey(tab).walls[0].corners
+    == [corner(340.0, 160.0, 200), corner(370.0, 260.0, 200)]
+  expect house_rows(tab)[2..5] == [
+    "Pound Farm 0.58 m 1.68 m Gap A",
+    "Mill Cottage 0.41 m 1.78 m without walls 1.55 m Gap B",
+    "Reed House 0.45 m 1.78 m without walls 1.55 m Gap B",
+  ]
+  expect flags(tab).size == 3
+  tab.click("Undo")
+  expect house_rows(tab) == before and not tab.is_visible("Finish wall")
+}
+
+test "a wall closes exactly on its first corner, which ends it" {
+  tab = open_with(marsh([]))
+  tab.click("Draw wall")
+  for (x, y) in [(60.0, 240.0), (140.0, 240.0), (100.0, 160.0), (62.0, 241.0)] {
+    click_at(tab, x, y)
+  }
+
+  ring = saved_survey(tab).walls[0].corners
+  expect ring.size == 4 and ring[3] == ring[0] and not tab.is_visible("Finish wall")
+  expect tab.texts(css(".wall-name")) == ["on Wall 1"]
+}
+
+test "Undo takes back one corner at a time, and a lone first corner is called off" {
+  tab = open_with(marsh([]))
+  tab.click("Draw wall")
+  for x in [100.0, 200.0, 300.0] { click_at(tab, x, 300.0) }
+  tab.press("ctrl+z")
+  click_at(tab, 400.0, 300.0)
+  tab.press("escape")
+  drawn = saved_survey(tab)
+  expect drawn.walls[0].corners.map(it => it.at.x) == [1000, 2000, 4000]
+
+  click_at(tab, 100.0, 100.0)
+  expect tab.count(css(".corner")) == 4
+  tab.press(each("escape", "ctrl+z", "delete"))
+  expect saved_survey(tab) == drawn and tab.count(css(".corner")) == 3
+}
+
+test "another tab's change ends the wall, so that no corner goes on one of theirs" {
+  tab = open_with(marsh([]))
+  tab.click("Draw wall")
+  for x in [100.0, 200.0] { click_at(tab, x, 250.0) }
+  tab.store(:local, "survey", json.encode(marsh([sea_wall()])))
+  click_at(tab, 300.0, 250.0)
+  expect saved_survey(tab) == marsh([sea_wall()]) and tab.count(css(".wall")) == 1
+}
+
+test "a wall that would be one too many is refused" {
+  survey = marsh(List.filled(50, level_wall(100, [(10.0, 50.0), (20.0, 50.0)])))
+  tab = open_with(survey)
+  tab.click("Draw wall")
+  for x in [100.0, 200.0] { click_at(tab, x, 250.0) }
+  expect tab.has_text(css(".toast"), "at most 50 walls") and saved_survey(tab) == survey
+}
