@@ -10,7 +10,7 @@ import ./rules/sketch
 import ./rules/spots { Place, Spot }
 import ./rules/survey { House, Survey }
 import ./rules/vector { Vector }
-import ./rules/walls { Flaw }
+import ./rules/walls { Corner, Flaw }
 
 // A new spot starts at the ground's height, until the measured one is typed.
 pub fn add_spot(point: Point) {
@@ -69,7 +69,14 @@ pub fn set_height(item: Item, typed: Str) {
 
 pub fn set_place(item: Item, east: Str, north: Str) {
   point = place_from(east, north) else return
-  desk.commit(editing.with_place(desk.survey, item, point) catch flaw { return refuse(flaw) })
+  desk.commit(editing.with_place(desk.survey, item, point))
+}
+
+pub fn set_corner_place(wall: Size, corner: Size, east: Str, north: Str) {
+  var changed = copy desk.survey
+  moved = Corner { ..changed.walls[wall].corners[corner], at: place_from(east, north) else return }
+  changed.walls[wall] = changed.walls[wall].spliced(corner, corner + 1, [moved]) catch flaw { return refuse(flaw) }
+  desk.commit(changed)
 }
 
 // A blank name is turned down.

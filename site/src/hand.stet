@@ -9,6 +9,7 @@ import ./rules/items { Hit, Item }
 import ./rules/sheet { Point }
 import ./rules/survey { Survey }
 import ./rules/vector { Vector }
+import ./rules/walls { Wall }
 import ./viewport
 import ./walling
 
@@ -22,7 +23,7 @@ const slop = 0.3
 pub table Tool | label: Str     | advice: Str {
   drag         | "Drag"         | ""
   contour      | "Draw contour" | "Draw a loop, or a line from edge to edge, and type its height. A loop that's no higher than the line around it makes a hollow."
-  wall | "Draw wall" | "Click each corner in turn, and the last one again to finish. A corner on a spot takes its height. With this tool, corners can be dragged too."
+  wall         | "Draw wall"    | "Click each corner in turn, and the last one again to finish. A corner on a spot takes its height. With this tool, corners can be dragged too."
   spot         | "Add spot"     | "Click where you measured, and type the height. With this tool, spots can be dragged too."
   house        | "Add house"    | "Click to put a house on the map, and type its name."
 }
@@ -30,7 +31,7 @@ pub table Tool | label: Str     | advice: Str {
 // A pointer's place and radius on the sheet, in meters.
 data Press { pointer: Int, at: Vector, radius: F64 }
 
-type Work = bending(Bend, Hit) | carrying(Hit) | sketching | nothing
+type Work = bending(Bend, Hit) | carrying(Hit) | reshaping(Wall, Hit) | sketching | nothing
 
 // A drag is only good for the revision of the survey that it began on.
 data Drag { revision: Int, work: Work }
@@ -65,7 +66,8 @@ fn can_be_moved(item: Item) -> Bool {
   match item {
     :line(_) | :house(_) => true
     :spot(_) => @tool == :spot
-    :wall(_) | :corner(_, _) => false
+    :corner(_, _) => @tool == :wall
+    :wall(_) => false
   }
 }
 
@@ -124,7 +126,7 @@ pub fn move(event: PointerEvent) {
   if @drag is none and now.at.distance_to(start.at) > slop * start.radius { take_hold(start) }
   under_way = @drag else return
   if under_way.revision != desk.revision { return cancel() }
-  follow(under_way.work, start.at, now.at)
+  follow(under_way.work, start.at, now)
 }
 
 fn take_hold(press: Press) {
@@ -139,11 +141,13 @@ fn work_on(found: Hit?) -> Work {
   hit = found else return :nothing
   match hit.item {
     :line(line) => :bending(Bend.grab(desk.survey.contours, line, hit.at, F64(@reach)), hit)
+    :corner(wall, _) if can_be_moved(hit.item) => :reshaping(desk.survey.walls[wall], hit)
     else => if can_be_moved(hit.item) { :carrying(hit) } else { :nothing }
   }
 }
 
-fn follow(work: Work, from: Vector, to: Vector) {
+fn follow(work: Work, from: Vector, now: Press) {
+  to = now.at
   offset = to - from
   match work {
     :bending(bend, hit) => {
@@ -153,7 +157,14 @@ fn follow(work: Work, from: Vector, to: Vector) {
       @target = Hit { ..hit, at: hit.at + pulled.offset }
     }
     :carrying(hit) =>
-      desk.preview(editing.with_place(desk.survey, hit.item, Point.near(hit.at + offset)) catch _ { return })
+      desk.preview(editing.with_place(desk.survey, hit.item, Point.near(hit.at + offset)))
+    :reshaping(before, hit) => {
+      :corner(wall, corner) = hit.item else panic("a wall is held by a corner")
+      var changed = copy desk.survey
+      changed.walls[wall] =
+        editing.dragged(before, corner, hit.at + offset, now.radius, changed.spots) else return
+      desk.preview(changed)
+    }
     :sketching => @stroke = if @stroke.is_empty() { [from, to] } else { @stroke + [to] }
     :nothing => {}
   }

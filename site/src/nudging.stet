@@ -147,9 +147,7 @@ fn push(offset: Vector) {
     hand.aim_at(Hit { item: :line(line), at: at + pulled.offset })
   } else if desk.selected is some(:house(house)) {
     place = desk.survey.houses[house].at.in_meters() + offset
-    desk.commit(editing.with_place(desk.survey, :house(house), Point.near(place)) catch _ {
-      panic("only a wall has flaws")
-    })
+    desk.commit(editing.with_place(desk.survey, :house(house), Point.near(place)))
   }
 
   go_to_selection()

@@ -1,7 +1,7 @@
 import json
 import test_tabs { BrowserTab, css, open_tab }
-import ./reading { click_at, flags, house_rows, open_with, saved_survey }
-import ./rules/marshes { level_wall, marsh, sea_wall }
+import ./reading { click_at, drag, flags, house_rows, open_with, saved_survey, start_drag }
+import ./rules/marshes { level_wall, marsh, ring, sea_wall }
 import ./rules/shapes { corner, place }
 import ./rules/spots { Spot }
 import ./rules/survey { Survey }
@@ -114,4 +114,49 @@ test "a wall that would be one too many is refused" {
   tab.click("Draw wall")
   for x in [100.0, 200.0] { click_at(tab, x, 250.0) }
   expect tab.has_text(css(".toast"), "at most 50 walls") and saved_survey(tab) == survey
+}
+
+test "the figures follow a corner's drag, which is one step" {
+  tab = open_with(marsh([sea_wall()]))
+  tab.click("Draw wall")
+  start_drag(tab, 599.0, 300.0, 500.0, 300.0)
+  expect house_rows(tab)[1] == "Store (reached) 0.64 m 0.64 m Doorstep"
+  tab.point_at(css("#map"), 599.0, 320.0)
+  expect house_rows(tab)[1] == "Store 0.64 m 1.60 m without walls 0.64 m Gap A on Sea Wall"
+  expect saved_survey(tab) == marsh([sea_wall()])
+  tab.pointer_up()
+  expect saved_survey(tab).walls[0].corners[4] == corner(599.0, 80.0, 190)
+  tab.click("Undo")
+  expect saved_survey(tab) == marsh([sea_wall()]) and tab.is_disabled("Undo")
+}
+
+test "a corner takes a spot's place and height if it's left there, and not if it passes over" {
+  tab = open_with(Survey { ..with_a_spot(), walls: [sea_wall()] })
+  tab.click("Draw wall")
+  (x, expected) = each((323.0, corner(321.5, 198.5, 135)), (360.0, corner(360.0, 200.0, 160)))
+  start_drag(tab, 400.0, 300.0, 321.0, 201.0)
+  tab.point_at(css("#map"), x, 200.0)
+  tab.pointer_up()
+  expect saved_survey(tab).walls[0].corners[2] == expected
+}
+
+test "a closed wall stays closed when its first corner is dragged" {
+  tab = open_with(marsh([ring()]))
+  tab.click("Draw wall")
+  drag(tab, 102.0, 242.0, 110.0, 270.0)
+  moved = saved_survey(tab).walls[0].corners
+  expect moved[0] == corner(110.0, 130.0, 250) and moved[4] == moved[0]
+}
+
+test "a corner isn't dragged on to the next one" {
+  tab = open_with(Survey {
+    ..with_a_spot(),
+    walls: [level_wall(190, [(100.0, 100.0), (321.5, 198.5)])],
+  })
+
+  tab.click("Draw wall")
+  start_drag(tab, 100.0, 300.0, 200.0, 250.0)
+  tab.point_at(css("#map"), 321.0, 201.0)
+  tab.pointer_up()
+  expect saved_survey(tab).walls[0].corners[0] == corner(200.0, 150.0, 190)
 }

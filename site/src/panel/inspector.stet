@@ -188,7 +188,7 @@ view CornerFields(wall: Size, position: Size) {
     />
     <PlaceFields
       at={corner.at}
-      on.enter={edits.set_place(:corner(wall, position), value.0, value.1)}
+      on.enter={edits.set_corner_place(wall, position, value.0, value.1)}
     />
     <button
       class="ghost icon"

@@ -1,9 +1,10 @@
 // Changes to one item of a survey. One that would break a wall's rules fails, with its flaw.
 import ./items { Item }
 import ./sheet { Height, Point }
+import ./spots { Spot }
 import ./survey { Survey }
 import ./vector { Vector }
-import ./walls { Corner }
+import ./walls { Corner, Wall }
 
 pub fn without(survey: Survey, item: Item) -> Survey {
   var changed = survey
@@ -40,20 +41,31 @@ pub fn with_height(survey: Survey, item: Item, height: Height) -> Survey {
   changed
 }
 
-// A line is moved by bending it, and a wall by its corners.
+// A line is moved by bending it, and a wall by moving its corners, and not here.
 pub fn with_place(survey: Survey, item: Item, point: Point) -> Survey {
   var changed = survey
   match item {
     :spot(i) => changed.spots[i].at = point.moved_inside()
     :house(i) => changed.houses[i].at = point.moved_inside()
-    :corner(i, j) => {
-      moved = Corner { ..survey.walls[i].corners[j], at: point.moved_inside() }
-      changed.walls[i] = survey.walls[i].spliced(j, j + 1, [moved])
-    }
-    :line(_) | :wall(_) => {}
+    :line(_) | :wall(_) | :corner(_, _) => {}
   }
 
   changed
+}
+
+// The wall with one corner dragged to a place, or on to a spot that's within `radius` of it. A
+// closed wall's two ends go together. It's none if that's right on the next corner.
+pub fn dragged(wall: Wall, corner: Size, place: Vector, radius: F64, spots: [Spot]) -> Wall? {
+  spot = nearest_within(spots.map(it => it.at), place, radius).map(position => spots[position])
+  last = wall.corners.size - 1
+  is_seam = (corner == 0 or corner == last) and wall.corners[0].at == wall.corners[last].at
+  var corners = wall.corners
+  for i, it in wall.corners {
+    if i != corner and not (is_seam and (i == 0 or i == last)) { continue }
+    corners[i] = Corner { at: spot?.at else Point.near(place).moved_inside(), height: spot?.height else it.height }
+  }
+
+  Wall.through(corners, wall.name) catch _ { return none }
 }
 
 // The first name such as "House 3" that isn't taken.
