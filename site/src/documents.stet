@@ -1,11 +1,14 @@
-// The files that the page reads and writes: a whole survey, a list of spots, and a report.
+// The files that the page reads and writes: a whole survey, a list of spots and walls, and a
+// report.
 import csv
 import format { Flat }
 import json { Json }
+import unicode
 import ./entries
 import ./rules/outlook { Outlook }
 import ./rules/spots { Spot }
 import ./rules/survey { House, Survey }
+import ./rules/walls { Corner, Wall }
 import ./words
 
 pub data Unreadable { reason: Text }
@@ -26,8 +29,11 @@ pub fn read_survey(text: Str) -> Survey fails Unreadable {
   file.survey.value
 }
 
+pub data Measured { spots: List<Spot>, walls: List<Wall> }
+
+// Rows that have the same name in a `wall` column are one wall's corners, and the rest are spots.
 // One bad row refuses the whole file, so that no measurement goes missing unnoticed.
-pub fn read_spots(text: Str) -> List<Spot> fails Unreadable {
+pub fn read_list(text: Str) -> Measured fails Unreadable {
   // The header alone decides the separator, since a row that's too long would spoil the guess.
   rows = csv.rows(text, csv.guess_separator(text.trim().cut('\n').0)) catch problem {
     fail Unreadable { reason: "That file can't be read as CSV: {problem}." }
@@ -44,27 +50,51 @@ pub fn read_spots(text: Str) -> List<Spot> fails Unreadable {
     fail Unreadable { reason: "A list of spots can have only one east, north and height column." }
   }
 
-  var spots = List<Spot>()
+  if names.count(name => name == "wall") > 1 {
+    fail Unreadable { reason: "A list of spots can have only one wall column." }
+  }
+
+  wall_column = names.find("wall")
+  var spots = List<Spot>(), corners = Map<Text, List<Corner>>()
   for row in rows[1..] {
     if row.all(cell => cell.is_blank()) { continue }
-    if row.size > names.size { fail bad_spot(spots.size, long_row_advice) }
-    spot = Spot {
-      at: entries.read_place(row.get(east) else "", row.get(north) else "")
-        else fail bad_spot(spots.size, entries.place_advice),
-      height: entries.read_height(row.get(height) else "")
-        else fail bad_spot(spots.size, entries.height_advice),
+
+    // Its fields have moved along, so there's no telling whether such a row is a spot or a corner.
+    if row.size > names.size and wall_column is not none {
+      fail bad("the row with {row.join(", ")}", long_row_advice)
     }
 
-    spots.push(spot)
+    wall = if wall_column is some(column) { unicode.trim(row.get(column) else "") } else { "" }
+    subject = if wall.is_empty() {
+      "spot {spots.size + 1}"
+    } else {
+      "corner {(corners.get(wall)?.size else 0) + 1} of {wall}"
+    }
+
+    if row.size > names.size { fail bad(subject, long_row_advice) }
+    at = entries.read_place(row.get(east) else "", row.get(north) else "")
+      else fail bad(subject, entries.place_advice)
+    level =
+      entries.read_height(row.get(height) else "") else fail bad(subject, entries.height_advice)
+    if wall.is_empty() {
+      spots.push(Spot { at, height: level })
+    } else {
+      corners.get_or_insert(wall, []).push(Corner { at, height: level })
+    }
   }
 
-  spots
+  var walls = List<Wall>()
+  for name, its_corners in corners {
+    walls.push(Wall.through(its_corners, name) catch flaw {
+      fail bad("the wall {name}", flaw.advice)
+    })
+  }
+
+  Measured { spots, walls }
 }
 
-fn bad_spot(position: Int, advice: Str) -> Unreadable {
-  Unreadable {
-    reason: "Nothing was added, since spot {position + 1} in that file is wrong. {advice}",
-  }
+fn bad(subject: Str, advice: Str) -> Unreadable {
+  Unreadable { reason: "Nothing was added, since {subject} in that file is wrong. {advice}" }
 }
 
 pub fn report(survey: Survey, outlook: Outlook) -> Text {

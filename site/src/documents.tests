@@ -1,7 +1,15 @@
 import ./rules/contours { Contours }
 import ./rules/marshes { marsh, ring, sea_wall }
-import ./rules/shapes { at }
+import ./rules/shapes { at, corner }
 import ./samples { Sample }
+
+fn read_spots(text: Str) -> List<Spot> {
+  measured = read_list(text)
+  expect measured.walls.is_empty()
+  measured.spots
+}
+
+fn bad_spot(position: Int, advice: Str) -> Unreadable { bad("spot {position + 1}", advice) }
 
 test "a survey reads back as it was written" {
   survey = each(Sample.all).survey()
@@ -100,6 +108,46 @@ test "every row of a list becomes its own spot, in order" (spots: List<Spot>) {
   })
 
   expect read_spots("height{separator}east{separator}north\n{rows.join("\n")}") == spots
+}
+
+test "rows with one name in the wall column are one wall, in order, and blank ones are spots" {
+  text = """
+    Wall,east,north,height
+    Mole,30,50,2
+    Quay,10,60,1.5
+     ,10,20,-0.35
+    Mole ,20,50,1.8
+    Quay,10,70,1.5
+    Mole,30,50,2.1
+    """
+  mole = [corner(30.0, 50.0, 200), corner(20.0, 50.0, 180), corner(30.0, 50.0, 210)]
+  expect read_list(text) == Measured {
+    spots: [Spot { at: at(10, 380), height: -35 }],
+    walls: [
+      Wall { name: "Mole", corners: mole },
+      Wall { name: "Quay", corners: [corner(10.0, 60.0, 150), corner(10.0, 70.0, 150)] },
+    ],
+  }
+
+  expect read_spots("east,north,height,wall\n10,20,1").size == 1
+}
+
+test "a wall that breaks a rule refuses the whole file, with the reason" {
+  (row, subject, advice) = each(
+    ("100,200,2,Stub", "the wall Stub", "A wall can't have only one corner."),
+    ("20.04,50,1,Mole", "the wall Mole", "Two corners in a row can't share a place."),
+    ("30,5,1,Mole", "corner 3 of Mole", entries.place_advice),
+    ("30,50,51,Mole", "corner 3 of Mole", entries.height_advice),
+    ("30,50,51,", "spot 2", entries.height_advice),
+    ("30,50,1,5,Mole", "the row with 30, 50, 1, 5, Mole", long_row_advice),
+  )
+
+  text = "east,north,height,wall\n10,50,2,Mole\n5,20,1,\n20,50,2,Mole\n{row}"
+  expect read_list(text) fails bad(subject, advice)
+}
+
+test "a file with two wall columns is refused" {
+  expect read_list("east,north,height,wall,Wall\n10,20,1,,") fails Unreadable { .. }
 }
 
 // Without the mark Excel misreads the é, and without the ' it takes 3-4 for a date.

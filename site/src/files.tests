@@ -133,6 +133,45 @@ test "spots from a CSV are added and checked, and only once" {
   expect flags(tab) == ["1.30", "−0.20"] and saved_survey(tab).spots.size == 3
 }
 
+const south_wall = """
+  east,north,height,wall
+  190,88,2.20,South
+  238,94,1.75,South
+  290,102,1.60,South
+  330,110,1.80,South
+  380,104,2.20,South
+  """
+
+test "a wall from a CSV shelters Gull Island's middle, and is added only once" {
+  tab = open_with(Sample.gull_island.survey())
+  open_file(tab, south_wall)
+  expect tab.is_visible("Added 0 new spots and 1 new wall.")
+  walled = saved_survey(tab)
+  expect walled.walls.size == 1 and Survey { ..walled, walls: [] } == Sample.gull_island.survey()
+  expect house_rows(tab)[1..3] == [
+    "Net Loft 0.48 m 1.60 m without walls 1.47 m Gap A on South",
+    "Croft 0.58 m 1.60 m without walls 1.47 m Gap A on South",
+  ]
+  expect tab.has_text(css(".story"), "on South at 290.0 m east and 102.0 m north")
+
+  open_file(tab, south_wall)
+  expect saved_survey(tab) == walled and tab.is_visible("Added 0 new spots and 0 new walls.")
+  open_file(tab, south_wall.replace("1.60", "1.50"))
+  expect saved_survey(tab).walls.size == 2
+  expect tab.is_visible("There was already a wall named South, and it's still there.")
+}
+
+test "a CSV with a wall of one corner, or with too many corners, adds nothing" {
+  tab = open_with(Sample.gull_island.survey())
+  many = List.filled_by(996, i => "{i % 2 + 1},50,1,Long").join("\n")
+  (rows, reason) = each<(Text, Text)>(
+    ("100,200,2.00,Stub", "Stub in that file is wrong. A wall can't have only one corner."),
+    (many, "at most 1000 corners"),
+  )
+  open_file(tab, "{south_wall}\n{rows}")
+  expect tab.has_text(css(".toast"), reason) and saved_survey(tab) == Sample.gull_island.survey()
+}
+
 test "a file with crossing lines, or too many spots, is refused and changes nothing" {
   tab = open_with(bank())
   crossing = json.encode([across(0, 100), box(100, 10, 10, 200, 200)])

@@ -28,7 +28,7 @@ pub view TopBar() {
       class="ghost"
       accept=".json,.csv,.txt"
       multiple={false}
-      data-tip="A saved survey, or a CSV of spots with the columns east, north and height"
+      data-tip="A saved survey, or a CSV of spots with the columns east, north, height and perhaps wall"
       on.files={for file in value { files.open(file) }}
     >
       "Open"
