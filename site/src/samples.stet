@@ -6,10 +6,12 @@ import ./rules/sheet { Height, Point }
 import ./rules/spots { Spot }
 import ./rules/survey { House, Street, Survey }
 import ./rules/vector { Vector }
+import ./rules/walls { Corner, Wall }
 
 pub table Sample | label: Str {
   saltby         | "Saltby, a village behind dunes"
   gull_island    | "Gull Island, with a sunken middle"
+  herring_haven  | "Herring Haven, a harbor with a low stretch of wall"
   blank          | "A blank sheet, with only a shoreline"
 }
 
@@ -17,6 +19,7 @@ pub fn Sample.survey(self) -> Survey {
   match self {
     :saltby => saltby()
     :gull_island => gull_island()
+    :herring_haven => herring_haven()
     :blank => Survey {
       title: "Untitled coast",
       contours: contours_of([line(0, "0,335 150,355 300,330 450,355 600,340")]),
@@ -150,6 +153,58 @@ fn gull_island() -> Survey {
   }
 }
 
+// The quay is low at the head of the harbor, and five houses depend on those two corners.
+fn herring_haven() -> Survey {
+  Survey {
+    title: "Herring Haven",
+    contours: contours_of([
+      line(
+        0,
+        "0,346 80,358 170,350 222,326 220,262 296,246 378,258 384,322 430,352 520,360 600,342",
+      ),
+      line(
+        100,
+        "0,326 70,336 116,302 104,222 150,156 290,128 440,150 496,214 486,296 530,336 600,322",
+      ),
+      line(
+        200,
+        "0,304 50,312 86,288 72,206 124,124 290,92 466,116 528,200 516,286 550,312 600,300",
+      ),
+      line(300, "0,282 54,280 42,190 100,92 280,54 486,80 560,184 548,280 600,276"),
+    ]),
+    spots: [
+      spot(160, 284, 45),
+      spot(300, 166, 60),
+      spot(446, 284, 50),
+      spot(216, 120, 160),
+      spot(498, 170, 170),
+      spot(380, 82, 265),
+      spot(60, 50, 360),
+    ],
+    houses: [
+      house("Ice House", 462, 340),
+      house("Chandlery", 160, 246),
+      house("Custom House", 232, 184),
+      house("The Anchor", 366, 184),
+      house("Sail Loft", 444, 236),
+      house("Smokehouse", 330, 138),
+      house("Lookout", 520, 70),
+    ],
+    streets: [
+      street("Harbor Street", "130,300 134,220 200,204 300,204 400,204 470,212 472,300"),
+      street("Church Hill", "268,204 272,140 250,80 262,0"),
+    ],
+    walls: [
+      wall("Town Quay", [
+        (30, 268, 240), (92, 324, 240), (164, 324, 245), (200, 304, 240), (202, 246, 235),
+        (252, 230, 230), (280, 226, 130), (318, 226, 135), (346, 230, 230), (400, 244, 235),
+        (404, 302, 240), (438, 322, 245), (508, 324, 240), (572, 264, 240),
+      ]),
+      wall("Mole", [(176, 346, 280), (220, 374, 280), (318, 378, 280)]),
+    ],
+  }
+}
+
 // Reads positions that are written as in an SVG polyline.
 fn positions(text: Str) -> List<Vector> {
   text.words().list().map(word => {
@@ -181,4 +236,8 @@ fn house(name: Str, x: Int, y: Int) -> House { House { name, at: point(x, y) } }
 
 fn street(name: Str, corners: Str) -> Street {
   Street { name, points: polyline.rounded(positions(corners), 3).map(place => Point.near(place)) }
+}
+
+fn wall(name: Str, corners: [(Int, Int, Height)]) -> Wall {
+  Wall { name, corners: corners.map(((x, y, height)) => Corner { at: point(x, y), height }) }
 }

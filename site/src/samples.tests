@@ -1,9 +1,10 @@
+import ./rules/flood { Spill }
 import ./rules/marshes { level_wall }
 import ./rules/outlook { Outlook }
 import ./rules/shapes { place }
 
 test "each sample can be built, with the flags that it's meant to have" {
-  expect Sample.all.map(sample => Outlook.of(sample.survey()).flag_count()) == [3, 2, 0]
+  expect Sample.all.map(sample => Outlook.of(sample.survey()).flag_count()) == [3, 2, 0, 0]
 }
 
 test "the samples' houses have these heights and flood levels, and no warnings" {
@@ -27,4 +28,15 @@ test "a wall across Saltby's lowest gap leaves its marsh to flood over the dunes
     expect fate.spill.wall is none
       and fate.spill.at.squared_distance_to(place(150.0, 106.0)) <= 40 * 40
   }
+}
+
+test "raising the low stretch of Herring Haven's quay saves five houses from a sea of 2 m" {
+  var survey = herring_haven()
+  before = Outlook.of(survey)
+  [gap] = before.gaps() else panic("there should be one gap")
+  expect gap.spill == Spill { at: point(280, 226), level: 130, wall: 0 } and gap.houses.size == 5
+  expect before.houses_reached(200).size == 6
+
+  for edit corner in survey.walls[0].corners { corner.height = max(corner.height, 230) }
+  expect Outlook.of(survey).houses_reached(200) == [0]
 }
