@@ -59,6 +59,8 @@
   .may-flood { font-size: 12.5px; font-weight: 600; white-space: normal }
   .aside { color: var(--muted-foreground); font-size: 12.5px; white-space: normal }
   :is(.may-flood, .aside) span { white-space: nowrap }
+  &:has(.aside) :is(td, th) { padding-left: 4px }
+  &:has(.aside) :is(td, th):not(:last-child) { padding-right: 3px }
   .wall-name { overflow-wrap: anywhere }
 }
 

@@ -154,7 +154,7 @@ dialog.help {
   .tools .segmented {
     width: 100%;
 
-    button { flex: 1 1 auto; padding-inline: 6px }
+    button { flex: 1 1 auto; padding-inline: 3px; font-size: 13px }
     svg { display: none }
   }
 

@@ -1,5 +1,6 @@
 import test_tabs { css, open_tab }
 import ./reading { bank, lines_of, open_with }
+import ./samples { Sample }
 
 with test_tabs
 
@@ -25,6 +26,18 @@ test "the page fits a phone, a tablet and a small laptop" {
     tab.resize(width, height)
     expect not tab.overflows_horizontally(css("html"))
       and not tab.overflows_horizontally(css(".houses"))
+  }
+}
+
+test "so does the harbor, with a wall's fields open" {
+  tab = open_with(Sample.herring_haven.survey())
+  tab.press_in(css("#map"), "shift+n")
+  tab.press("]")
+  for (width, height) in [(360, 740), (800, 1100), (1024, 640)] {
+    tab.resize(width, height)
+    expect ["html", ".tools", ".inspector", ".houses"].all(
+      it => not tab.overflows_horizontally(css(it))
+    )
   }
 }
 

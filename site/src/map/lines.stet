@@ -45,8 +45,17 @@ view WallLine(wall: Wall, is_selected: Bool) {
     if is_selected { <path class="glow" d={@path}/> }
     <path class="masonry" d={@path}/>
     <path class="joints" d={@path}/>
-    <Labels line={wall.in_meters()} text="{wall.name} · {words.meters(wall.lowest_crest())}" drop={9}/>
+    <Labels line={lowest_piece(wall)} text="{wall.name} · {words.meters(wall.lowest_crest())}" drop={9}/>
   </g>
+}
+
+// The longest of the lowest, which is where the label goes.
+fn lowest_piece(wall: Wall) -> List<Vector> {
+  ends = List.filled_by(wall.corners.size - 1, i => (wall.corners[i], wall.corners[i + 1]))
+  (a, b) = ends.min_by(((a, b)) => {
+    (min(a.height, b.height), max(a.height, b.height), -a.at.squared_distance_to(b.at))
+  }) else panic("a wall has two corners")
+  [a.at.in_meters(), b.at.in_meters()]
 }
 
 // `drop` puts the words that far below the line.

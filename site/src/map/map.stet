@@ -48,8 +48,8 @@ pub view SurveyMap() {
       <water.Water/>
       if viewport.shows_grid { <terrain.GridLines/> }
       <lines.ContourLines/>
-      <lines.Walls/>
       <ways.Route/>
+      <lines.Walls/>
       <handles.Leaders/>
       <marks.Houses/>
       <marks.Spots/>

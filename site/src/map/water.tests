@@ -57,7 +57,9 @@ test "the water doesn't cut a wall's corners, and follows one through the middle
 
 test "a wall shows its lowest crest, and is in the key" {
   tab = open_with(marsh([sea_wall(), ring()]))
-  expect tab.texts(css(".wall text")) == ["Sea Wall · 1.60 m", "Sea Wall · 1.60 m", "Ring · 2.30 m"]
+  expect tab.texts(css(".wall text")) == ["Sea Wall · 1.60 m", "Ring · 2.30 m"]
+  expect (tab.attribute(css(".wall g", text: "Sea Wall · 1.60 m"), "transform")
+    else "").starts_with("translate(395.0 300.0)")
   expect tab.has_text(css(".key"), "Wall, with its lowest crest")
 }
 
