@@ -1,7 +1,7 @@
 // What a survey's walls put in the water's way, between each cell and the next.
 import ./crossings { Crossing, Piece, meetings, notch_reach }
 import ./grid { Cell, cell_count, columns, rows }
-import ./segment { Segment }
+import ./segment { Segment, are_apart }
 import ./sheet { Height }
 import ./walls { Corner, Wall }
 
@@ -67,10 +67,12 @@ fn Nearby.of(walls: [Wall]) -> Nearby {
 fn Nearby.near(self, line: Segment) -> Nearby {
   Nearby {
     pieces: @pieces.filter(piece => are_boxes_near(line, piece.segment(), 0)),
-    corners: @corners.map(corners => {
-      corners.filter(it => are_boxes_near(line, Segment { from: it.at, to: it.at }, notch_reach))
-    }),
+    corners: @corners.map(corners => corners_near(line, corners)),
   }
+}
+
+fn corners_near(line: Segment, corners: [Corner]) -> List<Corner> {
+  corners.filter(it => are_boxes_near(line, Segment { from: it.at, to: it.at }, notch_reach))
 }
 
 fn are_boxes_near(line: Segment, other: Segment, margin: Int) -> Bool {
@@ -81,10 +83,13 @@ fn are_boxes_near(line: Segment, other: Segment, margin: Int) -> Bool {
 }
 
 fn Nearby.crossings_on(self, line: Segment) -> List<Crossing> {
+  met = @pieces.filter(piece => not are_apart(line, piece.segment()))
+  if met.is_empty() { return [] }
+  close_by = @corners.map(corners => corners_near(line, corners))
   var found = List<Crossing>()
-  for piece in @pieces {
+  for piece in met {
     for share in meetings(piece.segment(), line) {
-      found.push(Crossing.of(piece, share, @corners[piece.wall]))
+      found.push(Crossing.of(piece, share, close_by[piece.wall]))
     }
   }
 

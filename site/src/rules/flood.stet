@@ -74,8 +74,8 @@ pub type Flood {
     }
   }
 
-pub fn Flood.over(ground: Ground, barriers: Barriers = Barriers()) -> Flood {
-  claim result.ground == ground and result.barriers == barriers
+pub fn Flood.over(ground: Ground, take barriers: Barriers = Barriers()) -> Flood {
+  claim result.ground == ground and result.barriers == old barriers
 
   var search = Search.from_the_sea(ground, barriers)
   spec var sea_level = sheet.lowest
