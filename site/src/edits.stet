@@ -75,7 +75,10 @@ pub fn set_place(item: Item, east: Str, north: Str) {
 pub fn set_corner_place(wall: Size, corner: Size, east: Str, north: Str) {
   var changed = copy desk.survey
   moved = Corner { ..changed.walls[wall].corners[corner], at: place_from(east, north) else return }
-  changed.walls[wall] = changed.walls[wall].spliced(corner, corner + 1, [moved]) catch flaw { return refuse(flaw) }
+  changed.walls[wall] = changed.walls[wall].spliced(corner, corner + 1, [moved]) catch flaw {
+    return refuse(flaw)
+  }
+
   desk.commit(changed)
 }
 

@@ -33,7 +33,8 @@ live last_stop = min(@stop else @last_house else @top, @top)
 
 // A whole number of meters that's enough to cover all the ground, and to top every wall.
 fn top_of_scale(survey: Survey) -> Height {
-  heights = survey.contours.lines.map(it => it.height) + survey.spots.map(it => it.height)
+  heights = survey.contours.lines.map(it => it.height)
+    + survey.spots.map(it => it.height)
     + survey.walls.flat_map(wall => wall.corners.map(it => it.height))
   (((heights.max() else 0) + 50).ceil_div(100) * 100).clamp(300, sheet.highest)
 }

@@ -40,9 +40,7 @@ pub fn gap_name_for(house: Size, gaps: [Gap]) -> Text? {
 }
 
 // The name of the wall that sets a house's level, if one does.
-pub fn wall_name_for(fate: Fate, walls: [Wall]) -> Text? {
-  walls[try fate.spill.wall].name
-}
+pub fn wall_name_for(fate: Fate, walls: [Wall]) -> Text? { walls[try fate.spill.wall].name }
 
 pub proof fn no_two_gaps_share_a_letter(a: Size, b: Size) {
   require a != b

@@ -35,7 +35,9 @@ view ContourLine(contour: Contour, is_hollow: Bool, is_selected: Bool) {
 }
 
 pub view Walls() {
-  for position, wall in desk.survey.walls key position { <WallLine wall={wall} is_selected={desk.selected_wall == position}/> }
+  for position, wall in desk.survey.walls key position {
+    <WallLine wall={wall} is_selected={desk.selected_wall == position}/>
+  }
 }
 
 view WallLine(wall: Wall, is_selected: Bool) {
@@ -45,7 +47,11 @@ view WallLine(wall: Wall, is_selected: Bool) {
     if is_selected { <path class="glow" d={@path}/> }
     <path class="masonry" d={@path}/>
     <path class="joints" d={@path}/>
-    <Labels line={lowest_piece(wall)} text="{wall.name} · {words.meters(wall.lowest_crest())}" drop={9}/>
+    <Labels
+      line={lowest_piece(wall)}
+      text="{wall.name} · {words.meters(wall.lowest_crest())}"
+      drop={9}
+    />
   </g>
 }
 
@@ -55,6 +61,7 @@ fn lowest_piece(wall: Wall) -> List<Vector> {
   (a, b) = ends.min_by(((a, b)) => {
     (min(a.height, b.height), max(a.height, b.height), -a.at.squared_distance_to(b.at))
   }) else panic("a wall has two corners")
+
   [a.at.in_meters(), b.at.in_meters()]
 }
 

@@ -44,13 +44,17 @@ fn Frame.sea_outline(self, sea: [F64], land: [F64], holding: Hurdle?) -> Text {
   if sea[last] <= land[last] { return @area_under(sea) }
   surface = List.filled_by(last + 1, step => @place(F64(step), sea[step]))
   top = @place(wall.step, sea[last])
-  paths.line(surface + [top, Vector { ..top, y: height + 2.0 }, Vector { x: -2.0, y: height + 2.0 }, surface[0]])
+  paths.line(
+    surface
+      + [top, Vector { ..top, y: height + 2.0 }, Vector { x: -2.0, y: height + 2.0 }, surface[0]]
+  )
 }
 
 // How far along the way a house's spill point is.
 fn spill_step(fate: Fate, way: [Cell], hurdles: [Hurdle]) -> F64 {
   entered = F64(way.find(desk.outlook.flood.arrivals[fate.cell].spill) else 0)
-  hurdles.last_where(it => fate.spill.wall == it.wall and it.height == fate.level)?.step else entered
+  hurdles.last_where(it => fate.spill.wall == it.wall and it.height == fate.level)?.step
+    else entered
 }
 
 pub view Section(fate: Fate, gap: Text?) {
@@ -78,7 +82,10 @@ pub view Section(fate: Fate, gap: Text?) {
     role="img"
     aria-label="The ground along the water's way"
   >
-    <path class="sea" d={@frame.sea_outline(@sea, @land, @hurdles.first_where(it => it.height > tide.level))}/>
+    <path
+      class="sea"
+      d={@frame.sea_outline(@sea, @land, @hurdles.first_where(it => it.height > tide.level))}
+    />
     <path class="land" d={@frame.area_under(@land)}/>
     for i, hurdle in @hurdles key i {
       crest = @frame.place(hurdle.step, F64(hurdle.height))

@@ -22,11 +22,30 @@ fn Share.of(value: sheet.X, from: sheet.X, to: sheet.X) -> Share {
 }
 
 // The value that's this share of the way from one to another, times `whole` so that it's exact.
-fn Share.blend(self, from: Int, to: Int) -> Int { from * (@whole - @steps) + to * @steps }
+pub fn Share.blend(self, from: Int, to: Int) -> Int { from * (@whole - @steps) + to * @steps }
 
-// Where a piece crosses or touches a line that runs due east or due south. If it runs along that
+// Whether a line runs due east or due south.
+pub fn runs_with_the_grid(line: Segment) -> Bool {
+  (line.from.y == line.to.y and line.from.x < line.to.x)
+    or (line.from.x == line.to.x and line.from.y < line.to.y)
+}
+
+// Whether the place that's this share of the way along a piece is a point of such a line.
+pub spec fn is_on(line: Segment, piece: Segment, share: Share) -> Bool {
+  line.from.x * share.whole <= share.blend(piece.from.x, piece.to.x) <= line.to.x * share.whole
+    and line.from.y * share.whole
+      <= share.blend(piece.from.y, piece.to.y)
+      <= line.to.y * share.whole
+}
+
+// Where a piece crosses or touches such a line. If it runs along that
 // line, these are the ends of the stretch that they share.
 pub fn meetings(piece: Segment, line: Segment) -> List<Share> {
+  require piece.from != piece.to and runs_with_the_grid(line)
+  claim result.is_empty() == are_apart(line, piece)
+  claim every share in result { is_on(line, piece, share) }
+  claim never panics
+
   if are_apart(line, piece) { return [] }
   (from, to) = (piece.from, piece.to)
   if line.from.y == line.to.y {
@@ -40,6 +59,9 @@ pub fn meetings(piece: Segment, line: Segment) -> List<Share> {
 
 // It's rounded down to a centimeter.
 pub fn Piece.crest_at(self, share: Share) -> Height {
+  claim result * share.whole <= share.blend(@from.height, @to.height) < (result + 1) * share.whole
+  claim min(@from.height, @to.height) <= result <= max(@from.height, @to.height)
+
   share.blend(@from.height, @to.height).floor_div(share.whole)
 }
 
@@ -62,14 +84,38 @@ pub fn is_within_reach(point: Point, piece: Segment, share: Share) -> Bool {
 // a low corner counts instead.
 pub data Crossing { piece: Piece, at: Point, height: Height, spills_at: Point }
 
+// Whether a crossing is no higher than the crest there or any corner within reach, and has the
+// height and the place of one of those.
+pub spec fn Crossing.fits(self, share: Share, corners: [Corner]) -> Bool {
+  segment = @piece.segment()
+  is_on_the_crest = @height == @piece.crest_at(share) and @spills_at == @piece.place_at(share)
+  is_at_a_corner = any corner in corners {
+    is_within_reach(corner.at, segment, share)
+      and @height == corner.height
+      and @spills_at == corner.at
+  }
+
+  (is_on_the_crest or is_at_a_corner)
+    and @height <= @piece.crest_at(share)
+    and every corner in corners {
+      not is_within_reach(corner.at, segment, share) or @height <= corner.height
+    }
+}
+
 // `corners` are those of the piece's own wall, and may leave out any that are out of reach.
 pub fn Crossing.of(piece: Piece, share: Share, corners: [Corner]) -> Crossing {
+  claim result.piece == piece and result.fits(share, corners)
+
   at = piece.place_at(share)
   var lowest = Crossing { piece, at, height: piece.crest_at(share), spills_at: at }
 
   // A corner can be lower than the crest, and yet no lower than that is once it's rounded down.
   var least = share.blend(piece.from.height, piece.to.height)
-  for corner in corners {
+  for i, corner in corners {
+    invariant lowest.piece == piece and lowest.fits(share, corners[..i])
+    invariant lowest.height * share.whole <= least < (lowest.height + 1) * share.whole
+    invariant least <= share.blend(piece.from.height, piece.to.height)
+
     if corner.height * share.whole < least and is_within_reach(corner.at, piece.segment(), share) {
       least = corner.height * share.whole
       lowest = Crossing { piece, at, height: corner.height, spills_at: corner.at }

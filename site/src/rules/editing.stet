@@ -62,7 +62,10 @@ pub fn dragged(wall: Wall, corner: Size, place: Vector, radius: F64, spots: [Spo
   var corners = wall.corners
   for i, it in wall.corners {
     if i != corner and not (is_seam and (i == 0 or i == last)) { continue }
-    corners[i] = Corner { at: spot?.at else Point.near(place).moved_inside(), height: spot?.height else it.height }
+    corners[i] = Corner {
+      at: spot?.at else Point.near(place).moved_inside(),
+      height: spot?.height else it.height,
+    }
   }
 
   Wall.through(corners, wall.name) catch _ { return none }

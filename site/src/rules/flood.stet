@@ -1,6 +1,6 @@
 // Spreads a rising sea inward over the ground and the walls, and records how it first gets to each
 // cell.
-import ./barriers { Barriers }
+import ./barriers { Barriers, walls_hold_both_ways }
 import ./grid { Cell, Ground, cell_count, is_open_sea, share_a_side }
 import ./sheet { Height, Point }
 
@@ -107,6 +107,23 @@ pub fn Flood.is_wet(self, cell: Cell, sea_level: Height) -> Bool {
 pub data Spill { at: Point, level: Height, wall: Size? }
 
 pub fn Flood.spill_for(self, cell: Cell) -> Spill {
+  spec gate = @arrivals[cell].spill
+  claim result.level == @arrivals[cell].level
+  claim (result.wall is none) == (@ground[gate] == result.level)
+  claim if result.wall is some(wall) {
+    share_a_side(@arrivals[gate].from, gate)
+      and any crossing in @barriers.between(@arrivals[gate].from, gate) {
+        crossing.piece.wall == wall
+          and crossing.spills_at == result.at
+          and crossing.height == result.level
+      }
+  } else {
+    result.at == grid.center_of(gate)
+  }
+
+  claim never panics
+
+  proof the_spill_point_sets_the_level(self, cell)
   entered = @arrivals[cell].spill
   Arrival { level, from, .. } = @arrivals[entered]
   if @ground[entered] == level {
@@ -167,10 +184,16 @@ pub proof fn connected_ground_is_wet(flood: Flood, way: [Cell], start: Cell, sea
   if way.size > 1 { connected_ground_is_wet(flood, way[1..], way[1], sea_level) }
 }
 
-// Cells that share a spill point flood at one level, which is that point's height.
+// Cells that share a spill point flood at one level, which is what it takes to enter that one.
 pub proof fn the_spill_point_sets_the_level(flood: Flood, cell: Cell) {
   spec arrival = flood.arrivals[cell]
+  spec gate = flood.arrivals[arrival.spill]
+  claim gate.level == arrival.level
   claim flood.ground[arrival.spill] == arrival.level
+    or (share_a_side(gate.from, arrival.spill)
+      and flood.ground[arrival.spill]
+        < arrival.level
+        == flood.barriers.height(gate.from, arrival.spill))
 
   decreases max(arrival.turn, 0)
 

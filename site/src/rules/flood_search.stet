@@ -83,9 +83,32 @@ fn Search.enter(edit self, ground: Ground, barriers: Barriers, edge: Edge, cell:
     edge.beyond == cell
   }
 
-  claim @is_spreading_from(ground, barriers, edge) and @is_found[cell]
+  claim @is_sound(ground, barriers, edge.level) and @has_every_edge_but(edge) and @is_found[cell]
+  claim if edge.beyond is none { @is_spreading_from(ground, barriers, edge) }
   claim every other in 0..cell_count {
     if old @has_tried(edge.cell, other) { @has_tried(edge.cell, other) }
+  }
+
+  // This is why the first way in is the lowest: any other is still waiting its turn.
+  prove every other in 0..cell_count {
+    if @is_found[other] and share_a_side(other, cell) {
+      max(@arrivals[other].level, barriers.height(other, cell)) >= edge.level
+    }
+  }
+
+  // A neighbor that's in the same hollow has no wall in the way, so it's one that is being filled.
+  prove every other in 0..cell_count {
+    barriers.height(other, cell) == barriers.height(cell, other)
+  } by {
+    walls_hold_both_ways(barriers, other, cell)
+  }
+
+  prove every other in 0..cell_count {
+    if @is_found[other]
+        and share_a_side(other, cell)
+        and threshold(ground, barriers, cell, other) < @arrivals[other].level {
+      edge.beyond is none and @arrivals[other].spill == @arrivals[edge.cell].spill
+    }
   }
 
   level = max(edge.level, ground[cell])

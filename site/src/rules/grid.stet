@@ -30,6 +30,19 @@ pub proof fn a_point_is_in_its_cell(point: Point) {
   claim (center.x - point.x).abs() <= cell_size / 2 and (center.y - point.y).abs() <= cell_size / 2
 }
 
+pub proof fn its_own_cell_is_nearest(point: Point, other: Cell) {
+  spec (own, far) = (center_of(cell_at(point)), center_of(other))
+  claim point.squared_distance_to(own) <= point.squared_distance_to(far)
+
+  nearer_is_less_when_squared(own.x - point.x, far.x - point.x)
+  nearer_is_less_when_squared(own.y - point.y, far.y - point.y)
+}
+
+proof fn nearer_is_less_when_squared(near: Int, far: Int) {
+  require near.abs() <= far.abs()
+  claim near * near <= far * far
+}
+
 // Whether a cell's middle is one of those round a point, of which there are up to four.
 pub fn is_close_to(point: Point, cell: Cell) -> Bool {
   center = center_of(cell)

@@ -48,7 +48,9 @@ pub fn corner_near(walls: [Wall], place: Vector, radius: F64) -> Hit? {
   var best: Hit? = none, least = radius
   for i, wall in walls {
     for j, at in wall.in_meters() {
-      if at.distance_to(place) < least { (best, least) = (Hit { item: :corner(i, j), at }, at.distance_to(place)) }
+      if at.distance_to(place) < least {
+        (best, least) = (Hit { item: :corner(i, j), at }, at.distance_to(place))
+      }
     }
   }
 

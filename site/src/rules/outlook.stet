@@ -3,6 +3,7 @@ import ./barriers { Barriers }
 import ./flood { Flood, Spill }
 import ./grid { Cell, Ground }
 import ./ground
+import ./holding
 import ./leaks { has_leak }
 import ./sheet { Height, Point }
 import ./sites
@@ -109,6 +110,10 @@ pub fn Outlook.of(survey: Survey) -> Outlook {
     house => fate_of(house.at, zones, walled else unwalled, unwalled, lowest_levels)
   )
   flood = walled else unwalled
+  prove every cell: Cell { unwalled.arrivals[cell].level <= flood.arrivals[cell].level } by {
+    holding.more_wall_floods_no_cell_sooner(unwalled, flood, cell)
+  }
+
   prove every i, house in survey.houses {
     if zones.has_cell_for(house.at) { zones.allow(house.at, fates[i].ground) }
   } by {

@@ -23,7 +23,8 @@ pub fn to(cell: Cell, flood: Flood) -> List<Cell> {
   way[..min(max(max(shore, spill), outer_wall) + cells_offshore, way.size)].reversed()
 }
 
-// A wall that the water goes over. It's `step` cells along the way, which needn't be a whole number.
+// A wall that the water goes over. It's `step` cells along the way, which needn't be a whole
+// number.
 pub data Hurdle { wall: Size, step: F64, height: Height }
 
 // They're in the order that the water meets them. One on a cell's middle is listed once.

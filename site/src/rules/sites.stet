@@ -12,7 +12,9 @@ pub fn can_reach(point: Point, cell: Cell, walls: [Wall]) -> Bool {
 
 // Whether a cell is one of the four round a place, in its zone and on its side of every wall.
 pub spec fn suits(point: Point, cell: Cell, zones: Zones, walls: [Wall]) -> Bool {
-  grid.is_close_to(point, cell) and zones.has_in_one_zone(point, cell) and can_reach(point, cell, walls)
+  grid.is_close_to(point, cell)
+    and zones.has_in_one_zone(point, cell)
+    and can_reach(point, cell, walls)
 }
 
 // It's the nearest that suits. If none does, it's the one that the place would have with no walls.
@@ -21,7 +23,8 @@ pub fn cell_for(point: Point, zones: Zones, walls: [Wall]) -> Cell {
   claim every cell: Cell {
     if suits(point, cell, zones, walls) {
       suits(point, result, zones, walls)
-        and point.squared_distance_to(grid.center_of(result)) <= point.squared_distance_to(grid.center_of(cell))
+        and point.squared_distance_to(grid.center_of(result))
+          <= point.squared_distance_to(grid.center_of(cell))
     }
   }
 

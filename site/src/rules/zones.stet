@@ -244,8 +244,21 @@ pub fn Zones.cell_for(self, point: Point) -> Cell {
   claim @has_in_one_zone(point, result) == @has_cell_for(point)
   claim result == grid.cell_at(point)
     or (@has_in_one_zone(point, result) and not @has_in_one_zone(point, grid.cell_at(point)))
+  claim every cell: Cell {
+    if grid.is_close_to(point, cell) and @has_in_one_zone(point, cell) {
+      point.squared_distance_to(grid.center_of(result))
+        <= point.squared_distance_to(grid.center_of(cell))
+    }
+  }
 
   own = grid.cell_at(point)
+  prove every cell: Cell {
+    point.squared_distance_to(grid.center_of(own))
+      <= point.squared_distance_to(grid.center_of(cell))
+  } by {
+    grid.its_own_cell_is_nearest(point, cell)
+  }
+
   if @has_in_one_zone(point, own) { return own }
   others = grid.cells_close_to(point).filter(cell => @has_in_one_zone(point, cell))
   others.min_by(cell => point.squared_distance_to(grid.center_of(cell))) else own

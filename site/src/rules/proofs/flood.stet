@@ -89,7 +89,11 @@ spec fn Search.is_spreading_from(self, ground: Ground, barriers: Barriers, edge:
   @is_sound(ground, barriers, edge.level)
     and @has_every_edge_but(edge)
     and @is_edge(ground, barriers, edge)
-    and @is_filling_from(edge)
+    and if edge.beyond is none {
+      @is_filling_from(edge)
+    } else {
+      every other in @edges.items() { other.ground >= other.level }
+    }
 }
 
 // Once no edge is left, every cell has been found, since the one below it has.
