@@ -122,13 +122,7 @@ fn Nearby.of(walls: [Wall]) -> Nearby {
   claim result.walls == walls and result.area == whole_sheet
 
   var pieces = List<Piece>()
-  for position, wall in walls {
-    invariant every piece: Piece {
-      pieces.has(piece) == (is_piece_of(walls, piece) and piece.wall < position)
-    }
-
-    pieces.extend(pieces_of(wall, position))
-  }
+  for position, wall in walls { pieces.extend(pieces_of(wall, position)) }
 
   Nearby { walls, area: whole_sheet, pieces, corners: walls.map(wall => wall.corners) }
 }

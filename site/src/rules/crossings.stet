@@ -114,7 +114,6 @@ pub fn Crossing.of(piece: Piece, share: Share, corners: [Corner]) -> Crossing {
   for i, corner in corners {
     invariant lowest.piece == piece and lowest.fits(share, corners[..i])
     invariant lowest.height * share.whole <= least < (lowest.height + 1) * share.whole
-    invariant least <= share.blend(piece.from.height, piece.to.height)
 
     if corner.height * share.whole < least and is_within_reach(corner.at, piece.segment(), share) {
       least = corner.height * share.whole

@@ -45,13 +45,6 @@ pub proof fn water_passes_just_when_no_wall_holds(
         (crossing.height > sea_level) == holds_at(wall, crossing.piece, share, sea_level)
       }
     }
-  } by {
-    a_crossing_holds_below_its_height(
-      crossing,
-      barriers.walls[crossing.piece.wall],
-      share,
-      sea_level,
-    )
   }
 }
 
@@ -108,13 +101,10 @@ proof fn no_crossing_is_below_the_lowest_corner(
     or barriers.height(a, b) >= wall.lowest_crest()
 
   spec piece = Piece { wall: position, from: wall.corners[index], to: wall.corners[index + 1] }
-  prove is_piece_of(barriers.walls, piece)
   if meetings(piece.segment(), line_between(a, b)).first() is some(share) {
     prove any crossing in barriers.between(a, b) {
       crossing.piece == piece and crossing.fits(share, wall.corners)
     }
-
-    prove piece.crest_at(share) >= wall.lowest_crest()
   }
 }
 
@@ -201,35 +191,8 @@ proof fn a_raised_piece_holds(
     }
   } by {
     spec raised = Piece { wall: position, from: kept.corners[i - 1], to: kept.corners[i] }
-    prove is_piece_of(after, raised) and raised.segment() == piece.segment()
     prove every share in meetings(piece.segment(), line) {
       if holds_at(wall, piece, share, sea_level) { holds_at(kept, raised, share, sea_level) }
-    } by {
-      a_higher_crest_holds(wall, kept, piece, raised, share, sea_level)
     }
   }
-}
-
-proof fn a_higher_crest_holds(
-  wall: Wall,
-  kept: Wall,
-  piece: Piece,
-  raised: Piece,
-  share: Share,
-  sea_level: Height,
-) {
-  require is_no_lower(kept, wall) and raised.segment() == piece.segment()
-  require raised.from.height >= piece.from.height and raised.to.height >= piece.to.height
-  require holds_at(wall, piece, share, sea_level)
-  claim holds_at(kept, raised, share, sea_level)
-}
-
-proof fn a_crossing_holds_below_its_height(
-  crossing: Crossing,
-  wall: Wall,
-  share: Share,
-  sea_level: Height,
-) {
-  require crossing.fits(share, wall.corners)
-  claim (crossing.height > sea_level) == holds_at(wall, crossing.piece, share, sea_level)
 }

@@ -126,7 +126,6 @@ pub fn Outlook.of(survey: Survey) -> Outlook {
       has_leak(zones, flood.ground, cell, sea_level)
     }
   } by {
-    borders_speak_for_the_lines(zones, grid.center_of(cell), flood.ground[cell])
     leaks.a_leak_starts(zones, flood.ground, cell, sea_level)
   }
 

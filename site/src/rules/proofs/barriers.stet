@@ -34,8 +34,6 @@ proof fn reach_is_in_the_box(corner: Corner, piece: Segment, share: Share, line:
 
   spec across = share.blend(piece.from.x, piece.to.x) - corner.at.x * share.whole
   spec down = share.blend(piece.from.y, piece.to.y) - corner.at.y * share.whole
-  prove across == share.blend(piece.from.x - corner.at.x, piece.to.x - corner.at.x)
-  prove down == share.blend(piece.from.y - corner.at.y, piece.to.y - corner.at.y)
   a_circle_is_in_its_square(across, down, notch_reach * share.whole)
 }
 
