@@ -2,7 +2,7 @@ import math { tau }
 import ./contours { Contour }
 import ./cuts { cut }
 import ./marshes { level_wall, marsh, ring, sea_wall }
-import ./shapes { across, at, line, place, untangled }
+import ./shapes { across, at, box, line, place, untangled }
 import ./sheet { Point }
 import ./spots { Spot }
 import ./survey { House }
@@ -209,7 +209,7 @@ test "a house that a wall parts from its cell takes the nearest in its own zone"
   (line_at, east, north) = each((305, 302.0, 98.0), (307, 306.0, 102.0))
   survey = Survey {
     title: "",
-    contours: untangled([across(0, 380), shapes.box(100, line_at, 200, 400, 350)]),
+    contours: untangled([across(0, 380), box(100, line_at, 200, 400, 350)]),
     houses: [House { name: "", at: place(303.5, 101.0) }],
     walls: [level_wall(190, [(300.0, 99.0), (306.0, 105.0)])],
   }
@@ -232,4 +232,44 @@ test "a house in the narrow gap itself is warned by its door, and a wall changes
   expect walled.fates.map(it => (it.level, it.without_walls, it.warning))
     == [(350, 301, 100), (350, 301, 100)]
   expect walled.count_in_doubt(349) == 2 and walled.count_in_doubt(350) == 0
+}
+
+// These two are the limits that the README and the help give for walls.
+test "an opening between two walls is missed if it passes between the middles of cells" {
+  (opening, level) = each<(F64, Height)>((400.0, 190), (402.0, 64))
+  halves = [
+    level_wall(190, [(1.0, 100.0), (opening - 0.5, 100.0)]),
+    level_wall(190, [(opening + 0.5, 100.0), (599.0, 100.0)]),
+  ]
+  expect Outlook.of(marsh(halves)).fates[1].level == level
+}
+
+// The yard floods through a wide cut at 0.98 m, before the narrow one's 1 m would matter. With
+// that walled off, it floods over the cells at 302 east, whose middles are on the 3 m line.
+test "a narrow cut gives no warning if it matters only once a wall closes a lower gap" {
+  middle = [box(100, 301, 290, 496, 310), box(300, 302, 291, 495, 309)]
+  east = [
+    line(100, [(600, 310), (504, 310), (504, 290), (600, 290)]),
+    line(300, [(600, 309), (505, 309), (505, 291), (600, 291)]),
+  ]
+
+  west = cut().contours.lines.filter(it => it.points[0].x == 0)
+  walls = [level_wall(350, [(480.0, 100.0), (520.0, 100.0)])]
+  yard = Outlook.of(Survey { ..cut(), contours: untangled(west + middle + east), walls }).fates[0]
+  expect yard.level == 300 and yard.without_walls == 98 and yard.warning is none
+}
+
+test "walls at the limits, with every piece right across the sheet, hold until their crest" {
+  set_time_limit(2m)
+  walls = List.filled_by(50, i => {
+    level_wall(
+      400,
+      List.filled_by(
+        20,
+        j => (if j % 2 == 0 { 1.0 } else { 599.0 }, F64(60 + (i * 7 + j * 131) % 130)),
+      ),
+    )
+  })
+
+  expect figures_in(marsh(walls)) == [(21, 21, none), (64, 400, 64), (127, 400, 127)]
 }
