@@ -7,6 +7,14 @@ Drag contour lines among surveyed heights, and see which low gap lets a rising s
     stet prove
     stet release        # writes the site to site/dist
 
+## Questions for the owner
+
+The page does what each of these says, until you say otherwise.
+
+- **A wall that's measured again.** A CSV's wall that has the name of one in the survey, but other corners, is added beside it, with a notice. Should it replace the old one? While both are there, the higher holds.
+- **An inserted corner** starts on the crest, halfway along its piece, and not at the previous corner's height, which would raise the wall above what was measured.
+- **A warning beside a wall.** Where a wall gives a house another cell, "may flood at" is for that cell, like its other figures. Going by the old cell could leave it shown dry, with no word, where the contours put it under water.
+
 ## Using it
 
 It opens on Saltby, a made-up village where three measured spots disagree with the map.
@@ -15,11 +23,14 @@ It opens on Saltby, a made-up village where three measured spots disagree with t
 - **Raise the sea,** with the button or the slider. Hatched ground is below the sea but cut off from it.
 - **Choose a house** to see its flood level, its spill point, and a section along the water's way to it.
 - **Heed "may flood at".** It's a lower level at which the contours let the water in, by a way that's too narrow for the grid.
-- **Survey your own coast.** Draw contours, add spots and houses, or open a CSV with the columns `east`, `north` and `height`, in meters from the bottom left corner. One bad row refuses the whole file, and a row with more fields than the header is bad.
+- **Draw a wall** corner by corner, and give the last one again to finish. The table names the wall that sets a house's level, and gives its level without walls. In Herring Haven, under New, raising one low stretch of quay saves five houses.
+- **Survey your own coast.** Draw contours, add spots and houses, or open a CSV with the columns `east`, `north` and `height`, in meters from the bottom left corner. Rows that name a `wall` in a fourth column are that wall's corners. One bad row refuses the whole file, and a row with more fields than the header is bad.
 
 The survey is kept in the browser, and is the same in every tab. The last 200 changes can be undone, until the page is reloaded or another tab makes one. Save downloads the survey, or the houses' levels as CSV. New and Open ask before they replace a survey that may not be in a file. Every tool works by the keyboard too, with a cursor that the arrows move while the map has the focus. The view follows it. Press `?` for the keys.
 
 It models still water over interpolated ground, with no waves, rain, drains or seepage, and it can miss a bank that's narrower than a cell (4 m), or a gap that's narrower than a cell's diagonal (about 6 m). If the contours show that such a gap floods a house's cell sooner, the house gets a warning. A gap that no contour shows can still be missed. Don't use it to judge real flood risk.
+
+Walls bring two more limits. A narrow opening that isn't surveyed as low corners can be missed, such as one that's left between the ends of two walls. So can a narrow cut that matters only once a wall closes a lower gap, since warnings take no account of walls.
 
 ## The rules that it keeps
 
@@ -31,22 +42,26 @@ It models still water over interpolated ground, with no waves, rain, drains or s
 | A spot on the wrong side is flagged | A spot is flagged exactly when it's lower than a border that it's uphill of, or higher than one that it's downhill of. | |
 | The ground agrees with the contours | In the ground that's flooded, no cell has a height that would be flagged at its middle, among the survey's own lines. | The heights between the lines. |
 | The ground agrees with the spots | A measured cell has exactly the height of its lowest unflagged spot. A spot measures no cell if none close by is in its zone. | How a spot pulls the cells around, that only one lowest spot in a cell does, and that a flagged spot changes nothing. |
-| A house stands on its own side of every line | Its ground is a height that wouldn't be flagged at its door, unless no cell close by is in its zone. | That there's such a cell beside a single line, that it's the nearest, and that the page warns when there's none. |
-| Low ground floods only when it's connected to the sea | A cell is wet at a level exactly when some chain of cells, side by side and none above that level, joins it to the bottom row. The water that's to be drawn has depth only in wet cells. | That the grid finds a gap of 6 m and a bank wider than 4 m, and the water's outline. |
-| Each house gets its level and spill point | Its level is the lowest at which its cell is wet. Its spill point is on such a chain, and is exactly that high. Sheltered cells that are side by side have the same one, so a hollow has just one gap. | |
-| A house is warned if the contours flood its cell sooner | If the contours alone put a house's cell under water at some level, the house floods by then or has a warning no higher. A house has a warning exactly when, below its flood level, some chain of cells joins its own to a zone that's surely under water, with none above the sea. It gives the lowest such level. The houses that may be reached are just the dry ones with such a chain. | That the table, the story and the count show it. |
-| Each house is given its own gap | A gap has just the sheltered houses that spill there, and is listed once, lowest first. No two gaps share a letter, and a house's letter is its own gap's. The report has one row for each house, in the order that they flood, with its own figures, letter, spill point and warning. | Turning figures into text and rows into CSV, and the letters on the map and in the table. |
+| A house stands on its own side of every line | Its ground is a height that wouldn't be flagged at its door, unless no cell close by is in its zone. | That there's such a cell beside a single line, and that the page warns when there's none. |
+| A house stands on its own side of every wall | Its cell is the nearest of those close by that's in its zone, and whose middle it can reach without meeting a wall. If there's none, it's the cell that it has with no walls. | That selecting it then says so. |
+| No water passes a wall early | Water can pass between two cells exactly when, at each crossing of a wall with the line between their middles, the crest or one of that wall's corners within 6 m is less than a centimeter above the sea. Every piece of wall that meets that line has a crossing on it. | That 6 m is measured rightly, and that a wall along the line is taken at both ends of what they share. |
+| A closed wall keeps its cells dry | No cell inside it floods below its lowest corner. If it crosses itself, that covers the parts that it goes round an odd number of times. | The other parts. |
+| More wall never floods a cell sooner | On the same ground, no cell's level falls when walls are added or corners are raised. Walls change no cell's height and no flag. | |
+| Low ground floods only when it's connected to the sea | A cell is wet at a level exactly when some chain of cells, side by side, with none above that level and no wall holding between them, joins it to the bottom row. The water that's to be drawn has depth only in wet cells. | That the grid finds a gap of 6 m and a bank wider than 4 m, and the water's outline, which stops at a wall that holds. |
+| Each house gets its level and spill point | Its level is the lowest at which its cell is wet. Its spill point is a cell of such a chain, or a wall's crossing on it or the low corner that counts for that, and is exactly that high. Sheltered cells that are side by side have the same one, unless a wall as high as the water parts them, so a hollow has just one gap. It has a level without walls exactly when its cell would flood sooner with none, and that's the level. | Rounding a crossing's place to 0.1 m, and the walls in the section. |
+| A house is warned if the contours flood it sooner | If the contours alone put a house's door or its cell under water at some level, then its flood level, its level without walls or its warning is no higher. A house has a warning exactly when, below the level that it would have with no walls, its door's zone is surely under water, or some chain of cells joins its own to such a zone, with none above the sea. It gives the lowest such level. The houses that may be reached are just the dry ones whose warning the sea has got to. | That the table, the story and the count show it. |
+| Each house is given its own gap | A gap has just the sheltered houses that spill there, and is listed once, lowest first. No two gaps share a letter, and a house's letter is its own gap's. The report has one row for each house, in the order that they flood, with its own figures, letter, spill point, warning, wall and level without walls. | Turning figures into text and rows into CSV, and the letters on the map and in the table. |
 | Raising the water never shortens the list of houses reached | Every house on the list stays on it at any higher level, and the list has just the houses whose cells are wet. | |
 | New and Open don't erase work unasked | The one function that replaces a survey is called only after a yes, or after a check that the survey has another copy. | That New and Open both use that function, and the check, which passes a sample and what this tab last saved or opened. |
 
 The proofs stop at the functions that work these out. They're about calls that return, and rely on Stet's libraries, some of whose claims are assumed. The one about New and Open also rests on Stet's experimental model of a page. That the page calls them with the survey that's open, what it draws, and how it reads a CSV are only tested. The proofs about walks leave out the sheet's right edge, where there's never a spot, a house or a cell's middle.
 
-Page tests read back the tables, the water, the flags, the section and the files, many of them on coasts whose figures were worked out by hand. The ground and the flags are also checked against the real heights of made-up islands. They and the warnings are checked against a plain model of generated maps.
+Page tests read back the tables, the water, the flags, the section and the files, many of them on coasts whose figures were worked out by hand. The ground and the flags are also checked against the real heights of made-up islands. They and the warnings are checked against a plain model of generated maps, and the flood against one of generated walls.
 
 ## Settled rules
 
-- The sheet is 600 by 400 m, in cells of 4 m. Heights are whole centimeters, from −5 to 50 m. A survey can have 500 spots, 500 houses, and 150 contours of 20,000 points in all. At those limits the page takes about 3 s to load, and 1 to 2 s to follow each move of a drag. With 30 contours a move takes about 0.1 s.
-- The sea comes in only from the bottom edge, whose last 10 m are kept clear. The other edges are walls. A contour is a ring, or runs between those other edges.
+- The sheet is 600 by 400 m, in cells of 4 m. Heights are whole centimeters, from −5 to 50 m. A survey can have 500 spots, 500 houses, and 150 contours of 20,000 points in all. At those limits the page takes about 3 s to load, and 1 to 2 s to follow each move of a drag. With 30 contours a move takes about 0.1 s. Walls at their limits add about 0.06 s to that, or up to 1 s if every piece runs right across the sheet.
+- The sea comes in only from the bottom edge, whose last 10 m are kept clear. The other edges are closed. A contour is a ring, or runs between those other edges.
 - Coming from the sea, the ground rises toward a higher line and falls toward a lower one, and turns back for a second line of the same height. If a 2 m hill and a 4 m hill share a zone, the ground between them stays under 2 m, so the second gets a cliff.
 - Uphill sides are always worked out from the heights in that way, and the map is taken as complete. So a −2 m ring in the open sea is a shoal and never a hole, and one 1 m mound between a 0 m and a 5 m line holds that whole slope under 1 m.
 - Contours have no fixed interval. A 9 m spot inside a 2 m ring with no other line in it isn't flagged, even on a map that has 3 m lines elsewhere.
@@ -54,9 +69,9 @@ Page tests read back the tables, the water, the flags, the section and the files
 - A flagged spot is left out of the ground. One that agrees gives its cell its height, and pulls the cells around toward that. Where several give their height to one cell, only the lowest counts, there and all around, and equally low ones count once. The others stay unflagged, and selecting a higher one says that a lower spot shares its cell.
 - A cell has one height, and the contours come first. A spot's or a house's cell is the one that it's in, unless that one's middle is in another zone. Then it's the nearest of the four around that's in its own. Where lines are so close that there's none, a spot has no say in its cell and a house takes its height from across a line. Selecting either says so.
 - With no spot to go by, a hilltop or a hollow levels off within half a meter of its rim.
-- Water arrives when it's level with the ground, and doesn't pass between corners. A house has its cell's height. If no higher ground shelters it, its spill point is its doorstep.
+- Water arrives when it's level with the ground, and doesn't pass between corners. A house has its cell's height. If no wall or higher ground shelters it, its spill point is its doorstep.
 - A zone is surely under water at a level if it, the open sea and every zone in between are each downhill of a border that's no higher. Zones that hold no cell count too. If water that started in such zones' cells would spread to a house's cell below its flood level, the house may flood at the lowest such level.
-- That warning is in the table, the story and the report's last column, and a dry house counts as one that may be reached once the sea is that high. It changes no flood level, spill point, gap, water on the map or list of houses reached. It also goes by the zone at the door, so a house in the narrow gap itself, whose cell is up on the bank, may flood as soon as that zone is surely under water.
+- That warning is in the table, the story and the report, and a dry house counts as one that may be reached once the sea is that high. It changes no flood level, spill point, gap, water on the map or list of houses reached. It also goes by the zone at the door, so a house in the narrow gap itself, whose cell is up on the bank, may flood as soon as that zone is surely under water.
 - On the map and in the section, rising water creeps in over a moment. The figures never lag.
 - A tiny ring may fail to push a line, and then stops short of it. What's checked is where the lines end up, and not the way that they took.
 - What's typed in a field counts once it's entered or the focus leaves. Escape or a reload drops it.
@@ -72,19 +87,22 @@ Page tests read back the tables, the water, the flags, the section and the files
 - Wherever a wall crosses or touches the straight line between the middles of two side-by-side cells, water passes only once it's level with the crest there, rounded down to a centimeter. That wall's lowest corner within 6 m counts instead, if it's lower. A wall that runs along such a line is measured at both ends of the stretch that they share.
 - So every cell inside a closed wall stays dry until the sea reaches its lowest corner, and adding or raising a wall never floods any cell sooner.
 - A house's cell is the nearest of the four around, in its zone, whose middle it can reach without meeting a wall. If there's none, it has the cell that it would have with no walls, and selecting it says so.
-- If a wall sets a house's level, the spill point is that crossing or low corner, and is lettered like any gap. Where a wall ties with the ground at another place, the wall is named.
+- If a wall sets a house's level, the spill point is that crossing or low corner, and is lettered like any gap. If a wall and the ground beside it would let the water in to a hollow at the same level, the wall is named.
 - Where a house's cell would flood sooner with no walls, that level is given too, as "without walls".
 - "May flood at" is worked out for the house's cell and its door as if no wall held the water back, so it's always below the level without walls.
-- A corner that's put on a spot takes its place and height. Others start at the previous corner's height, or 1 m above the ground if first. Corners drag only with Draw wall.
+- A corner that's put on a spot takes its place and height. Others start at the previous corner's height, or 1 m above the ground if first. One that's put on another corner takes its place, so that walls join.
+- Each corner that's drawn is a step to undo, and the first is kept only once there's a second. The last corner again, the first one, Finish wall, Escape or another tool ends the wall.
+- Corners drag only with Draw wall. One that's dropped on a spot takes its place and height. A closed wall's two ends drag together, but are typed separately. An edit that would break a wall's rules is refused, with the reason.
+- A wall's label is on its lowest stretch. The section draws it as high as it counts where the water crosses. The sea's scale reaches over every wall, and the pointer's readout is for its own side of one.
 - In a CSV, rows with the same name in a `wall` column are one wall's corners, in file order. A wall that breaks a rule refuses the whole file. One that the survey already has isn't added again.
 
 ## The code
 
 | In site/src | |
 |-|-|
-| rules/ | The rules and their proofs, with no vars or views. Start at outlook.stet, which runs zones, ground, flood and leaks in turn. Zones rest on nesting, and that on sides. |
+| rules/ | The rules and their proofs, with no vars or views. Start at outlook.stet, which runs zones, ground, flood and leaks in turn. Zones rest on nesting, and that on sides. Walls get to the flood by way of crossings and barriers, and holding.stet has the rules that they keep. |
 | rules/proofs/ | The longer proofs. Those about sides read in the order depths, walks, columns. |
-| desk, tide, hand, viewport | The state: the survey and its history, the sea, the pointer, and the zoom |
+| desk, tide, hand, walling, viewport | The state: the survey and its history, the sea, the pointer, the wall that's being drawn, and the zoom |
 | edits, nudging, commands, files | What the fields, keys and menus do |
 | map/, panel/, the bars and help | The views |
 

@@ -25,10 +25,23 @@ pub view Help() {
       "The sheet is 600 by 400 m, in cells of 4 m. The ground slopes evenly between lines, and bends to meet each spot. A cell has one height, so a spot or a house that's beside a line uses the nearest cell on its own side. If several unflagged spots share a cell, only the lowest counts. The sea comes in from the bottom edge only, and passes between cells that share a side."
     </p>
     <p>
-      "A house floods at the level of the highest ground on the lowest way to it. That place is its spill point: a gap if it's higher than the house, and otherwise the doorstep."
+      "A house floods at the level of the highest ground or wall on the lowest way to it. That place is its spill point: a gap if it's higher than the house, and otherwise the doorstep."
     </p>
     <p>
-      "The grid can miss a gap that's narrower than 6 m. If your contours show that the water would get to a house sooner by such a way, the house gets a warning that it may flood at that lower level. Its flood level and the water on the map stay as the grid has them."
+      "The grid can miss a gap that's narrower than 6 m. If your contours show that the water would get to a house sooner by such a way, or if it stands in one, the house gets a warning that it may flood at that lower level. Its flood level and the water on the map stay as the grid has them."
+    </p>
+    <h3>"Walls"</h3>
+    <p>
+      "A bank that's measured only as spots sags between them, so survey a sea wall as a wall. With Draw wall, add its corners one by one, and give the last one again to finish, or the first to close it. A corner on a spot takes that spot's place and height. Select a wall or a corner to type its figures, or to insert or remove a corner. Corners drag only with Draw wall."
+    </p>
+    <p>
+      "The crest runs evenly from corner to corner, and water passes once it's level with it. A corner that's lower counts for 6 m around, so survey a gate or a notch as low corners. A narrow opening between two walls can be missed. A wall changes no ground and no flag, and a house takes a cell on its own side."
+    </p>
+    <p>
+      "If a wall sets a house's level, the table names it. Without walls is the level at which the house would flood if they were all gone. A warning takes no account of walls, so it can miss a narrow cut that matters only once a wall closes a lower gap."
+    </p>
+    <p>
+      "In a CSV with the columns east, north, height and wall, the rows that name the same wall are its corners, in order. Rows that name none are spots."
     </p>
     <p class="muted">
       "This is still water over a sketch of the ground. It knows nothing of waves, rain, drains or seepage, and can miss a bank that's narrower than a cell or a narrow gap that no contour shows, so don't use it to judge real flood risk."
