@@ -1,4 +1,5 @@
 import json
+import random
 import test_tabs { BrowserTab, css, open_tab }
 import ./reading { click_at, drag, flags, house_rows, open_with, saved_survey, start_drag }
 import ./rules/marshes { level_wall, marsh, ring, sea_wall }
@@ -159,4 +160,24 @@ test "a corner isn't dragged on to the next one" {
   tab.point_at(css("#map"), 321.0, 201.0)
   tab.pointer_up()
   expect saved_survey(tab).walls[0].corners[0] == corner(200.0, 150.0, 190)
+}
+
+// A selection or an unfinished wall is known by its position, which any of these may spoil.
+test "no mix of drawing, dragging, removing and undoing makes the page panic" {
+  set_time_limit(3m)
+  tab = open_with(marsh([sea_wall(), ring()]))
+  var rng = random.new(1)
+  keys = ["w", "w", "enter", "right", "n", "]", "delete", "ctrl+z", "ctrl+shift+z", "escape"]
+  places = [(400.0, 300.0), (380.0, 300.0), (102.0, 242.0), (200.0, 200.0), (599.0, 395.0)]
+  tab.click("Draw wall")
+  for _ in 0..80 {
+    (from, to) = (places[rng.below(places.size)], places[rng.below(places.size)])
+    match rng.below(5) {
+      0 | 1 => click_at(tab, from.0, from.1)
+      2 => drag(tab, from.0, from.1, to.0, to.1)
+      else => tab.press_in(css("#map"), keys[rng.below(keys.size)])
+    }
+
+    expect tab.count(css(".wall")) == saved_survey(tab).walls.size
+  }
 }
