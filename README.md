@@ -11,9 +11,7 @@ Drag contour lines among surveyed heights, and see which low gap lets a rising s
 
 The page does what each of these says, until you say otherwise.
 
-- **A wall that's measured again.** A CSV's wall that has the name of one in the survey, but other corners, is added beside it, with a notice. Should it replace the old one? While both are there, the higher holds.
-- **An inserted corner** starts on the crest, halfway along its piece, and not at the previous corner's height, which would raise the wall above what was measured.
-- **A warning beside a wall.** Where a wall gives a house another cell, "may flood at" is for that cell, like its other figures. Going by the old cell could leave it shown dry, with no word, where the contours put it under water.
+- **A measurement that's already there, beside an older one.** If the survey has both the old Town Quay and the file's, the old one goes, but the file's counts as neither new nor replacing. So that nothing goes without a word, the notice then says "Removed 1 outdated wall", and likewise for spots. Should it count as replaced instead?
 
 ## Using it
 
@@ -25,6 +23,7 @@ It opens on Saltby, a made-up village where three measured spots disagree with t
 - **Heed "may flood at".** It's a lower level at which the contours let the water in, by a way that's too narrow for the grid.
 - **Draw a wall** corner by corner, and give the last one again to finish. The table names the wall that sets a house's level, and gives its level without walls. In Herring Haven, under New, raising one low stretch of quay saves five houses.
 - **Survey your own coast.** Draw contours, add spots and houses, or open a CSV with the columns `east`, `north` and `height`, in meters from the bottom left corner. Rows that name a `wall` in a fourth column are that wall's corners. One bad row refuses the whole file, and a row with more fields than the header is bad.
+- **Measure again,** and open the new CSV. Its spots replace those at the same places, and its walls those of the same names.
 
 The survey is kept in the browser, and is the same in every tab. The last 200 changes can be undone, until the page is reloaded or another tab makes one. Save downloads the survey, or the houses' levels as CSV. New and Open ask before they replace a survey that may not be in a file. Every tool works by the keyboard too, with a cursor that the arrows move while the map has the focus. The view follows it. Press `?` for the keys.
 
@@ -89,12 +88,23 @@ Page tests read back the tables, the water, the flags, the section and the files
 - A house's cell is the nearest of the four around, in its zone, whose middle it can reach without meeting a wall. If there's none, it has the cell that it would have with no walls, and selecting it says so.
 - If a wall sets a house's level, the spill point is that crossing or low corner, and is lettered like any gap. If a wall and the ground beside it would let the water in to a hollow at the same level, the wall is named.
 - Where a house's cell would flood sooner with no walls, that level is given too, as "without walls".
-- "May flood at" is worked out for the house's cell and its door as if no wall held the water back, so it's always below the level without walls.
+- "May flood at" is worked out for the house's cell and its door as if no wall held the water back, so it's always below the level without walls. Where a wall gives a house another cell, the warning is for that cell, like its other figures.
 - A corner that's put on a spot takes its place and height. Others start at the previous corner's height, or 1 m above the ground if first. One that's put on another corner takes its place, so that walls join.
+- An inserted corner starts on the crest, halfway along its piece, so that inserting one doesn't raise the wall.
 - Each corner that's drawn is a step to undo, and the first is kept only once there's a second. The last corner again, the first one, Finish wall, Escape or another tool ends the wall.
 - Corners drag only with Draw wall. One that's dropped on a spot takes its place and height. A closed wall's two ends drag together, but are typed separately. An edit that would break a wall's rules is refused, with the reason.
 - A wall's label is on its lowest stretch. The section draws it as high as it counts where the water crosses. The sea's scale reaches over every wall, and the pointer's readout is for its own side of one.
-- In a CSV, rows with the same name in a `wall` column are one wall's corners, in file order. A wall that breaks a rule refuses the whole file. One that the survey already has isn't added again.
+- In a CSV, rows with the same name in a `wall` column are one wall's corners, in file order. A wall that breaks a rule refuses the whole file.
+
+### Measuring again
+
+- A CSV's wall replaces every wall that has exactly its name, whatever their corners. Capitals count, and the spaces around a name in the file don't.
+- Its spots at a place replace all of the survey's spots at exactly that place, to 0.1 m. Several rows at one place are all kept, even if they're alike.
+- Corners never replace spots, nor spots corners. Contours, houses, and the spots and walls that the file doesn't replace stay as they were.
+- A replacement takes the old one's turn in the survey's list, and the file's other spots and walls are added at the end. The figures are those of a survey that only ever had the new measurements, and opening the file again changes nothing.
+- The limits apply to the result, so a full survey can be measured again. It's one step to undo, and a refused file changes nothing.
+- The notice counts the file's spots and walls. One that the survey has just as it's given isn't counted. Any other is replacing if the survey has its place or its name, and new if not.
+- A file that changes the survey clears the selection, and one that changes its walls ends the wall that's being drawn.
 
 ## The code
 
