@@ -1,0 +1,92 @@
+import ./marshes { level_wall, marsh }
+import ./outlook { Outlook }
+import ./shapes { place }
+import ./sheet { Height }
+
+fn spot(east: F64, height: Height) -> Spot { Spot { at: place(east, 100.0), height } }
+
+// It runs right across the sheet, and its middle corner is where a spot may be.
+fn wall(name: Str, height: Height) -> Wall {
+  Wall { ..level_wall(height, [(1.0, 100.0), (400.0, 100.0), (599.0, 100.0)]), name }
+}
+
+fn spots_after(earlier: List<Spot>, spots: List<Spot>) -> List<Spot> {
+  Measured { spots, walls: [] }.applied_to(Survey { ..marsh([]), spots: earlier }).spots
+}
+
+test "a spot takes the turn of the one at its place, and one that's 0.1 m off is added" {
+  earlier = [spot(10.0, 1), spot(20.0, 2), spot(30.0, 3)]
+  expect spots_after(earlier, [spot(30.1, 5), spot(20.0, 4)])
+    == [spot(10.0, 1), spot(20.0, 4), spot(30.0, 3), spot(30.1, 5)]
+}
+
+test "all of the old spots at a place go, and all of the new ones stay, even if they're alike" {
+  (a, b, c, other) = (spot(10.0, 1), spot(10.0, 2), spot(10.0, 3), spot(20.0, 1))
+  expect spots_after([a, other, b], [c]) == [c, other]
+  expect spots_after([a, other, b], [b]) == [b, other]
+  expect spots_after([a, other], [b, a]) == [a, other, b]
+  expect spots_after([a, other], [c, c]) == [c, other, c]
+  expect spots_after([a, other, b], [b, other, a]) == [a, other, b]
+}
+
+test "a wall replaces every wall of just its name, and a corner and a spot leave each other alone" {
+  survey = Survey {
+    ..marsh([wall("Quay", 190), wall("quay", 180), wall("Quay", 170)]),
+    spots: [spot(1.0, 60)],
+  }
+
+  expect Measured { spots: [spot(400.0, 50)], walls: [wall("Quay", 120)] }.applied_to(survey)
+    == Survey {
+      ..marsh([wall("Quay", 120), wall("quay", 180)]),
+      spots: [spot(1.0, 60), spot(400.0, 50)],
+    }
+}
+
+test "of two walls that tie, the same one is named as if it had always been that high" {
+  survey = marsh([wall("Quay", 190), wall("Mole", 120)])
+  remeasured = Measured { spots: [], walls: [wall("Quay", 120)] }.applied_to(survey)
+  expect Outlook.of(remeasured).fates
+    == Outlook.of(marsh([wall("Quay", 120), wall("Mole", 120)])).fates
+}
+
+// There are few subjects and heights, so that they often meet. The highest spot is flagged.
+type Choice = Int where 0 <= it <= 2
+data Reading { subject: Choice, height: Choice }
+
+fn measured(spots: [Reading], walls: [Reading]) -> Measured {
+  Measured {
+    spots: spots.map(it => spot([400.0, 400.1, 102.0][it.subject], [40, 150, 250][it.height])),
+    walls: walls.map(it => wall(["Quay", "quay", "Mole"][it.subject], [90, 120, 190][it.height])),
+  }
+}
+
+// The plain way: remove the old ones by hand, and then add the whole file.
+fn by_hand(survey: Survey, file: Measured) -> Survey {
+  var changed = survey
+  for fresh in file.spots { changed.spots.retain(it => it.at != fresh.at) }
+  for fresh in file.walls { changed.walls.retain(it => it.name != fresh.name) }
+  changed.spots.extend(file.spots)
+  changed.walls.extend(file.walls)
+  changed
+}
+
+fn in_order(survey: Survey) -> Survey {
+  Survey {
+    ..survey,
+    spots: survey.spots.sorted_by(it => (it.at.x, it.height)),
+    walls: survey.walls.sorted_by(it => (it.name[..], it.lowest_crest())),
+  }
+}
+
+test "a file does what removing the old ones by hand would, and nothing the second time" (
+  old_spots: List<Reading>,
+  old_walls: List<Reading>,
+  new_spots: List<Reading>,
+  new_walls: List<Reading>,
+) {
+  (earlier, file) = (measured(old_spots, old_walls), measured(new_spots, new_walls))
+  survey = Survey { ..marsh(earlier.walls), spots: earlier.spots }
+  once = file.applied_to(survey)
+  expect in_order(once) == in_order(by_hand(survey, file))
+  expect file.applied_to(once) == once
+}
