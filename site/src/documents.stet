@@ -5,6 +5,7 @@ import format { Flat }
 import json { Json }
 import unicode
 import ./entries
+import ./rules/measuring { Measured }
 import ./rules/outlook { Outlook }
 import ./rules/spots { Spot }
 import ./rules/survey { House, Survey }
@@ -28,8 +29,6 @@ pub fn read_survey(text: Str) -> Survey fails Unreadable {
 
   file.survey.value
 }
-
-pub data Measured { spots: List<Spot>, walls: List<Wall> }
 
 // Rows that have the same name in a `wall` column are one wall's corners, and the rest are spots.
 // One bad row refuses the whole file, so that no measurement goes missing unnoticed.

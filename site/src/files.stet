@@ -8,6 +8,7 @@ import ./hand
 import ./rules/survey { Survey }
 import ./samples { Sample }
 import ./viewport
+import ./words
 
 const most_bytes = 1_000_000
 
@@ -44,7 +45,7 @@ fn replace_with(survey: Survey) -> Bool {
   true
 }
 
-// A survey takes the place of the one that's open, and a list of spots and walls is added to it.
+// A survey takes the place of the one that's open, and a list of spots and walls is taken into it.
 pub action open(file: File) {
   queue if running
 
@@ -61,31 +62,10 @@ fn take_in(text: Str) {
     return
   }
 
-  // A file that's opened twice, or again with more rows, doesn't double its spots. Nor does
-  // it add a wall that's already there.
   measured = documents.read_list(text)
-  spots = measured.spots.filter(spot => not desk.survey.spots.has(spot))
-  walls = measured.walls.filter(wall => not desk.survey.walls.has(wall))
-  namesake = walls.first_where(wall => desk.survey.walls.any(it => it.name == wall.name))?.name
-  var changed = copy desk.survey
-  changed.spots.extend(spots)
-  changed.walls.extend(walls)
-  if not desk.commit(changed) { return }
-
-  var added = spots.size.with_noun("new spot", "new spots")
-  if not measured.walls.is_empty() {
-    added.add(" and {walls.size.with_noun("new wall", "new walls")}")
-  }
-
-  toasts.show("Added {added}.", kind: :success)
-
-  // An old measurement that's left in place could hold back water that the new one lets in.
-  if namesake is some(name) {
-    toasts.show(
-      "There was already a wall named {name}, and it's still there.",
-      kind: :warning,
-      duration: 12s,
-    )
+  changes = measured.changes_to(desk.survey)
+  if desk.commit(measured.applied_to(desk.survey)) {
+    toasts.show(words.notice(changes), kind: :success)
   }
 }
 

@@ -1,6 +1,6 @@
 import json
 import test_tabs { BrowserTab, css, open_blank_tab, open_tab, wait }
-import ./reading { bank, flags, house_rows, open_with, saved_survey }
+import ./reading { bank, flags, house_rows, open_file, open_with, saved_survey }
 import ./rules/cuts { cut }
 import ./rules/marshes { marsh, ring, sea_wall }
 import ./rules/shapes { across, at, box, line, untangled }
@@ -8,12 +8,6 @@ import ./rules/spots { Spot }
 import ./rules/survey { House }
 
 with test_tabs
-
-fn open_file(tab: BrowserTab, text: Str) {
-  tab.add_file("chosen.txt", "text/plain", text.bytes)
-  tab.type(css("input[type=file]"), "chosen.txt")
-  wait(100ms)
-}
 
 test "a saved survey opens in another browser" {
   tab = open_with(bank())
@@ -145,7 +139,7 @@ const south_wall = """
 test "a wall from a CSV shelters Gull Island's middle, and is added only once" {
   tab = open_with(Sample.gull_island.survey())
   open_file(tab, south_wall)
-  expect tab.is_visible("Added 0 new spots and 1 new wall.")
+  expect tab.is_visible("Added 1 new wall.")
   walled = saved_survey(tab)
   expect walled.walls.size == 1 and Survey { ..walled, walls: [] } == Sample.gull_island.survey()
   expect house_rows(tab)[1..3] == [
@@ -155,10 +149,10 @@ test "a wall from a CSV shelters Gull Island's middle, and is added only once" {
   expect tab.has_text(css(".story"), "on South at 290.0 m east and 102.0 m north")
 
   open_file(tab, south_wall)
-  expect saved_survey(tab) == walled and tab.is_visible("Added 0 new spots and 0 new walls.")
+  expect saved_survey(tab) == walled and tab.is_visible("That file has no new measurements.")
   open_file(tab, south_wall.replace("1.60", "1.50"))
-  expect saved_survey(tab).walls.size == 2
-  expect tab.is_visible("There was already a wall named South, and it's still there.")
+  expect saved_survey(tab).walls.map(wall => wall.lowest_crest()) == [150]
+  expect tab.is_visible("Replaced 1 wall.")
 }
 
 test "a CSV with a wall of one corner, or with too many corners, adds nothing" {

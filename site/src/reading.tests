@@ -1,6 +1,6 @@
 // Helpers with which page tests read the map back.
 import json
-import test_tabs { BrowserTab, css, open_blank_tab }
+import test_tabs { BrowserTab, css, open_blank_tab, wait }
 import ./map/outline { is_enclosed }
 import ./rules/shapes { across, at, untangled }
 import ./rules/spots { Spot }
@@ -56,6 +56,12 @@ pub fn open_with(survey: Survey, browser: Str = "tab") -> BrowserTab {
   tab.store(:local, "survey", json.encode(survey))
   tab.visit("/")
   tab
+}
+
+pub fn open_file(tab: BrowserTab, text: Str) {
+  tab.add_file("chosen.txt", "text/plain", text.bytes)
+  tab.type(css("input[type=file]"), "chosen.txt")
+  wait(100ms)
 }
 
 pub fn saved_survey(tab: BrowserTab) -> Survey {

@@ -1,4 +1,5 @@
 // How heights and positions are written for people.
+import ./rules/measuring { Changes }
 import ./rules/outlook { Fate, Gap, Outlook }
 import ./rules/sheet { Height }
 import ./rules/walls { Wall }
@@ -26,6 +27,25 @@ pub fn conflict(border: Border) -> Text {
     :uphill => "too low to be uphill of the {round_meters(border.height)} line"
     :downhill => "too high to be downhill of the {round_meters(border.height)} line"
   }
+}
+
+// What a CSV did to the survey.
+pub fn notice(changes: Changes) -> Text {
+  (spots, walls) = (changes.spots, changes.walls)
+  sentences = [
+    spots_and_walls(spots.replacing, walls.replacing, "").map(it => "Replaced {it}."),
+    spots_and_walls(spots.added, walls.added, "new ").map(it => "Added {it}."),
+    spots_and_walls(spots.removed, walls.removed, "outdated ").map(it => "Removed {it}."),
+  ].filter_map(it => it)
+  if sentences.is_empty() { "That file has no new measurements." } else { sentences.join(" ") }
+}
+
+// As in "2 new spots and 1 new wall". A count of zero is left out.
+fn spots_and_walls(spots: Int, walls: Int, adjective: Str) -> Text? {
+  var parts = List<Text>()
+  if spots > 0 { parts.push(spots.with_noun("{adjective}spot", "{adjective}spots")) }
+  if walls > 0 { parts.push(walls.with_noun("{adjective}wall", "{adjective}walls")) }
+  if parts.is_empty() { none } else { parts.join(" and ") }
 }
 
 // Gaps are lettered from A, and after Z from A2.

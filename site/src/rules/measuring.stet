@@ -19,7 +19,7 @@ pub fn Measured.applied_to(self, survey: Survey) -> Survey {
 fn renewed<T: Equal + Copy, K: Equal>(earlier: [T], fresh: [T], subject: fn(T) -> K) -> List<T> {
   var kept = List<T>(), waiting = fresh.list()
   for item in earlier {
-    if not fresh.any(it => subject(it) == subject(item)) {
+    if not covers(fresh, item, subject) {
       kept.push(item)
       continue
     }
@@ -31,4 +31,32 @@ fn renewed<T: Equal + Copy, K: Equal>(earlier: [T], fresh: [T], subject: fn(T) -
   }
 
   kept + waiting
+}
+
+// How many of a file's measurements are of something new, and how many replace others. One that the
+// survey has already is neither, so any old ones that only it replaces are counted as removed.
+pub data Tally { added: Int = 0, replacing: Int = 0, removed: Int = 0 }
+
+pub data Changes { spots: Tally, walls: Tally }
+
+pub fn Measured.changes_to(self, survey: Survey) -> Changes {
+  Changes {
+    spots: tally(survey.spots, @spots, spot => spot.at),
+    walls: tally(survey.walls, @walls, wall => wall.name),
+  }
+}
+
+fn tally<T: Equal + Copy, K: Equal>(earlier: [T], fresh: [T], subject: fn(T) -> K) -> Tally {
+  unseen = fresh.filter(item => not earlier.has(item))
+  replacing = unseen.count(item => covers(earlier, item, subject))
+  removed = earlier.count(item => {
+    covers(fresh, item, subject) and not fresh.has(item) and not covers(unseen, item, subject)
+  })
+
+  Tally { added: unseen.size - replacing, replacing, removed }
+}
+
+// Whether any of these is a measurement of the same thing as the item.
+fn covers<T, K: Equal>(measurements: [T], item: T, subject: fn(T) -> K) -> Bool {
+  measurements.any(it => subject(it) == subject(item))
 }

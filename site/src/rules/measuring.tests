@@ -49,6 +49,22 @@ test "of two walls that tie, the same one is named as if it had always been that
     == Outlook.of(marsh([wall("Quay", 120), wall("Mole", 120)])).fates
 }
 
+test "each of a file's spots is counted as new, as replacing or as neither" {
+  (a, b, c, other) = (spot(10.0, 1), spot(10.0, 2), spot(10.0, 3), spot(20.0, 1))
+  (earlier, spots, counts) = each<(List<Spot>, List<Spot>, Tally)>(
+    ([other], [], Tally {}),
+    ([other], [a, b], Tally { added: 2 }),
+    ([a], [b, c, other], Tally { added: 1, replacing: 2 }),
+    ([a, b], [c], Tally { replacing: 1 }),
+    ([a], [a, b], Tally { replacing: 1 }),
+    ([a, b, other], [b, a], Tally {}),
+    ([a, b, c], [b, other], Tally { added: 1, removed: 2 }),
+  )
+
+  expect Measured { spots, walls: [] }.changes_to(Survey { ..marsh([]), spots: earlier })
+    == Changes { spots: counts, walls: Tally {} }
+}
+
 // There are few subjects and heights, so that they often meet. The highest spot is flagged.
 type Choice = Int where 0 <= it <= 2
 data Reading { subject: Choice, height: Choice }
