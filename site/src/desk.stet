@@ -3,6 +3,7 @@ import storage
 import extra/undo
 import widgets/toasts
 import ./rules/items { Item }
+import ./rules/measuring { Measured }
 import ./rules/outlook { Outlook }
 import ./rules/survey { Survey }
 import ./samples { Sample }
@@ -89,6 +90,15 @@ pub fn open(survey: Survey) {
   commit(survey)
 }
 
+// What's selected or being drawn may be among what's replaced. Returns false if it's refused.
+pub fn take_in(measured: Measured) -> Bool {
+  before = copy @settled
+  if not commit(measured.applied_to(before)) { return false }
+  if @settled != before { @selected = none }
+  if @settled.walls != before.walls { @unfinished_wall = none }
+  true
+}
+
 pub fn undo() {
   var earlier = copy @settled
   if @history.undo(edit earlier) { go_to(earlier) }
@@ -115,7 +125,10 @@ fn take_outside_change() {
 fn settle(next: Survey) {
   if next.houses.size != @settled.houses.size { @watched_house = none }
   if next.walls.size != @settled.walls.size { @unfinished_wall = none }
-  if counts_of(next) != counts_of(@settled) { @selected = none }
+  if counts_of(next) != counts_of(@settled) or may_have_moved_along(@settled, next) {
+    @selected = none
+  }
+
   @settled = next
   @draft = none
   @revision += 1
@@ -124,4 +137,18 @@ fn settle(next: Survey) {
 fn counts_of(survey: Survey) -> (Size, Size, Size, List<Int>) {
   corners = survey.walls.map(wall => wall.corners.size)
   (survey.contours.lines.size, survey.spots.size, survey.houses.size, corners)
+}
+
+// An edit changes one spot or wall. Undoing or redoing a CSV can drop some and add as many others.
+fn may_have_moved_along(before: Survey, after: Survey) -> Bool {
+  differences(before.spots, after.spots) > 1 or differences(before.walls, after.walls) > 1
+}
+
+fn differences<T: Equal>(before: [T], after: [T]) -> Int {
+  var count = 0
+  for i in 0..min(before.size, after.size) {
+    if before[i] != after[i] { count += 1 }
+  }
+
+  count
 }

@@ -64,7 +64,7 @@ fn take_in(text: Str) {
 
   measured = documents.read_list(text)
   changes = measured.changes_to(desk.survey)
-  if desk.commit(measured.applied_to(desk.survey)) {
+  if desk.take_in(measured) {
     toasts.show(words.notice(changes), kind: :success)
   }
 }

@@ -1,6 +1,6 @@
 // Opening a CSV that measures some spots and walls again.
 import test_tabs { BrowserTab, css, open_tab }
-import ./reading { flags, house_rows, open_file, open_with, saved_survey }
+import ./reading { click_at, flags, house_rows, open_file, open_with, saved_survey }
 import ./rules/marshes { level_wall, marsh }
 import ./rules/shapes { corner, place }
 import ./rules/sheet { Height }
@@ -190,4 +190,32 @@ test "a full survey can be measured again, but can't grow" {
   expected.spots[6].height = 220
   expected.walls[3].corners = List.filled_by(20, i => corner(F64(100 + i), 310.0, 260))
   expect saved_survey(tab) == expected
+}
+
+test "a file that replaces the wall that's being drawn ends it, and one of only spots doesn't" {
+  tab = open_with(marsh([]))
+  tab.click("Draw wall")
+  click_at(tab, 50.0, 200.0)
+  click_at(tab, 100.0, 200.0)
+  expect open_rows(tab, ["300,60,0.30,"]) == ["Added 1 new spot."] and tab.is_visible("Finish wall")
+  expect open_rows(tab, ["1,100,1.50,Wall 1", "599,100,1.50,Wall 1"]) == ["Replaced 1 wall."]
+  expect not tab.is_visible("Finish wall")
+  click_at(tab, 150.0, 200.0)
+  expect saved_survey(tab).walls[0].corners == [corner(1.0, 100.0, 150), corner(599.0, 100.0, 150)]
+}
+
+// Two spots give way to one and another is new, so the list is as long as it was.
+test "the selection doesn't jump to another spot when a file, or undoing it, moves them along" {
+  spots = [spot(100.0, 200.0, 120), spot(100.0, 200.0, 130), spot(300.0, 200.0, 140)]
+  tab = open_with(Survey { ..marsh([]), houses: [], spots })
+  click_at(tab, 300.0, 200.0)
+  expect open_rows(tab, ["300,200,1.40,"]) == [nothing_new] and tab.value("East (m)") == "300.0"
+  expect open_rows(tab, ["100,200,1.25,", "500,200,1.50,"])
+    == ["Replaced 1 spot. Added 1 new spot."]
+  expect not tab.is_visible("East (m)")
+
+  click_at(tab, 300.0, 200.0)
+  expect tab.is_visible("East (m)")
+  tab.click("Undo")
+  expect saved_survey(tab).spots == spots and not tab.is_visible("East (m)")
 }
