@@ -59,9 +59,17 @@
   .may-flood { font-size: 12.5px; font-weight: 600; white-space: normal }
   .aside { color: var(--muted-foreground); font-size: 12.5px; white-space: normal }
   :is(.may-flood, .aside) span { white-space: nowrap }
-  &:has(.aside) :is(td, th) { padding-left: 4px }
-  &:has(.aside) :is(td, th):not(:last-child) { padding-right: 3px }
   .wall-name { overflow-wrap: anywhere }
+
+  /* Notes hang below the figures, with a rule between them, so that none reads on into the next. */
+  &:has(.aside) {
+    :is(td, th) { padding-inline: 4px 2px }
+    td { vertical-align: top }
+    :is(td, th):nth-last-child(2) { padding-right: 9px }
+    :is(td, th):last-child { padding-left: 9px; border-left: 1px solid var(--input) }
+    th:last-child { padding-right: 0 }
+    th:last-child button { margin-right: 0; padding-right: 0 }
+  }
 }
 
 .story {

@@ -6,6 +6,7 @@ import ../rules/shapes { across, at, place, untangled }
 import ../rules/spots { Spot }
 import ../rules/survey { House, Survey }
 import ../rules/walls { Wall }
+import ../samples { Sample }
 
 with test_tabs
 
@@ -193,6 +194,19 @@ test "a house behind a wall and a narrow cut has all three levels, which fit a p
   tab.resize(360, 740)
   expect not tab.overflows_horizontally(css("html"))
   expect not tab.overflows_horizontally(css(".houses"))
+}
+
+// A space between two words of a note is under 4 pixels.
+test "a house's level without walls and its wall's name are too far apart to read as one note" {
+  tab = open_with(Sample.herring_haven.survey())
+  for width in [1400, 390, 360] {
+    tab.resize(width, 900)
+    levels = tab.bounding_boxes(css(".houses .aside:not(.wall-name)"))
+    names = tab.bounding_boxes(css(".houses .wall-name"))
+    expect levels.size == 5 and names.size == 5
+    for i, level in levels { expect names[i].x - (level.x + level.width) >= 18.0 }
+    expect not tab.overflows_horizontally(css(".houses"))
+  }
 }
 
 test "beside a wall the readout is for its own side, and a house on the wall says so" {
