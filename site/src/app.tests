@@ -15,6 +15,7 @@ test "the help opens by its button or its key, and keys pressed in it leave the 
   tab.click("Mill Cottage")
   if each(true, false) { tab.click("How it works") } else { tab.press("?") }
   expect tab.is_visible("Lines and spots") and tab.is_visible("Walls")
+  expect tab.is_visible("Measuring again")
   tab.press("delete")
   tab.press("escape")
   expect not tab.is_visible("Lines and spots") and tab.count(css(".house")) == 7

@@ -32,16 +32,20 @@ pub view Help() {
     </p>
     <h3>"Walls"</h3>
     <p>
-      "A bank that's measured only as spots sags between them, so survey a sea wall as a wall. With Draw wall, add its corners one by one, and give the last one again to finish, or the first to close it. A corner on a spot takes that spot's place and height. Select a wall or a corner to type its figures, or to insert or remove a corner. Corners drag only with Draw wall."
+      "A bank that's measured only as spots sags between them, so survey a sea wall as a wall. With Draw wall, add its corners one by one, and give the last one again to finish, or the first to close it. A corner on a spot takes that spot's place and height. Select a wall or a corner to type its figures, or to insert or remove a corner. An inserted corner starts on the crest. Corners drag only with Draw wall."
     </p>
     <p>
       "The crest runs evenly from corner to corner, and water passes once it's level with it. A corner that's lower counts for 6 m around, so survey a gate or a notch as low corners. A narrow opening between two walls can be missed. A wall changes no ground and no flag, and a house takes a cell on its own side."
     </p>
     <p>
-      "If a wall sets a house's level, the table names it. Without walls is the level at which the house would flood if they were all gone. A warning takes no account of walls, so it can miss a narrow cut that matters only once a wall closes a lower gap."
+      "If a wall sets a house's level, the table names it. Without walls is the level at which the house would flood if they were all gone. A warning is for the house's own cell. It takes no account of walls, so it can miss a narrow cut that matters only once a wall closes a lower gap."
     </p>
     <p>
       "In a CSV with the columns east, north, height and wall, the rows that name the same wall are its corners, in order. Rows that name none are spots."
+    </p>
+    <h3>"Measuring again"</h3>
+    <p>
+      "Open a CSV of the new measurements. A wall in it replaces every wall that has exactly its name, capitals included, so give all of its corners. Its spots at a place replace all the spots at exactly that place, to 0.1 m. Corners never replace spots, nor spots corners, and the rest of the file is added. A notice counts what was replaced and what's new, and one Undo takes it all back."
     </p>
     <p class="muted">
       "This is still water over a sketch of the ground. It knows nothing of waves, rain, drains or seepage, and can miss a bank that's narrower than a cell or a narrow gap that no contour shows, so don't use it to judge real flood risk."
