@@ -1,12 +1,36 @@
 // Taking new measurements into a survey, in place of the old ones of the same things.
-import ./spots { Spot }
+import ./spots { Place, Spot }
 import ./survey { Survey }
 import ./walls { Wall }
 
 pub data Measured { spots: List<Spot>, walls: List<Wall> }
 
+spec fn Measured.has_spot_at(self, place: Place) -> Bool {
+  any it in @spots { it.at == place }
+}
+
+spec fn Measured.has_wall_named(self, name: Str) -> Bool {
+  any it in @walls { it.name == name }
+}
+
 // A spot is known by its place, and a wall by its name. The result may be over a survey's limits.
 pub fn Measured.applied_to(self, survey: Survey) -> Survey {
+  // What the file measures, the survey then has just as often as the file gives it.
+  claim every spot: Spot {
+    if @has_spot_at(spot.at) { result.spots.count_of(spot) == @spots.count_of(spot) }
+  }
+
+  claim every wall: Wall {
+    if @has_wall_named(wall.name) { result.walls.count_of(wall) == @walls.count_of(wall) }
+  }
+
+  // All else stays as it was, and in its order.
+  claim result == Survey { ..survey, spots: result.spots, walls: result.walls }
+  claim result.spots.filter(it => not @has_spot_at(it.at))
+    == survey.spots.filter(it => not @has_spot_at(it.at))
+  claim result.walls.filter(it => not @has_wall_named(it.name))
+    == survey.walls.filter(it => not @has_wall_named(it.name))
+
   Survey {
     ..survey,
     spots: renewed(survey.spots, @spots, spot => spot.at),
@@ -14,11 +38,39 @@ pub fn Measured.applied_to(self, survey: Survey) -> Survey {
   }
 }
 
+pub proof fn opening_a_file_again_changes_nothing(file: Measured, survey: Survey) {
+  claim file.applied_to(file.applied_to(survey)) == file.applied_to(survey)
+}
+
 // The fresh measurements of a subject replace all the earlier ones. They take those ones' turns in
 // the list, since its order settles which wall is named in a tie.
 fn renewed<T: Equal + Copy, K: Equal>(earlier: [T], fresh: [T], subject: fn(T) -> K) -> List<T> {
+  claim every item: T {
+    if covers(fresh, item, subject) { result.count_of(item) == fresh.count_of(item) }
+  }
+
+  claim result.filter(it => not covers(fresh, it, subject))
+    == earlier.filter(it => not covers(fresh, it, subject))
+  claim every item in earlier { result.has(item) != is_outdated(item, fresh, subject) }
+  spec has_all_already = every item: T {
+    if covers(fresh, item, subject) { earlier.count_of(item) == fresh.count_of(item) }
+  }
+
+  claim if has_all_already { result == earlier }
+
   var kept = List<T>(), waiting = fresh.list()
-  for item in earlier {
+  for at, item in earlier {
+    invariant every it in waiting { covers(fresh, it, subject) }
+    invariant every it: T {
+      if covers(fresh, it, subject) {
+        kept.count_of(it) + waiting.count_of(it) == fresh.count_of(it)
+      }
+    }
+
+    invariant kept.filter(it => not covers(fresh, it, subject))
+      == earlier[..at].filter(it => not covers(fresh, it, subject))
+    invariant if has_all_already { kept == earlier[..at] }
+
     if not covers(fresh, item, subject) {
       kept.push(item)
       continue
@@ -30,6 +82,7 @@ fn renewed<T: Equal + Copy, K: Equal>(earlier: [T], fresh: [T], subject: fn(T) -
     kept.push(waiting.remove(successor))
   }
 
+  prove if has_all_already and waiting.size > 0 { waiting.count_of(waiting[0]) == 0 }
   kept + waiting
 }
 
@@ -40,20 +93,49 @@ pub data Tally { added: Int = 0, replacing: Int = 0, removed: Int = 0 }
 pub data Changes { spots: Tally, walls: Tally }
 
 pub fn Measured.changes_to(self, survey: Survey) -> Changes {
+  claim result.spots.added == @spots.count(it => not any had in survey.spots { had.at == it.at })
+  claim result.spots.replacing == @spots.count(it => {
+    not survey.spots.has(it) and any had in survey.spots { had.at == it.at }
+  })
+
+  claim result.walls.added
+    == @walls.count(it => not any had in survey.walls { had.name == it.name })
+  claim result.walls.replacing == @walls.count(it => {
+    not survey.walls.has(it) and any had in survey.walls { had.name == it.name }
+  })
+
   Changes {
     spots: tally(survey.spots, @spots, spot => spot.at),
     walls: tally(survey.walls, @walls, wall => wall.name),
   }
 }
 
+pub proof fn no_measurement_goes_without_a_word(file: Measured, survey: Survey) {
+  spec (after, changes) = (file.applied_to(survey), file.changes_to(survey))
+  claim every spot in survey.spots {
+    after.spots.has(spot) or changes.spots.replacing + changes.spots.removed > 0
+  }
+
+  claim every wall in survey.walls {
+    after.walls.has(wall) or changes.walls.replacing + changes.walls.removed > 0
+  }
+}
+
 fn tally<T: Equal + Copy, K: Equal>(earlier: [T], fresh: [T], subject: fn(T) -> K) -> Tally {
+  claim every item in earlier {
+    if is_outdated(item, fresh, subject) { result.replacing + result.removed > 0 }
+  }
+
   unseen = fresh.filter(item => not earlier.has(item))
   replacing = unseen.count(item => covers(earlier, item, subject))
-  removed = earlier.count(item => {
-    covers(fresh, item, subject) and not fresh.has(item) and not covers(unseen, item, subject)
-  })
+  removed =
+    earlier.count(item => is_outdated(item, fresh, subject) and not covers(unseen, item, subject))
 
   Tally { added: unseen.size - replacing, replacing, removed }
+}
+
+fn is_outdated<T: Equal, K: Equal>(item: T, fresh: [T], subject: fn(T) -> K) -> Bool {
+  covers(fresh, item, subject) and not fresh.has(item)
 }
 
 // Whether any of these is a measurement of the same thing as the item.
