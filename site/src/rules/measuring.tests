@@ -1,3 +1,4 @@
+import random
 import ./marshes { level_wall, marsh }
 import ./outlook { Outlook }
 import ./shapes { place }
@@ -105,4 +106,19 @@ test "a file does what removing the old ones by hand would, and nothing the seco
   once = file.applied_to(survey)
   expect in_order(once) == in_order(by_hand(survey, file))
   expect file.applied_to(once) == once
+}
+
+// Of two walls that tie, either may be named, so this leaves out the spill point's wall.
+test "the figures are those of a survey that only ever had the new measurements" {
+  var rng = random.new(each(0..8))
+  lists = [4, 3, 3, 2].map(size => {
+    List.filled_by(size, _ => Reading { subject: rng.below(3), height: rng.below(3) })
+  })
+
+  (earlier, file) = (measured(lists[0], lists[1]), measured(lists[2], lists[3]))
+  survey = Survey { ..marsh(earlier.walls), spots: earlier.spots }
+  (ours, plain) = (Outlook.of(file.applied_to(survey)), Outlook.of(by_hand(survey, file)))
+  expect ours.flood.ground == plain.flood.ground and ours.flag_count() == plain.flag_count()
+  expect ours.fates.map(it => (it.level, it.spill.at, it.without_walls, it.warning))
+    == plain.fates.map(it => (it.level, it.spill.at, it.without_walls, it.warning))
 }
