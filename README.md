@@ -7,9 +7,9 @@ Drag contour lines among surveyed heights, and see which low gap lets a rising s
     stet prove
     stet release        # writes the site to site/dist
 
-## Questions for the owner
+## A question for the owner
 
-The page does what each of these says, until you say otherwise.
+The page does what this says, until you say otherwise.
 
 - **A measurement that's already there, beside an older one.** If the survey has both the old Town Quay and the file's, the old one goes, but the file's counts as neither new nor replacing. So that nothing goes without a word, the notice then says "Removed 1 outdated wall", and likewise for spots. Should it count as replaced instead?
 
@@ -51,6 +51,8 @@ Walls bring two more limits. A narrow opening that isn't surveyed as low corners
 | A house is warned if the contours flood it sooner | If the contours alone put a house's door or its cell under water at some level, then its flood level, its level without walls or its warning is no higher. A house has a warning exactly when, below the level that it would have with no walls, its door's zone is surely under water, or some chain of cells joins its own to such a zone, with none above the sea. It gives the lowest such level. The houses that may be reached are just the dry ones whose warning the sea has got to. | That the table, the story and the count show it. |
 | Each house is given its own gap | A gap has just the sheltered houses that spill there, and is listed once, lowest first. No two gaps share a letter, and a house's letter is its own gap's. The report has one row for each house, in the order that they flood, with its own figures, letter, spill point, warning, wall and level without walls. | Turning figures into text and rows into CSV, and the letters on the map and in the table. |
 | Raising the water never shortens the list of houses reached | Every house on the list stays on it at any higher level, and the list has just the houses whose cells are wet. | |
+| A new measurement replaces the old one | At each place and under each name in a CSV, the survey then has just the file's spots or walls, as often as it gives them. All else stays as it was, and in its order. Taking the file in again changes nothing. | That the order of the spots and walls changes no level, though it can settle which of two tied walls is named. The limits, Undo, and that a refused file changes nothing. |
+| No measurement goes without a word | The counts of new and replacing spots and walls follow the rule that's given below. If any old spot is gone, the count of replacing or of removed spots isn't zero, and likewise for walls. | How many are counted as removed, and the notice's words. |
 | New and Open don't erase work unasked | The one function that replaces a survey is called only after a yes, or after a check that the survey has another copy. | That New and Open both use that function, and the check, which passes a sample and what this tab last saved or opened. |
 
 The proofs stop at the functions that work these out. They're about calls that return, and rely on Stet's libraries, some of whose claims are assumed. The one about New and Open also rests on Stet's experimental model of a page. That the page calls them with the survey that's open, what it draws, and how it reads a CSV are only tested. The proofs about walks leave out the sheet's right edge, where there's never a spot, a house or a cell's middle.
@@ -101,16 +103,16 @@ Page tests read back the tables, the water, the flags, the section and the files
 - A CSV's wall replaces every wall that has exactly its name, whatever their corners. Capitals count, and the spaces around a name in the file don't.
 - Its spots at a place replace all of the survey's spots at exactly that place, to 0.1 m. Several rows at one place are all kept, even if they're alike.
 - Corners never replace spots, nor spots corners. Contours, houses, and the spots and walls that the file doesn't replace stay as they were.
-- A replacement takes the old one's turn in the survey's list, and the file's other spots and walls are added at the end. The figures are those of a survey that only ever had the new measurements, and opening the file again changes nothing.
+- A replacement takes an old one's turn in the survey's list, and the file's other spots and walls are added at the end. The figures are those of a survey that only ever had the new measurements, and opening the file again changes nothing.
 - The limits apply to the result, so a full survey can be measured again. It's one step to undo, and a refused file changes nothing.
-- The notice counts the file's spots and walls. One that the survey has just as it's given isn't counted. Any other is replacing if the survey has its place or its name, and new if not.
+- The notice counts the file's spots and walls. One that the survey has just as it's given isn't counted. Any other is replacing if the survey has its place or its name, and new if not. If there's nothing to count, it says that the file has no new measurements.
 - A file that changes the survey clears the selection, and one that changes its walls ends the wall that's being drawn.
 
 ## The code
 
 | In site/src | |
 |-|-|
-| rules/ | The rules and their proofs, with no vars or views. Start at outlook.stet, which runs zones, ground, flood and leaks in turn. Zones rest on nesting, and that on sides. Walls get to the flood by way of crossings and barriers, and holding.stet has the rules that they keep. |
+| rules/ | The rules and their proofs, with no vars or views. Start at outlook.stet, which runs zones, ground, flood and leaks in turn. Zones rest on nesting, and that on sides. Walls get to the flood by way of crossings and barriers, and holding.stet has the rules that they keep. measuring.stet takes a CSV's spots and walls into a survey. |
 | rules/proofs/ | The longer proofs. Those about sides read in the order depths, walks, columns. |
 | desk, tide, hand, walling, viewport | The state: the survey and its history, the sea, the pointer, the wall that's being drawn, and the zoom |
 | edits, nudging, commands, files | What the fields, keys and menus do |
