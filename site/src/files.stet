@@ -64,9 +64,7 @@ fn take_in(text: Str) {
 
   measured = documents.read_list(text)
   changes = measured.changes_to(desk.survey)
-  if desk.take_in(measured) {
-    toasts.show(words.notice(changes), kind: :success)
-  }
+  if desk.take_in(measured) { toasts.show(words.notice(changes), kind: :success) }
 }
 
 fn complain(reason: Str) { toasts.show(reason, kind: :error, duration: 12s) }

@@ -43,8 +43,14 @@ pub fn notice(changes: Changes) -> Text {
 // As in "2 new spots and 1 new wall". A count of zero is left out.
 fn spots_and_walls(spots: Int, walls: Int, adjective: Str) -> Text? {
   var parts = List<Text>()
-  if spots > 0 { parts.push(spots.with_noun("{adjective}spot", "{adjective}spots")) }
-  if walls > 0 { parts.push(walls.with_noun("{adjective}wall", "{adjective}walls")) }
+  if spots > 0 {
+    parts.push(spots.with_noun("{adjective}spot", "{adjective}spots"))
+  }
+
+  if walls > 0 {
+    parts.push(walls.with_noun("{adjective}wall", "{adjective}walls"))
+  }
+
   if parts.is_empty() { none } else { parts.join(" and ") }
 }
 
