@@ -33,27 +33,31 @@ Walls bring two more limits. A narrow opening that isn't surveyed as low corners
 
 ## The rules that it keeps
 
+A *zone* is an area between contours, and its *borders* are the lines around it. A *cell* is a 4 m square of ground, and up to four are *close by* any place. A *crossing* is where a wall meets the straight line between the middles of two cells that are side by side.
+
 | Rule | What's proved | What's only tested |
 |-|-|-|
 | Contours never cross | No point of one contour is a point of another, even of the same height, and none meets itself except to close a ring. This is checked on every drag, drawing and opened file, and the proof is that the check is sound and can't be bypassed. | That the check refuses only lines that really meet. |
 | A drag never leaves a line on the other side of another | Each line keeps its height, its side of every other line, and which of its sides is uphill. This is checked on every move, which stops short if it fails. | That lines follow the pointer at all, how they bend and push, and that a drawn one follows its stroke. |
-| Each place is in the right zone | A zone is an area between contours. The open sea is on the near side of every line. A straight walk that meets no line stays in its zone, and one due north or south that cuts a line once changes sides. A place's zone is on that place's side of every line, and its borders are just the lines with no other in between. Uphill sides follow the rule that's given below. | |
+| Each place is in the right zone | A place's zone is on that place's side of every line, and its borders are just the lines with no other in between. No line cuts off the open sea. A straight walk that meets no line stays in its zone, and one due north or south that cuts a line once changes sides. Which side is uphill follows the settled rules below. | |
 | A spot on the wrong side is flagged | A spot is flagged exactly when it's lower than a border that it's uphill of, or higher than one that it's downhill of. | |
-| The ground agrees with the contours | In the ground that's flooded, no cell has a height that would be flagged at its middle, among the survey's own lines. | The heights between the lines. |
-| The ground agrees with the spots | A measured cell has exactly the height of its lowest unflagged spot. A spot measures no cell if none close by is in its zone. | How a spot pulls the cells around, that only one lowest spot in a cell does, and that a flagged spot changes nothing. |
+| The ground agrees with the contours | No cell has a height that would be flagged if it were measured at the cell's middle. | The heights between the lines. |
+| The ground agrees with the spots | A cell that has unflagged spots is exactly as high as the lowest. That leaves out a spot that has no cell close by in its own zone. | How a spot pulls the cells around, that only one lowest spot in a cell does, and that a flagged spot changes nothing. |
 | A house stands on its own side of every line | Its ground is a height that wouldn't be flagged at its door, unless no cell close by is in its zone. | That there's such a cell beside a single line, and that the page warns when there's none. |
-| A house stands on its own side of every wall | Its cell is the nearest of those close by that's in its zone, and whose middle it can reach without meeting a wall. If there's none, it's the cell that it has with no walls. | That selecting it then says so. |
-| No water passes a wall early | Water can pass between two cells exactly when, at each crossing of a wall with the line between their middles, the crest or one of that wall's corners within 6 m is less than a centimeter above the sea. Every piece of wall that meets that line has a crossing on it. | That 6 m is measured rightly, and that a wall along the line is taken at both ends of what they share. |
+| A house stands on its own side of every wall | Its cell is the nearest of those close by that's in its zone, and whose middle it can reach without meeting a wall. If there's none, it keeps its usual cell, which may be across a wall. | That selecting it then says so. |
+| No water passes a wall early | A wall holds at a crossing exactly while its crest there, and all its corners within 6 m, are at least a centimeter above the sea. No crossing is overlooked. | That 6 m is measured rightly, and that a wall that runs along the line between two cells is measured at both ends of that stretch. |
 | A closed wall keeps its cells dry | No cell inside it floods below its lowest corner. If it crosses itself, that covers the parts that it goes round an odd number of times. | The other parts. |
 | More wall never floods a cell sooner | On the same ground, no cell's level falls when walls are added or corners are raised. Walls change no cell's height and no flag. | |
 | Low ground floods only when it's connected to the sea | A cell is wet at a level exactly when some chain of cells, side by side, with none above that level and no wall holding between them, joins it to the bottom row. The water that's to be drawn has depth only in wet cells. | That the grid finds a gap of 6 m and a bank wider than 4 m, and the water's outline, which stops at a wall that holds. |
-| Each house gets its level and spill point | Its level is the lowest at which its cell is wet. Its spill point is a cell of such a chain, or a wall's crossing on it or the low corner that counts for that, and is exactly that high. Sheltered cells that are side by side have the same one, unless a wall as high as the water parts them, so a hollow has just one gap. It has a level without walls exactly when its cell would flood sooner with none, and that's the level. | Rounding a crossing's place to 0.1 m, and the walls in the section. |
-| A house is warned if the contours flood it sooner | If the contours alone put a house's door or its cell under water at some level, then its flood level, its level without walls or its warning is no higher. A house has a warning exactly when, below the level that it would have with no walls, its door's zone is surely under water, or some chain of cells joins its own to such a zone, with none above the sea. It gives the lowest such level. The houses that may be reached are just the dry ones whose warning the sea has got to. | That the table, the story and the count show it. |
+| Each house gets its level and spill point | Its level is the lowest at which its cell is wet. Its spill point is exactly that high, and is on the water's way: a cell, a crossing, or a low corner that counts for a crossing. A hollow has just one spill point, unless a wall as high as the water divides it. "Without walls" is given exactly when its cell would flood sooner with none, and is that level. | Rounding a crossing's place to 0.1 m, and the walls in the section. |
+| A house is warned if the contours flood it sooner | Its warning is the lowest level at which the contours alone put its door under water, or let water spread to its cell, as the settled rules describe. It's given exactly when that's below the level that the house would have with no walls. So a narrow way in that matters only because of a wall gets no warning. The houses that may be reached are just the dry ones whose warning the sea has got to. | That the table, the story and the count show it. |
 | Each house is given its own gap | A gap has just the sheltered houses that spill there, and is listed once, lowest first. No two gaps share a letter, and a house's letter is its own gap's. The report has one row for each house, in the order that they flood, with its own figures, letter, spill point, warning, wall and level without walls. | Turning figures into text and rows into CSV, and the letters on the map and in the table. |
 | Raising the water never shortens the list of houses reached | Every house on the list stays on it at any higher level, and the list has just the houses whose cells are wet. | |
-| A new measurement replaces the old one | At each place and under each name in a CSV, the survey then has just the file's spots or walls, as often as it gives them. All else stays as it was, and in its order. Taking the file in again changes nothing. | That the order of the spots and walls changes no level, though it can settle which of two tied walls is named. The limits, Undo, and that a refused file changes nothing. |
-| No measurement goes without a word | The counts of new and replacing spots and walls follow the rule that's given below. If any old spot is gone, the count of replacing or of removed spots isn't zero, and likewise for walls. | How many are counted as removed, and the notice's words. |
-| New and Open don't erase work unasked | The one function that replaces a survey is called only after a yes, or after a check that the survey has another copy. | That New and Open both use that function, and the check, which passes a sample and what this tab last saved or opened. |
+| A new measurement replaces the old one | At each place and under each name that's read from a CSV, the survey then has just the file's spots or walls, as often as it gives them. All else stays as it was, and in its order. Taking the file in again changes nothing. | That the order of the spots and walls changes no level, though it can settle which of two tied walls is named. The limits, Undo, and that a refused file changes nothing. |
+| No measurement goes without a word | The counts of new and replacing spots and walls follow the rule under Measuring again. If an old spot or wall goes, at least one is counted as replacing or removed, unless an exact copy of it stays. | How many are counted as removed, and the notice's words. |
+| New and Open don't replace a whole survey unasked | The step that puts another survey in its place is taken only after a yes, or after a check that it has another copy. A CSV isn't covered, and replaces spots and walls without asking. | That New and Open both take that step. The check itself, which passes a sample and what this tab last saved or opened. |
+
+The rules about walls and water are proved for cells, and a house has its cell's figures. A new wall can give a house another cell, so the house may then flood sooner, though no cell does.
 
 The proofs stop at the functions that work these out. They're about calls that return, and rely on Stet's libraries, some of whose claims are assumed. The one about New and Open also rests on Stet's experimental model of a page. That the page calls them with the survey that's open, what it draws, and how it reads a CSV are only tested. The proofs about walks leave out the sheet's right edge, where there's never a spot, a house or a cell's middle.
 
