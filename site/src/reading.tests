@@ -64,6 +64,18 @@ pub fn open_file(tab: BrowserTab, text: Str) {
   wait(100ms)
 }
 
+// Returns all that the page says about the file.
+pub fn open_rows(tab: BrowserTab, rows: [Text]) -> List<Text> {
+  earlier = tab.count(css(".toast"))
+  open_file(tab, "east,north,height,wall\n{rows.join("\n")}")
+  notices(tab)[..tab.count(css(".toast")) - earlier]
+}
+
+// They're listed newest first, each with a button.
+pub fn notices(tab: BrowserTab) -> List<Text> {
+  tab.texts(css(".toast")).map(text => text.replace(" ×", ""))
+}
+
 pub fn saved_survey(tab: BrowserTab) -> Survey {
   json.try_decode<Survey>(tab.stored(:local, "survey") else "") else panic("no survey is saved")
 }

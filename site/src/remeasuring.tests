@@ -1,6 +1,6 @@
 // Opening a CSV that measures some spots and walls again.
 import test_tabs { BrowserTab, css, open_tab }
-import ./reading { click_at, flags, house_rows, open_file, open_with, saved_survey }
+import ./reading { click_at, flags, house_rows, open_rows, open_with, saved_survey }
 import ./rules/marshes { level_wall, marsh }
 import ./rules/shapes { corner, place }
 import ./rules/sheet { Height }
@@ -10,15 +10,6 @@ import ./rules/walls { Wall }
 import ./samples { Sample }
 
 with test_tabs
-
-// Returns all that the page says about the file. Toasts are listed newest first, each with a
-// button.
-fn open_rows(tab: BrowserTab, rows: [Text]) -> List<Text> {
-  earlier = tab.count(css(".toast"))
-  open_file(tab, "east,north,height,wall\n{rows.join("\n")}")
-  toasts = tab.texts(css(".toast"))
-  toasts[..toasts.size - earlier].map(text => text.replace(" ×", ""))
-}
 
 fn row_of(tab: BrowserTab, house: Str) -> Text? {
   house_rows(tab).first_where(row => row.starts_with(house))
