@@ -1,8 +1,17 @@
 // The question that comes before a file or a sample erases any work.
-import test_tabs { BrowserTab, css, open_tab }
+import json
+import random
+import test_tabs { BrowserTab, css, open_tab, wait }
 import ./documents
+import ./entries
 import ./reading { bank, click_at, notices, open_file, open_rows, open_with, saved_survey }
-import ./rules/shapes { corner }
+import ./rules/marshes { level_wall, marsh }
+import ./rules/measuring { Measured }
+import ./rules/shapes { corner, place }
+import ./rules/sheet { Height, Point }
+import ./rules/spots { Spot }
+import ./rules/survey { Survey }
+import ./rules/walls { Wall }
 import ./samples { Sample }
 
 with test_tabs
@@ -85,4 +94,58 @@ test "a yes doesn't erase what another tab did while the question was open" {
   tab.click(yes)
   expect saved_survey(tab) == expected
   expect notices(tab) == ["{refusal}, since the survey changed while the question was open."]
+}
+
+// There are few places, names and heights, so that they often meet.
+fn some_measurements(edit rng: random.Rng) -> Measured {
+  var spots = List<Spot>(), walls = List<Wall>()
+  for east in [100.0, 100.0, 200.0, 300.0] {
+    if rng.below(2) == 0 {
+      spots.push(Spot { at: place(east, 200.0), height: 120 + rng.below(2) })
+    }
+  }
+
+  for name in ["Quay", "Mole"] {
+    wall = Wall { ..level_wall(190 + rng.below(2), [(10.0, 50.0), (90.0, 50.0)]), name }
+    if rng.below(2) == 0 { walls.push(wall) }
+  }
+
+  Measured { spots, walls }
+}
+
+fn rows_for(file: Measured) -> List<Text> {
+  file.spots.map(it => row_for(it.at, it.height, ""))
+    + file.walls.flat_map(wall => wall.corners.map(it => row_for(it.at, it.height, wall.name)))
+}
+
+fn row_for(at: Point, height: Height, wall: Str) -> Text {
+  "{entries.east(at)},{entries.north(at)},{entries.height(height)},{wall}"
+}
+
+test "whatever a CSV erases was asked about first, and it asks about nothing else" {
+  set_time_limit(3m)
+  tab = open_with(marsh([]))
+  var rng = random.new(1), questions = 0
+  for _ in 0..30 {
+    mine = some_measurements(edit rng)
+    before = Survey { ..marsh(mine.walls), spots: mine.spots }
+    tab.store(:local, "survey", json.encode(before))
+    _ = open_rows(tab, rows_for(some_measurements(edit rng)))
+    question = tab.texts(css("dialog")).join("")
+    if is_asking(tab) {
+      expect saved_survey(tab) == before
+      tab.click("Replace them")
+      questions += 1
+    }
+
+    after = saved_survey(tab)
+    spots = before.spots.count(it => not after.spots.has(it))
+    walls = before.walls.filter(it => not after.walls.has(it)).map(it => it.name)
+    expect question.is_empty() == (spots == 0 and walls.is_empty())
+    expect ["Quay", "Mole"].filter(name => question.contains(name)).map(it => Text(it)) == walls
+    expect question.contains(if spots > 0 { " {spots} spot" } else { "spot" }) == (spots > 0)
+    wait(6s)
+  }
+
+  expect 10 <= questions <= 20
 }

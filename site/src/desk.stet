@@ -17,7 +17,8 @@ var history = undo.History<Survey>.new(max_steps: 200)
 // This is shown in place of the settled survey during a drag.
 var draft: Survey? = none
 
-// This goes up whenever the settled survey changes, so that a drag can tell that it's out of date.
+// This goes up whenever the settled survey changes, so that a drag or a question can tell that it's
+// out of date.
 pub var revision = 0
 
 pub live survey = @draft else @settled
@@ -58,6 +59,8 @@ pub fn select(item: Item?) {
   @selected = item
   if item is some(:house(house)) { @watched_house = house }
 }
+
+pub fn has_changed_since(earlier: Int) -> Bool { @revision != earlier }
 
 pub fn leave_unfinished(wall: Size?) { @unfinished_wall = wall }
 

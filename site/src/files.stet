@@ -28,6 +28,8 @@ pub action start_from(sample: Sample) {
 
 // Returns false if the survey is too large, or the one that's open is to stay.
 fn replace_with(survey: Survey) -> Bool {
+  claim never uses desk.commit except [desk.open]
+
   if not desk.accepts(survey) { return false }
   may_go = has_another_copy()
     or await dialog.confirm(
@@ -56,6 +58,8 @@ pub action open(file: File) {
 }
 
 fn take_in(text: Str) {
+  claim never uses desk.commit except [desk.open, desk.take_in]
+
   if text.trim().starts_with("\{") {
     survey = documents.read_survey(text)
     if await replace_with(survey) { @filed = survey }

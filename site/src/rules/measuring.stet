@@ -42,6 +42,29 @@ pub proof fn opening_a_file_again_changes_nothing(file: Measured, survey: Survey
   claim file.applied_to(file.applied_to(survey)) == file.applied_to(survey)
 }
 
+// The spots and walls that a file would take out of a survey, with no exact copy staying.
+pub data Losses { spots: List<Spot>, walls: List<Wall> }
+
+pub fn Measured.losses_in(self, survey: Survey) -> Losses? {
+  spots = survey.spots.filter(spot => is_outdated(spot, @spots, it => it.at))
+  walls = survey.walls.filter(wall => is_outdated(wall, @walls, it => it.name))
+  if spots.is_empty() and walls.is_empty() { none } else { Losses { spots, walls } }
+}
+
+pub proof fn the_losses_are_just_what_goes(file: Measured, survey: Survey) {
+  spec (after, losses) = (file.applied_to(survey), file.losses_in(survey))
+  spec lost = losses else Losses { spots: [], walls: [] }
+  claim every spot: Spot {
+    lost.spots.count_of(spot) == if after.spots.has(spot) { 0 } else { survey.spots.count_of(spot) }
+  }
+
+  claim every wall: Wall {
+    lost.walls.count_of(wall) == if after.walls.has(wall) { 0 } else { survey.walls.count_of(wall) }
+  }
+
+  claim (losses is none) == (lost.spots.is_empty() and lost.walls.is_empty())
+}
+
 // The fresh measurements of a subject replace all the earlier ones. They take those ones' turns in
 // the list, since its order settles which wall is named in a tie.
 fn renewed<T: Equal + Copy, K: Equal>(earlier: [T], fresh: [T], subject: fn(T) -> K) -> List<T> {
