@@ -25,7 +25,7 @@ It opens on Saltby, a made-up village where three measured spots disagree with t
 - **Survey your own coast.** Draw contours, add spots and houses, or open a CSV with the columns `east`, `north` and `height`, in meters from the bottom left corner. Rows that name a `wall` in a fourth column are that wall's corners. One bad row refuses the whole file, and a row with more fields than the header is bad.
 - **Measure again,** and open the new CSV. Its spots replace those at the same places, and its walls those of the same names.
 
-The survey is kept in the browser, and is the same in every tab. The last 200 changes can be undone, until the page is reloaded or another tab makes one. Save downloads the survey, or the houses' levels as CSV. New and Open ask before they replace a survey that may not be in a file. Every tool works by the keyboard too, with a cursor that the arrows move while the map has the focus. The view follows it. Press `?` for the keys.
+The survey is kept in the browser, and is the same in every tab. The last 200 changes can be undone, until the page is reloaded or another tab makes one. Save downloads the survey, or the houses' levels as CSV. New and Open ask before they erase work that may not be in a file, whether that's a whole survey or what a CSV replaces. Every tool works by the keyboard too, with a cursor that the arrows move while the map has the focus. The view follows it. Press `?` for the keys.
 
 It models still water over interpolated ground, with no waves, rain, drains or seepage, and it can miss a bank that's narrower than a cell (4 m), or a gap that's narrower than a cell's diagonal (about 6 m). If the contours show that such a gap floods a house's cell sooner, the house gets a warning. A gap that no contour shows can still be missed. Don't use it to judge real flood risk.
 
@@ -55,7 +55,7 @@ A *zone* is an area between contours, and its *borders* are the lines around it.
 | Raising the water never shortens the list of houses reached | Every house on the list stays on it at any higher level, and the list has just the houses whose cells are wet. | |
 | A new measurement replaces the old one | At each place and under each name that's read from a CSV, the survey then has just the file's spots or walls, as often as it gives them. All else stays as it was, and in its order. Taking the file in again changes nothing. | That the order of the spots and walls changes no level, though it can settle which of two tied walls is named. The limits, Undo, and that a refused file changes nothing. |
 | No measurement goes without a word | The counts of new and replacing spots and walls follow the rule under Measuring again. If an old spot or wall goes, at least one is counted as replacing or removed, unless an exact copy of it stays. | How many are counted as removed, and the notice's words. |
-| New and Open don't replace a whole survey unasked | The step that puts another survey in its place is taken only after a yes, or after a check that it has another copy. A CSV isn't covered, and replaces spots and walls without asking. | That New and Open both take that step. The check itself, which passes a sample and what this tab last saved or opened. |
+| New and Open don't erase work unasked, CSVs included | Another survey or a CSV is taken in only if a check found that the survey has another copy, or there was a yes and a check found no change, or the CSV loses nothing. Opening a file changes the survey in no other way. What a CSV is said to lose is just the spots and walls that would go with no exact copy staying. | The two checks themselves. One passes a sample and what this tab last saved or opened, and the other covers the time that the question was open. That the losses are worked out for the survey that's open, the question's words, and Cancel. |
 
 The rules about walls and water are proved for cells, and a house has its cell's figures. A new wall can give a house another cell, so the house may then flood sooner, though no cell does.
 
@@ -108,6 +108,8 @@ Page tests read back the tables, the water, the flags, the section and the files
 - Its spots at a place replace all of the survey's spots at exactly that place, to 0.1 m. Several rows at one place are all kept, even if they're alike.
 - Corners never replace spots, nor spots corners. Contours, houses, and the spots and walls that the file doesn't replace stay as they were.
 - A replacement takes an old one's turn in the survey's list, and the file's other spots and walls are added at the end. The figures are those of a survey that only ever had the new measurements, and opening the file again changes nothing.
+- The page asks first if a spot or a wall would go with no exact copy staying, unless the survey is a sample or is as this tab last saved or opened it. The question names those walls and counts those spots, and Cancel changes nothing. A file that's refused gets no question.
+- If the survey changes while that question is open, a yes takes nothing in, and the page says so. The same goes for the question that New and Open ask about a whole survey.
 - The limits apply to the result, so a full survey can be measured again. It's one step to undo, and a refused file changes nothing.
 - The notice counts the file's spots and walls. One that the survey has just as it's given isn't counted. Any other is replacing if the survey has its place or its name, and new if not. If there's nothing to count, it says that the file has no new measurements.
 - A file that changes the survey clears the selection, and one that changes its walls ends the wall that's being drawn.

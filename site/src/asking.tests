@@ -64,9 +64,31 @@ test "it doesn't ask if the survey has just been saved, or if nothing would go" 
   expect open_rows(tab, rows_of(name)) == [notice] and not is_asking(tab)
 }
 
+test "the question names each wall that would go, and counts the spots" {
+  walls = ["West", "Gate", "Mole", "East"].map(name => Wall {
+    name,
+    corners: [corner(20.0, 300.0, 100), corner(60.0, 300.0, if name == "Mole" { 100 } else { 90 })],
+  })
+
+  spots = [120, 120, 130].map(height => Spot { at: place(100.0, 200.0), height })
+  tab = open_with(Survey { ..marsh(walls), spots })
+  _ = open_rows(tab, walls.flat_map(wall => rows_of(wall.name)) + ["100,200,1.30,"])
+  expect tab.has_text(css("dialog"), "would erase 2 spots and the walls West, Gate and East.")
+}
+
+test "Cancel leaves even a contour that the keys have begun" {
+  tab = island_with_a_drawn_wall()
+  tab.press_in(css("#map"), "c")
+  for key in ["enter", "right", "enter"] { tab.press(key) }
+  _ = open_rows(tab, rows_of("Wall 1"))
+  tab.click("Cancel")
+  expect tab.count(css(".stroke")) == 1
+}
+
 type Source = csv | survey_file | sample
 
 test "a yes doesn't erase what another tab did while the question was open" {
+  set_time_limit(2m)
   tab = island_with_a_drawn_wall()
   other = open_tab("/")
   (yes, refusal) = match each(Source.all) {

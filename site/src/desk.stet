@@ -93,13 +93,12 @@ pub fn open(survey: Survey) {
   commit(survey)
 }
 
-// What's selected or being drawn may be among what's replaced. Returns false if it's refused.
-pub fn take_in(measured: Measured) -> Bool {
+// What's selected or being drawn may be among what's replaced.
+pub fn take_in(measured: Measured) {
   before = copy @settled
-  if not commit(measured.applied_to(before)) { return false }
+  commit(measured.applied_to(before))
   if @settled != before { @selected = none }
   if @settled.walls != before.walls { @unfinished_wall = none }
-  true
 }
 
 pub fn undo() {

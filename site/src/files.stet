@@ -26,20 +26,34 @@ pub action start_from(sample: Sample) {
   _ = await replace_with(sample.survey())
 }
 
+// Asks, unless the survey has another copy. A yes is no good if the survey has changed meanwhile,
+// and then the page says `too_late`.
+fn may_erase(question: Str, detail: Str, accept: Str, too_late: Str) -> Bool {
+  if has_another_copy() { return true }
+  asked_about = desk.revision
+  if not await dialog.confirm(question, detail: detail, accept: accept, is_destructive: true) {
+    return false
+  }
+
+  if not desk.has_changed_since(asked_about) { return true }
+  complain("{too_late}, since the survey changed while the question was open.")
+  false
+}
+
 // Returns false if the survey is too large, or the one that's open is to stay.
 fn replace_with(survey: Survey) -> Bool {
   claim never uses desk.commit except [desk.open]
 
   if not desk.accepts(survey) { return false }
-  may_go = has_another_copy()
-    or await dialog.confirm(
-      "Replace {desk.survey.title}?",
-      detail: "It may not be in a file as it is now. Undo can bring it back, but only until this tab is closed or reloaded. To keep it, cancel and choose Save.",
-      accept: "Replace it",
-      is_destructive: true,
-    )
+  may_go = await may_erase(
+    "Replace {desk.survey.title}?",
+    "It may not be in a file as it is now. Undo can bring it back, but only until this tab is closed or reloaded. To keep it, cancel and choose Save.",
+    "Replace it",
+    "{survey.title} wasn't opened",
+  )
 
   if not may_go { return false }
+  hand.cancel()
   desk.open(survey)
   hand.take_up(:drag)
   viewport.zoom_by(0.0)
@@ -53,7 +67,7 @@ pub action open(file: File) {
 
   if Files.size(file) > most_bytes { return complain("That file is too large to be a survey.") }
   text = await Files.read_text(file) else return complain("That file isn't UTF-8 text.")
-  hand.cancel()
+  if hand.is_dragging { hand.cancel() }
   await take_in(text) catch problem { complain(problem.reason) }
 }
 
@@ -67,8 +81,22 @@ fn take_in(text: Str) {
   }
 
   measured = documents.read_list(text)
+  if not desk.accepts(measured.applied_to(desk.survey)) { return }
+  if measured.losses_in(desk.survey) is some(losses) {
+    may_go = await may_erase(
+      "Replace old measurements?",
+      "That file would erase {words.losses(losses)}. The survey may not be in a file as it is now. Undo can bring back what goes, but only until this tab is closed or reloaded. To keep it, cancel and choose Save.",
+      "Replace them",
+      "That file wasn't taken in",
+    )
+
+    if not may_go { return }
+  }
+
+  hand.cancel()
   changes = measured.changes_to(desk.survey)
-  if desk.take_in(measured) { toasts.show(words.notice(changes), kind: :success) }
+  desk.take_in(measured)
+  toasts.show(words.notice(changes), kind: :success)
 }
 
 fn complain(reason: Str) { toasts.show(reason, kind: :error, duration: 12s) }

@@ -151,6 +151,7 @@ test "a wall from a CSV shelters Gull Island's middle, and is added only once" {
   open_file(tab, south_wall)
   expect saved_survey(tab) == walled and tab.is_visible("That file has no new measurements.")
   open_file(tab, south_wall.replace("1.60", "1.50"))
+  tab.click("Replace them")
   expect saved_survey(tab).walls.map(wall => wall.lowest_crest()) == [150]
   expect tab.is_visible("Replaced 1 wall.")
 }

@@ -45,7 +45,7 @@ pub view Help() {
     </p>
     <h3>"Measuring again"</h3>
     <p>
-      "Open a CSV of the new measurements. A wall in it replaces every wall that has exactly its name, capitals included, so give all of its corners. Its spots at a place replace all the spots at exactly that place, to 0.1 m. Corners never replace spots, nor spots corners, and the rest of the file is added. A notice counts what was replaced and what's new, and one Undo takes it all back."
+      "Open a CSV of the new measurements. A wall in it replaces every wall that has exactly its name, capitals included, so give all of its corners. Its spots at a place replace all the spots at exactly that place, to 0.1 m. Corners never replace spots, nor spots corners, and the rest of the file is added. If that would erase a spot or a wall, and the survey may not be in a file, the page asks first. A notice counts what was replaced and what's new, and one Undo takes it all back."
     </p>
     <p class="muted">
       "This is still water over a sketch of the ground. It knows nothing of waves, rain, drains or seepage, and can miss a bank that's narrower than a cell or a narrow gap that no contour shows, so don't use it to judge real flood risk."

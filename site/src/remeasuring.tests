@@ -1,6 +1,6 @@
 // Opening a CSV that measures some spots and walls again.
 import test_tabs { BrowserTab, css, open_tab }
-import ./reading { click_at, flags, house_rows, open_rows, open_with, saved_survey }
+import ./reading { click_at, flags, house_rows, notices, open_rows, open_with, saved_survey }
 import ./rules/marshes { level_wall, marsh }
 import ./rules/shapes { corner, place }
 import ./rules/sheet { Height }
@@ -10,6 +10,14 @@ import ./rules/walls { Wall }
 import ./samples { Sample }
 
 with test_tabs
+
+// This is for a file that the page asks about first.
+fn open_and_agree(tab: BrowserTab, rows: [Text]) -> List<Text> {
+  expect open_rows(tab, rows).is_empty()
+  earlier = notices(tab).size
+  tab.click("Replace them")
+  notices(tab)[..notices(tab).size - earlier]
+}
 
 fn row_of(tab: BrowserTab, house: Str) -> Text? {
   house_rows(tab).first_where(row => row.starts_with(house))
@@ -111,7 +119,7 @@ test "a spot that's 0.1 m from an old one is new, and one that rounds to its pla
   expect open_rows(tab, ["350.1,202,1.90,"]) == ["Added 1 new spot."]
   expect saved_survey(tab).spots == Sample.saltby.survey().spots + [spot(350.1, 202.0, 190)]
   expect row_of(tab, "Mill Cottage") == "Mill Cottage 0.41 m 1.55 m Gap A"
-  expect open_rows(tab, ["350.04,201.96,1.90,"]) == ["Replaced 1 spot."]
+  expect open_and_agree(tab, ["350.04,201.96,1.90,"]) == ["Replaced 1 spot."]
 }
 
 test "the spots under a new wall's corners stay" {
@@ -141,7 +149,7 @@ const dipping_wall: List<Text> = [
 test "one wall replaces two of its name" {
   tab = open_with(two_sea_walls())
   expect house_rows(tab) == ["Store 0.64 m 1.90 m without walls 0.64 m Gap A on Sea Wall"]
-  expect open_rows(tab, dipping_wall) == ["Replaced 1 wall."]
+  expect open_and_agree(tab, dipping_wall) == ["Replaced 1 wall."]
   expect saved_survey(tab).walls.size == 1
   expect house_rows(tab) == ["Store 0.64 m 1.20 m without walls 0.64 m Gap A on Sea Wall"]
   expect tab.has_text(css(".story"), "on Sea Wall at 400.0 m east and 100.0 m north")
@@ -150,7 +158,7 @@ test "one wall replaces two of its name" {
 // The page used to add a wall beside its namesake, so there are surveys like this.
 test "if the survey has the new wall as well as the old one, the notice says that the old went" {
   tab = open_with(two_sea_walls())
-  expect open_rows(tab, ["1,100,1.70,Sea Wall", "599,100,1.70,Sea Wall"])
+  expect open_and_agree(tab, ["1,100,1.70,Sea Wall", "599,100,1.70,Sea Wall"])
     == ["Removed 1 outdated wall."]
   expect saved_survey(tab).walls == two_sea_walls().walls[1..]
 }
@@ -176,7 +184,7 @@ test "a full survey can be measured again, but can't grow" {
     expect saved_survey(tab) == full_survey() and tab.is_disabled("Undo")
   }
 
-  expect open_rows(tab, rows) == ["Replaced 1 spot and 1 wall."]
+  expect open_and_agree(tab, rows) == ["Replaced 1 spot and 1 wall."]
   var expected = full_survey()
   expected.spots[6].height = 220
   expected.walls[3].corners = List.filled_by(20, i => corner(F64(100 + i), 310.0, 260))
@@ -189,7 +197,7 @@ test "a file that replaces the wall that's being drawn ends it, and one of only 
   click_at(tab, 50.0, 200.0)
   click_at(tab, 100.0, 200.0)
   expect open_rows(tab, ["300,60,0.30,"]) == ["Added 1 new spot."] and tab.is_visible("Finish wall")
-  expect open_rows(tab, ["1,100,1.50,Wall 1", "599,100,1.50,Wall 1"]) == ["Replaced 1 wall."]
+  expect open_and_agree(tab, ["1,100,1.50,Wall 1", "599,100,1.50,Wall 1"]) == ["Replaced 1 wall."]
   expect not tab.is_visible("Finish wall")
   click_at(tab, 150.0, 200.0)
   expect saved_survey(tab).walls[0].corners == [corner(1.0, 100.0, 150), corner(599.0, 100.0, 150)]
@@ -201,7 +209,7 @@ test "the selection doesn't jump to another spot when a file, or undoing it, mov
   tab = open_with(Survey { ..marsh([]), houses: [], spots })
   click_at(tab, 300.0, 200.0)
   expect open_rows(tab, ["300,200,1.40,"]) == [nothing_new] and tab.value("East (m)") == "300.0"
-  expect open_rows(tab, ["100,200,1.25,", "500,200,1.50,"])
+  expect open_and_agree(tab, ["100,200,1.25,", "500,200,1.50,"])
     == ["Replaced 1 spot. Added 1 new spot."]
   expect not tab.is_visible("East (m)")
 

@@ -1,5 +1,5 @@
 // How heights and positions are written for people.
-import ./rules/measuring { Changes }
+import ./rules/measuring { Changes, Losses }
 import ./rules/outlook { Fate, Gap, Outlook }
 import ./rules/sheet { Height }
 import ./rules/walls { Wall }
@@ -52,6 +52,21 @@ fn spots_and_walls(spots: Int, walls: Int, adjective: Str) -> Text? {
   }
 
   if parts.is_empty() { none } else { parts.join(" and ") }
+}
+
+// What a CSV would erase, as in "2 spots and the wall Mole".
+pub fn losses(lost: Losses) -> Text {
+  spots = lost.spots.size.with_noun("spot", "spots")
+  if lost.walls.is_empty() { return spots }
+  walls = "the {if lost.walls.size == 1 { "wall" } else { "walls" }} {names_of(lost.walls)}"
+  if lost.spots.is_empty() { walls } else { "{spots} and {walls}" }
+}
+
+// As in "West, Gate and East".
+fn names_of(walls: [Wall]) -> Text {
+  names = walls.map(wall => wall.name)
+  if names.size < 2 { return names.join("") }
+  "{names[..names.size - 1].join(", ")} and {names[names.size - 1]}"
 }
 
 // Gaps are lettered from A, and after Z from A2.
