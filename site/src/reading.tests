@@ -37,6 +37,16 @@ pub fn drag(tab: BrowserTab, x: F64, y: F64, to_x: F64, to_y: F64) {
 
 pub fn click_at(tab: BrowserTab, x: F64, y: F64) { drag(tab, x, y, x, y) }
 
+pub fn tap_at(tab: BrowserTab, x: F64, y: F64) {
+  tab.finger_down(css("#map"), x, y)
+  tab.finger_up()
+}
+
+// Unlike `tab.type`, this leaves the focus wherever the page has put it.
+pub fn type_keys(tab: BrowserTab, text: Str) {
+  for key in text.chars { tab.press("{key}") }
+}
+
 pub fn flags(tab: BrowserTab) -> List<Text> { tab.texts(css(".spot.flagged")) }
 pub fn house_rows(tab: BrowserTab) -> List<Text> { tab.texts(css(".houses tr:has(.row-link)")) }
 

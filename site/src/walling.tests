@@ -1,18 +1,13 @@
 import json
 import random
-import test_tabs { BrowserTab, css, open_tab }
-import ./reading { click_at, drag, flags, house_rows, open_with, saved_survey, start_drag }
+import test_tabs { css, open_tab }
+import ./reading { click_at, drag, flags, house_rows, open_with, saved_survey, start_drag, tap_at }
 import ./rules/marshes { level_wall, marsh, ring, sea_wall }
 import ./rules/shapes { corner, place }
 import ./rules/spots { Spot }
 import ./rules/survey { Survey }
 
 with test_tabs
-
-fn tap_at(tab: BrowserTab, x: F64, y: F64) {
-  tab.finger_down(css("#map"), x, y)
-  tab.finger_up()
-}
 
 fn with_a_spot() -> Survey {
   Survey { ..marsh([]), spots: [Spot { at: place(321.5, 198.5), height: 135 }] }
@@ -34,9 +29,7 @@ test "a first corner is 1 m above the ground, one on a spot is that spot, and th
   expect saved_survey(tab)
     == Survey { ..with_a_spot(), walls: [Wall { name: "Wall 1", corners: expected }] }
   expect tab.value("Wall name") == "Wall 1" and not tab.is_visible("Finish wall")
-
-  // After a tap, the browser gives the focus to the map, whichever tool it is.
-  expect tab.is_focused("Wall name") == not is_finger
+  expect tab.is_focused("Wall name")
 }
 
 test "the keys put a corner on a spot, and each corner's figures can be typed as it's added" {
