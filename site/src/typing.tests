@@ -1,8 +1,12 @@
 // What's entered in a field is kept, and what's canceled is dropped.
-import test_tabs { css, open_tab }
-import ./reading { house_rows, saved_survey, tap_at, type_keys }
+import json
+import test_tabs { BrowserTab, css, open_tab }
+import ./hand { Tool }
+import ./reading { bank, click_at, house_rows, open_with, saved_survey, tap_at, type_keys }
+import ./rules/marshes { level_wall }
 import ./rules/shapes { place }
 import ./rules/spots { Spot }
+import ./rules/survey { Survey }
 import ./samples { Sample }
 
 with test_tabs
@@ -25,4 +29,65 @@ test "the height and the name that are typed after a tap go to the new spot and 
   tab.press("enter")
   houses = saved_survey(tab).houses
   expect houses.size == 8 and houses[7].name == "Bar"
+}
+
+type Gesture = press(F64, F64) | stroke(List<(F64, F64)>) | button(Text)
+
+// Each of these ends with a field that's ready to be typed over. A new tool won't compile until it
+// has a case here.
+fn ways_to_a_field(tool: Tool) -> List<List<Gesture>> {
+  wall: List<Gesture> = [:press(100.0, 200.0), :press(200.0, 200.0), :press(200.0, 100.0)]
+  match tool {
+    :drag => [[:press(300.0, 50.0), :button("Insert a corner")]]
+    :contour => [[:stroke([(300.0, 200.0), (340.0, 200.0), (340.0, 240.0), (300.0, 200.0)])]]
+    :wall => [wall + [wall[2]], wall + [wall[0]], wall + [:button("Finish wall")]]
+    :spot | :house => [[:press(100.0, 200.0)], [:press(100.0, 200.0), :press(200.0, 200.0)]]
+  }
+}
+
+fn make(tab: BrowserTab, gesture: Gesture, is_finger: Bool) {
+  map = css("#map")
+  match gesture {
+    :press(x, y) => if is_finger { tap_at(tab, x, y) } else { click_at(tab, x, y) }
+    :button(label) => if is_finger { tab.tap(label) } else { tab.click(label) }
+    :stroke(points) if is_finger => {
+      tab.finger_down(map, points[0].0, points[0].1)
+      for (x, y) in points[1..] { tab.finger_move(map, x, y) }
+      tab.finger_up()
+    }
+    :stroke(points) => {
+      tab.point_at(map, points[0].0, points[0].1)
+      tab.pointer_down()
+      for (x, y) in points[1..] { tab.point_at(map, x, y) }
+      tab.pointer_up()
+    }
+  }
+}
+
+fn walled_bank() -> Survey {
+  Survey { ..bank(), walls: [level_wall(190, [(300.0, 350.0), (400.0, 350.0)])] }
+}
+
+test "every field that's readied takes the next keys, whether by a mouse or by a finger" {
+  set_time_limit(3m)
+  tool = each(Tool.all)
+  is_finger = each(false, true)
+  tab = open_with(walled_bank())
+  for gestures in ways_to_a_field(tool) {
+    tab.store(:local, "survey", json.encode(walled_bank()))
+    make(tab, :button(tool.label), is_finger)
+    for gesture in gestures { make(tab, gesture, is_finger) }
+    untyped = saved_survey(tab)
+    type_keys(tab, "3.21")
+    tab.press("enter")
+    expect tab.value(css("#main-field")) == "3.21" and saved_survey(tab) != untyped
+  }
+}
+
+test "a click or a tap that readies no field leaves the keys to the map" {
+  tab = open_with(bank())
+  tab.focus("Name of this survey")
+  make(tab, :press(502.0, 254.0), each(false, true))
+  tab.press("right")
+  expect saved_survey(tab).houses[0].at == place(506.0, 146.0)
 }
