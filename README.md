@@ -79,6 +79,7 @@ Page tests read back the tables, the water, the flags, the section and the files
 - That warning is in the table, the story and the report, and a dry house counts as one that may be reached once the sea is that high. It changes no flood level, spill point, gap, water on the map or list of houses reached. It also goes by the zone at the door, so a house in the narrow gap itself, whose cell is up on the bank, may flood as soon as that zone is surely under water.
 - On the map and in the section, rising water creeps in over a moment. The figures never lag.
 - A tiny ring may fail to push a line, and then stops short of it. What's checked is where the lines end up, and not the way that they took.
+- Adding a spot, a house or a contour, finishing a wall and inserting a corner each ready a field to be typed over, whether by mouse, finger or keys.
 - What's typed in a field counts once it's entered or the focus leaves. Escape or a reload drops it.
 - The browser's copy needn't outlast a crash, which can lose its last minute. Save is the lasting copy.
 - The report starts with a byte-order mark, and puts a `'` before a name that a spreadsheet would take for a date, a number or a formula.

@@ -114,6 +114,13 @@ pub fn press(event: PointerEvent) {
   @pressed = Press.of(event)
 }
 
+// The browser follows a tap with a mouse's press, which gives the map the focus. If a field has it
+// by then, the tap has just readied that field.
+pub fn leave_focus_in_field(event: PointerEvent) {
+  is_in_field = document.active_element?.as<HTMLInputElement>() is not none
+  if event.button == 0 and is_in_field { event.prevent_default() }
+}
+
 pub fn move(event: PointerEvent) {
   now = Press.of(event)
   @place = if event.touch { none } else { now.at }

@@ -29,6 +29,7 @@ pub view SurveyMap() {
         viewport.press(event)
         hand.press(event)
       }
+      on.mousedown={hand.leave_focus_in_field(event)}
       on.pointermove={
         hand.move(event)
         viewport.move(event, may_pan: hand.is_free)
