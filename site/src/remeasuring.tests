@@ -85,6 +85,18 @@ test "a file with one bad wall replaces nothing" {
   expect saved_survey(tab) == Sample.herring_haven.survey() and tab.is_disabled("Undo")
 }
 
+test "rows that are pasted twice are refused, and don't build a wall across the harbor" {
+  tab = open_with(Sample.herring_haven.survey())
+  expect open_rows(tab, slumped_quay("Town Quay") + slumped_quay("Town Quay")) == [
+    "Nothing was added, since the wall Town Quay in that file is wrong. It comes back to (30, 132), and only a wall's last corner may repeat a place. Look for rows that are there twice, and give separate walls separate names.",
+  ]
+  expect saved_survey(tab) == Sample.herring_haven.survey() and tab.count(css("dialog")) == 0
+  expect house_rows(tab)[1..6] == behind_the_old_quay
+
+  ring = ["100,200", "140,200", "140,240", "100,200"].map(row => "{row},2,Ring")
+  expect open_rows(tab, ring) == ["Added 1 new wall."]
+}
+
 test "spots that are measured again lose their old heights and flags" {
   tab = open_tab("/")
   expect open_rows(tab, ["186,106,2.10,", "350,202,1.90,", "90.1,54,0.50,", "142,106,1.80,"])
