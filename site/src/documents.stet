@@ -33,6 +33,11 @@ pub fn read_survey(text: Str) -> Survey fails Unreadable {
 // Rows that have the same name in a `wall` column are one wall's corners, and the rest are spots.
 // One bad row refuses the whole file, so that no measurement goes missing unnoticed.
 pub fn read_list(text: Str) -> Measured fails Unreadable {
+  // Rows that were given twice would join into a wall that isn't there.
+  claim if succeeds {
+    every wall in result.walls { repeats_only_at_the_end(wall.corners) }
+  }
+
   // The header alone decides the separator, since a row that's too long would spoil the guess.
   rows = csv.rows(text, csv.guess_separator(text.trim().cut('\n').0)) catch problem {
     fail Unreadable { reason: "That file can't be read as CSV: {problem}." }
@@ -90,6 +95,12 @@ pub fn read_list(text: Str) -> Measured fails Unreadable {
   }
 
   Measured { spots, walls }
+}
+
+spec fn repeats_only_at_the_end(corners: [Corner]) -> Bool {
+  every later in 0..corners.size - 1 {
+    every earlier in 0..later { corners[earlier].at != corners[later].at }
+  }
 }
 
 fn bad(subject: Str, advice: Str) -> Unreadable {

@@ -146,6 +146,34 @@ test "a wall that breaks a rule refuses the whole file, with the reason" {
   expect read_list(text) fails bad(subject, advice)
 }
 
+type Post = Int where 1 <= it <= 6
+
+fn rows_through(posts: [Post], name: Str) -> Text {
+  posts.map(post => "{post}0,50,2,{name}\n").join("")
+}
+
+// A spot and another wall are at its places too, which is no repeat.
+test "a wall is taken in just if no place comes twice, apart from at its last corner" (
+  posts: List<Post>,
+  last: Post,
+) {
+  others = rows_through([1, 2, 3, 4, 5, 6], "Mole") + rows_through([last], "")
+  text = "east,north,height,wall\n{others}{rows_through(posts + [last], "Quay")}"
+  if Set.of(posts).size == posts.size and not posts.is_empty() and posts.last() != last {
+    expect read_list(text).walls[1].corners.size == posts.size + 1
+  } else {
+    expect read_list(text) fails Unreadable { .. }
+  }
+}
+
+test "any stretch of a wall's rows that's pasted again at its end refuses the file" {
+  posts: List<Post> = [1, 2, 3, 4, 5]
+  from = each(0..4)
+  again = posts[from..each(from + 2..=5)]
+  text = "east,north,height,wall\n{rows_through(posts + again, "Quay")}"
+  expect read_list(text) fails Unreadable { .. }
+}
+
 test "a file with two wall columns is refused" {
   expect read_list("east,north,height,wall,Wall\n10,20,1,,") fails Unreadable { .. }
 }
