@@ -22,7 +22,7 @@ It opens on Saltby, a made-up village where three measured spots disagree with t
 - **Choose a house** to see its flood level, its spill point, and a section along the water's way to it.
 - **Heed "may flood at".** It's a lower level at which the contours let the water in, by a way that's too narrow for the grid.
 - **Draw a wall** corner by corner, and give the last one again to finish. The table names the wall that sets a house's level, and gives its level without walls. In Herring Haven, under New, raising one low stretch of quay saves five houses.
-- **Survey your own coast.** Draw contours, add spots and houses, or open a CSV with the columns `east`, `north` and `height`, in meters from the bottom left corner. Rows that name a `wall` in a fourth column are that wall's corners. One bad row refuses the whole file, and a row with more fields than the header is bad.
+- **Survey your own coast.** Draw contours, add spots and houses, or open a CSV with the columns `east`, `north` and `height`, in meters from the bottom left corner. Rows that name a `wall` in a fourth column are that wall's corners. Rows of one name always join, so separate walls need separate names. One bad row refuses the whole file, and a row with more fields than the header is bad.
 - **Measure again,** and open the new CSV. Its spots replace those at the same places, and its walls those of the same names.
 
 The survey is kept in the browser, and is the same in every tab. The last 200 changes can be undone, until the page is reloaded or another tab makes one. Save downloads the survey, or the houses' levels as CSV. New and Open ask before they erase work that may not be in a file, whether that's a whole survey or what a CSV replaces. Every tool works by the keyboard too, with a cursor that the arrows move while the map has the focus. The view follows it. Press `?` for the keys.
@@ -55,11 +55,12 @@ A *zone* is an area between contours, and its *borders* are the lines around it.
 | Raising the water never shortens the list of houses reached | Every house on the list stays on it at any higher level, and the list has just the houses whose cells are wet. | |
 | A new measurement replaces the old one | At each place and under each name that's read from a CSV, the survey then has just the file's spots or walls, as often as it gives them. All else stays as it was, and in its order. Taking the file in again changes nothing. | That the order of the spots and walls changes no level, though it can settle which of two tied walls is named. The limits, Undo, and that a refused file changes nothing. |
 | No measurement goes without a word | The counts of new and replacing spots and walls follow the rule under Measuring again. If an old spot or wall goes, at least one is counted as replacing or removed, unless an exact copy of it stays. | How many are counted as removed, and the notice's words. |
+| Rows that are pasted twice build no wall | No wall that's read from a CSV comes back to a place before its last corner. | That other walls are taken in, and that the refusal names the wall and the place. |
 | New and Open don't erase work unasked, CSVs included | Another survey or a CSV is taken in only if a check found that the survey has another copy, or there was a yes and a check found no change, or the CSV loses nothing. Opening a file changes the survey in no other way. What a CSV is said to lose is just the spots and walls that would go with no exact copy staying. | The two checks themselves. One passes a sample and what this tab last saved or opened, and the other covers the time that the question was open. That the losses are worked out for the survey that's open, the question's words, and Cancel. |
 
 The rules about walls and water are proved for cells, and a house has its cell's figures. A new wall can give a house another cell, so the house may then flood sooner, though no cell does.
 
-The proofs stop at the functions that work these out. They're about calls that return, and rely on Stet's libraries, some of whose claims are assumed. The one about New and Open also rests on Stet's experimental model of a page. That the page calls them with the survey that's open, what it draws, and how it reads a CSV are only tested. The proofs about walks leave out the sheet's right edge, where there's never a spot, a house or a cell's middle.
+The proofs stop at the functions that work these out. They're about calls that return, and rely on Stet's libraries, some of whose claims are assumed. The one about New and Open also rests on Stet's experimental model of a page. That the page calls them with the survey that's open, what it draws, and how it reads a CSV's rows are only tested. The proofs about walks leave out the sheet's right edge, where there's never a spot, a house or a cell's middle.
 
 Page tests read back the tables, the water, the flags, the section and the files, many of them on coasts whose figures were worked out by hand. The ground and the flags are also checked against the real heights of made-up islands. They and the warnings are checked against a plain model of generated maps, and the flood against one of generated walls.
 
@@ -101,7 +102,8 @@ Page tests read back the tables, the water, the flags, the section and the files
 - Each corner that's drawn is a step to undo, and the first is kept only once there's a second. The last corner again, the first one, Finish wall, Escape or another tool ends the wall.
 - Corners drag only with Draw wall. One that's dropped on a spot takes its place and height. A closed wall's two ends drag together, but are typed separately. An edit that would break a wall's rules is refused, with the reason.
 - A wall's label is on its lowest stretch. The section draws it as high as it counts where the water crosses. The sea's scale reaches over every wall, and the pointer's readout is for its own side of one.
-- In a CSV, rows with the same name in a `wall` column are one wall's corners, in file order. A wall that breaks a rule refuses the whole file.
+- In a CSV, rows with the same name in a `wall` column are one wall's corners, in file order. They always join, even with other rows in between. A wall that breaks a rule refuses the whole file.
+- In a CSV, only a wall's last corner may repeat a place that the same wall has had, to 0.1 m. Any other repeat refuses the whole file, and the page names the wall and the place. Drawn walls and saved surveys may repeat places.
 
 ### Measuring again
 

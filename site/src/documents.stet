@@ -7,7 +7,7 @@ import unicode
 import ./entries
 import ./rules/measuring { Measured }
 import ./rules/outlook { Outlook }
-import ./rules/spots { Spot }
+import ./rules/spots { Place, Spot }
 import ./rules/survey { House, Survey }
 import ./rules/walls { Corner, Wall }
 import ./words
@@ -89,6 +89,12 @@ pub fn read_list(text: Str) -> Measured fails Unreadable {
 
   var walls = List<Wall>()
   for name, its_corners in corners {
+    invariant every wall in walls { repeats_only_at_the_end(wall.corners) }
+
+    if early_repeat(its_corners) is some(place) {
+      fail bad("the wall {name}", repeat_advice(place))
+    }
+
     walls.push(Wall.through(its_corners, name) catch flaw {
       fail bad("the wall {name}", flaw.advice)
     })
@@ -101,6 +107,29 @@ spec fn repeats_only_at_the_end(corners: [Corner]) -> Bool {
   every later in 0..corners.size - 1 {
     every earlier in 0..later { corners[earlier].at != corners[later].at }
   }
+}
+
+// The first place that a wall comes back to before its last corner.
+fn early_repeat(corners: [Corner]) -> Place? {
+  claim (result is none) == repeats_only_at_the_end(corners)
+
+  var seen = Set<Place>()
+  for i in 0..corners.size - 1 {
+    invariant every place: Place {
+      seen.has(place) == any done in 0..i { corners[done].at == place }
+    }
+
+    invariant i == 0 or repeats_only_at_the_end(corners[..i + 1])
+
+    if seen.has(corners[i].at) { return corners[i].at }
+    seen.add(corners[i].at)
+  }
+
+  none
+}
+
+fn repeat_advice(place: Place) -> Text {
+  "It comes back to {words.place(place)}, and only a wall's last corner may repeat a place. Look for rows that are there twice, and give separate walls separate names."
 }
 
 fn bad(subject: Str, advice: Str) -> Unreadable {

@@ -171,7 +171,18 @@ test "any stretch of a wall's rows that's pasted again at its end refuses the fi
   from = each(0..4)
   again = posts[from..each(from + 2..=5)]
   text = "east,north,height,wall\n{rows_through(posts + again, "Quay")}"
-  expect read_list(text) fails Unreadable { .. }
+  advice = repeat_advice(at(again[0] * 10, 350))
+  expect read_list(text) fails bad("the wall Quay", advice)
+}
+
+test "a row that's there twice running is named by its place, even at another height" {
+  text = "east,north,height,wall\n10,50,2,Quay\n10.04,50,1,Quay\n20,50,2,Quay"
+  expect read_list(text) fails bad("the wall Quay", repeat_advice(at(10, 350)))
+}
+
+test "a saved survey may still have a wall that goes back over itself" {
+  survey = marsh([Wall { name: "Twice", corners: sea_wall().corners + sea_wall().corners }])
+  expect read_survey(write_survey(survey)) == survey
 }
 
 test "a file with two wall columns is refused" {

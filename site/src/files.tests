@@ -158,7 +158,7 @@ test "a wall from a CSV shelters Gull Island's middle, and is added only once" {
 
 test "a CSV with a wall of one corner, or with too many corners, adds nothing" {
   tab = open_with(Sample.gull_island.survey())
-  many = List.filled_by(996, i => "{i % 2 + 1},50,1,Long").join("\n")
+  many = List.filled_by(996, i => "{i % 500 + 1},{50 + i / 500},1,Long").join("\n")
   (rows, reason) = each<(Text, Text)>(
     ("100,200,2.00,Stub", "Stub in that file is wrong. A wall can't have only one corner."),
     (many, "at most 1000 corners"),

@@ -41,7 +41,7 @@ pub view Help() {
       "If a wall sets a house's level, the table names it. Without walls is the level at which the house would flood if they were all gone. A warning is for the house's own cell. It takes no account of walls, so it can miss a narrow cut that matters only once a wall closes a lower gap."
     </p>
     <p>
-      "In a CSV with the columns east, north, height and wall, the rows that name the same wall are its corners, in order. Rows that name none are spots."
+      "In a CSV with the columns east, north, height and wall, the rows that name the same wall are its corners, in order. Rows of one name always join, so separate walls need separate names. Only a wall's last corner may repeat one of its places, as when it closes a ring, and any other repeat refuses the file. Rows that name none are spots."
     </p>
     <h3>"Measuring again"</h3>
     <p>

@@ -1,7 +1,8 @@
 // How heights and positions are written for people.
+import ./entries
 import ./rules/measuring { Changes, Losses }
 import ./rules/outlook { Fate, Gap, Outlook }
-import ./rules/sheet { Height }
+import ./rules/sheet { Height, Point }
 import ./rules/walls { Wall }
 import ./rules/zones { Border }
 
@@ -20,6 +21,14 @@ pub fn round_meters(height: Height) -> Text {
 
 expect [0, 5, -35, 1050].map(it => meters(it)) == ["0.00 m", "0.05 m", "−0.35 m", "10.50 m"]
 expect [0, 150, -125, 1000].map(it => round_meters(it)) == ["0 m", "1.5 m", "−1.25 m", "10 m"]
+
+// East and then north, in meters, with no needless zeros.
+pub fn place(point: Point) -> Text {
+  figures = [entries.east(point), entries.north(point)].map(it => it.replace(".0", ""))
+  "({figures.join(", ")})"
+}
+
+expect place(Point { x: 300, y: 2675 }) == "(30, 132.5)"
 
 // Why a spot is flagged.
 pub fn conflict(border: Border) -> Text {
