@@ -1,4 +1,6 @@
 // A gate that's surveyed as a wall of its own, which the grid may be too coarse to see.
+import json
+import random
 import test_tabs { BrowserTab, css }
 import ../reading { house_rows, open_with }
 import ../rules/marshes { level_wall, marsh }
@@ -42,4 +44,28 @@ test "a gate that's under 6 m long gets a caution, whether or not the grid sees 
 
 test "no sample has that caution" {
   expect cautions(open_with(each(Sample.all).survey())).is_empty()
+}
+
+test "wherever a low gate is, and however long or slanted, it's never missed without a word" {
+  set_time_limit(2m)
+  tab = open_with(marsh([]))
+  var rng = random.new(1), missed = 0
+  for _ in 0..60 {
+    // These are in tenths of a meter.
+    (east, north) = (2960 + rng.below(40), 980 + rng.below(40))
+    (across, up) = (1 + rng.below(70), rng.below(101) - 50)
+    survey = gated(
+      (F64(east) / 10.0, F64(north) / 10.0),
+      (F64(east + across) / 10.0, F64(north + up) / 10.0),
+    )
+
+    tab.store(:local, "survey", json.encode(survey))
+    is_seen = house_rows(tab)[0].contains("0.64 m 0.70 m")
+    has_caution = cautions(tab).any(it => it.starts_with("Gate is"))
+    expect is_seen or has_caution
+    expect has_caution == (across * across + up * up < 60 * 60)
+    if not is_seen { missed += 1 }
+  }
+
+  expect missed > 0
 }
