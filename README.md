@@ -29,7 +29,7 @@ The survey is kept in the browser, and is the same in every tab. The last 200 ch
 
 It models still water over interpolated ground, with no waves, rain, drains or seepage, and it can miss a bank that's narrower than a cell (4 m), or a gap that's narrower than a cell's diagonal (about 6 m). If the contours show that such a gap floods a house's cell sooner, the house gets a warning. A gap that no contour shows can still be missed. Don't use it to judge real flood risk.
 
-Walls bring two more limits. A narrow opening that isn't surveyed as low corners can be missed, such as one that's left between the ends of two walls. So can a narrow cut that matters only once a wall closes a lower gap, since warnings take no account of walls.
+Walls bring three more limits. The grid can miss a wall that's under 6 m long, such as a gate that's surveyed as a wall of its own, so houses may flood sooner than shown. A caution above the houses names each such wall. Survey a gate as low corners of the wall that it's in. With no caution, a narrow opening that isn't surveyed as low corners can be missed, such as one that's left between the ends of two walls. So can a narrow cut that matters only once a wall closes a lower gap, since warnings take no account of walls.
 
 ## The rules that it keeps
 
@@ -48,6 +48,7 @@ A *zone* is an area between contours, and its *borders* are the lines around it.
 | No water passes a wall early | A wall holds at a crossing exactly while its crest there, and all its corners within 6 m, are at least a centimeter above the sea. No crossing is overlooked. | That 6 m is measured rightly, and that a wall that runs along the line between two cells is measured at both ends of that stretch. |
 | A closed wall keeps its cells dry | No cell inside it floods below its lowest corner. If it crosses itself, that covers the parts that it goes round an odd number of times. | The other parts. |
 | More wall never floods a cell sooner | On the same ground, no cell's level falls when walls are added or corners are raised. Walls change no cell's height and no flag. | |
+| A short wall gets a caution | | That it names just the walls under 6 m, and that a straight gate between two higher walls is either seen or named. |
 | Low ground floods only when it's connected to the sea | A cell is wet at a level exactly when some chain of cells, side by side, with none above that level and no wall holding between them, joins it to the bottom row. The water that's to be drawn has depth only in wet cells. | That the grid finds a gap of 6 m and a bank wider than 4 m, and the water's outline, which stops at a wall that holds. |
 | Each house gets its level and spill point | Its level is the lowest at which its cell is wet. Its spill point is exactly that high, and is on the water's way: a cell, a crossing, or a low corner that counts for a crossing. A hollow has just one spill point, unless a wall as high as the water divides it. "Without walls" is given exactly when its cell would flood sooner with none, and is that level. | Rounding a crossing's place to 0.1 m, and the walls in the section. |
 | A house is warned if the contours flood it sooner | Its warning is the lowest level at which the contours alone put its door under water, or let water spread to its cell, as the settled rules describe. It's given exactly when that's below the level that the house would have with no walls. So a narrow way in that matters only because of a wall gets no warning. The houses that may be reached are just the dry ones whose warning the sea has got to. | That the table, the story and the count show it. |
@@ -97,6 +98,7 @@ Page tests read back the tables, the water, the flags, the section and the files
 - If a wall sets a house's level, the spill point is that crossing or low corner, and is lettered like any gap. If a wall and the ground beside it would let the water in to a hollow at the same level, the wall is named.
 - Where a house's cell would flood sooner with no walls, that level is given too, as "without walls".
 - "May flood at" is worked out for the house's cell and its door as if no wall held the water back, so it's always below the level without walls. Where a wall gives a house another cell, the warning is for that cell, like its other figures.
+- The caution about short walls goes by length alone, which is that of all a wall's pieces together. It shows while any wall is under 6 m, even one that the grid sees or that shelters nothing. It changes no figure, and isn't in the report.
 - A corner that's put on a spot takes its place and height. Others start at the previous corner's height, or 1 m above the ground if first. One that's put on another corner takes its place, so that walls join.
 - An inserted corner starts on the crest, halfway along its piece, so that inserting one doesn't raise the wall.
 - Each corner that's drawn is a step to undo, and the first is kept only once there's a second. The last corner again, the first one, Finish wall, Escape or another tool ends the wall.

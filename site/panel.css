@@ -13,6 +13,7 @@
 .flagged { color: light-dark(#b9231f, #ff9a92) }
 .may-flood { color: light-dark(#8a4b00, #f5c169) }
 .tally .may-flood { white-space: nowrap }
+.short-walls { font-size: 12.5px; overflow-wrap: anywhere }
 .agreed { color: light-dark(#1d7040, #7fd8a2) }
 
 /* Its height is the same whatever is selected, so that the table doesn't jump. */

@@ -71,6 +71,13 @@ pub fn losses(lost: Losses) -> Text {
   if lost.spots.is_empty() { walls } else { "{spots} and {walls}" }
 }
 
+// The caution about walls that the grid can miss, if there are any.
+pub fn short_walls(all: [Wall]) -> Text? {
+  short = all.filter(wall => wall.is_short())
+  if short.is_empty() { return none }
+  "{names_of(short)} {if short.size == 1 { "is" } else { "are each" }} under {walls.short_length} m long. Houses may flood sooner than shown, since the grid can miss so short a wall. Survey a gate as low corners of the wall that it's in."
+}
+
 // As in "West, Gate and East".
 fn names_of(walls: [Wall]) -> Text {
   names = walls.map(wall => wall.name)

@@ -42,6 +42,16 @@ test "a gate that's under 6 m long gets a caution, whether or not the grid sees 
   expect cautions(tab) == if is_short { ["Gate is under 6 m long. {advice}"] } else { [] }
 }
 
+test "the caution names every short wall, and follows the survey" {
+  var survey = gated((298.0, 100.0), (302.0, 100.0))
+  survey.walls.push(wall("Sluice", 50, [(100.0, 200.0), (102.0, 200.0), (102.0, 202.0)]))
+  tab = open_with(survey)
+  expect cautions(tab) == ["Gate and Sluice are each under 6 m long. {advice}"]
+  tab.press_in(css("#map"), "shift+n")
+  tab.press("delete")
+  expect cautions(tab) == ["Gate is under 6 m long. {advice}"]
+}
+
 test "no sample has that caution" {
   expect cautions(open_with(each(Sample.all).survey())).is_empty()
 }
@@ -67,5 +77,6 @@ test "wherever a low gate is, and however long or slanted, it's never missed wit
     if not is_seen { missed += 1 }
   }
 
+  // Otherwise these gates wouldn't show that the caution is needed.
   expect missed > 0
 }

@@ -59,6 +59,12 @@ pub view HouseTable() {
       <b class="may-flood">"{tide.in_doubt} more may be reached."</b>
     }
   </p>
+  if words.short_walls(desk.survey.walls) is some(caution) {
+    <p class="may-flood short-walls" role="status">
+      <Icon name={icons.triangle_alert}/>
+      " {caution}"
+    </p>
+  }
   <data_table.Table
     table={@table}
     label="Houses"

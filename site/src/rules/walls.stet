@@ -5,6 +5,9 @@ import ./sheet { Height, Point }
 import ./spots { Place }
 import ./vector { Vector }
 
+// The grid can miss a wall that's under this many meters long, since a cell's diagonal nearly is.
+pub const short_length = 6
+
 // The height is the crest's, which runs evenly from each corner to the next.
 pub data Corner { at: Place, height: Height }
 pub Corner is Json
@@ -41,6 +44,16 @@ pub fn Wall.is_clear_of(self, walk: Segment) -> Bool {
 }
 
 pub fn Wall.in_meters(self) -> List<Vector> { @corners.map(corner => corner.at.in_meters()) }
+
+// It's measured in the sheet's whole units, so that rounding can't make a wall of just 6 m short.
+pub fn Wall.is_short(self) -> Bool {
+  var length = 0.0
+  for i in 1..@corners.size {
+    length += F64(@corners[i - 1].at.squared_distance_to(@corners[i].at)).sqrt()
+  }
+
+  length < F64(short_length * sheet.per_meter)
+}
 
 pub fn Wall.lowest_crest(self) -> Height {
   claim every corner in @corners { result <= corner.height }
