@@ -117,6 +117,9 @@ main {
   strong { font-size: 24px; font-variant-numeric: tabular-nums; white-space: nowrap }
 }
 
+/* A question can name walls, whose names may have no spaces. */
+dialog p { overflow-wrap: anywhere }
+
 dialog.help {
   width: min(720px, 100vw - 24px);
   max-width: none;
