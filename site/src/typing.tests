@@ -91,3 +91,19 @@ test "a click or a tap that readies no field leaves the keys to the map" {
   tab.press("right")
   expect saved_survey(tab).houses[0].at == place(506.0, 146.0)
 }
+
+test "Escape drops a crest that's typed while a wall is drawn, and the survey's name" {
+  tab = open_tab("/")
+  tab.click("Draw wall")
+  for x in [200.0, 240.0] { click_at(tab, x, 170.0) }
+  tab.type("Crest (m)", "7")
+  tab.press("escape")
+  expect not tab.is_visible("Finish wall")
+  tab.click("Chapel")
+  expect saved_survey(tab).walls[0].corners.map(it => it.height) == [141, 141]
+
+  tab.type("Name of this survey", "Oops")
+  tab.press("escape")
+  tab.click("Chapel")
+  expect saved_survey(tab).title == "Saltby" and tab.value("Name of this survey") == "Saltby"
+}
