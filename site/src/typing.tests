@@ -107,3 +107,55 @@ test "Escape drops a crest that's typed while a wall is drawn, and the survey's 
   tab.click("Chapel")
   expect saved_survey(tab).title == "Saltby" and tab.value("Name of this survey") == "Saltby"
 }
+
+type Scene = line | spot | house | wall | corner | first_corner | unfinished_wall | keyed_contour
+
+fn set_up(tab: BrowserTab, scene: Scene) {
+  tab.click(if scene is :first_corner | :unfinished_wall { "Draw wall" } else { "Drag" })
+  match scene {
+    :line => click_at(tab, 50.0, 380.0)
+    :spot => click_at(tab, 202.0, 310.0)
+    :house => click_at(tab, 502.0, 254.0)
+    :wall => click_at(tab, 350.0, 50.0)
+    :corner => click_at(tab, 300.0, 50.0)
+    :first_corner => click_at(tab, 100.0, 200.0)
+    :unfinished_wall => for x in [100.0, 200.0] { click_at(tab, x, 200.0) }
+    :keyed_contour => for key in ["c", "enter"] { tab.press_in(css("#map"), key) }
+  }
+}
+
+// The test finds the fields on the page, so it covers one that's added later.
+const text_field = "input:not([type=range], [type=checkbox], [type=file])"
+
+// Gives the focus to the text field that has this position on the page, and returns its target.
+fn go_to_field(tab: BrowserTab, position: Int) -> Text {
+  if position == 0 { tab.focus("Name of this survey") } else { tab.focus(css(".inspector")) }
+  focused = css("{text_field}:focus")
+  for _ in 0..position {
+    tab.press("tab")
+    while tab.count(focused) == 0 { tab.press("tab") }
+  }
+
+  focused
+}
+
+test "in every field, whatever is going on, Escape drops what's typed" {
+  set_time_limit(3m)
+  scene = each(Scene.all)
+  tab = open_with(walled_bank())
+  set_up(tab, scene)
+  fields = tab.count(css(text_field))
+  expect fields > 1 or scene == :keyed_contour
+  for position in 0..fields {
+    tab.store(:local, "survey", json.encode(walled_bank()))
+    set_up(tab, scene)
+    before = saved_survey(tab)
+    field = go_to_field(tab, position)
+    shown = tab.value(field)
+    tab.type(field, "33")
+    tab.press("escape")
+    expect tab.count(field) == 0 or tab.value(field) == shown
+    tab.click("Farm")
+    expect saved_survey(tab) == before and tab.count(css(".toast")) == 0
+  }
+}
