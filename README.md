@@ -82,7 +82,7 @@ Page tests read back the tables, the water, the flags, the section and the files
 - On the map and in the section, rising water creeps in over a moment. The figures never lag.
 - A tiny ring may fail to push a line, and then stops short of it. What's checked is where the lines end up, and not the way that they took.
 - Adding a spot, a house or a contour, finishing a wall and inserting a corner each ready a field to be typed over, whether by mouse, finger or keys.
-- What's typed in a field counts once it's entered or the focus leaves. Escape or a reload drops it.
+- What's typed in a field counts once it's entered or the focus leaves. Escape or a reload drops it, in every field. Escape also calls off a drag, ends a wall or deselects, as it does anywhere else.
 - The browser's copy needn't outlast a crash, which can lose its last minute. Save is the lasting copy.
 - The report starts with a byte-order mark, and puts a `'` before a name that a spreadsheet would take for a date, a number or a formula.
 - A spot can be dragged only with its own tool, so that a slip can't move a measurement.
@@ -127,6 +127,6 @@ Page tests read back the tables, the water, the flags, the section and the files
 | rules/proofs/ | The longer proofs. Those about sides read in the order depths, walks, columns. |
 | desk, tide, hand, walling, viewport | The state: the survey and its history, the sea, the pointer, the wall that's being drawn, and the zoom |
 | edits, nudging, commands, files | What the fields, keys and menus do |
-| map/, panel/, the bars and help | The views |
+| map/, panel/, the bars and help | The views. Each text field is a text_field, which knows about Escape. |
 
 It uses Stet's look, icons, data_table, undo, gestures, tabs, menus, dialog, toasts, tooltips, shortcuts and the file button from uploads. From extra/zoomable it takes the zoom rules and the buttons but not the frame, which would take the drags and arrow keys that bend lines, and would enlarge the labels with the map. It leaves extra/panes, since the map keeps its shape and takes its size from the window.

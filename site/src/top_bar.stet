@@ -7,16 +7,17 @@ import ./desk
 import ./edits
 import ./files
 import ./samples { Sample }
+import ./text_field { TextField }
 
 pub view TopBar() {
   <header class="top">
     <h1><Icon name={icons.waves}/>"Contours and Creeping Water"</h1>
-    <input
+    <TextField
       class="title"
       aria-label="Name of this survey"
       maxlength="60"
-      value={desk.survey.title}
-      on.change={edits.retitle(value)}
+      text={desk.survey.title}
+      on.enter={edits.retitle(value)}
     />
     <menus.Menu class="ghost">
       view label() { "New" }

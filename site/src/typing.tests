@@ -1,6 +1,6 @@
 // What's entered in a field is kept, and what's canceled is dropped.
 import json
-import test_tabs { BrowserTab, css, open_tab }
+import test_tabs { BrowserTab, css, open_tab, role, wait }
 import ./hand { Tool }
 import ./reading { bank, click_at, house_rows, open_with, saved_survey, tap_at, type_keys }
 import ./rules/marshes { level_wall }
@@ -158,4 +158,28 @@ test "in every field, whatever is going on, Escape drops what's typed" {
     tab.click("Farm")
     expect saved_survey(tab) == before and tab.count(css(".toast")) == 0
   }
+}
+
+test "Escape drops what's typed even while a tooltip is showing" {
+  tab = open_tab("/")
+  tab.type("Name of this survey", "Oops")
+  tab.hover("How it works")
+  wait(1s)
+  expect tab.count(role(:tooltip)) == 1
+  tab.press("escape")
+  tab.click("Chapel")
+  expect tab.value("Name of this survey") == "Saltby" and tab.is_disabled("Undo")
+}
+
+test "after Escape, a field follows the survey again, and takes a new entry" {
+  tab = open_with(bank())
+  tab.type("Name of this survey", "Oops")
+  tab.store(:local, "survey", json.encode(Survey { ..bank(), title: "Theirs" }))
+  tab.press("escape")
+  expect tab.value("Name of this survey") == "Theirs"
+  tab.store(:local, "survey", json.encode(bank()))
+  expect tab.value("Name of this survey") == "Bank"
+  type_keys(tab, "s")
+  tab.press("enter")
+  expect saved_survey(tab).title == "Banks"
 }

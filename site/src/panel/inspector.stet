@@ -9,6 +9,7 @@ import ../rules/items { Item }
 import ../rules/sheet { Height, Point }
 import ../rules/sites
 import ../rules/walls { Corner }
+import ../text_field { TextField }
 import ../walling
 import ../words
 
@@ -114,11 +115,11 @@ view HouseFields(position: Size) {
   <div class="fields">
     <label class="main">
       "Name"
-      <input
+      <TextField
         id="main-field"
         maxlength="40"
-        value={house.name}
-        on.change={edits.rename_house(position, value)}
+        text={house.name}
+        on.enter={edits.rename_house(position, value)}
       />
     </label>
     <PlaceFields at={house.at} on.enter={edits.set_place(:house(position), value.0, value.1)}/>
@@ -141,19 +142,19 @@ view WallFields(position: Size, corner: Size?) {
   <div class="fields">
     <label class="main">
       "Wall name"
-      <input
+      <TextField
         id={if corner is none { "main-field" } else { "wall-name" }}
         maxlength="40"
-        value={wall.name}
-        on.change={edits.rename_wall(position, value)}
+        text={wall.name}
+        on.enter={edits.rename_wall(position, value)}
       />
     </label>
     <label class="main">
       "All corners (m)"
-      <input
+      <TextField
         placeholder="Varies"
-        value={if is_level { entries.height(wall.corners[0].height) } else { "" }}
-        on.change={edits.set_height(:wall(position), value)}
+        text={if is_level { entries.height(wall.corners[0].height) } else { "" }}
+        on.enter={edits.set_height(:wall(position), value)}
       />
     </label>
     <label>
@@ -216,7 +217,7 @@ view FirstCornerFields(corner: Corner) {
 view HeightField(label: Str, height: Height, on.enter: Text) {
   <label class="main">
     {label}
-    <input id="main-field" value={entries.height(height)} on.change={on.enter(value)}/>
+    <TextField id="main-field" text={entries.height(height)} on.enter={on.enter(value)}/>
   </label>
 }
 
@@ -226,11 +227,11 @@ view PlaceFields(at: Point, on.enter: (Text, Text)) {
 
   <label>
     "East (m)"
-    <input inputmode="decimal" value={@east} on.change={on.enter((value, @north))}/>
+    <TextField inputmode="decimal" text={@east} on.enter={on.enter((value, @north))}/>
   </label>
   <label>
     "North (m)"
-    <input inputmode="decimal" value={@north} on.change={on.enter((@east, value))}/>
+    <TextField inputmode="decimal" text={@north} on.enter={on.enter((@east, value))}/>
   </label>
 }
 
