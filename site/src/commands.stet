@@ -16,7 +16,11 @@ pub const all: List<Command<Action>> = [
   Command { id: :use(:house), label: "Add houses", keys: "h" },
   Command { id: :remove, label: "Remove what's selected", keys: "delete" },
   Command { id: :play, label: "Raise or hold the sea", keys: "p" },
-  Command { id: :let_go, label: "Drop what's typed. Call off a drag, end a wall, or deselect", keys: "escape" },
+  Command {
+    id: :let_go,
+    label: "Drop what's typed. Call off a drag, end a wall, or deselect",
+    keys: "escape",
+  },
   Command { id: :undo, label: "Undo", keys: "mod+z" },
   Command { id: :redo, label: "Redo", keys: "mod+shift+z" },
   Command { id: :help, label: "Show this help", keys: "?" },

@@ -42,6 +42,10 @@ pub fn tap_at(tab: BrowserTab, x: F64, y: F64) {
   tab.finger_up()
 }
 
+pub fn press_at(tab: BrowserTab, x: F64, y: F64, is_finger: Bool) {
+  if is_finger { tap_at(tab, x, y) } else { click_at(tab, x, y) }
+}
+
 // Unlike `tab.type`, this leaves the focus wherever the page has put it.
 pub fn type_keys(tab: BrowserTab, text: Str) {
   for key in text.chars { tab.press("{key}") }

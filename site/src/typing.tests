@@ -2,7 +2,9 @@
 import json
 import test_tabs { BrowserTab, css, open_tab, role, wait }
 import ./hand { Tool }
-import ./reading { bank, click_at, house_rows, open_with, saved_survey, tap_at, type_keys }
+import ./reading {
+  bank, click_at, house_rows, open_with, press_at, saved_survey, tap_at, type_keys,
+}
 import ./rules/marshes { level_wall }
 import ./rules/shapes { place }
 import ./rules/spots { Spot }
@@ -48,7 +50,7 @@ fn ways_to_a_field(tool: Tool) -> List<List<Gesture>> {
 fn make(tab: BrowserTab, gesture: Gesture, is_finger: Bool) {
   map = css("#map")
   match gesture {
-    :press(x, y) => if is_finger { tap_at(tab, x, y) } else { click_at(tab, x, y) }
+    :press(x, y) => press_at(tab, x, y, is_finger)
     :button(label) => if is_finger { tab.tap(label) } else { tab.click(label) }
     :stroke(points) if is_finger => {
       tab.finger_down(map, points[0].0, points[0].1)

@@ -1,11 +1,14 @@
 import json
 import random
 import test_tabs { css, open_tab }
-import ./reading { click_at, drag, flags, house_rows, open_with, saved_survey, start_drag, tap_at }
+import ./reading {
+  click_at, drag, flags, house_rows, open_with, press_at, saved_survey, start_drag,
+}
 import ./rules/marshes { level_wall, marsh, ring, sea_wall }
 import ./rules/shapes { corner, place }
 import ./rules/spots { Spot }
 import ./rules/survey { Survey }
+import ./samples { Sample }
 
 with test_tabs
 
@@ -19,7 +22,7 @@ test "a first corner is 1 m above the ground, one on a spot is that spot, and th
   tab.click("Draw wall")
   is_finger = each(true, false)
   for (x, y) in [(50.0, 378.0), (150.0, 300.0), (324.0, 203.0), (400.0, 250.0), (401.0, 250.0)] {
-    if is_finger { tap_at(tab, x, y) } else { click_at(tab, x, y) }
+    press_at(tab, x, y, is_finger)
   }
 
   expected = [
@@ -153,6 +156,38 @@ test "a corner isn't dragged on to the next one" {
   tab.point_at(css("#map"), 321.0, 201.0)
   tab.pointer_up()
   expect saved_survey(tab).walls[0].corners[0] == corner(200.0, 150.0, 190)
+}
+
+test "an opening is closed by clicking or tapping its two sides" {
+  haven = Sample.herring_haven.survey()
+  tab = open_with(haven)
+  is_finger = each(true, false)
+  tab.click("Draw wall")
+  press_at(tab, 200.0, 304.0, is_finger)
+  tab.type("Crest (m)", "2.40")
+  tab.press("enter")
+  for _ in 0..2 { press_at(tab, 404.0, 302.0, is_finger) }
+  across = Wall { name: "Wall 1", corners: [corner(200.0, 96.0, 240), corner(404.0, 98.0, 240)] }
+  expect saved_survey(tab) == Survey { ..haven, walls: haven.walls + [across] }
+  expect house_rows(tab).any(row => row.starts_with("Chandlery 0.50 m 2.40 m"))
+}
+
+fn with_an_opening() -> Survey {
+  marsh([
+    Wall { ..level_wall(190, [(1.0, 100.0), (280.0, 100.0)]), name: "West" },
+    Wall { ..level_wall(170, [(320.0, 100.0), (599.0, 100.0)]), name: "East" },
+  ])
+}
+
+test "a corner that's dropped on another wall's takes its place, and keeps its own height" {
+  tab = open_with(with_an_opening())
+  expect house_rows(tab)[1] == "Store (reached) 0.64 m 0.64 m Doorstep"
+  tab.click("Draw wall")
+  drag(tab, 280.0, 300.0, 318.0, 300.0)
+  var joined = with_an_opening()
+  joined.walls[0].corners[1] = corner(320.0, 100.0, 190)
+  expect saved_survey(tab) == joined
+  expect house_rows(tab)[1] == "Store 0.64 m 1.70 m without walls 0.64 m Gap A on East"
 }
 
 // A selection or an unfinished wall is known by its position, which any of these may spoil.
