@@ -1,6 +1,6 @@
 import json
 import random
-import test_tabs { css, open_tab }
+import test_tabs { BrowserTab, css, open_tab }
 import ./reading {
   click_at, drag, flags, house_rows, open_with, press_at, saved_survey, start_drag,
 }
@@ -188,6 +188,42 @@ test "a corner that's dropped on another wall's takes its place, and keeps its o
   joined.walls[0].corners[1] = corner(320.0, 100.0, 190)
   expect saved_survey(tab) == joined
   expect house_rows(tab)[1] == "Store 0.64 m 1.70 m without walls 0.64 m Gap A on East"
+}
+
+type Way = as_first | as_later | by_dragging | by_keys
+
+// Each aims at the middle of the sheet, and leaves a corner of the last wall there.
+fn put_a_corner(tab: BrowserTab, way: Way, is_finger: Bool) {
+  tab.click("Draw wall")
+  match way {
+    :as_first => for x in [300.0, 100.0] { press_at(tab, x, 200.0, is_finger) }
+    :as_later => for x in [100.0, 300.0] { press_at(tab, x, 200.0, is_finger) }
+    :by_dragging if is_finger => {
+      tab.finger_down(css("#map"), 100.0, 100.0)
+      tab.finger_move(css("#map"), 300.0, 200.0)
+      tab.finger_up()
+    }
+    :by_dragging => drag(tab, 100.0, 100.0, 300.0, 200.0)
+    :by_keys => for key in ["enter", "left", "left", "enter"] { tab.press_in(css("#map"), key) }
+  }
+}
+
+test "however a corner is put on any corner of another wall, it joins that and leaves it alone" {
+  set_time_limit(3m)
+  (way, is_finger) = (each(Way.all), each(false, true))
+  var rng = random.new(Int(way))
+  for position in 0..3 {
+    target = corner(298.5 + F64(rng.below(10)) / 10.0, 200.5 + F64(rng.below(10)) / 10.0, 70)
+    var theirs: List<Corner> = [corner(400.0, 100.0, 70), corner(400.0, 300.0, 70)]
+    theirs.insert(position, target)
+    other = Wall { name: "Other", corners: theirs }
+    tab = open_with(marsh([other, level_wall(190, [(50.0, 300.0), (100.0, 300.0)])]))
+    put_a_corner(tab, way, is_finger)
+    walls = saved_survey(tab).walls
+    expect walls[0] == other and walls.size == if way == :by_dragging { 2 } else { 3 }
+    expect walls[walls.size - 1].corners.any(it => it.at == target.at and it.height > 70)
+    tab.close()
+  }
 }
 
 // A selection or an unfinished wall is known by its position, which any of these may spoil.
