@@ -99,10 +99,10 @@ Page tests read back the tables, the water, the flags, the section and the files
 - Where a house's cell would flood sooner with no walls, that level is given too, as "without walls".
 - "May flood at" is worked out for the house's cell and its door as if no wall held the water back, so it's always below the level without walls. Where a wall gives a house another cell, the warning is for that cell, like its other figures.
 - The caution about short walls goes by length alone, which is that of all a wall's pieces together. It shows while any wall is under 6 m, even one that the grid sees or that shelters nothing. It changes no figure, and isn't in the report.
-- A corner that's put on a spot takes its place and height. Others start at the previous corner's height, or 1 m above the ground if first. One that's put on another corner takes its place, so that walls join.
+- A corner that's put on a spot takes its place and height. Others start at the previous corner's height, or 1 m above the ground if first. One that's put on another corner takes its place, so that walls join. With Draw wall, a click or a tap on a corner begins a wall there or carries one on, and it's Drag that selects a corner.
 - An inserted corner starts on the crest, halfway along its piece, so that inserting one doesn't raise the wall.
 - Each corner that's drawn is a step to undo, and the first is kept only once there's a second. The last corner again, the first one, Finish wall, Escape or another tool ends the wall.
-- Corners drag only with Draw wall. One that's dropped on a spot takes its place and height. A closed wall's two ends drag together, but are typed separately. An edit that would break a wall's rules is refused, with the reason.
+- Corners drag only with Draw wall. One that's dropped on a spot takes its place and height, and one that's dropped on another wall's corner takes its place and keeps its own height. If several are in reach, the nearest counts, and a spot wins a tie. A closed wall's two ends drag together, but are typed separately. An edit that would break a wall's rules is refused, with the reason.
 - A wall's label is on its lowest stretch. The section draws it as high as it counts where the water crosses. The sea's scale reaches over every wall, and the pointer's readout is for its own side of one.
 - In a CSV, rows with the same name in a `wall` column are one wall's corners, in file order. They always join, even with other rows in between. A wall that breaks a rule refuses the whole file.
 - In a CSV, only a wall's last corner may repeat a place that the same wall has had, to 0.1 m. Any other repeat refuses the whole file, and the page names the wall and the place. Drawn walls and saved surveys may repeat places.

@@ -23,7 +23,7 @@ const slop = 0.3
 pub table Tool | label: Str     | advice: Str {
   drag         | "Drag"         | ""
   contour      | "Draw contour" | "Draw a loop, or a line from edge to edge, and type its height. A loop that's no higher than the line around it makes a hollow."
-  wall         | "Draw wall"    | "Click each corner in turn, and the last one again to finish. A corner on a spot takes its height. With this tool, corners can be dragged too."
+  wall         | "Draw wall"    | "Click each corner in turn, and the last one again to finish. A corner on a spot takes its height, and one on another wall's corner joins it. With this tool, corners can be dragged too."
   spot         | "Add spot"     | "Click where you measured, and type the height. With this tool, spots can be dragged too."
   house        | "Add house"    | "Click to put a house on the map, and type its name."
 }
@@ -168,8 +168,9 @@ fn follow(work: Work, from: Vector, now: Press) {
     :reshaping(before, hit) => {
       :corner(wall, corner) = hit.item else panic("a wall is held by a corner")
       var changed = copy desk.survey
-      changed.walls[wall] =
-        editing.dragged(before, corner, hit.at + offset, now.radius, changed.spots) else return
+      others = (changed.walls[..wall] + changed.walls[wall + 1..]).flat_map(it => it.corners)
+      landing = editing.landing(hit.at + offset, now.radius, changed.spots, others)
+      changed.walls[wall] = editing.dragged(before, corner, landing) else return
       desk.preview(changed)
     }
     :sketching => @stroke = if @stroke.is_empty() { [from, to] } else { @stroke + [to] }
@@ -191,7 +192,8 @@ pub fn lift(event: PointerEvent) {
 }
 
 fn click(press: Press) {
-  if not walling.is_drawing and hit_by(press) is some(hit) { return desk.select(hit.item) }
+  // A wall may begin or go on at another's corner.
+  if @tool != :wall and hit_by(press) is some(hit) { return desk.select(hit.item) }
   match @tool {
     :drag | :contour => desk.select(none)
     :wall => walling.add_corner(press.at, press.radius)

@@ -32,7 +32,7 @@ pub view Help() {
     </p>
     <h3>"Walls"</h3>
     <p>
-      "A bank that's measured only as spots sags between them, so survey a sea wall as a wall. With Draw wall, add its corners one by one, and give the last one again to finish, or the first to close it. A corner on a spot takes that spot's place and height. Select a wall or a corner to type its figures, or to insert or remove a corner. An inserted corner starts on the crest. Corners drag only with Draw wall."
+      "A bank that's measured only as spots sags between them, so survey a sea wall as a wall. With Draw wall, add its corners one by one, and give the last one again to finish, or the first to close it. A corner on a spot takes that spot's place and height. One that's put or dropped on another wall's corner takes just its place, so you can close an opening by clicking its two sides. Select a wall or a corner with Drag to type its figures, or to insert or remove a corner. An inserted corner starts on the crest. Corners drag only with Draw wall."
     </p>
     <p>
       "The crest runs evenly from corner to corner, and water passes once it's level with it. A corner that's lower counts for 6 m around, so survey a gate or a notch as low corners of the wall that it's in. The grid can miss a wall that's under 6 m long in all, such as a gate that's a wall of its own, and houses may then flood sooner than shown. A caution above the houses names each such wall. A narrow opening between two walls can be missed too, with no caution. A wall changes no ground and no flag, and a house takes a cell on its own side."

@@ -1,8 +1,8 @@
 // Drawing a wall, a corner at a time. From the second on, each is a step that can be undone.
 import ./desk
 import ./edits
-import ./rules/editing
-import ./rules/sheet { Point }
+import ./rules/editing { Landing }
+import ./rules/sheet
 import ./rules/sites
 import ./rules/vector { Vector }
 import ./rules/walls { Corner, Wall }
@@ -49,19 +49,11 @@ pub fn add_corner(place: Vector, radius: F64) {
   if corner.at == drawn[0].at { finish() }
 }
 
-// On a spot it takes that one's place and height. On a corner it takes the place, so that walls
-// join.
 fn corner_for(place: Vector, radius: F64, previous: Corner?) -> Corner {
   all = desk.survey.walls.flat_map(wall => wall.corners) + @corners
-  places = (desk.survey.spots.map(it => it.at) + all.map(it => it.at))
-  nearest = editing.nearest_within(places, place, radius)
-  if nearest is some(position) and desk.survey.spots.get(position) is some(spot) {
-    return Corner { at: spot.at, height: spot.height }
-  }
-
-  at = (nearest.map(position => places[position]) else Point.near(place)).moved_inside()
+  Landing { at, height } = editing.landing(place, radius, desk.survey.spots, all)
   ground = desk.outlook.flood.ground[sites.cell_for(at, desk.outlook.zones, desk.survey.walls)]
-  Corner { at, height: previous?.height else min(ground + first_rise, sheet.highest) }
+  Corner { at, height: height else previous?.height else min(ground + first_rise, sheet.highest) }
 }
 
 pub fn set_first_height(typed: Str) {

@@ -190,6 +190,21 @@ test "a corner that's dropped on another wall's takes its place, and keeps its o
   expect house_rows(tab)[1] == "Store 0.64 m 1.70 m without walls 0.64 m Gap A on East"
 }
 
+test "where a spot and another wall's corner share a place, a dropped corner takes the spot's height" {
+  spots = [Spot { at: place(320.0, 100.0), height: 65 }]
+  tab = open_with(Survey { ..with_an_opening(), spots })
+  tab.click("Draw wall")
+  drag(tab, 280.0, 300.0, 318.0, 300.0)
+  expect saved_survey(tab).walls[0].corners[1] == corner(320.0, 100.0, 65)
+}
+
+test "a corner that's dragged a little way isn't drawn back to its own place" {
+  tab = open_with(with_an_opening())
+  tab.click("Draw wall")
+  drag(tab, 280.0, 300.0, 284.0, 300.0)
+  expect saved_survey(tab).walls[0].corners[1] == corner(284.0, 100.0, 190)
+}
+
 type Way = as_first | as_later | by_dragging | by_keys
 
 // Each aims at the middle of the sheet, and leaves a corner of the last wall there.

@@ -1,7 +1,7 @@
 // Changes to one item of a survey. One that would break a wall's rules fails, with its flaw.
 import ./items { Item }
 import ./sheet { Height, Point }
-import ./spots { Spot }
+import ./spots { Place, Spot }
 import ./survey { Survey }
 import ./vector { Vector }
 import ./walls { Corner, Wall }
@@ -53,19 +53,27 @@ pub fn with_place(survey: Survey, item: Item, point: Point) -> Survey {
   changed
 }
 
-// The wall with one corner dragged to a place, or on to a spot that's within `radius` of it. A
-// closed wall's two ends go together. It's none if that's right on the next corner.
-pub fn dragged(wall: Wall, corner: Size, place: Vector, radius: F64, spots: [Spot]) -> Wall? {
-  spot = nearest_within(spots.map(it => it.at), place, radius).map(position => spots[position])
+// Where a corner that's drawn or dragged ends up. Only a spot gives it a height.
+pub data Landing { at: Place, height: Height? = none }
+
+// It goes to the nearest spot or corner within `radius`, so that walls join. A spot wins a tie.
+pub fn landing(place: Vector, radius: F64, spots: [Spot], corners: [Corner]) -> Landing {
+  landings = spots.map(it => Landing { at: it.at, height: it.height })
+    + corners.map(it => Landing { at: it.at })
+  nearest = nearest_within(landings.map(it => it.at), place, radius)
+    else return Landing { at: Point.near(place).moved_inside() }
+  landings[nearest]
+}
+
+// The wall with one corner dragged. A closed wall's two ends go together. It's none if that's right
+// on the next corner.
+pub fn dragged(wall: Wall, corner: Size, to: Landing) -> Wall? {
   last = wall.corners.size - 1
   is_seam = (corner == 0 or corner == last) and wall.corners[0].at == wall.corners[last].at
   var corners = wall.corners
   for i, it in wall.corners {
     if i != corner and not (is_seam and (i == 0 or i == last)) { continue }
-    corners[i] = Corner {
-      at: spot?.at else Point.near(place).moved_inside(),
-      height: spot?.height else it.height,
-    }
+    corners[i] = Corner { at: to.at, height: to.height else it.height }
   }
 
   Wall.through(corners, wall.name) catch _ { return none }
@@ -85,7 +93,7 @@ pub fn next_wall_name(survey: Survey) -> Text {
 }
 
 // The position of the first of the nearest points, if that's within `radius`.
-pub fn nearest_within(points: [Point], place: Vector, radius: F64) -> Size? {
+fn nearest_within(points: [Point], place: Vector, radius: F64) -> Size? {
   var nearest: Size? = none, least = radius
   for position, point in points {
     distance = point.in_meters().distance_to(place)
