@@ -7,12 +7,6 @@ Drag contour lines among surveyed heights, and see which low gap lets a rising s
     stet prove
     stet release        # writes the site to site/dist
 
-## A question for the owner
-
-The page does what this says, until you say otherwise.
-
-- **A measurement that's already there, beside an older one.** If the survey has both the old Town Quay and the file's, the old one goes, but the file's counts as neither new nor replacing. So that nothing goes without a word, the notice then says "Removed 1 outdated wall", and likewise for spots. Should it count as replaced instead?
-
 ## Using it
 
 It opens on Saltby, a made-up village where three measured spots disagree with the map.
@@ -117,6 +111,7 @@ Page tests read back the tables, the water, the flags, the section and the files
 - If the survey changes while that question is open, a yes takes nothing in, and the page says so. The same goes for the question that New and Open ask about a whole survey.
 - The limits apply to the result, so a full survey can be measured again. It's one step to undo, and a refused file changes nothing.
 - The notice counts the file's spots and walls. One that the survey has just as it's given isn't counted. Any other is replacing if the survey has its place or its name, and new if not. If there's nothing to count, it says that the file has no new measurements.
+- If the survey has both an old Town Quay and the file's, the old one goes, and the file's counts as neither new nor replacing. The notice then says "Removed 1 outdated wall", and likewise for spots.
 - A file that changes the survey clears the selection, and one that changes its walls ends the wall that's being drawn.
 
 ## The code
