@@ -23,6 +23,8 @@ pub fn has_another_copy() -> Bool {
 pub action start_from(sample: Sample) {
   skip if running
 
+  claim never uses desk.go_to except [desk.open]
+
   _ = await replace_with(sample.survey())
 }
 
@@ -42,8 +44,6 @@ fn may_erase(question: Str, detail: Str, accept: Str, too_late: Str) -> Bool {
 
 // Returns false if the survey is too large, or the one that's open is to stay.
 fn replace_with(survey: Survey) -> Bool {
-  claim never uses desk.commit except [desk.open]
-
   if not desk.accepts(survey) { return false }
   may_go = await may_erase(
     "Replace {desk.survey.title}?",
@@ -65,6 +65,8 @@ fn replace_with(survey: Survey) -> Bool {
 pub action open(file: File) {
   queue if running
 
+  claim never uses desk.go_to except [desk.open, desk.take_in]
+
   if Files.size(file) > most_bytes { return complain("That file is too large to be a survey.") }
   text = await Files.read_text(file) else return complain("That file isn't UTF-8 text.")
   if hand.is_dragging { hand.cancel() }
@@ -72,8 +74,6 @@ pub action open(file: File) {
 }
 
 fn take_in(text: Str) {
-  claim never uses desk.commit except [desk.open, desk.take_in]
-
   if text.trim().starts_with("\{") {
     survey = documents.read_survey(text)
     if await replace_with(survey) { @filed = survey }

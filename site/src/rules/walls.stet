@@ -5,7 +5,7 @@ import ./sheet { Height, Point }
 import ./spots { Place }
 import ./vector { Vector }
 
-// The grid can miss a wall that's under this many meters long, since a cell's diagonal nearly is.
+// The grid can miss a wall that's under this many meters long, which is about a cell's diagonal.
 pub const short_length = 6
 
 // The height is the crest's, which runs evenly from each corner to the next.
