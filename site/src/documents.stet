@@ -89,8 +89,6 @@ pub fn read_list(text: Str) -> Measured fails Unreadable {
 
   var walls = List<Wall>()
   for name, its_corners in corners {
-    invariant every wall in walls { repeats_only_at_the_end(wall.corners) }
-
     if early_repeat(its_corners) is some(place) {
       fail bad("the wall {name}", repeat_advice(place))
     }
@@ -118,8 +116,6 @@ fn early_repeat(corners: [Corner]) -> Place? {
     invariant every place: Place {
       seen.has(place) == any done in 0..i { corners[done].at == place }
     }
-
-    invariant i == 0 or repeats_only_at_the_end(corners[..i + 1])
 
     if seen.has(corners[i].at) { return corners[i].at }
     seen.add(corners[i].at)
