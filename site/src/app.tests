@@ -1,6 +1,8 @@
 import test_tabs { css, open_tab }
-import ./reading { bank, lines_of, open_with }
+import ./rules/banks { bank }
 import ./samples { Sample }
+import ./testing/filing { open_with }
+import ./testing/reading { lines_of }
 
 with test_tabs
 

@@ -1,10 +1,9 @@
 // The question that comes before a file or a sample erases any work.
-import json
 import random
 import test_tabs { BrowserTab, css, open_tab, wait }
 import ./documents
 import ./entries
-import ./reading { bank, click_at, notices, open_file, open_rows, open_with, saved_survey }
+import ./rules/banks { bank }
 import ./rules/marshes { level_wall, marsh }
 import ./rules/measuring { Measured }
 import ./rules/shapes { corner, place }
@@ -13,6 +12,11 @@ import ./rules/spots { Spot }
 import ./rules/survey { Survey }
 import ./rules/walls { Wall }
 import ./samples { Sample }
+import ./testing/filing {
+  download_survey, open_file, open_rows, open_sample, open_with, store_survey,
+}
+import ./testing/reading { notices, saved_survey }
+import ./testing/steps { click_at, enter }
 
 with test_tabs
 
@@ -56,10 +60,7 @@ test "a CSV asks before it replaces a drawn wall, and Cancel changes nothing" {
 test "it doesn't ask if the survey has just been saved, or if nothing would go" {
   tab = island_with_a_drawn_wall()
   (name, notice) = each(("Wall 1", "Replaced 1 wall."), ("Wall 2", "Added 1 new wall."))
-  if name == "Wall 1" {
-    tab.click("Save")
-    tab.click("The survey, to open later")
-  }
+  if name == "Wall 1" { download_survey(tab) }
 
   expect open_rows(tab, rows_of(name)) == [notice] and not is_asking(tab)
 }
@@ -101,8 +102,7 @@ test "a yes doesn't erase what another tab did while the question was open" {
       ("Replace it", "Bank wasn't opened")
     }
     :sample => {
-      tab.click("New")
-      tab.click(Sample.saltby.label)
+      open_sample(tab, :saltby)
       ("Replace it", "Saltby wasn't opened")
     }
   }
@@ -111,8 +111,7 @@ test "a yes doesn't erase what another tab did while the question was open" {
   expect expected.walls[0].corners.size == 4
   expected.walls[0].corners[0].height = 250
   click_at(other, 200.0, 310.0)
-  other.type("Crest (m)", "2.50")
-  other.press("enter")
+  enter(other, "Crest (m)", "2.50")
   tab.click(yes)
   expect saved_survey(tab) == expected
   expect notices(tab) == ["{refusal}, since the survey changed while the question was open."]
@@ -151,7 +150,7 @@ test "whatever a CSV erases was asked about first, and it asks about nothing els
   for _ in 0..30 {
     mine = some_measurements(edit rng)
     before = Survey { ..marsh(mine.walls), spots: mine.spots }
-    tab.store(:local, "survey", json.encode(before))
+    store_survey(tab, before)
     _ = open_rows(tab, rows_for(some_measurements(edit rng)))
     question = tab.texts(css("dialog")).join("")
     if is_asking(tab) {

@@ -1,6 +1,9 @@
 import test_tabs { BrowserTab, css }
-import ./reading { bank, click_at, drag, flags, house_rows, lines_of, open_with, saved_survey }
+import ./rules/banks { bank }
 import ./rules/shapes { across, at, untangled }
+import ./testing/filing { open_with }
+import ./testing/reading { flags, house_rows, lines_of, saved_survey }
+import ./testing/steps { click_at, drag, enter, move_to, press_at, start_stroke }
 
 with test_tabs
 
@@ -9,16 +12,14 @@ test "a new spot takes its typed height, and one on the bank makes a lower gap" 
   tab.click("Add spot")
   click_at(tab, 102.0, 290.0)
   expect tab.value("Spot height (m)") == "1.14" and tab.is_focused("Spot height (m)")
-  tab.type("Spot height (m)", "0.99")
-  tab.press("enter")
+  enter(tab, "Spot height (m)", "0.99")
   expect flags(tab) == ["1.30", "0.99"]
   expect tab.has_text(css(".inspector"), "too low to be uphill of the 1 m line")
   expect house_rows(tab)[1] == "Farm 0.75 m 1.14 m Gap A"
 
   // A cell 4 m from the spot and 6 m from a line would be at 1.097 m, and is pulled 36/52 of the
   // way to the spot's height.
-  tab.type("Spot height (m)", "1")
-  tab.press("enter")
+  enter(tab, "Spot height (m)", "1")
   expect flags(tab) == ["1.30"] and house_rows(tab)[1] == "Farm (reached) 0.75 m 1.03 m Gap A"
   expect tab.attribute(css(".gap"), "transform") == "translate(102.0 282.0)"
 }
@@ -32,7 +33,7 @@ test "beside a line, the readout and a new spot give the ground on their own sid
   })
 
   tab.click("Add spot")
-  tab.point_at(css("#map"), 102.0, 303.7)
+  move_to(tab, 102.0, 303.7)
   expect tab.texts(css(".readout b")) == ["0.96 m", "0.96 m"]
   click_at(tab, 102.0, 303.7)
   expect tab.value("Spot height (m)") == "0.96" and flags(tab).is_empty()
@@ -42,14 +43,12 @@ test "beside a line, the readout and a new spot give the ground on their own sid
 test "a spot whose cell can't have its height says so" {
   tab = open_with(bank())
   click_at(tab, 202.0, 310.0)
-  tab.type("North (m)", "110")
-  tab.press("enter")
+  enter(tab, "North (m)", "110")
   expect tab.has_text(css(".inspector"), "helps to shape the ground")
   tab.click("Add spot")
   click_at(tab, 102.0, 290.0)
   tab.type("Spot height (m)", "1.1")
-  tab.type("East (m)", "203")
-  tab.press("enter")
+  enter(tab, "East (m)", "203")
   expect tab.has_text(css(".inspector"), "helps to shape the ground")
   tab.click("Spots all agree")
   tab.click("1.30 m")
@@ -60,8 +59,7 @@ test "a height that's out of range or isn't a number changes nothing" {
   tab = open_with(bank())
   click_at(tab, 202.0, 310.0)
   expect tab.has_text(css(".inspector"), "too high to be downhill of the 1 m line")
-  tab.type("Spot height (m)", each("51", "high", ""))
-  tab.press("enter")
+  enter(tab, "Spot height (m)", each("51", "high", ""))
   expect tab.is_visible("Give a height from -5 to 50 m.") and tab.value("Spot height (m)") == "1.30"
   expect saved_survey(tab) == bank()
 }
@@ -70,13 +68,7 @@ test "what's half typed goes to its own item when another is pressed" {
   tab = open_with(bank())
   click_at(tab, 202.0, 310.0)
   tab.type("Spot height (m)", "0.9")
-  if each(true, false) {
-    click_at(tab, 50.0, 380.0)
-  } else {
-    tab.finger_down(css("#map"), 50.0, 380.0)
-    tab.finger_up()
-  }
-
+  press_at(tab, 50.0, 380.0, each(false, true))
   expect saved_survey(tab).spots[0].height == 90 and tab.value("Contour height (m)") == "0.00"
 }
 
@@ -88,8 +80,7 @@ test "a spot is dragged only with its own tool, and can be placed by its figures
   drag(tab, 202.0, 310.0, 202.0, 290.0)
   expect flags(tab).is_empty() and saved_survey(tab).spots.size == 1
   tab.type("East (m)", "40")
-  tab.type("North (m)", "30")
-  tab.press("enter")
+  enter(tab, "North (m)", "30")
   expect saved_survey(tab).spots[0].at == at(40, 370)
 }
 
@@ -98,10 +89,8 @@ test "a house is added, named, moved and removed" {
   tab.click("Add house")
   click_at(tab, 402.0, 362.0)
   expect house_rows(tab)[0] == "House 1 (reached) 0.23 m 0.23 m Doorstep"
-  tab.type("Name", " Shed ")
-  tab.press("enter")
-  tab.type("Name", " ")
-  tab.press("enter")
+  enter(tab, "Name", " Shed ")
+  enter(tab, "Name", " ")
   expect tab.value("Name") == "Shed"
   drag(tab, 402.0, 362.0, 102.0, 254.0)
   expect house_rows(tab)[2] == "Shed 0.75 m 1.14 m Gap A"
@@ -114,8 +103,7 @@ test "a house is added, named, moved and removed" {
 test "a line's height can be changed, and without the bank's back the land keeps rising" {
   tab = open_with(bank())
   click_at(tab, 50.0, 380.0)
-  tab.type("Contour height (m)", "-1")
-  tab.press("enter")
+  enter(tab, "Contour height (m)", "-1")
   expect house_rows(tab)[0] == "Beach (reached) −0.05 m −0.05 m Doorstep"
 
   // The farm is then 46 m beyond the last line, at 1 m + 50 cm × 46 / 71.
@@ -135,9 +123,7 @@ test "keys that are typed in a field aren't taken for shortcuts" {
 
 fn draw(tab: BrowserTab, corners: [(F64, F64)]) {
   tab.click("Draw contour")
-  tab.point_at(css("#map"), corners[0].0, corners[0].1)
-  tab.pointer_down()
-  for (x, y) in corners[1..] { tab.point_at(css("#map"), x, y) }
+  start_stroke(tab, corners)
   expect lines_of(tab, ".stroke")[0].size == corners.size
   tab.pointer_up()
   expect tab.count(css(".stroke")) == 0
@@ -149,8 +135,7 @@ test "a ring that's drawn round a house lifts it" {
   tab = open_with(bank())
   draw(tab, [(382.0, 322.0), (422.0, 322.0), (422.0, 362.0), (382.0, 362.0), (382.0, 324.0)])
   expect tab.value("Contour height (m)") == "1.00" and tab.is_focused("Contour height (m)")
-  tab.type("Contour height (m)", "2")
-  tab.press("enter")
+  enter(tab, "Contour height (m)", "2")
   expect house_rows(tab)[1] == "Beach 2.22 m 2.22 m Doorstep"
 }
 

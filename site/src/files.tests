@@ -1,20 +1,21 @@
 import json
 import test_tabs { BrowserTab, css, open_blank_tab, open_tab, wait }
-import ./reading { bank, flags, house_rows, open_file, open_with, saved_survey }
+import ./rules/banks { bank }
 import ./rules/cuts { cut }
 import ./rules/marshes { marsh, ring, sea_wall }
 import ./rules/shapes { across, at, box, line, untangled }
 import ./rules/spots { Spot }
 import ./rules/survey { House }
+import ./testing/filing { download_report, download_survey, open_file, open_sample, open_with }
+import ./testing/reading { flags, house_rows, saved_survey }
+import ./testing/steps { enter }
 
 with test_tabs
 
 test "a saved survey opens in another browser" {
   tab = open_with(bank())
   tab.type("Name of this survey", "Long Bank")
-  tab.click("Save")
-  tab.click("The survey, to open later")
-  file = tab.downloads()[0]
+  file = download_survey(tab)
   expect file.name == "Long Bank.json"
 
   other = open_tab("/", browser: "other")
@@ -25,9 +26,7 @@ test "a saved survey opens in another browser" {
 
 test "the report has each house's figures and spill point" {
   tab = open_with(Survey { ..bank(), spots: [Spot { at: at(102, 290), height: 100 }] })
-  tab.click("Save")
-  tab.click("The houses' levels, as CSV")
-  expect tab.downloads()[0].text().lines()[1..] == [
+  expect download_report(tab)[1..] == [
     "Beach,402.0,58.0,0.48,0.48,,402.0,58.0,,,",
     "Farm,502.0,146.0,0.75,1.03,A,102.0,118.0,,,",
   ]
@@ -35,9 +34,7 @@ test "the report has each house's figures and spill point" {
 
 test "the report has each warning, and is blank there for a house with none" {
   tab = open_with(cut())
-  tab.click("Save")
-  tab.click("The houses' levels, as CSV")
-  rows = tab.downloads()[0].text().lines().map(row => row.split(',').list())
+  rows = download_report(tab).map(row => row.split(',').list())
   expect rows.map(row => "{row[0]}: {row[4]}, {row[8..].join(",")}") == [
     "house: floods at, may flood at,wall,without walls",
     "Beach: 0.43, ,,",
@@ -47,9 +44,7 @@ test "the report has each warning, and is blank there for a house with none" {
 
 test "the report's last two columns name each house's wall, and give its level without walls" {
   tab = open_with(marsh([sea_wall(), ring()]))
-  tab.click("Save")
-  tab.click("The houses' levels, as CSV")
-  expect tab.downloads()[0].text().lines()[1..] == [
+  expect download_report(tab)[1..] == [
     "Slip,202.0,50.0,0.21,0.21,,202.0,50.0,,,",
     "Store,402.0,110.0,0.64,1.60,A,400.0,100.0,,Sea Wall,0.64",
     "Quay,102.0,198.0,1.27,2.30,B,142.0,198.0,,Ring,1.27",
@@ -60,10 +55,9 @@ test "walls and their figures are the same in another tab, after a reload, and f
   tab = open_with(Survey { ..marsh([sea_wall(), ring()]), title: "Old" })
   rows = house_rows(tab)
   tab.type("Name of this survey", "Marsh")
-  tab.click("Save")
-  tab.click("The survey, to open later")
+  file = download_survey(tab)
   elsewhere = open_tab("/", browser: "other")
-  open_file(elsewhere, tab.downloads()[0].text())
+  open_file(elsewhere, file.text())
   expect saved_survey(elsewhere) == marsh([sea_wall(), ring()]) and house_rows(elsewhere) == rows
   tab.reload()
   expect house_rows(tab) == rows and house_rows(open_tab("/", browser: "tab")) == rows
@@ -103,9 +97,7 @@ fn three_hollows() -> Survey {
 // A house is 26 m from its rim, at 2 m − 50 cm × 26 / 51, or 6 m from it, at 2 m − 50 cm × 6 / 31.
 test "the report, the table and the map agree on which gap is whose, even when two tie" {
   tab = open_with(three_hollows())
-  tab.click("Save")
-  tab.click("The houses' levels, as CSV")
-  expect tab.downloads()[0].text().lines() == [
+  expect download_report(tab) == [
     "house,east,north,ground,floods at,gap,spill east,spill north,may flood at,wall,without walls",
     "East,530.0,270.0,1.75,2.00,A,558.0,278.0,,,",
     "Middle,330.0,270.0,1.75,2.01,C,330.0,242.0,,,",
@@ -185,8 +177,7 @@ test "a CSV with a row that's too long adds nothing, and says why" {
 
 test "a blank sheet says what to do, and Undo brings the old survey back" {
   tab = open_with(bank())
-  tab.click("New")
-  tab.click("A blank sheet, with only a shoreline")
+  open_sample(tab, :blank)
   tab.click("Replace it")
   expect tab.is_visible("Start your survey") and tab.has_text(css(".houses"), "no houses yet")
   tab.click("Undo")
@@ -198,8 +189,7 @@ test "a look at another survey, in a tab that's then closed, doesn't erase this 
   tab = open_with(bank())
   other = open_tab("/")
   if each(true, false) {
-    other.click("New")
-    other.click("Gull Island, with a sunken middle")
+    open_sample(other, :gull_island)
   } else {
     open_file(other, documents.write_survey(three_hollows()))
   }
@@ -208,26 +198,20 @@ test "a look at another survey, in a tab that's then closed, doesn't erase this 
   expect saved_survey(tab) == bank()
 }
 
-fn start_from_saltby(tab: BrowserTab) {
-  tab.click("New")
-  tab.click("Saltby, a village behind dunes")
-}
-
 test "the page asks before it replaces a survey that has changed since it was in a file" {
   tab = open_tab("/")
   open_file(tab, documents.write_survey(bank()))
-  start_from_saltby(tab)
+  open_sample(tab, :saltby)
   expect saved_survey(tab).title == "Saltby"
 
   tab.type("Name of this survey", "Mine")
-  start_from_saltby(tab)
+  open_sample(tab, :saltby)
   expect tab.is_visible("Replace Mine?")
   tab.click("Cancel")
   expect saved_survey(tab).title == "Mine"
 
-  tab.click("Save")
-  tab.click("The survey, to open later")
-  start_from_saltby(tab)
+  download_survey(tab)
+  open_sample(tab, :saltby)
   expect saved_survey(tab).title == "Saltby"
 }
 
@@ -262,7 +246,6 @@ test "a survey that the browser kept with such a ring loses just that ring" {
   tab.store(:local, "survey", bank_with_a_flat_ring())
   tab.visit("/")
   expect tab.count(css(".contour")) == 3 and tab.count(css(".toast")) == 0
-  tab.type("Name of this survey", "Long Bank")
-  tab.press("enter")
+  enter(tab, "Name of this survey", "Long Bank")
   expect saved_survey(tab) == Survey { ..bank(), title: "Long Bank" }
 }

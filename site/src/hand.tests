@@ -1,8 +1,8 @@
-import json
 import test_tabs { css, open_tab }
-import ./reading {
-  bank, click_at, drag, flags, house_rows, lines_of, open_with, saved_survey, start_drag,
-}
+import ./rules/banks { bank }
+import ./testing/filing { open_with, store_survey }
+import ./testing/reading { flags, house_rows, lines_of, saved_survey }
+import ./testing/steps { click_at, drag, move_to, start_drag, start_stroke }
 
 with test_tabs
 
@@ -22,7 +22,7 @@ test "the map follows a drag, which is saved as one step when it's let go" {
   expect lines_of(tab, ".leader")[0].map(it => (it.x, it.y)) == [(202.0, 310.0), (202.0, 300.0)]
   start_drag(tab, 202.0, 300.0, 202.0, 305.0)
   expect flags(tab) == ["1.30"]
-  tab.point_at(css("#map"), 202.0, 320.0)
+  move_to(tab, 202.0, 320.0)
   expect flags(tab).is_empty() and saved_survey(tab) == bank()
   tab.pointer_up()
   lowest = lines_of(tab, ".selected .line")[0].map(it => it.y).max() else 0.0
@@ -39,7 +39,7 @@ test "a line that's dragged at another pushes it, and stops when that has nowher
   tab = open_with(bank())
   start_drag(tab, 100.0, 300.0, 100.0, 378.0)
   expect tab.count(css(".held-back")) == 0
-  tab.point_at(css("#map"), 100.0, 399.0)
+  move_to(tab, 100.0, 399.0)
   expect tab.count(css(".held-back")) == 1
   tab.pointer_up()
   lowest = saved_survey(tab).contours.lines.map(line => line.points.map(it => it.y).max() else 0)
@@ -50,15 +50,14 @@ test "Escape or Undo calls off a drag, and nothing comes of the rest of it" {
   tab = open_with(bank())
   start_drag(tab, 202.0, 300.0, 202.0, 320.0)
   tab.press(each("escape", "ctrl+z"))
-  tab.point_at(css("#map"), 202.0, 330.0)
+  move_to(tab, 202.0, 330.0)
   tab.pointer_up()
   expect flags(tab) == ["1.30"] and tab.is_disabled("Undo") and saved_survey(tab) == bank()
 }
 
 test "an interrupted touch puts the line back" {
   tab = open_with(bank())
-  tab.finger_down(css("#map"), 202.0, 300.0)
-  tab.finger_move(css("#map"), 202.0, 320.0)
+  start_stroke(tab, [(202.0, 300.0), (202.0, 320.0)], is_finger: true)
   expect flags(tab).is_empty()
   tab.cancel_touch()
   expect flags(tab) == ["1.30"] and tab.is_disabled("Undo")
@@ -74,8 +73,8 @@ test "another tab's change ends a drag here, and isn't overwritten" {
   tab = open_with(bank())
   start_drag(tab, 202.0, 300.0, 202.0, 320.0)
   emptied = Survey { ..bank(), houses: [] }
-  tab.store(:local, "survey", json.encode(emptied))
-  tab.point_at(css("#map"), 202.0, 330.0)
+  store_survey(tab, emptied)
+  move_to(tab, 202.0, 330.0)
   tab.pointer_up()
   expect saved_survey(tab) == emptied and house_rows(tab).is_empty() and tab.is_disabled("Undo")
 }
@@ -84,7 +83,7 @@ test "Undo can't erase another tab's work" {
   tab = open_with(bank())
   drag(tab, 202.0, 300.0, 202.0, 320.0)
   expect tab.is_enabled("Undo")
-  tab.store(:local, "survey", json.encode(Survey { ..bank(), title: "Theirs" }))
+  store_survey(tab, Survey { ..bank(), title: "Theirs" })
   expect tab.value("Name of this survey") == "Theirs" and tab.is_disabled("Undo")
 }
 
@@ -98,9 +97,9 @@ test "the slider sets how much of a line bends" {
 
 test "a right click takes hold of nothing, and doesn't spoil the next drag" {
   tab = open_with(bank())
-  tab.point_at(css("#map"), 202.0, 300.0)
+  move_to(tab, 202.0, 300.0)
   tab.right_click(css("#map"))
-  tab.point_at(css("#map"), 202.0, 320.0)
+  move_to(tab, 202.0, 320.0)
   expect flags(tab) == ["1.30"]
   drag(tab, 202.0, 300.0, 202.0, 320.0)
   expect flags(tab).is_empty()

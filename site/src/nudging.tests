@@ -1,9 +1,12 @@
 import test_tabs { BrowserTab, css }
-import ./reading { bank, click_at, drag, flags, open_with, saved_survey, start_drag }
+import ./rules/banks { bank }
 import ./rules/shapes { at }
 import ./rules/spots { Spot }
 import ./rules/survey { House }
 import ./rules/walls { Wall }
+import ./testing/filing { open_with }
+import ./testing/reading { flags, saved_survey }
+import ./testing/steps { click_at, drag, press_times, stroke }
 
 with test_tabs
 
@@ -40,25 +43,24 @@ test "a house can be added and moved with the keyboard" {
   expect tab.value("Name") == "Beach"
 }
 
-fn press_times(tab: BrowserTab, key: Str, times: Int) {
-  for _ in 0..times { tab.press(key) }
-}
+// Its sides are 32 m, and it starts from the middle of the sheet.
+const square: List<(F64, F64)> = [
+  (300.0, 200.0), (332.0, 200.0), (332.0, 232.0), (300.0, 232.0), (300.0, 200.0),
+]
 
-// It's a square of 32 m, from the middle of the sheet.
-fn draw_a_square(tab: BrowserTab) {
+fn go_round_the_square(tab: BrowserTab) {
   tab.press("enter")
   for key in ["right", "down", "left", "up"] {
     press_times(tab, key, 8)
     tab.press("enter")
   }
-
-  tab.press("enter")
 }
 
 test "a contour can be drawn with the keyboard" {
   tab = open_with(bank())
   tab.press_in(css("#map"), "c")
-  draw_a_square(tab)
+  go_round_the_square(tab)
+  tab.press("enter")
   expect saved_survey(tab).contours.lines.size == 4 and tab.is_focused("Contour height (m)")
 }
 
@@ -87,26 +89,13 @@ test "every tool does by the keyboard what it does by the pointer" {
       for key in ["n", "n", "down"] { by_keys.press(key) }
     }
     :contour => {
-      start_drag(by_pointer, 300.0, 200.0, 332.0, 200.0)
-      for (x, y) in [(332.0, 232.0), (300.0, 232.0), (300.0, 200.0)] {
-        by_pointer.point_at(css("#map"), x, y)
-      }
-
-      by_pointer.pointer_up()
-      draw_a_square(by_keys)
+      stroke(by_pointer, square)
+      go_round_the_square(by_keys)
+      by_keys.press("enter")
     }
     :wall => {
-      for (x, y) in [
-        (300.0, 200.0), (332.0, 200.0), (332.0, 232.0), (300.0, 232.0), (300.0, 200.0),
-      ] {
-        click_at(by_pointer, x, y)
-      }
-
-      by_keys.press("enter")
-      for key in ["right", "down", "left", "up"] {
-        press_times(by_keys, key, 8)
-        by_keys.press("enter")
-      }
+      for (x, y) in square { click_at(by_pointer, x, y) }
+      go_round_the_square(by_keys)
     }
     :spot | :house => {
       click_at(by_pointer, 292.0, 204.0)

@@ -1,6 +1,5 @@
 // Opening a CSV that measures some spots and walls again.
 import test_tabs { BrowserTab, css, open_tab }
-import ./reading { click_at, flags, house_rows, notices, open_rows, open_with, saved_survey }
 import ./rules/marshes { level_wall, marsh }
 import ./rules/shapes { corner, place }
 import ./rules/sheet { Height }
@@ -8,6 +7,9 @@ import ./rules/spots { Spot }
 import ./rules/survey { House, Survey }
 import ./rules/walls { Wall }
 import ./samples { Sample }
+import ./testing/filing { open_rows, open_sample, open_with }
+import ./testing/reading { flags, house_rows, notices, saved_survey }
+import ./testing/steps { click_at }
 
 with test_tabs
 
@@ -45,8 +47,7 @@ const behind_the_old_quay: List<Text> = [
 test "a quay that has slumped replaces the old one, once, and one Undo brings that back" {
   haven = Sample.herring_haven.survey()
   tab = open_tab("/")
-  tab.click("New")
-  tab.click(Sample.herring_haven.label)
+  open_sample(tab, :herring_haven)
   expect open_rows(tab, slumped_quay("Town Quay")) == ["Replaced 1 wall."]
   corners = [
     corner(30.0, 132.0, 240), corner(92.0, 76.0, 240), corner(200.0, 96.0, 240),

@@ -1,5 +1,7 @@
 import test_tabs { becomes_true, css, open_tab, wait }
-import ./reading { bank, covers, open_with }
+import ./rules/banks { bank }
+import ./testing/filing { open_with }
+import ./testing/reading { covers }
 
 with test_tabs
 

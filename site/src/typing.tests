@@ -1,15 +1,15 @@
 // What's entered in a field is kept, and what's canceled is dropped.
-import json
 import test_tabs { BrowserTab, css, open_tab, role, wait }
 import ./hand { Tool }
-import ./reading {
-  bank, click_at, house_rows, open_with, press_at, saved_survey, tap_at, type_keys,
-}
+import ./rules/banks { bank }
 import ./rules/marshes { level_wall }
 import ./rules/shapes { place }
 import ./rules/spots { Spot }
 import ./rules/survey { Survey }
 import ./samples { Sample }
+import ./testing/filing { open_with, store_survey }
+import ./testing/reading { house_rows, saved_survey }
+import ./testing/steps { click_at, press_at, stroke, tap_at, type_keys }
 
 with test_tabs
 
@@ -48,21 +48,10 @@ fn ways_to_a_field(tool: Tool) -> List<List<Gesture>> {
 }
 
 fn make(tab: BrowserTab, gesture: Gesture, is_finger: Bool) {
-  map = css("#map")
   match gesture {
     :press(x, y) => press_at(tab, x, y, is_finger)
     :button(label) => if is_finger { tab.tap(label) } else { tab.click(label) }
-    :stroke(points) if is_finger => {
-      tab.finger_down(map, points[0].0, points[0].1)
-      for (x, y) in points[1..] { tab.finger_move(map, x, y) }
-      tab.finger_up()
-    }
-    :stroke(points) => {
-      tab.point_at(map, points[0].0, points[0].1)
-      tab.pointer_down()
-      for (x, y) in points[1..] { tab.point_at(map, x, y) }
-      tab.pointer_up()
-    }
+    :stroke(places) => stroke(tab, places, is_finger: is_finger)
   }
 }
 
@@ -76,7 +65,7 @@ test "every field that's readied takes the next keys, whether by a mouse or by a
   is_finger = each(false, true)
   tab = open_with(walled_bank())
   for gestures in ways_to_a_field(tool) {
-    tab.store(:local, "survey", json.encode(walled_bank()))
+    store_survey(tab, walled_bank())
     make(tab, :button(tool.label), is_finger)
     for gesture in gestures { make(tab, gesture, is_finger) }
     untyped = saved_survey(tab)
@@ -149,7 +138,7 @@ test "in every field, whatever is going on, Escape drops what's typed" {
   fields = tab.count(css(text_field))
   expect fields > 1 or scene == :keyed_contour
   for position in 0..fields {
-    tab.store(:local, "survey", json.encode(walled_bank()))
+    store_survey(tab, walled_bank())
     set_up(tab, scene)
     before = saved_survey(tab)
     field = go_to_field(tab, position)
@@ -176,10 +165,10 @@ test "Escape drops what's typed even while a tooltip is showing" {
 test "after Escape, a field follows the survey again, and takes a new entry" {
   tab = open_with(bank())
   tab.type("Name of this survey", "Oops")
-  tab.store(:local, "survey", json.encode(Survey { ..bank(), title: "Theirs" }))
+  store_survey(tab, Survey { ..bank(), title: "Theirs" })
   tab.press("escape")
   expect tab.value("Name of this survey") == "Theirs"
-  tab.store(:local, "survey", json.encode(bank()))
+  store_survey(tab, bank())
   expect tab.value("Name of this survey") == "Bank"
   type_keys(tab, "s")
   tab.press("enter")

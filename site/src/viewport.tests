@@ -1,5 +1,8 @@
 import test_tabs { css }
-import ./reading { bank, drag, flags, open_with, saved_survey }
+import ./rules/banks { bank }
+import ./testing/filing { open_with }
+import ./testing/reading { flags, saved_survey }
+import ./testing/steps { drag, enter, move_to, start_stroke }
 
 with test_tabs
 
@@ -21,8 +24,7 @@ test "zoomed in, the ground stays under the lines, and they can still be dragged
 
 test "a second finger turns a drag into a pinch, and the line goes back" {
   tab = open_with(bank())
-  tab.finger_down(css("#map"), 202.0, 300.0)
-  tab.finger_move(css("#map"), 202.0, 320.0)
+  start_stroke(tab, [(202.0, 300.0), (202.0, 320.0)], is_finger: true)
   tab.finger_down(css("#map"), 300.0, 200.0, finger: 2)
   tab.finger_move(css("#map"), 400.0, 100.0, finger: 2)
   tab.finger_up(finger: 2)
@@ -32,7 +34,7 @@ test "a second finger turns a drag into a pinch, and the line goes back" {
 
 test "the readout gives the ground and the flood level under the pointer" {
   tab = open_with(bank())
-  tab.point_at(css("#map"), 102.0, 254.0)
+  move_to(tab, 102.0, 254.0)
   expect tab.texts(css(".readout b")) == ["0.75 m", "1.14 m"]
   tab.hover("Raise the sea")
   expect tab.count(css(".readout")) == 0
@@ -43,8 +45,7 @@ test "the ground is painted from the grid, and again when a line's height change
   before = tab.color_at(css("#terrain"), 400.0, 100.0)
   expect before.g > before.r
   drag(tab, 50.0, 280.0, 50.0, 280.0)
-  tab.type("Contour height (m)", "4")
-  tab.press("enter")
+  enter(tab, "Contour height (m)", "4")
   after = tab.color_at(css("#terrain"), 400.0, 100.0)
   expect after.r > after.g
 }

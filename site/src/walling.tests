@@ -1,14 +1,13 @@
-import json
 import random
 import test_tabs { BrowserTab, css, open_tab }
-import ./reading {
-  click_at, drag, flags, house_rows, open_with, press_at, saved_survey, start_drag,
-}
 import ./rules/marshes { level_wall, marsh, ring, sea_wall }
 import ./rules/shapes { corner, place }
 import ./rules/spots { Spot }
 import ./rules/survey { Survey }
 import ./samples { Sample }
+import ./testing/filing { open_with, store_survey }
+import ./testing/reading { flags, house_rows, saved_survey }
+import ./testing/steps { click_at, drag, enter, move_to, press_at, start_drag, stroke }
 
 with test_tabs
 
@@ -100,7 +99,7 @@ test "another tab's change ends the wall, so that no corner goes on one of their
   tab = open_with(marsh([]))
   tab.click("Draw wall")
   for x in [100.0, 200.0] { click_at(tab, x, 250.0) }
-  tab.store(:local, "survey", json.encode(marsh([sea_wall()])))
+  store_survey(tab, marsh([sea_wall()]))
   click_at(tab, 300.0, 250.0)
   expect saved_survey(tab) == marsh([sea_wall()]) and tab.count(css(".wall")) == 1
 }
@@ -118,7 +117,7 @@ test "the figures follow a corner's drag, which is one step" {
   tab.click("Draw wall")
   start_drag(tab, 599.0, 300.0, 500.0, 300.0)
   expect house_rows(tab)[1] == "Store (reached) 0.64 m 0.64 m Doorstep"
-  tab.point_at(css("#map"), 599.0, 320.0)
+  move_to(tab, 599.0, 320.0)
   expect house_rows(tab)[1] == "Store 0.64 m 1.60 m without walls 0.64 m Gap A on Sea Wall"
   expect saved_survey(tab) == marsh([sea_wall()])
   tab.pointer_up()
@@ -132,7 +131,7 @@ test "a corner takes a spot's place and height if it's left there, and not if it
   tab.click("Draw wall")
   (x, expected) = each((323.0, corner(321.5, 198.5, 135)), (360.0, corner(360.0, 200.0, 160)))
   start_drag(tab, 400.0, 300.0, 321.0, 201.0)
-  tab.point_at(css("#map"), x, 200.0)
+  move_to(tab, x, 200.0)
   tab.pointer_up()
   expect saved_survey(tab).walls[0].corners[2] == expected
 }
@@ -153,7 +152,7 @@ test "a corner isn't dragged on to the next one" {
 
   tab.click("Draw wall")
   start_drag(tab, 100.0, 300.0, 200.0, 250.0)
-  tab.point_at(css("#map"), 321.0, 201.0)
+  move_to(tab, 321.0, 201.0)
   tab.pointer_up()
   expect saved_survey(tab).walls[0].corners[0] == corner(200.0, 150.0, 190)
 }
@@ -164,8 +163,7 @@ test "an opening is closed by clicking or tapping its two sides" {
   is_finger = each(true, false)
   tab.click("Draw wall")
   press_at(tab, 200.0, 304.0, is_finger)
-  tab.type("Crest (m)", "2.40")
-  tab.press("enter")
+  enter(tab, "Crest (m)", "2.40")
   for _ in 0..2 { press_at(tab, 404.0, 302.0, is_finger) }
   across = Wall { name: "Wall 1", corners: [corner(200.0, 96.0, 240), corner(404.0, 98.0, 240)] }
   expect saved_survey(tab) == Survey { ..haven, walls: haven.walls + [across] }
@@ -213,12 +211,7 @@ fn put_a_corner(tab: BrowserTab, way: Way, is_finger: Bool) {
   match way {
     :as_first => for x in [300.0, 100.0] { press_at(tab, x, 200.0, is_finger) }
     :as_later => for x in [100.0, 300.0] { press_at(tab, x, 200.0, is_finger) }
-    :by_dragging if is_finger => {
-      tab.finger_down(css("#map"), 100.0, 100.0)
-      tab.finger_move(css("#map"), 300.0, 200.0)
-      tab.finger_up()
-    }
-    :by_dragging => drag(tab, 100.0, 100.0, 300.0, 200.0)
+    :by_dragging => stroke(tab, [(100.0, 100.0), (300.0, 200.0)], is_finger: is_finger)
     :by_keys => for key in ["enter", "left", "left", "enter"] { tab.press_in(css("#map"), key) }
   }
 }

@@ -1,7 +1,8 @@
 import test_tabs { BrowserTab, css, wait }
-import ../reading { covers, lines_of, open_with }
 import ../rules/marshes { level_wall, marsh, ring, sea_wall }
 import ../rules/walls { Wall }
+import ../testing/filing { open_with }
+import ../testing/reading { covers, lines_of }
 
 with test_tabs
 

@@ -1,14 +1,14 @@
 // A gate that's surveyed as a wall of its own, which the grid may be too coarse to see.
-import json
 import random
 import test_tabs { BrowserTab, css }
-import ../reading { house_rows, open_with }
 import ../rules/marshes { level_wall, marsh }
 import ../rules/shapes { place }
 import ../rules/sheet { Height }
 import ../rules/survey { House, Survey }
 import ../rules/walls { Wall }
 import ../samples { Sample }
+import ../testing/filing { open_with, store_survey }
+import ../testing/reading { house_rows }
 
 with test_tabs
 
@@ -69,7 +69,7 @@ test "wherever a low gate is, and however long or slanted, it's never missed wit
       (F64(east + across) / 10.0, F64(north + up) / 10.0),
     )
 
-    tab.store(:local, "survey", json.encode(survey))
+    store_survey(tab, survey)
     is_seen = house_rows(tab)[0].contains("0.64 m 0.70 m")
     has_caution = cautions(tab).any(it => it.starts_with("Gate is"))
     expect is_seen or has_caution

@@ -1,5 +1,5 @@
 import test_tabs { becomes_true, css, open_tab, wait }
-import ../reading { bank, click_at, covers, house_rows, lines_of, open_with, start_drag }
+import ../rules/banks { bank }
 import ../rules/cuts { cut }
 import ../rules/marshes { level_wall, marsh, ring, sea_wall }
 import ../rules/shapes { across, at, place, untangled }
@@ -7,6 +7,9 @@ import ../rules/spots { Spot }
 import ../rules/survey { House, Survey }
 import ../rules/walls { Wall }
 import ../samples { Sample }
+import ../testing/filing { open_with }
+import ../testing/reading { covers, house_rows, lines_of }
+import ../testing/steps { click_at, enter, move_to, start_drag }
 
 with test_tabs
 
@@ -144,8 +147,7 @@ test "a warning follows a drag, an edit and Undo" {
   expect tab.texts(warnings) == ["may flood at 1.00 m"]
 
   click_at(tab, 100.0, 312.0)
-  tab.type("Contour height (m)", "0.8")
-  tab.press("enter")
+  enter(tab, "Contour height (m)", "0.8")
   expect tab.texts(warnings) == ["may flood at 0.80 m"]
   tab.click("Undo")
   expect tab.texts(warnings) == ["may flood at 1.00 m"]
@@ -221,9 +223,9 @@ test "beside a wall the readout is for its own side, and a house on the wall say
     expect tab.has_text(css(".inspector"), "without meeting a wall") == is_told
   }
 
-  tab.point_at(css("#map"), 102.0, 299.6)
+  move_to(tab, 102.0, 299.6)
   expect tab.texts(css(".readout b")) == ["0.56 m", "0.56 m"]
-  tab.point_at(css("#map"), 102.0, 298.0)
+  move_to(tab, 102.0, 298.0)
   expect tab.texts(css(".readout b")) == ["0.59 m", "1.90 m"]
 }
 

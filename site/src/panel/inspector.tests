@@ -1,14 +1,11 @@
 import test_tabs { BrowserTab, css }
-import ../reading { click_at, drag, house_rows, open_with, saved_survey }
 import ../rules/marshes { level_wall, marsh, ring, sea_wall }
 import ../rules/shapes { corner }
+import ../testing/filing { open_with }
+import ../testing/reading { house_rows, saved_survey }
+import ../testing/steps { click_at, drag, enter }
 
 with test_tabs
-
-fn enter(tab: BrowserTab, field: Str, text: Str) {
-  tab.type(field, text)
-  tab.press("enter")
-}
 
 test "a corner's height and place are typed, and the figures follow" {
   tab = open_with(marsh([sea_wall()]))

@@ -1,8 +1,11 @@
 import test_tabs { css }
-import ../reading { bank, drag, house_rows, open_with }
+import ../rules/banks { bank }
 import ../rules/shapes { across, at, untangled }
 import ../rules/spots { Spot }
 import ../rules/survey { House, Survey }
+import ../testing/filing { open_with }
+import ../testing/reading { house_rows }
+import ../testing/steps { drag }
 
 with test_tabs
 
