@@ -25,8 +25,8 @@ fn is_asking(tab: BrowserTab) -> Bool { tab.count(css("dialog")) > 0 }
 fn island_with_a_drawn_wall() -> BrowserTab {
   tab = open_with(Sample.gull_island.survey())
   tab.click("Draw wall")
-  for (x, y) in [(200.0, 310.0), (240.0, 305.0), (290.0, 300.0), (330.0, 290.0)] {
-    click_at(tab, x, y)
+  for (east, north) in [(200.0, 90.0), (240.0, 95.0), (290.0, 100.0), (330.0, 110.0)] {
+    click_at(tab, east, north)
   }
 
   tab.click("Finish wall")
@@ -110,7 +110,7 @@ test "a yes doesn't erase what another tab did while the question was open" {
   var expected = saved_survey(tab)
   expect expected.walls[0].corners.size == 4
   expected.walls[0].corners[0].height = 250
-  click_at(other, 200.0, 310.0)
+  click_at(other, 200.0, 90.0)
   enter(other, "Crest (m)", "2.50")
   tab.click(yes)
   expect saved_survey(tab) == expected

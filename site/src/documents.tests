@@ -1,6 +1,6 @@
 import ./rules/contours { Contours }
 import ./rules/marshes { marsh, ring, sea_wall }
-import ./rules/shapes { at, corner }
+import ./rules/shapes { corner, place }
 import ./samples { Sample }
 
 fn read_spots(text: Str) -> List<Spot> {
@@ -38,7 +38,7 @@ test "a survey's file is refused if one of its walls breaks a rule" {
 }
 
 test "spots are read by their columns' names, in either style of spreadsheet" {
-  spots = [Spot { at: at(10, 380), height: -35 }]
+  spots = [Spot { at: place(10.0, 20.0), height: -35 }]
   expect read_spots("Note,Height, North,east\nwet,-0.35,20,10\n,,,\n") == spots
   expect read_spots("east;north;height\r\n10;20;-0,35\r\n") == spots
 }
@@ -92,7 +92,7 @@ test "a file whose only row is too long is refused for that, whatever its separa
 }
 
 test "a quoted decimal comma is read, and a row may leave off a column that isn't needed" {
-  spots = [Spot { at: at(10, 380), height: 125 }]
+  spots = [Spot { at: place(10.0, 20.0), height: 125 }]
   expect read_spots("east,north,height\n10,20,\"1,25\"") == spots
   expect read_spots("\neast;north;height;note\n10;20;1,25") == spots
 }
@@ -122,7 +122,7 @@ test "rows with one name in the wall column are one wall, in order, and blank on
     """
   mole = [corner(30.0, 50.0, 200), corner(20.0, 50.0, 180), corner(30.0, 50.0, 210)]
   expect read_list(text) == Measured {
-    spots: [Spot { at: at(10, 380), height: -35 }],
+    spots: [Spot { at: place(10.0, 20.0), height: -35 }],
     walls: [
       Wall { name: "Mole", corners: mole },
       Wall { name: "Quay", corners: [corner(10.0, 60.0, 150), corner(10.0, 70.0, 150)] },
@@ -171,13 +171,13 @@ test "any stretch of a wall's rows that's pasted again at its end refuses the fi
   from = each(0..4)
   again = posts[from..each(from + 2..=5)]
   text = "east,north,height,wall\n{rows_through(posts + again, "Quay")}"
-  advice = repeat_advice(at(again[0] * 10, 350))
+  advice = repeat_advice(place(F64(again[0] * 10), 50.0))
   expect read_list(text) fails bad("the wall Quay", advice)
 }
 
 test "a row that's there twice running is named by its place, even at another height" {
   text = "east,north,height,wall\n10,50,2,Quay\n10.04,50,1,Quay\n20,50,2,Quay"
-  expect read_list(text) fails bad("the wall Quay", repeat_advice(at(10, 350)))
+  expect read_list(text) fails bad("the wall Quay", repeat_advice(place(10.0, 50.0)))
 }
 
 test "a saved survey may still have a wall that goes back over itself" {
@@ -191,7 +191,7 @@ test "a file with two wall columns is refused" {
 
 // Without the mark Excel misreads the é, and without the ' it takes 3-4 for a date.
 test "a spreadsheet is told how to read the houses' names" {
-  houses = ["Café", "3-4"].map(name => House { name, at: at(300, 388) })
+  houses = ["Café", "3-4"].map(name => House { name, at: place(300.0, 12.0) })
   survey = Survey { title: "", contours: Contours(), houses }
   text = report(survey, Outlook.of(survey)).strip_prefix("\u{feff}") else ""
   rows = csv.rows(text, ',')

@@ -1,9 +1,10 @@
 import json
 import test_tabs { BrowserTab, css, open_blank_tab, open_tab, wait }
 import ./rules/banks { bank }
+import ./rules/contours { Contour }
 import ./rules/cuts { cut }
 import ./rules/marshes { marsh, ring, sea_wall }
-import ./rules/shapes { across, at, box, line, untangled }
+import ./rules/shapes { along_north, place, rectangle, untangled }
 import ./rules/spots { Spot }
 import ./rules/survey { House }
 import ./testing/filing { download_report, download_survey, open_file, open_sample, open_with }
@@ -25,7 +26,7 @@ test "a saved survey opens in another browser" {
 }
 
 test "the report has each house's figures and spill point" {
-  tab = open_with(Survey { ..bank(), spots: [Spot { at: at(102, 290), height: 100 }] })
+  tab = open_with(Survey { ..bank(), spots: [Spot { at: place(102.0, 110.0), height: 100 }] })
   expect download_report(tab)[1..] == [
     "Beach,402.0,58.0,0.48,0.48,,402.0,58.0,,,",
     "Farm,502.0,146.0,0.75,1.03,A,102.0,118.0,,,",
@@ -75,21 +76,23 @@ test "a survey that the browser kept before there were walls opens with its old 
 // Three hollows, each inside a 2 m bank that's a cell wide. A spot on each bank, at the 2 m of the
 // lines or a centimeter more, is its lowest place. The first two tie, and the third is first to go.
 fn three_hollows() -> Survey {
-  lefts = [100, 300, 500]
-  rims = lefts.flat_map(x => [box(200, x, 100, x + 60, 160), box(200, x + 4, 104, x + 56, 156)])
+  rims = [100, 300, 500].flat_map(west => {
+    [rectangle(200, west, 240, west + 60, 300), rectangle(200, west + 4, 244, west + 56, 296)]
+  })
+
   Survey {
     title: "Hollows",
-    contours: untangled([across(0, 380)] + rims),
+    contours: untangled([along_north(20, 0)] + rims),
     spots: [
-      Spot { at: at(102, 130), height: 201 },
-      Spot { at: at(330, 158), height: 201 },
-      Spot { at: at(558, 122), height: 200 },
+      Spot { at: place(102.0, 270.0), height: 201 },
+      Spot { at: place(330.0, 242.0), height: 201 },
+      Spot { at: place(558.0, 278.0), height: 200 },
     ],
     houses: [
-      House { name: "Middle", at: at(330, 130) },
-      House { name: "West, \"Old\"", at: at(130, 130) },
-      House { name: "East", at: at(530, 130) },
-      House { name: "West 2", at: at(110, 130) },
+      House { name: "Middle", at: place(330.0, 270.0) },
+      House { name: "West, \"Old\"", at: place(130.0, 270.0) },
+      House { name: "East", at: place(530.0, 270.0) },
+      House { name: "West 2", at: place(110.0, 270.0) },
     ],
   }
 }
@@ -161,7 +164,7 @@ test "a CSV with a wall of one corner, or with too many corners, adds nothing" {
 
 test "a file with crossing lines, or too many spots, is refused and changes nothing" {
   tab = open_with(bank())
-  crossing = json.encode([across(0, 100), box(100, 10, 10, 200, 200)])
+  crossing = json.encode([along_north(300, 0), rectangle(100, 10, 200, 200, 390)])
   open_file(tab, "\{\"title\":\"X\",\"contours\":\{\"lines\":{crossing}}}")
   expect tab.has_text(css(".toast"), "cross")
   open_file(tab, "east,north,height\n" + List.filled_by(500, i => "{i + 1},50,1\n").join(""))
@@ -231,7 +234,8 @@ test "work goes on while the browser's storage is full" {
 
 // The bank and a flat ring, as the page wrote them while it still let such a ring through.
 fn bank_with_a_flat_ring() -> Text {
-  ring = json.encode(line(100, [(10, 10), (20, 10), (30, 10), (10, 10)]))
+  points = [10.0, 20.0, 30.0, 10.0].map(east => place(east, 390.0))
+  ring = json.encode(Contour { height: 100, points })
   documents.write_survey(bank()).replace(`"lines":[`, `"lines":[` + ring + ",")
 }
 

@@ -1,6 +1,6 @@
 import test_tabs { BrowserTab, css }
 import ./rules/banks { bank }
-import ./rules/shapes { at }
+import ./rules/shapes { place }
 import ./rules/spots { Spot }
 import ./rules/survey { House }
 import ./rules/walls { Wall }
@@ -16,7 +16,7 @@ test "a flag can be cleared with the keyboard alone" {
   tab.press("n")
   expect tab.value("Contour height (m)") == "1.00"
 
-  // The grip starts at x = 300, and each slide takes it 15 m.
+  // The grip starts at 300 east, and each slide takes it 15 m.
   for _ in 0..6 { tab.press("[") }
   expect tab.attribute(css(".grip > g"), "transform") == "translate(210.0 300.0)"
   tab.press("down")
@@ -28,7 +28,7 @@ test "a flag can be cleared with the keyboard alone" {
 
 test "the arrows bend a line where it was clicked" {
   tab = open_with(bank())
-  click_at(tab, 202.0, 300.0)
+  click_at(tab, 202.0, 100.0)
   for _ in 0..3 { tab.press("down") }
   expect flags(tab).is_empty()
 }
@@ -38,14 +38,14 @@ test "a house can be added and moved with the keyboard" {
   tab.press_in(css("#map"), "h")
   tab.press("enter")
   tab.press_in(css("#map"), "right")
-  expect saved_survey(tab).houses[2].at == at(304, 200)
+  expect saved_survey(tab).houses[2].at == place(304.0, 200.0)
   tab.press("shift+n")
   expect tab.value("Name") == "Beach"
 }
 
 // Its sides are 32 m, and it starts from the middle of the sheet.
 const square: List<(F64, F64)> = [
-  (300.0, 200.0), (332.0, 200.0), (332.0, 232.0), (300.0, 232.0), (300.0, 200.0),
+  (300.0, 200.0), (332.0, 200.0), (332.0, 168.0), (300.0, 168.0), (300.0, 200.0),
 ]
 
 fn go_round_the_square(tab: BrowserTab) {
@@ -85,7 +85,7 @@ test "every tool does by the keyboard what it does by the pointer" {
   by_keys.focus(css("#map"))
   match tool {
     :drag => {
-      drag(by_pointer, 300.0, 300.0, 300.0, 304.0)
+      drag(by_pointer, 300.0, 100.0, 300.0, 96.0)
       for key in ["n", "n", "down"] { by_keys.press(key) }
     }
     :contour => {
@@ -94,11 +94,11 @@ test "every tool does by the keyboard what it does by the pointer" {
       by_keys.press("enter")
     }
     :wall => {
-      for (x, y) in square { click_at(by_pointer, x, y) }
+      for (east, north) in square { click_at(by_pointer, east, north) }
       go_round_the_square(by_keys)
     }
     :spot | :house => {
-      click_at(by_pointer, 292.0, 204.0)
+      click_at(by_pointer, 292.0, 196.0)
       for key in ["left", "left", "down", "enter"] { by_keys.press(key) }
     }
   }

@@ -11,16 +11,16 @@ test "the marsh is hatched and dry until the sea tops its saddle" {
   tab.set_frame_rate(5)
   tab.type("Sea level", "154")
   wait(3s)
-  expect covers(tab, ".water", 300.0, 380.0) and not covers(tab, ".cut-off", 300.0, 380.0)
-  expect covers(tab, ".cut-off", 172.0, 206.0) and not covers(tab, ".water", 172.0, 206.0)
+  expect covers(tab, ".water", 300.0, 20.0) and not covers(tab, ".cut-off", 300.0, 20.0)
+  expect covers(tab, ".cut-off", 172.0, 194.0) and not covers(tab, ".water", 172.0, 194.0)
   expect tab.texts(css(".house.wet")) == ["Ferry Hut", "The Forge"]
 
   tab.type("Sea level", "155")
-  expect not covers(tab, ".water", 92.0, 204.0)
+  expect not covers(tab, ".water", 92.0, 196.0)
   wait(3s)
-  expect covers(tab, ".water", 92.0, 204.0) and not covers(tab, ".cut-off", 172.0, 206.0)
+  expect covers(tab, ".water", 92.0, 196.0) and not covers(tab, ".cut-off", 172.0, 194.0)
   expect tab.texts(css(".house.wet")) == ["Ferry Hut", "Mill Cottage", "Reed House", "The Forge"]
-  expect not covers(tab, ".water", 274.0, 293.0)
+  expect not covers(tab, ".water", 274.0, 107.0)
 
   tab.type("Sea level", "0")
   expect tab.count(css(".house.wet")) == 0 and tab.texts(css(".level strong")) == ["0.00 m"]

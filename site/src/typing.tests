@@ -16,7 +16,7 @@ with test_tabs
 test "the height and the name that are typed after a tap go to the new spot and house" {
   tab = open_tab("/")
   tab.click("Add spot")
-  tap_at(tab, 358.0, 170.0)
+  tap_at(tab, 358.0, 230.0)
   type_keys(tab, "1.10")
   tab.press("enter")
   spots = saved_survey(tab).spots
@@ -25,7 +25,7 @@ test "the height and the name that are typed after a tap go to the new spot and 
   expect house_rows(tab).has("Mill Cottage 0.41 m 1.35 m Gap A")
 
   tab.click("Add house")
-  tap_at(tab, 420.0, 100.0)
+  tap_at(tab, 420.0, 300.0)
   type_keys(tab, "Barn")
   tab.press("backspace")
   tab.press("enter")
@@ -38,10 +38,10 @@ type Gesture = press(F64, F64) | stroke(List<(F64, F64)>) | button(Text)
 // Each of these ends with a field that's ready to be typed over. A new tool won't compile until it
 // has a case here.
 fn ways_to_a_field(tool: Tool) -> List<List<Gesture>> {
-  wall: List<Gesture> = [:press(100.0, 200.0), :press(200.0, 200.0), :press(200.0, 100.0)]
+  wall: List<Gesture> = [:press(100.0, 200.0), :press(200.0, 200.0), :press(200.0, 300.0)]
   match tool {
-    :drag => [[:press(300.0, 50.0), :button("Insert a corner")]]
-    :contour => [[:stroke([(300.0, 200.0), (340.0, 200.0), (340.0, 240.0), (300.0, 200.0)])]]
+    :drag => [[:press(300.0, 350.0), :button("Insert a corner")]]
+    :contour => [[:stroke([(300.0, 200.0), (340.0, 200.0), (340.0, 160.0), (300.0, 200.0)])]]
     :wall => [wall + [wall[2]], wall + [wall[0]], wall + [:button("Finish wall")]]
     :spot | :house => [[:press(100.0, 200.0)], [:press(100.0, 200.0), :press(200.0, 200.0)]]
   }
@@ -49,7 +49,7 @@ fn ways_to_a_field(tool: Tool) -> List<List<Gesture>> {
 
 fn make(tab: BrowserTab, gesture: Gesture, is_finger: Bool) {
   match gesture {
-    :press(x, y) => press_at(tab, x, y, is_finger)
+    :press(east, north) => press_at(tab, east, north, is_finger)
     :button(label) => if is_finger { tab.tap(label) } else { tab.click(label) }
     :stroke(places) => stroke(tab, places, is_finger: is_finger)
   }
@@ -78,7 +78,7 @@ test "every field that's readied takes the next keys, whether by a mouse or by a
 test "a click or a tap that readies no field leaves the keys to the map" {
   tab = open_with(bank())
   tab.focus("Name of this survey")
-  make(tab, :press(502.0, 254.0), each(false, true))
+  make(tab, :press(502.0, 146.0), each(false, true))
   tab.press("right")
   expect saved_survey(tab).houses[0].at == place(506.0, 146.0)
 }
@@ -86,7 +86,7 @@ test "a click or a tap that readies no field leaves the keys to the map" {
 test "Escape drops a crest that's typed while a wall is drawn, and the survey's name" {
   tab = open_tab("/")
   tab.click("Draw wall")
-  for x in [200.0, 240.0] { click_at(tab, x, 170.0) }
+  for east in [200.0, 240.0] { click_at(tab, east, 230.0) }
   tab.type("Crest (m)", "7")
   tab.press("escape")
   expect not tab.is_visible("Finish wall")
@@ -104,13 +104,13 @@ type Scene = line | spot | house | wall | corner | first_corner | unfinished_wal
 fn set_up(tab: BrowserTab, scene: Scene) {
   tab.click(if scene is :first_corner | :unfinished_wall { "Draw wall" } else { "Drag" })
   match scene {
-    :line => click_at(tab, 50.0, 380.0)
-    :spot => click_at(tab, 202.0, 310.0)
-    :house => click_at(tab, 502.0, 254.0)
-    :wall => click_at(tab, 350.0, 50.0)
-    :corner => click_at(tab, 300.0, 50.0)
+    :line => click_at(tab, 50.0, 20.0)
+    :spot => click_at(tab, 202.0, 90.0)
+    :house => click_at(tab, 502.0, 146.0)
+    :wall => click_at(tab, 350.0, 350.0)
+    :corner => click_at(tab, 300.0, 350.0)
     :first_corner => click_at(tab, 100.0, 200.0)
-    :unfinished_wall => for x in [100.0, 200.0] { click_at(tab, x, 200.0) }
+    :unfinished_wall => for east in [100.0, 200.0] { click_at(tab, east, 200.0) }
     :keyed_contour => for key in ["c", "enter"] { tab.press_in(css("#map"), key) }
   }
 }

@@ -1,5 +1,6 @@
 import test_tabs { css }
 import ./rules/banks { bank }
+import ./rules/shapes { down_from_top }
 import ./testing/filing { open_with }
 import ./testing/reading { flags, saved_survey }
 import ./testing/steps { drag, enter, move_to, start_stroke }
@@ -16,17 +17,17 @@ test "zoomed in, the ground stays under the lines, and they can still be dragged
   expect (ground.y - (map.y - map.height / 2.0)).abs() < 1.0
 
   // Dragging bare ground pans the map, here as far as the sheet's bottom edge.
-  drag(tab, 300.0, 240.0, 300.0, 110.0)
+  drag(tab, 300.0, 160.0, 300.0, 290.0)
   expect tab.attribute(css("#map"), "viewBox") == "150 200 300 200" and saved_survey(tab) == bank()
-  drag(tab, 202.0, 300.0, 202.0, 320.0)
+  drag(tab, 202.0, 100.0, 202.0, 80.0)
   expect flags(tab).is_empty() and tab.attribute(css("#map"), "viewBox") == "150 200 300 200"
 }
 
 test "a second finger turns a drag into a pinch, and the line goes back" {
   tab = open_with(bank())
-  start_stroke(tab, [(202.0, 300.0), (202.0, 320.0)], is_finger: true)
-  tab.finger_down(css("#map"), 300.0, 200.0, finger: 2)
-  tab.finger_move(css("#map"), 400.0, 100.0, finger: 2)
+  start_stroke(tab, [(202.0, 100.0), (202.0, 80.0)], is_finger: true)
+  tab.finger_down(css("#map"), 300.0, down_from_top(200.0), finger: 2)
+  tab.finger_move(css("#map"), 400.0, down_from_top(300.0), finger: 2)
   tab.finger_up(finger: 2)
   tab.finger_up()
   expect tab.attribute(css("#map"), "viewBox") != "0 0 600 400" and saved_survey(tab) == bank()
@@ -34,7 +35,7 @@ test "a second finger turns a drag into a pinch, and the line goes back" {
 
 test "the readout gives the ground and the flood level under the pointer" {
   tab = open_with(bank())
-  move_to(tab, 102.0, 254.0)
+  move_to(tab, 102.0, 146.0)
   expect tab.texts(css(".readout b")) == ["0.75 m", "1.14 m"]
   tab.hover("Raise the sea")
   expect tab.count(css(".readout")) == 0
@@ -44,7 +45,7 @@ test "the ground is painted from the grid, and again when a line's height change
   tab = open_with(bank())
   before = tab.color_at(css("#terrain"), 400.0, 100.0)
   expect before.g > before.r
-  drag(tab, 50.0, 280.0, 50.0, 280.0)
+  drag(tab, 50.0, 120.0, 50.0, 120.0)
   enter(tab, "Contour height (m)", "4")
   after = tab.color_at(css("#terrain"), 400.0, 100.0)
   expect after.r > after.g

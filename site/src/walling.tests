@@ -20,8 +20,10 @@ test "a first corner is 1 m above the ground, one on a spot is that spot, and th
   tab = open_with(with_a_spot())
   tab.click("Draw wall")
   is_finger = each(true, false)
-  for (x, y) in [(50.0, 378.0), (150.0, 300.0), (324.0, 203.0), (400.0, 250.0), (401.0, 250.0)] {
-    press_at(tab, x, y, is_finger)
+  for (east, north) in [
+    (50.0, 22.0), (150.0, 100.0), (324.0, 197.0), (400.0, 150.0), (401.0, 150.0),
+  ] {
+    press_at(tab, east, north, is_finger)
   }
 
   expected = [
@@ -52,9 +54,9 @@ test "a wall drawn across Saltby's lowest gap moves its houses' spill point, unt
   tab = open_tab("/")
   before = house_rows(tab)
   tab.click("Draw wall")
-  click_at(tab, 340.0, 240.0)
+  click_at(tab, 340.0, 160.0)
   tab.type("Crest (m)", "2")
-  click_at(tab, 370.0, 140.0)
+  click_at(tab, 370.0, 260.0)
   expect saved_survey(tab).walls[0].corners
     == [corner(340.0, 160.0, 200), corner(370.0, 260.0, 200)]
   expect house_rows(tab)[2..5] == [
@@ -70,8 +72,8 @@ test "a wall drawn across Saltby's lowest gap moves its houses' spill point, unt
 test "a wall closes exactly on its first corner, which ends it" {
   tab = open_with(marsh([]))
   tab.click("Draw wall")
-  for (x, y) in [(60.0, 240.0), (140.0, 240.0), (100.0, 160.0), (62.0, 241.0)] {
-    click_at(tab, x, y)
+  for (east, north) in [(60.0, 160.0), (140.0, 160.0), (100.0, 240.0), (62.0, 159.0)] {
+    click_at(tab, east, north)
   }
 
   ring = saved_survey(tab).walls[0].corners
@@ -82,14 +84,14 @@ test "a wall closes exactly on its first corner, which ends it" {
 test "Undo takes back one corner at a time, and a lone first corner is called off" {
   tab = open_with(marsh([]))
   tab.click("Draw wall")
-  for x in [100.0, 200.0, 300.0] { click_at(tab, x, 300.0) }
+  for east in [100.0, 200.0, 300.0] { click_at(tab, east, 100.0) }
   tab.press("ctrl+z")
-  click_at(tab, 400.0, 300.0)
+  click_at(tab, 400.0, 100.0)
   tab.press("escape")
   drawn = saved_survey(tab)
   expect drawn.walls[0].corners.map(it => it.at.x) == [1000, 2000, 4000]
 
-  click_at(tab, 100.0, 100.0)
+  click_at(tab, 100.0, 300.0)
   expect tab.count(css(".corner")) == 4
   tab.press(each("escape", "ctrl+z", "delete"))
   expect saved_survey(tab) == drawn and tab.count(css(".corner")) == 3
@@ -98,9 +100,9 @@ test "Undo takes back one corner at a time, and a lone first corner is called of
 test "another tab's change ends the wall, so that no corner goes on one of theirs" {
   tab = open_with(marsh([]))
   tab.click("Draw wall")
-  for x in [100.0, 200.0] { click_at(tab, x, 250.0) }
+  for east in [100.0, 200.0] { click_at(tab, east, 150.0) }
   store_survey(tab, marsh([sea_wall()]))
-  click_at(tab, 300.0, 250.0)
+  click_at(tab, 300.0, 150.0)
   expect saved_survey(tab) == marsh([sea_wall()]) and tab.count(css(".wall")) == 1
 }
 
@@ -108,16 +110,16 @@ test "a wall that would be one too many is refused" {
   survey = marsh(List.filled(50, level_wall(100, [(10.0, 50.0), (20.0, 50.0)])))
   tab = open_with(survey)
   tab.click("Draw wall")
-  for x in [100.0, 200.0] { click_at(tab, x, 250.0) }
+  for east in [100.0, 200.0] { click_at(tab, east, 150.0) }
   expect tab.has_text(css(".toast"), "at most 50 walls") and saved_survey(tab) == survey
 }
 
 test "the figures follow a corner's drag, which is one step" {
   tab = open_with(marsh([sea_wall()]))
   tab.click("Draw wall")
-  start_drag(tab, 599.0, 300.0, 500.0, 300.0)
+  start_drag(tab, 599.0, 100.0, 500.0, 100.0)
   expect house_rows(tab)[1] == "Store (reached) 0.64 m 0.64 m Doorstep"
-  move_to(tab, 599.0, 320.0)
+  move_to(tab, 599.0, 80.0)
   expect house_rows(tab)[1] == "Store 0.64 m 1.60 m without walls 0.64 m Gap A on Sea Wall"
   expect saved_survey(tab) == marsh([sea_wall()])
   tab.pointer_up()
@@ -129,9 +131,9 @@ test "the figures follow a corner's drag, which is one step" {
 test "a corner takes a spot's place and height if it's left there, and not if it passes over" {
   tab = open_with(Survey { ..with_a_spot(), walls: [sea_wall()] })
   tab.click("Draw wall")
-  (x, expected) = each((323.0, corner(321.5, 198.5, 135)), (360.0, corner(360.0, 200.0, 160)))
-  start_drag(tab, 400.0, 300.0, 321.0, 201.0)
-  move_to(tab, x, 200.0)
+  (east, expected) = each((323.0, corner(321.5, 198.5, 135)), (360.0, corner(360.0, 200.0, 160)))
+  start_drag(tab, 400.0, 100.0, 321.0, 199.0)
+  move_to(tab, east, 200.0)
   tab.pointer_up()
   expect saved_survey(tab).walls[0].corners[2] == expected
 }
@@ -139,7 +141,7 @@ test "a corner takes a spot's place and height if it's left there, and not if it
 test "a closed wall stays closed when its first corner is dragged" {
   tab = open_with(marsh([ring()]))
   tab.click("Draw wall")
-  drag(tab, 102.0, 242.0, 110.0, 270.0)
+  drag(tab, 102.0, 158.0, 110.0, 130.0)
   moved = saved_survey(tab).walls[0].corners
   expect moved[0] == corner(110.0, 130.0, 250) and moved[4] == moved[0]
 }
@@ -151,8 +153,8 @@ test "a corner isn't dragged on to the next one" {
   })
 
   tab.click("Draw wall")
-  start_drag(tab, 100.0, 300.0, 200.0, 250.0)
-  move_to(tab, 321.0, 201.0)
+  start_drag(tab, 100.0, 100.0, 200.0, 150.0)
+  move_to(tab, 321.0, 199.0)
   tab.pointer_up()
   expect saved_survey(tab).walls[0].corners[0] == corner(200.0, 150.0, 190)
 }
@@ -162,9 +164,9 @@ test "an opening is closed by clicking or tapping its two sides" {
   tab = open_with(haven)
   is_finger = each(true, false)
   tab.click("Draw wall")
-  press_at(tab, 200.0, 304.0, is_finger)
+  press_at(tab, 200.0, 96.0, is_finger)
   enter(tab, "Crest (m)", "2.40")
-  for _ in 0..2 { press_at(tab, 404.0, 302.0, is_finger) }
+  for _ in 0..2 { press_at(tab, 404.0, 98.0, is_finger) }
   across = Wall { name: "Wall 1", corners: [corner(200.0, 96.0, 240), corner(404.0, 98.0, 240)] }
   expect saved_survey(tab) == Survey { ..haven, walls: haven.walls + [across] }
   expect house_rows(tab).any(row => row.starts_with("Chandlery 0.50 m 2.40 m"))
@@ -181,7 +183,7 @@ test "a corner that's dropped on another wall's takes its place, and keeps its o
   tab = open_with(with_an_opening())
   expect house_rows(tab)[1] == "Store (reached) 0.64 m 0.64 m Doorstep"
   tab.click("Draw wall")
-  drag(tab, 280.0, 300.0, 318.0, 300.0)
+  drag(tab, 280.0, 100.0, 318.0, 100.0)
   var joined = with_an_opening()
   joined.walls[0].corners[1] = corner(320.0, 100.0, 190)
   expect saved_survey(tab) == joined
@@ -192,14 +194,14 @@ test "where a spot and another wall's corner share a place, a dropped corner tak
   spots = [Spot { at: place(320.0, 100.0), height: 65 }]
   tab = open_with(Survey { ..with_an_opening(), spots })
   tab.click("Draw wall")
-  drag(tab, 280.0, 300.0, 318.0, 300.0)
+  drag(tab, 280.0, 100.0, 318.0, 100.0)
   expect saved_survey(tab).walls[0].corners[1] == corner(320.0, 100.0, 65)
 }
 
 test "a corner that's dragged a little way isn't drawn back to its own place" {
   tab = open_with(with_an_opening())
   tab.click("Draw wall")
-  drag(tab, 280.0, 300.0, 284.0, 300.0)
+  drag(tab, 280.0, 100.0, 284.0, 100.0)
   expect saved_survey(tab).walls[0].corners[1] == corner(284.0, 100.0, 190)
 }
 
@@ -209,9 +211,9 @@ type Way = as_first | as_later | by_dragging | by_keys
 fn put_a_corner(tab: BrowserTab, way: Way, is_finger: Bool) {
   tab.click("Draw wall")
   match way {
-    :as_first => for x in [300.0, 100.0] { press_at(tab, x, 200.0, is_finger) }
-    :as_later => for x in [100.0, 300.0] { press_at(tab, x, 200.0, is_finger) }
-    :by_dragging => stroke(tab, [(100.0, 100.0), (300.0, 200.0)], is_finger: is_finger)
+    :as_first => for east in [300.0, 100.0] { press_at(tab, east, 200.0, is_finger) }
+    :as_later => for east in [100.0, 300.0] { press_at(tab, east, 200.0, is_finger) }
+    :by_dragging => stroke(tab, [(100.0, 300.0), (300.0, 200.0)], is_finger: is_finger)
     :by_keys => for key in ["enter", "left", "left", "enter"] { tab.press_in(css("#map"), key) }
   }
 }
@@ -240,7 +242,7 @@ test "no mix of drawing, dragging, removing and undoing makes the page panic" {
   tab = open_with(marsh([sea_wall(), ring()]))
   var rng = random.new(1)
   keys = ["w", "w", "enter", "right", "n", "]", "delete", "ctrl+z", "ctrl+shift+z", "escape"]
-  places = [(400.0, 300.0), (380.0, 300.0), (102.0, 242.0), (200.0, 200.0), (599.0, 395.0)]
+  places = [(400.0, 100.0), (380.0, 100.0), (102.0, 158.0), (200.0, 200.0), (599.0, 5.0)]
   tab.click("Draw wall")
   for _ in 0..80 {
     (from, to) = (places[rng.below(places.size)], places[rng.below(places.size)])

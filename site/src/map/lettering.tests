@@ -1,4 +1,4 @@
-import ../rules/shapes { at, box }
+import ../rules/shapes { box, from_top }
 
 test "a hollow's ticks point inward, whichever way round it was drawn" {
   ring = box(100, 100, 100, 210, 210)
@@ -9,7 +9,7 @@ test "a hollow's ticks point inward, whichever way round it was drawn" {
 
 test "a label keeps clear of a house" {
   ring = box(100, 100, 100, 200, 200).in_meters()
-  house = at(200, 200).in_meters()
+  house = from_top(200, 200).in_meters()
   expect labels(ring, [])[0].at.distance_to(house) < 10.0
   expect 26.0 < labels(ring, [house])[0].at.distance_to(house) < 40.0
 }

@@ -18,16 +18,14 @@ fn set_sea(tab: BrowserTab, level: Int) {
   wait(4s)
 }
 
-fn is_wet(tab: BrowserTab, east: F64, north: F64) -> Bool {
-  covers(tab, ".water", east, 400.0 - north)
-}
+fn is_wet(tab: BrowserTab, east: F64, north: F64) -> Bool { covers(tab, ".water", east, north) }
 
 test "no water is drawn behind a wall until the sea tops it" {
   tab = marsh_at(159, [sea_wall()])
   expect tab.texts(css(".tally strong")) == ["1 of 3 houses"]
   expect lines_of(tab, ".water").all(shore => shore.all(point => point.y >= 300.0))
   expect is_wet(tab, 400.0, 99.8) and not is_wet(tab, 400.0, 100.2)
-  expect covers(tab, ".cut-off", 400.0, 299.8) and not covers(tab, ".cut-off", 400.0, 300.2)
+  expect covers(tab, ".cut-off", 400.0, 100.2) and not covers(tab, ".cut-off", 400.0, 99.8)
 
   set_sea(tab, 160)
   expect tab.texts(css(".tally strong")) == ["3 of 3 houses"]

@@ -1,10 +1,12 @@
-import test_tabs { becomes_true, css, open_tab, wait }
+import test_tabs { BrowserTab, becomes_true, css, open_tab, wait }
+import ../map/outline { is_enclosed }
 import ../rules/banks { bank }
 import ../rules/cuts { cut }
 import ../rules/marshes { level_wall, marsh, ring, sea_wall }
-import ../rules/shapes { across, at, place, untangled }
+import ../rules/shapes { along_north, place, untangled }
 import ../rules/spots { Spot }
 import ../rules/survey { House, Survey }
+import ../rules/vector { Vector }
 import ../rules/walls { Wall }
 import ../samples { Sample }
 import ../testing/filing { open_with }
@@ -12,6 +14,10 @@ import ../testing/reading { covers, house_rows, lines_of }
 import ../testing/steps { click_at, enter, move_to, start_drag }
 
 with test_tabs
+
+fn has_sea_in_section(tab: BrowserTab, across: F64, down: F64) -> Bool {
+  is_enclosed(Vector { x: across, y: down }, lines_of(tab, ".section .sea"))
+}
 
 test "the houses are listed in the order that they flood, and the list only grows" {
   tab = open_tab("/")
@@ -59,7 +65,7 @@ test "the table, the story and the section agree with figures worked out by hand
   expect tab.attribute(css(".threshold"), "d") == "M0 26H380"
   expect 26.0 < lines_of(tab, ".section .sea")[0][0].y < 29.0
   expect lines_of(tab, ".section .land")[0].map(it => it.y).min() == 26.0
-  expect covers(tab, ".section .sea", 5.0, 32.0) and not covers(tab, ".section .sea", 370.0, 32.0)
+  expect has_sea_in_section(tab, 5.0, 32.0) and not has_sea_in_section(tab, 370.0, 32.0)
 
   tab.click("Beach")
   expect tab.has_text(css(".story"), "Beach stands at 0.48 m. No higher ground shelters it")
@@ -79,9 +85,9 @@ test "the water can be watched arriving again, even while it's still on its way"
   expect tab.value("Sea level") == "114" and tab.texts(css(".house.wet")) == ["Farm", "Beach"]
 }
 
-// The gap is at (102, 282), which is 400 m west of the farm and 28 m south.
+// The gap is at (102, 118), which is 400 m west of the farm and 28 m south.
 test "the story gives the distance to the gap, and the section marks it on the crest" {
-  tab = open_with(Survey { ..bank(), spots: [Spot { at: at(102, 290), height: 100 }] })
+  tab = open_with(Survey { ..bank(), spots: [Spot { at: place(102.0, 110.0), height: 100 }] })
   expect tab.has_text(css(".story"), "spills over gap A, 401 m away.")
   crest = lines_of(tab, ".section .land")[0].last_where(it => it.y == 26.0) else panic("no crest")
   expect tab.attribute(css(".saddle"), "transform") == "translate({crest.x.to_fixed(1)} 26.0)"
@@ -94,10 +100,13 @@ test "removing a house doesn't hand its story to the next one" {
   expect tab.has_text(css(".story"), "Mill Cottage stands at")
 }
 
-// The strip between y = 299 and 301 has no cell's middle in it.
+// The strip between north 99 and 101 has no cell's middle in it.
 test "a house between lines that are too close for the grid says so" {
-  contours = untangled([across(0, 380), across(100, 301), across(200, 299)])
-  houses = [House { name: "Ledge", at: at(102, 300) }, House { name: "Foot", at: at(102, 302) }]
+  contours = untangled([along_north(20, 0), along_north(99, 100), along_north(101, 200)])
+  houses = [
+    House { name: "Ledge", at: place(102.0, 100.0) },
+    House { name: "Foot", at: place(102.0, 98.0) },
+  ]
   tab = open_with(Survey { title: "Cliff", contours, houses })
   tab.click("Ledge")
   expect tab.has_text(css(".story"), "closer together than a cell")
@@ -140,13 +149,13 @@ test "a warning follows a drag, an edit and Undo" {
   warnings = css(".houses .may-flood")
 
   // The yard is dragged on to the beach, and that's called off.
-  start_drag(tab, 300.0, 150.0, 200.0, 350.0)
+  start_drag(tab, 300.0, 250.0, 200.0, 50.0)
   expect tab.count(warnings) == 0
   tab.press("escape")
   tab.pointer_up()
   expect tab.texts(warnings) == ["may flood at 1.00 m"]
 
-  click_at(tab, 100.0, 312.0)
+  click_at(tab, 100.0, 88.0)
   enter(tab, "Contour height (m)", "0.8")
   expect tab.texts(warnings) == ["may flood at 0.80 m"]
   tab.click("Undo")
@@ -166,7 +175,7 @@ test "a dry house counts as one that may be reached from its warning's level, an
     wait(5s)
     expect tab.texts(css(".tally")) == [tally]
     expect tab.count(css(".house.wet")) == wet and tab.count(css(".houses .wet")) == wet
-    expect covers(tab, ".water", 300.0, 150.0) == (wet == 2)
+    expect covers(tab, ".water", 300.0, 250.0) == (wet == 2)
   }
 }
 
@@ -223,9 +232,9 @@ test "beside a wall the readout is for its own side, and a house on the wall say
     expect tab.has_text(css(".inspector"), "without meeting a wall") == is_told
   }
 
-  move_to(tab, 102.0, 299.6)
+  move_to(tab, 102.0, 100.4)
   expect tab.texts(css(".readout b")) == ["0.56 m", "0.56 m"]
-  move_to(tab, 102.0, 298.0)
+  move_to(tab, 102.0, 102.0)
   expect tab.texts(css(".readout b")) == ["0.59 m", "1.90 m"]
 }
 
@@ -252,8 +261,8 @@ test "the section draws each wall that the water crosses, and the sea stops at o
   for (level, holding) in [(159, outer), (229, inner)] {
     tab.type("Sea level", "{level}")
     wait(5s)
-    expect covers(tab, ".section .sea", holding.x - 0.2, holding.y + 1.0)
-    expect not covers(tab, ".section .sea", holding.x + 0.2, holding.y + 1.0)
+    expect has_sea_in_section(tab, holding.x - 0.2, holding.y + 1.0)
+    expect not has_sea_in_section(tab, holding.x + 0.2, holding.y + 1.0)
   }
 
   tab.click("Slip")
@@ -263,7 +272,7 @@ test "the section draws each wall that the water crosses, and the sea stops at o
 test "the section reaches out to a wall that's under the sea" {
   survey = Survey {
     ..marsh([level_wall(-20, [(1.0, 12.0), (599.0, 12.0)])]),
-    contours: untangled([across(0, 300), across(200, 100)]),
+    contours: untangled([along_north(100, 0), along_north(300, 200)]),
   }
 
   tab = open_with(survey)

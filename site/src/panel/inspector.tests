@@ -9,7 +9,7 @@ with test_tabs
 
 test "a corner's height and place are typed, and the figures follow" {
   tab = open_with(marsh([sea_wall()]))
-  click_at(tab, 400.0, 300.0)
+  click_at(tab, 400.0, 100.0)
   expect tab.value("Crest (m)") == "1.60" and tab.value("Corner") == "2"
   enter(tab, "Crest (m)", "1.25")
   enter(tab, "East (m)", "390")
@@ -23,8 +23,8 @@ test "a corner's height and place are typed, and the figures follow" {
 
 test "a wall is given one height, renamed and removed, and the Drag tool doesn't move it" {
   tab = open_with(marsh([ring(), sea_wall()]))
-  drag(tab, 380.0, 300.0, 380.0, 320.0)
-  drag(tab, 250.0, 300.0, 250.0, 320.0)
+  drag(tab, 380.0, 100.0, 380.0, 80.0)
+  drag(tab, 250.0, 100.0, 250.0, 80.0)
   expect tab.is_disabled("Undo") and tab.value("All corners (m)") == ""
   enter(tab, "All corners (m)", "1.75")
   enter(tab, "Wall name", " Mole ")
@@ -38,9 +38,9 @@ test "a wall is given one height, renamed and removed, and the Drag tool doesn't
 
 test "a corner is inserted on the crest, even from the last one, and removed" {
   tab = open_with(marsh([sea_wall()]))
-  (x, position, inserted) =
+  (east, position, inserted) =
     each((380.0, 2, corner(390.0, 100.0, 175)), (599.0, 4, corner(509.5, 100.0, 190)))
-  click_at(tab, x, 300.0)
+  click_at(tab, east, 100.0)
   tab.click("Insert a corner")
   expect saved_survey(tab).walls[0].corners[position] == inserted
   expect tab.value("Corner") == "{position}" and tab.is_focused("Crest (m)")
@@ -55,13 +55,13 @@ test "a change that would break a wall's rules is refused, with the reason" {
   ]
 
   tab = open_with(marsh(walls))
-  (x, step, reason) = each(
+  (east, step, reason) = each(
     (200.0, "Remove this corner", "share a place"),
     (200.0, "East (m)", "share a place"),
     (300.0, "Insert a corner", "share a place"),
     (300.0, "Remove this corner", "only one corner"),
   )
-  click_at(tab, x, 300.0)
+  click_at(tab, east, 100.0)
   if step == "East (m)" { enter(tab, step, "100") } else { tab.click(step) }
   expect tab.has_text(css(".toast"), reason) and tab.is_disabled("Undo")
 }

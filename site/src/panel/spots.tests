@@ -1,6 +1,6 @@
 import test_tabs { css }
 import ../rules/banks { bank }
-import ../rules/shapes { across, at, untangled }
+import ../rules/shapes { along_north, place, untangled }
 import ../rules/spots { Spot }
 import ../rules/survey { House, Survey }
 import ../testing/filing { open_with }
@@ -10,7 +10,10 @@ import ../testing/steps { drag }
 with test_tabs
 
 test "flagged spots are listed first, and the list follows a drag" {
-  others = [Spot { at: at(50, 340), height: 50 }, Spot { at: at(400, 290), height: -20 }]
+  others = [
+    Spot { at: place(50.0, 60.0), height: 50 },
+    Spot { at: place(400.0, 110.0), height: -20 },
+  ]
   tab = open_with(Survey { ..bank(), spots: others + bank().spots })
   tab.click("Spots 2 flagged")
   rows = css(".spots tr:has(.row-link)")
@@ -20,7 +23,7 @@ test "flagged spots are listed first, and the list follows a drag" {
     "0.50 m 50.0 60.0 Agrees",
   ]
 
-  drag(tab, 202.0, 300.0, 202.0, 320.0)
+  drag(tab, 202.0, 100.0, 202.0, 80.0)
   expect tab.texts(rows)[2] == "1.30 m 202.0 90.0 Agrees"
   tab.click("−0.20 m")
   expect tab.texts(css(".spot.selected")) == ["−0.20"]
@@ -31,9 +34,12 @@ test "flagged spots are listed first, and the list follows a drag" {
 test "a spot says that a lower one shares its cell, and removing it changes nothing" {
   tab = open_with(Survey {
     title: "Quay",
-    contours: untangled([across(0, 380), across(200, 100)]),
-    spots: [Spot { at: at(103, 203), height: 180 }, Spot { at: at(102, 202), height: 40 }],
-    houses: [House { name: "Quay", at: at(102, 202) }],
+    contours: untangled([along_north(20, 0), along_north(300, 200)]),
+    spots: [
+      Spot { at: place(103.0, 197.0), height: 180 },
+      Spot { at: place(102.0, 198.0), height: 40 },
+    ],
+    houses: [House { name: "Quay", at: place(102.0, 198.0) }],
   })
 
   rows: List<Text> = ["Quay (reached) 0.40 m 0.52 m Gap A"]
@@ -51,10 +57,13 @@ test "a spot says that a lower one shares its cell, and removing it changes noth
   expect house_rows(tab) == rows
 }
 
-// The strip between y = 299 and 301 has no cell's middle in it.
+// The strip between north 99 and 101 has no cell's middle in it.
 test "a spot between lines that are too close for the grid blames a line, and not a lower spot" {
-  contours = untangled([across(100, 301), across(200, 299)])
-  spots = [Spot { at: at(102, 300), height: 150 }, Spot { at: at(102, 302), height: 40 }]
+  contours = untangled([along_north(99, 100), along_north(101, 200)])
+  spots = [
+    Spot { at: place(102.0, 100.0), height: 150 },
+    Spot { at: place(102.0, 98.0), height: 40 },
+  ]
   tab = open_with(Survey { title: "Cliff", contours, spots })
   tab.click("Spots all agree")
   tab.click("1.50 m")

@@ -1,5 +1,5 @@
 import json
-import ./shapes { across, at, box, line }
+import ./shapes { across, box, from_top, line }
 
 test "rings may be side by side, or one inside another" {
   lines = [box(100, 10, 10, 200, 200), box(200, 50, 50, 90, 90), box(100, 201, 10, 300, 200)]
@@ -37,11 +37,11 @@ test "a line with a spike of no width is refused, and one with a sharp turn isn'
 }
 
 test "a contour can't stop in the middle of the sheet, or enter the open sea" {
-  expect Contour.through([at(0, 50), at(100, 60), at(200, 0)], 100) is not none
-  expect Contour.through([at(0, 50), at(100, 60), at(200, 50)], 100) is none
-  expect Contour.through([at(0, 50), at(100, 395), at(600, 50)], 100) is none
-  expect Contour.through([at(0, 50), at(100, 60), at(100, 400)], 100) is none
-  expect Contour.through([at(50, 50), at(100, 60), at(50, 50)], 100) is none
+  expect Contour.through([from_top(0, 50), from_top(100, 60), from_top(200, 0)], 100) is not none
+  expect Contour.through([from_top(0, 50), from_top(100, 60), from_top(200, 50)], 100) is none
+  expect Contour.through([from_top(0, 50), from_top(100, 395), from_top(600, 50)], 100) is none
+  expect Contour.through([from_top(0, 50), from_top(100, 60), from_top(100, 400)], 100) is none
+  expect Contour.through([from_top(50, 50), from_top(100, 60), from_top(50, 50)], 100) is none
 }
 
 test "crossing contours can't be read from a file either" {

@@ -1,6 +1,6 @@
 // A coast for the tests of gaps that the grid misses.
 import ./contours { Contour }
-import ./shapes { across, at, untangled }
+import ./shapes { along_north, place, untangled }
 import ./sheet { Height, Point }
 import ./survey { House, Survey }
 
@@ -11,13 +11,16 @@ pub fn cut(width: Int = 2) -> Survey {
   Survey {
     title: "Cut",
     contours: untangled([
-      across(0, 380),
+      along_north(20, 0),
       half_of_bank(100, 0, 3000 - low, 100),
       half_of_bank(100, sheet.width, 3000 + low, 100),
       half_of_bank(300, 0, 3000 - high, 90),
       half_of_bank(300, sheet.width, 3000 + high, 90),
     ]),
-    houses: [House { name: "Yard", at: at(300, 150) }, House { name: "Beach", at: at(300, 350) }],
+    houses: [
+      House { name: "Yard", at: place(300.0, 250.0) },
+      House { name: "Beach", at: place(300.0, 50.0) },
+    ],
   }
 }
 

@@ -1,4 +1,4 @@
-import ./shapes { across, at, untangled }
+import ./shapes { across, from_top, untangled }
 import ./spots { Spot }
 import ./survey { House }
 
@@ -6,8 +6,8 @@ fn found_at(x: F64, y: F64) -> Item? {
   survey = Survey {
     title: "",
     contours: untangled([across(0, 300), across(100, 290)]),
-    spots: [Spot { at: at(100, 283), height: 0 }],
-    houses: [House { name: "", at: at(200, 290) }],
+    spots: [Spot { at: from_top(100, 283), height: 0 }],
+    houses: [House { name: "", at: from_top(200, 290) }],
   }
 
   item_near(survey, Vector { x, y }, 8.0)?.item

@@ -1,6 +1,6 @@
 // A coast for the tests of walls, and some walls for it. It rises evenly from 0 m at north 20 to
 // 2 m at north 300.
-import ./shapes { across, corner, place, untangled }
+import ./shapes { along_north, corner, place, untangled }
 import ./sheet { Height }
 import ./survey { House, Survey }
 import ./walls { Wall }
@@ -8,7 +8,7 @@ import ./walls { Wall }
 pub fn marsh(walls: List<Wall>) -> Survey {
   Survey {
     title: "Marsh",
-    contours: untangled([across(0, 380), across(200, 100)]),
+    contours: untangled([along_north(20, 0), along_north(300, 200)]),
     houses: [
       House { name: "Slip", at: place(202.0, 50.0) },
       House { name: "Store", at: place(402.0, 110.0) },

@@ -2,7 +2,7 @@ import math { tau }
 import ./contours { Contour }
 import ./cuts { cut }
 import ./marshes { level_wall, marsh, ring, sea_wall }
-import ./shapes { across, at, box, line, place, untangled }
+import ./shapes { across, along_north, from_top, line, place, rectangle, untangled }
 import ./sheet { Point }
 import ./spots { Spot }
 import ./survey { House }
@@ -16,15 +16,15 @@ fn behind_a_bank(spots: List<Spot>) -> Outlook {
     contours: untangled([across(0, 380), across(100, 300), across(100, 280)]),
     spots,
     houses: [
-      House { name: "Yard", at: at(102, 102) },
-      House { name: "Beach", at: at(302, 342) },
-      House { name: "Farm", at: at(502, 254) },
+      House { name: "Yard", at: from_top(102, 102) },
+      House { name: "Beach", at: from_top(302, 342) },
+      House { name: "Farm", at: from_top(502, 254) },
     ],
   })
 }
 
 test "houses behind a bank share its lowest gap, and a house on the beach has none" {
-  outlook = behind_a_bank([Spot { at: at(402, 290), height: 105 }])
+  outlook = behind_a_bank([Spot { at: from_top(402, 290), height: 105 }])
   expect outlook.fates.map(fate => fate.is_sheltered()) == [true, false, true]
   expect outlook.fates[1].level == 48 and outlook.fates[2].ground == 75
   [gap] = outlook.gaps() else panic("there should be one gap")
@@ -41,12 +41,15 @@ test "the list of houses grows as the sea passes each one's level" {
 }
 
 test "only the spots on a wrong side are flagged" {
-  outlook = behind_a_bank([Spot { at: at(9, 290), height: 90 }, Spot { at: at(9, 90), height: 90 }])
+  outlook = behind_a_bank([
+    Spot { at: from_top(9, 290), height: 90 },
+    Spot { at: from_top(9, 90), height: 90 },
+  ])
   expect outlook.is_flagged(0) and not outlook.is_flagged(1) and outlook.flag_count() == 1
 }
 
 fn level_behind(lines: List<Contour>) -> Height {
-  houses = [House { name: "Farm", at: at(302, 102) }]
+  houses = [House { name: "Farm", at: from_top(302, 102) }]
   Outlook.of(Survey {
     title: "",
     contours: untangled([across(0, 380)] + lines),
@@ -98,8 +101,8 @@ test "a house at the foot of a bank floods with its yard, and not with the bank"
   outlook = Outlook.of(Survey {
     title: "",
     contours: untangled([across(0, 380), line(200, [(0, 300), (400, 300), (400, 261), (0, 261)])]),
-    spots: [Spot { at: at(102, 262), height: 600 }],
-    houses: [House { name: "Foot", at: at(102, 260) }],
+    spots: [Spot { at: from_top(102, 262), height: 600 }],
+    houses: [House { name: "Foot", at: from_top(102, 260) }],
   })
 
   expect outlook.fates[0].level <= 200
@@ -124,8 +127,8 @@ test "water from a missed cut has to climb to a house on a knoll, and may come n
   survey = Survey {
     title: "",
     contours: untangled(cut().contours.lines + [Contour { height: 100, points: ring + [ring[0]] }]),
-    spots: [Spot { at: at(102, 102), height }],
-    houses: [House { name: "Knoll", at: at(102, 102) }],
+    spots: [Spot { at: from_top(102, 102), height }],
+    houses: [House { name: "Knoll", at: from_top(102, 102) }],
   }
 
   expect levels_in(survey) == [expected]
@@ -142,14 +145,14 @@ fn quay(spots: List<Spot>) -> Outlook {
     title: "",
     contours: untangled([across(0, 380), across(200, 100)]),
     spots,
-    houses: [House { name: "Quay", at: at(102, 202) }],
+    houses: [House { name: "Quay", at: from_top(102, 202) }],
   })
 }
 
 test "a high step doesn't hide a low door beside it, and a flagged spot hides neither" {
-  door = Spot { at: at(102, 202), height: 40 }
-  step = Spot { at: at(103, 203), height: 180 }
-  flagged = Spot { at: at(101, 201), height: -50 }
+  door = Spot { at: from_top(102, 202), height: 40 }
+  step = Spot { at: from_top(103, 203), height: 180 }
+  flagged = Spot { at: from_top(101, 201), height: -50 }
   spots = each<List<Spot>>([door, step], [step, door], [door, step, flagged])
   outlook = quay(spots)
   expect (outlook.fates[0].ground, outlook.fates[0].level) == (40, 52)
@@ -209,7 +212,7 @@ test "a house that a wall parts from its cell takes the nearest in its own zone"
   (line_at, east, north) = each((305, 302.0, 98.0), (307, 306.0, 102.0))
   survey = Survey {
     title: "",
-    contours: untangled([across(0, 380), box(100, line_at, 200, 400, 350)]),
+    contours: untangled([along_north(20, 0), rectangle(100, line_at, 50, 400, 200)]),
     houses: [House { name: "", at: place(303.5, 101.0) }],
     walls: [level_wall(190, [(300.0, 99.0), (306.0, 105.0)])],
   }
@@ -247,7 +250,9 @@ test "an opening between two walls is missed if it passes between the middles of
 // The yard floods through a wide cut at 0.98 m, before the narrow one's 1 m would matter. With
 // that walled off, it floods over the cells at 302 east, whose middles are on the 3 m line.
 test "a narrow cut gives no warning if it matters only once a wall closes a lower gap" {
-  middle = [box(100, 301, 290, 496, 310), box(300, 302, 291, 495, 309)]
+  middle = [rectangle(100, 301, 90, 496, 110), rectangle(300, 302, 91, 495, 109)]
+
+  // These count from the top, and are as far north as the middle ones.
   east = [
     line(100, [(600, 310), (504, 310), (504, 290), (600, 290)]),
     line(300, [(600, 309), (505, 309), (505, 291), (600, 291)]),

@@ -3,7 +3,7 @@
 import ./contours { Contour, Contours }
 import ./grid
 import ./outlook { Outlook }
-import ./shapes { across, at, box, line, untangled }
+import ./shapes { across, box, from_top, line, untangled }
 import ./sheet { Height }
 import ./spots { Spot }
 import ./survey { House, Survey }
@@ -105,7 +105,7 @@ test "flags and ground agree with the plain model, in any order of lines" (
     (low, high) = range_at(x, y, patches)
     expect low <= outlook.flood.ground[cell] <= high
     for height in [-1, 0, 1, 99, 100, 101, 199, 200, 201] {
-      is_flagged = not Spot { at: at(x, y), height }.conflicts(outlook.zones).is_empty()
+      is_flagged = not Spot { at: from_top(x, y), height }.conflicts(outlook.zones).is_empty()
       expect is_flagged == (height < low or height > high)
     }
   }

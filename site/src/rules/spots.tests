@@ -1,9 +1,11 @@
-import ./shapes { across, at, box, untangled }
+import ./shapes { across, box, from_top, untangled }
 
 // The positions of the lines that flag a spot, on a coast with one hill and one hollow.
 fn flagged_by(x: Int, y: Int, height: Height) -> List<Size> {
   lines = [across(100, 300), box(200, 300, 50, 400, 150), box(100, 50, 50, 200, 200)]
-  Spot { at: at(x, y), height }.conflicts(Zones.of(untangled(lines))).map(it => it.line).sorted()
+  Spot { at: from_top(x, y), height }.conflicts(Zones.of(untangled(lines)))
+    .map(it => it.line)
+    .sorted()
 }
 
 test "a spot that's too low or too high for its zone is flagged" {

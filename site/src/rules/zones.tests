@@ -1,8 +1,8 @@
-import ./shapes { across, at, box, line, untangled }
 import ./grid
+import ./shapes { across, box, from_top, line, untangled }
 
 fn range_at(zones: Zones, x: Int, y: Int) -> (Height?, Height?) {
-  zone = zones.all[zones.zone_at(at(x, y))]
+  zone = zones.all[zones.zone_at(from_top(x, y))]
   (zone.floor(), zone.ceiling())
 }
 
@@ -36,8 +36,11 @@ test "a line that leaves by any edge cuts off the side away from the sea" {
   headland = line(100, [(200, 0), (200, 200), (300, 200), (300, 0)])
   spit = line(100, [(600, 300), (400, 250), (600, 200)])
   zones = Zones.of(untangled([corner, headland, spit]))
-  expect [at(50, 50), at(250, 50), at(550, 250)].map(it => zones.zone_at(it)) == [1, 2, 3]
-  expect [at(150, 50), at(550, 100), at(400, 100), at(50, 150)].all(it => zones.zone_at(it) == 0)
+  expect [from_top(50, 50), from_top(250, 50), from_top(550, 250)].map(it => zones.zone_at(it))
+    == [1, 2, 3]
+  expect [from_top(150, 50), from_top(550, 100), from_top(400, 100), from_top(50, 150)].all(
+    it => zones.zone_at(it) == 0
+  )
 }
 
 type Reach = Int where 1 <= it <= 150
@@ -62,15 +65,15 @@ test "an empty sheet is one zone, with no limits" {
 test "a place beside a line gets the nearest cell on its own side, and any other keeps its own" {
   zones = Zones.of(untangled([across(100, 303)]))
   middles = [(101, 304), (103, 303), (105, 303), (103, 301)].map(((x, y)) => {
-    grid.center_of(zones.cell_for(at(x, y)))
+    grid.center_of(zones.cell_for(from_top(x, y)))
   })
 
-  expect middles == [at(102, 306), at(102, 306), at(106, 306), at(102, 302)]
+  expect middles == [from_top(102, 306), from_top(102, 306), from_top(106, 306), from_top(102, 302)]
 }
 
 fn sure_levels(lines: List<Contour>, ys: [Int]) -> List<Height?> {
   zones = Zones.of(untangled(lines))
-  ys.map(y => zones.sure_level(zones.zone_at(at(300, y))))
+  ys.map(y => zones.sure_level(zones.zone_at(from_top(300, y))))
 }
 
 test "a zone is surely under water once the sea tops every zone on the way to it" {

@@ -2,9 +2,11 @@
 import json
 import test_tabs { BrowserTab, css }
 import ../map/outline { is_enclosed }
+import ../rules/shapes { down_from_top }
 import ../rules/survey { Survey }
 import ../rules/vector { Vector }
 
+// These points are as they're drawn, so their y counts down from the top.
 pub fn lines_of(tab: BrowserTab, selector: Str) -> List<List<Vector>> {
   path = tab.attribute(css(selector), "d") else panic("it isn't a path")
   path.split('M').list().filter(line => not line.is_empty()).map(line => {
@@ -17,8 +19,9 @@ pub fn lines_of(tab: BrowserTab, selector: Str) -> List<List<Vector>> {
 
 fn number(text: Str) -> F64 { text.to_float() else panic("{text} isn't a number") }
 
-pub fn covers(tab: BrowserTab, selector: Str, x: F64, y: F64) -> Bool {
-  is_enclosed(Vector { x, y }, lines_of(tab, selector))
+// Whether a shape on the map covers a place.
+pub fn covers(tab: BrowserTab, selector: Str, east: F64, north: F64) -> Bool {
+  is_enclosed(Vector { x: east, y: down_from_top(north) }, lines_of(tab, selector))
 }
 
 pub fn flags(tab: BrowserTab) -> List<Text> { tab.texts(css(".spot.flagged")) }

@@ -1,21 +1,26 @@
-// Working the page with a mouse, a finger or the keys.
+// Working the page with a mouse, a finger or the keys. Places on the map are east and north, in
+// meters from its bottom left corner.
 import test_tabs { BrowserTab, css }
+import ../rules/shapes { down_from_top }
 
 // Presses at the first place on the map, and moves through the others without letting go.
 pub fn start_stroke(tab: BrowserTab, places: [(F64, F64)], is_finger: Bool = false) {
-  (x, y) = places[0]
+  (east, north) = places[0]
   if is_finger {
-    tab.finger_down(css("#map"), x, y)
+    tab.finger_down(css("#map"), east, down_from_top(north))
   } else {
-    move_to(tab, x, y)
+    move_to(tab, east, north)
     tab.pointer_down()
   }
 
-  for (next_x, next_y) in places[1..] { move_to(tab, next_x, next_y, is_finger: is_finger) }
+  for (next_east, next_north) in places[1..] {
+    move_to(tab, next_east, next_north, is_finger: is_finger)
+  }
 }
 
-pub fn move_to(tab: BrowserTab, x: F64, y: F64, is_finger: Bool = false) {
-  if is_finger { tab.finger_move(css("#map"), x, y) } else { tab.point_at(css("#map"), x, y) }
+pub fn move_to(tab: BrowserTab, east: F64, north: F64, is_finger: Bool = false) {
+  (map, down) = (css("#map"), down_from_top(north))
+  if is_finger { tab.finger_move(map, east, down) } else { tab.point_at(map, east, down) }
 }
 
 pub fn stroke(tab: BrowserTab, places: [(F64, F64)], is_finger: Bool = false) {
@@ -23,20 +28,22 @@ pub fn stroke(tab: BrowserTab, places: [(F64, F64)], is_finger: Bool = false) {
   if is_finger { tab.finger_up() } else { tab.pointer_up() }
 }
 
-pub fn start_drag(tab: BrowserTab, x: F64, y: F64, to_x: F64, to_y: F64) {
-  start_stroke(tab, [(x, y), (to_x, to_y)])
+pub fn start_drag(tab: BrowserTab, east: F64, north: F64, to_east: F64, to_north: F64) {
+  start_stroke(tab, [(east, north), (to_east, to_north)])
 }
 
-pub fn drag(tab: BrowserTab, x: F64, y: F64, to_x: F64, to_y: F64) {
-  stroke(tab, [(x, y), (to_x, to_y)])
+pub fn drag(tab: BrowserTab, east: F64, north: F64, to_east: F64, to_north: F64) {
+  stroke(tab, [(east, north), (to_east, to_north)])
 }
 
-pub fn click_at(tab: BrowserTab, x: F64, y: F64) { drag(tab, x, y, x, y) }
+pub fn click_at(tab: BrowserTab, east: F64, north: F64) { drag(tab, east, north, east, north) }
 
-pub fn tap_at(tab: BrowserTab, x: F64, y: F64) { stroke(tab, [(x, y)], is_finger: true) }
+pub fn tap_at(tab: BrowserTab, east: F64, north: F64) {
+  stroke(tab, [(east, north)], is_finger: true)
+}
 
-pub fn press_at(tab: BrowserTab, x: F64, y: F64, is_finger: Bool) {
-  if is_finger { tap_at(tab, x, y) } else { click_at(tab, x, y) }
+pub fn press_at(tab: BrowserTab, east: F64, north: F64, is_finger: Bool) {
+  if is_finger { tap_at(tab, east, north) } else { click_at(tab, east, north) }
 }
 
 pub fn enter(tab: BrowserTab, field: Str, text: Str) {
