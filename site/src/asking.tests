@@ -6,7 +6,7 @@ import ./entries
 import ./rules/banks { bank }
 import ./rules/marshes { level_wall, marsh }
 import ./rules/measuring { Measured }
-import ./rules/shapes { corner, place }
+import ./rules/shapes { corner, spot }
 import ./rules/sheet { Height, Point }
 import ./rules/spots { Spot }
 import ./rules/survey { Survey }
@@ -71,7 +71,7 @@ test "the question names each wall that would go, and counts the spots" {
     corners: [corner(20.0, 300.0, 100), corner(60.0, 300.0, if name == "Mole" { 100 } else { 90 })],
   })
 
-  spots = [120, 120, 130].map(height => Spot { at: place(100.0, 200.0), height })
+  spots = [120, 120, 130].map(height => spot(100.0, 200.0, height))
   tab = open_with(Survey { ..marsh(walls), spots })
   _ = open_rows(tab, walls.flat_map(wall => rows_of(wall.name)) + ["100,200,1.30,"])
   expect tab.has_text(css("dialog"), "would erase 2 spots and the walls West, Gate and East.")
@@ -121,13 +121,11 @@ test "a yes doesn't erase what another tab did while the question was open" {
 fn some_measurements(edit rng: random.Rng) -> Measured {
   var spots = List<Spot>(), walls = List<Wall>()
   for east in [100.0, 100.0, 200.0, 300.0] {
-    if rng.below(2) == 0 {
-      spots.push(Spot { at: place(east, 200.0), height: 120 + rng.below(2) })
-    }
+    if rng.below(2) == 0 { spots.push(spot(east, 200.0, 120 + rng.below(2))) }
   }
 
   for name in ["Quay", "Mole"] {
-    wall = Wall { ..level_wall(190 + rng.below(2), [(10.0, 50.0), (90.0, 50.0)]), name }
+    wall = level_wall(190 + rng.below(2), [(10.0, 50.0), (90.0, 50.0)], name: name)
     if rng.below(2) == 0 { walls.push(wall) }
   }
 

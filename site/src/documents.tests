@@ -1,6 +1,6 @@
 import ./rules/contours { Contours }
 import ./rules/marshes { marsh, ring, sea_wall }
-import ./rules/shapes { corner, place }
+import ./rules/shapes { corner, place, spot }
 import ./samples { Sample }
 
 fn read_spots(text: Str) -> List<Spot> {
@@ -38,7 +38,7 @@ test "a survey's file is refused if one of its walls breaks a rule" {
 }
 
 test "spots are read by their columns' names, in either style of spreadsheet" {
-  spots = [Spot { at: place(10.0, 20.0), height: -35 }]
+  spots = [spot(10.0, 20.0, -35)]
   expect read_spots("Note,Height, North,east\nwet,-0.35,20,10\n,,,\n") == spots
   expect read_spots("east;north;height\r\n10;20;-0,35\r\n") == spots
 }
@@ -92,7 +92,7 @@ test "a file whose only row is too long is refused for that, whatever its separa
 }
 
 test "a quoted decimal comma is read, and a row may leave off a column that isn't needed" {
-  spots = [Spot { at: place(10.0, 20.0), height: 125 }]
+  spots = [spot(10.0, 20.0, 125)]
   expect read_spots("east,north,height\n10,20,\"1,25\"") == spots
   expect read_spots("\neast;north;height;note\n10;20;1,25") == spots
 }
@@ -122,7 +122,7 @@ test "rows with one name in the wall column are one wall, in order, and blank on
     """
   mole = [corner(30.0, 50.0, 200), corner(20.0, 50.0, 180), corner(30.0, 50.0, 210)]
   expect read_list(text) == Measured {
-    spots: [Spot { at: place(10.0, 20.0), height: -35 }],
+    spots: [spot(10.0, 20.0, -35)],
     walls: [
       Wall { name: "Mole", corners: mole },
       Wall { name: "Quay", corners: [corner(10.0, 60.0, 150), corner(10.0, 70.0, 150)] },

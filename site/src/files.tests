@@ -1,11 +1,10 @@
 import json
-import test_tabs { BrowserTab, css, open_blank_tab, open_tab, wait }
+import test_tabs { css, open_blank_tab, open_tab }
 import ./rules/banks { bank }
 import ./rules/contours { Contour }
 import ./rules/cuts { cut }
 import ./rules/marshes { marsh, ring, sea_wall }
-import ./rules/shapes { along_north, place, rectangle, untangled }
-import ./rules/spots { Spot }
+import ./rules/shapes { along_north, place, rectangle, spot, untangled }
 import ./rules/survey { House }
 import ./testing/filing { download_report, download_survey, open_file, open_sample, open_with }
 import ./testing/reading { flags, house_rows, saved_survey }
@@ -26,7 +25,7 @@ test "a saved survey opens in another browser" {
 }
 
 test "the report has each house's figures and spill point" {
-  tab = open_with(Survey { ..bank(), spots: [Spot { at: place(102.0, 110.0), height: 100 }] })
+  tab = open_with(Survey { ..bank(), spots: [spot(102.0, 110.0, 100)] })
   expect download_report(tab)[1..] == [
     "Beach,402.0,58.0,0.48,0.48,,402.0,58.0,,,",
     "Farm,502.0,146.0,0.75,1.03,A,102.0,118.0,,,",
@@ -84,9 +83,9 @@ fn three_hollows() -> Survey {
     title: "Hollows",
     contours: untangled([along_north(20, 0)] + rims),
     spots: [
-      Spot { at: place(102.0, 270.0), height: 201 },
-      Spot { at: place(330.0, 242.0), height: 201 },
-      Spot { at: place(558.0, 278.0), height: 200 },
+      spot(102.0, 270.0, 201),
+      spot(330.0, 242.0, 201),
+      spot(558.0, 278.0, 200),
     ],
     houses: [
       House { name: "Middle", at: place(330.0, 270.0) },

@@ -1,9 +1,7 @@
 // Opening a CSV that measures some spots and walls again.
 import test_tabs { BrowserTab, css, open_tab }
-import ./rules/marshes { level_wall, marsh }
-import ./rules/shapes { corner, place }
-import ./rules/sheet { Height }
-import ./rules/spots { Spot }
+import ./rules/marshes { level_wall, marsh, store_marsh }
+import ./rules/shapes { corner, place, spot }
 import ./rules/survey { House, Survey }
 import ./rules/walls { Wall }
 import ./samples { Sample }
@@ -24,8 +22,6 @@ fn open_and_agree(tab: BrowserTab, rows: [Text]) -> List<Text> {
 fn row_of(tab: BrowserTab, house: Str) -> Text? {
   house_rows(tab).first_where(row => row.starts_with(house))
 }
-
-fn spot(east: F64, north: F64, height: Height) -> Spot { Spot { at: place(east, north), height } }
 
 const nothing_new = "That file has no new measurements."
 
@@ -145,12 +141,8 @@ test "the spots under a new wall's corners stay" {
 }
 
 fn two_sea_walls() -> Survey {
-  walls = [190, 170].map(height => Wall {
-    ..level_wall(height, [(1.0, 100.0), (599.0, 100.0)]),
-    name: "Sea Wall",
-  })
-
-  Survey { ..marsh(walls), houses: [House { name: "Store", at: place(402.0, 110.0) }] }
+  shore = [(1.0, 100.0), (599.0, 100.0)]
+  store_marsh([190, 170].map(height => level_wall(height, shore, name: "Sea Wall")))
 }
 
 const dipping_wall: List<Text> = [

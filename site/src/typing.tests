@@ -3,8 +3,7 @@ import test_tabs { BrowserTab, css, open_tab, role, wait }
 import ./hand { Tool }
 import ./rules/banks { bank }
 import ./rules/marshes { level_wall }
-import ./rules/shapes { place }
-import ./rules/spots { Spot }
+import ./rules/shapes { place, spot }
 import ./rules/survey { Survey }
 import ./samples { Sample }
 import ./testing/filing { open_with, store_survey }
@@ -21,7 +20,7 @@ test "the height and the name that are typed after a tap go to the new spot and 
   tab.press("enter")
   spots = saved_survey(tab).spots
   expect spots.size == 19
-  expect spots == Sample.saltby.survey().spots + [Spot { at: place(358.0, 230.0), height: 110 }]
+  expect spots == Sample.saltby.survey().spots + [spot(358.0, 230.0, 110)]
   expect house_rows(tab).has("Mill Cottage 0.41 m 1.35 m Gap A")
 
   tab.click("Add house")

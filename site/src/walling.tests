@@ -1,8 +1,7 @@
 import random
 import test_tabs { BrowserTab, css, open_tab }
 import ./rules/marshes { level_wall, marsh, ring, sea_wall }
-import ./rules/shapes { corner, place }
-import ./rules/spots { Spot }
+import ./rules/shapes { corner, spot }
 import ./rules/survey { Survey }
 import ./samples { Sample }
 import ./testing/filing { open_with, store_survey }
@@ -11,9 +10,7 @@ import ./testing/steps { click_at, drag, enter, move_to, press_at, start_drag, s
 
 with test_tabs
 
-fn with_a_spot() -> Survey {
-  Survey { ..marsh([]), spots: [Spot { at: place(321.5, 198.5), height: 135 }] }
-}
+fn with_a_spot() -> Survey { Survey { ..marsh([]), spots: [spot(321.5, 198.5, 135)] } }
 
 // The ground at north 22 is at 0.01 m, and the spot is too far off to change that.
 test "a first corner is 1 m above the ground, one on a spot is that spot, and the rest follow" {
@@ -174,8 +171,8 @@ test "an opening is closed by clicking or tapping its two sides" {
 
 fn with_an_opening() -> Survey {
   marsh([
-    Wall { ..level_wall(190, [(1.0, 100.0), (280.0, 100.0)]), name: "West" },
-    Wall { ..level_wall(170, [(320.0, 100.0), (599.0, 100.0)]), name: "East" },
+    level_wall(190, [(1.0, 100.0), (280.0, 100.0)], name: "West"),
+    level_wall(170, [(320.0, 100.0), (599.0, 100.0)], name: "East"),
   ])
 }
 
@@ -191,7 +188,7 @@ test "a corner that's dropped on another wall's takes its place, and keeps its o
 }
 
 test "where a spot and another wall's corner share a place, a dropped corner takes the spot's height" {
-  spots = [Spot { at: place(320.0, 100.0), height: 65 }]
+  spots = [spot(320.0, 100.0, 65)]
   tab = open_with(Survey { ..with_an_opening(), spots })
   tab.click("Draw wall")
   drag(tab, 280.0, 100.0, 318.0, 100.0)

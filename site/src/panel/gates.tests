@@ -1,29 +1,20 @@
 // A gate that's surveyed as a wall of its own, which the grid may be too coarse to see.
 import random
 import test_tabs { BrowserTab, css }
-import ../rules/marshes { level_wall, marsh }
-import ../rules/shapes { place }
-import ../rules/sheet { Height }
-import ../rules/survey { House, Survey }
-import ../rules/walls { Wall }
+import ../rules/marshes { level_wall, marsh, store_marsh }
+import ../rules/survey { Survey }
 import ../samples { Sample }
 import ../testing/filing { open_with, store_survey }
 import ../testing/reading { house_rows }
 
 with test_tabs
 
-fn wall(name: Str, height: Height, places: [(F64, F64)]) -> Wall {
-  Wall { ..level_wall(height, places), name }
-}
-
 fn gated(from: (F64, F64), to: (F64, F64)) -> Survey {
-  walls = [
-    wall("West", 190, [(1.0, from.1), from]),
-    wall("Gate", 70, [from, to]),
-    wall("East", 190, [to, (599.0, to.1)]),
-  ]
-
-  Survey { ..marsh(walls), houses: [House { name: "Store", at: place(402.0, 110.0) }] }
+  store_marsh([
+    level_wall(190, [(1.0, from.1), from], name: "West"),
+    level_wall(70, [from, to], name: "Gate"),
+    level_wall(190, [to, (599.0, to.1)], name: "East"),
+  ])
 }
 
 fn cautions(tab: BrowserTab) -> List<Text> { tab.texts(css(".listings .short-walls")) }
@@ -44,7 +35,9 @@ test "a gate that's under 6 m long gets a caution, whether or not the grid sees 
 
 test "the caution names every short wall, and follows the survey" {
   var survey = gated((298.0, 100.0), (302.0, 100.0))
-  survey.walls.push(wall("Sluice", 50, [(100.0, 200.0), (102.0, 200.0), (102.0, 202.0)]))
+  survey.walls.push(
+    level_wall(50, [(100.0, 200.0), (102.0, 200.0), (102.0, 202.0)], name: "Sluice")
+  )
   tab = open_with(survey)
   expect cautions(tab) == ["Gate and Sluice are each under 6 m long. {advice}"]
   tab.press_in(css("#map"), "shift+n")

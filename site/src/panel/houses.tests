@@ -3,11 +3,9 @@ import ../map/outline { is_enclosed }
 import ../rules/banks { bank }
 import ../rules/cuts { cut }
 import ../rules/marshes { level_wall, marsh, ring, sea_wall }
-import ../rules/shapes { along_north, place, untangled }
-import ../rules/spots { Spot }
+import ../rules/shapes { along_north, place, spot, untangled }
 import ../rules/survey { House, Survey }
 import ../rules/vector { Vector }
-import ../rules/walls { Wall }
 import ../samples { Sample }
 import ../testing/filing { open_with }
 import ../testing/reading { covers, house_rows, lines_of }
@@ -87,7 +85,7 @@ test "the water can be watched arriving again, even while it's still on its way"
 
 // The gap is at (102, 118), which is 400 m west of the farm and 28 m south.
 test "the story gives the distance to the gap, and the section marks it on the crest" {
-  tab = open_with(Survey { ..bank(), spots: [Spot { at: place(102.0, 110.0), height: 100 }] })
+  tab = open_with(Survey { ..bank(), spots: [spot(102.0, 110.0, 100)] })
   expect tab.has_text(css(".story"), "spills over gap A, 401 m away.")
   crest = lines_of(tab, ".section .land")[0].last_where(it => it.y == 26.0) else panic("no crest")
   expect tab.attribute(css(".saddle"), "transform") == "translate({crest.x.to_fixed(1)} 26.0)"
@@ -194,7 +192,7 @@ test "the table and the story name a house's wall, and give its level without wa
 }
 
 test "a house behind a wall and a narrow cut has all three levels, which fit a phone" {
-  wall = Wall { ..level_wall(350, [(1.0, 80.0), (599.0, 80.0)]), name: "Harbormaster's Breakwater" }
+  wall = level_wall(350, [(1.0, 80.0), (599.0, 80.0)], name: "Harbormaster's Breakwater")
   houses = [House { name: "Quarry Yard", at: place(300.0, 100.0) }]
   tab = open_with(Survey { ..cut(), houses, walls: [wall] })
   expect house_rows(tab) == [

@@ -1,7 +1,6 @@
 import test_tabs { css }
 import ../rules/banks { bank }
-import ../rules/shapes { along_north, place, untangled }
-import ../rules/spots { Spot }
+import ../rules/shapes { along_north, place, spot, untangled }
 import ../rules/survey { House, Survey }
 import ../testing/filing { open_with }
 import ../testing/reading { house_rows }
@@ -11,8 +10,8 @@ with test_tabs
 
 test "flagged spots are listed first, and the list follows a drag" {
   others = [
-    Spot { at: place(50.0, 60.0), height: 50 },
-    Spot { at: place(400.0, 110.0), height: -20 },
+    spot(50.0, 60.0, 50),
+    spot(400.0, 110.0, -20),
   ]
   tab = open_with(Survey { ..bank(), spots: others + bank().spots })
   tab.click("Spots 2 flagged")
@@ -36,8 +35,8 @@ test "a spot says that a lower one shares its cell, and removing it changes noth
     title: "Quay",
     contours: untangled([along_north(20, 0), along_north(300, 200)]),
     spots: [
-      Spot { at: place(103.0, 197.0), height: 180 },
-      Spot { at: place(102.0, 198.0), height: 40 },
+      spot(103.0, 197.0, 180),
+      spot(102.0, 198.0, 40),
     ],
     houses: [House { name: "Quay", at: place(102.0, 198.0) }],
   })
@@ -61,8 +60,8 @@ test "a spot says that a lower one shares its cell, and removing it changes noth
 test "a spot between lines that are too close for the grid blames a line, and not a lower spot" {
   contours = untangled([along_north(99, 100), along_north(101, 200)])
   spots = [
-    Spot { at: place(102.0, 100.0), height: 150 },
-    Spot { at: place(102.0, 98.0), height: 40 },
+    spot(102.0, 100.0, 150),
+    spot(102.0, 98.0, 40),
   ]
   tab = open_with(Survey { title: "Cliff", contours, spots })
   tab.click("Spots all agree")

@@ -1,6 +1,5 @@
 // A coast for the tests of lines, spots and houses.
-import ./shapes { along_north, place, untangled }
-import ./spots { Spot }
+import ./shapes { along_north, place, spot, untangled }
 import ./survey { House, Survey }
 
 // It's simple enough to work out by hand. It rises evenly from 0 m at north 20 to 1 m at
@@ -9,7 +8,7 @@ pub fn bank() -> Survey {
   Survey {
     title: "Bank",
     contours: untangled([along_north(20, 0), along_north(100, 100), along_north(120, 100)]),
-    spots: [Spot { at: place(202.0, 90.0), height: 130 }],
+    spots: [spot(202.0, 90.0, 130)],
     houses: [
       House { name: "Farm", at: place(502.0, 146.0) },
       House { name: "Beach", at: place(402.0, 58.0) },

@@ -18,8 +18,13 @@ pub fn marsh(walls: List<Wall>) -> Survey {
   }
 }
 
-pub fn level_wall(height: Height, places: [(F64, F64)]) -> Wall {
-  Wall { name: "Level", corners: places.map(((east, north)) => corner(east, north, height)) }
+// The marsh with Store as its only house.
+pub fn store_marsh(walls: List<Wall>) -> Survey {
+  Survey { ..marsh(walls), houses: [House { name: "Store", at: place(402.0, 110.0) }] }
+}
+
+pub fn level_wall(height: Height, places: [(F64, F64)], name: Str = "Level") -> Wall {
+  Wall { name, corners: places.map(((east, north)) => corner(east, north, height)) }
 }
 
 // It's at 1.90 m along north 100, but for a dip at 400 east that reaches this far to either side.

@@ -1,14 +1,14 @@
 import random
 import ./marshes { level_wall, marsh }
 import ./outlook { Outlook }
-import ./shapes { place }
+import ./shapes { spot }
 import ./sheet { Height }
 
-fn spot(east: F64, height: Height) -> Spot { Spot { at: place(east, 100.0), height } }
+fn spot_at_east(east: F64, height: Height) -> Spot { spot(east, 100.0, height) }
 
 // It runs right across the sheet, and its middle corner is where a spot may be.
-fn wall(name: Str, height: Height) -> Wall {
-  Wall { ..level_wall(height, [(1.0, 100.0), (400.0, 100.0), (599.0, 100.0)]), name }
+fn long_wall(name: Str, height: Height) -> Wall {
+  level_wall(height, [(1.0, 100.0), (400.0, 100.0), (599.0, 100.0)], name: name)
 }
 
 fn spots_after(earlier: List<Spot>, spots: List<Spot>) -> List<Spot> {
@@ -16,13 +16,14 @@ fn spots_after(earlier: List<Spot>, spots: List<Spot>) -> List<Spot> {
 }
 
 test "a spot takes the turn of the one at its place, and one that's 0.1 m off is added" {
-  earlier = [spot(10.0, 1), spot(20.0, 2), spot(30.0, 3)]
-  expect spots_after(earlier, [spot(30.1, 5), spot(20.0, 4)])
-    == [spot(10.0, 1), spot(20.0, 4), spot(30.0, 3), spot(30.1, 5)]
+  earlier = [spot_at_east(10.0, 1), spot_at_east(20.0, 2), spot_at_east(30.0, 3)]
+  expect spots_after(earlier, [spot_at_east(30.1, 5), spot_at_east(20.0, 4)])
+    == [spot_at_east(10.0, 1), spot_at_east(20.0, 4), spot_at_east(30.0, 3), spot_at_east(30.1, 5)]
 }
 
 test "all of the old spots at a place go, and all of the new ones stay, even if they're alike" {
-  (a, b, c, other) = (spot(10.0, 1), spot(10.0, 2), spot(10.0, 3), spot(20.0, 1))
+  (a, b, c, other) =
+    (spot_at_east(10.0, 1), spot_at_east(10.0, 2), spot_at_east(10.0, 3), spot_at_east(20.0, 1))
   expect spots_after([a, other, b], [c]) == [c, other]
   expect spots_after([a, other, b], [b]) == [b, other]
   expect spots_after([a, other], [b, a]) == [a, other, b]
@@ -32,26 +33,29 @@ test "all of the old spots at a place go, and all of the new ones stay, even if 
 
 test "a wall replaces every wall of just its name, and a corner and a spot leave each other alone" {
   survey = Survey {
-    ..marsh([wall("Quay", 190), wall("quay", 180), wall("Quay", 170)]),
-    spots: [spot(1.0, 60)],
+    ..marsh([long_wall("Quay", 190), long_wall("quay", 180), long_wall("Quay", 170)]),
+    spots: [spot_at_east(1.0, 60)],
   }
 
-  expect Measured { spots: [spot(400.0, 50)], walls: [wall("Quay", 120)] }.applied_to(survey)
+  expect Measured { spots: [spot_at_east(400.0, 50)], walls: [long_wall("Quay", 120)] }.applied_to(
+    survey
+  )
     == Survey {
-      ..marsh([wall("Quay", 120), wall("quay", 180)]),
-      spots: [spot(1.0, 60), spot(400.0, 50)],
+      ..marsh([long_wall("Quay", 120), long_wall("quay", 180)]),
+      spots: [spot_at_east(1.0, 60), spot_at_east(400.0, 50)],
     }
 }
 
 test "of two walls that tie, the same one is named as if it had always been that high" {
-  survey = marsh([wall("Quay", 190), wall("Mole", 120)])
-  remeasured = Measured { spots: [], walls: [wall("Quay", 120)] }.applied_to(survey)
+  survey = marsh([long_wall("Quay", 190), long_wall("Mole", 120)])
+  remeasured = Measured { spots: [], walls: [long_wall("Quay", 120)] }.applied_to(survey)
   expect Outlook.of(remeasured).fates
-    == Outlook.of(marsh([wall("Quay", 120), wall("Mole", 120)])).fates
+    == Outlook.of(marsh([long_wall("Quay", 120), long_wall("Mole", 120)])).fates
 }
 
 test "each of a file's spots is counted as new, as replacing or as neither" {
-  (a, b, c, other) = (spot(10.0, 1), spot(10.0, 2), spot(10.0, 3), spot(20.0, 1))
+  (a, b, c, other) =
+    (spot_at_east(10.0, 1), spot_at_east(10.0, 2), spot_at_east(10.0, 3), spot_at_east(20.0, 1))
   (earlier, spots, counts) = each<(List<Spot>, List<Spot>, Tally)>(
     ([other], [], Tally {}),
     ([other], [a, b], Tally { added: 2 }),
@@ -72,8 +76,12 @@ data Reading { subject: Choice, height: Choice }
 
 fn measured(spots: [Reading], walls: [Reading]) -> Measured {
   Measured {
-    spots: spots.map(it => spot([400.0, 400.1, 102.0][it.subject], [40, 150, 250][it.height])),
-    walls: walls.map(it => wall(["Quay", "quay", "Mole"][it.subject], [90, 120, 190][it.height])),
+    spots: spots.map(
+      it => spot_at_east([400.0, 400.1, 102.0][it.subject], [40, 150, 250][it.height])
+    ),
+    walls: walls.map(
+      it => long_wall(["Quay", "quay", "Mole"][it.subject], [90, 120, 190][it.height])
+    ),
   }
 }
 

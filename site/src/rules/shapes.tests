@@ -1,6 +1,7 @@
 // Plain shapes for the tests. Their places are in meters, and their heights in centimeters.
 import ./contours { Contour, Contours }
 import ./sheet { Height, Point }
+import ./spots { Spot }
 import ./vector { Vector }
 import ./walls { Corner }
 
@@ -12,6 +13,10 @@ pub fn untangled(lines: List<Contour>) -> Contours {
 
 pub fn place(east: F64, north: F64) -> Point {
   Point.near(Vector { x: east, y: down_from_top(north) })
+}
+
+pub fn spot(east: F64, north: F64, height: Height) -> Spot {
+  Spot { at: place(east, north), height }
 }
 
 pub fn corner(east: F64, north: F64, height: Height) -> Corner {
