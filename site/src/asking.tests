@@ -22,6 +22,37 @@ with test_tabs
 
 fn is_asking(tab: BrowserTab) -> Bool { tab.count(css("dialog")) > 0 }
 
+test "the page asks before it replaces a survey that has changed since it was in a file" {
+  tab = open_tab("/")
+  open_file(tab, documents.write_survey(bank()))
+  open_sample(tab, :saltby)
+  expect saved_survey(tab).title == "Saltby"
+
+  tab.type("Name of this survey", "Mine")
+  open_sample(tab, :saltby)
+  expect tab.is_visible("Replace Mine?")
+  tab.click("Cancel")
+  expect saved_survey(tab).title == "Mine"
+
+  download_survey(tab)
+  open_sample(tab, :saltby)
+  expect saved_survey(tab).title == "Saltby"
+}
+
+// Tabs share one survey, and Undo lasts only as long as a tab does.
+test "a look at another survey, in a tab that's then closed, doesn't erase this one" {
+  tab = open_with(bank())
+  other = open_tab("/")
+  if each(true, false) {
+    open_sample(other, :gull_island)
+  } else {
+    open_file(other, documents.write_survey(marsh([])))
+  }
+
+  other.close()
+  expect saved_survey(tab) == bank()
+}
+
 fn island_with_a_drawn_wall() -> BrowserTab {
   tab = open_with(Sample.gull_island.survey())
   tab.click("Draw wall")

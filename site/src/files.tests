@@ -1,3 +1,4 @@
+// Saving and opening whole surveys, the browser's own copy, and the report.
 import json
 import test_tabs { css, open_blank_tab, open_tab }
 import ./rules/banks { bank }
@@ -112,71 +113,6 @@ test "the report, the table and the map agree on which gap is whose, even when t
   expect pins == ["translate(558.0 122.0)", "translate(102.0 130.0)", "translate(330.0 158.0)"]
 }
 
-test "spots from a CSV are added and checked, and only once" {
-  tab = open_with(bank())
-  for _ in 0..2 {
-    open_file(tab, "east,north,height\n50,60,0.5\n400,110,-0.2\n")
-  }
-
-  expect flags(tab) == ["1.30", "−0.20"] and saved_survey(tab).spots.size == 3
-}
-
-const south_wall = """
-  east,north,height,wall
-  190,88,2.20,South
-  238,94,1.75,South
-  290,102,1.60,South
-  330,110,1.80,South
-  380,104,2.20,South
-  """
-
-test "a wall from a CSV shelters Gull Island's middle, and is added only once" {
-  tab = open_with(Sample.gull_island.survey())
-  open_file(tab, south_wall)
-  expect tab.is_visible("Added 1 new wall.")
-  walled = saved_survey(tab)
-  expect walled.walls.size == 1 and Survey { ..walled, walls: [] } == Sample.gull_island.survey()
-  expect house_rows(tab)[1..3] == [
-    "Net Loft 0.48 m 1.60 m without walls 1.47 m Gap A on South",
-    "Croft 0.58 m 1.60 m without walls 1.47 m Gap A on South",
-  ]
-  expect tab.has_text(css(".story"), "on South at 290.0 m east and 102.0 m north")
-
-  open_file(tab, south_wall)
-  expect saved_survey(tab) == walled and tab.is_visible("That file has no new measurements.")
-  open_file(tab, south_wall.replace("1.60", "1.50"))
-  tab.click("Replace them")
-  expect saved_survey(tab).walls.map(wall => wall.lowest_crest()) == [150]
-  expect tab.is_visible("Replaced 1 wall.")
-}
-
-test "a CSV with a wall of one corner, or with too many corners, adds nothing" {
-  tab = open_with(Sample.gull_island.survey())
-  many = List.filled_by(996, i => "{i % 500 + 1},{50 + i / 500},1,Long").join("\n")
-  (rows, reason) = each<(Text, Text)>(
-    ("100,200,2.00,Stub", "Stub in that file is wrong. A wall can't have only one corner."),
-    (many, "at most 1000 corners"),
-  )
-  open_file(tab, "{south_wall}\n{rows}")
-  expect tab.has_text(css(".toast"), reason) and saved_survey(tab) == Sample.gull_island.survey()
-}
-
-test "a file with crossing lines, or too many spots, is refused and changes nothing" {
-  tab = open_with(bank())
-  crossing = json.encode([along_north(300, 0), rectangle(100, 10, 200, 200, 390)])
-  open_file(tab, "\{\"title\":\"X\",\"contours\":\{\"lines\":{crossing}}}")
-  expect tab.has_text(css(".toast"), "cross")
-  open_file(tab, "east,north,height\n" + List.filled_by(500, i => "{i + 1},50,1\n").join(""))
-  expect tab.has_text(css(".toast"), "500 spots") and saved_survey(tab) == bank()
-}
-
-test "a CSV with a row that's too long adds nothing, and says why" {
-  tab = open_with(bank())
-  open_file(tab, "east,north,height\n50,60,0.5\n10,20,1,25\n")
-  expect tab.has_text(css(".toast"), "spot 2 in that file is wrong. It has more fields")
-  expect saved_survey(tab) == bank()
-}
-
 test "a blank sheet says what to do, and Undo brings the old survey back" {
   tab = open_with(bank())
   open_sample(tab, :blank)
@@ -184,37 +120,6 @@ test "a blank sheet says what to do, and Undo brings the old survey back" {
   expect tab.is_visible("Start your survey") and tab.has_text(css(".houses"), "no houses yet")
   tab.click("Undo")
   expect saved_survey(tab) == bank()
-}
-
-// Tabs share one survey, and Undo lasts only as long as a tab does.
-test "a look at another survey, in a tab that's then closed, doesn't erase this one" {
-  tab = open_with(bank())
-  other = open_tab("/")
-  if each(true, false) {
-    open_sample(other, :gull_island)
-  } else {
-    open_file(other, documents.write_survey(three_hollows()))
-  }
-
-  other.close()
-  expect saved_survey(tab) == bank()
-}
-
-test "the page asks before it replaces a survey that has changed since it was in a file" {
-  tab = open_tab("/")
-  open_file(tab, documents.write_survey(bank()))
-  open_sample(tab, :saltby)
-  expect saved_survey(tab).title == "Saltby"
-
-  tab.type("Name of this survey", "Mine")
-  open_sample(tab, :saltby)
-  expect tab.is_visible("Replace Mine?")
-  tab.click("Cancel")
-  expect saved_survey(tab).title == "Mine"
-
-  download_survey(tab)
-  open_sample(tab, :saltby)
-  expect saved_survey(tab).title == "Saltby"
 }
 
 test "if what's saved can't be read, the page says so and starts from the sample" {
@@ -229,6 +134,13 @@ test "work goes on while the browser's storage is full" {
   tab.set_storage_full(true)
   open_file(tab, "east,north,height\n400,110,-0.2\n")
   expect flags(tab) == ["1.30", "−0.20"] and tab.has_text(css("body"), "saved")
+}
+
+test "a survey's file with crossing lines is refused, and changes nothing" {
+  tab = open_with(bank())
+  crossing = json.encode([along_north(300, 0), rectangle(100, 10, 200, 200, 390)])
+  open_file(tab, "\{\"title\":\"X\",\"contours\":\{\"lines\":{crossing}}}")
+  expect tab.has_text(css(".toast"), "cross") and saved_survey(tab) == bank()
 }
 
 // The bank and a flat ring, as the page wrote them while it still let such a ring through.

@@ -1,11 +1,13 @@
-// Opening a CSV that measures some spots and walls again.
+// What a CSV adds to the survey and replaces in it. asking.tests has the question that may come
+// first, refusals.tests the files that aren't taken in, and documents.tests how rows are read.
 import test_tabs { BrowserTab, css, open_tab }
+import ./rules/banks { bank }
 import ./rules/marshes { level_wall, marsh, store_marsh }
 import ./rules/shapes { corner, place, spot }
 import ./rules/survey { House, Survey }
 import ./rules/walls { Wall }
 import ./samples { Sample }
-import ./testing/filing { open_rows, open_sample, open_with }
+import ./testing/filing { open_file, open_rows, open_sample, open_with }
 import ./testing/reading { flags, house_rows, notices, saved_survey }
 import ./testing/steps { click_at }
 
@@ -25,14 +27,52 @@ fn row_of(tab: BrowserTab, house: Str) -> Text? {
 
 const nothing_new = "That file has no new measurements."
 
-fn slumped_quay(name: Str) -> List<Text> {
+test "a CSV's spots are checked like any others, and opening it again changes nothing" {
+  tab = open_with(bank())
+  for _ in 0..2 {
+    open_file(tab, "east,north,height\n50,60,0.5\n400,110,-0.2\n")
+  }
+
+  expect flags(tab) == ["1.30", "−0.20"] and saved_survey(tab).spots.size == 3
+}
+
+const south_wall = """
+  east,north,height,wall
+  190,88,2.20,South
+  238,94,1.75,South
+  290,102,1.60,South
+  330,110,1.80,South
+  380,104,2.20,South
+  """
+
+test "a wall from a CSV shelters Gull Island's middle, and is replaced only once it differs" {
+  tab = open_with(Sample.gull_island.survey())
+  open_file(tab, south_wall)
+  expect tab.is_visible("Added 1 new wall.")
+  walled = saved_survey(tab)
+  expect walled.walls.size == 1 and Survey { ..walled, walls: [] } == Sample.gull_island.survey()
+  expect house_rows(tab)[1..3] == [
+    "Net Loft 0.48 m 1.60 m without walls 1.47 m Gap A on South",
+    "Croft 0.58 m 1.60 m without walls 1.47 m Gap A on South",
+  ]
+  expect tab.has_text(css(".story"), "on South at 290.0 m east and 102.0 m north")
+
+  open_file(tab, south_wall)
+  expect saved_survey(tab) == walled and tab.is_visible("That file has no new measurements.")
+  open_file(tab, south_wall.replace("1.60", "1.50"))
+  tab.click("Replace them")
+  expect saved_survey(tab).walls.map(wall => wall.lowest_crest()) == [150]
+  expect tab.is_visible("Replaced 1 wall.")
+}
+
+pub fn slumped_quay(name: Str) -> List<Text> {
   [
     "30,132,2.40", "92,76,2.40", "200,96,2.40", "202,154,2.35", "280,174,0.90", "400,156,2.35",
     "404,98,2.40", "508,76,2.40", "572,136,2.40",
   ].map(row => "{row},{name}")
 }
 
-const behind_the_old_quay: List<Text> = [
+pub const behind_the_old_quay: List<Text> = [
   "Chandlery 0.50 m 1.30 m without walls 0.50 m Gap A on Town Quay",
   "Custom House 0.59 m 1.30 m without walls 0.59 m Gap A on Town Quay",
   "The Anchor 0.59 m 1.30 m without walls 0.59 m Gap A on Town Quay",
@@ -72,26 +112,6 @@ test "a wall whose name has other capitals is a new one" {
   expect open_rows(tab, slumped_quay("town quay")) == ["Added 1 new wall."]
   expect saved_survey(tab).walls.map(wall => wall.name) == ["Town Quay", "Mole", "town quay"]
   expect house_rows(tab)[1..6] == behind_the_old_quay
-}
-
-test "a file with one bad wall replaces nothing" {
-  tab = open_with(Sample.herring_haven.survey())
-  expect open_rows(tab, slumped_quay("Town Quay") + ["100,200,2.00,Stub"]) == [
-    "Nothing was added, since the wall Stub in that file is wrong. A wall can't have only one corner.",
-  ]
-  expect saved_survey(tab) == Sample.herring_haven.survey() and tab.is_disabled("Undo")
-}
-
-test "rows that are pasted twice are refused, and don't build a wall across the harbor" {
-  tab = open_with(Sample.herring_haven.survey())
-  expect open_rows(tab, slumped_quay("Town Quay") + slumped_quay("Town Quay")) == [
-    "Nothing was added, since the wall Town Quay in that file is wrong. It comes back to (30, 132), and only a wall's last corner may repeat a place. Look for rows that are there twice, and give separate walls separate names.",
-  ]
-  expect saved_survey(tab) == Sample.herring_haven.survey() and tab.count(css("dialog")) == 0
-  expect house_rows(tab)[1..6] == behind_the_old_quay
-
-  ring = ["100,200", "140,200", "140,240", "100,200"].map(row => "{row},2,Ring")
-  expect open_rows(tab, ring) == ["Added 1 new wall."]
 }
 
 test "spots that are measured again lose their old heights and flags" {
