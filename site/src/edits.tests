@@ -1,5 +1,6 @@
 import test_tabs { BrowserTab, css }
 import ./rules/banks { bank }
+import ./rules/marshes { store_marsh }
 import ./rules/shapes { along_north, place, untangled }
 import ./testing/filing { open_with }
 import ./testing/reading { flags, house_rows, lines_of, saved_survey }
@@ -98,6 +99,16 @@ test "a house is added, named, moved and removed" {
   expect saved_survey(tab) == bank()
   tab.press("delete")
   expect saved_survey(tab) == bank()
+}
+
+test "a new house takes the first number that's free" {
+  tab = open_with(store_marsh([]))
+  tab.click("Add house")
+  for east in [100.0, 200.0, 100.0] { click_at(tab, east, 200.0) }
+  enter(tab, "Name", "Barn")
+  for east in [300.0, 400.0] { click_at(tab, east, 200.0) }
+  expect saved_survey(tab).houses.map(it => it.name)
+    == ["Store", "Barn", "House 2", "House 1", "House 3"]
 }
 
 test "a line's height can be changed, and without the bank's back the land keeps rising" {

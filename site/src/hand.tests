@@ -1,8 +1,10 @@
 import test_tabs { css, open_tab }
 import ./rules/banks { bank }
+import ./rules/marshes { level_wall, marsh, store_marsh }
+import ./rules/shapes { spot }
 import ./testing/filing { open_with, store_survey }
 import ./testing/reading { flags, house_rows, lines_of, saved_survey }
-import ./testing/steps { click_at, drag, move_to, start_drag, start_stroke }
+import ./testing/steps { click_at, drag, enter, move_to, start_drag, start_stroke }
 
 with test_tabs
 
@@ -103,4 +105,34 @@ test "a right click takes hold of nothing, and doesn't spoil the next drag" {
   expect flags(tab) == ["1.30"]
   drag(tab, 202.0, 100.0, 202.0, 80.0)
   expect flags(tab).is_empty()
+}
+
+test "a tool that adds things picks just its own kind, and Drag picks a house before a spot" {
+  tab = open_with(store_marsh([]))
+  tab.click("Add spot")
+  click_at(tab, 402.0, 110.0)
+  enter(tab, "Spot height (m)", "0.50")
+  measured = Survey { ..store_marsh([]), spots: [spot(402.0, 110.0, 50)] }
+  expect saved_survey(tab) == measured
+  expect house_rows(tab) == ["Store (reached) 0.50 m 0.50 m Doorstep"]
+
+  for (tool, east, picked) in [
+    ("Add house", 403.0, "Store"), ("Add spot", 403.0, "0.50"), ("Drag", 402.0, "Store"),
+  ] {
+    tab.click(tool)
+    click_at(tab, east, 110.0)
+    expect tab.texts(css("#map .selected")) == [picked] and saved_survey(tab) == measured
+  }
+}
+
+test "where two walls join, Drag selects the later one's corner, and Draw wall moves the earlier's" {
+  west = level_wall(190, [(100.0, 200.0), (200.0, 200.0)], name: "West")
+  east = level_wall(190, [(200.0, 200.0), (300.0, 200.0)], name: "East")
+  tab = open_with(marsh([west, east]))
+  click_at(tab, 200.0, 200.0)
+  expect tab.value("Wall name") == "East" and tab.value("Corner") == "0"
+  tab.click("Draw wall")
+  drag(tab, 200.0, 200.0, 200.0, 250.0)
+  expect saved_survey(tab).walls
+    == [level_wall(190, [(100.0, 200.0), (200.0, 250.0)], name: "West"), east]
 }

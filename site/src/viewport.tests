@@ -1,7 +1,7 @@
-import test_tabs { css }
+import test_tabs { css, open_tab }
 import ./rules/banks { bank }
 import ./rules/shapes { down_from_top }
-import ./testing/filing { open_with }
+import ./testing/filing { open_rows, open_sample, open_with }
 import ./testing/reading { flags, saved_survey }
 import ./testing/steps { drag, enter, move_to, start_stroke }
 
@@ -21,6 +21,32 @@ test "zoomed in, the ground stays under the lines, and they can still be dragged
   expect tab.attribute(css("#map"), "viewBox") == "150 200 300 200" and saved_survey(tab) == bank()
   drag(tab, 202.0, 100.0, 202.0, 80.0)
   expect flags(tab).is_empty() and tab.attribute(css("#map"), "viewBox") == "150 200 300 200"
+}
+
+test "a CSV leaves the view and the tool alone, and another survey starts both afresh" {
+  tab = open_tab("/")
+  tab.click("Zoom in")
+  tab.click("Add spot")
+  (view, tool) = if each(true, false) {
+    expect open_rows(tab, ["10,20,0.1"]) == ["Added 1 new spot."]
+    ("150 100 300 200", "Add spot")
+  } else {
+    open_sample(tab, :gull_island)
+    ("0 0 600 400", "Drag")
+  }
+
+  expect tab.attribute(css("#map"), "viewBox") == view
+  expect tab.texts(css(".tools [aria-pressed=true]")) == [tool]
+}
+
+test "the zoom buttons go in, out, and back to the whole sheet" {
+  tab = open_with(bank())
+  for _ in 0..2 { tab.click("Zoom in") }
+  tab.click("Zoom out")
+  expect tab.attribute(css("#map"), "viewBox") == "150 100 300 200"
+  tab.click("Zoom in")
+  tab.click("Show all")
+  expect tab.attribute(css("#map"), "viewBox") == "0 0 600 400"
 }
 
 test "a second finger turns a drag into a pinch, and the line goes back" {

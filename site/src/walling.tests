@@ -1,11 +1,11 @@
 import random
 import test_tabs { BrowserTab, css, open_tab }
-import ./rules/marshes { level_wall, marsh, ring, sea_wall }
+import ./rules/marshes { level_wall, marsh, ring, sea_wall, store_marsh }
 import ./rules/shapes { corner, spot }
 import ./rules/survey { Survey }
 import ./samples { Sample }
-import ./testing/filing { open_with, store_survey }
-import ./testing/reading { flags, house_rows, saved_survey }
+import ./testing/filing { open_rows, open_with, store_survey }
+import ./testing/reading { flags, house_rows, notices, saved_survey }
 import ./testing/steps { click_at, drag, enter, move_to, press_at, start_drag, stroke }
 
 with test_tabs
@@ -92,6 +92,65 @@ test "Undo takes back one corner at a time, and a lone first corner is called of
   expect tab.count(css(".corner")) == 4
   tab.press(each("escape", "ctrl+z", "delete"))
   expect saved_survey(tab) == drawn and tab.count(css(".corner")) == 3
+}
+
+test "a lone first corner refuses bad figures, and isn't a wall when it's finished" {
+  tab = open_with(store_marsh([]))
+  tab.click("Draw wall")
+  click_at(tab, 102.0, 162.0)
+  expect tab.value("Crest (m)") == "2.01" and tab.count(css(".corner")) == 1
+  enter(tab, "Crest (m)", "51")
+  enter(tab, "North (m)", "9")
+  expect notices(tab) == [
+    "Give a place from 0.1 to 599.9 m east, and from 10 to 399.9 m north.",
+    "Give a height from -5 to 50 m.",
+  ]
+  expect tab.value("Crest (m)") == "2.01" and tab.value("North (m)") == "162.0"
+  tab.click("Finish wall")
+  expect notices(tab)[0] == "A wall can't have only one corner."
+  expect tab.count(css(".corner")) == 0 and tab.is_disabled("Undo")
+}
+
+fn corner_counts(tab: BrowserTab) -> List<(Text, Int)> {
+  saved_survey(tab).walls.map(wall => (wall.name, Int(wall.corners.size)))
+}
+
+test "a wall that's undone altogether is ended, and Redo doesn't take it up again" {
+  tab = open_with(store_marsh([]))
+  tab.click("Draw wall")
+  for east in [100.0, 200.0, 300.0] { click_at(tab, east, 200.0) }
+  tab.click("Undo")
+  expect tab.is_visible("Finish wall")
+  tab.click("Undo")
+  expect corner_counts(tab).is_empty() and not tab.is_visible("Finish wall")
+  tab.click("Redo")
+  expect corner_counts(tab) == [("Wall 1", 2)] and not tab.is_visible("Finish wall")
+  for east in [100.0, 200.0] { click_at(tab, east, 250.0) }
+  expect corner_counts(tab) == [("Wall 1", 2), ("Wall 2", 2)]
+}
+
+test "a new wall takes the first number that's free" {
+  tab = open_with(store_marsh([level_wall(190, [(10.0, 50.0), (90.0, 50.0)], name: "Wall 2")]))
+  tab.click("Draw wall")
+  for north in [200.0, 250.0] {
+    for east in [100.0, 200.0, 200.0] { click_at(tab, east, north) }
+  }
+
+  expect corner_counts(tab) == [("Wall 2", 2), ("Wall 1", 2), ("Wall 3", 2)]
+}
+
+test "a lone first corner outlasts a CSV's walls and another tab's change" {
+  tab = open_with(marsh([]))
+  tab.click("Draw wall")
+  click_at(tab, 100.0, 200.0)
+  if each(true, false) {
+    expect open_rows(tab, ["1,100,2,Sea Wall", "599,100,2,Sea Wall"]) == ["Added 1 new wall."]
+  } else {
+    store_survey(tab, marsh([level_wall(200, [(1.0, 100.0), (599.0, 100.0)], name: "Sea Wall")]))
+  }
+
+  click_at(tab, 200.0, 200.0)
+  expect corner_counts(tab) == [("Sea Wall", 2), ("Wall 1", 2)]
 }
 
 test "another tab's change ends the wall, so that no corner goes on one of theirs" {

@@ -1,5 +1,5 @@
 import test_tabs { BrowserTab, css }
-import ../rules/marshes { level_wall, marsh, ring, sea_wall }
+import ../rules/marshes { level_wall, marsh, ring, sea_wall, store_marsh }
 import ../rules/shapes { corner }
 import ../testing/filing { open_with }
 import ../testing/reading { house_rows, saved_survey }
@@ -19,6 +19,18 @@ test "a corner's height and place are typed, and the figures follow" {
   expect tab.attribute(css(".gap"), "transform") == "translate(390.0 304.0)"
   for _ in 0..3 { tab.click("Undo") }
   expect saved_survey(tab) == marsh([sea_wall()])
+}
+
+test "a closed wall's two ends are typed separately, so that can open it" {
+  places = [(380.0, 90.0), (420.0, 90.0), (420.0, 130.0), (380.0, 130.0), (380.0, 90.0)]
+  tab = open_with(store_marsh([level_wall(200, places, name: "Ring")]))
+  expect house_rows(tab) == ["Store 0.64 m 2.00 m without walls 0.64 m Gap A on Ring"]
+  click_at(tab, 380.0, 110.0)
+  tab.type("Corner", "1")
+  expect tab.value("Corner") == "0"
+  enter(tab, "East (m)", "400")
+  expect saved_survey(tab).walls == [level_wall(200, [(400.0, 90.0)] + places[1..], name: "Ring")]
+  expect house_rows(tab) == ["Store (reached) 0.64 m 0.64 m Doorstep"]
 }
 
 test "a wall is given one height, renamed and removed, and the Drag tool doesn't move it" {

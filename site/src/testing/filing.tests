@@ -22,8 +22,8 @@ pub fn open_sample(tab: BrowserTab, sample: Sample) {
   tab.click(sample.label)
 }
 
-pub fn open_file(tab: BrowserTab, text: Str) {
-  tab.add_file("chosen.txt", "text/plain", text.bytes)
+pub fn open_file(tab: BrowserTab, contents: [u8]) {
+  tab.add_file("chosen.txt", "text/plain", contents)
   tab.type(css("input[type=file]"), "chosen.txt")
   wait(100ms)
 }
