@@ -41,14 +41,11 @@ pub fn hear(event: KeyEvent) {
 pub fn run(action: Action) {
   was_dragging = hand.is_dragging or not hand.stroke.is_empty()
   if action != :play { hand.cancel() }
-
-  // A wall's first corner isn't in the survey yet, so it's all that these take back.
-  takes_back = action == :undo or (action == :remove and desk.selected is none)
-  if walling.first is not none and takes_back { return walling.stop() }
   match action {
     :use(tool) => hand.take_up(tool)
+    :remove if desk.selected is none => walling.take_back_lone_corner()
     :remove => if not was_dragging { edits.remove_selected() }
-    :undo => if not was_dragging { desk.undo() }
+    :undo => if not walling.take_back_lone_corner() and not was_dragging { desk.undo() }
     :redo => if not was_dragging { desk.redo() }
     :let_go => if not was_dragging {
       if walling.is_drawing { walling.stop() } else { hand.take_up(:drag) }

@@ -2,6 +2,7 @@
 import storage
 import extra/undo
 import widgets/toasts
+import ./rules/attention { Attention, Cause, Drawing }
 import ./rules/items { Item }
 import ./rules/measuring { Measured }
 import ./rules/outlook { Outlook }
@@ -27,16 +28,13 @@ pub live gaps = @outlook.gaps()
 pub live can_undo = @history.can_undo()
 pub live can_redo = @history.can_redo()
 
-pub var selected: Item? = none
+var attention = Attention {}
+pub live selected = @attention.selected
 pub live selected_wall = @selected?.wall_position()
+pub live drawing = @attention.drawing
 
-// The wall that's being drawn, if it has got as far as a second corner.
-pub var unfinished_wall: Size? = none
-
-// The house whose way in is shown. It stays so while other things are selected, so that one can
-// watch it while dragging a line.
-var watched_house: Size? = none
-pub live watched = house_to_watch(@watched_house, @outlook)
+// The house whose way in is shown.
+pub live watched = house_to_watch(@attention.chosen_house, @outlook)
 
 task report_damage {
   if @saved.is_unreadable {
@@ -56,13 +54,13 @@ fn house_to_watch(chosen: Size?, outlook: Outlook) -> Size? {
 }
 
 pub fn select(item: Item?) {
-  @selected = item
-  if item is some(:house(house)) { @watched_house = house }
+  @attention.selected = item
+  if item is some(:house(house)) { @attention.chosen_house = house }
 }
 
-pub fn has_changed_since(earlier: Int) -> Bool { @revision != earlier }
+pub fn set_drawing(drawing: Drawing?) { @attention.drawing = drawing }
 
-pub fn leave_unfinished(wall: Size?) { @unfinished_wall = wall }
+pub fn has_changed_since(earlier: Int) -> Bool { @revision != earlier }
 
 pub fn preview(next: Survey) { @draft = next }
 pub fn drop_preview() { @draft = none }
@@ -75,82 +73,51 @@ pub fn accepts(survey: Survey) -> Bool {
 }
 
 // Makes a change as one step that can be undone, and saves it. Returns false if it's refused.
-pub fn commit(next: Survey) -> ignorable Bool {
+pub fn commit(next: Survey) -> ignorable Bool { take_step(next, :own_edit) }
+
+// Puts another survey on the desk.
+pub fn open(survey: Survey) { _ = take_step(survey, :other_survey) }
+
+pub fn take_in(measured: Measured) { _ = take_step(measured.applied_to(@settled), :measurements) }
+
+fn take_step(next: Survey, cause: Cause) -> Bool {
   @draft = none
   if not accepts(next) { return false }
-  if next != @settled {
+  if next == @settled {
+    // There's nothing to undo or save, but opening the same survey is still a fresh start.
+    @attention = @attention.after(cause, next, next)
+  } else {
     @history.record(@settled)
-    go_to(next)
+    go_to(next, cause)
   }
 
   true
 }
 
-// Puts another survey on the desk.
-pub fn open(survey: Survey) {
-  @selected = none
-  @watched_house = none
-  commit(survey)
-}
-
-// What's selected or being drawn may be among what's replaced.
-pub fn take_in(measured: Measured) {
-  before = copy @settled
-  commit(measured.applied_to(before))
-  if @settled != before { @selected = none }
-  if @settled.walls != before.walls { @unfinished_wall = none }
-}
-
 pub fn undo() {
   var earlier = copy @settled
-  if @history.undo(edit earlier) { go_to(earlier) }
+  if @history.undo(edit earlier) { go_to(earlier, :own_edit) }
 }
 
 pub fn redo() {
   var later = copy @settled
-  if @history.redo(edit later) { go_to(later) }
+  if @history.redo(edit later) { go_to(later, :own_edit) }
 }
 
-fn go_to(version: Survey) {
-  settle(version)
+fn go_to(version: Survey, cause: Cause) {
+  settle(version, cause)
   @saved.set(version)
 }
 
 // Undo would erase another tab's work, so the history goes.
 fn take_outside_change() {
   @history.clear()
-  @unfinished_wall = none
-  settle(@saved.value)
+  settle(@saved.value, :other_tab)
 }
 
-// Items are known by their positions, which may all have changed if a list's size has.
-fn settle(next: Survey) {
-  if next.houses.size != @settled.houses.size { @watched_house = none }
-  if next.walls.size != @settled.walls.size { @unfinished_wall = none }
-  if counts_of(next) != counts_of(@settled) or may_have_moved_along(@settled, next) {
-    @selected = none
-  }
-
+fn settle(next: Survey, cause: Cause) {
+  @attention = @attention.after(cause, @settled, next)
   @settled = next
   @draft = none
   @revision += 1
-}
-
-fn counts_of(survey: Survey) -> (Size, Size, Size, List<Int>) {
-  corners = survey.walls.map(wall => wall.corners.size)
-  (survey.contours.lines.size, survey.spots.size, survey.houses.size, corners)
-}
-
-// An edit changes one spot or wall. Undoing or redoing a CSV can drop some and add as many others.
-fn may_have_moved_along(before: Survey, after: Survey) -> Bool {
-  differences(before.spots, after.spots) > 1 or differences(before.walls, after.walls) > 1
-}
-
-fn differences<T: Equal>(before: [T], after: [T]) -> Int {
-  var count = 0
-  for i in 0..min(before.size, after.size) {
-    if before[i] != after[i] { count += 1 }
-  }
-
-  count
 }

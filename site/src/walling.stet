@@ -9,19 +9,20 @@ import ./rules/walls { Corner, Wall }
 
 const first_rise = 100
 
-// One corner isn't a wall, so it waits here for the second.
-pub var first: Corner? = none
-
 // Those of the wall that's being drawn.
-pub live corners: List<Corner> = if desk.unfinished_wall is some(wall) {
-  desk.survey.walls[wall].corners
-} else if @first is some(corner) {
-  [corner]
-} else {
-  []
+pub live corners: List<Corner> = match desk.drawing {
+  some(:lone_corner(corner)) => [corner]
+  some(:wall(wall)) => desk.survey.walls[wall].corners
+  none => []
 }
 
-pub live is_drawing = not @corners.is_empty()
+pub live lone_corner: Corner? = if desk.drawing is some(:lone_corner(corner)) {
+  corner
+} else {
+  none
+}
+
+pub live is_drawing = desk.drawing is not none
 
 // A corner twice ends the wall, and so does coming back to its first.
 pub fn add_corner(place: Vector, radius: F64) {
@@ -29,13 +30,12 @@ pub fn add_corner(place: Vector, radius: F64) {
   corner = corner_for(place, radius, drawn.last())
   if drawn.is_empty() {
     desk.select(none)
-    @first = corner
-    return
+    return desk.set_drawing(:lone_corner(corner))
   }
 
   if drawn.last()?.at == corner.at { return finish() }
   var changed = copy desk.survey
-  position = desk.unfinished_wall else changed.walls.size
+  position = if desk.drawing is some(:wall(wall)) { wall } else { changed.walls.size }
   if position < changed.walls.size {
     changed.walls[position] = Wall { ..changed.walls[position], corners: drawn + [corner] }
   } else {
@@ -43,8 +43,7 @@ pub fn add_corner(place: Vector, radius: F64) {
   }
 
   if not desk.commit(changed) { return }
-  @first = none
-  desk.leave_unfinished(position)
+  desk.set_drawing(:wall(position))
   desk.select(:corner(position, drawn.size))
   if corner.at == drawn[0].at { finish() }
 }
@@ -56,26 +55,32 @@ fn corner_for(place: Vector, radius: F64, previous: Corner?) -> Corner {
   Corner { at, height: height else previous?.height else min(ground + first_rise, sheet.highest) }
 }
 
-pub fn set_first_height(typed: Str) {
-  if edit @first is some(corner) { corner.height = edits.height_from(typed) else return }
+pub fn set_lone_height(typed: Str) {
+  corner = @lone_corner else return
+  desk.set_drawing(:lone_corner(Corner { ..corner, height: edits.height_from(typed) else return }))
 }
 
-pub fn set_first_place(east: Str, north: Str) {
-  if edit @first is some(corner) { corner.at = edits.place_from(east, north) else return }
+pub fn set_lone_place(east: Str, north: Str) {
+  corner = @lone_corner else return
+  desk.set_drawing(:lone_corner(Corner { ..corner, at: edits.place_from(east, north) else return }))
+}
+
+// A lone corner isn't in the survey or its history, so Undo and Delete come here first. Returns
+// false if there's none.
+pub fn take_back_lone_corner() -> ignorable Bool {
+  if @lone_corner is none { return false }
+  stop()
+  true
 }
 
 // Ends the wall, and readies its name to be typed over.
 pub fn finish() {
-  if desk.unfinished_wall is some(wall) {
-    edits.begin_editing(:wall(wall))
-  } else {
-    edits.refuse(:too_short)
+  match desk.drawing else return {
+    :lone_corner(_) => edits.refuse(:too_short)
+    :wall(wall) => edits.begin_editing(:wall(wall))
   }
 
   stop()
 }
 
-pub fn stop() {
-  @first = none
-  desk.leave_unfinished(none)
-}
+pub fn stop() { desk.set_drawing(none) }

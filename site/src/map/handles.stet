@@ -41,7 +41,12 @@ pub view NextPiece() {
   if hand.place is some(place) and not hand.is_dragging {
     <path class="next-piece" d={paths.line([last, place])}/>
   }
-  if walling.first is not none { <Corner at={last} is_selected={true}/> }
+}
+
+pub view LoneCorner() {
+  corner = walling.lone_corner else return
+
+  <Corner at={corner.at.in_meters()} is_selected={true}/>
 }
 
 view Corner(at: Vector, is_selected: Bool) {

@@ -57,6 +57,7 @@ pub view SurveyMap() {
       <ways.Gaps/>
       <handles.Corners/>
       <handles.NextPiece/>
+      <handles.LoneCorner/>
       <handles.Grip/>
       <handles.Stroke/>
       <handles.Cursor/>

@@ -21,11 +21,8 @@ pub view Inspector() {
       some(:house(house)) => <HouseFields key={house} position={house}/>
       some(:wall(wall)) => <WallFields key={wall} position={wall} corner={none}/>
       some(:corner(wall, corner)) => <WallFields key={wall} position={wall} corner={corner}/>
-      none => if walling.first is some(corner) {
-        <FirstCornerFields corner={corner}/>
-      } else {
-        <Advice/>
-      }
+      none if walling.lone_corner is some(corner) => <LoneCornerFields corner={corner}/>
+      none => <Advice/>
     }
     if walling.is_drawing {
       <p class="unfinished">
@@ -203,14 +200,14 @@ view CornerFields(wall: Size, position: Size) {
   </div>
 }
 
-view FirstCornerFields(corner: Corner) {
+view LoneCornerFields(corner: Corner) {
   <div class="fields">
     <HeightField
       label="Crest (m)"
       height={corner.height}
-      on.enter={walling.set_first_height(value)}
+      on.enter={walling.set_lone_height(value)}
     />
-    <PlaceFields at={corner.at} on.enter={walling.set_first_place(value.0, value.1)}/>
+    <PlaceFields at={corner.at} on.enter={walling.set_lone_place(value.0, value.1)}/>
   </div>
 }
 
