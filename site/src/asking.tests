@@ -1,7 +1,7 @@
 // The question that comes before a file or a sample erases any work.
 import random
 import test_tabs { BrowserTab, css, open_tab, wait }
-import ./documents
+import ./documents/survey_file
 import ./entries
 import ./rules/banks { bank }
 import ./rules/marshes { level_wall, marsh }
@@ -24,7 +24,7 @@ fn is_asking(tab: BrowserTab) -> Bool { tab.count(css("dialog")) > 0 }
 
 test "the page asks before it replaces a survey that has changed since it was in a file" {
   tab = open_tab("/")
-  open_file(tab, documents.write_survey(bank()))
+  open_file(tab, survey_file.write(bank()))
   open_sample(tab, :saltby)
   expect saved_survey(tab).title == "Saltby"
 
@@ -46,7 +46,7 @@ test "a look at another survey, in a tab that's then closed, doesn't erase this 
   if each(true, false) {
     open_sample(other, :gull_island)
   } else {
-    open_file(other, documents.write_survey(marsh([])))
+    open_file(other, survey_file.write(marsh([])))
   }
 
   other.close()
@@ -129,7 +129,7 @@ test "a yes doesn't erase what another tab did while the question was open" {
       ("Replace them", "That file wasn't taken in")
     }
     :survey_file => {
-      open_file(tab, documents.write_survey(bank()))
+      open_file(tab, survey_file.write(bank()))
       ("Replace it", "Bank wasn't opened")
     }
     :sample => {

@@ -3,7 +3,9 @@ import browser
 import widgets/dialog
 import widgets/toasts
 import ./desk
-import ./documents
+import ./documents/measurements_csv
+import ./documents/report
+import ./documents/survey_file
 import ./hand
 import ./rules/survey { Survey }
 import ./samples { Sample }
@@ -75,12 +77,12 @@ pub action open(file: File) {
 
 fn take_in(text: Str) {
   if text.trim().starts_with("\{") {
-    survey = documents.read_survey(text)
+    survey = survey_file.read(text)
     if await replace_with(survey) { @filed = survey }
     return
   }
 
-  measured = documents.read_list(text)
+  measured = measurements_csv.read(text)
   if not desk.accepts(measured.applied_to(desk.survey)) { return }
   if measured.losses_in(desk.survey) is some(losses) {
     may_go = await may_erase(
@@ -102,12 +104,10 @@ fn take_in(text: Str) {
 fn complain(reason: Str) { toasts.show(reason, kind: :error, duration: 12s) }
 
 pub fn save_survey() {
-  Files.download(File([documents.write_survey(desk.survey)], "{desk.survey.title}.json"))
+  Files.download(File([survey_file.write(desk.survey)], "{desk.survey.title}.json"))
   @filed = desk.survey
 }
 
 pub fn save_report() {
-  Files.download(
-    File([documents.report(desk.survey, desk.outlook)], "{desk.survey.title} houses.csv")
-  )
+  Files.download(File([report.write(desk.survey, desk.outlook)], "{desk.survey.title} houses.csv"))
 }

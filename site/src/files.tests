@@ -147,7 +147,7 @@ test "a survey's file with crossing lines is refused, and changes nothing" {
 fn bank_with_a_flat_ring() -> Text {
   points = [10.0, 20.0, 30.0, 10.0].map(east => place(east, 390.0))
   ring = json.encode(Contour { height: 100, points })
-  documents.write_survey(bank()).replace(`"lines":[`, `"lines":[` + ring + ",")
+  survey_file.write(bank()).replace(`"lines":[`, `"lines":[` + ring + ",")
 }
 
 test "a file with a ring that doubles back on itself is refused" {

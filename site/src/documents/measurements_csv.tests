@@ -1,41 +1,12 @@
-import ./rules/contours { Contours }
-import ./rules/marshes { marsh, ring, sea_wall }
-import ./rules/shapes { corner, place, spot }
-import ./samples { Sample }
+import ../rules/shapes { corner, place, spot }
 
 fn read_spots(text: Str) -> List<Spot> {
-  measured = read_list(text)
+  measured = read(text)
   expect measured.walls.is_empty()
   measured.spots
 }
 
 fn bad_spot(position: Int, advice: Str) -> Unreadable { bad("spot {position + 1}", advice) }
-
-test "a survey reads back as it was written" {
-  survey = each(Sample.all).survey()
-  expect read_survey(write_survey(survey)) == survey
-}
-
-test "walls are saved too, and a file from before there were any opens with none" {
-  survey = marsh([sea_wall(), ring()])
-  expect read_survey(write_survey(survey)) == survey
-
-  old_file = `{"title":"Old","contours":{"lines":[]},"spots":[],"houses":[],"streets":[]}`
-  expect read_survey(old_file) == Survey { title: "Old", contours: Contours(), walls: [] }
-}
-
-test "a survey's file is refused if one of its walls breaks a rule" {
-  first = `{"at":{"x":10,"y":3000},"height":190}`
-  start = `{"title":"","contours":{"lines":[]},"walls":[{"name":"Bad","corners":[`
-  expect read_survey(start + first + `,{"at":{"x":11,"y":3000},"height":0}]}]}`).walls.size == 1
-  rest = each(
-    "",
-    `,{"at":{"x":10,"y":3000},"height":0}`,
-    `,{"at":{"x":11,"y":3901},"height":0}`,
-    `,{"at":{"x":11,"y":3000},"height":5001}`,
-  )
-  expect read_survey(start + first + rest + "]}]}") fails Unreadable { .. }
-}
 
 test "spots are read by their columns' names, in either style of spreadsheet" {
   spots = [spot(10.0, 20.0, -35)]
@@ -101,7 +72,7 @@ test "a file with two height columns is refused" {
   expect read_spots("east,north,height,Height\n10,20,1,2") fails Unreadable { .. }
 }
 
-test "every row of a list becomes its own spot, in order" (spots: List<Spot>) {
+test "every row becomes its own spot, in order" (spots: List<Spot>) {
   separator = each(",", ";", "\t")
   rows = spots.map(spot => {
     [entries.height(spot.height), entries.east(spot.at), entries.north(spot.at)].join(separator)
@@ -121,7 +92,7 @@ test "rows with one name in the wall column are one wall, in order, and blank on
     Mole,30,50,2.1
     """
   mole = [corner(30.0, 50.0, 200), corner(20.0, 50.0, 180), corner(30.0, 50.0, 210)]
-  expect read_list(text) == Measured {
+  expect read(text) == Measured {
     spots: [spot(10.0, 20.0, -35)],
     walls: [
       Wall { name: "Mole", corners: mole },
@@ -143,7 +114,7 @@ test "a wall that breaks a rule refuses the whole file, with the reason" {
   )
 
   text = "east,north,height,wall\n10,50,2,Mole\n5,20,1,\n20,50,2,Mole\n{row}"
-  expect read_list(text) fails bad(subject, advice)
+  expect read(text) fails bad(subject, advice)
 }
 
 type Post = Int where 1 <= it <= 6
@@ -160,9 +131,9 @@ test "a wall is taken in just if no place comes twice, apart from at its last co
   others = rows_through([1, 2, 3, 4, 5, 6], "Mole") + rows_through([last], "")
   text = "east,north,height,wall\n{others}{rows_through(posts + [last], "Quay")}"
   if Set.of(posts).size == posts.size and not posts.is_empty() and posts.last() != last {
-    expect read_list(text).walls[1].corners.size == posts.size + 1
+    expect read(text).walls[1].corners.size == posts.size + 1
   } else {
-    expect read_list(text) fails Unreadable { .. }
+    expect read(text) fails Unreadable { .. }
   }
 }
 
@@ -172,29 +143,14 @@ test "any stretch of a wall's rows that's pasted again at its end refuses the fi
   again = posts[from..each(from + 2..=5)]
   text = "east,north,height,wall\n{rows_through(posts + again, "Quay")}"
   advice = repeat_advice(place(F64(again[0] * 10), 50.0))
-  expect read_list(text) fails bad("the wall Quay", advice)
+  expect read(text) fails bad("the wall Quay", advice)
 }
 
 test "a row that's there twice running is named by its place, even at another height" {
   text = "east,north,height,wall\n10,50,2,Quay\n10.04,50,1,Quay\n20,50,2,Quay"
-  expect read_list(text) fails bad("the wall Quay", repeat_advice(place(10.0, 50.0)))
-}
-
-test "a saved survey may still have a wall that goes back over itself" {
-  survey = marsh([Wall { name: "Twice", corners: sea_wall().corners + sea_wall().corners }])
-  expect read_survey(write_survey(survey)) == survey
+  expect read(text) fails bad("the wall Quay", repeat_advice(place(10.0, 50.0)))
 }
 
 test "a file with two wall columns is refused" {
-  expect read_list("east,north,height,wall,Wall\n10,20,1,,") fails Unreadable { .. }
-}
-
-// Without the mark Excel misreads the é, and without the ' it takes 3-4 for a date.
-test "a spreadsheet is told how to read the houses' names" {
-  houses = ["Café", "3-4"].map(name => House { name, at: place(300.0, 12.0) })
-  survey = Survey { title: "", contours: Contours(), houses }
-  text = report(survey, Outlook.of(survey)).strip_prefix("\u{feff}") else ""
-  rows = csv.rows(text, ',')
-  expect rows.map(row => row[0]) == ["house", "Café", "'3-4"]
-  expect rows[1][1..5] == ["300.0", "12.0", "-1.50", "-1.50"]
+  expect read("east,north,height,wall,Wall\n10,20,1,,") fails Unreadable { .. }
 }
