@@ -9,7 +9,7 @@ import ./help { Help }
 import ./map/map { SurveyMap }
 import ./map/margins
 import ./panel/panel { Panel }
-import ./rules/measuring { Measured }
+import ./rules/measuring { Measurements }
 import ./tide_bar { TideBar }
 import ./tool_bar { ToolBar }
 import ./top_bar { TopBar }
@@ -24,7 +24,10 @@ spec fn is_let_go() -> Bool {
 }
 
 claim before desk.open(_) { is_let_go() }
-claim before desk.take_in(file) { is_let_go() or Measured.losses_in(file) returned none }
+
+claim before desk.take_in(measurements) {
+  is_let_go() or Measurements.losses_in(measurements) returned none
+}
 
 view Page() {
   <div class="app" on.keydown={commands.hear(event)}>

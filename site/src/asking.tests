@@ -5,7 +5,7 @@ import ./documents/survey_file
 import ./entries
 import ./rules/banks { bank }
 import ./rules/marshes { level_wall, marsh }
-import ./rules/measuring { Measured }
+import ./rules/measuring { Measurements }
 import ./rules/shapes { corner, spot }
 import ./rules/sheet { Height, Point }
 import ./rules/spots { Spot }
@@ -149,7 +149,7 @@ test "a yes doesn't erase what another tab did while the question was open" {
 }
 
 // There are few places, names and heights, so that they often meet.
-fn some_measurements(edit rng: random.Rng) -> Measured {
+fn some_measurements(edit rng: random.Rng) -> Measurements {
   var spots = List<Spot>(), walls = List<Wall>()
   for east in [100.0, 100.0, 200.0, 300.0] {
     if rng.below(2) == 0 { spots.push(spot(east, 200.0, 120 + rng.below(2))) }
@@ -160,12 +160,13 @@ fn some_measurements(edit rng: random.Rng) -> Measured {
     if rng.below(2) == 0 { walls.push(wall) }
   }
 
-  Measured { spots, walls }
+  Measurements { spots, walls }
 }
 
-fn rows_for(file: Measured) -> List<Text> {
-  file.spots.map(it => row_for(it.at, it.height, ""))
-    + file.walls.flat_map(wall => wall.corners.map(it => row_for(it.at, it.height, wall.name)))
+fn rows_for(measurements: Measurements) -> List<Text> {
+  measurements.spots.map(it => row_for(it.at, it.height, "")) + measurements.walls.flat_map(
+    wall => wall.corners.map(it => row_for(it.at, it.height, wall.name))
+  )
 }
 
 fn row_for(at: Point, height: Height, wall: Str) -> Text {

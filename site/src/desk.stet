@@ -4,7 +4,7 @@ import extra/undo
 import widgets/toasts
 import ./rules/attention { Attention, Cause, Drawing }
 import ./rules/items { Item }
-import ./rules/measuring { Measured }
+import ./rules/measuring { Measurements }
 import ./rules/outlook { Outlook }
 import ./rules/survey { Survey }
 import ./samples { Sample }
@@ -65,11 +65,11 @@ pub fn has_changed_since(earlier: Int) -> Bool { @revision != earlier }
 pub fn preview(next: Survey) { @draft = next }
 pub fn drop_preview() { @draft = none }
 
-// Whether a survey is within the limits. If it isn't, this says which it's over.
-pub fn accepts(survey: Survey) -> Bool {
-  limit = survey.excess() else return true
+// Tells the surveyor which limit a survey is over, and returns true if there was one.
+pub fn refuse_if_too_large(survey: Survey) -> Bool {
+  limit = survey.excess() else return false
   toasts.show("A survey can have at most {limit}.", kind: :error)
-  false
+  true
 }
 
 // Makes a change as one step that can be undone, and saves it. Returns false if it's refused.
@@ -78,11 +78,13 @@ pub fn commit(next: Survey) -> ignorable Bool { take_step(next, :own_edit) }
 // Puts another survey on the desk.
 pub fn open(survey: Survey) { _ = take_step(survey, :other_survey) }
 
-pub fn take_in(measured: Measured) { _ = take_step(measured.applied_to(@settled), :measurements) }
+pub fn take_in(measurements: Measurements) {
+  _ = take_step(measurements.applied_to(@settled), :measurements)
+}
 
 fn take_step(next: Survey, cause: Cause) -> Bool {
   @draft = none
-  if not accepts(next) { return false }
+  if refuse_if_too_large(next) { return false }
   if next == @settled {
     // There's nothing to undo or save, but opening the same survey is still a fresh start.
     @attention = @attention.after(cause, next, next)

@@ -7,6 +7,7 @@ import ./documents/measurements_csv
 import ./documents/report
 import ./documents/survey_file
 import ./hand
+import ./rules/measuring { Measurements }
 import ./rules/survey { Survey }
 import ./samples { Sample }
 import ./viewport
@@ -27,43 +28,11 @@ pub action start_from(sample: Sample) {
 
   claim never uses desk.go_to except [desk.open]
 
-  _ = await replace_with(sample.survey())
+  _ = await open_survey(sample.survey())
 }
 
-// Asks, unless the survey has another copy. A yes is no good if the survey has changed meanwhile,
-// and then the page says `too_late`.
-fn may_erase(question: Str, detail: Str, accept: Str, too_late: Str) -> Bool {
-  if has_another_copy() { return true }
-  asked_about = desk.revision
-  if not await dialog.confirm(question, detail: detail, accept: accept, is_destructive: true) {
-    return false
-  }
-
-  if not desk.has_changed_since(asked_about) { return true }
-  complain("{too_late}, since the survey changed while the question was open.")
-  false
-}
-
-// Returns false if the survey is too large, or the one that's open is to stay.
-fn replace_with(survey: Survey) -> Bool {
-  if not desk.accepts(survey) { return false }
-  may_go = await may_erase(
-    "Replace {desk.survey.title}?",
-    "It may not be in a file as it is now. Undo can bring it back, but only until this tab is closed or reloaded. To keep it, cancel and choose Save.",
-    "Replace it",
-    "{survey.title} wasn't opened",
-  )
-
-  if not may_go { return false }
-  hand.cancel()
-  desk.open(survey)
-  hand.take_up(:drag)
-  viewport.zoom_by(0.0)
-  toasts.show("Opened {survey.title}. Undo brings back what was here.")
-  true
-}
-
-// A survey takes the place of the one that's open, and a list of spots and walls is taken into it.
+// A saved survey takes the place of the one that's open, and a CSV's measurements are taken into
+// it.
 pub action open(file: File) {
   queue if running
 
@@ -72,33 +41,70 @@ pub action open(file: File) {
   if Files.size(file) > most_bytes { return complain("That file is too large to be a survey.") }
   text = await Files.read_text(file) else return complain("That file isn't UTF-8 text.")
   if hand.is_dragging { hand.cancel() }
-  await take_in(text) catch problem { complain(problem.reason) }
+  if text.trim().starts_with("\{") {
+    survey = survey_file.read(text) catch problem { return complain(problem.reason) }
+    if await open_survey(survey) { @filed = survey }
+  } else {
+    measurements = measurements_csv.read(text) catch problem { return complain(problem.reason) }
+    await open_measurements(measurements)
+  }
 }
 
-fn take_in(text: Str) {
-  if text.trim().starts_with("\{") {
-    survey = survey_file.read(text)
-    if await replace_with(survey) { @filed = survey }
-    return
+// Returns false if the survey is too large, or the one that's open is to stay.
+fn open_survey(survey: Survey) -> Bool {
+  if desk.refuse_if_too_large(survey) { return false }
+  question = Question {
+    title: "Replace {desk.survey.title}?",
+    detail: "It may not be in a file as it is now. Undo can bring it back, but only until this tab is closed or reloaded. To keep it, cancel and choose Save.",
+    yes: "Replace it",
+    if_too_late: "{survey.title} wasn't opened",
   }
 
-  measured = measurements_csv.read(text)
-  if not desk.accepts(measured.applied_to(desk.survey)) { return }
-  if measured.losses_in(desk.survey) is some(losses) {
-    may_go = await may_erase(
-      "Replace old measurements?",
-      "That file would erase {words.losses(losses)}. The survey may not be in a file as it is now. Undo can bring back what goes, but only until this tab is closed or reloaded. To keep it, cancel and choose Save.",
-      "Replace them",
-      "That file wasn't taken in",
-    )
+  if not await may_erase(question) { return false }
+  hand.cancel()
+  desk.open(survey)
+  hand.take_up(:drag)
+  viewport.show_whole_sheet()
+  toasts.show("Opened {survey.title}. Undo brings back what was here.")
+  true
+}
 
-    if not may_go { return }
+fn open_measurements(measurements: Measurements) {
+  if desk.refuse_if_too_large(measurements.applied_to(desk.survey)) { return }
+  if measurements.losses_in(desk.survey) is some(losses) {
+    question = Question {
+      title: "Replace old measurements?",
+      detail: "That file would erase {words.losses(losses)}. The survey may not be in a file as it is now. Undo can bring back what goes, but only until this tab is closed or reloaded. To keep it, cancel and choose Save.",
+      yes: "Replace them",
+      if_too_late: "That file wasn't taken in",
+    }
+
+    if not await may_erase(question) { return }
   }
 
   hand.cancel()
-  changes = measured.changes_to(desk.survey)
-  desk.take_in(measured)
+  changes = measurements.changes_to(desk.survey)
+  desk.take_in(measurements)
   toasts.show(words.notice(changes), kind: :success)
+}
+
+// What the page asks before it erases work, and what it says if a yes comes too late.
+data Question { title: Text, detail: Text, yes: Text, if_too_late: Text }
+
+// Asks, unless the survey has another copy. A yes is no good if the survey has changed meanwhile.
+fn may_erase(question: Question) -> Bool {
+  if has_another_copy() { return true }
+  asked_about = desk.revision
+  is_agreed = await dialog.confirm(
+    question.title,
+    detail: question.detail,
+    accept: question.yes,
+    is_destructive: true,
+  )
+  if not is_agreed { return false }
+  if not desk.has_changed_since(asked_about) { return true }
+  complain("{question.if_too_late}, since the survey changed while the question was open.")
+  false
 }
 
 fn complain(reason: Str) { toasts.show(reason, kind: :error, duration: 12s) }

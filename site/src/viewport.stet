@@ -63,17 +63,11 @@ fn nearest_in(top_left: Vector, bottom_right: Vector, place: Vector) -> Vector {
   }
 }
 
-// A factor of 0 shows the whole sheet.
+pub fn show_whole_sheet() { @zoom = Zoom() }
+
 pub fn zoom_by(factor: F64) {
-  if factor == 0.0 {
-    @zoom = Zoom()
-  } else {
-    follow(
-      Motion { x: sheet_size.x / 2.0, y: sheet_size.y / 2.0, scale: factor },
-      sheet_size.x,
-      sheet_size.y,
-    )
-  }
+  middle = sheet_size / 2.0
+  follow(Motion { x: middle.x, y: middle.y, scale: factor }, sheet_size.x, sheet_size.y)
 }
 
 fn follow(motion: Motion, width: F64, height: F64) {

@@ -38,7 +38,7 @@ pub fn conflict(border: Border) -> Text {
   }
 }
 
-// What a CSV did to the survey.
+// What new measurements did to the survey.
 pub fn notice(changes: Changes) -> Text {
   (spots, walls) = (changes.spots, changes.walls)
   sentences = [
@@ -63,7 +63,7 @@ fn spots_and_walls(spots: Int, walls: Int, adjective: Str) -> Text? {
   if parts.is_empty() { none } else { parts.join(" and ") }
 }
 
-// What a CSV would erase, as in "2 spots and the wall Mole".
+// What new measurements would erase, as in "2 spots and the wall Mole".
 pub fn losses(lost: Losses) -> Text {
   spots = lost.spots.size.with_noun("spot", "spots")
   if lost.walls.is_empty() { return spots }

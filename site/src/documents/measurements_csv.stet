@@ -3,7 +3,7 @@
 import csv
 import unicode
 import ../entries
-import ../rules/measuring { Measured }
+import ../rules/measuring { Measurements }
 import ../rules/spots { Place, Spot }
 import ../rules/walls { Corner, Wall }
 import ../words
@@ -18,7 +18,7 @@ data Columns { east: Size, north: Size, height: Size, wall: Size?, count: Size }
 data Gathered { spots: List<Spot> = [], corners: Map<Text, List<Corner>> = Map() }
 
 // One bad row refuses the whole file, so that no measurement goes missing unnoticed.
-pub fn read(text: Str) -> Measured fails Unreadable {
+pub fn read(text: Str) -> Measurements fails Unreadable {
   // Rows that were given twice would join into a wall that isn't there.
   claim if succeeds {
     every wall in result.walls { repeats_only_at_the_end(wall.corners) }
@@ -37,7 +37,7 @@ pub fn read(text: Str) -> Measured fails Unreadable {
 
   var walls = List<Wall>()
   for name, corners in gathered.corners { walls.push(build_wall(name, corners)) }
-  Measured { spots: gathered.spots, walls }
+  Measurements { spots: gathered.spots, walls }
 }
 
 fn read_header(header: [Text]) -> Columns fails Unreadable {

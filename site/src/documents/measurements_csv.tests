@@ -1,9 +1,9 @@
 import ../rules/shapes { corner, place, spot }
 
 fn read_spots(text: Str) -> List<Spot> {
-  measured = read(text)
-  expect measured.walls.is_empty()
-  measured.spots
+  measurements = read(text)
+  expect measurements.walls.is_empty()
+  measurements.spots
 }
 
 fn bad_spot(position: Int, advice: Str) -> Unreadable { bad("spot {position + 1}", advice) }
@@ -92,7 +92,7 @@ test "rows with one name in the wall column are one wall, in order, and blank on
     Mole,30,50,2.1
     """
   mole = [corner(30.0, 50.0, 200), corner(20.0, 50.0, 180), corner(30.0, 50.0, 210)]
-  expect read(text) == Measured {
+  expect read(text) == Measurements {
     spots: [spot(10.0, 20.0, -35)],
     walls: [
       Wall { name: "Mole", corners: mole },

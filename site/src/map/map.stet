@@ -12,6 +12,9 @@ import ./terrain
 import ./water
 import ./ways
 
+// The zoom buttons each send a factor, apart from the one that sends this.
+const show_all = 0.0
+
 pub view SurveyMap() {
   <div class="sheet" class.zoomed={viewport.scale > 1.5} style.--zoom="{viewport.scale}">
     <terrain.Terrain/>
@@ -67,7 +70,9 @@ pub view SurveyMap() {
     <buttons.Buttons
       can_zoom_in={viewport.scale < viewport.most_zoom}
       can_zoom_out={viewport.scale > 1.0}
-      on.zoom={viewport.zoom_by(value)}
+      on.zoom={
+        if value == show_all { viewport.show_whole_sheet() } else { viewport.zoom_by(value) }
+      }
     />
   </div>
 }

@@ -3,19 +3,20 @@ import ./spots { Place, Spot }
 import ./survey { Survey }
 import ./walls { Wall }
 
-pub data Measured { spots: List<Spot>, walls: List<Wall> }
+// The spots and walls that one CSV gives.
+pub data Measurements { spots: List<Spot>, walls: List<Wall> }
 
-spec fn Measured.has_spot_at(self, place: Place) -> Bool {
+spec fn Measurements.has_spot_at(self, place: Place) -> Bool {
   any it in @spots { it.at == place }
 }
 
-spec fn Measured.has_wall_named(self, name: Str) -> Bool {
+spec fn Measurements.has_wall_named(self, name: Str) -> Bool {
   any it in @walls { it.name == name }
 }
 
 // A spot is known by its place, and a wall by its name. The result may be over a survey's limits.
-pub fn Measured.applied_to(self, survey: Survey) -> Survey {
-  // What the file measures, the survey then has just as often as the file gives it.
+pub fn Measurements.applied_to(self, survey: Survey) -> Survey {
+  // Whatever is measured, the survey then has just as often as it's given here.
   claim every spot: Spot {
     if @has_spot_at(spot.at) { result.spots.count_of(spot) == @spots.count_of(spot) }
   }
@@ -38,21 +39,21 @@ pub fn Measured.applied_to(self, survey: Survey) -> Survey {
   }
 }
 
-pub proof fn opening_a_file_again_changes_nothing(file: Measured, survey: Survey) {
-  claim file.applied_to(file.applied_to(survey)) == file.applied_to(survey)
+pub proof fn opening_a_file_again_changes_nothing(measurements: Measurements, survey: Survey) {
+  claim measurements.applied_to(measurements.applied_to(survey)) == measurements.applied_to(survey)
 }
 
-// The spots and walls that a file would take out of a survey, with no exact copy staying.
+// The spots and walls that the measurements would take out of a survey, with no exact copy staying.
 pub data Losses { spots: List<Spot>, walls: List<Wall> }
 
-pub fn Measured.losses_in(self, survey: Survey) -> Losses? {
+pub fn Measurements.losses_in(self, survey: Survey) -> Losses? {
   spots = survey.spots.filter(spot => is_outdated(spot, @spots, it => it.at))
   walls = survey.walls.filter(wall => is_outdated(wall, @walls, it => it.name))
   if spots.is_empty() and walls.is_empty() { none } else { Losses { spots, walls } }
 }
 
-pub proof fn the_losses_are_just_what_goes(file: Measured, survey: Survey) {
-  spec (after, losses) = (file.applied_to(survey), file.losses_in(survey))
+pub proof fn the_losses_are_just_what_goes(measurements: Measurements, survey: Survey) {
+  spec (after, losses) = (measurements.applied_to(survey), measurements.losses_in(survey))
   spec lost = losses else Losses { spots: [], walls: [] }
   claim every spot: Spot {
     lost.spots.count_of(spot) == if after.spots.has(spot) { 0 } else { survey.spots.count_of(spot) }
@@ -99,7 +100,7 @@ fn renewed<T: Equal + Copy, K: Equal>(earlier: [T], fresh: [T], subject: fn(T) -
       continue
     }
 
-    // Its own copy comes first, so that a file with nothing new leaves even the order alone.
+    // Its own copy comes first, so that if nothing is new, even the order stays.
     successor =
       waiting.find(item) else waiting.find_where(it => subject(it) == subject(item)) else continue
     kept.push(waiting.remove(successor))
@@ -109,13 +110,13 @@ fn renewed<T: Equal + Copy, K: Equal>(earlier: [T], fresh: [T], subject: fn(T) -
   kept + waiting
 }
 
-// How many of a file's measurements are of something new, and how many replace others. One that the
+// How many of the measurements are of something new, and how many replace others. One that the
 // survey has already is neither, so any old ones that only it replaces are counted as removed.
 pub data Tally { added: Int = 0, replacing: Int = 0, removed: Int = 0 }
 
 pub data Changes { spots: Tally, walls: Tally }
 
-pub fn Measured.changes_to(self, survey: Survey) -> Changes {
+pub fn Measurements.changes_to(self, survey: Survey) -> Changes {
   claim result.spots.added == @spots.count(it => not any had in survey.spots { had.at == it.at })
   claim result.spots.replacing == @spots.count(it => {
     not survey.spots.has(it) and any had in survey.spots { had.at == it.at }
@@ -133,8 +134,8 @@ pub fn Measured.changes_to(self, survey: Survey) -> Changes {
   }
 }
 
-pub proof fn no_measurement_goes_without_a_word(file: Measured, survey: Survey) {
-  spec (after, changes) = (file.applied_to(survey), file.changes_to(survey))
+pub proof fn no_measurement_goes_without_a_word(measurements: Measurements, survey: Survey) {
+  spec (after, changes) = (measurements.applied_to(survey), measurements.changes_to(survey))
   claim every spot in survey.spots {
     after.spots.has(spot) or changes.spots.replacing + changes.spots.removed > 0
   }

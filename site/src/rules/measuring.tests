@@ -12,7 +12,7 @@ fn long_wall(name: Str, height: Height) -> Wall {
 }
 
 fn spots_after(earlier: List<Spot>, spots: List<Spot>) -> List<Spot> {
-  Measured { spots, walls: [] }.applied_to(Survey { ..marsh([]), spots: earlier }).spots
+  Measurements { spots, walls: [] }.applied_to(Survey { ..marsh([]), spots: earlier }).spots
 }
 
 test "a spot takes the turn of the one at its place, and one that's 0.1 m off is added" {
@@ -37,9 +37,10 @@ test "a wall replaces every wall of just its name, and a corner and a spot leave
     spots: [spot_at_east(1.0, 60)],
   }
 
-  expect Measured { spots: [spot_at_east(400.0, 50)], walls: [long_wall("Quay", 120)] }.applied_to(
-    survey
-  )
+  expect Measurements {
+    spots: [spot_at_east(400.0, 50)],
+    walls: [long_wall("Quay", 120)],
+  }.applied_to(survey)
     == Survey {
       ..marsh([long_wall("Quay", 120), long_wall("quay", 180)]),
       spots: [spot_at_east(1.0, 60), spot_at_east(400.0, 50)],
@@ -48,12 +49,12 @@ test "a wall replaces every wall of just its name, and a corner and a spot leave
 
 test "of two walls that tie, the same one is named as if it had always been that high" {
   survey = marsh([long_wall("Quay", 190), long_wall("Mole", 120)])
-  remeasured = Measured { spots: [], walls: [long_wall("Quay", 120)] }.applied_to(survey)
+  remeasured = Measurements { spots: [], walls: [long_wall("Quay", 120)] }.applied_to(survey)
   expect Outlook.of(remeasured).fates
     == Outlook.of(marsh([long_wall("Quay", 120), long_wall("Mole", 120)])).fates
 }
 
-test "each of a file's spots is counted as new, as replacing or as neither" {
+test "each measured spot is counted as new, as replacing or as neither" {
   (a, b, c, other) =
     (spot_at_east(10.0, 1), spot_at_east(10.0, 2), spot_at_east(10.0, 3), spot_at_east(20.0, 1))
   (earlier, spots, counts) = each<(List<Spot>, List<Spot>, Tally)>(
@@ -66,7 +67,7 @@ test "each of a file's spots is counted as new, as replacing or as neither" {
     ([a, b, c], [b, other], Tally { added: 1, removed: 2 }),
   )
 
-  expect Measured { spots, walls: [] }.changes_to(Survey { ..marsh([]), spots: earlier })
+  expect Measurements { spots, walls: [] }.changes_to(Survey { ..marsh([]), spots: earlier })
     == Changes { spots: counts, walls: Tally {} }
 }
 
@@ -74,8 +75,8 @@ test "each of a file's spots is counted as new, as replacing or as neither" {
 type Choice = Int where 0 <= it <= 2
 data Reading { subject: Choice, height: Choice }
 
-fn measured(spots: [Reading], walls: [Reading]) -> Measured {
-  Measured {
+fn measured(spots: [Reading], walls: [Reading]) -> Measurements {
+  Measurements {
     spots: spots.map(
       it => spot_at_east([400.0, 400.1, 102.0][it.subject], [40, 150, 250][it.height])
     ),
@@ -85,13 +86,13 @@ fn measured(spots: [Reading], walls: [Reading]) -> Measured {
   }
 }
 
-// The plain way: remove the old ones by hand, and then add the whole file.
-fn by_hand(survey: Survey, file: Measured) -> Survey {
+// The plain way: remove the old ones by hand, and then add all the new ones.
+fn by_hand(survey: Survey, measurements: Measurements) -> Survey {
   var changed = survey
-  for fresh in file.spots { changed.spots.retain(it => it.at != fresh.at) }
-  for fresh in file.walls { changed.walls.retain(it => it.name != fresh.name) }
-  changed.spots.extend(file.spots)
-  changed.walls.extend(file.walls)
+  for fresh in measurements.spots { changed.spots.retain(it => it.at != fresh.at) }
+  for fresh in measurements.walls { changed.walls.retain(it => it.name != fresh.name) }
+  changed.spots.extend(measurements.spots)
+  changed.walls.extend(measurements.walls)
   changed
 }
 
@@ -103,17 +104,17 @@ fn in_order(survey: Survey) -> Survey {
   }
 }
 
-test "a file does what removing the old ones by hand would, and nothing the second time" (
+test "measurements do what removing the old ones by hand would, and nothing the second time" (
   old_spots: List<Reading>,
   old_walls: List<Reading>,
   new_spots: List<Reading>,
   new_walls: List<Reading>,
 ) {
-  (earlier, file) = (measured(old_spots, old_walls), measured(new_spots, new_walls))
+  (earlier, measurements) = (measured(old_spots, old_walls), measured(new_spots, new_walls))
   survey = Survey { ..marsh(earlier.walls), spots: earlier.spots }
-  once = file.applied_to(survey)
-  expect in_order(once) == in_order(by_hand(survey, file))
-  expect file.applied_to(once) == once
+  once = measurements.applied_to(survey)
+  expect in_order(once) == in_order(by_hand(survey, measurements))
+  expect measurements.applied_to(once) == once
 }
 
 // Of two walls that tie, either may be named, so this leaves out the spill point's wall.
@@ -123,9 +124,10 @@ test "the figures are those of a survey that only ever had the new measurements"
     List.filled_by(size, _ => Reading { subject: rng.below(3), height: rng.below(3) })
   })
 
-  (earlier, file) = (measured(lists[0], lists[1]), measured(lists[2], lists[3]))
+  (earlier, measurements) = (measured(lists[0], lists[1]), measured(lists[2], lists[3]))
   survey = Survey { ..marsh(earlier.walls), spots: earlier.spots }
-  (ours, plain) = (Outlook.of(file.applied_to(survey)), Outlook.of(by_hand(survey, file)))
+  (ours, plain) =
+    (Outlook.of(measurements.applied_to(survey)), Outlook.of(by_hand(survey, measurements)))
   expect ours.flood.ground == plain.flood.ground and ours.flag_count() == plain.flag_count()
   expect ours.fates.map(it => (it.level, it.spill.at, it.without_walls, it.warning))
     == plain.fates.map(it => (it.level, it.spill.at, it.without_walls, it.warning))
