@@ -12,7 +12,7 @@ import ./samples { Sample }
 const first_survey = Sample.saltby.survey()
 
 live saved = storage.slot("survey", first_survey, on.outside_change: take_outside_change())
-var settled: Survey = @saved.value
+pub var settled: Survey = @saved.value
 var history = undo.History<Survey>.new(max_steps: 200)
 
 // This is shown in place of the settled survey during a drag.

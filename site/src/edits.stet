@@ -1,4 +1,5 @@
-// Adding, changing and removing things. Each is one step that can be undone.
+// The page's side of adding, changing and removing things. It reads what's typed, has rules/editing
+// work out the new survey, and makes that one step that can be undone, or says why it can't.
 import browser
 import widgets/toasts
 import ./desk
@@ -8,22 +9,21 @@ import ./rules/items { Item }
 import ./rules/sheet { Height, Point }
 import ./rules/sketch
 import ./rules/spots { Place, Spot }
-import ./rules/survey { House, Survey }
+import ./rules/survey { Survey }
 import ./rules/vector { Vector }
-import ./rules/walls { Corner, Flaw }
+import ./rules/walls { Flaw }
 
 // A new spot starts at the ground's height, until the measured one is typed.
 pub fn add_spot(point: Point) {
   at = point.moved_inside()
   spot = Spot { at, height: desk.outlook.flood.ground[desk.outlook.zones.cell_for(at)] }
-  if desk.commit(Survey { ..desk.survey, spots: desk.survey.spots + [spot] }) {
+  if desk.commit(editing.with_new_spot(desk.survey, spot)) {
     begin_editing(:spot(desk.survey.spots.size - 1))
   }
 }
 
 pub fn add_house(point: Point) {
-  house = House { name: editing.next_house_name(desk.survey), at: point.moved_inside() }
-  if desk.commit(Survey { ..desk.survey, houses: desk.survey.houses + [house] }) {
+  if desk.commit(editing.with_new_house(desk.survey, point.moved_inside())) {
     begin_editing(:house(desk.survey.houses.size - 1))
   }
 }
@@ -68,40 +68,24 @@ pub fn set_height(item: Item, typed: Str) {
 }
 
 pub fn set_place(item: Item, east: Str, north: Str) {
-  point = place_from(east, north) else return
-  desk.commit(editing.with_place(desk.survey, item, point))
+  move(item, place_from(east, north) else return)
 }
 
-pub fn set_corner_place(wall: Size, corner: Size, east: Str, north: Str) {
-  var changed = copy desk.survey
-  moved = Corner { ..changed.walls[wall].corners[corner], at: place_from(east, north) else return }
-  changed.walls[wall] = changed.walls[wall].spliced(corner, corner + 1, [moved]) catch flaw {
-    return refuse(flaw)
-  }
-
-  desk.commit(changed)
+pub fn move(item: Item, to: Place) {
+  desk.commit(editing.with_place(desk.survey, item, to) catch flaw { return refuse(flaw) })
 }
 
 // A blank name is turned down.
-pub fn rename_house(house: Size, name: Str) {
-  if name.is_blank() { return }
-  var changed = copy desk.survey
-  changed.houses[house].name = name.trim()
-  desk.commit(changed)
-}
-
-pub fn rename_wall(wall: Size, name: Str) {
-  if name.is_blank() { return }
-  var changed = copy desk.survey
-  changed.walls[wall].name = name.trim()
-  desk.commit(changed)
+pub fn rename(item: Item, name: Str) {
+  if not name.is_blank() {
+    desk.commit(editing.with_name(desk.survey, item, name.trim()))
+  }
 }
 
 // The new corner comes after this one, or before it if it's the last.
 pub fn insert_corner(wall: Size, corner: Size) {
-  var changed = copy desk.survey
-  position = min(corner + 1, changed.walls[wall].corners.size - 1)
-  changed.walls[wall] = changed.walls[wall].split_before(position) catch flaw {
+  position = min(corner + 1, desk.survey.walls[wall].corners.size - 1)
+  changed = editing.with_corner_before(desk.survey, wall, position) catch flaw {
     return refuse(flaw)
   }
 

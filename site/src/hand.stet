@@ -9,7 +9,6 @@ import ./rules/items { Hit, Item }
 import ./rules/sheet { Point }
 import ./rules/survey { Survey }
 import ./rules/vector { Vector }
-import ./rules/walls { Wall }
 import ./viewport
 import ./walling
 
@@ -31,7 +30,7 @@ pub table Tool | label: Str     | advice: Str {
 // A pointer's place and radius on the sheet, in meters.
 data Press { pointer: Int, at: Vector, radius: F64 }
 
-type Work = bending(Bend, Hit) | carrying(Hit) | reshaping(Wall, Hit) | sketching | nothing
+type Work = bending(Bend, Hit) | carrying(Hit) | sketching | nothing
 
 // A drag is only good for the revision of the survey that it began on.
 data Drag { revision: Int, work: Work }
@@ -148,7 +147,6 @@ fn work_on(found: Hit?) -> Work {
   hit = found else return :nothing
   match hit.item {
     :line(line) => :bending(Bend.grab(desk.survey.contours, line, hit.at, F64(@reach)), hit)
-    :corner(wall, _) if can_be_moved(hit.item) => :reshaping(desk.survey.walls[wall], hit)
     else => if can_be_moved(hit.item) { :carrying(hit) } else { :nothing }
   }
 }
@@ -163,16 +161,11 @@ fn follow(work: Work, from: Vector, now: Press) {
       @is_held_back = pulled.offset != offset
       @target = Hit { ..hit, at: hit.at + pulled.offset }
     }
-    :carrying(hit) =>
-      desk.preview(editing.with_place(desk.survey, hit.item, Point.near(hit.at + offset)))
-    :reshaping(before, hit) => {
-      :corner(wall, corner) = hit.item else panic("a wall is held by a corner")
-      var changed = copy desk.survey
-      others = (changed.walls[..wall] + changed.walls[wall + 1..]).flat_map(it => it.corners)
-      landing = editing.landing(hit.at + offset, now.radius, changed.spots, others)
-      changed.walls[wall] = editing.dragged(before, corner, landing) else return
-      desk.preview(changed)
-    }
+    // Each move starts from the settled survey, so a corner keeps nothing from a spot that it has
+    // passed over. It stays where it last was while it's right on the next corner.
+    :carrying(hit) => desk.preview(
+      editing.with_dragged(desk.settled, hit.item, hit.at + offset, now.radius) catch _ { return }
+    )
     :sketching => @stroke = if @stroke.is_empty() { [from, to] } else { @stroke + [to] }
     :nothing => {}
   }

@@ -4,8 +4,7 @@ import ./desk
 import ./edits
 import ./hand
 import ./rules/bend { Bend }
-import ./rules/editing
-import ./rules/items { Hit, Item }
+import ./rules/items { Hit }
 import ./rules/sheet { Point }
 import ./rules/strand { Strand }
 import ./rules/survey { Survey }
@@ -147,7 +146,7 @@ fn push(offset: Vector) {
     hand.aim_at(Hit { item: :line(line), at: at + pulled.offset })
   } else if desk.selected is some(:house(house)) {
     place = desk.survey.houses[house].at.in_meters() + offset
-    desk.commit(editing.with_place(desk.survey, :house(house), Point.near(place)))
+    edits.move(:house(house), Point.near(place).moved_inside())
   }
 
   go_to_selection()

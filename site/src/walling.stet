@@ -5,7 +5,7 @@ import ./rules/editing { Landing }
 import ./rules/sheet
 import ./rules/sites
 import ./rules/vector { Vector }
-import ./rules/walls { Corner, Wall }
+import ./rules/walls { Corner }
 
 const first_rise = 100
 
@@ -28,23 +28,23 @@ pub live is_drawing = desk.drawing is not none
 pub fn add_corner(place: Vector, radius: F64) {
   drawn = copy @corners
   corner = corner_for(place, radius, drawn.last())
-  if drawn.is_empty() {
+  drawing = desk.drawing else {
     desk.select(none)
     return desk.set_drawing(:lone_corner(corner))
   }
 
   if drawn.last()?.at == corner.at { return finish() }
-  var changed = copy desk.survey
-  position = if desk.drawing is some(:wall(wall)) { wall } else { changed.walls.size }
-  if position < changed.walls.size {
-    changed.walls[position] = Wall { ..changed.walls[position], corners: drawn + [corner] }
-  } else {
-    changed.walls.push(Wall { name: editing.next_wall_name(changed), corners: drawn + [corner] })
+  (wall, changed) = match drawing {
+    :lone_corner(first) =>
+      (desk.survey.walls.size, editing.with_new_wall(desk.survey, first, corner))
+    :wall(wall) => (wall, editing.with_next_corner(desk.survey, wall, corner))
+  } catch flaw {
+    return edits.refuse(flaw)
   }
 
   if not desk.commit(changed) { return }
-  desk.set_drawing(:wall(position))
-  desk.select(:corner(position, drawn.size))
+  desk.set_drawing(:wall(wall))
+  desk.select(:corner(wall, drawn.size))
   if corner.at == drawn[0].at { finish() }
 }
 

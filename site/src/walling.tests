@@ -3,6 +3,7 @@ import test_tabs { BrowserTab, css, open_tab }
 import ./rules/marshes { level_wall, marsh, ring, sea_wall, store_marsh }
 import ./rules/shapes { corner, spot }
 import ./rules/survey { Survey }
+import ./rules/walls { Wall }
 import ./samples { Sample }
 import ./testing/filing { open_rows, open_with, store_survey }
 import ./testing/reading { flags, house_rows, notices, saved_survey }

@@ -116,7 +116,7 @@ view HouseFields(position: Size) {
         id="main-field"
         maxlength="40"
         text={house.name}
-        on.enter={edits.rename_house(position, value)}
+        on.enter={edits.rename(:house(position), value)}
       />
     </label>
     <PlaceFields at={house.at} on.enter={edits.set_place(:house(position), value.0, value.1)}/>
@@ -143,7 +143,7 @@ view WallFields(position: Size, corner: Size?) {
         id={if corner is none { "main-field" } else { "wall-name" }}
         maxlength="40"
         text={wall.name}
-        on.enter={edits.rename_wall(position, value)}
+        on.enter={edits.rename(:wall(position), value)}
       />
     </label>
     <label class="main">
@@ -186,7 +186,7 @@ view CornerFields(wall: Size, position: Size) {
     />
     <PlaceFields
       at={corner.at}
-      on.enter={edits.set_corner_place(wall, position, value.0, value.1)}
+      on.enter={edits.set_place(:corner(wall, position), value.0, value.1)}
     />
     <button
       class="ghost icon"
