@@ -3,9 +3,9 @@ import browser
 import ./desk
 import ./edits
 import ./rules/bend { Bend }
-import ./rules/contours { Contours }
 import ./rules/editing
-import ./rules/items { Hit, Item }
+import ./rules/items { Item }
+import ./rules/picking { Hit, Scope }
 import ./rules/sheet { Point }
 import ./rules/survey { Survey }
 import ./rules/vector { Vector }
@@ -92,15 +92,15 @@ fn Press.of(event: PointerEvent) -> Press {
 
 // A tool that adds things passes over all but its own kind.
 fn hit_by(press: Press) -> Hit? {
-  within_reach = match @tool {
-    :drag => desk.survey
-    :contour => return none
-    :wall => return items.corner_near(desk.survey.walls, press.at, press.radius)
-    :spot => Survey { title: "", contours: Contours(), spots: desk.survey.spots, walls: [] }
-    :house => Survey { title: "", contours: Contours(), houses: desk.survey.houses, walls: [] }
+  scope: Scope = match @tool {
+    :drag => :everything
+    :contour => :nothing
+    :wall => :corners
+    :spot => :spots
+    :house => :houses
   }
 
-  items.item_near(within_reach, press.at, press.radius)
+  picking.hit_near(desk.survey, scope, press.at, press.radius)
 }
 
 pub fn press(event: PointerEvent) {

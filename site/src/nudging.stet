@@ -4,7 +4,8 @@ import ./desk
 import ./edits
 import ./hand
 import ./rules/bend { Bend }
-import ./rules/items { Hit }
+import ./rules/items
+import ./rules/picking { Hit }
 import ./rules/sheet { Point }
 import ./rules/strand { Strand }
 import ./rules/survey { Survey }

@@ -1,7 +1,8 @@
 // Drawing a wall, a corner at a time. From the second on, each is a step that can be undone.
 import ./desk
 import ./edits
-import ./rules/editing { Landing }
+import ./rules/editing
+import ./rules/picking { Landing }
 import ./rules/sheet
 import ./rules/sites
 import ./rules/vector { Vector }
@@ -50,7 +51,7 @@ pub fn add_corner(place: Vector, radius: F64) {
 
 fn corner_for(place: Vector, radius: F64, previous: Corner?) -> Corner {
   all = desk.survey.walls.flat_map(wall => wall.corners) + @corners
-  Landing { at, height } = editing.landing(place, radius, desk.survey.spots, all)
+  Landing { at, height } = picking.landing(place, radius, desk.survey.spots, all)
   ground = desk.outlook.flood.ground[sites.cell_for(at, desk.outlook.zones, desk.survey.walls)]
   Corner { at, height: height else previous?.height else min(ground + first_rise, sheet.highest) }
 }

@@ -2,8 +2,8 @@
 import ../desk
 import ../hand
 import ../nudging
-import ../rules/items { Hit }
 import ../rules/nearest { Finder }
+import ../rules/picking { Hit }
 import ../rules/spots { Spot }
 import ../rules/strand { Strand }
 import ../rules/vector { Vector }

@@ -1,6 +1,7 @@
 // What a survey becomes when one of its items is added, changed or removed. Nothing here knows of
 // the page. A change that would break a wall's rules fails, with its flaw.
 import ./items { Item }
+import ./picking { Landing }
 import ./sheet { Height, Point }
 import ./spots { Place, Spot }
 import ./survey { House, Survey }
@@ -105,7 +106,7 @@ pub fn with_dragged(survey: Survey, item: Item, to: Vector, radius: F64) -> Surv
   :corner(position, corner) =
     item else return with_place(survey, item, Point.near(to).moved_inside())
   others = (survey.walls[..position] + survey.walls[position + 1..]).flat_map(it => it.corners)
-  Landing { at, height } = landing(to, radius, survey.spots, others)
+  Landing { at, height } = picking.landing(to, radius, survey.spots, others)
 
   wall = survey.walls[position]
   last = wall.corners.size - 1
@@ -123,27 +124,4 @@ fn with_wall(survey: Survey, position: Size, take wall: Wall) -> Survey {
   var changed = survey
   changed.walls[position] = wall
   changed
-}
-
-// Where a corner that's drawn or dragged ends up. Only a spot gives it a height.
-pub data Landing { at: Place, height: Height? = none }
-
-// It goes to the nearest spot or corner within `radius`, so that walls join. A spot wins a tie.
-pub fn landing(place: Vector, radius: F64, spots: [Spot], corners: [Corner]) -> Landing {
-  landings = spots.map(it => Landing { at: it.at, height: it.height })
-    + corners.map(it => Landing { at: it.at })
-  nearest = nearest_within(landings.map(it => it.at), place, radius)
-    else return Landing { at: Point.near(place).moved_inside() }
-  landings[nearest]
-}
-
-// The position of the first of the nearest points, if that's within `radius`.
-fn nearest_within(points: [Point], place: Vector, radius: F64) -> Size? {
-  var nearest: Size? = none, least = radius
-  for position, point in points {
-    distance = point.in_meters().distance_to(place)
-    if distance < least { (nearest, least) = (position, distance) }
-  }
-
-  nearest
 }
