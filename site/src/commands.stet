@@ -3,10 +3,12 @@ import widgets/shortcuts { Command }
 import ./desk
 import ./edits
 import ./hand
+import ./sketching
 import ./tide
+import ./tools
 import ./walling
 
-pub type Action = use(hand.Tool) | remove | undo | redo | let_go | play | help
+pub type Action = use(tools.Tool) | remove | undo | redo | let_go | play | help
 
 pub const all: List<Command<Action>> = [
   Command { id: :use(:drag), label: "Drag", keys: "d" },
@@ -39,16 +41,16 @@ pub fn hear(event: KeyEvent) {
 
 // Each of these first calls off any drag, so none of them acts on a survey that's half changed.
 pub fn run(action: Action) {
-  was_dragging = hand.is_dragging or not hand.stroke.is_empty()
+  was_dragging = hand.is_dragging or sketching.is_drawing
   if action != :play { hand.cancel() }
   match action {
-    :use(tool) => hand.take_up(tool)
+    :use(tool) => tools.take_up(tool)
     :remove if desk.selected is none => walling.take_back_lone_corner()
     :remove => if not was_dragging { edits.remove_selected() }
     :undo => if not walling.take_back_lone_corner() and not was_dragging { desk.undo() }
     :redo => if not was_dragging { desk.redo() }
     :let_go => if not was_dragging {
-      if walling.is_drawing { walling.stop() } else { hand.take_up(:drag) }
+      if walling.is_drawing { walling.stop() } else { tools.take_up(:drag) }
     }
     :play => tide.start_or_stop()
     :help => @shows_help = true

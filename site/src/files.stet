@@ -10,6 +10,7 @@ import ./hand
 import ./rules/measuring { Measurements }
 import ./rules/survey { Survey }
 import ./samples { Sample }
+import ./tools
 import ./viewport
 import ./words
 
@@ -63,7 +64,7 @@ fn open_survey(survey: Survey) -> Bool {
   if not await may_erase(question) { return false }
   hand.cancel()
   desk.open(survey)
-  hand.take_up(:drag)
+  tools.take_up(:drag)
   viewport.show_whole_sheet()
   toasts.show("Opened {survey.title}. Undo brings back what was here.")
   true

@@ -1,16 +1,14 @@
 // What the pointer is doing on the map. A press is a click, unless it moves and becomes a drag.
 import browser
 import ./desk
-import ./edits
 import ./rules/bend { Bend }
 import ./rules/editing
-import ./rules/items { Item }
-import ./rules/picking { Hit, Scope }
-import ./rules/sheet { Point }
+import ./rules/picking { Hit }
 import ./rules/survey { Survey }
 import ./rules/vector { Vector }
+import ./sketching
+import ./tools
 import ./viewport
-import ./walling
 
 // How near a thing has to be to count as pressed, in pixels.
 const mouse_radius = 9.0
@@ -18,14 +16,6 @@ const finger_radius = 18.0
 
 // A press is a click until it has moved by this share of its radius.
 const slop = 0.3
-
-pub table Tool | label: Str     | advice: Str {
-  drag         | "Drag"         | ""
-  contour      | "Draw contour" | "Draw a loop, or a line from edge to edge, and type its height. A loop that's no higher than the line around it makes a hollow."
-  wall         | "Draw wall"    | "Click each corner in turn, and the last one again to finish. A corner on a spot takes its height, and one on another wall's corner joins it. With this tool, corners can be dragged too."
-  spot         | "Add spot"     | "Click where you measured, and type the height. With this tool, spots can be dragged too."
-  house        | "Add house"    | "Click to put a house on the map, and type its name."
-}
 
 // A pointer's place and radius on the sheet, in meters.
 data Press { pointer: Int, at: Vector, radius: F64 }
@@ -37,7 +27,6 @@ data Drag { revision: Int, work: Work }
 
 var pressed: Press? = none
 var drag: Drag? = none
-pub var tool = Tool.drag
 
 // How far a bend spreads along its line, in meters.
 pub var reach = 60
@@ -51,31 +40,11 @@ pub var target: Hit? = none
 // Whether the lines can't go as far as they're being dragged.
 pub var is_held_back = false
 
-// The contour that's being drawn.
-pub var stroke = List<Vector>()
-
 pub live is_dragging = @drag is not none
-pub live can_grab = @target is some(hit) and can_be_moved(hit.item)
+pub live can_grab = @target is some(hit) and tools.can_move(hit.item)
 
 // Whether the pointer holds nothing, so that moving it may pan the map.
 pub live is_free = @pressed is none or @drag?.work is some(:nothing)
-
-// A measurement shouldn't be moved by a slip, while reaching for the line beside it.
-fn can_be_moved(item: Item) -> Bool {
-  match item {
-    :line(_) | :house(_) => true
-    :spot(_) => @tool == :spot
-    :corner(_, _) => @tool == :wall
-    :wall(_) => false
-  }
-}
-
-pub fn take_up(tool: Tool) {
-  @tool = tool
-  @stroke.clear()
-  walling.stop()
-  desk.select(none)
-}
 
 pub fn point_at(place: Vector) { @place = place }
 pub fn aim_at(hit: Hit?) { @target = hit }
@@ -88,19 +57,6 @@ fn Press.of(event: PointerEvent) -> Press {
     radius: viewport.meters_per_pixel(event)
       * if event.touch { finger_radius } else { mouse_radius },
   }
-}
-
-// A tool that adds things passes over all but its own kind.
-fn hit_by(press: Press) -> Hit? {
-  scope: Scope = match @tool {
-    :drag => :everything
-    :contour => :nothing
-    :wall => :corners
-    :spot => :spots
-    :house => :houses
-  }
-
-  picking.hit_near(desk.survey, scope, press.at, press.radius)
 }
 
 pub fn press(event: PointerEvent) {
@@ -124,7 +80,7 @@ pub fn move(event: PointerEvent) {
   now = Press.of(event)
   @place = if event.touch { none } else { now.at }
   start = @pressed else {
-    @target = if event.touch { none } else { hit_by(now) }
+    @target = if event.touch { none } else { tools.pick(now.at, now.radius) }
     return
   }
 
@@ -136,18 +92,18 @@ pub fn move(event: PointerEvent) {
 }
 
 fn take_hold(press: Press) {
-  @stroke.clear()
-  hit = hit_by(press)
+  sketching.stop()
+  hit = tools.pick(press.at, press.radius)
   if hit is some(found) { desk.select(found.item) }
   @drag = Drag { revision: desk.revision, work: work_on(hit) }
 }
 
 fn work_on(found: Hit?) -> Work {
-  if @tool == :contour { return :sketching }
+  if tools.current == :contour { return :sketching }
   hit = found else return :nothing
   match hit.item {
     :line(line) => :bending(Bend.grab(desk.survey.contours, line, hit.at, F64(@reach)), hit)
-    else => if can_be_moved(hit.item) { :carrying(hit) } else { :nothing }
+    else => if tools.can_move(hit.item) { :carrying(hit) } else { :nothing }
   }
 }
 
@@ -166,7 +122,10 @@ fn follow(work: Work, from: Vector, now: Press) {
     :carrying(hit) => desk.preview(
       editing.with_dragged(desk.settled, hit.item, hit.at + offset, now.radius) catch _ { return }
     )
-    :sketching => @stroke = if @stroke.is_empty() { [from, to] } else { @stroke + [to] }
+    :sketching => {
+      if not sketching.is_drawing { sketching.extend_to(from) }
+      sketching.extend_to(to)
+    }
     :nothing => {}
   }
 }
@@ -175,8 +134,8 @@ pub fn lift(event: PointerEvent) {
   start = @pressed else return
   if start.pointer != event.id { return }
   match @drag?.work {
-    none => click(start)
-    some(:sketching) => edits.add_contour(@stroke)
+    none => tools.click(start.at, start.radius)
+    some(:sketching) => sketching.finish()
     else => desk.commit(desk.survey)
   }
 
@@ -184,30 +143,12 @@ pub fn lift(event: PointerEvent) {
   move(event)
 }
 
-fn click(press: Press) {
-  // A wall may begin or go on at another's corner.
-  if @tool != :wall and hit_by(press) is some(hit) { return desk.select(hit.item) }
-  match @tool {
-    :drag | :contour => desk.select(none)
-    :wall => walling.add_corner(press.at, press.radius)
-    :spot => edits.add_spot(Point.near(press.at))
-    :house => edits.add_house(Point.near(press.at))
-  }
-}
-
-// The keyboard draws a contour from corner to corner, and ends it by giving a corner twice.
-pub fn add_corner(corner: Vector) {
-  if @stroke.last() != corner { return @stroke.push(corner) }
-  edits.add_contour(@stroke)
-  cancel()
-}
-
 // Puts back whatever is being dragged.
 pub fn cancel() {
   desk.drop_preview()
   @pressed = none
   @drag = none
-  @stroke.clear()
+  sketching.stop()
   @target = none
   @is_held_back = false
 }

@@ -10,6 +10,8 @@ import ./rules/sheet { Point }
 import ./rules/strand { Strand }
 import ./rules/survey { Survey }
 import ./rules/vector { Vector }
+import ./sketching
+import ./tools
 import ./viewport
 import ./walling
 
@@ -69,19 +71,19 @@ pub fn hear(event: KeyEvent) {
 }
 
 fn add_at(place: Vector) {
-  match hand.tool {
-    :drag => {}
-    :contour => {
-      desk.select(none)
-      hand.add_corner(place)
-    }
-    :wall => {
-      walling.add_corner(place, cursor_radius)
-      if walling.corners.last() is some(corner) { go_to(corner.at.in_meters()) }
-    }
-    :spot => edits.add_spot(Point.near(place))
-    :house => edits.add_house(Point.near(place))
-  }
+  if tools.current == :contour { return sketch_to(place) }
+  tools.add_at(place, cursor_radius)
+
+  // A wall's corner may have landed on something close by.
+  if walling.corners.last() is some(corner) { go_to(corner.at.in_meters()) }
+}
+
+// The keys can't make a stroke, so they draw from point to point, and end by giving one twice.
+fn sketch_to(place: Vector) {
+  desk.select(none)
+  if sketching.stroke.last() != place { return sketching.extend_to(place) }
+  sketching.finish()
+  hand.cancel()
 }
 
 // The cursor and the view keep up with whatever the keys are working on.

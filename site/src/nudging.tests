@@ -78,7 +78,7 @@ test "the arrows read the ground, and pan a map that's zoomed in" {
 // A new tool won't compile until it has a case here.
 test "every tool does by the keyboard what it does by the pointer" {
   set_time_limit(2m)
-  tool = each(hand.Tool.all)
+  tool = each(tools.Tool.all)
   (by_pointer, by_keys) = (open_with(bank()), open_with(bank(), browser: "other"))
   by_pointer.click(tool.label)
   by_keys.click(tool.label)

@@ -1,7 +1,8 @@
 // The tools, above the map.
 import icons { Icon }
 import ./commands
-import ./hand { Tool }
+import ./hand
+import ./tools { Tool }
 import ./viewport
 
 pub view ToolBar() {
@@ -38,7 +39,7 @@ pub view ToolBar() {
 }
 
 view ToolButton(tool: Tool, children: view()) {
-  <button aria-pressed={hand.tool == tool} on.click={commands.run(:use(tool))}>
+  <button aria-pressed={tools.current == tool} on.click={commands.run(:use(tool))}>
     children()
     <span>{tool.label}</span>
   </button>

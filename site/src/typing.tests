@@ -1,6 +1,5 @@
 // What's entered in a field is kept, and what's canceled is dropped.
 import test_tabs { BrowserTab, css, open_tab, role, wait }
-import ./hand { Tool }
 import ./rules/banks { bank }
 import ./rules/marshes { level_wall }
 import ./rules/shapes { place, spot }
@@ -9,6 +8,7 @@ import ./samples { Sample }
 import ./testing/filing { open_with, store_survey }
 import ./testing/reading { house_rows, saved_survey }
 import ./testing/steps { click_at, press_at, stroke, tap_at, type_keys }
+import ./tools { Tool }
 
 with test_tabs
 

@@ -8,6 +8,8 @@ import ../rules/spots { Spot }
 import ../rules/strand { Strand }
 import ../rules/vector { Vector }
 import ../rules/zones { Border }
+import ../sketching
+import ../tools
 import ../walling
 import ./paths
 
@@ -27,7 +29,7 @@ fn nearest_conflict(spot: Spot, conflicts: [Border]) -> Vector? {
 
 pub view Corners() {
   for i, wall in desk.survey.walls key i {
-    if hand.tool != :wall and desk.selected_wall != i { continue }
+    if tools.current != :wall and desk.selected_wall != i { continue }
     for j, at in wall.in_meters() key j {
       <Corner at={at} is_selected={desk.selected == :corner(i, j)}/>
     }
@@ -56,9 +58,9 @@ view Corner(at: Vector, is_selected: Bool) {
 }
 
 pub view Stroke() {
-  if hand.stroke.is_empty() { return }
+  if not sketching.is_drawing { return }
 
-  points = if hand.is_dragging { hand.stroke } else { hand.stroke + [nudging.cursor] }
+  points = if hand.is_dragging { sketching.stroke } else { sketching.stroke + [nudging.cursor] }
 
   <path class="stroke" d={paths.line(points)}/>
 }

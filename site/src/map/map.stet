@@ -3,6 +3,7 @@ import extra/zoomable/buttons
 import ../desk
 import ../hand
 import ../nudging
+import ../tools
 import ../viewport
 import ./handles
 import ./lines
@@ -25,9 +26,9 @@ pub view SurveyMap() {
       tabindex="0"
       on.keydown={nudging.hear(event)}
       aria-label="Map of {desk.survey.title}"
-      class.adding={hand.tool != :drag}
+      class.adding={tools.current != :drag}
       class.can-grab={hand.can_grab}
-      class.dragging={hand.is_dragging and hand.tool != :contour}
+      class.dragging={hand.is_dragging and tools.current != :contour}
       on.pointerdown={
         viewport.press(event)
         hand.press(event)

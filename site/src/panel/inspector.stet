@@ -4,12 +4,12 @@ import ../commands
 import ../desk
 import ../edits
 import ../entries
-import ../hand
 import ../rules/items { Item }
 import ../rules/sheet { Height, Point }
 import ../rules/sites
 import ../rules/walls { Corner }
 import ../text_field { TextField }
+import ../tools
 import ../walling
 import ../words
 
@@ -36,8 +36,8 @@ pub view Inspector() {
 view Advice() {
   live flags = desk.outlook.flag_count()
 
-  if hand.tool != :drag {
-    <p>{hand.tool.advice}</p>
+  if tools.current != :drag {
+    <p>{tools.current.advice}</p>
   } else if @flags > 0 {
     <h2 class="flagged">
       <Icon name={icons.flag}/>
