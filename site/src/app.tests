@@ -1,8 +1,8 @@
 import test_tabs { css, open_tab }
 import ./rules/banks { bank }
 import ./samples { Sample }
-import ./testing/filing { open_with }
-import ./testing/reading { lines_of }
+import ./testing/filing { open_file, open_with }
+import ./testing/reading { lines_of, notices }
 
 with test_tabs
 
@@ -10,6 +10,23 @@ test "the page opens on a village, with three spots flagged" {
   tab = open_tab("/")
   expect tab.count(css(".contour")) == 14 and tab.count(css(".house")) == 7
   expect tab.texts(css(".spot.flagged")) == ["1.20", "2.35", "0.85"]
+}
+
+test "the README's first run gives Mill Cottage's level and spill point" {
+  tab = open_tab("/")
+  marsh_csv = """
+    east,north,height,wall
+    186,106,2.10,
+    340,160,2.00,Marsh Bank
+    354,204,1.60,Marsh Bank
+    370,260,2.00,Marsh Bank
+    """
+  open_file(tab, marsh_csv)
+  expect notices(tab) == ["Replaced 1 spot. Added 1 new wall."]
+  tab.click("Mill Cottage")
+  expect tab.texts(css(".story p")) == [
+    "Mill Cottage stands at 0.41 m, but stays dry until the sea reaches 1.60 m and spills over gap A, on Marsh Bank at 354.0 m east and 204.0 m north, 260 m away. Without walls it would flood at 1.55 m.",
+  ]
 }
 
 test "the help opens by its button or its key, and keys pressed in it leave the map alone" {
